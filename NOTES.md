@@ -1,0 +1,49 @@
+# Notes
+
+## Open questions
+The brief leaves these open. Each has the answer that the app gives today.
+
+- **Who is "anyone"?** Anyone who is signed in. The map is the house's own, so accounts are by the
+  chief cataloger's invitation. One line in share/joining.stet lets people join by themselves.
+- **What if every category in a subject's mapping is retired?** The subject counts as unmapped in
+  that store, and borrows from its nearest mapped ancestor. If only some are, it keeps the rest and
+  borrows nothing.
+- **In what order do categories fill the cap?** All of the first subject's, in the specialist's
+  order, then all of the second's. So a borrowed category of an important subject comes before an
+  exact one of a lesser subject, and one subject can fill the cap by itself.
+- **Is a category borrowed if one of the book's subjects borrows it and another maps to it?** No.
+  It's exact, and keeps the earlier of its places.
+- **May the chief cataloger change mappings?** Yes, in every store, since they give out the stores.
+- **Who keeps a store's categories and its cap?** Its specialists keep its categories. The chief
+  cataloger sets its name and its cap.
+
+## Rules that always hold
+
+### Who may do what
+| | Colleague | Store specialist | Chief cataloger |
+|-|-|-|-|
+| Look up a book, and read the subjects, stores, gaps and history | yes | yes | yes |
+| Change a store's mappings and categories | no | their own stores | yes |
+| Change the tree of subjects | no | no | yes |
+| Add, change and remove stores, and assign them | no | no | yes |
+| Invite people, give roles and see email addresses | no | no | yes |
+
+A visitor who isn't signed in sees nothing.
+
+### A book's categories
+- A subject uses its own mapping, or else its nearest mapped ancestor's.
+- A book never gets a retired category.
+- A book never gets the same category twice, and a duplicate never uses up a place under the cap.
+- A book never gets more categories than the store allows, and loses none while there's room.
+- A category is marked as borrowed unless one of the book's own subjects is mapped to it.
+- Every subject that gets nothing from a store is counted in exactly one of that store's gaps.
+
+### What's saved
+- The subjects are a tree: each one's parent exists, and none is beneath itself.
+- No two subjects have the same code, and no two categories of one store do.
+- A mapping joins a subject that exists to categories of that same store, each once.
+- Nobody adds a retired category to a mapping.
+- Nobody's save overwrites a change that they haven't been shown.
+- Each change to a mapping is in the history under its author's name, and history is never rewritten.
+
+## Other rules

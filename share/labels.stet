@@ -15,3 +15,7 @@ pub type EnglishName = Text where it.char_count() <= 200, "Keep the English name
 
 // `name` is the official wording, which is usually Chinese. `english` may be empty.
 pub data Label { code: Code, name: Name, english: EnglishName = "" }
+
+pub fn Label.trimmed(self) -> Label {
+  Label { code: unicode.trim(@code), name: unicode.trim(@name), english: unicode.trim(@english) }
+}

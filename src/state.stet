@@ -61,4 +61,30 @@ pub State is saved_state.Stored {
     kept_tree = tx.keeps_rule("only the chief cataloger changes subjects", is_chief or same_tree)
     proved require kept_tree
   }
+
+  // These hold of all the rows, so a release also tests them on the rows that it starts with.
+  fn invariants(before: State, after: State, edit checks: saved_state.Checks) {
+    State { subjects, .. } = after
+
+    is_tree = subjects.all_changes(before.subjects, (id, _, _) => {
+      if subjects.has(id) {
+        after.reaches_top(id)
+      } else {
+        subjects.count_by(it => it.parent, id) == 0
+      }
+    })
+
+    checks.guard_rule("the subjects are a tree", is_tree)
+  }
+}
+
+// A climb that takes more steps than there are subjects is going round a loop.
+fn State.reaches_top(self, subject_id: Str) -> Bool {
+  var id: Text = subject_id
+  for _ in 0..@subjects.size() {
+    subject = @subjects.get(id) else return false
+    id = subject.parent_id else return true
+  }
+
+  false
 }

@@ -3,14 +3,14 @@
 
 pub fn label(code: Str) -> Label { Label { code, name: "Name of {code}" } }
 
-pub fn subject(code: Str, parent_id: Text? = none) -> Subject {
+pub fn subject_row(code: Str, parent_id: Text? = none) -> Subject {
   Subject { label: label(code), parent_id }
 }
 
 fn small_house() -> State {
   var db = State {}
-  db.subjects.put("fiction", subject("F"))
-  db.subjects.put("wuxia", subject("F1", "fiction"))
+  db.subjects.put("fiction", subject_row("F"))
+  db.subjects.put("wuxia", subject_row("F1", "fiction"))
   db
 }
 
@@ -29,7 +29,13 @@ test "only the chief cataloger sets someone else's name" (role: Role) {
 }
 
 test "only the chief cataloger changes subjects" (role: Role) {
-  expect is_allowed(role, db => db.subjects.put("poetry", subject("P"))) == (role is :chief)
-  expect is_allowed(role, db => db.subjects.put("wuxia", subject("F1"))) == (role is :chief)
+  expect is_allowed(role, db => db.subjects.put("poetry", subject_row("P"))) == (role is :chief)
+  expect is_allowed(role, db => db.subjects.put("wuxia", subject_row("F1"))) == (role is :chief)
   expect is_allowed(role, db => db.subjects.remove("wuxia")) == (role is :chief)
+}
+
+test "the subjects are a tree" {
+  parent_id = each("fiction", "wuxia", "gone")
+  expect not is_allowed(:chief, db => db.subjects.put("fiction", subject_row("F", parent_id)))
+  expect not is_allowed(:chief, db => db.subjects.remove("fiction"))
 }

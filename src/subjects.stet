@@ -1,6 +1,74 @@
 // The house's tree of subjects, which the chief cataloger keeps.
-import server/backend { User }
-import ./state { State }
+import calls { Edit, Seen }
+import server/backend { Staff, Tx, User }
+import ../share/labels { Label }
+import ./state { State, Subject, code_key }
 import ./tree { Node }
 
+pub data Details { label: Label, parent_id: Text? = none }
+
+fn Details.new(saved: Subject) -> Details {
+  Details { label: saved.label, parent_id: saved.parent_id }
+}
+
+// A subject as the chief cataloger saw it when they chose to delete it.
+pub data Heading { key id: Text, details: Details }
+
+// `broader` runs from the top of the tree down to the subject's parent.
+pub data SubjectPage { heading: Heading, broader: List<Label>, has_children: Bool }
+
 export query outline(_user: User, db: State) -> List<Node> { tree.outline(db) }
+
+// Returns none if the subject has been deleted.
+export query one(_user: User, db: State, id: Text) -> SubjectPage? {
+  saved = try db.subjects.get(id)
+  SubjectPage {
+    heading: Heading { id, details: Details(saved) },
+    broader: tree.broader_labels(db, id),
+    has_children: tree.has_children(db, id),
+  }
+}
+
+export mutation add(_chief: Staff, edit db: State, edit tx: Tx, details: Details) -> Text {
+  id = tx.new_id()
+  db.subjects.insert(id, checked(db, id, details))
+  id
+}
+
+// Renames a subject, or moves it with all that's beneath it.
+export mutation update(_chief: Staff, edit db: State, id: Text, change: Edit<Details>) -> Details {
+  subject = checked(db, id, change.over(Details(tree.subject(db, id))))
+  db.subjects.put(id, subject)
+  Details(subject)
+}
+
+export mutation delete(_chief: Staff, edit db: State, seen: Seen<Heading>) {
+  id = seen.value.id
+  saved = db.subjects.get(id) else return
+  seen.check_unchanged(Heading { id, details: Details(saved) })
+  if tree.has_children(db, id) {
+    fail calls.invalid("Move or delete its narrower subjects first.")
+  }
+
+  db.subjects.remove(id)
+}
+
+// Returns the row to save under `id`, or refuses the details.
+fn checked(db: State, id: Str, details: Details) -> Subject {
+  if db.subjects.find(it => it.code, code_key(details.label.code)) is some((other_id, _))
+      and other_id != id {
+    fail calls.invalid("Another subject has that code.", field: "label.code")
+  }
+
+  if details.parent_id is some(parent_id) {
+    if not db.subjects.has(parent_id) {
+      fail calls.invalid("That broader subject has been deleted.", field: "parent_id")
+    }
+
+    if tree.lineage(db, parent_id).has(id) {
+      fail calls.invalid("A subject can't be moved beneath itself.", field: "parent_id")
+    }
+  }
+
+  Subject { label: details.label.trimmed(), parent_id: details.parent_id }
+}

@@ -1,6 +1,7 @@
 // Ways to walk the tree of subjects.
+import calls
 import ../share/labels { Label }
-import ./state { State }
+import ./state { State, Subject }
 
 // A subject in its place in the tree. One at the top has a depth of 0.
 pub data Node { key id: Text, parent_id: Text?, label: Label, depth: Int }
@@ -25,4 +26,25 @@ pub fn outline(db: State) -> List<Node> {
   }
 
   nodes
+}
+
+pub fn subject(db: State, id: Str) -> Subject {
+  db.subjects.get(id) else fail calls.not_found("That subject has been deleted.")
+}
+
+pub fn has_children(db: State, id: Str) -> Bool { db.subjects.count_by(it => it.parent, id) > 0 }
+
+// Returns the ids of a subject, its parent, and so on to the top of the tree.
+pub fn lineage(db: State, id: Str) -> List<Text> {
+  claim result.size > 0 and result[0] == id
+  claim every i in 0..result.size { db.subjects.row(result[i])?.parent_id == result.get(i + 1) }
+
+  var ids: List<Text> = [id]
+  while db.subjects.get(ids[ids.size - 1])?.parent_id is some(parent_id) { ids.push(parent_id) }
+  ids
+}
+
+// Returns the labels of a subject's ancestors, from the top down.
+pub fn broader_labels(db: State, id: Str) -> List<Label> {
+  lineage(db, id)[1..].reversed().map(ancestor_id => subject(db, ancestor_id).label)
 }

@@ -1,0 +1,87 @@
+import tasks
+import server/scenarios { TestClient, anonymous }
+import ./account { signed_in }
+import ./main { play }
+import ./people { invited }
+
+with scenarios
+
+pub fn add_subject(chief: TestClient, code: Str, name: Str, parent_id: Text? = none) -> Text {
+  chief.send(Server.subjects.add(Details { label: Label { code, name }, parent_id }))
+}
+
+pub fn heading_of(client: TestClient, id: Str) -> Heading {
+  client.send(Server.subjects.one(id))?.heading else panic("there's no such subject")
+}
+
+pub fn moving(client: TestClient, id: Str, parent_id: Text?) -> calls.ExportCall<Details> {
+  seen = heading_of(client, id).details
+  Server.subjects.update(id, Edit.of(seen, Details { ..seen, parent_id }))
+}
+
+test "a code is taken, whatever its case, width or spaces" {
+  play(() => {
+    chief = signed_in("chief")
+    fiction = add_subject(chief, " F1 ", "　小说")
+    expect heading_of(chief, fiction).details.label == Label { code: "F1", name: "小说" }
+    for code in ["F1", "f1　", "Ｆ１"] {
+      expect add_subject(chief, code, "Again") fails e
+        and e.message == "Another subject has that code."
+    }
+  })
+}
+
+test "a subject moves with its branch, but never beneath itself or a deleted subject" {
+  play(() => {
+    chief = signed_in("chief")
+    fiction = add_subject(chief, "F", "Fiction")
+    wuxia = add_subject(chief, "F1", "Wuxia", fiction)
+    classic = add_subject(chief, "F11", "Classic wuxia", wuxia)
+    for parent_id in [copy fiction, classic] {
+      expect chief.send(moving(chief, fiction, parent_id)) fails e
+        and e.message == "A subject can't be moved beneath itself."
+    }
+
+    expect chief.send(moving(chief, wuxia, "gone")) fails e
+      and e.message == "That broader subject has been deleted."
+    _ = chief.send(moving(chief, wuxia, none))
+    expect chief.send(Server.subjects.outline()).map(node => node.depth) == [0, 0, 1]
+  })
+}
+
+test "of two moves at once that would make a loop, only one is saved" {
+  play(() => {
+    chiefs = [signed_in("chief"), invited("deputy", :chief).0]
+    ids = [add_subject(chiefs[0], "A", "Art"), add_subject(chiefs[0], "B", "Business")]
+    moves = [moving(chiefs[0], ids[0], ids[1]), moving(chiefs[1], ids[1], ids[0])]
+    replies = simulate(only: [], () => tasks.map_index(2, i => chiefs[i].post_call(moves[i])))
+    expect replies.count(reply => reply.status() == 200) == 1
+    expect chiefs[0].send(Server.subjects.outline()).map(node => node.depth) == [0, 1]
+  })
+}
+
+test "a subject isn't deleted while it has narrower ones, or if it has changed since it was seen" {
+  play(() => {
+    chief = signed_in("chief")
+    fiction = heading_of(chief, add_subject(chief, "F", "Fiction"))
+    wuxia = heading_of(chief, add_subject(chief, "F1", "Wuxia", fiction.id))
+    expect chief.send(Server.subjects.delete(Seen.of(fiction))) fails e
+      and e.message == "Move or delete its narrower subjects first."
+    _ = chief.send(moving(chief, wuxia.id, none))
+    expect chief.send(Server.subjects.delete(Seen.of(wuxia))) fails e
+      and e.code == "changed_elsewhere"
+    chief.send(Server.subjects.delete(Seen.of(fiction)))
+    expect chief.send(Server.subjects.outline()).map(node => node.id) == [wuxia.id]
+  })
+}
+
+test "a specialist reads the tree but can't change it, and a visitor can't read it" {
+  play(() => {
+    (chief, (wei, _)) = (signed_in("chief"), invited("wei", :specialist))
+    fiction = heading_of(wei, add_subject(chief, "F", "Fiction"))
+    expect add_subject(wei, "P", "Poetry") fails e and e.kind is :forbidden
+    expect wei.send(moving(wei, fiction.id, none)) fails e and e.kind is :forbidden
+    expect wei.send(Server.subjects.delete(Seen.of(fiction))) fails e and e.kind is :forbidden
+    expect anonymous().send(Server.subjects.outline()) fails e and e.kind is :signed_out
+  })
+}

@@ -19,3 +19,29 @@ pub data Label { code: Code, name: Name, english: EnglishName = "" }
 pub fn Label.trimmed(self) -> Label {
   Label { code: unicode.trim(@code), name: unicode.trim(@name), english: unicode.trim(@english) }
 }
+
+// Texts with the same key differ only in case, in the spaces around them, or in using the wide
+// forms of letters and digits.
+pub fn text_key(text: Str) -> Text { unicode.name_key(unicode.nfkc(text)) }
+
+const max_suggestions = 50
+
+// Returns the first few items whose labels have every word that was typed. An exact code or name
+// comes first, so that any item can be reached however many others match.
+pub fn search<T: Copy + Owned>(items: [T], typed: Str, label_of: fn(T) -> Label) -> List<T> {
+  wanted = text_key(typed)
+  var exact = List<T>(), partial = List<T>()
+  for item in items {
+    label = label_of(item)
+    keys = [text_key(label.code), text_key(label.name), text_key(label.english)]
+    if not wanted.is_empty() and keys.has(wanted) {
+      exact.push(item)
+    } else if wanted.words().all(word => keys.any(key => key.contains(word))) {
+      partial.push(item)
+    }
+  }
+
+  var found = exact + partial
+  found.truncate(min(found.size, max_suggestions))
+  found
+}

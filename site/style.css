@@ -21,6 +21,23 @@ h1 { font-size: 1.875rem }
 .me small { display: block; color: var(--muted-foreground) }
 .short-form { max-width: 26rem }
 
+.two-panes { display: grid; grid-template-columns: 22rem minmax(0, 1fr); gap: 1.5rem; align-items: start }
+.side-pane { padding: 1rem }
+@media (max-width: 56rem) { .two-panes { grid-template-columns: minmax(0, 1fr) } }
+
+/* Labels */
+.aside, .trail { font-size: .8125rem; font-weight: 400; color: var(--muted-foreground) }
+.code { font: .75rem ui-monospace, monospace }
+
+/* Forms */
+.form-dialog { width: 36rem }
+.label-fields { display: grid; grid-template-columns: 1fr 2.5fr; gap: 1rem }
+
+/* Subjects */
+.subject-tree { max-height: 62vh }
+.subject > header { align-items: start }
+.subject hgroup h2 { font-size: 1.5rem }
+
 /* Signing in */
 .entrance { max-width: 28rem; padding-top: 12vh }
 .sign-in { width: 100% }

@@ -1,24 +1,20 @@
 // What the server saves, and the rules that every change has to follow. Rows are held in memory,
 // and each change is synced to a log on disk before the reply is sent.
-import unicode
 import server/members
 import server/saved_state
 import server/store
-import ../share/labels { Label }
+import ../share/labels { Label, text_key }
 import ./roles { Role }
 
 pub type UserName = Text
   where not it.is_blank() and it.char_count() <= 100, "Enter a name of up to 100 characters."
-
-// Codes are compared without regard to case, or to the wide forms of letters and digits.
-pub fn code_key(code: Str) -> Text { unicode.name_key(unicode.nfkc(code)) }
 
 pub data Subject { label: Label, parent_id: Text? }
 pub data SubjectIndexes { code: store.Index<Text>, parent: store.Index<Text> }
 
 pub SubjectIndexes is store.Indexes<Text, Subject> {
   fn add_keys(edit self, _id: Text, subject: Subject) {
-    @code.add_unique(code_key(subject.label.code))
+    @code.add_unique(text_key(subject.label.code))
     if subject.parent_id is some(parent_id) { @parent.add(parent_id) }
   }
 }

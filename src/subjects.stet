@@ -1,8 +1,8 @@
 // The house's tree of subjects, which the chief cataloger keeps.
 import calls { Edit, Seen }
 import server/backend { Staff, Tx, User }
-import ../share/labels { Label }
-import ./state { State, Subject, code_key }
+import ../share/labels { Label, text_key }
+import ./state { State, Subject }
 import ./tree { Node }
 
 pub data Details { label: Label, parent_id: Text? = none }
@@ -55,7 +55,7 @@ export mutation delete(_chief: Staff, edit db: State, seen: Seen<Heading>) {
 
 // Returns the row to save under `id`, or refuses the details.
 fn checked(db: State, id: Str, details: Details) -> Subject {
-  if db.subjects.find(it => it.code, code_key(details.label.code)) is some((other_id, _))
+  if db.subjects.find(it => it.code, text_key(details.label.code)) is some((other_id, _))
       and other_id != id {
     fail calls.invalid("Another subject has that code.", field: "label.code")
   }

@@ -1,4 +1,5 @@
 import tasks
+import test_tabs { css, role }
 import server/scenarios { TestClient, anonymous }
 import ./account { signed_in }
 import ./main { play }
@@ -83,5 +84,50 @@ test "a specialist reads the tree but can't change it, and a visitor can't read 
     expect wei.send(moving(wei, fiction.id, none)) fails e and e.kind is :forbidden
     expect wei.send(Server.subjects.delete(Seen.of(fiction))) fails e and e.kind is :forbidden
     expect anonymous().send(Server.subjects.outline()) fails e and e.kind is :signed_out
+  })
+}
+
+// ## Through the page
+
+test "the chief builds a branch, moves a subject and deletes it" with test_tabs {
+  play(() => {
+    chief = signed_in("chief")
+    _ = add_subject(chief, "H", "History")
+    tab = chief.open_tab("/")
+    tab.click("Add subject")
+    tab.type("Code", "h")
+    tab.type("Name", "小说")
+    tab.type("English name (optional)", "Fiction")
+    tab.click("Save")
+    expect tab.is_visible("Another subject has that code.") and tab.is_focused("Code")
+    tab.type("Code", "F")
+    tab.click("Save")
+
+    tab.click("Add narrower")
+    tab.type("Code", "F1")
+    tab.type("Name", "武侠")
+    tab.click("Save")
+    expect tab.texts(css(".subject .trail, .subject h2")) == ["Fiction", "武侠"]
+
+    tab.click("Edit subject")
+    tab.type("Broader subject", "hist")
+    tab.click(role(:option, "H History"))
+    tab.click("Save")
+    expect tab.texts(css(".subject .trail")) == ["History"]
+
+    tab.click("Delete subject")
+    tab.click("Delete")
+    expect tab.count(role(:treeitem)) == 2
+  })
+}
+
+test "a colleague is offered no way to change the tree" with test_tabs {
+  play(() => {
+    history = add_subject(signed_in("chief"), "H", "History")
+    tab = invited("lan").0.open_tab("/?open={history}")
+    expect tab.texts(css(".subject h2")) == ["History"]
+    for button in ["Add subject", "Add narrower", "Edit subject", "Delete subject"] {
+      expect not tab.is_visible(button)
+    }
   })
 }

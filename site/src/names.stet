@@ -8,3 +8,14 @@ pub fn is_chinese() -> Bool { locale.language().starts_with("zh") }
 pub fn name_of(label: Label) -> Text {
   if is_chinese() or label.english.is_empty() { label.name } else { label.english }
 }
+
+// As in "Literature › Fiction".
+pub fn trail(path: [Label]) -> Text { path.map(name_of).join(" › ") }
+
+// A label's code, and its official name if `name_of` doesn't give that.
+pub view Aside(label: Label) {
+  <small class="aside">
+    <span class="code">{label.code}</span>
+    if name_of(label) != label.name { " " <span lang="zh">{label.name}</span> }
+  </small>
+}

@@ -1,0 +1,29 @@
+// The parts that the app's forms share.
+import editing { Draft }
+import messages { translate }
+import widgets/dialog
+import ../../share/labels { Label }
+import ./layout { Field }
+
+// A click outside doesn't close this, since that would lose what has been entered.
+pub view FormDialog(title: Str, on.close, children: view()) {
+  <dialog.AlertDialog class="form-dialog" aria-label={title} on.close={on.close()}>
+    <h2>{title}</h2>
+    children()
+  </dialog.AlertDialog>
+}
+
+pub view SaveOrCancel(on.cancel) {
+  <footer>
+    <button type="button" on.click={on.cancel()}>{translate("Cancel")}</button>
+    <button class="primary">{translate("Save")}</button>
+  </footer>
+}
+
+pub view LabelFields(edit label: Draft<Label>) {
+  <div class="label-fields">
+    <Field label={translate("Code")} value={edit @label.code} required autofocus/>
+    <Field label={translate("Name")} value={edit @label.name} required/>
+  </div>
+  <Field label={translate("English name (optional)")} value={edit @label.english}/>
+}

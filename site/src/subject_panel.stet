@@ -1,0 +1,67 @@
+// The subject that's open beside the tree.
+import calls
+import icons { Icon }
+import messages { translate }
+import widgets/dialog
+import ../../src/subjects { SubjectPage }
+import ../../src/tree { Node }
+import ./layout { IconButton }
+import ./names { Aside, name_of, trail }
+import ./subject_form { NewSubject, SubjectEditor }
+import ./words { say }
+
+pub view SubjectPanel(subject: SubjectPage, nodes: List<Node>, is_chief: Bool, on.select: Text) {
+  live label = subject.heading.details.label
+
+  <article class="card stack subject">
+    <header class="row">
+      <hgroup>
+        if not subject.broader.is_empty() { <p class="trail">{trail(subject.broader)}</p> }
+        <h2>{name_of(@label)}</h2>
+        <Aside label={@label}/>
+      </hgroup>
+      if is_chief {
+        <SubjectButtons subject={subject} nodes={nodes} on.select={on.select(value)}/>
+      }
+    </header>
+  </article>
+}
+
+view SubjectButtons(subject: SubjectPage, nodes: List<Node>, on.select: Text) {
+  live heading = subject.heading
+  live decision = calls.deciding_on(@heading)
+  var is_adding = false
+  var is_editing = false
+
+  fn delete() {
+    question = say(:delete_question(name_of(@heading.details.label)))
+    if await dialog.confirm(question, accept: translate("Delete"), is_destructive: true) {
+      await Server.subjects.delete(@decision.seen)
+    }
+  }
+
+  <div class="row end">
+    <button on.click={@is_adding = true}>
+      <Icon name={icons.plus}/>{translate("Add narrower")}
+    </button>
+    <IconButton label={translate("Edit subject")} on.click={@is_editing = true}>
+      <Icon name={icons.pencil}/>
+    </IconButton>
+    if not subject.has_children {
+      <IconButton label={translate("Delete subject")} on.click={await delete()}>
+        <Icon name={icons.trash_2}/>
+      </IconButton>
+    }
+  </div>
+  if @is_adding {
+    <NewSubject
+      nodes={nodes}
+      parent_id={@heading.id}
+      on.add={on.select(value)}
+      on.close={@is_adding = false}
+    />
+  }
+  if @is_editing {
+    <SubjectEditor nodes={nodes} heading={@heading} on.close={@is_editing = false}/>
+  }
+}

@@ -1,0 +1,9 @@
+// The sentences that have values in them. The rest are written where they're shown, in `translate`.
+
+import messages
+
+pub table Words               | text: Literal? {
+  delete_question(name: Text) | `Delete “{name}”?`
+}
+
+pub Words is translated

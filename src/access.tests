@@ -27,6 +27,11 @@ test "only the chief can tell what someone's email address is" with scenarios {
   })
 }
 
+const only_for_chiefs = """
+  /_calls/people/* /_calls/subjects/* /_calls/stores/*
+  except /_calls/subjects/outline /_calls/subjects/one /_calls/stores/list /_calls/stores/one
+  """
+
 // This is called for each of two users, on one server.
 fn set_up_users(name: Str) -> Customer {
   (colleague, signed_out, chief) = (joined(name), joined("old-{name}"), signed_in("chief"))
@@ -35,7 +40,7 @@ fn set_up_users(name: Str) -> Customer {
   Customer {
     people: [colleague],
     staff: [copy chief],
-    staff_only: ["/_calls/people/*"],
+    staff_only: [only_for_chiefs],
     refused: [(signed_out, "/_calls/account/me")],
     leavers: [(leaver, chief.new_call(Server.people.set_disabled(leaver_id, true)))],
   }

@@ -9,5 +9,6 @@ pub table Role.rank(self) -> Int {
 }
 
 pub fn with_rank(rank: Int) -> Role {
-  Role.all.filter(role => role.rank() <= rank).max_by(role => role.rank()) else :colleague
+  if rank >= Role.chief.rank() { return :chief }
+  if rank >= Role.specialist.rank() { :specialist } else { :colleague }
 }

@@ -19,14 +19,27 @@ pub SubjectIndexes is store.Indexes<Text, Subject> {
   }
 }
 
+// How many categories a store lets one book have.
+pub type Cap = Int where it >= 1, "Enter a whole number, 1 or more."
+
+pub data Store { label: Label, cap: Cap, specialist_ids: List<Text> }
+pub data StoreIndexes { code: store.Index<Text> }
+
+pub StoreIndexes is store.Indexes<Text, Store> {
+  fn add_keys(edit self, _id: Text, row: Store) { @code.add_unique(text_key(row.label.code)) }
+}
+
 // Everyone who is signed in may read all of these rows, so none is private.
 pub type State {
   // By user id. Show these to others, and not email addresses.
   pub names: store.Table<Text, UserName> = store.Table(),
   pub subjects: store.Table<Text, Subject, store.InMemory, SubjectIndexes> = store.Table(),
+  pub stores: store.Table<Text, Store, store.InMemory, StoreIndexes> = store.Table(),
 }
 
 pub State is store.Tables
+
+pub fn State.stores_by_code(self) -> List<(Text, Store)> { @stores.all_by(it => it.code).to_list() }
 
 pub const database = saved_state.Database<State>.new()
 
@@ -47,7 +60,7 @@ pub State is saved_state.Stored {
   // This runs after every change, whichever mutation made it. If a rule is broken, nothing is
   // saved.
   fn rules(before: State, after: State, edit tx: saved_state.Tx) {
-    State { names, subjects } = after
+    State { names, subjects, stores } = after
     is_chief = tx.role >= Role.chief.rank()
 
     only_own_name = names.all_changes(before.names, (user_id, _, _) => user_id == tx.user_id)
@@ -56,6 +69,11 @@ pub State is saved_state.Stored {
     same_tree = subjects.all_changes(before.subjects, (_, _, _) => false)
     kept_tree = tx.keeps_rule("only the chief cataloger changes subjects", is_chief or same_tree)
     proved require kept_tree
+
+    same_stores = stores.all_changes(before.stores, (_, _, _) => false)
+    kept_stores =
+      tx.keeps_rule("only the chief cataloger changes or assigns a store", is_chief or same_stores)
+    proved require kept_stores
   }
 
   // These hold of all the rows, so a release also tests them on the rows that it starts with.

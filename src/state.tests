@@ -7,10 +7,17 @@ pub fn subject_row(code: Str, parent_id: Text? = none) -> Subject {
   Subject { label: label(code), parent_id }
 }
 
+pub fn store_row(code: Str, specialist_ids: List<Text> = []) -> Store {
+  Store { label: label(code), cap: 2, specialist_ids }
+}
+
+// Wei is assigned to JD, and Min to Dangdang.
 fn small_house() -> State {
   var db = State {}
   db.subjects.put("fiction", subject_row("F"))
   db.subjects.put("wuxia", subject_row("F1", "fiction"))
+  db.stores.put("jd", store_row("JD", ["wei"]))
+  db.stores.put("dangdang", store_row("DD", ["min"]))
   db
 }
 
@@ -38,4 +45,9 @@ test "the subjects are a tree" {
   parent_id = each("fiction", "wuxia", "gone")
   expect not is_allowed(:chief, db => db.subjects.put("fiction", subject_row("F", parent_id)))
   expect not is_allowed(:chief, db => db.subjects.remove("fiction"))
+}
+
+test "only the chief cataloger changes or assigns a store" (role: Role) {
+  expect is_allowed(role, db => db.stores.put("dangdang", store_row("DD", ["wei"])))
+    == (role is :chief)
 }

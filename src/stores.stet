@@ -1,0 +1,83 @@
+// The stores that the house sells through, and the specialists assigned to each.
+import calls { Edit, Seen }
+import server/backend { Staff, Tx, User }
+import ../share/labels { Label, text_key }
+import ./access
+import ./account
+import ./roles
+import ./state { Cap, State, Store }
+
+pub data Settings { label: Label, cap: Cap = 3, specialist_ids: List<Text> = [] }
+
+fn Settings.new(saved: Store) -> Settings {
+  Settings { label: saved.label, cap: saved.cap, specialist_ids: saved.specialist_ids }
+}
+
+// `may_map` says whether the person who is asking may change its mappings and categories.
+pub data Storefront { key id: Text, settings: Settings, specialists: List<Text>, may_map: Bool }
+
+fn storefront(db: State, user: User, id: Str) -> Storefront {
+  saved = access.store(db, id)
+  Storefront {
+    id,
+    settings: Settings(saved),
+    specialists: saved.specialist_ids.map(user_id => account.name_of(db, user_id)),
+    may_map: access.may_map(user, saved),
+  }
+}
+
+export query list(user: User, db: State) -> List<Storefront> {
+  db.stores_by_code().map(((id, _)) => storefront(db, user, id))
+}
+
+export query one(user: User, db: State, id: Text) -> Storefront { storefront(db, user, id) }
+
+export mutation add(_chief: Staff, edit db: State, edit tx: Tx, settings: Settings) -> Text {
+  id = tx.new_id()
+  db.stores.insert(id, checked(db, tx, id, settings))
+  id
+}
+
+export mutation update(
+  _chief: Staff,
+  edit db: State,
+  edit tx: Tx,
+  id: Text,
+  change: Edit<Settings>,
+) -> Settings {
+  store = checked(db, tx, id, change.over(Settings(access.store(db, id))))
+  db.stores.put(id, store)
+  Settings(store)
+}
+
+export mutation delete(_chief: Staff, edit db: State, id: Text, seen: Seen<Settings>) {
+  saved = db.stores.get(id) else return
+  seen.check_unchanged(Settings(saved))
+  db.stores.remove(id)
+}
+
+// Returns the row to save under `id`, or refuses the settings.
+fn checked(db: State, tx: Tx, id: Str, settings: Settings) -> Store {
+  if db.stores.find(it => it.code, text_key(settings.label.code)) is some((other_id, _))
+      and other_id != id {
+    fail calls.invalid("Another store has that code.", field: "label.code")
+  }
+
+  var specialist_ids = List<Text>()
+  for user_id in settings.specialist_ids {
+    if tx.members.get(user_id)?.role != roles.Role.specialist.rank() {
+      fail calls.invalid("Only a store specialist can be assigned to a store.")
+    }
+
+    if not specialist_ids.has(user_id) { specialist_ids.push(user_id) }
+  }
+
+  Store { label: settings.label.trimmed(), cap: settings.cap, specialist_ids }
+}
+
+// Takes every store away from someone.
+pub fn unassign(edit db: State, user_id: Str) {
+  for id in db.stores.all().keys() {
+    _ = db.stores.update(id, store => store.specialist_ids.retain(other => other != user_id))
+  }
+}

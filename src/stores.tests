@@ -1,0 +1,57 @@
+import server/scenarios { TestClient }
+import ./account { signed_in }
+import ./main { play }
+import ./people { invited }
+
+with scenarios
+
+pub fn add_store(
+  chief: TestClient,
+  name: Str,
+  cap: Cap = 3,
+  specialist_ids: List<Text> = [],
+) -> Text {
+  chief.send(Server.stores.add(Settings { label: Label { code: name, name }, cap, specialist_ids }))
+}
+
+pub fn assign(client: TestClient, id: Str, specialist_ids: List<Text>) {
+  seen = client.send(Server.stores.one(id)).settings
+  _ = client.send(Server.stores.update(id, Edit.of(seen, Settings { ..seen, specialist_ids })))
+}
+
+test "a specialist can't add, take over or delete a store" {
+  play(() => {
+    (wei, wei_id) = invited("wei", :specialist)
+    jd = wei.send(Server.stores.one(add_store(signed_in("chief"), "JD")))
+    expect not jd.may_map
+    expect add_store(wei, "Mine") fails e and e.kind is :forbidden
+    expect assign(wei, jd.id, [wei_id]) fails e and e.kind is :forbidden
+    expect wei.send(Server.stores.delete(jd.id, Seen.of(jd.settings))) fails e
+      and e.kind is :forbidden
+  })
+}
+
+test "a store needs a code of its own, and is only assigned to specialists" {
+  play(() => {
+    (chief, (_, lan_id)) = (signed_in("chief"), invited("lan"))
+    jd = add_store(chief, "JD")
+    expect add_store(chief, "jd") fails e and e.message == "Another store has that code."
+    for user_id in [lan_id, "nobody"] {
+      expect assign(chief, jd, [user_id]) fails e
+        and e.message.starts_with("Only a store specialist")
+    }
+  })
+}
+
+test "a specialist who is demoted or disabled loses their stores" {
+  play(() => {
+    (chief, (_, wei_id), (_, min_id)) =
+      (signed_in("chief"), invited("wei", :specialist), invited("min", :specialist))
+    jd = add_store(chief, "JD", specialist_ids: [wei_id, min_id])
+    expect chief.send(Server.stores.one(jd)).specialists == ["wei", "min"]
+    chief.send(
+      each(Server.people.set_role(wei_id, :colleague), Server.people.set_disabled(wei_id, true))
+    )
+    expect chief.send(Server.stores.one(jd)).specialists == ["min"]
+  })
+}

@@ -38,6 +38,19 @@ h1 { font-size: 1.875rem }
 .subject > header { align-items: start }
 .subject hgroup h2 { font-size: 1.5rem }
 
+/* Stores */
+.cards { display: grid; grid-template-columns: repeat(auto-fill, minmax(min(20rem, 100%), 1fr)); gap: 1rem }
+.store-title { display: flex; align-items: center; gap: .75rem }
+.store-title > :is(h2, hgroup) { flex: 1 }
+.store-title a { color: inherit; text-decoration: none }
+.store-title a:hover { text-decoration: underline }
+.store-mark { flex: none; justify-content: center; width: 2.4rem; height: 2.4rem; margin: 0; padding: 0; border-radius: var(--radius); font-weight: 700 }
+.store-card { position: relative }
+.store-card:hover { border-color: var(--primary) }
+.store-card h2 a::after { content: ""; position: absolute; inset: 0 }
+.facts { display: flex; flex-wrap: wrap; gap: .25rem 1rem; font-size: .875rem; color: var(--muted-foreground) }
+.facts > span { display: inline-flex; align-items: center; gap: .35rem }
+
 /* Signing in */
 .entrance { max-width: 28rem; padding-top: 12vh }
 .sign-in { width: 100% }

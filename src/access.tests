@@ -4,6 +4,7 @@ import server/two_worlds
 import ./account { joined, signed_in }
 import ./main { play }
 import ./people { invited }
+import ./stores { add_store, assign }
 
 // This finds each export by itself, and fails if a visitor, someone who has left or a lower role
 // can use what isn't theirs. The crosswalk itself is shared by everyone who is signed in.
@@ -36,9 +37,12 @@ const only_for_chiefs = """
 fn set_up_users(name: Str) -> Customer {
   (colleague, signed_out, chief) = (joined(name), joined("old-{name}"), signed_in("chief"))
   expect signed_out.post("/_calls/sign_out", "").status() == 204
-  (leaver, leaver_id) = invited("left-{name}", :chief)
+  (leaver, leaver_id) = invited("left-{name}", :specialist)
+  (specialist, specialist_id) = invited("mapper-{name}", :specialist)
+  store_id = add_store(chief, name, specialist_ids: [specialist_id])
+  assign(chief, store_id, [specialist_id, leaver_id])
   Customer {
-    people: [colleague],
+    people: [specialist, colleague],
     staff: [copy chief],
     staff_only: [only_for_chiefs],
     refused: [(signed_out, "/_calls/account/me")],

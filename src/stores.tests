@@ -1,3 +1,4 @@
+import test_tabs { css }
 import server/scenarios { TestClient }
 import ./account { signed_in }
 import ./main { play }
@@ -53,5 +54,39 @@ test "a specialist who is demoted or disabled loses their stores" {
       each(Server.people.set_role(wei_id, :colleague), Server.people.set_disabled(wei_id, true))
     )
     expect chief.send(Server.stores.one(jd)).specialists == ["min"]
+  })
+}
+
+// ## Through the page
+
+test "the chief adds a store for a specialist, changes its cap and deletes it" with test_tabs {
+  play(() => {
+    (chief, (wei, _)) = (signed_in("chief"), invited("wei", :specialist))
+    _ = add_store(chief, "Dangdang")
+    tab = chief.open_tab("/stores")
+    tab.click("Add store")
+    tab.type("Code", "JD")
+    tab.type("Name", "京东")
+    tab.type("Most categories for one book", "0")
+    tab.click("wei")
+    tab.click("Save")
+    expect tab.is_visible("Enter a whole number, 1 or more.")
+    tab.type("Most categories for one book", "2")
+    tab.click("Save")
+    expect tab.texts(css(".facts span")) == ["Up to 2 categories a book", "wei"]
+
+    desk = wei.open_tab("/stores")
+    expect desk.texts(css(".store-card h2, .store-card .primary")) == ["京东", "Yours", "Dangdang"]
+    expect not desk.is_visible("Add store")
+    desk.click("Dangdang")
+    expect desk.is_visible("Read only") and not desk.is_visible("Settings")
+
+    tab.click("Settings")
+    tab.type("Most categories for one book", "1")
+    tab.click("Save")
+    expect tab.is_visible("Up to 1 category a book")
+    tab.click("Delete store")
+    tab.click("Delete")
+    expect tab.texts(css(".store-card h2")) == ["Dangdang"]
   })
 }

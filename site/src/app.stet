@@ -8,6 +8,8 @@ import ./account_screen
 import ./people_screen
 import ./reset_screens
 import ./sign_in { SignInForm }
+import ./store_screen
+import ./stores_screen
 import ./subjects_screen
 
 const config = site.Config {}

@@ -42,6 +42,9 @@ pub view Shell(children: view()) in Layout {
       <Brand/>
       <nav>
         <NavLink section="" href="/"><Icon name={icons.list_tree}/>{translate("Subjects")}</NavLink>
+        <NavLink section="stores" href="/stores">
+          <Icon name={icons.store}/>{translate("Stores")}
+        </NavLink>
         if @me.is_chief {
           <NavLink section="people" href="/people">
             <Icon name={icons.users}/>{translate("People")}

@@ -19,3 +19,10 @@ pub view Aside(label: Label) {
     if name_of(label) != label.name { " " <span lang="zh">{label.name}</span> }
   </small>
 }
+
+// A colored square with the start of a store's code, to tell stores apart at a glance.
+pub view StoreMark(label: Label) {
+  hue = label.code.bytes.sum(byte => Int(byte)) % 6 + 1
+
+  <span class="badge store-mark hue-{hue}" aria-hidden="true">{label.code.first_bytes(3)}</span>
+}

@@ -29,12 +29,25 @@ pub StoreIndexes is store.Indexes<Text, Store> {
   fn add_keys(edit self, _id: Text, row: Store) { @code.add_unique(text_key(row.label.code)) }
 }
 
+// A row that belongs to a store has that store's id first in its key.
+pub type InStore = (Text, Text)
+
+pub data Category { label: Label, is_retired: Bool = false }
+pub data CategoryIndexes { code: store.Index<InStore> }
+
+pub CategoryIndexes is store.Indexes<InStore, Category> {
+  fn add_keys(edit self, key: InStore, category: Category) {
+    @code.add_unique((key.0, text_key(category.label.code)))
+  }
+}
+
 // Everyone who is signed in may read all of these rows, so none is private.
 pub type State {
   // By user id. Show these to others, and not email addresses.
   pub names: store.Table<Text, UserName> = store.Table(),
   pub subjects: store.Table<Text, Subject, store.InMemory, SubjectIndexes> = store.Table(),
   pub stores: store.Table<Text, Store, store.InMemory, StoreIndexes> = store.Table(),
+  pub categories: store.Table<InStore, Category, store.InMemory, CategoryIndexes> = store.Table(),
 }
 
 pub State is store.Tables
@@ -60,7 +73,7 @@ pub State is saved_state.Stored {
   // This runs after every change, whichever mutation made it. If a rule is broken, nothing is
   // saved.
   fn rules(before: State, after: State, edit tx: saved_state.Tx) {
-    State { names, subjects, stores } = after
+    State { names, subjects, stores, categories } = after
     is_chief = tx.role >= Role.chief.rank()
 
     only_own_name = names.all_changes(before.names, (user_id, _, _) => user_id == tx.user_id)
@@ -74,11 +87,19 @@ pub State is saved_state.Stored {
     kept_stores =
       tx.keeps_rule("only the chief cataloger changes or assigns a store", is_chief or same_stores)
     proved require kept_stores
+
+    own_categories =
+      categories.all_changes(before.categories, (key, _, _) => before.is_assigned(tx, key.0))
+    kept_categories = tx.keeps_rule(
+      "specialists change categories only for the stores assigned to them",
+      is_chief or own_categories,
+    )
+    proved require kept_categories
   }
 
   // These hold of all the rows, so a release also tests them on the rows that it starts with.
   fn invariants(before: State, after: State, edit checks: saved_state.Checks) {
-    State { subjects, .. } = after
+    State { subjects, stores, categories, .. } = after
 
     is_tree = subjects.all_changes(before.subjects, (id, _, _) => {
       if subjects.has(id) {
@@ -89,7 +110,24 @@ pub State is saved_state.Stored {
     })
 
     checks.guard_rule("the subjects are a tree", is_tree)
+
+    has_store = categories.all_changes(
+      before.categories,
+      (key, _, row) => row is none or stores.has(key.0),
+    )
+      and stores.all_changes(
+        before.stores,
+        (id, _, row) => row is not none or categories.count_under(id) == 0,
+      )
+    checks.guard_rule("a category's store exists", has_store)
   }
+}
+
+// Whether a change is made by one of this store's specialists.
+fn State.is_assigned(self, tx: saved_state.Tx, store_id: Str) -> Bool {
+  tx.role >= Role.specialist.rank()
+    and @stores.get(store_id) is some(row)
+    and row.specialist_ids.has(tx.user_id)
 }
 
 // A climb that takes more steps than there are subjects is going round a loop.

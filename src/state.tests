@@ -18,6 +18,9 @@ fn small_house() -> State {
   db.subjects.put("wuxia", subject_row("F1", "fiction"))
   db.stores.put("jd", store_row("JD", ["wei"]))
   db.stores.put("dangdang", store_row("DD", ["min"]))
+  db.categories.put(("jd", "novels"), Category { label: label("1") })
+  db.categories.put(("jd", "legends"), Category { label: label("2"), is_retired: true })
+  db.categories.put(("dangdang", "stories"), Category { label: label("1") })
   db
 }
 
@@ -50,4 +53,19 @@ test "the subjects are a tree" {
 test "only the chief cataloger changes or assigns a store" (role: Role) {
   expect is_allowed(role, db => db.stores.put("dangdang", store_row("DD", ["wei"])))
     == (role is :chief)
+}
+
+test "specialists change categories only for the stores assigned to them" (role: Role) {
+  poems = Category { label: label("9") }
+  expect is_allowed(role, db => db.categories.put(("jd", "poems"), poems))
+    == (role is not :colleague)
+  expect is_allowed(role, db => db.categories.put(("dangdang", "poems"), poems)) == (role is :chief)
+}
+
+test "a category's store exists" {
+  expect not is_allowed(:chief, db => db.categories.put(("gone", "poems"), Category {
+    label: label("9"),
+  }))
+
+  expect not is_allowed(:chief, db => db.stores.remove("jd"))
 }

@@ -22,7 +22,7 @@ fn storefront(db: State, user: User, id: Str) -> Storefront {
     id,
     settings: Settings(saved),
     specialists: saved.specialist_ids.map(user_id => account.name_of(db, user_id)),
-    may_map: access.may_map(user, saved),
+    may_map: access.may_map(user.id, user.role, saved),
   }
 }
 
@@ -53,6 +53,7 @@ export mutation update(
 export mutation delete(_chief: Staff, edit db: State, id: Text, seen: Seen<Settings>) {
   saved = db.stores.get(id) else return
   seen.check_unchanged(Settings(saved))
+  _ = db.categories.remove_range(:under(id))
   db.stores.remove(id)
 }
 

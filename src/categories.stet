@@ -1,0 +1,78 @@
+// Each store's own categories, which its specialists keep.
+import calls { Edit, Seen }
+import server/backend { Tx, User }
+import ../share/labels { Label, text_key }
+import ./access
+import ./state { State }
+
+pub data Category { key id: Text, label: Label, is_retired: Bool }
+
+pub fn category(db: State, store_id: Str, id: Str) -> Category {
+  saved = db.categories.get((store_id, id))
+    else fail calls.not_found("This store no longer has that category.")
+  Category { id, label: saved.label, is_retired: saved.is_retired }
+}
+
+// Returns a store's categories in order of their codes.
+pub fn of_store(db: State, store_id: Str) -> List<Category> {
+  db.categories
+    .all_by(it => it.code)
+    .under(store_id)
+    .keys()
+    .map(((_, id)) => category(db, store_id, id))
+}
+
+export query list(_user: User, db: State, store_id: Text) -> List<Category> {
+  of_store(db, store_id)
+}
+
+export mutation add(edit db: State, edit tx: Tx, store_id: Text, label: Label) -> Text {
+  access.check_may_map(db, tx, store_id)
+  id = tx.new_id()
+  check_code_is_free(db, store_id, id, label.code)
+  db.categories.insert((store_id, id), state.Category { label: label.trimmed() })
+  id
+}
+
+export mutation update(
+  edit db: State,
+  edit tx: Tx,
+  store_id: Text,
+  id: Text,
+  change: Edit<Label>,
+) -> Label {
+  access.check_may_map(db, tx, store_id)
+  saved = category(db, store_id, id)
+  label = change.over(saved.label).trimmed()
+  check_code_is_free(db, store_id, id, label.code)
+  db.categories.put((store_id, id), state.Category { label, is_retired: saved.is_retired })
+  label
+}
+
+// Mappings keep a retired category, so that restoring it puts everything back as it was.
+export mutation set_retired(
+  edit db: State,
+  edit tx: Tx,
+  store_id: Text,
+  seen: Seen<Category>,
+  is_retired: Bool,
+) {
+  access.check_may_map(db, tx, store_id)
+  saved = category(db, store_id, seen.value.id)
+  seen.check_unchanged(saved)
+  db.categories.put((store_id, saved.id), state.Category { label: saved.label, is_retired })
+}
+
+export mutation delete(edit db: State, edit tx: Tx, store_id: Text, seen: Seen<Category>) {
+  access.check_may_map(db, tx, store_id)
+  saved = category(db, store_id, seen.value.id)
+  seen.check_unchanged(saved)
+  db.categories.remove((store_id, saved.id))
+}
+
+fn check_code_is_free(db: State, store_id: Str, id: Str, code: Str) {
+  if db.categories.find(it => it.code, (store_id, text_key(code))) is some(((_, other_id), _))
+      and other_id != id {
+    fail calls.invalid("Another of this store's categories has that code.", field: "code")
+  }
+}

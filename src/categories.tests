@@ -1,0 +1,57 @@
+import server/scenarios { TestClient }
+import ./account { signed_in }
+import ./main { play }
+import ./people { invited }
+import ./stores { add_store }
+
+with scenarios
+
+pub fn add_category(client: TestClient, store_id: Str, code: Str, name: Str) -> Text {
+  client.send(Server.categories.add(store_id, Label { code, name }))
+}
+
+pub fn seen_category(client: TestClient, store_id: Str, id: Str) -> Seen<Category> {
+  listed = client.send(Server.categories.list(store_id))
+  Seen.of(listed.first_where(it => it.id == id) else panic("there's no such category"))
+}
+
+pub fn retire(client: TestClient, store_id: Str, id: Str, is_retired: Bool = true) {
+  client.send(
+    Server.categories.set_retired(store_id, seen_category(client, store_id, id), is_retired)
+  )
+}
+
+test "a code is unique within a store, but two stores may share one" {
+  play(() => {
+    chief = signed_in("chief")
+    (jd, dangdang) = (add_store(chief, "JD"), add_store(chief, "Dangdang"))
+    _ = (add_category(chief, jd, "b", "History"), add_category(chief, jd, "a", "Novels"))
+    _ = add_category(chief, dangdang, "a", "Fiction")
+    expect add_category(chief, jd, "A", "Again") fails e and e.message.contains("has that code")
+    expect chief.send(Server.categories.list(jd)).map(it => it.label.name).join(" ")
+      == "Novels History"
+  })
+}
+
+test "nobody changes the categories of a store that isn't theirs" {
+  play(() => {
+    (chief, (wei, wei_id), (lan, _)) =
+      (signed_in("chief"), invited("wei", :specialist), invited("lan"))
+    (jd, dangdang) =
+      (add_store(chief, "JD", specialist_ids: [wei_id]), add_store(chief, "Dangdang"))
+    retire(wei, jd, add_category(wei, jd, "1", "Novels"))
+
+    seen = seen_category(wei, dangdang, add_category(chief, dangdang, "1", "Fiction"))
+    renaming = Edit.of(seen.value.label, Label { code: "1", name: "Mine" })
+    for client in [copy wei, lan] {
+      expect add_category(client, dangdang, "2", "Mine") fails e and e.kind is :forbidden
+      expect retire(client, dangdang, seen.value.id) fails e and e.kind is :forbidden
+      expect client.send(Server.categories.update(dangdang, seen.value.id, renaming)) fails e
+        and e.kind is :forbidden
+      expect client.send(Server.categories.delete(dangdang, seen)) fails e and e.kind is :forbidden
+    }
+
+    // Naming their own store doesn't let a specialist reach another's category.
+    expect wei.send(Server.categories.set_retired(jd, seen, true)) fails e and e.kind is :not_found
+  })
+}

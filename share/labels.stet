@@ -1,4 +1,5 @@
 // What people call a subject, a store or a category.
+import fields
 import unicode
 
 // A form shows the message that follows each `where`. unicode.trim knows the wide space that a
@@ -15,6 +16,7 @@ pub type EnglishName = Text where it.char_count() <= 200, "Keep the English name
 
 // `name` is the official wording, which is usually Chinese. `english` may be empty.
 pub data Label { code: Code, name: Name, english: EnglishName = "" }
+pub Label is fields.Fields
 
 pub fn Label.trimmed(self) -> Label {
   Label { code: unicode.trim(@code), name: unicode.trim(@name), english: unicode.trim(@english) }

@@ -1,11 +1,13 @@
 // Each store's own categories, which its specialists keep.
 import calls { Edit, Seen }
+import fields
 import server/backend { Tx, User }
 import ../share/labels { Label, text_key }
 import ./access
 import ./state { State }
 
 pub data Category { key id: Text, label: Label, is_retired: Bool }
+pub Category is fields.Fields
 
 pub fn category(db: State, store_id: Str, id: Str) -> Category {
   saved = db.categories.get((store_id, id))

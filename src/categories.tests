@@ -1,3 +1,4 @@
+import test_tabs { css }
 import server/scenarios { TestClient }
 import ./account { signed_in }
 import ./main { play }
@@ -53,5 +54,36 @@ test "nobody changes the categories of a store that isn't theirs" {
 
     // Naming their own store doesn't let a specialist reach another's category.
     expect wei.send(Server.categories.set_retired(jd, seen, true)) fails e and e.kind is :not_found
+  })
+}
+
+// ## Through the page
+
+test "a specialist adds, renames, retires, restores and deletes a category" with test_tabs {
+  play(() => {
+    (wei, wei_id) = invited("wei", :specialist)
+    address =
+      "/stores/{add_store(signed_in("chief"), "JD", specialist_ids: [wei_id])}?tab=categories"
+    tab = wei.open_tab(address)
+    expect tab.is_visible("This store has no categories yet.")
+    tab.click("Add category")
+    tab.type("Code", "3258")
+    tab.type("Name", "Novel")
+    tab.click("Save")
+    tab.click("Edit Novel")
+    tab.type("Name", "Novels")
+    tab.click("Save")
+    tab.click("Retire Novels")
+    tab.click("Retire")
+
+    reader = invited("lan").0.open_tab(address)
+    expect reader.texts(css("tbody td")) == ["Novels", "3258", "Retired"]
+    expect not reader.is_visible("Add category") and not reader.is_visible("Restore Novels")
+
+    tab.click("Restore Novels")
+    expect tab.texts(css("td .status")) == ["Active"]
+    tab.click("Delete Novels")
+    tab.click("Delete")
+    expect tab.is_visible("This store has no categories yet.")
   })
 }

@@ -12,12 +12,16 @@ pub fn name_of(label: Label) -> Text {
 // As in "Literature › Fiction".
 pub fn trail(path: [Label]) -> Text { path.map(name_of).join(" › ") }
 
-// A label's code, and its official name if `name_of` doesn't give that.
+// What goes beside a name, in smaller type.
 pub view Aside(label: Label) {
   <small class="aside">
-    <span class="code">{label.code}</span>
-    if name_of(label) != label.name { " " <span lang="zh">{label.name}</span> }
+    <span class="code">{label.code}</span> " " <OfficialName label={label}/>
   </small>
+}
+
+// Draws nothing if `name_of` already gives the official name.
+pub view OfficialName(label: Label) {
+  if name_of(label) != label.name { <span lang="zh">{label.name}</span> }
 }
 
 // A colored square with the start of a store's code, to tell stores apart at a glance.

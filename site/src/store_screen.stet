@@ -6,6 +6,7 @@ import router
 import widgets/dialog
 import ../../src/account
 import ../../src/stores { Storefront }
+import ./categories_tab { CategoriesTab }
 import ./layout { IconButton, Shell }
 import ./names { StoreMark, name_of }
 import ./store_form { StoreEditor }
@@ -29,6 +30,7 @@ view StoreScreen(id: Text) at "/stores/{id}" in Shell {
       <span class="badge"><Icon name={icons.lock}/>{translate("Read only")}</span>
     }
   </header>
+  <CategoriesTab store={@store}/>
 }
 
 view StoreButtons(store: Storefront) {

@@ -5,6 +5,11 @@ import messages
 pub table Words               | text: Literal? {
   delete_question(name: Text) | `Delete “{name}”?`
   cap(count: Int)             | `Up to {count, plural, one {# category} other {# categories}} a book`
+  retire_question(name: Text) | `Retire “{name}”?`
+  edit_named(name: Text)      | `Edit {name}`
+  retire_named(name: Text)    | `Retire {name}`
+  restore_named(name: Text)   | `Restore {name}`
+  delete_named(name: Text)    | `Delete {name}`
 }
 
 pub Words is translated

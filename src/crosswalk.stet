@@ -1,0 +1,112 @@
+// The rule that turns a book's subjects into one store's categories. It works on plain values, and
+// knows nothing of the server.
+
+// One of the categories in a mapping.
+pub data Link { category_id: Text, is_retired: Bool }
+
+// A subject, with whatever it's mapped to in this store.
+pub data Rung { subject_id: Text, links: List<Link> }
+
+// A subject's own rung, then its parent's, and so on to the top of the tree.
+pub type Ladder = List<Rung>
+
+spec fn is_unmapped(rung: Rung) -> Bool {
+  every link in rung.links { link.is_retired }
+}
+
+spec fn maps_to(rung: Rung, id: Str) -> Bool {
+  any link in rung.links { link.category_id == id and not link.is_retired }
+}
+
+// The brief's rule for one subject: a rung maps to the category, and every nearer one is unmapped.
+spec fn leads_to(ladder: Ladder, id: Str) -> Bool {
+  any i in 0..ladder.size {
+    maps_to(ladder[i], id) and every j in 0..i { is_unmapped(ladder[j]) }
+  }
+}
+
+// Returns the position of the rung whose mapping the subject uses. Any but 0 is borrowed.
+pub fn nearest_mapped(ladder: Ladder) -> Size? {
+  claim if result is some(at) { at < ladder.size and not is_unmapped(ladder[at]) }
+  claim every i in 0..(result else ladder.size) { is_unmapped(ladder[i]) }
+
+  ladder.find_where(rung => rung.links.any(link => not link.is_retired))
+}
+
+fn active_ids(rung: Rung) -> List<Text> {
+  claim every id: Text { result.has(id) == maps_to(rung, id) }
+
+  rung.links.filter(link => not link.is_retired).map(link => link.category_id)
+}
+
+// Returns the categories that one subject leads to, in the specialist's order.
+pub fn categories_of(ladder: Ladder) -> List<Text> {
+  claim every id: Text { result.has(id) == leads_to(ladder, id) }
+
+  at = nearest_mapped(ladder) else return []
+  active_ids(ladder[at])
+}
+
+// A book gets the categories that are `chosen`. Those `over_cap` would have come next.
+pub data Placement { chosen: List<Text>, over_cap: List<Text> }
+
+// `book` has a ladder for each of its subjects, with the most important first.
+pub fn place(book: [Ladder], cap: Int) -> Placement {
+  require cap >= 0
+
+  // The store would turn the book away for too many categories, or for the same one twice.
+  claim result.chosen.size <= cap
+  claim every i in 0..result.chosen.size {
+    every j in 0..i { result.chosen[j] != result.chosen[i] }
+  }
+
+  // The book gets only what its subjects lead to, and misses none of that while there's room.
+  claim every id in result.chosen {
+    any ladder in book { leads_to(ladder, id) }
+  }
+
+  claim every id: Text {
+    if any ladder in book { leads_to(ladder, id) } {
+      result.chosen.has(id) or (result.chosen.size == cap and result.over_cap.has(id))
+    }
+  }
+
+  // Categories keep the order in which they first came, and the cap cuts from the end.
+  spec offered = book.flat_map(categories_of)
+  claim every i in 0..result.chosen.size {
+    every j in 0..i {
+      first_place(offered, result.chosen[j]) < first_place(offered, result.chosen[i])
+    }
+  }
+
+  claim every kept in result.chosen {
+    every cut in result.over_cap { first_place(offered, kept) < first_place(offered, cut) }
+  }
+
+  ids = without_duplicates(book.flat_map(categories_of))
+  count = min(cap, ids.size)
+  Placement { chosen: ids[..count], over_cap: ids[count..] }
+}
+
+spec fn first_place(ids: [Text], id: Text) -> Int { ids.find(id) else ids.size }
+
+pub fn without_duplicates(ids: [Text]) -> List<Text> {
+  claim every id: Text { result.has(id) == ids.has(id) }
+  claim every i in 0..result.size {
+    every j in 0..i { first_place(ids, result[j]) < first_place(ids, result[i]) }
+  }
+
+  var kept = List<Text>()
+  for id in ids {
+    if not kept.has(id) { kept.push(id) }
+  }
+
+  kept
+}
+
+// A category is borrowed unless one of the book's own subjects is mapped to it.
+pub fn is_borrowed(book: [Ladder], id: Text) -> Bool {
+  claim result == every ladder in book { ladder.is_empty() or not maps_to(ladder[0], id) }
+
+  not book.any(ladder => ladder.first() is some(own) and active_ids(own).has(id))
+}

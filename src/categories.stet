@@ -69,6 +69,10 @@ export mutation delete(edit db: State, edit tx: Tx, store_id: Text, seen: Seen<C
   access.check_may_map(db, tx, store_id)
   saved = category(db, store_id, seen.value.id)
   seen.check_unchanged(saved)
+  if db.mappings.count_by(it => it.category, saved.id) > 0 {
+    fail calls.invalid("Subjects are mapped to this category. Retire it instead.")
+  }
+
   db.categories.remove((store_id, saved.id))
 }
 

@@ -4,6 +4,7 @@ import server/http
 import ./account
 import ./account_mail
 import ./categories
+import ./mappings
 import ./people
 import ./reset
 import ./state { database }
@@ -21,6 +22,7 @@ pub fn config() -> http.Config {
 pub fn add(edit router: backend.Router) {
   account.add_routes(edit router)
   categories.add_routes(edit router)
+  mappings.add_routes(edit router)
   people.add_routes(edit router)
   reset.add_routes(edit router)
   stores.add_routes(edit router)

@@ -41,6 +41,17 @@ pub CategoryIndexes is store.Indexes<InStore, Category> {
   }
 }
 
+// One subject's categories in one store, with the best first. Its key is the store and the subject.
+pub data Mapping { category_ids: List<Text> }
+pub data MappingIndexes { subject: store.Index<Text>, category: store.Index<Text> }
+
+pub MappingIndexes is store.Indexes<InStore, Mapping> {
+  fn add_keys(edit self, key: InStore, mapping: Mapping) {
+    @subject.add(key.1)
+    for id in mapping.category_ids { @category.add(id) }
+  }
+}
+
 // Everyone who is signed in may read all of these rows, so none is private.
 pub type State {
   // By user id. Show these to others, and not email addresses.
@@ -48,11 +59,20 @@ pub type State {
   pub subjects: store.Table<Text, Subject, store.InMemory, SubjectIndexes> = store.Table(),
   pub stores: store.Table<Text, Store, store.InMemory, StoreIndexes> = store.Table(),
   pub categories: store.Table<InStore, Category, store.InMemory, CategoryIndexes> = store.Table(),
+  pub mappings: store.Table<InStore, Mapping, store.InMemory, MappingIndexes> = store.Table(),
 }
 
 pub State is store.Tables
 
 pub fn State.stores_by_code(self) -> List<(Text, Store)> { @stores.all_by(it => it.code).to_list() }
+
+pub fn State.mapped_ids(self, store_id: Str, subject_id: Str) -> List<Text> {
+  @mappings.get((store_id, subject_id))?.category_ids else []
+}
+
+pub fn State.is_active(self, store_id: Str, category_id: Str) -> Bool {
+  @categories.get((store_id, category_id)) is some(category) and not category.is_retired
+}
 
 pub const database = saved_state.Database<State>.new()
 
@@ -73,7 +93,7 @@ pub State is saved_state.Stored {
   // This runs after every change, whichever mutation made it. If a rule is broken, nothing is
   // saved.
   fn rules(before: State, after: State, edit tx: saved_state.Tx) {
-    State { names, subjects, stores, categories } = after
+    State { names, subjects, stores, categories, mappings } = after
     is_chief = tx.role >= Role.chief.rank()
 
     only_own_name = names.all_changes(before.names, (user_id, _, _) => user_id == tx.user_id)
@@ -95,11 +115,27 @@ pub State is saved_state.Stored {
       is_chief or own_categories,
     )
     proved require kept_categories
+
+    own_mappings =
+      mappings.all_changes(before.mappings, (key, _, _) => before.is_assigned(tx, key.0))
+    kept_mappings = tx.keeps_rule(
+      "specialists change mappings only for the stores assigned to them",
+      is_chief or own_mappings,
+    )
+    proved require kept_mappings
+
+    adds_active = mappings.all_changes(before.mappings, ((store_id, subject_id), _, _) => {
+      earlier = before.mapped_ids(store_id, subject_id)
+      after.mapped_ids(store_id, subject_id)
+        .all(id => earlier.has(id) or after.is_active(store_id, id))
+    })
+
+    tx.guard_rule("nobody adds a retired category to a mapping", adds_active)
   }
 
   // These hold of all the rows, so a release also tests them on the rows that it starts with.
   fn invariants(before: State, after: State, edit checks: saved_state.Checks) {
-    State { subjects, stores, categories, .. } = after
+    State { subjects, stores, categories, mappings, .. } = after
 
     is_tree = subjects.all_changes(before.subjects, (id, _, _) => {
       if subjects.has(id) {
@@ -120,6 +156,22 @@ pub State is saved_state.Stored {
         (id, _, row) => row is not none or categories.count_under(id) == 0,
       )
     checks.guard_rule("a category's store exists", has_store)
+
+    is_joined = mappings.all_changes(
+      before.mappings,
+      (key, _, row) => row is none or after.is_sound_mapping(key),
+    )
+    checks.guard_rule("a mapping joins a subject to its store's categories, each once", is_joined)
+
+    none_left = subjects.all_changes(
+      before.subjects,
+      (id, _, row) => row is not none or mappings.count_by(it => it.subject, id) == 0,
+    )
+      and categories.all_changes(
+        before.categories,
+        (key, _, row) => row is not none or mappings.count_by(it => it.category, key.1) == 0,
+      )
+    checks.guard_rule("no mapping outlives its subject or its categories", none_left)
   }
 }
 
@@ -128,6 +180,15 @@ fn State.is_assigned(self, tx: saved_state.Tx, store_id: Str) -> Bool {
   tx.role >= Role.specialist.rank()
     and @stores.get(store_id) is some(row)
     and row.specialist_ids.has(tx.user_id)
+}
+
+fn State.is_sound_mapping(self, key: InStore) -> Bool {
+  (store_id, subject_id) = key
+  ids = @mapped_ids(store_id, subject_id)
+  @subjects.has(subject_id)
+    and ids.all(id => @categories.has((store_id, id)))
+    and 0 < ids.size
+    and Set.of(ids).size == ids.size
 }
 
 // A climb that takes more steps than there are subjects is going round a loop.

@@ -11,6 +11,10 @@ pub fn store_row(code: Str, specialist_ids: List<Text> = []) -> Store {
   Store { label: label(code), cap: 2, specialist_ids }
 }
 
+pub fn map(edit db: State, store_id: Str, subject_id: Str, category_ids: List<Text>) {
+  db.mappings.put((store_id, subject_id), Mapping { category_ids })
+}
+
 // Wei is assigned to JD, and Min to Dangdang.
 fn small_house() -> State {
   var db = State {}
@@ -21,6 +25,7 @@ fn small_house() -> State {
   db.categories.put(("jd", "novels"), Category { label: label("1") })
   db.categories.put(("jd", "legends"), Category { label: label("2"), is_retired: true })
   db.categories.put(("dangdang", "stories"), Category { label: label("1") })
+  map(edit db, "dangdang", "fiction", ["stories"])
   db
 }
 
@@ -68,4 +73,29 @@ test "a category's store exists" {
   }))
 
   expect not is_allowed(:chief, db => db.stores.remove("jd"))
+}
+
+test "specialists change mappings only for the stores assigned to them" (role: Role) {
+  expect is_allowed(role, db => map(edit db, "jd", "wuxia", ["novels"])) == (role is not :colleague)
+  expect is_allowed(role, db => map(edit db, "dangdang", "wuxia", ["stories"])) == (role is :chief)
+  expect is_allowed(role, db => db.mappings.remove(("dangdang", "fiction"))) == (role is :chief)
+}
+
+test "nobody adds a retired category to a mapping" {
+  expect not is_allowed(:chief, db => map(edit db, "jd", "wuxia", ["novels", "legends"]))
+}
+
+test "a mapping joins a subject to its store's categories, each once" {
+  expect not is_allowed(:chief, db => map(edit db, "jd", "gone", ["novels"]))
+  expect not is_allowed(:chief, db => map(edit db, "jd", "wuxia", ["stories"]))
+  expect not is_allowed(:chief, db => map(edit db, "jd", "wuxia", ["novels", "novels"]))
+  expect not is_allowed(:chief, db => map(edit db, "jd", "wuxia", []))
+}
+
+test "no mapping outlives its subject or its categories" {
+  expect not is_allowed(:chief, db => db.categories.remove(("dangdang", "stories")))
+  expect not is_allowed(:chief, db => {
+    db.subjects.remove("wuxia")
+    db.subjects.remove("fiction")
+  })
 }

@@ -53,6 +53,7 @@ export mutation update(
 export mutation delete(_chief: Staff, edit db: State, id: Text, seen: Seen<Settings>) {
   saved = db.stores.get(id) else return
   seen.check_unchanged(Settings(saved))
+  _ = db.mappings.remove_range(:under(id))
   _ = db.categories.remove_range(:under(id))
   db.stores.remove(id)
 }

@@ -12,7 +12,11 @@ fn Details.new(saved: Subject) -> Details {
 }
 
 // A subject as the chief cataloger saw it when they chose to delete it.
-pub data Heading { key id: Text, details: Details }
+pub data Heading { key id: Text, details: Details, mapping_count: Int }
+
+fn Heading.new(db: State, id: Str, saved: Subject) -> Heading {
+  Heading { id, details: Details(saved), mapping_count: db.mappings.count_by(it => it.subject, id) }
+}
 
 // `broader` runs from the top of the tree down to the subject's parent.
 pub data SubjectPage { heading: Heading, broader: List<Label>, has_children: Bool }
@@ -23,7 +27,7 @@ export query outline(_user: User, db: State) -> List<Node> { tree.outline(db) }
 export query one(_user: User, db: State, id: Text) -> SubjectPage? {
   saved = try db.subjects.get(id)
   SubjectPage {
-    heading: Heading { id, details: Details(saved) },
+    heading: Heading(db, id, saved),
     broader: tree.broader_labels(db, id),
     has_children: tree.has_children(db, id),
   }
@@ -45,11 +49,12 @@ export mutation update(_chief: Staff, edit db: State, id: Text, change: Edit<Det
 export mutation delete(_chief: Staff, edit db: State, seen: Seen<Heading>) {
   id = seen.value.id
   saved = db.subjects.get(id) else return
-  seen.check_unchanged(Heading { id, details: Details(saved) })
+  seen.check_unchanged(Heading(db, id, saved))
   if tree.has_children(db, id) {
     fail calls.invalid("Move or delete its narrower subjects first.")
   }
 
+  for key in db.mappings.all_with_key(it => it.subject, id).keys() { db.mappings.remove(key) }
   db.subjects.remove(id)
 }
 

@@ -1,0 +1,61 @@
+// The map from subjects to each store's categories.
+import calls { Seen }
+import server/backend { Tx, User }
+import ../share/labels { Label }
+import ./access
+import ./categories { Category, category }
+import ./crosswalk
+import ./resolving { Resolution, resolve }
+import ./state { Mapping, State }
+import ./tree
+
+// What a specialist needs to map one subject. `own` may have retired categories, and `fallback` is
+// what the subject would borrow if it had no mapping.
+pub data Worksheet {
+  store: Label,
+  subject: Label,
+  broader: List<Label>,
+  own: List<Category>,
+  fallback: List<Category>,
+}
+
+export query worksheet(_user: User, db: State, store_id: Text, subject_id: Text) -> Worksheet {
+  subject = tree.subject(db, subject_id)
+  Worksheet {
+    store: access.store(db, store_id).label,
+    subject: subject.label,
+    broader: tree.broader_labels(db, subject_id),
+    own: db.mapped_ids(store_id, subject_id).map(id => category(db, store_id, id)),
+    fallback: subject.parent_id.map(id => resolve(db, store_id, id).categories) else [],
+  }
+}
+
+// Replaces a subject's mapping in one store, or removes it if there are no categories. `seen` has
+// the categories that it had when the specialist looked.
+export mutation set(
+  edit db: State,
+  edit tx: Tx,
+  store_id: Text,
+  subject_id: Text,
+  seen: Seen<List<Text>>,
+  category_ids: List<Text>,
+) {
+  access.check_may_map(db, tx, store_id)
+  _ = tree.subject(db, subject_id)
+  saved_ids = db.mapped_ids(store_id, subject_id)
+  seen.check_unchanged(saved_ids)
+  for id in category_ids {
+    chosen = category(db, store_id, id)
+    if chosen.is_retired and not saved_ids.has(id) {
+      fail calls.invalid(`“{name}” has been retired. Choose another category.`)
+        .with_value("name", chosen.label.name)
+    }
+  }
+
+  new_ids = crosswalk.without_duplicates(category_ids)
+  if new_ids.is_empty() {
+    db.mappings.remove((store_id, subject_id))
+  } else {
+    db.mappings.put((store_id, subject_id), Mapping { category_ids: new_ids })
+  }
+}

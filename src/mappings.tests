@@ -1,0 +1,121 @@
+import tasks
+import server/scenarios { TestClient, anonymous, kill, start }
+import ./account { signed_in }
+import ./categories { add_category, retire, seen_category }
+import ./main { play }
+import ./people { invited }
+import ./stores { add_store, assign }
+import ./subjects { add_subject, heading_of }
+
+with scenarios
+
+// Wei is assigned to JD, which has Novels and Legends, and not to Dangdang, which has Stories.
+// Wuxia is beneath Fiction, and nothing is mapped.
+pub data House {
+  chief: TestClient,
+  wei: TestClient,
+  jd: Text,
+  dangdang: Text,
+  fiction: Text,
+  wuxia: Text,
+  novels: Text,
+  legends: Text,
+  stories: Text,
+}
+
+pub fn new_house() -> House {
+  (chief, (wei, wei_id)) = (signed_in("chief"), invited("wei", :specialist))
+  (jd, dangdang) = (add_store(chief, "JD", 2, [wei_id]), add_store(chief, "Dangdang"))
+  fiction = add_subject(chief, "F", "Fiction")
+  wuxia = add_subject(chief, "F1", "Wuxia", fiction)
+  novels = add_category(wei, jd, "1", "Novels")
+  legends = add_category(wei, jd, "2", "Legends")
+  stories = add_category(chief, dangdang, "1", "Stories")
+  House { chief, wei, jd, dangdang, fiction, wuxia, novels, legends, stories }
+}
+
+pub fn own_ids(client: TestClient, store_id: Str, subject_id: Str) -> List<Text> {
+  client.send(Server.mappings.worksheet(store_id, subject_id)).own.map(it => it.id)
+}
+
+pub fn map_to(client: TestClient, store_id: Str, subject_id: Str, ids: List<Text>) {
+  seen = Seen.of(own_ids(client, store_id, subject_id))
+  client.send(Server.mappings.set(store_id, subject_id, seen, ids))
+}
+
+fn first_mapping(house: House, category_id: Text) -> calls.ExportCall<()> {
+  Server.mappings.set(house.jd, house.wuxia, Seen.of(List<Text>()), [category_id])
+}
+
+test "a specialist maps only the stores that are assigned to them at the time" {
+  play(() => {
+    house = new_house()
+    House { chief, wei, jd, dangdang, fiction, novels, stories, .. } = house
+    map_to(wei, jd, fiction, [novels])
+    expect map_to(wei, dangdang, fiction, [stories]) fails e
+      and e.message == "This store isn't assigned to you. Ask the chief cataloger."
+    expect map_to(invited("lan").0, jd, fiction, []) fails e and e.kind is :forbidden
+    expect anonymous().send(first_mapping(house, novels)) fails e and e.kind is :signed_out
+
+    assign(chief, jd, [])
+    expect map_to(wei, jd, fiction, []) fails e and e.kind is :forbidden
+    expect own_ids(wei, jd, fiction) == [novels]
+  })
+}
+
+test "a mapping takes only its store's active categories, once each, but may keep a retired one" {
+  play(() => {
+    House { wei, jd, fiction, wuxia, novels, legends, stories, .. } = new_house()
+    expect map_to(wei, jd, fiction, [stories]) fails e and e.kind is :not_found
+    map_to(wei, jd, fiction, [legends, novels, legends])
+    expect own_ids(wei, jd, fiction) == [legends, novels]
+
+    retire(wei, jd, legends)
+    expect map_to(wei, jd, wuxia, [legends]) fails e and e.message.contains("has been retired")
+    map_to(wei, jd, fiction, [novels, legends])
+  })
+}
+
+test "a mapped category can't be deleted, and a deleted subject or store takes its mappings" {
+  play(() => {
+    House { chief, jd, fiction, wuxia, novels, legends, .. } = new_house()
+    unmapped = Seen.of(heading_of(chief, wuxia))
+    map_to(chief, jd, wuxia, [legends])
+    deleting = Server.categories.delete(jd, seen_category(chief, jd, legends))
+    expect chief.send(deleting) fails e and e.message.contains("Retire it")
+    expect chief.send(Server.subjects.delete(unmapped)) fails e and e.code == "changed_elsewhere"
+    chief.send(Server.subjects.delete(Seen.of(heading_of(chief, wuxia))))
+    chief.send(deleting)
+
+    map_to(chief, jd, fiction, [novels])
+    chief.send(Server.stores.delete(jd, Seen.of(chief.send(Server.stores.one(jd)).settings)))
+    expect heading_of(chief, fiction).mapping_count == 0
+  })
+}
+
+test "of two people who map a subject at once, one is saved and the other is refused" {
+  play(() => {
+    house = new_house()
+    (clients, ids) = ([house.chief, house.wei], [house.novels, house.legends])
+    replies = simulate(
+      only: [],
+      () => tasks.map_index(2, i => clients[i].post_call(first_mapping(house, ids[i]))),
+    )
+    winner = replies.find_where(reply => reply.status() == 200) else panic("neither was saved")
+    expect replies[1 - winner].contains("changed_elsewhere")
+    expect own_ids(house.wei, house.jd, house.wuxia) == [ids[winner]]
+  })
+}
+
+test "a mapping is saved though the server crashes or its disk fails, and outlasts a restart" {
+  set_time_limit(5m)
+  play(() => {
+    house = new_house()
+    same_call = house.wei.with_header("idempotency-key", "first-mapping")
+    _ = simulate(() => same_call.post_call(first_mapping(house, house.novels)))
+    same_call.send(first_mapping(house, house.novels))
+    kill()
+    start([])
+    expect own_ids(house.wei, house.jd, house.wuxia) == [house.novels]
+  })
+}

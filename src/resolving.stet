@@ -1,0 +1,59 @@
+// Finds what one subject gets from one store, by feeding the saved rows to the crosswalk's rule.
+import ../share/labels { Label }
+import ./categories { Category, category }
+import ./crosswalk { Ladder, Link, Rung }
+import ./state { State }
+import ./tree
+
+fn rung(db: State, store_id: Text, subject_id: Text) -> Rung {
+  claim result.subject_id == subject_id
+  claim result.links.map(link => link.category_id)
+    == (db.mappings.row((store_id, subject_id))?.category_ids else [])
+  claim every link in result.links {
+    link.is_retired == (db.categories.row((store_id, link.category_id))?.is_retired != false)
+  }
+
+  links = db.mapped_ids(store_id, subject_id)
+    .map(id => Link { category_id: id, is_retired: not db.is_active(store_id, id) })
+  Rung { subject_id, links }
+}
+
+pub fn ladder(db: State, store_id: Text, subject_id: Text) -> Ladder {
+  tree.lineage(db, subject_id).map(id => rung(db, store_id, id))
+}
+
+pub type Fit = exact | borrowed | unmapped
+
+pub fn fit_of(rungs: Ladder) -> Fit {
+  match crosswalk.nearest_mapped(rungs) {
+    some(0) => :exact
+    some(_) => :borrowed
+    none => :unmapped
+  }
+}
+
+// `lender` is the broader subject whose mapping is borrowed, and `skipped` has the retired
+// categories that were passed over on the way.
+pub data Resolution {
+  fit: Fit,
+  categories: List<Category>,
+  lender: Label?,
+  skipped: List<Category>,
+}
+
+pub fn resolve(db: State, store_id: Text, subject_id: Text) -> Resolution {
+  rungs = ladder(db, store_id, subject_id)
+  nearest = crosswalk.nearest_mapped(rungs)
+  passed = rungs[..(nearest.map(at => at + 1) else rungs.size)].flat_map(it => it.links)
+  skipped_ids = passed.filter(link => link.is_retired).map(link => link.category_id)
+  Resolution {
+    fit: fit_of(rungs),
+    categories: crosswalk.categories_of(rungs).map(id => category(db, store_id, id)),
+    lender: if nearest is some(at) and at > 0 {
+      tree.subject(db, rungs[at].subject_id).label
+    } else {
+      none
+    },
+    skipped: crosswalk.without_duplicates(skipped_ids).map(id => category(db, store_id, id)),
+  }
+}

@@ -32,6 +32,7 @@ h1 { font-size: 1.875rem }
 /* Forms */
 .form-dialog { width: 36rem }
 .label-fields { display: grid; grid-template-columns: 1fr 2.5fr; gap: 1rem }
+.pasted { min-height: 10rem; max-height: 45vh; white-space: pre; tab-size: 16 }
 
 /* Subjects */
 .subject-tree { max-height: 62vh }

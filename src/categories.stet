@@ -2,7 +2,7 @@
 import calls { Edit, Seen }
 import fields
 import server/backend { Tx, User }
-import ../share/labels { Label, text_key }
+import ../share/labels { Label }
 import ./access
 import ./state { State }
 
@@ -77,8 +77,7 @@ export mutation delete(edit db: State, edit tx: Tx, store_id: Text, seen: Seen<C
 }
 
 fn check_code_is_free(db: State, store_id: Str, id: Str, code: Str) {
-  if db.categories.find(it => it.code, (store_id, text_key(code))) is some(((_, other_id), _))
-      and other_id != id {
+  if db.category_with_code(store_id, code) is some(other_id) and other_id != id {
     fail calls.invalid("Another of this store's categories has that code.", field: "code")
   }
 }

@@ -5,6 +5,7 @@ import ./account
 import ./account_mail
 import ./categories
 import ./mappings
+import ./pasting
 import ./people
 import ./reset
 import ./state { database }
@@ -23,6 +24,7 @@ pub fn add(edit router: backend.Router) {
   account.add_routes(edit router)
   categories.add_routes(edit router)
   mappings.add_routes(edit router)
+  pasting.add_routes(edit router)
   people.add_routes(edit router)
   reset.add_routes(edit router)
   stores.add_routes(edit router)

@@ -66,6 +66,14 @@ pub State is store.Tables
 
 pub fn State.stores_by_code(self) -> List<(Text, Store)> { @stores.all_by(it => it.code).to_list() }
 
+pub fn State.subject_with_code(self, code: Str) -> Text? {
+  @subjects.find(it => it.code, text_key(code)).map(((id, _)) => id)
+}
+
+pub fn State.category_with_code(self, store_id: Str, code: Str) -> Text? {
+  @categories.find(it => it.code, (store_id, text_key(code))).map(((key, _)) => key.1)
+}
+
 pub fn State.mapped_ids(self, store_id: Str, subject_id: Str) -> List<Text> {
   @mappings.get((store_id, subject_id))?.category_ids else []
 }

@@ -1,7 +1,7 @@
 // The house's tree of subjects, which the chief cataloger keeps.
 import calls { Edit, Seen }
 import server/backend { Staff, Tx, User }
-import ../share/labels { Label, text_key }
+import ../share/labels { Label }
 import ./state { State, Subject }
 import ./tree { Node }
 
@@ -60,8 +60,7 @@ export mutation delete(_chief: Staff, edit db: State, seen: Seen<Heading>) {
 
 // Returns the row to save under `id`, or refuses the details.
 fn checked(db: State, id: Str, details: Details) -> Subject {
-  if db.subjects.find(it => it.code, text_key(details.label.code)) is some((other_id, _))
-      and other_id != id {
+  if db.subject_with_code(details.label.code) is some(other_id) and other_id != id {
     fail calls.invalid("Another subject has that code.", field: "label.code")
   }
 

@@ -10,6 +10,7 @@ import ../../src/stores { Storefront }
 import ./category_form { CategoryEditor, NewCategory }
 import ./layout { IconButton }
 import ./names { OfficialName, name_of }
+import ./paste_button { PasteButton }
 import ./words { say }
 
 data Row { category: Category, name: Text, status: Text }
@@ -53,6 +54,7 @@ pub view CategoriesTab(store: Storefront) {
   >
     view buttons() {
       if store.may_map {
+        <PasteButton into={:categories(store.id)}/>
         <button class="primary" on.click={@is_adding = true}>
           <Icon name={icons.plus}/>{translate("Add category")}
         </button>

@@ -8,6 +8,7 @@ import ../../src/subjects
 import ../../src/tree { Node }
 import ./layout { Shell }
 import ./names { name_of }
+import ./paste_button { PasteButton }
 import ./subject_form { NewSubject }
 import ./subject_panel { SubjectPanel }
 
@@ -24,6 +25,7 @@ view SubjectsScreen(edit open: Text = "") at "/" in Shell {
       <p>{translate("The house's own headings, from the broadest to the narrowest.")}</p>
     </hgroup>
     if @me.is_chief {
+      <PasteButton into={:subjects}/>
       <button class="primary" on.click={@is_adding = true}>
         <Icon name={icons.plus}/>{translate("Add subject")}
       </button>

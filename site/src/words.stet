@@ -2,14 +2,15 @@
 
 import messages
 
-pub table Words               | text: Literal? {
-  delete_question(name: Text) | `Delete “{name}”?`
-  cap(count: Int)             | `Up to {count, plural, one {# category} other {# categories}} a book`
-  retire_question(name: Text) | `Retire “{name}”?`
-  edit_named(name: Text)      | `Edit {name}`
-  retire_named(name: Text)    | `Retire {name}`
-  restore_named(name: Text)   | `Restore {name}`
-  delete_named(name: Text)    | `Delete {name}`
+pub table Words                    | text: Literal? {
+  delete_question(name: Text)      | `Delete “{name}”?`
+  cap(count: Int)                  | `Up to {count, plural, one {# category} other {# categories}} a book`
+  retire_question(name: Text)      | `Retire “{name}”?`
+  edit_named(name: Text)           | `Edit {name}`
+  retire_named(name: Text)         | `Retire {name}`
+  restore_named(name: Text)        | `Restore {name}`
+  delete_named(name: Text)         | `Delete {name}`
+  pasted(added: Int, skipped: Int) | `Added {added}.{skipped, plural, =0 {} one { Skipped # that was already there.} other { Skipped # that were already there.}}`
 }
 
 pub Words is translated

@@ -1,0 +1,61 @@
+// A button that opens a dialog for rows copied out of a spreadsheet.
+import icons { Icon }
+import messages { translate }
+import widgets/toasts
+import ../../src/pasting
+import ./forms { FormDialog, SaveOrCancel }
+import ./words { say }
+
+pub type Destination = subjects | categories(store_id: Text)
+
+pub view PasteButton(into: Destination) {
+  var is_open = false
+
+  fn add(rows: Text) {
+    tally = match into {
+      :subjects => await Server.pasting.add_subjects(rows)
+      :categories(store_id) => await Server.pasting.add_categories(store_id, rows)
+    }
+
+    toasts.show(say(:pasted(tally.added, tally.skipped)), kind: :success)
+    @is_open = false
+  }
+
+  <button on.click={@is_open = true}>
+    <Icon name={icons.clipboard_paste}/>{translate("Paste a list")}
+  </button>
+  if @is_open {
+    <FormDialog title={translate("Paste from a spreadsheet")} on.close={@is_open = false}>
+      <form on.submit={await add(form)}>
+        <p>{instructions(into)}</p>
+        <textarea
+          name="rows"
+          class="pasted"
+          aria-label={translate("Rows")}
+          placeholder={example(into)}
+          required
+          autofocus
+        ></textarea>
+        <p class="muted">
+          {translate("Leave out the header row. A row whose code is already here is skipped.")}
+        </p>
+        <SaveOrCancel on.cancel={@is_open = false}/>
+      </form>
+    </FormDialog>
+  }
+}
+
+fn instructions(into: Destination) -> Text {
+  match into {
+    :subjects => translate(
+      "Copy four columns: code, name, English name, and the broader subject's code. The last two may be empty."
+    )
+    :categories(_) =>
+      translate("Copy three columns: code, name and English name. The last may be empty.")
+  }
+}
+
+table example(into: Destination) -> Str {
+  :subjects      => "A\t艺术\tArt\nA1\t书法\tCalligraphy\tA"
+  :categories(_) => "1010\t科幻小说\tScience fiction"
+}

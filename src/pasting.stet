@@ -1,0 +1,83 @@
+// Adds many subjects or categories at once, from rows that were copied out of a spreadsheet. A row
+// whose code is already saved is skipped, and one bad row stops the whole paste.
+import calls
+import unicode
+import extra/data_table/clipboard_text
+import server/backend { Staff, Tx }
+import ../share/labels { Code, EnglishName, Label, Name, text_key }
+import ./access
+import ./state { Category, State, Subject }
+
+pub data Tally { added: Int, skipped: Int }
+
+// The columns are a code, a name, an English name and the code of a broader subject.
+export mutation add_subjects(_chief: Staff, edit db: State, edit tx: Tx, rows: Text) -> Tally {
+  insert_subjects(edit db, edit tx, rows)
+}
+
+// The columns are a code, a name and an English name.
+export mutation add_categories(edit db: State, edit tx: Tx, store_id: Text, rows: Text) -> Tally {
+  access.check_may_map(db, tx, store_id)
+  insert_categories(edit db, edit tx, store_id, rows)
+}
+
+pub fn insert_subjects(edit db: State, edit tx: Tx, rows: Str) -> Tally {
+  lines = read_lines(rows)
+  new_lines = lines.filter(line => db.subject_with_code(line.label.code) is none)
+  for line in new_lines {
+    parent_id = db.subject_with_code(line.parent_code)
+    if parent_id is none and not line.parent_code.is_empty() {
+      refusal = calls.invalid(`Row {row}'s broader subject isn't in the tree or in a row above it.`)
+      fail refusal.with_value("row", "{line.number}")
+    }
+
+    db.subjects.insert(tx.new_id(), Subject { label: line.label, parent_id })
+  }
+
+  Tally { added: new_lines.size, skipped: lines.size - new_lines.size }
+}
+
+pub fn insert_categories(edit db: State, edit tx: Tx, store_id: Str, rows: Str) -> Tally {
+  lines = read_lines(rows)
+  new_lines = lines.filter(line => db.category_with_code(store_id, line.label.code) is none)
+  for line in new_lines {
+    db.categories.insert((store_id, tx.new_id()), Category { label: line.label })
+  }
+
+  Tally { added: new_lines.size, skipped: lines.size - new_lines.size }
+}
+
+data Line { number: Int, label: Label, parent_code: Text }
+
+fn read_lines(rows: Str) -> List<Line> {
+  var lines = List<Line>(), codes = Set<Text>()
+  for index, cells in clipboard_text.read(rows) {
+    number = index + 1
+    if cells.all(text => unicode.trim(text).is_empty()) { continue }
+    label = read_label(cells) else {
+      refusal = calls.invalid(
+        `Row {row} needs a code of up to 40 characters, a tab, and a name of up to 200.`
+      )
+      fail refusal.with_value("row", "{number}")
+    }
+
+    if not codes.add(text_key(label.code)) {
+      fail calls.invalid(`Row {row} repeats the code of a row above it.`)
+        .with_value("row", "{number}")
+    }
+
+    lines.push(Line { number, label, parent_code: cell(cells, 3) })
+  }
+
+  lines
+}
+
+fn read_label(cells: [Text]) -> Label? {
+  Label {
+    code: try Code.of(cell(cells, 0)),
+    name: try Name.of(cell(cells, 1)),
+    english: try EnglishName.of(cell(cells, 2)),
+  }
+}
+
+fn cell(cells: [Text], column: Size) -> Text { unicode.trim(cells.get(column) else "") }

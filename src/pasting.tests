@@ -1,0 +1,58 @@
+import test_tabs { css }
+import server/scenarios
+import ./main { play }
+import ./mappings { new_house }
+import ./subjects
+
+test "cells are trimmed, and a blank row is left out but still counted" {
+  expect read_lines(" A \t艺术　\tArt\r\n\t\r\nA1\t书法\t\tA\r\n") == [
+    Line { number: 1, label: Label { code: "A", name: "艺术", english: "Art" }, parent_code: "" },
+    Line { number: 3, label: Label { code: "A1", name: "书法" }, parent_code: "A" },
+  ]
+}
+
+test "any text is read or refused, and never panics" (rows: Text) {
+  _ = read_lines(rows) catch e { expect e.kind is :invalid }
+}
+
+test "a bad row is named and stops the paste, and saved codes are skipped"
+    with scenarios, test_tabs {
+  play(() => {
+    chief = new_house().chief
+    tab = chief.open_tab("/")
+    tab.click("Paste a list")
+    for (rows, complaint) in [
+      ("P\tPoetry\nP1", "Row 2 needs a code"),
+      ("P\tPoetry\np\tPlays", "Row 2 repeats the code"),
+      ("P\tPoetry\nP1\tOdes\t\tP1", "Row 2's broader subject isn't in the tree"),
+    ] {
+      tab.type("Rows", rows)
+      tab.click("Save")
+      expect tab.has_text(css("dialog"), complaint)
+      expect chief.send(Server.subjects.outline()).size == 2
+    }
+
+    tab.type("Rows", "F\tRenamed\nF2\tMystery\t\tF\nF21\tSpies\t\tf2")
+    tab.click("Save")
+    expect tab.is_visible("Added 2. Skipped 1 that was already there.")
+    outline = chief.send(Server.subjects.outline()).map(node => "{node.label.name}:{node.depth}")
+    expect outline.join(" ") == "Fiction:0 Wuxia:1 Mystery:1 Spies:2"
+  })
+}
+
+test "a specialist pastes categories into their own store, and no other" with scenarios, test_tabs {
+  play(() => {
+    house = new_house()
+    tab = house.wei.open_tab("/stores/{house.jd}?tab=categories")
+    tab.click("Paste a list")
+    tab.type("Rows", "1\tRenamed\n3\t诗歌")
+    tab.click("Save")
+    expect tab.texts(css("tbody td:first-child")) == ["Novels", "Legends", "诗歌"]
+
+    trespass = each(
+      Server.pasting.add_categories(house.dangdang, "3\t诗歌"),
+      Server.pasting.add_subjects("3\t诗歌"),
+    )
+    expect house.wei.send(trespass) fails e and e.kind is :forbidden
+  })
+}

@@ -8,6 +8,7 @@ import ./mappings
 import ./pasting
 import ./people
 import ./reset
+import ./sample
 import ./state { database }
 import ./stores
 import ./subjects
@@ -27,6 +28,7 @@ pub fn add(edit router: backend.Router) {
   pasting.add_routes(edit router)
   people.add_routes(edit router)
   reset.add_routes(edit router)
+  sample.add_routes(edit router)
   stores.add_routes(edit router)
   subjects.add_routes(edit router)
   backend.add_sign_out(edit router, database)

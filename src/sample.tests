@@ -1,0 +1,32 @@
+import server/scenarios { TestClient }
+import ./account { signed_in }
+import ./main { play }
+import ./people { invited }
+import ./stores
+import ./subjects
+
+pub fn chief_with_sample() -> TestClient {
+  chief = signed_in("chief")
+  chief.send(Server.sample.load())
+  chief
+}
+
+pub fn subject_coded(client: TestClient, code: Str) -> Text {
+  client.send(Server.subjects.outline()).first_where(it => it.label.code == code)?.id
+    else panic("there's no such subject")
+}
+
+pub fn store_coded(client: TestClient, code: Str) -> Text {
+  client.send(Server.stores.list()).first_where(it => it.settings.label.code == code)?.id
+    else panic("there's no such store")
+}
+
+test "only the chief loads the sample, and only into an empty app" with scenarios {
+  play(() => {
+    expect invited("wei", :specialist).0.send(Server.sample.load()) fails e and e.kind is :forbidden
+    chief = chief_with_sample()
+    expect chief.send(Server.sample.load()) fails e and e.kind is :invalid
+    expect chief.send(Server.subjects.outline()).size == 36
+    expect chief.send(Server.stores.list()).size == 4
+  })
+}

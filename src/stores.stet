@@ -26,9 +26,11 @@ fn storefront(db: State, user: User, id: Str) -> Storefront {
   }
 }
 
-export query list(user: User, db: State) -> List<Storefront> {
+pub fn storefronts(db: State, user: User) -> List<Storefront> {
   db.stores_by_code().map(((id, _)) => storefront(db, user, id))
 }
+
+export query list(user: User, db: State) -> List<Storefront> { storefronts(db, user) }
 
 export query one(user: User, db: State, id: Text) -> Storefront { storefront(db, user, id) }
 

@@ -28,6 +28,13 @@ h1 { font-size: 1.875rem }
 /* Labels */
 .aside, .trail { font-size: .8125rem; font-weight: 400; color: var(--muted-foreground) }
 .code { font: .75rem ui-monospace, monospace }
+.named { display: grid; flex: 1; min-width: 0; overflow-wrap: anywhere }
+.named strong { font-weight: 600 }
+
+/* A list whose order matters has a number before each name. */
+.ranked { counter-reset: rank }
+.ranked .named { position: relative; padding-inline-start: 1.6rem }
+.ranked .named::before { counter-increment: rank; content: counter(rank); position: absolute; inset-inline-start: 0; font-weight: 700; color: var(--primary-text) }
 
 /* Forms */
 .form-dialog { width: 36rem }
@@ -51,6 +58,16 @@ h1 { font-size: 1.875rem }
 .store-card h2 a::after { content: ""; position: absolute; inset: 0 }
 .facts { display: flex; flex-wrap: wrap; gap: .25rem 1rem; font-size: .875rem; color: var(--muted-foreground) }
 .facts > span { display: inline-flex; align-items: center; gap: .35rem }
+
+/* Looking up a book */
+.answers[aria-busy=true] { opacity: .5; transition: opacity .2s .2s }
+.places { margin: 0; font-size: .8125rem }
+.filings { margin: 0; padding: 0; list-style: none }
+.filings li { display: flex; align-items: start; gap: .5rem; margin: 0; padding-block: .6rem; border-top: 1px solid var(--border) }
+.left-out { display: grid; grid-template-columns: auto 1fr; gap: .25rem .75rem; margin: auto 0 0; padding: .6rem .75rem; border-radius: var(--radius); background: var(--muted); font-size: .8125rem }
+.left-out:not(:has(dt)) { display: none }
+.how-it-works { padding: 2rem; border: 1px dashed var(--input); border-radius: var(--radius) }
+.how-it-works dl { display: grid; grid-template-columns: auto 1fr; gap: 1rem }
 
 /* Signing in */
 .entrance { max-width: 28rem; padding-top: 12vh }

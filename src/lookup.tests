@@ -1,5 +1,10 @@
-import server/scenarios { anonymous }
+import test_tabs { BrowserTab, css }
+import server/scenarios { anonymous, becomes_true, wait }
+import ./account { signed_in }
+import ./categories { retire }
 import ./main { play }
+import ./mappings { map_to, new_house }
+import ./people { invited }
 import ./sample { chief_with_sample, subject_coded }
 import ./state { label, map, subject_row }
 
@@ -65,5 +70,74 @@ test "a lookup drops repeated and deleted subjects, and refuses too many or a vi
     expect chief.send(Server.lookup.answer(List.filled(20, wuxia))).stores.size == 4
     expect chief.send(Server.lookup.answer(List.filled(21, wuxia))) fails e and e.kind is :invalid
     expect anonymous().send(Server.lookup.answer([wuxia])) fails e and e.kind is :signed_out
+  })
+}
+
+// ## Through the page
+
+fn pick(tab: BrowserTab, typed: Str) {
+  tab.type("Find a subject", typed)
+  tab.press("enter")
+}
+
+// Returns the texts of some parts of one store's card.
+fn card(tab: BrowserTab, store: Str, parts: Str = "strong, .fit") -> Text {
+  tab.texts(css(".answer[aria-label='{store}'] :is({parts})")).join("; ")
+}
+
+test "a colleague picks three subjects, and sees what each store takes and why"
+    with scenarios, test_tabs {
+  play(() => {
+    signed_in("chief").open_tab("/").click("Load a sample")
+    tab = invited("lan").0.open_tab("/")
+    for typed in ["赛博", "wuxia", "E31"] { pick(tab, typed) }
+
+    expect card(tab, "Cloud Books")
+      == "Science fiction; Borrowed; Novels; Borrowed; Martial arts; Exact"
+    expect card(tab, "Cloud Books", "dt, dd") == "Over the cap; Arts; Retired; Web novels"
+    expect card(tab, "Green Bamboo", ".trail")
+      == "For Cyberpunk, from Science fiction; For Wuxia, from Fiction"
+    expect card(tab, "Inkwell Reader", "strong, dt, dd")
+      == "Sci-fi; Over the cap; Wuxia and xianxia; Unmapped; Kunqu"
+    expect card(tab, "The Cape Bookshop", ".places, strong")
+      == "3 of 5 allowed; Genre fiction; Chinese-language writing; Art and design"
+
+    tab.click("Copy the categories for Green Bamboo")
+    expect tab.copied() == "01.03.41\t科幻与奇幻\n01.03\t小说"
+  })
+}
+
+test "the answer follows the order of the subjects, which is kept in the link"
+    with scenarios, test_tabs {
+  play(() => {
+    tab = chief_with_sample().open_tab("/?subjects=gone")
+    expect tab.has_text(css(".alert"), "has been deleted")
+    for typed in ["A11", "A12"] { pick(tab, typed) }
+    expect card(tab, "Inkwell Reader") == "Sci-fi; Exact" and tab.count(css(".alert")) == 0
+
+    tab.focus("Move Wuxia")
+    for key in ["space", "up", "space"] { tab.press(key) }
+    wait(1s)
+    tab.reload()
+    expect card(tab, "Inkwell Reader") == "Wuxia and xianxia; Exact"
+    tab.click("Remove Wuxia")
+    expect card(tab, "Inkwell Reader") == "Sci-fi; Exact"
+    tab.click("Clear")
+    expect tab.count(css(".answer")) == 0
+  })
+}
+
+test "an open lookup follows a category that's retired and restored" with scenarios, test_tabs {
+  play(() => {
+    house = new_house()
+    map_to(house.wei, house.jd, house.fiction, [house.novels])
+    map_to(house.wei, house.jd, house.wuxia, [house.legends])
+    tab = house.chief.open_tab("/?subjects={house.wuxia}")
+    expect card(tab, "JD") == "Legends; Exact"
+    expect card(tab, "Dangdang", ".alert") == "This book has no category here."
+    retire(house.wei, house.jd, house.legends)
+    expect becomes_true(15s, () => card(tab, "JD") == "Novels; Borrowed")
+    retire(house.wei, house.jd, house.legends, is_retired: false)
+    expect becomes_true(15s, () => card(tab, "JD") == "Legends; Exact")
   })
 }

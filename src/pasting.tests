@@ -19,7 +19,7 @@ test "a bad row is named and stops the paste, and saved codes are skipped"
     with scenarios, test_tabs {
   play(() => {
     chief = new_house().chief
-    tab = chief.open_tab("/")
+    tab = chief.open_tab("/subjects")
     tab.click("Paste a list")
     for (rows, complaint) in [
       ("P\tPoetry\nP1", "Row 2 needs a code"),

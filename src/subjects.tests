@@ -93,7 +93,7 @@ test "the chief builds a branch, moves a subject and deletes it" with test_tabs 
   play(() => {
     chief = signed_in("chief")
     _ = add_subject(chief, "H", "History")
-    tab = chief.open_tab("/")
+    tab = chief.open_tab("/subjects")
     tab.click("Add subject")
     tab.type("Code", "h")
     tab.type("Name", "小说")
@@ -124,7 +124,7 @@ test "the chief builds a branch, moves a subject and deletes it" with test_tabs 
 test "a colleague is offered no way to change the tree" with test_tabs {
   play(() => {
     history = add_subject(signed_in("chief"), "H", "History")
-    tab = invited("lan").0.open_tab("/?open={history}")
+    tab = invited("lan").0.open_tab("/subjects?open={history}")
     expect tab.texts(css(".subject h2")) == ["History"]
     for button in ["Add subject", "Add narrower", "Edit subject", "Delete subject"] {
       expect not tab.is_visible(button)

@@ -5,6 +5,7 @@ import messages { translate }
 import site
 import ./layout { Entrance }
 import ./account_screen
+import ./lookup_screen
 import ./people_screen
 import ./reset_screens
 import ./sign_in { SignInForm }

@@ -41,7 +41,10 @@ pub view Shell(children: view()) in Layout {
     <header>
       <Brand/>
       <nav>
-        <NavLink section="" href="/"><Icon name={icons.list_tree}/>{translate("Subjects")}</NavLink>
+        <NavLink section="" href="/"><Icon name={icons.book_open}/>{translate("Look up")}</NavLink>
+        <NavLink section="subjects" href="/subjects">
+          <Icon name={icons.list_tree}/>{translate("Subjects")}
+        </NavLink>
         <NavLink section="stores" href="/stores">
           <Icon name={icons.store}/>{translate("Stores")}
         </NavLink>

@@ -1,6 +1,8 @@
-// How a label is shown.
+// How labels, stores and fits are shown.
 import locale
+import messages { translate }
 import ../../share/labels { Label }
+import ../../src/resolving { Fit }
 
 pub fn is_chinese() -> Bool { locale.language().starts_with("zh") }
 
@@ -29,4 +31,22 @@ pub view StoreMark(label: Label) {
   hue = label.code.bytes.sum(byte => Int(byte)) % 6 + 1
 
   <span class="badge store-mark hue-{hue}" aria-hidden="true">{label.code.first_bytes(3)}</span>
+}
+
+pub fn fit_name(fit: Fit) -> Text {
+  match fit {
+    :exact => translate("Exact")
+    :borrowed => translate("Borrowed")
+    :unmapped => translate("Unmapped")
+  }
+}
+
+pub table fit_tone(fit: Fit) -> Literal {
+  :exact    => "success"
+  :borrowed => "warning"
+  :unmapped => "danger"
+}
+
+pub view FitBadge(fit: Fit) {
+  <span class="badge fit {fit_tone(fit)}">{fit_name(fit)}</span>
 }

@@ -6,13 +6,14 @@ import extra/viewers/trees
 import ../../src/account
 import ../../src/subjects
 import ../../src/tree { Node }
+import ./book_subjects { SubjectSearch }
 import ./layout { Shell }
 import ./names { name_of }
 import ./paste_button { PasteButton }
 import ./subject_form { NewSubject }
 import ./subject_panel { SubjectPanel }
 
-view SubjectsScreen(edit open: Text = "") at "/" in Shell {
+view SubjectsScreen(edit open: Text = "") at "/subjects" in Shell {
   live me = await Server.account.me()
   live nodes = await Server.subjects.outline()
   live subject = await Server.subjects.one(@open)
@@ -69,6 +70,7 @@ view SubjectTree(nodes: List<Node>, selected: Str, on.select: Text) {
   )
 
   <div class="card stack side-pane">
+    <SubjectSearch on.pick={on.select(value)}/>
     <tree_view.Rows class="subject-tree" tree={@branches} label={translate("Subjects")}/>
   </div>
 }

@@ -1,0 +1,92 @@
+// Picks a book's subjects, and puts them in order.
+import calls
+import icons { Icon }
+import messages { translate }
+import extra/sortable { Sortable }
+import widgets/combobox { Combobox }
+import ../../share/books { max_subjects }
+import ../../src/lookup { Answer, BookSubject }
+import ./layout { IconButton }
+import ./names { Aside, name_of, trail }
+import ./words { say }
+
+// `ids` changes at once, and `answer` follows when the server has replied.
+pub view BookSubjects(ids: List<Text>, answer: Answer, on.change: List<Text>) {
+  live picked =
+    ids.filter_map(id => answer.subjects.first_where(it => it.id == id).map(it => copy it))
+
+  // Each change begins from this, which leaves out the subjects that are known to be deleted.
+  live kept_ids = ids.filter(id => not answer.asked.has(id) or @picked.any(it => it.id == id))
+
+  fn reorder(move: sortable.Move<Text>) {
+    var moved = copy @kept_ids
+    move.apply(edit moved, id => id)
+    on.change(moved)
+  }
+
+  <div class="card stack side-pane">
+    <header class="row">
+      <h2>{translate("The book's subjects")}</h2>
+      if not ids.is_empty() {
+        <button class="link end" on.click={on.change([])}>{translate("Clear")}</button>
+      }
+    </header>
+    if ids.size < max_subjects {
+      <SubjectSearch picked_ids={ids} on.pick={on.change(@kept_ids + [value])}/>
+    } else {
+      <p class="muted">{translate("That's as many subjects as one book can have.")}</p>
+    }
+    if not @picked.is_empty() {
+      <Sortable
+        class="ranked"
+        items={@picked}
+        id={subject => subject.id}
+        name={subject => name_of(subject.label)}
+        label={translate("The book's subjects")}
+        on.move={reorder(value)}
+      >
+        view row(subject) {
+          <SubjectText subject={subject}/>
+          <IconButton
+            label={say(:remove_named(name_of(subject.label)))}
+            on.click={on.change(@kept_ids.filter(id => id != subject.id))}
+          >
+            <Icon name={icons.x}/>
+          </IconButton>
+        }
+      </Sortable>
+    }
+    <small class="muted">{translate("The most important comes first. Drag to reorder.")}</small>
+  </div>
+}
+
+pub view SubjectSearch(picked_ids: List<Text> = [], on.pick: Text) {
+  var typed = ""
+  live latest = Server.lookup.suggest(@typed)
+  live found = calls.keep_previous(@latest)
+  live options = (@found.value else []).filter(it => not picked_ids.has(it.id))
+
+  // Options for earlier typing are disabled, so that a quick Enter can't pick the wrong one.
+  <Combobox
+    aria-label={translate("Find a subject")}
+    placeholder={translate("Find a subject by name or code")}
+    mode={:auto_highlight}
+    text={@typed}
+    options={@options}
+    disabled={@options.filter(_ => @found.is_stale)}
+    on.input={@typed = value}
+    on.pick={
+      @typed = ""
+      on.pick(value.id)
+    }
+  >
+    view row(subject) { <SubjectText subject={subject}/> }
+  </Combobox>
+}
+
+view SubjectText(subject: BookSubject) {
+  <div class="named">
+    <span><strong>{name_of(subject.label)}</strong> " " <Aside label={subject.label}/></span>
+    if not subject.broader.is_empty() { <small class="trail">{trail(subject.broader)}</small> }
+  </div>
+}

@@ -19,6 +19,8 @@ h1 { font-size: 1.875rem }
 .seal svg { width: 1.05rem; height: 1.05rem; color: white }
 .me { display: flex; align-items: center; gap: .5rem; line-height: 1.2; color: inherit; text-decoration: none }
 .me small { display: block; color: var(--muted-foreground) }
+.card.stack { --gap: .75rem }
+.card.stack > :is(header, ul) { margin-block: 0 }
 .short-form { max-width: 26rem }
 
 .two-panes { display: grid; grid-template-columns: 22rem minmax(0, 1fr); gap: 1.5rem; align-items: start }
@@ -27,12 +29,14 @@ h1 { font-size: 1.875rem }
 
 /* Labels */
 .aside, .trail { font-size: .8125rem; font-weight: 400; color: var(--muted-foreground) }
+.aside { display: inline-block }
 .code { font: .75rem ui-monospace, monospace }
 .named { display: grid; flex: 1; min-width: 0; overflow-wrap: anywhere }
 .named strong { font-weight: 600 }
 
 /* A list whose order matters has a number before each name. */
-.ranked { counter-reset: rank }
+.ranked { counter-reset: rank; margin: 0 }
+ul.ranked .named { margin-block: .35rem }
 .ranked .named { position: relative; padding-inline-start: 1.6rem }
 .ranked .named::before { counter-increment: rank; content: counter(rank); position: absolute; inset-inline-start: 0; font-weight: 700; color: var(--primary-text) }
 
@@ -60,11 +64,14 @@ h1 { font-size: 1.875rem }
 .facts > span { display: inline-flex; align-items: center; gap: .35rem }
 
 /* Looking up a book */
-.answers[aria-busy=true] { opacity: .5; transition: opacity .2s .2s }
+.answers[inert] { opacity: .5; transition: opacity .2s .2s }
 .places { margin: 0; font-size: .8125rem }
-.filings { margin: 0; padding: 0; list-style: none }
-.filings li { display: flex; align-items: start; gap: .5rem; margin: 0; padding-block: .6rem; border-top: 1px solid var(--border) }
+.filings { padding: 0; list-style: none }
+.filings .fit { position: absolute; top: .6rem; inset-inline-end: 0 }
+.filings .named > span { padding-inline-end: 5.25rem }
+.filings li { position: relative; margin: 0; padding-block: .6rem; border-top: 1px solid var(--border) }
 .left-out { display: grid; grid-template-columns: auto 1fr; gap: .25rem .75rem; margin: auto 0 0; padding: .6rem .75rem; border-radius: var(--radius); background: var(--muted); font-size: .8125rem }
+.left-out :is(dt, dd) { margin: 0 }
 .left-out:not(:has(dt)) { display: none }
 .how-it-works { padding: 2rem; border: 1px dashed var(--input); border-radius: var(--radius) }
 .how-it-works dl { display: grid; grid-template-columns: auto 1fr; gap: 1rem }

@@ -141,3 +141,17 @@ test "an open lookup follows a category that's retired and restored" with scenar
     expect becomes_true(15s, () => card(tab, "JD") == "Legends; Exact")
   })
 }
+
+test "an answer that's out of date can't be used until the new one comes"
+    with scenarios, test_tabs {
+  play(() => {
+    tab = chief_with_sample().open_tab("/")
+    for typed in ["A11", "A12"] { pick(tab, typed) }
+    tab.set_network(:offline)
+    tab.click("Remove Science fiction")
+    expect tab.count(css(".answers:not([inert])")) == 0
+    tab.set_network(:ok)
+    expect becomes_true(1m, () => tab.count(css(".answers:not([inert])")) == 1)
+    expect card(tab, "Inkwell Reader") == "Wuxia and xianxia; Exact"
+  })
+}

@@ -51,7 +51,8 @@ view LookupScreen(edit subjects: Text = "") at "/" in Shell {
       } else if @answer.stores.is_empty() {
         <p class="empty">{translate("There are no stores yet.")}</p>
       } else {
-        <div class="cards answers" aria-busy={@answer.asked != ids_in(@subjects)}>
+        // An answer for an earlier list of subjects is dimmed, and can't be copied.
+        <div class="cards answers" inert={@answer.asked != ids_in(@subjects)}>
           for found in @answer.stores key found.store.id { <StoreAnswerCard answer={found}/> }
         </div>
       }

@@ -33,7 +33,7 @@ pub view StoreAnswerCard(answer: StoreAnswer) {
           label={say(:copy_for(name_of(@settings.label)))}
           on.click={await copy_categories()}
         >
-          <Icon name={icons.clipboard_copy}/>
+          <Icon name={icons.files}/>
         </IconButton>
       }
     </header>

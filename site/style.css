@@ -76,6 +76,14 @@ ul.ranked .named { margin-block: .35rem }
 .how-it-works { padding: 2rem; border: 1px dashed var(--input); border-radius: var(--radius) }
 .how-it-works dl { display: grid; grid-template-columns: auto 1fr; gap: 1rem }
 
+/* Mappings */
+.resolved { display: flex; flex-wrap: wrap; align-items: center; gap: .25rem .4rem }
+.tag { padding: .05rem .5rem; border: 1px solid var(--border); border-radius: 4px; background: var(--muted); font-size: .8125rem }
+.tag.borrowed { border: 1px dashed var(--input); background: none }
+del.tag { border-color: transparent; background: none; color: var(--muted-foreground) }
+.listings .named { gap: .25rem }
+.listings .fit { justify-content: center; min-width: 5.25rem }
+
 /* Signing in */
 .entrance { max-width: 28rem; padding-top: 12vh }
 .sign-in { width: 100% }

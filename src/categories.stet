@@ -28,6 +28,10 @@ export query list(_user: User, db: State, store_id: Text) -> List<Category> {
   of_store(db, store_id)
 }
 
+export query suggest(_user: User, db: State, store_id: Text, typed: Text) -> List<Category> {
+  labels.search(of_store(db, store_id).filter(it => not it.is_retired), typed, it => it.label)
+}
+
 export mutation add(edit db: State, edit tx: Tx, store_id: Text, label: Label) -> Text {
   access.check_may_map(db, tx, store_id)
   id = tx.new_id()

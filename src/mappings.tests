@@ -1,5 +1,6 @@
 import tasks
-import server/scenarios { TestClient, anonymous, kill, start }
+import test_tabs { BrowserTab, css }
+import server/scenarios { TestClient, anonymous, becomes_true, kill, start }
 import ./account { signed_in }
 import ./categories { add_category, retire, seen_category }
 import ./main { play }
@@ -117,5 +118,71 @@ test "a mapping is saved though the server crashes or its disk fails, and outlas
     kill()
     start([])
     expect own_ids(house.wei, house.jd, house.wuxia) == [house.novels]
+  })
+}
+
+// ## Through the page
+
+pub fn choose(tab: BrowserTab, typed: Str) {
+  tab.type("Find a category", typed)
+  tab.press("enter")
+}
+
+fn open_wuxia(house: House) -> BrowserTab {
+  tab = house.wei.open_tab("/subjects?open={house.wuxia}")
+  tab.click("Map Wuxia in JD")
+  tab
+}
+
+test "a specialist maps a subject in their own store, and then lets it borrow again"
+    with test_tabs {
+  play(() => {
+    house = new_house()
+    map_to(house.wei, house.jd, house.fiction, [house.novels])
+    tab = open_wuxia(house)
+    expect tab.is_visible("With no category of its own, it borrows Novels.")
+    for typed in ["nov", "no such category", "leg"] { choose(tab, typed) }
+    tab.focus("Move Legends")
+    for key in ["space", "up", "space"] { tab.press(key) }
+    tab.click("Save")
+    shown = css(".listings :is(strong, .tag, .trail, .fit)")
+    expect tab.texts(shown).join("; ") == "Dangdang; Unmapped; JD; Legends; Novels; Exact"
+    expect not tab.is_visible("Map Wuxia in Dangdang")
+
+    tab.click("Map Wuxia in JD")
+    for button in ["Remove Legends", "Remove Novels", "Save"] { tab.click(button) }
+    expect tab.texts(shown).join("; ") == "Dangdang; Unmapped; JD; Novels; from Fiction; Borrowed"
+  })
+}
+
+test "a save doesn't replace someone else's until the specialist has been shown it" with test_tabs {
+  play(() => {
+    house = new_house()
+    tab = open_wuxia(house)
+    choose(tab, "Legends")
+    map_to(house.chief, house.jd, house.wuxia, [house.novels])
+    tab.click("Save")
+    expect becomes_true(
+      15s,
+      () => tab.is_visible("Someone has just changed this mapping to Novels."),
+    )
+    expect own_ids(house.wei, house.jd, house.wuxia) == [house.novels]
+    tab.click("Save")
+    expect own_ids(house.wei, house.jd, house.wuxia) == [house.legends]
+  })
+}
+
+test "a specialist is told if the category was retired, or the store taken away, meanwhile"
+    with test_tabs {
+  play(() => {
+    house = new_house()
+    tab = open_wuxia(house)
+    choose(tab, "Legends")
+    retire(house.chief, house.jd, house.legends)
+    tab.click("Save")
+    expect tab.is_visible("“Legends” has been retired. Choose another category.")
+    assign(house.chief, house.jd, [])
+    tab.click("Save")
+    expect tab.is_visible("This store isn't assigned to you. Ask the chief cataloger.")
   })
 }

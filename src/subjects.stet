@@ -2,7 +2,9 @@
 import calls { Edit, Seen }
 import server/backend { Staff, Tx, User }
 import ../share/labels { Label }
+import ./resolving { Resolution, resolve }
 import ./state { State, Subject }
+import ./stores { Storefront, storefronts }
 import ./tree { Node }
 
 pub data Details { label: Label, parent_id: Text? = none }
@@ -18,18 +20,27 @@ fn Heading.new(db: State, id: Str, saved: Subject) -> Heading {
   Heading { id, details: Details(saved), mapping_count: db.mappings.count_by(it => it.subject, id) }
 }
 
+pub data Listing { store: Storefront, resolution: Resolution }
+
 // `broader` runs from the top of the tree down to the subject's parent.
-pub data SubjectPage { heading: Heading, broader: List<Label>, has_children: Bool }
+pub data SubjectPage {
+  heading: Heading,
+  broader: List<Label>,
+  has_children: Bool,
+  stores: List<Listing>,
+}
 
 export query outline(_user: User, db: State) -> List<Node> { tree.outline(db) }
 
 // Returns none if the subject has been deleted.
-export query one(_user: User, db: State, id: Text) -> SubjectPage? {
+export query one(user: User, db: State, id: Text) -> SubjectPage? {
   saved = try db.subjects.get(id)
   SubjectPage {
     heading: Heading(db, id, saved),
     broader: tree.broader_labels(db, id),
     has_children: tree.has_children(db, id),
+    stores: storefronts(db, user)
+      .map(store => Listing { store, resolution: resolve(db, store.id, id) }),
   }
 }
 

@@ -7,7 +7,7 @@ import widgets/combobox { Combobox }
 import ../../share/books { max_subjects }
 import ../../src/lookup { Answer, BookSubject }
 import ./layout { IconButton }
-import ./names { Aside, name_of, trail }
+import ./names { FullName, name_of, trail }
 import ./words { say }
 
 // `ids` changes at once, and `answer` follows when the server has replied.
@@ -86,7 +86,7 @@ pub view SubjectSearch(picked_ids: List<Text> = [], on.pick: Text) {
 
 view SubjectText(subject: BookSubject) {
   <div class="named">
-    <span><strong>{name_of(subject.label)}</strong> " " <Aside label={subject.label}/></span>
+    <FullName label={subject.label}/>
     if not subject.broader.is_empty() { <small class="trail">{trail(subject.broader)}</small> }
   </div>
 }

@@ -2,6 +2,7 @@
 import locale
 import messages { translate }
 import ../../share/labels { Label }
+import ../../src/categories { Category }
 import ../../src/resolving { Fit }
 
 pub fn is_chinese() -> Bool { locale.language().starts_with("zh") }
@@ -13,6 +14,14 @@ pub fn name_of(label: Label) -> Text {
 
 // As in "Literature › Fiction".
 pub fn trail(path: [Label]) -> Text { path.map(name_of).join(" › ") }
+
+pub fn category_names(listed: [Category]) -> Text {
+  listed.map(it => name_of(it.label)).join(" · ")
+}
+
+pub view FullName(label: Label) {
+  <span><strong>{name_of(label)}</strong> " " <Aside label={label}/></span>
+}
 
 // What goes beside a name, in smaller type.
 pub view Aside(label: Label) {

@@ -5,7 +5,7 @@ import widgets/toasts
 import ../../src/categories { Category }
 import ../../src/lookup { Filing, Reason, StoreAnswer }
 import ./layout { IconButton }
-import ./names { Aside, FitBadge, StoreMark, name_of }
+import ./names { FitBadge, FullName, StoreMark, category_names, name_of }
 import ./words { say }
 
 pub view StoreAnswerCard(answer: StoreAnswer) {
@@ -51,9 +51,7 @@ pub view StoreAnswerCard(answer: StoreAnswer) {
 view FilingRow(filing: Filing) {
   <li>
     <div class="named">
-      <span>
-        <strong>{name_of(filing.category.label)}</strong> " " <Aside label={filing.category.label}/>
-      </span>
+      <FullName label={filing.category.label}/>
       for i, reason in filing.reasons key i { <small class="trail">{explain(reason)}</small> }
     </div>
     <FitBadge fit={if filing.is_borrowed { :borrowed } else { :exact }}/>
@@ -81,6 +79,6 @@ view LeftOut(answer: StoreAnswer) {
 view LeftOutCategories(title: Str, dropped: List<Category>) {
   if not dropped.is_empty() {
     <dt>{title}</dt>
-    <dd>{dropped.map(it => name_of(it.label)).join(" · ")}</dd>
+    <dd>{category_names(dropped)}</dd>
   }
 }

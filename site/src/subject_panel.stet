@@ -3,15 +3,18 @@ import calls
 import icons { Icon }
 import messages { translate }
 import widgets/dialog
-import ../../src/subjects { SubjectPage }
+import ../../src/subjects { Listing, SubjectPage }
 import ../../src/tree { Node }
 import ./layout { IconButton }
-import ./names { Aside, name_of, trail }
+import ./mapping_dialog { MappingDialog, Target }
+import ./names { Aside, FitBadge, StoreMark, name_of, trail }
+import ./resolution { ResolvedCategories }
 import ./subject_form { NewSubject, SubjectEditor }
 import ./words { say }
 
 pub view SubjectPanel(subject: SubjectPage, nodes: List<Node>, is_chief: Bool, on.select: Text) {
   live label = subject.heading.details.label
+  var target: Target? = none
 
   <article class="card stack subject">
     <header class="row">
@@ -24,7 +27,38 @@ pub view SubjectPanel(subject: SubjectPage, nodes: List<Node>, is_chief: Bool, o
         <SubjectButtons subject={subject} nodes={nodes} on.select={on.select(value)}/>
       }
     </header>
+    <ul class="list listings">
+      for listing in subject.stores key listing.store.id {
+        <ListingRow
+          listing={listing}
+          subject_name={name_of(@label)}
+          on.map={@target = Target { store_id: listing.store.id, subject_id: subject.heading.id }}
+        />
+      }
+    </ul>
+    if subject.stores.is_empty() {
+      <p class="empty">{translate("There are no stores yet.")}</p>
+    }
   </article>
+  <MappingDialog target={edit @target}/>
+}
+
+view ListingRow(listing: Listing, subject_name: Str, on.map) {
+  live label = listing.store.settings.label
+
+  <li>
+    <StoreMark label={@label}/>
+    <div class="named">
+      <strong>{name_of(@label)}</strong>
+      <ResolvedCategories resolution={listing.resolution}/>
+    </div>
+    if listing.store.may_map {
+      <IconButton label={say(:map_in_store(subject_name, name_of(@label)))} on.click={on.map()}>
+        <Icon name={icons.pencil}/>
+      </IconButton>
+    }
+    <FitBadge fit={listing.resolution.fit}/>
+  </li>
 }
 
 view SubjectButtons(subject: SubjectPage, nodes: List<Node>, on.select: Text) {
@@ -35,7 +69,8 @@ view SubjectButtons(subject: SubjectPage, nodes: List<Node>, on.select: Text) {
 
   fn delete() {
     question = say(:delete_question(name_of(@heading.details.label)))
-    if await dialog.confirm(question, accept: translate("Delete"), is_destructive: true) {
+    detail = say(:mappings_go_too(@heading.mapping_count))
+    if await dialog.confirm(question, detail, accept: translate("Delete"), is_destructive: true) {
       await Server.subjects.delete(@decision.seen)
     }
   }

@@ -2,20 +2,26 @@
 
 import messages
 
-pub table Words                             | text: Literal? {
-  delete_question(name: Text)               | `Delete “{name}”?`
-  cap(count: Int)                           | `Up to {count, plural, one {# category} other {# categories}} a book`
-  retire_question(name: Text)               | `Retire “{name}”?`
-  edit_named(name: Text)                    | `Edit {name}`
-  retire_named(name: Text)                  | `Retire {name}`
-  restore_named(name: Text)                 | `Restore {name}`
-  delete_named(name: Text)                  | `Delete {name}`
-  pasted(added: Int, skipped: Int)          | `Added {added}.{skipped, plural, =0 {} one { Skipped # that was already there.} other { Skipped # that were already there.}}`
-  remove_named(name: Text)                  | `Remove {name}`
-  copy_for(store: Text)                     | `Copy the categories for {store}`
-  places_used(count: Int, cap: Int)         | `{count} of {cap} allowed`
-  mapped_for(subject: Text)                 | `For {subject}`
-  borrowed_for(subject: Text, lender: Text) | `For {subject}, from {lender}`
+pub table Words                                | text: Literal? {
+  delete_question(name: Text)                  | `Delete “{name}”?`
+  cap(count: Int)                              | `Up to {count, plural, one {# category} other {# categories}} a book`
+  retire_question(name: Text)                  | `Retire “{name}”?`
+  edit_named(name: Text)                       | `Edit {name}`
+  retire_named(name: Text)                     | `Retire {name}`
+  restore_named(name: Text)                    | `Restore {name}`
+  delete_named(name: Text)                     | `Delete {name}`
+  pasted(added: Int, skipped: Int)             | `Added {added}.{skipped, plural, =0 {} one { Skipped # that was already there.} other { Skipped # that were already there.}}`
+  remove_named(name: Text)                     | `Remove {name}`
+  copy_for(store: Text)                        | `Copy the categories for {store}`
+  places_used(count: Int, cap: Int)            | `{count} of {cap} allowed`
+  mapped_for(subject: Text)                    | `For {subject}`
+  borrowed_for(subject: Text, lender: Text)    | `For {subject}, from {lender}`
+  lent_by(lender: Text)                        | `from {lender}`
+  subject_in_store(subject: Text, store: Text) | `{subject} in {store}`
+  map_in_store(subject: Text, store: Text)     | `Map {subject} in {store}`
+  changed_meanwhile(count: Int, names: Text)   | `Someone has just {count, plural, =0 {removed this mapping} other {changed this mapping to {names}}}.`
+  fallback(count: Int, names: Text)            | `With no category of its own, it {count, plural, =0 {is unmapped} other {borrows {names}}}.`
+  mappings_go_too(count: Int)                  | `{count, plural, =0 {It has no mappings} one {Its mapping in one store goes too} other {Its mappings in # stores go too}}.`
 }
 
 pub Words is translated

@@ -26,6 +26,15 @@ pub fn Label.trimmed(self) -> Label {
 // forms of letters and digits.
 pub fn text_key(text: Str) -> Text { unicode.name_key(unicode.nfkc(text)) }
 
+fn Label.keys(self) -> List<Text> { [text_key(@code), text_key(@name), text_key(@english)] }
+
+// `wanted` is the key of what was typed.
+pub fn Label.has_words(self, wanted: Str) -> Bool {
+  if wanted.is_empty() { return true }
+  text = @keys().join(" ")
+  wanted.words().all(word => text.contains(word))
+}
+
 const max_suggestions = 50
 
 // Returns the first few items whose labels have every word that was typed. An exact code or name
@@ -35,10 +44,9 @@ pub fn search<T: Copy + Owned>(items: [T], typed: Str, label_of: fn(T) -> Label)
   var exact = List<T>(), partial = List<T>()
   for item in items {
     label = label_of(item)
-    keys = [text_key(label.code), text_key(label.name), text_key(label.english)]
-    if not wanted.is_empty() and keys.has(wanted) {
+    if not wanted.is_empty() and label.keys().has(wanted) {
       exact.push(item)
-    } else if wanted.words().all(word => keys.any(key => key.contains(word))) {
+    } else if label.has_words(wanted) {
       partial.push(item)
     }
   }

@@ -6,13 +6,14 @@ import ../share/labels { Label }
 import ./access
 import ./state { State }
 
-pub data Category { key id: Text, label: Label, is_retired: Bool }
+pub data Category { key id: Text, label: Label, is_retired: Bool, mapping_count: Int }
 pub Category is fields.Fields
 
 pub fn category(db: State, store_id: Str, id: Str) -> Category {
   saved = db.categories.get((store_id, id))
     else fail calls.not_found("This store no longer has that category.")
-  Category { id, label: saved.label, is_retired: saved.is_retired }
+  mapping_count = db.mappings.count_by(it => it.category, id)
+  Category { id, label: saved.label, is_retired: saved.is_retired, mapping_count }
 }
 
 // Returns a store's categories in order of their codes.
@@ -73,7 +74,7 @@ export mutation delete(edit db: State, edit tx: Tx, store_id: Text, seen: Seen<C
   access.check_may_map(db, tx, store_id)
   saved = category(db, store_id, seen.value.id)
   seen.check_unchanged(saved)
-  if db.mappings.count_by(it => it.category, saved.id) > 0 {
+  if saved.mapping_count > 0 {
     fail calls.invalid("Subjects are mapped to this category. Retire it instead.")
   }
 

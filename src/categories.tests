@@ -77,7 +77,7 @@ test "a specialist adds, renames, retires, restores and deletes a category" with
     tab.click("Retire")
 
     reader = invited("lan").0.open_tab(address)
-    expect reader.texts(css("tbody td")) == ["Novels", "3258", "Retired"]
+    expect reader.texts(css("tbody td")) == ["Novels", "3258", "Retired", "0"]
     expect not reader.is_visible("Add category") and not reader.is_visible("Restore Novels")
 
     tab.click("Restore Novels")

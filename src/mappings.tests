@@ -86,7 +86,8 @@ test "a mapped category can't be deleted, and a deleted subject or store takes i
     expect chief.send(deleting) fails e and e.message.contains("Retire it")
     expect chief.send(Server.subjects.delete(unmapped)) fails e and e.code == "changed_elsewhere"
     chief.send(Server.subjects.delete(Seen.of(heading_of(chief, wuxia))))
-    chief.send(deleting)
+    expect chief.send(deleting) fails e and e.code == "changed_elsewhere"
+    chief.send(Server.categories.delete(jd, seen_category(chief, jd, legends)))
 
     map_to(chief, jd, fiction, [novels])
     chief.send(Server.stores.delete(jd, Seen.of(chief.send(Server.stores.one(jd)).settings)))

@@ -1,4 +1,5 @@
 // Finds what one subject gets from one store, by feeding the saved rows to the crosswalk's rule.
+import fields
 import ../share/labels { Label }
 import ./categories { Category, category }
 import ./crosswalk { Ladder, Link, Rung }
@@ -23,6 +24,7 @@ pub fn ladder(db: State, store_id: Text, subject_id: Text) -> Ladder {
 }
 
 pub type Fit = exact | borrowed | unmapped
+pub Fit is fields.Fields
 
 pub fn fit_of(rungs: Ladder) -> Fit {
   match crosswalk.nearest_mapped(rungs) {
@@ -41,6 +43,8 @@ pub data Resolution {
   skipped: List<Category>,
 }
 
+pub Resolution is fields.Fields
+
 pub fn resolve(db: State, store_id: Text, subject_id: Text) -> Resolution {
   rungs = ladder(db, store_id, subject_id)
   nearest = crosswalk.nearest_mapped(rungs)
@@ -56,4 +60,9 @@ pub fn resolve(db: State, store_id: Text, subject_id: Text) -> Resolution {
     },
     skipped: crosswalk.without_duplicates(skipped_ids).map(id => category(db, store_id, id)),
   }
+}
+
+// Whether a subject's own mapping has a retired category, and so needs another look.
+pub fn has_retired(db: State, store_id: Str, subject_id: Str) -> Bool {
+  db.mapped_ids(store_id, subject_id).any(id => not db.is_active(store_id, id))
 }

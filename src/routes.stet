@@ -11,6 +11,7 @@ import ./people
 import ./reset
 import ./sample
 import ./state { database }
+import ./store_map
 import ./stores
 import ./subjects
 
@@ -31,6 +32,7 @@ pub fn add(edit router: backend.Router) {
   people.add_routes(edit router)
   reset.add_routes(edit router)
   sample.add_routes(edit router)
+  store_map.add_routes(edit router)
   stores.add_routes(edit router)
   subjects.add_routes(edit router)
   backend.add_sign_out(edit router, database)

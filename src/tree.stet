@@ -1,10 +1,12 @@
 // Ways to walk the tree of subjects.
 import calls
+import fields
 import ../share/labels { Label }
 import ./state { State, Subject }
 
 // A subject in its place in the tree. One at the top has a depth of 0.
 pub data Node { key id: Text, parent_id: Text?, label: Label, depth: Int }
+pub Node is fields.Fields
 
 // Returns every subject, each followed by all that's beneath it. Siblings go in order of their
 // codes.

@@ -28,6 +28,7 @@ fn columns(may_map: Bool) -> List<data_table.Column> {
     ]),
     data_table.column("category.label.code", translate("Code")),
     data_table.column("status", translate("Status"), filter: true),
+    data_table.column("category.mapping_count", translate("Subjects mapped")),
   ]
 
   if may_map {
@@ -84,7 +85,7 @@ view CategoryButtons(store_id: Text, category: Category) {
   var is_editing = false
 
   fn retire() {
-    detail = translate("No book will get it until it's restored.")
+    detail = say(:retire_detail(category.mapping_count))
     if await dialog.confirm(say(:retire_question(@name)), detail, accept: translate("Retire")) {
       await Server.categories.set_retired(store_id, @decision.seen, true)
     }
@@ -116,9 +117,11 @@ view CategoryButtons(store_id: Text, category: Category) {
         <Icon name={icons.archive}/>
       </IconButton>
     }
-    <IconButton label={say(:delete_named(@name))} on.click={await delete()}>
-      <Icon name={icons.trash_2}/>
-    </IconButton>
+    if category.mapping_count == 0 {
+      <IconButton label={say(:delete_named(@name))} on.click={await delete()}>
+        <Icon name={icons.trash_2}/>
+      </IconButton>
+    }
   </div>
   if @is_editing {
     <CategoryEditor store_id={store_id} category={category} on.close={@is_editing = false}/>

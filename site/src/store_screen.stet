@@ -1,19 +1,34 @@
-// One store.
+// One store, with a tab for its mappings and one for its categories.
 import calls
 import icons { Icon }
 import messages { translate }
 import router
 import widgets/dialog
+import widgets/tabs
 import ../../src/account
 import ../../src/stores { Storefront }
 import ./categories_tab { CategoriesTab }
 import ./layout { IconButton, Shell }
+import ./mappings_tab { MappingsTab }
 import ./names { StoreMark, name_of }
 import ./store_form { StoreEditor }
 import ./stores_screen { StoreFacts }
 import ./words { say }
 
-view StoreScreen(id: Text) at "/stores/{id}" in Shell {
+type Tab = mappings | categories
+
+fn Tab.title(self) -> Text {
+  match self {
+    :mappings => translate("Mappings")
+    :categories => translate("Categories")
+  }
+}
+
+view StoreScreen(
+  id: Text,
+  edit tab: Tab = :mappings,
+  filter: Text = "",
+) at "/stores/{id}" in Shell {
   live me = await Server.account.me()
   live store = await Server.stores.one(id)
 
@@ -30,7 +45,21 @@ view StoreScreen(id: Text) at "/stores/{id}" in Shell {
       <span class="badge"><Icon name={icons.lock}/>{translate("Read only")}</span>
     }
   </header>
-  <CategoriesTab store={@store}/>
+  <tabs.Tabs
+    id="store"
+    aria-label={translate("Store")}
+    items={Tab.all}
+    selected={@tab}
+    on.select={@tab = value}
+  >
+    view label(it) { {it.title()} }
+  </tabs.Tabs>
+  <tabs.Panel id="store">
+    match @tab {
+      :mappings => <MappingsTab store={@store} first_filter={filter}/>
+      :categories => <CategoriesTab store={@store}/>
+    }
+  </tabs.Panel>
 }
 
 view StoreButtons(store: Storefront) {

@@ -22,6 +22,7 @@ pub table Words                                | text: Literal? {
   changed_meanwhile(count: Int, names: Text)   | `Someone has just {count, plural, =0 {removed this mapping} other {changed this mapping to {names}}}.`
   fallback(count: Int, names: Text)            | `With no category of its own, it {count, plural, =0 {is unmapped} other {borrows {names}}}.`
   mappings_go_too(count: Int)                  | `{count, plural, =0 {It has no mappings} one {Its mapping in one store goes too} other {Its mappings in # stores go too}}.`
+  retire_detail(count: Int)                    | `{count, plural, =0 {No subject is} one {# subject is} other {# subjects are}} mapped to it. No book will get it until it is restored.`
 }
 
 pub Words is translated

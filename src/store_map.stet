@@ -1,0 +1,28 @@
+// One store's whole map, with a row for each subject.
+import fields
+import extra/data_table { Query, ServerPage }
+import server/backend { User }
+import ../share/labels { text_key }
+import ./resolving { Resolution, resolve }
+import ./state { State }
+import ./tree { Node }
+
+pub data Row { subject: Node, resolution: Resolution }
+pub Row is fields.Fields
+
+// The rows are in the tree's order. The filter "fit" takes the names of fits, and also "retired",
+// for a subject whose own mapping has a retired category.
+export query page(_user: User, db: State, store_id: Text, query: Query) -> ServerPage<Row> {
+  (wanted, kinds) = (text_key(query.search), query.filter_values("fit"))
+  matching = tree.outline(db)
+    .filter(node => node.label.has_words(wanted) and is_any_of(kinds, db, store_id, node.id))
+  shown = query.page_of(matching)
+  rows = shown.rows.map(node => Row { subject: node, resolution: resolve(db, store_id, node.id) })
+  ServerPage { rows, total: shown.total, query: shown.query }
+}
+
+fn is_any_of(kinds: [Text], db: State, store_id: Text, subject_id: Text) -> Bool {
+  kinds.is_empty()
+    or kinds.has(resolving.fit_of(resolving.ladder(db, store_id, subject_id)).name)
+    or (kinds.has("retired") and resolving.has_retired(db, store_id, subject_id))
+}

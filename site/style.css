@@ -84,6 +84,22 @@ del.tag { border-color: transparent; background: none; color: var(--muted-foregr
 .listings .named { gap: .25rem }
 .listings .fit { justify-content: center; min-width: 5.25rem }
 
+/* Coverage */
+:is(.bar, .legend) > .success { --fill: #3f8f6b }
+:is(.bar, .legend) > .warning { --fill: #e2b04a }
+:is(.bar, .legend) > .danger { --fill: var(--seal) }
+.bar { display: flex; height: .5rem; overflow: hidden; border-radius: .25rem; background: var(--muted) }
+.bar > span { background: var(--fill) }
+.legend { display: flex; flex-wrap: wrap; gap: .25rem .75rem; margin-top: .5rem }
+.legend a, .needs-review { position: relative; display: inline-flex; align-items: center; gap: .35rem; font-size: .8125rem }
+.legend a { color: inherit; text-decoration: none }
+.legend a:hover { text-decoration: underline }
+.legend a::before { content: ""; width: .5rem; height: .5rem; border-radius: 50%; background: var(--fill) }
+.gaps { column-gap: 3rem }
+.gaps .list { margin: 0 }
+@media screen { .gaps .list { max-height: 28rem; overflow: auto } }
+.gap a { color: inherit; text-decoration: none }
+
 /* Signing in */
 .entrance { max-width: 28rem; padding-top: 12vh }
 .sign-in { width: 100% }

@@ -4,6 +4,7 @@ import server/http
 import ./account
 import ./account_mail
 import ./categories
+import ./coverage
 import ./lookup
 import ./mappings
 import ./pasting
@@ -26,6 +27,7 @@ pub fn config() -> http.Config {
 pub fn add(edit router: backend.Router) {
   account.add_routes(edit router)
   categories.add_routes(edit router)
+  coverage.add_routes(edit router)
   lookup.add_routes(edit router)
   mappings.add_routes(edit router)
   pasting.add_routes(edit router)

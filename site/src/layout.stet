@@ -48,6 +48,9 @@ pub view Shell(children: view()) in Layout {
         <NavLink section="stores" href="/stores">
           <Icon name={icons.store}/>{translate("Stores")}
         </NavLink>
+        <NavLink section="gaps" href="/gaps">
+          <Icon name={icons.unlink}/>{translate("Unmapped")}
+        </NavLink>
         if @me.is_chief {
           <NavLink section="people" href="/people">
             <Icon name={icons.users}/>{translate("People")}

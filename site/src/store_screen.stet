@@ -12,7 +12,7 @@ import ./layout { IconButton, Shell }
 import ./mappings_tab { MappingsTab }
 import ./names { StoreMark, name_of }
 import ./store_form { StoreEditor }
-import ./stores_screen { StoreFacts }
+import ./store_summary { StoreFacts }
 import ./words { say }
 
 type Tab = mappings | categories

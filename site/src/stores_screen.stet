@@ -1,17 +1,16 @@
 // Every store, with the ones that this person looks after first.
 import icons { Icon }
-import locale
 import messages { translate }
 import ../../src/account
-import ../../src/stores { Storefront }
+import ../../src/coverage
 import ./layout { Shell }
-import ./names { StoreMark, name_of }
+import ./names { name_of }
 import ./store_form { NewStore }
-import ./words { say }
+import ./store_summary { StoreSummary }
 
 view StoresScreen() at "/stores" in Shell {
   live me = await Server.account.me()
-  live all_stores = await Server.stores.list()
+  live measured = await Server.coverage.by_store()
   var is_adding = false
 
   <title>{translate("Stores")}</title>
@@ -26,38 +25,19 @@ view StoresScreen() at "/stores" in Shell {
       </button>
     }
   </header>
-  if @all_stores.is_empty() {
+  if @measured.is_empty() {
     <p class="empty">{translate("There are no stores yet.")}</p>
   }
   <div class="cards">
-    for store in @all_stores.sorted_by(it => not it.may_map) {
-      <StoreCard store={store} is_mine={store.may_map and not @me.is_chief}/>
+    for it in @measured key it.store.id {
+      <article class="card store-card" aria-label={name_of(it.store.settings.label)}>
+        <StoreSummary
+          store={it.store}
+          coverage={it.coverage}
+          is_mine={it.store.may_map and not @me.is_chief}
+        />
+      </article>
     }
   </div>
   if @is_adding { <NewStore on.close={@is_adding = false}/> }
-}
-
-view StoreCard(store: Storefront, is_mine: Bool) {
-  <article class="card stack store-card">
-    <header class="store-title">
-      <StoreMark label={store.settings.label}/>
-      <h2><a href="/stores/{store.id}">{name_of(store.settings.label)}</a></h2>
-      if is_mine { <span class="badge primary">{translate("Yours")}</span> }
-    </header>
-    <StoreFacts store={store}/>
-  </article>
-}
-
-pub view StoreFacts(store: Storefront) {
-  <p class="facts">
-    <span><Icon name={icons.layers}/>{say(:cap(store.settings.cap))}</span>
-    <span>
-      <Icon name={icons.user}/>
-      if store.specialists.is_empty() {
-        {translate("No specialist assigned")}
-      } else {
-        {locale.list(store.specialists)}
-      }
-    </span>
-  </p>
 }

@@ -1,6 +1,7 @@
 // The sentences that have values in them. The rest are written where they're shown, in `translate`.
 
 import messages
+import ../../src/resolving { Fit }
 
 pub table Words                                | text: Literal? {
   delete_question(name: Text)                  | `Delete “{name}”?`
@@ -23,6 +24,9 @@ pub table Words                                | text: Literal? {
   fallback(count: Int, names: Text)            | `With no category of its own, it {count, plural, =0 {is unmapped} other {borrows {names}}}.`
   mappings_go_too(count: Int)                  | `{count, plural, =0 {It has no mappings} one {Its mapping in one store goes too} other {Its mappings in # stores go too}}.`
   retire_detail(count: Int)                    | `{count, plural, =0 {No subject is} one {# subject is} other {# subjects are}} mapped to it. No book will get it until it is restored.`
+  whole_branch(size: Int)                      | `{size, plural, one {# subject} other {Whole branch of #}}`
+  with_retired(count: Int)                     | `{count, plural, one {# mapping has} other {# mappings have}} a retired category`
+  fit_count(fit: Fit, count: Int)              | `{count, number} {fit, select, exact {exact} borrowed {borrowed} other {unmapped}}`
 }
 
 pub Words is translated

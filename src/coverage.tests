@@ -1,0 +1,92 @@
+import test_tabs { BrowserTab, css }
+import server/scenarios
+import ./account { signed_in }
+import ./lookup { Plan }
+import ./main { play }
+import ./mappings { choose, new_house }
+import ./sample { chief_with_sample }
+import ./stores { add_store }
+
+fn is_in_branch(plan: Plan, subject: Int, top_id: Str) -> Bool {
+  "{subject}" == top_id
+    or (plan.parent(subject) is some(parent) and is_in_branch(plan, parent, top_id))
+}
+
+fn is_in_gap(plan: Plan, subject: Int, gap: Gap) -> Bool {
+  if gap.is_whole_branch {
+    is_in_branch(plan, subject, gap.subject_id)
+  } else {
+    "{subject}" == gap.subject_id
+  }
+}
+
+test "a subject that gets nothing is in exactly one gap, and no other is in any" (plan: Plan) {
+  db = plan.saved()
+  coverage = measure(db, "jd", tree.outline(db))
+  subjects = List.filled_by(8, i => Int(i))
+  for subject in subjects {
+    gap_count = coverage.gaps.count(gap => is_in_gap(plan, subject, gap))
+    expect gap_count == if plan.expected(subject).is_empty() { 1 } else { 0 }
+  }
+
+  for gap in coverage.gaps {
+    expect gap.size == subjects.count(it => is_in_gap(plan, it, gap))
+  }
+
+  expect coverage.borrowed == subjects.count(it => plan.expected(it).any(found => found.1))
+  expect coverage.unmapped == coverage.gaps.sum(gap => gap.size)
+  expect coverage.exact + coverage.borrowed + coverage.unmapped == 8
+}
+
+// ## Through the page
+
+fn card(tab: BrowserTab, store: Str, parts: Str) -> List<Text> {
+  tab.texts(css("article[aria-label='{store}'] :is({parts})"))
+}
+
+test "the sample's gaps and figures are those worked out by hand" with scenarios, test_tabs {
+  play(() => {
+    tab = chief_with_sample().open_tab("/gaps")
+    expect card(tab, "Green Bamboo", ".gap strong, .gap .badge").chunks(2).map(it => it.join(": "))
+      == [
+        "Literature: This heading only",
+        "Art: This heading only",
+        "Chinese opera: Whole branch of 3",
+        "Living: This heading only",
+        "Food and drink: This heading only",
+        "Sichuan cooking: 1 subject",
+        "Travel: 1 subject",
+      ]
+
+    tab.visit("/stores")
+    expect card(tab, "Green Bamboo", ".legend a") == ["11 exact", "16 borrowed", "9 unmapped"]
+    expect tab.attribute(css("[aria-label='Green Bamboo'] .bar .danger"), "style")
+      == "flex-grow: 9;"
+    expect card(tab, "Inkwell Reader", ".legend a") == ["5 exact", "9 borrowed", "22 unmapped"]
+    expect card(tab, "Inkwell Reader", ".needs-review") == ["2 mappings have a retired category"]
+    tab.click(css("[aria-label='Inkwell Reader'] .needs-review"))
+    expect tab.texts(css("tbody a")) == ["Hard science fiction", "Artificial intelligence"]
+  })
+}
+
+test "a specialist closes a gap in their own store" with scenarios, test_tabs {
+  play(() => {
+    tab = new_house().wei.open_tab("/gaps")
+    expect tab.texts(css("article h2")) == ["JD", "Dangdang"]
+    expect not tab.is_visible("Map Fiction in Dangdang")
+    tab.click("Map Fiction in JD")
+    choose(tab, "Novels")
+    tab.click("Save")
+    expect card(tab, "JD", ".gap, .alert") == ["Every subject gets a category here."]
+    expect card(tab, "Dangdang", ".gap .badge") == ["Whole branch of 2"]
+  })
+}
+
+test "an empty tree isn't called covered" with scenarios, test_tabs {
+  play(() => {
+    chief = signed_in("chief")
+    expect chief.open_tab("/gaps").is_visible("There are no stores yet.")
+    _ = add_store(chief, "JD")
+    expect card(chief.open_tab("/gaps"), "JD", ".alert") == ["There are no subjects yet."]
+  })
+}

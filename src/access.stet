@@ -20,8 +20,18 @@ pub fn store(db: State, id: Str) -> Store {
   db.stores.get(id) else fail calls.not_found("That store has been deleted.")
 }
 
-pub fn check_may_map(db: State, tx: Tx, store_id: Str) {
-  if not may_map(tx.user_id, tx.role, store(db, store_id)) {
+// Returns the store, if whoever is making this change may map it.
+pub fn store_to_map(db: State, tx: Tx, store_id: Str) -> ignorable Store {
+  // State's rules would hold if everyone were refused, so this says who is let through.
+  claim succeeds
+    == (db.stores.row(store_id) is some(row)
+      and (tx.role >= Role.chief.rank()
+        or (tx.role >= Role.specialist.rank() and row.specialist_ids.has(tx.user_id))))
+
+  saved = store(db, store_id)
+  if not may_map(tx.user_id, tx.role, saved) {
     fail calls.forbidden("This store isn't assigned to you. Ask the chief cataloger.")
   }
+
+  saved
 }

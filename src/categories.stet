@@ -4,6 +4,7 @@ import fields
 import server/backend { Tx, User }
 import ../share/labels { Label }
 import ./access
+import ./history
 import ./state { State }
 
 pub data Category { key id: Text, label: Label, is_retired: Bool, mapping_count: Int }
@@ -34,7 +35,7 @@ export query suggest(_user: User, db: State, store_id: Text, typed: Text) -> Lis
 }
 
 export mutation add(edit db: State, edit tx: Tx, store_id: Text, label: Label) -> Text {
-  access.check_may_map(db, tx, store_id)
+  access.store_to_map(db, tx, store_id)
   id = tx.new_id()
   check_code_is_free(db, store_id, id, label.code)
   db.categories.insert((store_id, id), state.Category { label: label.trimmed() })
@@ -48,7 +49,7 @@ export mutation update(
   id: Text,
   change: Edit<Label>,
 ) -> Label {
-  access.check_may_map(db, tx, store_id)
+  access.store_to_map(db, tx, store_id)
   saved = category(db, store_id, id)
   label = change.over(saved.label).trimmed()
   check_code_is_free(db, store_id, id, label.code)
@@ -64,14 +65,20 @@ export mutation set_retired(
   seen: Seen<Category>,
   is_retired: Bool,
 ) {
-  access.check_may_map(db, tx, store_id)
+  store = access.store_to_map(db, tx, store_id)
   saved = category(db, store_id, seen.value.id)
   seen.check_unchanged(saved)
+  if is_retired == saved.is_retired { return }
   db.categories.put((store_id, saved.id), state.Category { label: saved.label, is_retired })
+  if is_retired {
+    history.record(edit db, edit tx, :retired(store.label, saved.label))
+  } else {
+    history.record(edit db, edit tx, :restored(store.label, saved.label))
+  }
 }
 
 export mutation delete(edit db: State, edit tx: Tx, store_id: Text, seen: Seen<Category>) {
-  access.check_may_map(db, tx, store_id)
+  access.store_to_map(db, tx, store_id)
   saved = category(db, store_id, seen.value.id)
   seen.check_unchanged(saved)
   if saved.mapping_count > 0 {

@@ -5,6 +5,7 @@ import ../share/labels { Label }
 import ./access
 import ./categories { Category, category }
 import ./crosswalk
+import ./history
 import ./resolving { Resolution, resolve }
 import ./state { Mapping, State }
 import ./tree
@@ -40,8 +41,8 @@ export mutation set(
   seen: Seen<List<Text>>,
   category_ids: List<Text>,
 ) {
-  access.check_may_map(db, tx, store_id)
-  _ = tree.subject(db, subject_id)
+  store = access.store_to_map(db, tx, store_id)
+  subject = tree.subject(db, subject_id)
   saved_ids = db.mapped_ids(store_id, subject_id)
   seen.check_unchanged(saved_ids)
   for id in category_ids {
@@ -53,9 +54,14 @@ export mutation set(
   }
 
   new_ids = crosswalk.without_duplicates(category_ids)
+  if new_ids == saved_ids { return }
   if new_ids.is_empty() {
     db.mappings.remove((store_id, subject_id))
   } else {
     db.mappings.put((store_id, subject_id), Mapping { category_ids: new_ids })
   }
+
+  before = saved_ids.map(id => category(db, store_id, id).label)
+  after = new_ids.map(id => category(db, store_id, id).label)
+  history.record(edit db, edit tx, :mapped(store.label, subject.label, before, after))
 }

@@ -17,7 +17,7 @@ export mutation add_subjects(_chief: Staff, edit db: State, edit tx: Tx, rows: T
 
 // The columns are a code, a name and an English name.
 export mutation add_categories(edit db: State, edit tx: Tx, store_id: Text, rows: Text) -> Tally {
-  access.check_may_map(db, tx, store_id)
+  access.store_to_map(db, tx, store_id)
   insert_categories(edit db, edit tx, store_id, rows)
 }
 

@@ -5,6 +5,7 @@ import ./account
 import ./account_mail
 import ./categories
 import ./coverage
+import ./history
 import ./lookup
 import ./mappings
 import ./pasting
@@ -28,6 +29,7 @@ pub fn add(edit router: backend.Router) {
   account.add_routes(edit router)
   categories.add_routes(edit router)
   coverage.add_routes(edit router)
+  history.add_routes(edit router)
   lookup.add_routes(edit router)
   mappings.add_routes(edit router)
   pasting.add_routes(edit router)

@@ -2,6 +2,7 @@
 import calls
 import server/backend { Staff, Tx }
 import ../share/labels { Label }
+import ./history
 import ./pasting
 import ./state { Cap, Mapping, State, Store }
 
@@ -63,6 +64,7 @@ export mutation load(_chief: Staff, edit db: State, edit tx: Tx) {
 
   _ = pasting.insert_subjects(edit db, edit tx, subject_rows)
   for sample in sample_stores { insert_store(edit db, edit tx, sample) }
+  history.record(edit db, edit tx, :loaded_sample)
 }
 
 fn insert_store(edit db: State, edit tx: Tx, sample: SampleStore) {

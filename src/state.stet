@@ -4,6 +4,7 @@ import server/members
 import server/saved_state
 import server/store
 import ../share/labels { Label, text_key }
+import ./history { Event }
 import ./roles { Role }
 
 pub type UserName = Text
@@ -52,6 +53,8 @@ pub MappingIndexes is store.Indexes<InStore, Mapping> {
   }
 }
 
+pub data HistoryEntry { at: Moment, author_id: Text, event: Event }
+
 // Everyone who is signed in may read all of these rows, so none is private.
 pub type State {
   // By user id. Show these to others, and not email addresses.
@@ -60,6 +63,7 @@ pub type State {
   pub stores: store.Table<Text, Store, store.InMemory, StoreIndexes> = store.Table(),
   pub categories: store.Table<InStore, Category, store.InMemory, CategoryIndexes> = store.Table(),
   pub mappings: store.Table<InStore, Mapping, store.InMemory, MappingIndexes> = store.Table(),
+  pub history: store.Table<Text, HistoryEntry> = store.Table(),
 }
 
 pub State is store.Tables
@@ -101,7 +105,7 @@ pub State is saved_state.Stored {
   // This runs after every change, whichever mutation made it. If a rule is broken, nothing is
   // saved.
   fn rules(before: State, after: State, edit tx: saved_state.Tx) {
-    State { names, subjects, stores, categories, mappings } = after
+    State { names, subjects, stores, categories, mappings, history: entries } = after
     is_chief = tx.role >= Role.chief.rank()
 
     only_own_name = names.all_changes(before.names, (user_id, _, _) => user_id == tx.user_id)
@@ -139,6 +143,20 @@ pub State is saved_state.Stored {
     })
 
     tx.guard_rule("nobody adds a retired category to a mapping", adds_active)
+
+    same_mappings = mappings.all_changes(before.mappings, (_, _, _) => false)
+    tx.guard_rule(
+      "no mapping changes without an entry in the history",
+      same_mappings or entries.size() > before.history.size(),
+    )
+
+    only_adds_own = entries.all_changes(
+      before.history,
+      (_, earlier, entry) => earlier is none and entry?.author_id == tx.user_id,
+    )
+    kept_history =
+      tx.keeps_rule("history is never rewritten, or put in someone else's name", only_adds_own)
+    proved require kept_history
   }
 
   // These hold of all the rows, so a release also tests them on the rows that it starts with.

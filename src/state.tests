@@ -15,6 +15,10 @@ pub fn map(edit db: State, store_id: Str, subject_id: Str, category_ids: List<Te
   db.mappings.put((store_id, subject_id), Mapping { category_ids })
 }
 
+fn entry_by(author_id: Str) -> HistoryEntry {
+  HistoryEntry { at: Moment.epoch(), author_id, event: :loaded_sample }
+}
+
 // Wei is assigned to JD, and Min to Dangdang.
 fn small_house() -> State {
   var db = State {}
@@ -26,13 +30,15 @@ fn small_house() -> State {
   db.categories.put(("jd", "legends"), Category { label: label("2"), is_retired: true })
   db.categories.put(("dangdang", "stories"), Category { label: label("1") })
   map(edit db, "dangdang", "fiction", ["stories"])
+  db.history.put("old", entry_by("min"))
   db
 }
 
-// Returns whether the rules let Wei make this edit to the small house.
+// Returns whether the rules let Wei make this edit to the small house, and record it.
 fn is_allowed(role: Role, make_edit: fn(edit State)) -> Bool {
   before = small_house()
   var after = copy before, tx = saved_state.fake_tx("wei", Moment.epoch(), role.rank())
+  after.history.put("new", entry_by("wei"))
   make_edit(edit after)
   saved_state.run_rules(before, after, edit tx)
   tx.broken_rule is none
@@ -98,4 +104,17 @@ test "no mapping outlives its subject or its categories" {
     db.subjects.remove("wuxia")
     db.subjects.remove("fiction")
   })
+}
+
+test "no mapping changes without an entry in the history" {
+  expect not is_allowed(:chief, db => {
+    map(edit db, "jd", "wuxia", ["novels"])
+    db.history.remove("new")
+  })
+}
+
+test "history is never rewritten, or put in someone else's name" {
+  expect not is_allowed(:chief, db => db.history.remove("old"))
+  expect not is_allowed(:chief, db => db.history.put("old", entry_by("wei")))
+  expect not is_allowed(:chief, db => db.history.put("new", entry_by("min")))
 }

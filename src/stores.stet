@@ -4,6 +4,7 @@ import server/backend { Staff, Tx, User }
 import ../share/labels { Label, text_key }
 import ./access
 import ./account
+import ./history
 import ./roles
 import ./state { Cap, State, Store }
 
@@ -47,17 +48,23 @@ export mutation update(
   id: Text,
   change: Edit<Settings>,
 ) -> Settings {
-  store = checked(db, tx, id, change.over(Settings(access.store(db, id))))
+  saved = access.store(db, id)
+  store = checked(db, tx, id, change.over(Settings(saved)))
+  if store.cap != saved.cap {
+    history.record(edit db, edit tx, :changed_cap(store.label, saved.cap, store.cap))
+  }
+
   db.stores.put(id, store)
   Settings(store)
 }
 
-export mutation delete(_chief: Staff, edit db: State, id: Text, seen: Seen<Settings>) {
+export mutation delete(_chief: Staff, edit db: State, edit tx: Tx, id: Text, seen: Seen<Settings>) {
   saved = db.stores.get(id) else return
   seen.check_unchanged(Settings(saved))
   _ = db.mappings.remove_range(:under(id))
   _ = db.categories.remove_range(:under(id))
   db.stores.remove(id)
+  history.record(edit db, edit tx, :deleted_store(saved.label))
 }
 
 // Returns the row to save under `id`, or refuses the settings.

@@ -2,6 +2,7 @@
 import calls { Edit, Seen }
 import server/backend { Staff, Tx, User }
 import ../share/labels { Label }
+import ./history
 import ./resolving { Resolution, resolve }
 import ./state { State, Subject }
 import ./stores { Storefront, storefronts }
@@ -51,13 +52,25 @@ export mutation add(_chief: Staff, edit db: State, edit tx: Tx, details: Details
 }
 
 // Renames a subject, or moves it with all that's beneath it.
-export mutation update(_chief: Staff, edit db: State, id: Text, change: Edit<Details>) -> Details {
-  subject = checked(db, id, change.over(Details(tree.subject(db, id))))
+export mutation update(
+  _chief: Staff,
+  edit db: State,
+  edit tx: Tx,
+  id: Text,
+  change: Edit<Details>,
+) -> Details {
+  saved = tree.subject(db, id)
+  subject = checked(db, id, change.over(Details(saved)))
+  if subject.parent_id != saved.parent_id {
+    parent = subject.parent_id.map(parent_id => tree.subject(db, parent_id).label)
+    history.record(edit db, edit tx, :moved(subject.label, parent))
+  }
+
   db.subjects.put(id, subject)
   Details(subject)
 }
 
-export mutation delete(_chief: Staff, edit db: State, seen: Seen<Heading>) {
+export mutation delete(_chief: Staff, edit db: State, edit tx: Tx, seen: Seen<Heading>) {
   id = seen.value.id
   saved = db.subjects.get(id) else return
   seen.check_unchanged(Heading(db, id, saved))
@@ -67,6 +80,7 @@ export mutation delete(_chief: Staff, edit db: State, seen: Seen<Heading>) {
 
   for key in db.mappings.all_with_key(it => it.subject, id).keys() { db.mappings.remove(key) }
   db.subjects.remove(id)
+  history.record(edit db, edit tx, :deleted_subject(saved.label))
 }
 
 // Returns the row to save under `id`, or refuses the details.

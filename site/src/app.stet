@@ -4,6 +4,7 @@ import calls { CallError }
 import messages { translate }
 import site
 import ./gaps_screen
+import ./history_screen
 import ./layout { Entrance }
 import ./account_screen
 import ./lookup_screen

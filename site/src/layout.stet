@@ -51,6 +51,9 @@ pub view Shell(children: view()) in Layout {
         <NavLink section="gaps" href="/gaps">
           <Icon name={icons.unlink}/>{translate("Unmapped")}
         </NavLink>
+        <NavLink section="history" href="/history">
+          <Icon name={icons.history}/>{translate("History")}
+        </NavLink>
         if @me.is_chief {
           <NavLink section="people" href="/people">
             <Icon name={icons.users}/>{translate("People")}

@@ -15,9 +15,9 @@ pub fn name_of(label: Label) -> Text {
 // As in "Literature › Fiction".
 pub fn trail(path: [Label]) -> Text { path.map(name_of).join(" › ") }
 
-pub fn category_names(listed: [Category]) -> Text {
-  listed.map(it => name_of(it.label)).join(" · ")
-}
+pub fn names_of(listed: [Label]) -> Text { listed.map(name_of).join(" · ") }
+
+pub fn category_names(listed: [Category]) -> Text { names_of(listed.map(it => it.label)) }
 
 pub view FullName(label: Label) {
   <span><strong>{name_of(label)}</strong> " " <Aside label={label}/></span>

@@ -1,0 +1,61 @@
+// Who changed what, with the newest first.
+import avatar { Avatar }
+import messages { translate }
+import widgets/relative_time { RelativeTime }
+import ../../src/history { Entry, Event }
+import ./layout { Shell }
+import ./names { name_of, names_of }
+import ./words { say }
+
+view HistoryScreen(before: Text? = none) at "/history" in Shell {
+  live page = await Server.history.newest(before)
+
+  <title>{translate("History")}</title>
+  <hgroup>
+    <h1>{translate("History")}</h1>
+    <p>{translate("The changes that can alter a book's categories, with the newest first.")}</p>
+  </hgroup>
+  if @page.entries.is_empty() {
+    <p class="empty">{translate("Nothing has changed yet.")}</p>
+  } else {
+    <div class="card">
+      <ul class="list history">
+        for entry in @page.entries { <EntryRow entry={entry}/> }
+      </ul>
+    </div>
+  }
+  <nav class="row">
+    if before is not none { <a href="/history">{translate("Newest changes")}</a> }
+    if @page.next is some(next) {
+      <a href="/history?before={next}" class="end">{translate("Older changes")}</a>
+    }
+  </nav>
+}
+
+view EntryRow(entry: Entry) {
+  <li>
+    <Avatar name={entry.author}/>
+    <div class="named">
+      <span><strong>{entry.author}</strong> " {describe(entry.event)}"</span>
+      if entry.event is :mapped(_, _, earlier, _) and not earlier.is_empty() {
+        <small class="trail">{say(:it_was(names_of(earlier)))}</small>
+      }
+    </div>
+    <RelativeTime class="trail" at={entry.at} is_past={true}/>
+  </li>
+}
+
+fn describe(event: Event) -> Text {
+  say(match event {
+    :mapped(store, subject, _, []) => :unmapped(name_of(subject), name_of(store))
+    :mapped(store, subject, _, after) => :mapped(name_of(subject), name_of(store), names_of(after))
+    :retired(store, category) => :retired(name_of(category), name_of(store))
+    :restored(store, category) => :restored(name_of(category), name_of(store))
+    :changed_cap(store, before, after) => :changed_cap(name_of(store), before, after)
+    :moved(subject, some(parent)) => :moved(name_of(subject), name_of(parent))
+    :moved(subject, none) => :moved_to_top(name_of(subject))
+    :deleted_subject(subject) => :deleted_subject(name_of(subject))
+    :deleted_store(store) => :deleted_store(name_of(store))
+    :loaded_sample => :loaded_sample
+  })
+}

@@ -1,0 +1,40 @@
+// The changes that can alter a book's categories, so that anyone can find out why an answer differs
+// from last week's.
+import server/backend { Tx, User }
+import ../share/labels { Label }
+import ./account
+import ./state { HistoryEntry, State }
+
+// An event keeps the labels as they were, and so still makes sense after a rename or a deletion.
+pub type Event =
+  | mapped(store: Label, subject: Label, before: List<Label>, after: List<Label>)
+  | retired(store: Label, category: Label)
+  | restored(store: Label, category: Label)
+  | changed_cap(store: Label, before: Int, after: Int)
+  | moved(subject: Label, parent: Label?)
+  | deleted_subject(subject: Label)
+  | deleted_store(store: Label)
+  | loaded_sample
+
+pub fn record(edit db: State, edit tx: Tx, event: Event) {
+  db.history.insert(tx.new_id(), HistoryEntry { at: tx.now, author_id: tx.user_id, event })
+}
+
+pub data Entry { key id: Text, at: Moment, author: Text, event: Event }
+
+// `next` is what to pass as `before` for the following page, if there is one.
+pub data HistoryPage { entries: List<Entry>, next: Text? }
+
+const page_size = 50
+
+export query newest(_user: User, db: State, before: Text?) -> HistoryPage {
+  newest_first = db.history.all().reversed()
+  page = newest_first.page(before else "", page_size, (id, saved) => Entry {
+    id,
+    at: saved.at,
+    author: account.name_of(db, saved.author_id),
+    event: saved.event,
+  })
+
+  HistoryPage { entries: page.items, next: page.next }
+}

@@ -1,0 +1,68 @@
+import calls { Edit, Seen }
+import test_tabs { css }
+import server/scenarios { TestClient, wait }
+import ./categories { retire }
+import ./main { play }
+import ./mappings { House, choose, map_to, new_house }
+import ./stores { Settings }
+import ./subjects { heading_of, moving }
+
+with scenarios, test_tabs
+
+fn lines(client: TestClient) -> List<Text> {
+  client.open_tab("/history").texts(css(".history .named > *"))
+}
+
+test "the history says who did what, and leaves out a save that changed nothing" {
+  play(() => {
+    House { chief, wei, jd, fiction, wuxia, novels, legends, .. } = new_house()
+    expect lines(wei).is_empty()
+    for _ in 0..2 { map_to(wei, jd, wuxia, [legends, novels]) }
+    map_to(chief, jd, wuxia, [])
+    for is_retired in [true, true, false] { retire(wei, jd, novels, is_retired) }
+    _ = chief.send(moving(chief, wuxia, none))
+    for _ in 0..2 { _ = chief.send(moving(chief, wuxia, fiction)) }
+    chief.send(Server.subjects.delete(Seen.of(heading_of(chief, wuxia))))
+    seen = chief.send(Server.stores.one(jd)).settings
+    capped = chief.send(Server.stores.update(jd, Edit.of(seen, Settings { ..seen, cap: 5 })))
+    chief.send(Server.stores.delete(jd, Seen.of(capped)))
+
+    expect lines(wei) == [
+      "Chief cataloger deleted the store JD",
+      "Chief cataloger changed the cap in JD from 2 to 5",
+      "Chief cataloger deleted the subject Wuxia",
+      "Chief cataloger moved Wuxia beneath Fiction",
+      "Chief cataloger moved Wuxia to the top of the tree",
+      "wei restored Novels in JD",
+      "wei retired Novels in JD",
+      "Chief cataloger removed the mapping of Wuxia in JD",
+      "Before: Legends · Novels",
+      "wei mapped Wuxia to Legends · Novels in JD",
+    ]
+  })
+}
+
+test "a mapping is saved and recorded once, whatever the network does" {
+  play(() => {
+    wei = new_house().wei
+    tab = wei.open_tab("/gaps")
+    tab.click("Map Fiction in JD")
+    choose(tab, "Novels")
+    tab.set_network(each(:lost_request(1), :lost_reply(1), :repeat(5s)))
+    tab.click("Save")
+    wait(45s)
+    expect not tab.is_visible("Edit mapping")
+    expect lines(wei) == ["wei mapped Fiction to Novels in JD"]
+  })
+}
+
+test "older changes go on from where the first page ends" {
+  play(() => {
+    House { wei, jd, novels, .. } = new_house()
+    for turn in 0..51 { retire(wei, jd, novels, is_retired: turn % 2 == 0) }
+    tab = wei.open_tab("/history")
+    expect tab.count(css(".history li")) == 50
+    tab.click("Older changes")
+    expect tab.texts(css(".history .named")) == ["wei retired Novels in JD"]
+  })
+}

@@ -12,6 +12,7 @@ import ./pasting
 import ./people
 import ./reset
 import ./sample
+import ./spreadsheet
 import ./state { database }
 import ./store_map
 import ./stores
@@ -36,6 +37,7 @@ pub fn add(edit router: backend.Router) {
   people.add_routes(edit router)
   reset.add_routes(edit router)
   sample.add_routes(edit router)
+  spreadsheet.add_routes(edit router)
   store_map.add_routes(edit router)
   stores.add_routes(edit router)
   subjects.add_routes(edit router)

@@ -1,9 +1,11 @@
 // The table of what every subject gets from one store.
+import browser
 import calls
 import icons { Icon }
 import messages { translate }
 import extra/data_table { DataTable, FilterOption, Query }
 import ../../src/resolving { Fit }
+import ../../src/spreadsheet
 import ../../src/store_map
 import ../../src/stores { Storefront }
 import ../../src/tree { Node }
@@ -53,6 +55,7 @@ pub view MappingsTab(store: Storefront, first_filter: Text) {
     label={translate("Mappings")}
     empty={translate("There are no subjects yet.")}
   >
+    view buttons() { <DownloadButton store={store}/> }
     view cell(row, field) {
       match field {
         "subject" => <SubjectCell subject={row.subject}/>
@@ -79,4 +82,13 @@ view SubjectCell(subject: Node) {
     <a href="/subjects?open={subject.id}">{name_of(subject.label)}</a> " "
     <Aside label={subject.label}/>
   </div>
+}
+
+view DownloadButton(store: Storefront) {
+  fn download() {
+    text = await Server.spreadsheet.of_store(store.id)
+    Files.download(File([text], "{store.settings.label.code}.csv"))
+  }
+
+  <button on.click={await download()}><Icon name={icons.download}/>{translate("Download")}</button>
 }

@@ -17,8 +17,8 @@ h1 { font-size: 1.875rem }
 .brand { display: flex; align-items: center; gap: .6rem; font: 700 1.15rem var(--font-heading); color: inherit; text-decoration: none }
 .seal { display: grid; flex: none; place-items: center; width: 1.9rem; height: 1.9rem; border-radius: 4px; background: var(--seal); outline: 1px solid #fffa; outline-offset: -3px }
 .seal svg { width: 1.05rem; height: 1.05rem; color: white }
-.me { display: flex; align-items: center; gap: .5rem; line-height: 1.2; color: inherit; text-decoration: none }
-.me small { display: block; color: var(--muted-foreground) }
+.person { display: flex; align-items: center; gap: .5rem; line-height: 1.2; color: inherit; text-decoration: none }
+.person small { display: block; color: var(--muted-foreground) }
 .card.stack { --gap: .75rem }
 .card.stack > :is(header, ul) { margin-block: 0 }
 .short-form { max-width: 26rem }

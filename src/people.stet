@@ -3,6 +3,8 @@
 //
 // Nothing here sets a password or an address, since whoever can do that can sign in as anyone, and
 // read what's private to them. People choose their own passwords, by a link that's mailed to them.
+import calls { Edit }
+import fields
 import server/backend { After, Staff, Tx }
 import server/members
 import server/password_reset
@@ -24,25 +26,33 @@ pub fn add_first_chief() {
   )
 }
 
+pub data Details { name: UserName, role: Role }
+pub Details is fields.Fields
+
+fn Details.new(db: State, member: members.Member) -> Details {
+  name = db.names.get(member.id) else fail calls.not_found("That account has been deleted.")
+  Details { name, role: roles.with_rank(member.role) }
+}
+
 pub data Person {
   key id: Text,
-  name: Text,
+  details: Details,
   email: Text,
-  role: Role,
   is_invited: Bool,
   is_disabled: Bool,
-  may_change: Bool,
+  is_self: Bool,
 }
+
+pub Person is fields.Fields
 
 export query list(staff: Staff) -> List<Person> {
   database.members().list().items.map(member => Person {
     id: member.id,
-    name: account.name_of(database.state(), member.id),
+    details: Details(database.state(), member),
     email: member.name,
-    role: roles.with_rank(member.role),
     is_invited: member.invited,
     is_disabled: member.disabled,
-    may_change: member.id != staff.id,
+    is_self: member.id == staff.id,
   })
 }
 
@@ -71,9 +81,23 @@ export mutation withdraw(staff: Staff, edit db: State, edit tx: Tx, id: Text) {
   stores.unassign(edit db, id)
 }
 
-export mutation set_role(staff: Staff, edit db: State, edit tx: Tx, id: Text, role: Role) {
-  members.set_role(edit tx, id, role.rank(), members.as_staff(staff), database)
-  if role is not :specialist { stores.unassign(edit db, id) }
+export mutation update(
+  staff: Staff,
+  edit db: State,
+  edit tx: Tx,
+  id: Text,
+  change: Edit<Details>,
+) -> Details {
+  member = tx.members.get(id) else fail calls.not_found("That account has been deleted.")
+  saved = Details(db, member)
+  details = change.over(saved)
+  db.names.put(id, details.name)
+  if details.role != saved.role {
+    members.set_role(edit tx, id, details.role.rank(), members.as_staff(staff), database)
+    stores.unassign(edit db, id)
+  }
+
+  details
 }
 
 // For someone who has left. They're signed out and can't sign in, and their work stays.

@@ -14,6 +14,12 @@ pub fn invited(name: Str, role: Role = :colleague) -> (TestClient, Text) {
   (signed_in(name), id_of(chief, name))
 }
 
+pub fn give_role(client: TestClient, id: Str, role: Role) {
+  everyone = signed_in("chief").send(Server.people.list())
+  seen = everyone.first_where(it => it.id == id)?.details else panic("not listed")
+  _ = client.send(Server.people.update(id, Edit.of(seen, Details { ..seen, role })))
+}
+
 fn id_of(staff: TestClient, name: Str) -> Text {
   everyone = staff.send(Server.people.list())
   copy (everyone.first_where(it => it.email == "{name}@example.com") else panic("not listed")).id
@@ -23,15 +29,20 @@ test "the chief invites a specialist, demotes them, and disables them" with scen
   play(() => {
     (office, since) = (signed_in("chief").open_tab("/account"), checkpoint())
     office.click("People")
+    office.click("Invite someone")
     office.type("Their name", "ann")
     office.type("Their email", "ann@example.com")
     office.type("Their role", "specialist")
-    office.click("Invite")
+    office.click("Save")
     anonymous().send(Server.reset.set_password(mailed_code("ann", since), "a-password"))
 
     ann = signed_in("ann")
     expect ann.send(Server.account.me()).role is :specialist
-    office.click("Make ann@example.com colleague")
+    office.click("Edit ann@example.com")
+    office.type("Their name", "安")
+    office.type("Their role", "colleague")
+    office.click("Save")
+    expect ann.send(Server.account.me()).name == "安"
     expect ann.send(Server.account.me()).role is :colleague
     office.click("Disable ann@example.com")
     expect ann.send(Server.account.me()) fails e and e.kind is :signed_out
@@ -44,7 +55,7 @@ test "a specialist can't list, invite, promote or disable anyone" with scenarios
     expect ann.send(Server.people.list()) fails e and e.kind is :forbidden
     inviting = Server.people.invite("cy", "cy@example.com", :colleague)
     expect ann.send(inviting) fails e and e.kind is :forbidden
-    expect ann.send(Server.people.set_role(ann_id, :chief)) fails e and e.kind is :forbidden
+    expect give_role(ann, ann_id, :chief) fails e and e.kind is :forbidden
     expect ann.send(Server.people.set_disabled(bo_id, true)) fails e and e.kind is :forbidden
   })
 }
@@ -52,6 +63,7 @@ test "a specialist can't list, invite, promote or disable anyone" with scenarios
 test "a chief can disable another, even the first, but not themselves" with scenarios {
   play(() => {
     ((ann, ann_id), first) = (invited("ann", :chief), signed_in("chief"))
+    expect give_role(ann, ann_id, :colleague) fails e and e.kind is :forbidden
     ann.send(Server.people.set_disabled(id_of(ann, "chief"), true))
     expect first.send(Server.people.list()) fails e and e.kind is :signed_out
     expect ann.send(Server.people.set_disabled(ann_id, true)) fails e and e.kind is :forbidden

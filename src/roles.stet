@@ -1,5 +1,8 @@
 // Each account has one role, which is saved as its rank (`user.role`).
+import fields
+
 pub type Role = colleague | specialist | chief
+pub Role is fields.Fields
 
 // The gap leaves room for more roles, since a saved rank can't change its meaning.
 pub table Role.rank(self) -> Int {

@@ -76,7 +76,7 @@ fn checked(db: State, tx: Tx, id: Str, settings: Settings) -> Store {
 
   var specialist_ids = List<Text>()
   for user_id in settings.specialist_ids {
-    if tx.members.get(user_id)?.role != roles.Role.specialist.rank() {
+    if not is_specialist(tx, user_id) {
       fail calls.invalid("Only a store specialist can be assigned to a store.")
     }
 
@@ -84,6 +84,12 @@ fn checked(db: State, tx: Tx, id: Str, settings: Settings) -> Store {
   }
 
   Store { label: settings.label.trimmed(), cap: settings.cap, specialist_ids }
+}
+
+fn is_specialist(tx: Tx, user_id: Str) -> Bool {
+  tx.members.get(user_id) is some(member)
+    and roles.with_rank(member.role) is :specialist
+    and not member.disabled
 }
 
 // Takes every store away from someone.

@@ -2,7 +2,7 @@ import test_tabs { css }
 import server/scenarios { TestClient }
 import ./account { signed_in }
 import ./main { play }
-import ./people { invited }
+import ./people { give_role, invited }
 
 with scenarios
 
@@ -50,9 +50,13 @@ test "a specialist who is demoted or disabled loses their stores" {
       (signed_in("chief"), invited("wei", :specialist), invited("min", :specialist))
     jd = add_store(chief, "JD", specialist_ids: [wei_id, min_id])
     expect chief.send(Server.stores.one(jd)).specialists == ["wei", "min"]
-    chief.send(
-      each(Server.people.set_role(wei_id, :colleague), Server.people.set_disabled(wei_id, true))
-    )
+    if each(true, false) {
+      give_role(chief, wei_id, :colleague)
+    } else {
+      chief.send(Server.people.set_disabled(wei_id, true))
+    }
+
+    expect assign(chief, jd, [wei_id]) fails e and e.kind is :invalid
     expect chief.send(Server.stores.one(jd)).specialists == ["min"]
   })
 }

@@ -61,7 +61,7 @@ pub view Shell(children: view()) in Layout {
         }
       </nav>
       <div class="row">
-        <a class="me" href="/account" aria-label={translate("Your account")}>
+        <a class="person" href="/account" aria-label={translate("Your account")}>
           <Avatar name={@me.name}/>
           <span class="wide-only">
             {@me.name}

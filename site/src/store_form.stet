@@ -56,11 +56,12 @@ view StoreFields(edit settings: Draft<Settings>) {
   <fieldset>
     <legend>{translate("Assigned specialists")}</legend>
     if @everyone is some(everyone) {
-      specialists = everyone.filter(person => person.role is :specialist and not person.is_disabled)
+      specialists =
+        everyone.filter(person => person.details.role is :specialist and not person.is_disabled)
       for person in specialists {
         <label>
           <input type="checkbox" value={person.id} checked={edit @settings.specialist_ids}/>
-          {person.name}
+          {person.details.name}
         </label>
       }
       if specialists.is_empty() {

@@ -12,6 +12,8 @@ pub table Words                                     | text: Literal? {
   restore_named(name: Text)                         | `Restore {name}`
   delete_named(name: Text)                          | `Delete {name}`
   pasted(added: Int, skipped: Int)                  | `Added {added}.{skipped, plural, =0 {} one { Skipped # that was already there.} other { Skipped # that were already there.}}`
+  enable_named(name: Text)                          | `Enable {name}`
+  disable_named(name: Text)                         | `Disable {name}`
   remove_named(name: Text)                          | `Remove {name}`
   copy_for(store: Text)                             | `Copy the categories for {store}`
   places_used(count: Int, cap: Int)                 | `{count} of {cap} allowed`

@@ -21,6 +21,9 @@ h1 { font-size: 1.875rem }
 .person small { display: block; color: var(--muted-foreground) }
 .card.stack { --gap: .75rem }
 .card.stack > :is(header, ul) { margin-block: 0 }
+.card > .list { margin: 0 }
+.empty > .row { margin-top: 1rem }
+@media (max-width: 72rem) { .who { display: none } }
 .short-form { max-width: 26rem }
 
 .two-panes { display: grid; grid-template-columns: 22rem minmax(0, 1fr); gap: 1.5rem; align-items: start }
@@ -32,6 +35,7 @@ h1 { font-size: 1.875rem }
 .aside { display: inline-block }
 .code { font: .75rem ui-monospace, monospace }
 .named { display: grid; flex: 1; min-width: 0; overflow-wrap: anywhere }
+[role=option] .named { padding-block: .3rem }
 .named strong { font-weight: 600 }
 
 /* A list whose order matters has a number before each name. */
@@ -41,19 +45,24 @@ ul.ranked .named { margin-block: .35rem }
 .ranked .named::before { counter-increment: rank; content: counter(rank); position: absolute; inset-inline-start: 0; font-weight: 700; color: var(--primary-text) }
 
 /* Forms */
-.form-dialog { width: 36rem }
+.form-dialog { width: 36rem; text-align: start; white-space: normal }
+.form-dialog [role=combobox] { width: 100% }
 .label-fields { display: grid; grid-template-columns: 1fr 2.5fr; gap: 1rem }
 .pasted { min-height: 10rem; max-height: 45vh; white-space: pre; tab-size: 16 }
 
 /* Subjects */
 .subject-tree { max-height: 62vh }
+@media (max-width: 56rem) { .subject-tree { max-height: 28vh } }
 .subject > header { align-items: start }
 .subject hgroup h2 { font-size: 1.5rem }
 
 /* Stores */
 .cards { display: grid; grid-template-columns: repeat(auto-fill, minmax(min(20rem, 100%), 1fr)); gap: 1rem }
 .store-title { display: flex; align-items: center; gap: .75rem }
-.store-title > :is(h2, hgroup) { flex: 1 }
+.store-title > :is(h2, hgroup) { flex: 1; margin: 0 }
+main > .store-title > hgroup { flex-basis: 16rem }
+.store-summary { display: grid; gap: .75rem }
+.store-summary .facts { flex-direction: column; margin: 0 }
 .store-title a { color: inherit; text-decoration: none }
 .store-title a:hover { text-decoration: underline }
 .store-mark { flex: none; justify-content: center; width: 2.4rem; height: 2.4rem; margin: 0; padding: 0; border-radius: var(--radius); font-weight: 700 }
@@ -75,12 +84,17 @@ ul.ranked .named { margin-block: .35rem }
 .left-out:not(:has(dt)) { display: none }
 .how-it-works { padding: 2rem; border: 1px dashed var(--input); border-radius: var(--radius) }
 .how-it-works dl { display: grid; grid-template-columns: auto 1fr; gap: 1rem }
+.how-it-works dd { margin: 0 }
 
 /* Mappings */
 .resolved { display: flex; flex-wrap: wrap; align-items: center; gap: .25rem .4rem }
 .tag { padding: .05rem .5rem; border: 1px solid var(--border); border-radius: 4px; background: var(--muted); font-size: .8125rem }
 .tag.borrowed { border: 1px dashed var(--input); background: none }
 del.tag { border-color: transparent; background: none; color: var(--muted-foreground) }
+.subject-cell a { margin-inline-end: .25rem; color: inherit; text-decoration: none }
+.subject-cell a:hover { text-decoration: underline }
+.subject-cell.top a { font-weight: 700 }
+tr:has(.subject-cell.top) { --row-background: var(--muted) }
 .listings .named { gap: .25rem }
 .listings .fit { justify-content: center; min-width: 5.25rem }
 
@@ -96,8 +110,7 @@ del.tag { border-color: transparent; background: none; color: var(--muted-foregr
 .legend a:hover { text-decoration: underline }
 .legend a::before { content: ""; width: .5rem; height: .5rem; border-radius: 50%; background: var(--fill) }
 .gaps { column-gap: 3rem }
-.gaps .list { margin: 0 }
-@media screen { .gaps .list { max-height: 28rem; overflow: auto } }
+@media screen { .gaps .list { max-height: 32rem; overflow: auto } }
 .gap a { color: inherit; text-decoration: none }
 
 /* Signing in */

@@ -1,4 +1,4 @@
-import test_tabs { open_tab }
+import test_tabs { css }
 import server/scenarios { TestClient, anonymous, checkpoint }
 import ./account { mailed_code, signed_in }
 import ./main { play }
@@ -67,5 +67,15 @@ test "a chief can disable another, even the first, but not themselves" with scen
     ann.send(Server.people.set_disabled(id_of(ann, "chief"), true))
     expect first.send(Server.people.list()) fails e and e.kind is :signed_out
     expect ann.send(Server.people.set_disabled(ann_id, true)) fails e and e.kind is :forbidden
+  })
+}
+
+test "a colleague isn't offered the list of people, and is told why if they ask"
+    with scenarios, test_tabs {
+  play(() => {
+    tab = invited("lan").0.open_tab("/")
+    expect not tab.is_visible("People") and not tab.is_visible("Load a sample")
+    tab.visit("/people")
+    expect tab.texts(css("h1")) == ["You don't have permission to do that."]
   })
 }

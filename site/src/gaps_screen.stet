@@ -14,12 +14,16 @@ view GapsScreen() at "/gaps" in Shell {
   var target: Target? = none
 
   <title>{translate("Unmapped branches")}</title>
-  <hgroup>
-    <h1>{translate("Unmapped branches")}</h1>
-    <p>
-      {translate("These subjects get no category. Mapping one also covers everything beneath it.")}
-    </p>
-  </hgroup>
+  <header>
+    <hgroup>
+      <h1>{translate("Unmapped branches")}</h1>
+      <p>
+        {translate(
+          "These subjects get no category. Mapping one also covers everything beneath it."
+        )}
+      </p>
+    </hgroup>
+  </header>
   if @measured.is_empty() {
     <p class="empty">{translate("There are no stores yet.")}</p>
   }

@@ -11,10 +11,12 @@ view HistoryScreen(before: Text? = none) at "/history" in Shell {
   live page = await Server.history.newest(before)
 
   <title>{translate("History")}</title>
-  <hgroup>
-    <h1>{translate("History")}</h1>
-    <p>{translate("The changes that can alter a book's categories, with the newest first.")}</p>
-  </hgroup>
+  <header>
+    <hgroup>
+      <h1>{translate("History")}</h1>
+      <p>{translate("The changes that can alter a book's categories, with the newest first.")}</p>
+    </hgroup>
+  </header>
   if @page.entries.is_empty() {
     <p class="empty">{translate("Nothing has changed yet.")}</p>
   } else {

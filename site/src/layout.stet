@@ -23,7 +23,9 @@ pub view Layout(children: view()) {
 }
 
 // Goes around the screens that a visitor can see.
-pub view Entrance(children: view()) in Layout {
+pub view VisitorLayout(children: view()) in Layout { <Entrance>children()</Entrance> }
+
+pub view Entrance(children: view()) {
   <main class="flow narrow entrance">
     <header><Brand/></header>
     <p class="muted">{translate("From the house's subjects to every store's categories.")}</p>
@@ -63,7 +65,7 @@ pub view Shell(children: view()) in Layout {
       <div class="row">
         <a class="person" href="/account" aria-label={translate("Your account")}>
           <Avatar name={@me.name}/>
-          <span class="wide-only">
+          <span class="who">
             {@me.name}
             <small>{role_name(@me.role)}</small>
           </span>

@@ -24,14 +24,16 @@ view LookupScreen(edit subjects: Text = "") at "/" in Shell {
   live answer = await Server.lookup.answer(ids_in(@subjects))
 
   <title>{translate("Look up a book")}</title>
-  <hgroup>
-    <h1>{translate("Look up a book")}</h1>
-    <p>
-      {translate(
-        "Pick its subjects in order of importance, and get its categories for every store."
-      )}
-    </p>
-  </hgroup>
+  <header>
+    <hgroup>
+      <h1>{translate("Look up a book")}</h1>
+      <p>
+        {translate(
+          "Pick its subjects in order of importance, and get its categories for every store."
+        )}
+      </p>
+    </hgroup>
+  </header>
   if @answer.is_tree_empty {
     <FirstSteps is_chief={@me.is_chief} offers_sample={@answer.stores.is_empty()}/>
   } else {

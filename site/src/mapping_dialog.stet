@@ -74,9 +74,7 @@ view MappingForm(target: Target, sheet: Worksheet, on.close) {
     />
     <ChosenCategories chosen={@chosen} on.change={@edited = value}/>
     if @chosen.all(it => it.is_retired) {
-      <p class="alert fallback">
-        {say(:fallback(sheet.fallback.size, category_names(sheet.fallback)))}
-      </p>
+      <p class="alert">{say(:fallback(sheet.fallback.size, category_names(sheet.fallback)))}</p>
     } else {
       <small class="muted">
         {translate("Put the best fit first, since the store's cap cuts from the end.")}
@@ -110,6 +108,9 @@ view CategorySearch(store_id: Text, chosen: List<Category>, on.pick: Category) {
   >
     view row(category) { <CategoryText category={category}/> }
   </Combobox>
+  if @typed.is_empty() and @latest is some([]) {
+    <p class="muted">{translate("This store has no active categories. Add some on its page.")}</p>
+  }
 }
 
 view ChosenCategories(chosen: List<Category>, on.change: List<Category>) {

@@ -9,7 +9,7 @@ import ./names { StoreMark, fit_tone, name_of }
 import ./words { say }
 
 pub view StoreSummary(store: Storefront, coverage: Coverage, is_mine: Bool = false) {
-  <div class="stack">
+  <div class="store-summary">
     <div class="store-title">
       <StoreMark label={store.settings.label}/>
       <h2><a href="/stores/{store.id}">{name_of(store.settings.label)}</a></h2>

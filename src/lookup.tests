@@ -155,3 +155,15 @@ test "an answer that's out of date can't be used until the new one comes"
     expect card(tab, "Inkwell Reader") == "Wuxia and xianxia; Exact"
   })
 }
+
+test "the page changes to Chinese and back, and keeps the book" with scenarios, test_tabs {
+  play(() => {
+    tab = chief_with_sample().open_tab("/")
+    pick(tab, "A112")
+    tab.click("中文")
+    expect card(tab, "墨池阅读", "strong, .trail, .fit")
+      == "科幻空间; 对应“赛博朋克”，借自“科幻小说”; 借用"
+    tab.click("English")
+    expect card(tab, "Inkwell Reader") == "Sci-fi; Borrowed"
+  })
+}

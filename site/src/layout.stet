@@ -8,6 +8,7 @@ import widgets/toasts
 import widgets/tooltips
 import ../../src/account
 import ../../src/roles { Role }
+import ./names { is_chinese }
 import ./sign_in { SignInAgain }
 
 // Goes around every screen.
@@ -27,7 +28,7 @@ pub view VisitorLayout(children: view()) in Layout { <Entrance>children()</Entra
 
 pub view Entrance(children: view()) {
   <main class="flow narrow entrance">
-    <header><Brand/></header>
+    <header><Brand/><LanguageLink/></header>
     <p class="muted">{translate("From the house's subjects to every store's categories.")}</p>
     children()
   </main>
@@ -63,6 +64,7 @@ pub view Shell(children: view()) in Layout {
         }
       </nav>
       <div class="row">
+        <LanguageLink/>
         <a class="person" href="/account" aria-label={translate("Your account")}>
           <Avatar name={@me.name}/>
           <span class="who">
@@ -86,6 +88,21 @@ view Brand() {
   <a class="brand" href="/">
     <span class="seal"><Icon name={icons.waypoints}/></span>
     {translate("Category Crosswalk")}
+  </a>
+}
+
+// Each language is named in its own words, for someone who can't read the other.
+view LanguageLink() {
+  live language = if is_chinese() { "en" } else { "zh" }
+  live name = if is_chinese() { "English" } else { "中文" }
+
+  <a
+    class="button ghost icon small end"
+    href={router.with_current_query("?lang={@language}")}
+    aria-label={@name}
+    data-tip={@name}
+  >
+    <Icon name={icons.languages}/>
   </a>
 }
 

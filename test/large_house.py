@@ -1,0 +1,92 @@
+#!/usr/bin/env python3
+"""Runs the built server with 5,000 subjects and 20 stores of 2,000 categories each.
+
+It checks the answers at that size, and prints how long each screen's query takes.
+"""
+import json
+import os
+import subprocess
+import tempfile
+import time
+import urllib.request
+import uuid
+
+URL = os.environ["URL"]
+CHIEF = {"email": "chief@example.com", "password": "a-long-password"}
+opener = urllib.request.build_opener(
+    urllib.request.ProxyHandler({}), urllib.request.HTTPCookieProcessor()
+)
+
+
+def call(export, **arguments):
+    headers = {"Content-Type": "application/json", "Origin": URL, "Idempotency-Key": uuid.uuid4().hex}
+    request = urllib.request.Request(f"{URL}/_calls/{export}", json.dumps(arguments).encode(), headers)
+    with opener.open(request, timeout=60) as reply:
+        return json.loads(reply.read() or "null")
+
+
+def timed(export, **arguments):
+    started = time.monotonic()
+    result = call(export, **arguments)
+    print(f"{export}: {(time.monotonic() - started) * 1000:.0f} ms")
+    return result
+
+
+def wait_for_server():
+    for _ in range(300):
+        try:
+            return opener.open(f"{URL}/healthz", timeout=5).close()
+        except OSError:
+            time.sleep(0.1)
+    raise SystemExit("the server didn't start")
+
+
+def add_subjects():
+    """Subject 1234 is beneath 123, which is beneath 12, which is beneath 1."""
+    rows = "\n".join(f"{n}\t主题{n}\tSubject {n}\t{n // 10 or ''}" for n in range(1, 5001))
+    timed("pasting/add_subjects", rows=rows)
+    return {int(node["label"]["code"]): node["id"] for node in timed("subjects/outline")}
+
+
+def add_store(code, subject_ids):
+    """Maps subjects 10 to 39, each to the category with the same number."""
+    label = {"code": code, "name": code, "english": ""}
+    store_id = call("stores/add", settings={"label": label, "cap": 2, "specialist_ids": []})
+    rows = "\n".join(f"{n}\t分类{n}" for n in range(2000))
+    call("pasting/add_categories", store_id=store_id, rows=rows)
+    ids = {int(it["label"]["code"]): it["id"] for it in call("categories/list", store_id=store_id)}
+    for n in range(10, 40):
+        call("mappings/set", store_id=store_id, subject_id=subject_ids[n], seen=[], category_ids=[ids[n]])
+    return store_id
+
+
+def check_house():
+    call("account/sign_in", **CHIEF)
+    subject_ids = add_subjects()
+    store_ids = [add_store(f"S{n}", subject_ids) for n in range(20)]
+
+    book = [subject_ids[n] for n in [4999, 1234, 1235, *range(20, 37)]]
+    answers = timed("lookup/answer", subject_ids=book)["stores"]
+    assert len(answers) == 20
+    for answer in answers:
+        filings = [(it["category"]["label"]["code"], it["is_borrowed"]) for it in answer["filings"]]
+        assert filings == [("12", True), ("20", False)], filings
+
+    for store in timed("coverage/by_store"):
+        counts = [store["coverage"][fit] for fit in ("exact", "borrowed", "unmapped")]
+        assert counts == [30, 3300, 1670], counts
+
+    assert timed("lookup/suggest", typed="主题9")[0]["label"]["code"] == "9"
+    assert len(timed("categories/suggest", store_id=store_ids[0], typed="分类")) == 50
+    assert len(timed("spreadsheet/of_store", store_id=store_ids[0]).splitlines()) == 5001
+
+
+with tempfile.TemporaryDirectory() as data:
+    settings = {"DATA": data, "ADMIN_EMAIL": CHIEF["email"], "ADMIN_PASSWORD": CHIEF["password"]}
+    server = subprocess.Popen([os.environ["PROGRAM"]], env={**os.environ, **settings})
+    try:
+        wait_for_server()
+        check_house()
+    finally:
+        server.terminate()
+        server.wait()

@@ -30,7 +30,7 @@ export query by_store(user: User, db: State) -> List<StoreCoverage> {
 }
 
 fn measure(db: State, store_id: Text, nodes: [Node]) -> Coverage {
-  fits = nodes.map(node => resolving.fit_of(resolving.ladder(db, store_id, node.id)))
+  fits = resolving.fits(db, store_id, nodes)
   Coverage {
     exact: fits.count(fit => fit is :exact),
     borrowed: fits.count(fit => fit is :borrowed),

@@ -4,7 +4,7 @@ import ../share/labels { Label }
 import ./categories { Category, category }
 import ./crosswalk { Ladder, Link, Rung }
 import ./state { State }
-import ./tree
+import ./tree { Node }
 
 fn rung(db: State, store_id: Text, subject_id: Text) -> Rung {
   claim result.subject_id == subject_id
@@ -26,12 +26,34 @@ pub fn ladder(db: State, store_id: Text, subject_id: Text) -> Ladder {
 pub type Fit = exact | borrowed | unmapped
 pub Fit is fields.Fields
 
-pub fn fit_of(rungs: Ladder) -> Fit {
+fn fit_of(rungs: Ladder) -> Fit {
   match crosswalk.nearest_mapped(rungs) {
     some(0) => :exact
     some(_) => :borrowed
     none => :unmapped
   }
+}
+
+// Returns the fit of each subject in an outline. That has parents before their children, so one
+// pass will do, which is several times faster than climbing every ladder.
+pub fn fits(db: State, store_id: Str, outline: [Node]) -> List<Fit> {
+  var found = List<Fit>(), ancestors = List<Fit>()
+  for node in outline {
+    ancestors.truncate(node.depth)
+    is_mapped = db.mapped_ids(store_id, node.id).any(id => db.is_active(store_id, id))
+    fit: Fit = if is_mapped {
+      :exact
+    } else if ancestors.has(:exact) {
+      :borrowed
+    } else {
+      :unmapped
+    }
+
+    ancestors.push(fit)
+    found.push(fit)
+  }
+
+  found
 }
 
 // `lender` is the broader subject whose mapping is borrowed, and `skipped` has the retired

@@ -14,15 +14,17 @@ pub Row is fields.Fields
 // for a subject whose own mapping has a retired category.
 export query page(_user: User, db: State, store_id: Text, query: Query) -> ServerPage<Row> {
   (wanted, kinds) = (text_key(query.search), query.filter_values("fit"))
-  matching = tree.outline(db)
-    .filter(node => node.label.has_words(wanted) and is_any_of(kinds, db, store_id, node.id))
+  nodes = tree.outline(db)
+  fits = resolving.fits(db, store_id, nodes)
+  var matching = List<Node>()
+  for at, node in nodes {
+    is_wanted_kind = kinds.is_empty()
+      or kinds.has(fits[at].name)
+      or (kinds.has("retired") and resolving.has_retired(db, store_id, node.id))
+    if is_wanted_kind and node.label.has_words(wanted) { matching.push(node) }
+  }
+
   shown = query.page_of(matching)
   rows = shown.rows.map(node => Row { subject: node, resolution: resolve(db, store_id, node.id) })
   ServerPage { rows, total: shown.total, query: shown.query }
-}
-
-fn is_any_of(kinds: [Text], db: State, store_id: Text, subject_id: Text) -> Bool {
-  kinds.is_empty()
-    or kinds.has(resolving.fit_of(resolving.ladder(db, store_id, subject_id)).name)
-    or (kinds.has("retired") and resolving.has_retired(db, store_id, subject_id))
 }

@@ -5,6 +5,7 @@ import ./account { joined, signed_in }
 import ./main { play }
 import ./people { invited }
 import ./stores { add_store, assign }
+import ./pasting
 
 // This finds each export by itself, and fails if a visitor, someone who has left or a lower role
 // can use what isn't theirs. The crosswalk itself is shared by everyone who is signed in.
@@ -25,6 +26,11 @@ test "only the chief can tell what someone's email address is" with scenarios {
       () => chief.post_call(Server.people.invite("Ann", "ann@example.com", :colleague)),
       () => chief.post_call(Server.people.invite("Ann", "amy@example.com", :colleague)),
     )
+
+    for outsider in [bo, anonymous()] {
+      expect outsider.send(Server.pasting.add_subjects("A\tArt")) fails e
+        and e.kind is :forbidden | :signed_out
+    }
   })
 }
 

@@ -1,6 +1,6 @@
 import tasks
 import test_tabs { BrowserTab, css }
-import server/scenarios { TestClient, anonymous, becomes_true, kill, start }
+import server/scenarios { TestClient, anonymous, becomes_true, kill, start, wait }
 import ./account { signed_in }
 import ./categories { add_category, retire, seen_category }
 import ./main { play }
@@ -185,5 +185,41 @@ test "a specialist is told if the category was retired, or the store taken away,
     assign(house.chief, house.jd, [])
     tab.click("Save")
     expect tab.is_visible("This store isn't assigned to you. Ask the chief cataloger.")
+  })
+}
+
+test "what a specialist has chosen outlasts an outage" with test_tabs {
+  play(() => {
+    house = new_house()
+    tab = open_wuxia(house)
+    choose(tab, "Legends")
+    tab.set_network(:offline)
+    tab.click("Save")
+    wait(2m)
+    expect tab.is_visible("Remove Legends")
+    tab.set_network(:ok)
+    wait(1m)
+    tab.click("Save")
+    expect own_ids(house.wei, house.jd, house.wuxia) == [house.legends]
+  })
+}
+
+test "a specialist is told if the subject that they're mapping is deleted" with test_tabs {
+  play(() => {
+    house = new_house()
+    tab = house.wei.open_tab(each("/subjects?open={house.wuxia}", "/stores/{house.jd}"))
+    tab.click("Map Wuxia in JD")
+    house.chief.send(Server.subjects.delete(Seen.of(heading_of(house.chief, house.wuxia))))
+    expect becomes_true(15s, () => tab.is_visible("That subject has been deleted."))
+  })
+}
+
+test "a retired category isn't offered" with test_tabs {
+  play(() => {
+    house = new_house()
+    retire(house.wei, house.jd, house.novels)
+    tab = open_wuxia(house)
+    tab.type("Find a category", "e")
+    expect tab.texts(css("[role=option] strong")) == ["Legends"]
   })
 }

@@ -131,3 +131,23 @@ test "a colleague is offered no way to change the tree" with test_tabs {
     }
   })
 }
+
+test "clearing the broader subject moves it to the top, and keeps someone else's rename"
+    with test_tabs {
+  play(() => {
+    chief = signed_in("chief")
+    wuxia = add_subject(chief, "F1", "Wuxia", add_subject(chief, "F", "Fiction"))
+    tab = chief.open_tab("/subjects?open={wuxia}")
+    tab.click("Edit subject")
+    tab.type("Broader subject", "")
+    tab.press("tab")
+
+    seen = heading_of(chief, wuxia).details
+    label = Label { code: "F1", name: "武侠" }
+    _ = chief.send(Server.subjects.update(wuxia, Edit.of(seen, Details { ..seen, label })))
+    tab.click("Save")
+    expect tab.value("Name") == "武侠" and heading_of(chief, wuxia).details.parent_id is not none
+    tab.click("Save")
+    expect heading_of(chief, wuxia).details == Details { label, parent_id: none }
+  })
+}

@@ -45,8 +45,10 @@ view SubjectsScreen(edit open: Text = "") at "/subjects" in Shell {
           is_chief={@me.is_chief}
           on.select={@open = value}
         />
-      } else {
+      } else if @open.is_empty() {
         <p class="empty">{translate("Choose a subject to see where each store files it.")}</p>
+      } else if not @nodes.any(node => node.id == @open) {
+        <p class="empty">{translate("That subject has been deleted.")}</p>
       }
     </div>
   }

@@ -11,6 +11,8 @@ pub data Category { key id: Text, label: Label, is_retired: Bool, mapping_count:
 pub Category is fields.Fields
 
 pub fn category(db: State, store_id: Str, id: Str) -> Category {
+  claim if succeeds { result.id == id }
+
   saved = db.categories.get((store_id, id))
     else fail calls.not_found("This store no longer has that category.")
   mapping_count = db.mappings.count_by(it => it.category, id)

@@ -60,17 +60,39 @@ export query answer(user: User, db: State, subject_ids: List<Text>) -> Answer {
 }
 
 fn answer_for(db: State, store: Storefront, subjects: [BookSubject]) -> StoreAnswer {
+  // Whatever is saved, the answer has nothing for which the store would turn the book away.
+  claim if succeeds { result.filings.size <= store.settings.cap }
+  claim if succeeds {
+    every filing in result.filings {
+      db.categories.row((store.id, filing.category.id))?.is_retired == false
+    }
+  }
+
+  claim if succeeds {
+    every i in 0..result.filings.size {
+      every j in 0..i {
+        result.filings[j].category.id != result.filings[i].category.id
+      }
+    }
+  }
+
   book = subjects.map(subject => resolving.ladder(db, store.id, subject.id))
   placement = crosswalk.place(book, store.settings.cap)
+  prove every id in placement.chosen { db.is_active(store.id, id) }
+
   resolved = subjects.map(subject => (subject, resolve(db, store.id, subject.id)))
+  filings = placement.chosen.map(id => Filing {
+    category: category(db, store.id, id),
+    is_borrowed: crosswalk.is_borrowed(book, id),
+    reasons: reasons_for(id, resolved),
+  })
+
+  prove every i in 0..filings.size { filings[i].category.id == placement.chosen[i] }
+
   retired_ids = resolved.flat_map(((_, found)) => found.skipped.map(it => it.id))
   StoreAnswer {
     store,
-    filings: placement.chosen.map(id => Filing {
-      category: category(db, store.id, id),
-      is_borrowed: crosswalk.is_borrowed(book, id),
-      reasons: reasons_for(id, resolved),
-    }),
+    filings,
     over_cap: placement.over_cap.map(id => category(db, store.id, id)),
     retired: crosswalk.without_duplicates(retired_ids).map(id => category(db, store.id, id)),
     unmapped: resolved

@@ -20,6 +20,13 @@ fn rung(db: State, store_id: Text, subject_id: Text) -> Rung {
 }
 
 pub fn ladder(db: State, store_id: Text, subject_id: Text) -> Ladder {
+  claim result.size > 0 and result[0].subject_id == subject_id
+  claim every i in 0..result.size {
+    db.subjects.row(result[i].subject_id)?.parent_id == result.get(i + 1)?.subject_id
+  }
+
+  claim every step in result { step == rung(db, store_id, step.subject_id) }
+
   tree.lineage(db, subject_id).map(id => rung(db, store_id, id))
 }
 

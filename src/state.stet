@@ -145,10 +145,11 @@ pub State is saved_state.Stored {
     tx.guard_rule("nobody adds a retired category to a mapping", adds_active)
 
     same_mappings = mappings.all_changes(before.mappings, (_, _, _) => false)
-    tx.guard_rule(
+    kept_record = tx.keeps_rule(
       "no mapping changes without an entry in the history",
       same_mappings or entries.size() > before.history.size(),
     )
+    proved require kept_record
 
     only_adds_own = entries.all_changes(
       before.history,

@@ -104,6 +104,9 @@ test "a colleague picks three subjects, and sees what each store takes and why"
 
     tab.click("Copy the categories for Green Bamboo")
     expect tab.copied() == "01.03.41\t科幻与奇幻\n01.03\t小说"
+    tab.click(css("[aria-label='Green Bamboo'] dd a"))
+    expect tab.texts(css(".subject .trail:first-child, .subject h2"))
+      == ["Art › Chinese opera", "Kunqu"]
   })
 }
 

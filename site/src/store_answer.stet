@@ -71,7 +71,12 @@ view LeftOut(answer: StoreAnswer) {
     <LeftOutCategories title={translate("Retired")} dropped={answer.retired}/>
     if not answer.unmapped.is_empty() {
       <dt class="danger">{translate("Unmapped")}</dt>
-      <dd>{answer.unmapped.map(it => name_of(it.label)).join(" · ")}</dd>
+      <dd>
+        for i, subject in answer.unmapped {
+          if i > 0 { " · " }
+          <a href="/subjects?open={subject.id}">{name_of(subject.label)}</a>
+        }
+      </dd>
     }
   </dl>
 }

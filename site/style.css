@@ -7,12 +7,10 @@
   --radius: 6px;
   --font-sans: system-ui, "PingFang SC", "Microsoft YaHei", "Noto Sans CJK SC", sans-serif;
   --font-heading: "Iowan Old Style", Georgia, "Songti SC", "Noto Serif CJK SC", serif;
-  --paper: light-dark(#faf8f3, var(--background));
   --seal: #c23a22;
 }
 
 /* The frame */
-body { background: var(--paper) }
 h1 { font-size: 1.875rem }
 .brand { display: flex; align-items: center; gap: .6rem; font: 700 1.15rem var(--font-heading); color: inherit; text-decoration: none }
 .seal { display: grid; flex: none; place-items: center; width: 1.9rem; height: 1.9rem; border-radius: 4px; background: var(--seal); outline: 1px solid #fffa; outline-offset: -3px }
@@ -24,6 +22,7 @@ h1 { font-size: 1.875rem }
 .card > .list { margin: 0 }
 .empty > .row { margin-top: 1rem }
 @media (max-width: 72rem) { .who { display: none } }
+@media (40rem <= width <= 62rem) { .shell .brand { gap: 0; font-size: 0 } }
 .short-form { max-width: 26rem }
 
 .two-panes { display: grid; grid-template-columns: 22rem minmax(0, 1fr); gap: 1.5rem; align-items: start }
@@ -94,7 +93,7 @@ del.tag { border-color: transparent; background: none; color: var(--muted-foregr
 .subject-cell a { margin-inline-end: .25rem; color: inherit; text-decoration: none }
 .subject-cell a:hover { text-decoration: underline }
 .subject-cell.top a { font-weight: 700 }
-tr:has(.subject-cell.top) { --row-background: var(--muted) }
+@media (min-width: 48rem) { tr:has(.subject-cell.top) { --row-background: var(--muted) } }
 .listings .named { gap: .25rem }
 .listings .fit { justify-content: center; min-width: 5.25rem }
 

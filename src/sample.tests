@@ -1,3 +1,4 @@
+import test_tabs { css }
 import server/scenarios { TestClient }
 import ./account { signed_in }
 import ./main { play }
@@ -28,5 +29,28 @@ test "only the chief loads the sample, and only into an empty app" with scenario
     expect chief.send(Server.sample.load()) fails e and e.kind is :invalid
     expect chief.send(Server.subjects.outline()).size == 36
     expect chief.send(Server.stores.list()).size == 4
+  })
+}
+
+test "no screen is wider than a phone or a tablet" with scenarios, test_tabs {
+  set_time_limit(3m)
+  play(() => {
+    chief = chief_with_sample()
+    (subject, store) = (subject_coded(chief, "A112"), store_coded(chief, "TCB"))
+    tab = chief.open_tab("/")
+    tab.resize(each(375, 800, 1024), 800)
+    addresses: List<Text> = [
+      "/?subjects={subject}",
+      "/subjects?open={subject}",
+      "/stores",
+      "/stores/{store}",
+      "/gaps",
+      "/history",
+      "/people",
+    ]
+    for address in addresses {
+      tab.visit(address)
+      expect not tab.overflows_horizontally(css("html"))
+    }
   })
 }

@@ -101,7 +101,7 @@ view CategoryButtons(store_id: Text, category: Category) {
     }
   }
 
-  <div class="row-buttons">
+  <div>
     <IconButton label={say(:edit_named(@name))} on.click={@is_editing = true}>
       <Icon name={icons.pencil}/>
     </IconButton>

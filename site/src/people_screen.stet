@@ -71,7 +71,7 @@ view PeopleScreen() at "/people" in Shell {
 view PersonButtons(person: Person) {
   var is_editing = false
 
-  <div class="row-buttons">
+  <div>
     <IconButton label={say(:edit_named(person.email))} on.click={@is_editing = true}>
       <Icon name={icons.pencil}/>
     </IconButton>

@@ -57,6 +57,24 @@ test "nobody changes the categories of a store that isn't theirs" {
   })
 }
 
+test "renaming a category doesn't restore it, or undo someone else's rename" {
+  play(() => {
+    chief = signed_in("chief")
+    jd = add_store(chief, "JD")
+    id = add_category(chief, jd, "1", "Novel")
+    seen = seen_category(chief, jd, id).value.label
+    retire(chief, jd, id)
+    _ = chief.send(Server.categories.update(jd, id, Edit.of(seen, Label {
+      ..seen,
+      name: "Novels",
+    })))
+
+    expect seen_category(chief, jd, id).value.is_retired
+    late = Server.categories.update(jd, id, Edit.of(seen, Label { ..seen, name: "Tales" }))
+    expect chief.send(late) fails e and e.code == "changed_elsewhere"
+  })
+}
+
 // ## Through the page
 
 test "a specialist adds, renames, retires, restores and deletes a category" with test_tabs {

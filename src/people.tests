@@ -20,7 +20,7 @@ pub fn give_role(client: TestClient, id: Str, role: Role) {
   _ = client.send(Server.people.update(id, Edit.of(seen, Details { ..seen, role })))
 }
 
-fn id_of(staff: TestClient, name: Str) -> Text {
+pub fn id_of(staff: TestClient, name: Str) -> Text {
   everyone = staff.send(Server.people.list())
   copy (everyone.first_where(it => it.email == "{name}@example.com") else panic("not listed")).id
 }

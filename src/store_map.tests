@@ -2,6 +2,7 @@ import test_tabs { BrowserTab, css, wait }
 import server/scenarios
 import ./main { play }
 import ./mappings { choose, new_house }
+import ./pasting
 import ./sample { chief_with_sample, store_coded }
 
 with scenarios, test_tabs
@@ -41,5 +42,18 @@ test "a store's map is searched in either language, and filtered" {
 
     tab.visit("{address}?filter=fit:retired")
     expect tab.texts(css("tbody :is(a, del)")) == ["Cyberpunk", "Web novels", "Wuxia", "Web novels"]
+  })
+}
+
+test "a long map goes on to a second page" {
+  play(() => {
+    house = new_house()
+    _ = house.chief.send(
+      Server.pasting.add_subjects(List.filled_by(49, i => "A{i}\tArt {i}").join("\n"))
+    )
+    tab = house.wei.open_tab("/stores/{house.jd}")
+    expect tab.is_visible("1–50 of 51")
+    tab.click("Next page")
+    expect rows(tab) == "Wuxia; Unmapped"
   })
 }

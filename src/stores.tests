@@ -2,7 +2,7 @@ import test_tabs { css }
 import server/scenarios { TestClient }
 import ./account { signed_in }
 import ./main { play }
-import ./people { give_role, invited }
+import ./people { give_role, id_of, invited }
 
 with scenarios
 
@@ -58,6 +58,23 @@ test "a specialist who is demoted or disabled loses their stores" {
 
     expect assign(chief, jd, [wei_id]) fails e and e.kind is :invalid
     expect chief.send(Server.stores.one(jd)).specialists == ["min"]
+  })
+}
+
+test "withdrawing an invitation frees its stores, and a screen that's behind is then refused" {
+  play(() => {
+    chief = signed_in("chief")
+    chief.send(Server.people.invite("wei", "wei@example.com", :specialist))
+    wei_id = id_of(chief, "wei")
+    jd = add_store(chief, "JD", specialist_ids: [wei_id])
+    seen = chief.send(Server.stores.one(jd)).settings
+    chief.send(Server.people.withdraw(wei_id))
+    expect chief.send(Server.stores.one(jd)).specialists.is_empty()
+
+    raising_cap = Server.stores.update(jd, Edit.of(seen, Settings { ..seen, cap: 9 }))
+    expect chief.send(raising_cap) fails e and e.code == "changed_elsewhere"
+    expect chief.send(Server.stores.delete(jd, Seen.of(seen))) fails e
+      and e.code == "changed_elsewhere"
   })
 }
 

@@ -43,7 +43,26 @@ A visitor who isn't signed in sees nothing.
 - No two subjects have the same code, and no two categories of one store do.
 - A mapping joins a subject that exists to categories of that same store, each once.
 - Nobody adds a retired category to a mapping.
-- Nobody's save overwrites a change that they haven't been shown.
-- Each change to a mapping is in the history under its author's name, and history is never rewritten.
+- Nobody's edit of a subject, store, category or mapping overwrites one that they haven't been shown.
+- No mapping changes without an entry in the history, under its author's name.
+- History is never rewritten.
 
 ## Other rules
+- Every subject, store and category has a code of up to 40 characters, a name of up to 200, and
+  perhaps an English name. Names may repeat.
+- Codes are compared without regard to case or to wide letters. They're listed as text, so A10 comes
+  before A2, as in a library's classification.
+- One lookup takes up to 20 subjects. It isn't saved, and its link always gives today's answer.
+- A gap is either a whole branch in which nothing is mapped, or one heading that gets nothing though
+  something beneath it is mapped.
+- A mapping keeps a retired category until someone removes it, so restoring the category undoes the
+  retirement. A category can only be deleted while no mapping has it.
+- A subject can only be deleted once it has no narrower ones, and its mappings go with it. Deleting a
+  store deletes its categories and mappings. Neither can be undone.
+- A specialist loses their stores if their role changes or their account is disabled.
+- A paste only adds. It skips codes that are already saved, and one bad row stops all of it.
+- The history has mappings, retirements, restorations, changes of cap, moves, and deleted subjects
+  and stores. It leaves out additions, renames and assignments.
+- Copying and downloading give the official names, in either language. The download's headings are
+  in English, and it puts an apostrophe before a code that a spreadsheet might alter.
+- The sample can only be loaded while there are no subjects or stores. Its stores are made up.

@@ -33,8 +33,14 @@ pub fn nearest_mapped(ladder: Ladder) -> Size? {
   ladder.find_where(rung => rung.links.any(link => not link.is_retired))
 }
 
+// What a mapping offers: the categories that aren't retired, in the specialist's order.
+spec fn offer_of(rung: Rung) -> [Text] {
+  rung.links.filter(link => not link.is_retired).map(link => link.category_id)
+}
+
 fn active_ids(rung: Rung) -> List<Text> {
   claim every id: Text { result.has(id) == maps_to(rung, id) }
+  claim result == offer_of(rung)
 
   rung.links.filter(link => not link.is_retired).map(link => link.category_id)
 }
@@ -42,6 +48,7 @@ fn active_ids(rung: Rung) -> List<Text> {
 // Returns the categories that one subject leads to, in the specialist's order.
 pub fn categories_of(ladder: Ladder) -> List<Text> {
   claim every id: Text { result.has(id) == leads_to(ladder, id) }
+  claim if nearest_mapped(ladder) is some(at) { result == offer_of(ladder[at]) }
 
   at = nearest_mapped(ladder) else return []
   active_ids(ladder[at])
@@ -71,6 +78,11 @@ pub fn place(book: [Ladder], cap: Int) -> Placement {
     }
   }
 
+  // Nothing is said to be over the cap unless a subject leads to it, and the book is full.
+  claim every id in result.over_cap {
+    result.chosen.size == cap and any ladder in book { leads_to(ladder, id) }
+  }
+
   // Categories keep the order in which they first came, and the cap cuts from the end.
   spec offered = book.flat_map(categories_of)
   claim every i in 0..result.chosen.size {
@@ -81,6 +93,12 @@ pub fn place(book: [Ladder], cap: Int) -> Placement {
 
   claim every kept in result.chosen {
     every cut in result.over_cap { first_place(offered, kept) < first_place(offered, cut) }
+  }
+
+  claim every i in 0..result.over_cap.size {
+    every j in 0..i {
+      first_place(offered, result.over_cap[j]) < first_place(offered, result.over_cap[i])
+    }
   }
 
   ids = without_duplicates(book.flat_map(categories_of))

@@ -1,9 +1,10 @@
 import test_tabs { BrowserTab, css }
+import server/backend { fake_user }
 import server/scenarios
 import ./account { signed_in }
-import ./lookup { Plan }
 import ./main { play }
 import ./mappings { choose, new_house }
+import ./model { Plan, all_subjects }
 import ./sample { chief_with_sample }
 import ./stores { add_store }
 
@@ -20,22 +21,43 @@ fn is_in_gap(plan: Plan, subject: Int, gap: Gap) -> Bool {
   }
 }
 
+fn coverage_of(plan: Plan, at: Int) -> Coverage {
+  copy by_store(fake_user("lan"), plan.saved())[at].coverage
+}
+
+fn gets_nothing(plan: Plan, at: Int, subject: Int) -> Bool {
+  plan.expected(at, subject).source is none
+}
+
 test "a subject that gets nothing is in exactly one gap, and no other is in any" (plan: Plan) {
-  db = plan.saved()
-  coverage = measure(db, "jd", tree.outline(db))
-  subjects = List.filled_by(8, i => Int(i))
-  for subject in subjects {
-    gap_count = coverage.gaps.count(gap => is_in_gap(plan, subject, gap))
-    expect gap_count == if plan.expected(subject).is_empty() { 1 } else { 0 }
-  }
+  for at in 0..2 {
+    coverage = coverage_of(plan, at)
+    for subject in all_subjects {
+      gap_count = coverage.gaps.count(gap => is_in_gap(plan, subject, gap))
+      expect gap_count == if gets_nothing(plan, at, subject) { 1 } else { 0 }
+    }
 
-  for gap in coverage.gaps {
-    expect gap.size == subjects.count(it => is_in_gap(plan, it, gap))
-  }
+    for gap in coverage.gaps {
+      expect gap.size == all_subjects.count(it => is_in_gap(plan, it, gap))
+    }
 
-  expect coverage.borrowed == subjects.count(it => plan.expected(it).any(found => found.1))
-  expect coverage.unmapped == coverage.gaps.sum(gap => gap.size)
-  expect coverage.exact + coverage.borrowed + coverage.unmapped == 8
+    expect coverage.exact == all_subjects.count(it => plan.expected(at, it).source == it)
+    expect coverage.unmapped == coverage.gaps.sum(gap => gap.size)
+    expect coverage.exact + coverage.borrowed + coverage.unmapped == 8
+
+    store = plan.stores[at]
+    expect coverage.with_retired
+      == all_subjects.count(it => store.links.any(link => link.0 == it and store.retired[link.1]))
+  }
+}
+
+test "a branch in which nothing is mapped is one gap, and not several headings" (plan: Plan) {
+  for at in 0..2 {
+    for gap in coverage_of(plan, at).gaps {
+      branch = all_subjects.filter(it => is_in_branch(plan, it, gap.subject_id))
+      expect gap.is_whole_branch == branch.all(it => gets_nothing(plan, at, it))
+    }
+  }
 }
 
 // ## Through the page

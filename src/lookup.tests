@@ -1,63 +1,49 @@
 import test_tabs { BrowserTab, css }
+import server/backend { fake_user }
 import server/scenarios { anonymous, becomes_true, wait }
 import ./account { signed_in }
 import ./categories { retire }
 import ./main { play }
 import ./mappings { map_to, new_house }
+import ./model { Plan, each_once, store_ids }
 import ./people { invited }
 import ./sample { chief_with_sample, subject_coded }
-import ./state { label, map, subject_row }
 
-type Digit = Int where 0 <= it <= 7
+// A generated book's subject 8 has been deleted.
+type AskedFor = Int where 0 <= it <= 8
+type Book = List<AskedFor> where it.size <= 20
 
-// A generated crosswalk with one store. Subject i is beneath `parents[i]` if that's less than i,
-// and is otherwise at the top. Each link joins a subject to a category.
-pub data Plan { parents: [Digit; 8], links: List<(Digit, Digit)>, retired: [Bool; 8] }
+test "every part of a lookup matches the plain model, in each store" (plan: Plan, asked: Book) {
+  reply = answer(fake_user("lan"), plan.saved(), asked.map(subject => "{subject}"))
+  book = each_once(asked).filter(subject => subject < 8)
+  expect reply.subjects.map(it => it.label.code) == book.map(subject => plan.code(subject))
+  expect reply.stores.map(it => it.store.id) == store_ids
 
-pub fn Plan.parent(self, subject: Int) -> Int? {
-  if @parents[subject] < subject { @parents[subject] } else { none }
-}
+  for at, given in reply.stores {
+    offered = each_once(book.flat_map(subject => plan.expected(at, subject).codes))
+    places = min(plan.stores[at].extra_places + 1, offered.size)
+    expect given.filings.map(it => it.category.label.code) == offered[..places]
+    expect given.over_cap.map(it => it.label.code) == offered[places..]
+    expect given.retired.map(it => it.label.code)
+      == each_once(book.flat_map(subject => plan.expected(at, subject).skipped))
+    expect given.unmapped.map(it => it.id)
+      == book.filter(subject => plan.expected(at, subject).source is none).map(it => "{it}")
 
-pub fn Plan.saved(self) -> State {
-  var db = State {}
-  for i in 0..8 {
-    db.subjects.put("{i}", subject_row("{i}", @parent(i).map(parent => "{parent}")))
-    db.categories.put(("jd", "{i}"), state.Category {
-      label: label("{i}"),
-      is_retired: @retired[i],
-    })
-  }
+    for filing in given.filings {
+      var reasons = List<(labels.Code, labels.Code?)>()
+      for subject in book {
+        found = plan.expected(at, subject)
+        if found.source is some(source) and found.codes.has(filing.category.label.code) {
+          reasons.push(
+            (plan.code(subject), if source == subject { none } else { plan.code(source) })
+          )
+        }
+      }
 
-  for (subject, id) in @links {
-    ids = db.mapped_ids("jd", "{subject}")
-    if not ids.has("{id}") { map(edit db, "jd", "{subject}", ids + ["{id}"]) }
-  }
-
-  db
-}
-
-// A plain model of the brief, which shares no code with the server. It gives each category that a
-// subject leads to, and whether that's borrowed.
-pub fn Plan.expected(self, subject: Int, is_borrowed: Bool = false) -> List<(Text, Bool)> {
-  own = @links.filter(link => link.0 == subject and not @retired[link.1])
-  if own.is_empty() and @parent(subject) is some(parent) { return @expected(parent, true) }
-  own.map(link => ("{link.1}", is_borrowed))
-}
-
-test "a lookup matches the plain model" (plan: Plan, book: List<Digit>, extra_places: Digit) {
-  var expected = Map<Text, Bool>()
-  for (id, is_borrowed) in book.flat_map(subject => plan.expected(subject)) {
-    if expected.has(id) or expected.size <= extra_places {
-      expected[id] = is_borrowed and (expected.get(id) else true)
+      expect filing.reasons.map(it => (it.subject.code, it.lender?.code)) == reasons
+      expect filing.is_borrowed == reasons.all(((_, lender)) => lender is not none)
     }
   }
-
-  db = plan.saved()
-  settings = stores.Settings { label: label("JD"), cap: extra_places + 1 }
-  store = Storefront { id: "jd", settings, specialists: [], may_map: false }
-  filings = answer_for(db, store, book.map(id => BookSubject(db, "{id}"))).filings
-  expect filings.map(it => it.category.id) == expected.keys()
-  expect filings.map(it => it.is_borrowed) == expected.values()
 }
 
 test "a lookup drops repeated and deleted subjects, and refuses too many or a visitor"

@@ -1,3 +1,4 @@
+import ./model { Plan, each_once, store_ids }
 import ./state { label, map, subject_row }
 
 test "a retired category is only reported as skipped if the search reached it" {
@@ -13,4 +14,28 @@ test "a retired category is only reported as skipped if the search reached it" {
   expect resolve(db, "jd", "wuxia").skipped.map(it => it.id).join(" ") == "old"
   map(edit db, "jd", "wuxia", ["old"])
   expect resolve(db, "jd", "wuxia").skipped.map(it => it.id).join(" ") == "old older"
+}
+
+test "one subject's resolution, and the whole tree's fits, match the plain model" (plan: Plan) {
+  db = plan.saved()
+  nodes = tree.outline(db)
+  expect nodes.size == 8
+  for at, store_id in store_ids {
+    all_fits = fits(db, store_id, nodes)
+    for position, node in nodes {
+      subject = node.id.to_int() else panic("a plan's ids are numbers")
+      (given, found) = (resolve(db, store_id, node.id), plan.expected(at, subject))
+      fit: Fit = match found.source {
+        none => :unmapped
+        some(source) if source == subject => :exact
+        some(_) => :borrowed
+      }
+
+      expect given.fit == fit and all_fits[position] == fit
+      expect given.categories.map(it => it.label.code) == each_once(found.codes)
+      expect given.skipped.map(it => it.label.code) == each_once(found.skipped)
+      expect given.lender?.code
+        == if fit is :borrowed { found.source.map(it => plan.code(it)) } else { none }
+    }
+  }
 }

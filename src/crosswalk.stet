@@ -34,7 +34,7 @@ pub fn nearest_mapped(ladder: Ladder) -> Size? {
 }
 
 // What a mapping offers: the categories that aren't retired, in the specialist's order.
-spec fn offer_of(rung: Rung) -> [Text] {
+pub spec fn offer_of(rung: Rung) -> [Text] {
   rung.links.filter(link => not link.is_retired).map(link => link.category_id)
 }
 

@@ -1,6 +1,7 @@
 // Finds what one subject gets from one store, by feeding the saved rows to the crosswalk's rule.
 import fields
 import ../share/labels { Label }
+import ./brief
 import ./categories { Category, category }
 import ./crosswalk { Ladder, Link, Rung }
 import ./state { State }
@@ -13,6 +14,8 @@ fn rung(db: State, store_id: Text, subject_id: Text) -> Rung {
   claim every link in result.links {
     link.is_retired == (db.categories.row((store_id, link.category_id))?.is_retired != false)
   }
+
+  claim crosswalk.offer_of(result) == brief.own_categories(db, store_id, subject_id)
 
   links = db.mapped_ids(store_id, subject_id)
     .map(id => Link { category_id: id, is_retired: not db.is_active(store_id, id) })
@@ -27,11 +30,39 @@ pub fn ladder(db: State, store_id: Text, subject_id: Text) -> Ladder {
 
   claim every step in result { step == rung(db, store_id, step.subject_id) }
 
-  tree.lineage(db, subject_id).map(id => rung(db, store_id, id))
+  // So the crosswalk's rule, when it's given this ladder, finds what the brief asks for.
+  claim crosswalk.nearest_mapped(result).map(at => result[at].subject_id)
+    == brief.source(db, store_id, subject_id)
+  claim crosswalk.categories_of(result) == brief.categories_of(db, store_id, subject_id)
+
+  rungs = tree.lineage(db, subject_id).map(id => rung(db, store_id, id))
+  proof climbs_to_source(db, store_id, rungs, 0)
+  rungs
+}
+
+proof fn climbs_to_source(db: State, store_id: Text, rungs: Ladder, from: Size) {
+  require from < rungs.size and from <= (crosswalk.nearest_mapped(rungs) else rungs.size)
+  require every i in 0..rungs.size {
+    brief.parent_of(db, rungs[i].subject_id) == rungs.get(i + 1)?.subject_id
+      and crosswalk.offer_of(rungs[i]) == brief.own_categories(db, store_id, rungs[i].subject_id)
+  }
+
+  decreases rungs.size - from
+  claim brief.source_within(db, store_id, rungs[from].subject_id, brief.max_steps - from)
+    == crosswalk.nearest_mapped(rungs).map(at => rungs[at].subject_id)
+
+  if from + 1 < rungs.size and crosswalk.nearest_mapped(rungs) != from {
+    climbs_to_source(db, store_id, rungs, from + 1)
+  }
 }
 
 pub type Fit = exact | borrowed | unmapped
 pub Fit is fields.Fields
+
+pub spec fn fit_by_brief(db: State, store_id: Text, subject_id: Text) -> Fit {
+  if not brief.own_categories(db, store_id, subject_id).is_empty() { return :exact }
+  if brief.source(db, store_id, subject_id) is none { :unmapped } else { :borrowed }
+}
 
 fn fit_of(rungs: Ladder) -> Fit {
   match crosswalk.nearest_mapped(rungs) {
@@ -75,6 +106,20 @@ pub data Resolution {
 pub Resolution is fields.Fields
 
 pub fn resolve(db: State, store_id: Text, subject_id: Text) -> Resolution {
+  claim if succeeds { result.fit == fit_by_brief(db, store_id, subject_id) }
+  claim if succeeds {
+    result.categories.map(it => it.id) == brief.categories_of(db, store_id, subject_id)
+  }
+
+  claim if succeeds {
+    if result.fit is :borrowed {
+      brief.source(db, store_id, subject_id) is some(id)
+        and result.lender == db.subjects.row(id)?.label
+    } else {
+      result.lender is none
+    }
+  }
+
   rungs = ladder(db, store_id, subject_id)
   nearest = crosswalk.nearest_mapped(rungs)
   passed = rungs[..(nearest.map(at => at + 1) else rungs.size)].flat_map(it => it.links)

@@ -1,0 +1,42 @@
+// The brief's rules, in terms of the saved rows. The claims on the server's answers are written in
+// these words. Nothing here runs, or calls the code that it judges.
+import ./state { State }
+
+pub spec fn parent_of(db: State, subject_id: Text) -> Text? {
+  db.subjects.row(subject_id)?.parent_id
+}
+
+pub spec fn is_active(db: State, store_id: Text, category_id: Text) -> Bool {
+  db.categories.row((store_id, category_id))?.is_retired == false
+}
+
+// A subject's mapping as it's saved, in the specialist's order.
+pub spec fn mapping(db: State, store_id: Text, subject_id: Text) -> [Text] {
+  db.mappings.row((store_id, subject_id))?.category_ids else []
+}
+
+// The same, skipping retired categories.
+pub spec fn own_categories(db: State, store_id: Text, subject_id: Text) -> [Text] {
+  mapping(db, store_id, subject_id).filter(id => is_active(db, store_id, id))
+}
+
+// The subject whose mapping this one uses: itself, or else its nearest mapped ancestor.
+pub spec fn source(db: State, store_id: Text, subject_id: Text) -> Text? {
+  source_within(db, store_id, subject_id, max_steps)
+}
+
+// A definition has to end even on rows that form a loop. No tree that fits in memory is this deep.
+pub const max_steps = 1 << 60
+
+pub spec fn source_within(db: State, store_id: Text, subject_id: Text, steps: Int) -> Text? {
+  decreases max(steps, 0)
+
+  if not own_categories(db, store_id, subject_id).is_empty() { return subject_id }
+  if steps <= 0 { return none }
+  source_within(db, store_id, try parent_of(db, subject_id), steps - 1)
+}
+
+// The categories that one subject leads to.
+pub spec fn categories_of(db: State, store_id: Text, subject_id: Text) -> [Text] {
+  if source(db, store_id, subject_id) is some(id) { own_categories(db, store_id, id) } else { [] }
+}

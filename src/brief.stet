@@ -22,6 +22,8 @@ pub spec fn own_categories(db: State, store_id: Text, subject_id: Text) -> [Text
 
 // The subject whose mapping this one uses: itself, or else its nearest mapped ancestor.
 pub spec fn source(db: State, store_id: Text, subject_id: Text) -> Text? {
+  claim if result is some(id) { id.size <= Size.max_items() }
+
   source_within(db, store_id, subject_id, max_steps)
 }
 
@@ -30,6 +32,7 @@ pub const max_steps = 1 << 60
 
 pub spec fn source_within(db: State, store_id: Text, subject_id: Text, steps: Int) -> Text? {
   decreases max(steps, 0)
+  claim if result is some(id) { id.size <= Size.max_items() }
 
   if not own_categories(db, store_id, subject_id).is_empty() { return subject_id }
   if steps <= 0 { return none }

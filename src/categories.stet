@@ -11,7 +11,11 @@ pub data Category { key id: Text, label: Label, is_retired: Bool, mapping_count:
 pub Category is fields.Fields
 
 pub fn category(db: State, store_id: Str, id: Str) -> Category {
-  claim if succeeds { result.id == id }
+  spec row = db.categories.row((store_id, id))
+  claim succeeds == (row is not none)
+  claim if succeeds {
+    result.id == id and result.label == row?.label and result.is_retired == row?.is_retired
+  }
 
   saved = db.categories.get((store_id, id))
     else fail calls.not_found("This store no longer has that category.")

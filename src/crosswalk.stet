@@ -101,12 +101,15 @@ pub fn place(book: [Ladder], cap: Int) -> Placement {
     }
   }
 
+  claim result.chosen.size == min(cap, result.chosen.size + result.over_cap.size)
+  claim every id: Text { (result.chosen + result.over_cap).has(id) == offered.has(id) }
+
   ids = without_duplicates(book.flat_map(categories_of))
   count = min(cap, ids.size)
   Placement { chosen: ids[..count], over_cap: ids[count..] }
 }
 
-spec fn first_place(ids: [Text], id: Text) -> Int { ids.find(id) else ids.size }
+pub spec fn first_place(ids: [Text], id: Text) -> Int { ids.find(id) else ids.size }
 
 pub fn without_duplicates(ids: [Text]) -> List<Text> {
   claim every id: Text { result.has(id) == ids.has(id) }

@@ -28,6 +28,12 @@ fn storefront(db: State, user: User, id: Str) -> Storefront {
 }
 
 pub fn storefronts(db: State, user: User) -> List<Storefront> {
+  // Every store is listed, with its saved cap.
+  claim succeeds and every store in result { db.stores.row(store.id)?.cap == store.settings.cap }
+  claim succeeds and every id: Text {
+    if db.stores.row(id) is not none { any store in result { store.id == id } }
+  }
+
   db.stores_by_code().map(((id, _)) => storefront(db, user, id))
 }
 

@@ -2,24 +2,81 @@
 import calls
 import fields
 import ../share/labels { Label }
+import ./brief { parent_of }
 import ./state { State, Subject }
 
 // A subject in its place in the tree. One at the top has a depth of 0.
 pub data Node { key id: Text, parent_id: Text?, label: Label, depth: Int }
 pub Node is fields.Fields
 
+// Whether `node` may come next in an outline. It's at the top, or else it's one deeper than its
+// parent, whose branch hasn't ended.
+pub spec fn may_follow(db: State, earlier: [Node], node: Node) -> Bool {
+  parent_id = parent_of(db, node.id) else return node.depth == 0
+  any at in 0..earlier.size {
+    earlier[at].id == parent_id
+      and earlier[at].depth + 1 == node.depth
+      and every i in at + 1..earlier.size { earlier[i].depth >= node.depth }
+  }
+}
+
+spec fn has_no_repeats(nodes: [Node]) -> Bool {
+  every i in 0..nodes.size {
+    every j in 0..i { nodes[j].id != nodes[i].id }
+  }
+}
+
+pub spec fn lists(nodes: [Node], id: Text) -> Bool {
+  any node in nodes { node.id == id }
+}
+
+pub spec fn is_outline(db: State, nodes: [Node]) -> Bool {
+  has_no_repeats(nodes) and every i in 0..nodes.size {
+    0 <= nodes[i].depth <= i and may_follow(db, nodes[..i], nodes[i])
+  }
+}
+
 // Returns every subject, each followed by all that's beneath it. Siblings go in order of their
 // codes.
 pub fn outline(db: State) -> List<Node> {
-  var children = Map<Text?, List<Node>>()
-  for row in db.subjects.all_by(it => it.code).reversed() {
-    subject = row.value()
-    node = Node { id: row.key(), parent_id: subject.parent_id, label: subject.label, depth: 0 }
-    children.get_or_insert(subject.parent_id, []).push(node)
+  claim is_outline(db, result)
+  claim every node in result { db.subjects.row(node.id) is not none }
+
+  // It has each subject at the top, and all the children of any subject that it has.
+  claim every id: Text {
+    if db.subjects.row(id) is some(row) and not lists(result, id) {
+      row.parent_id is some(parent_id) and not lists(result, parent_id)
+    }
   }
 
+  var children = by_parent(db)
   var nodes = List<Node>(), waiting = children.swap_remove(none) else []
   while waiting.pop() is some(node) {
+    invariant is_grouped(db, children)
+    invariant is_outline(db, nodes)
+    invariant has_no_repeats(waiting)
+    invariant every it in waiting { 0 <= it.depth <= nodes.size and not lists(nodes, it.id) }
+    invariant every it in waiting { may_follow(db, nodes, it) }
+    invariant every i in 0..waiting.size {
+      every j in 0..i { waiting[j].depth <= waiting[i].depth }
+    }
+
+    invariant not children.has(none)
+    invariant every it in nodes { not children.has(it.id) }
+    invariant every it in nodes {
+      db.subjects.row(it.id) is some(row) and not children.has(row.parent_id)
+    }
+
+    invariant every it in waiting {
+      db.subjects.row(it.id) is some(row) and not children.has(row.parent_id)
+    }
+
+    invariant every id: Text {
+      if db.subjects.row(id) is some(row) {
+        children.has(row.parent_id) or lists(waiting, id) or lists(nodes, id)
+      }
+    }
+
     for child in children.swap_remove(node.id) else [] {
       waiting.push(Node { ..child, depth: node.depth + 1 })
     }
@@ -28,6 +85,41 @@ pub fn outline(db: State) -> List<Node> {
   }
 
   nodes
+}
+
+// Whether each list has just the children of its key, once each.
+spec fn is_grouped(db: State, children: Map<Text?, List<Node>>) -> Bool {
+  every parent_id, group in children { are_children(db, parent_id, group) }
+}
+
+spec fn are_children(db: State, parent_id: Text?, group: [Node]) -> Bool {
+  has_no_repeats(group) and every node in group { node.depth == 0 } and every id: Text {
+    lists(group, id) == (db.subjects.row(id) is some(row) and row.parent_id == parent_id)
+  }
+}
+
+// Returns each subject's children, with the last code first.
+fn by_parent(db: State) -> Map<Text?, List<Node>> {
+  claim is_grouped(db, result)
+  claim every id: Text {
+    if db.subjects.row(id) is some(row) { result.has(row.parent_id) }
+  }
+
+  last_code_first(db).group_by(node => node.parent_id)
+}
+
+fn last_code_first(db: State) -> List<Node> {
+  claim has_no_repeats(result)
+  claim every node in result {
+    node.depth == 0 and db.subjects.row(node.id) is some(row) and row.parent_id == node.parent_id
+  }
+
+  claim every id: Text {
+    if db.subjects.row(id) is not none { lists(result, id) }
+  }
+
+  rows = db.subjects.all_by(it => it.code).reversed().to_map()
+  rows.map((id, row) => Node { id, parent_id: row.parent_id, label: row.label, depth: 0 })
 }
 
 pub fn subject(db: State, id: Str) -> Subject {

@@ -30,6 +30,8 @@ export query by_store(user: User, db: State) -> List<StoreCoverage> {
 }
 
 fn measure(db: State, store_id: Text, nodes: [Node]) -> Coverage {
+  proved require tree.is_outline(db, nodes)
+
   fits = resolving.fits(db, store_id, nodes)
   Coverage {
     exact: fits.count(fit => fit is :exact),

@@ -74,9 +74,25 @@ fn fit_of(rungs: Ladder) -> Fit {
 
 // Returns the fit of each subject in an outline. That has parents before their children, so one
 // pass will do, which is several times faster than climbing every ladder.
-pub fn fits(db: State, store_id: Str, outline: [Node]) -> List<Fit> {
+pub fn fits(db: State, store_id: Text, outline: [Node]) -> List<Fit> {
+  proved require tree.is_outline(db, outline)
+
+  // `resolve` claims the same of one subject, so the two always agree.
+  claim result.size == outline.size
+  claim every i in 0..result.size { result[i] == fit_by_brief(db, store_id, outline[i].id) }
+
   var found = List<Fit>(), ancestors = List<Fit>()
-  for node in outline {
+  for at, node in outline {
+    invariant found.size == at
+    invariant every i in 0..at { found[i] == fit_by_brief(db, store_id, outline[i].id) }
+    invariant every i in 0..at {
+      if tree.is_in_run(outline, i, at - 1) {
+        outline[i].depth < ancestors.size
+          and ancestors[..outline[i].depth + 1].has(:exact) == (found[i] is not :unmapped)
+      }
+    }
+
+    proof borrows_as_its_parent(db, store_id, outline, at)
     ancestors.truncate(node.depth)
     is_mapped = db.mapped_ids(store_id, node.id).any(id => db.is_active(store_id, id))
     fit: Fit = if is_mapped {
@@ -92,6 +108,34 @@ pub fn fits(db: State, store_id: Str, outline: [Node]) -> List<Fit> {
   }
 
   found
+}
+
+proof fn borrows_as_its_parent(db: State, store_id: Text, outline: [Node], at: Size) {
+  require tree.is_outline(db, outline) and at < outline.size
+
+  spec id = outline[at].id
+  claim if brief.own_categories(db, store_id, id).is_empty() {
+    brief.source(db, store_id, id)
+      == if brief.parent_of(db, id) is some(parent_id) {
+        brief.source(db, store_id, parent_id)
+      } else {
+        none
+      }
+  }
+
+  spare_step(db, store_id, outline, at, brief.max_steps)
+}
+
+// A climb needs no more steps than its subject's depth.
+proof fn spare_step(db: State, store_id: Text, outline: [Node], at: Size, steps: Int) {
+  require tree.is_outline(db, outline) and at < outline.size and steps >= outline[at].depth
+  decreases at
+  claim brief.source_within(db, store_id, outline[at].id, steps + 1)
+    == brief.source_within(db, store_id, outline[at].id, steps)
+
+  if tree.parent_position(db, outline, at) is some(parent) {
+    spare_step(db, store_id, outline, parent, steps - 1)
+  }
 }
 
 // `lender` is the broader subject whose mapping is borrowed, and `skipped` has the retired

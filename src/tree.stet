@@ -36,6 +36,25 @@ pub spec fn is_outline(db: State, nodes: [Node]) -> Bool {
   }
 }
 
+// Whether the node `at` is the one at `top`, or is in the run of deeper ones that follows that.
+pub spec fn is_in_run(nodes: [Node], top: Int, at: Int) -> Bool {
+  0 <= top <= at < nodes.size and every i in top + 1..at + 1 { nodes[i].depth > nodes[top].depth }
+}
+
+pub spec fn parent_position(db: State, nodes: [Node], at: Size) -> Size? {
+  require is_outline(db, nodes) and at < nodes.size
+  claim if result is some(parent) {
+    parent < at
+      and parent_of(db, nodes[at].id) == nodes[parent].id
+      and nodes[at].depth == nodes[parent].depth + 1
+      and is_in_run(nodes, parent, at)
+  } else {
+    parent_of(db, nodes[at].id) is none and nodes[at].depth == 0
+  }
+
+  nodes[..at].find_where(node => parent_of(db, nodes[at].id) == node.id)
+}
+
 // Returns every subject, each followed by all that's beneath it. Siblings go in order of their
 // codes.
 pub fn outline(db: State) -> List<Node> {

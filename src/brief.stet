@@ -43,3 +43,16 @@ pub spec fn source_within(db: State, store_id: Text, subject_id: Text, steps: In
 pub spec fn categories_of(db: State, store_id: Text, subject_id: Text) -> [Text] {
   if source(db, store_id, subject_id) is some(id) { own_categories(db, store_id, id) } else { [] }
 }
+
+// Whether a subject is `top_id`, or is anywhere beneath it.
+pub spec fn is_in_branch(db: State, subject_id: Text, top_id: Text) -> Bool {
+  reaches_within(db, subject_id, top_id, max_steps)
+}
+
+pub spec fn reaches_within(db: State, subject_id: Text, top_id: Text, steps: Int) -> Bool {
+  decreases max(steps, 0)
+
+  if subject_id == top_id { return true }
+  parent_id = parent_of(db, subject_id) else return false
+  steps > 0 and reaches_within(db, parent_id, top_id, steps - 1)
+}

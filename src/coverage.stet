@@ -1,7 +1,8 @@
 // How much of the tree each store covers, and which branches it leaves unmapped.
 import server/backend { User }
 import ../share/labels { Label }
-import ./resolving { Fit }
+import ./brief
+import ./resolving { Fit, fit_by_brief }
 import ./state { State }
 import ./stores { Storefront, storefronts }
 import ./tree { Node }
@@ -21,8 +22,60 @@ pub data Coverage { exact: Int, borrowed: Int, unmapped: Int, with_retired: Int,
 
 pub data StoreCoverage { store: Storefront, coverage: Coverage }
 
+spec fn covers(db: State, gap: Gap, subject_id: Text) -> Bool {
+  if gap.is_whole_branch {
+    brief.is_in_branch(db, subject_id, gap.subject_id)
+  } else {
+    subject_id == gap.subject_id
+  }
+}
+
+// A subject that gets nothing is in exactly one gap, and no other is in any.
+spec fn counts_each_once(db: State, store_id: Text, nodes: [Node], gaps: [Gap]) -> Bool {
+  every node in nodes {
+    gaps.count(gap => covers(db, gap, node.id))
+      == if brief.source(db, store_id, node.id) is none { 1 } else { 0 }
+  }
+}
+
+// A gap is a whole branch whenever nothing in that branch gets a category, and its size is true.
+spec fn is_right_gap(db: State, store_id: Text, nodes: [Node], gap: Gap) -> Bool {
+  gets_nothing = every node in nodes {
+    if brief.is_in_branch(db, node.id, gap.subject_id) {
+      brief.source(db, store_id, node.id) is none
+    }
+  }
+
+  gap.is_whole_branch == gets_nothing
+    and gap.size == nodes.count(node => covers(db, gap, node.id))
+    and gap.size >= 1
+}
+
+spec fn is_right_coverage(db: State, store_id: Text, nodes: [Node], given: Coverage) -> Bool {
+  fits = nodes.map(node => fit_by_brief(db, store_id, node.id))
+  given.exact == fits.count(fit => fit is :exact)
+    and given.borrowed == fits.count(fit => fit is :borrowed)
+    and given.unmapped == fits.count(fit => fit is :unmapped)
+    and counts_each_once(db, store_id, nodes, given.gaps)
+    and every gap in given.gaps { is_right_gap(db, store_id, nodes, gap) }
+}
+
 // The stores that this person may map come first.
 export query by_store(user: User, db: State) -> List<StoreCoverage> {
+  claim if succeeds {
+    every id: Text {
+      if db.stores.row(id) is not none {
+        any given in result { given.store.id == id }
+      }
+    }
+  }
+
+  claim if succeeds {
+    every given in result {
+      is_right_coverage(db, given.store.id, tree.outline(db), given.coverage)
+    }
+  }
+
   nodes = tree.outline(db)
   storefronts(db, user)
     .sorted_by(store => not store.may_map)
@@ -31,30 +84,68 @@ export query by_store(user: User, db: State) -> List<StoreCoverage> {
 
 fn measure(db: State, store_id: Text, nodes: [Node]) -> Coverage {
   proved require tree.is_outline(db, nodes)
+  claim if succeeds { is_right_coverage(db, store_id, nodes, result) }
 
   fits = resolving.fits(db, store_id, nodes)
+  prove fits == nodes.map(node => fit_by_brief(db, store_id, node.id))
   Coverage {
     exact: fits.count(fit => fit is :exact),
     borrowed: fits.count(fit => fit is :borrowed),
     unmapped: fits.count(fit => fit is :unmapped),
     with_retired: nodes.count(node => resolving.has_retired(db, store_id, node.id)),
-    gaps: find_gaps(db, nodes, fits),
+    gaps: find_gaps(db, store_id, nodes, fits),
   }
 }
 
-// `nodes` is an outline, so a branch is a subject and the run of deeper ones that follows it.
-fn find_gaps(db: State, nodes: [Node], fits: [Fit]) -> List<Gap> {
+spec fn are_fits_of(db: State, store_id: Text, nodes: [Node], fits: [Fit]) -> Bool {
+  fits.size == nodes.size and every i in 0..nodes.size {
+    (fits[i] is :unmapped) == (brief.source(db, store_id, nodes[i].id) is none)
+  }
+}
+
+fn find_gaps(db: State, store_id: Text, nodes: [Node], fits: [Fit]) -> List<Gap> {
+  proved require tree.is_outline(db, nodes) and are_fits_of(db, store_id, nodes, fits)
+  claim if succeeds { counts_each_once(db, store_id, nodes, result) }
+  claim if succeeds {
+    every gap in result { is_right_gap(db, store_id, nodes, gap) }
+  }
+
   var gaps = List<Gap>(), counted_until = 0
-  for at, node in nodes {
+  for at in 0..nodes.size {
+    invariant every gap in gaps { is_right_gap(db, store_id, nodes, gap) }
+    invariant every i in 0..nodes.size {
+      gaps.count(gap => covers(db, gap, nodes[i].id))
+        == if i < max(at, counted_until) and fits[i] is :unmapped { 1 } else { 0 }
+    }
+
     if at < counted_until or fits[at] is not :unmapped { continue }
-    later = nodes[at + 1..]
-    branch_size = 1 + (later.find_where(it => it.depth <= node.depth) else later.size)
-    is_whole_branch = fits[at..at + branch_size].all(fit => fit is :unmapped)
-    size = if is_whole_branch { branch_size } else { 1 }
-    broader = tree.broader_labels(db, node.id)
-    gaps.push(Gap { subject_id: node.id, label: node.label, broader, is_whole_branch, size })
-    counted_until = at + size
+    gap = gap_at(db, store_id, nodes, fits, at)
+    counted_until = at + gap.size
+    gaps.push(gap)
   }
 
   gaps
+}
+
+fn gap_at(db: State, store_id: Text, nodes: [Node], fits: [Fit], at: Size) -> Gap {
+  proved require tree.is_outline(db, nodes) and are_fits_of(db, store_id, nodes, fits)
+  proved require at < nodes.size and fits[at] is :unmapped
+  claim if succeeds { is_right_gap(db, store_id, nodes, result) }
+  claim if succeeds {
+    every i in 0..nodes.size {
+      covers(db, result, nodes[i].id) == (at <= i < at + result.size)
+        and if at <= i < at + result.size { fits[i] is :unmapped }
+    }
+  }
+
+  (node, branch_size) = (nodes[at], tree.branch_size(db, nodes, at))
+  is_whole_branch = fits[at..at + branch_size].all(fit => fit is :unmapped)
+  size = if is_whole_branch { branch_size } else { 1 }
+  broader = tree.broader_labels(db, node.id)
+  gap = Gap { subject_id: node.id, label: node.label, broader, is_whole_branch, size }
+  prove every i in 0..nodes.size { covers(db, gap, nodes[i].id) == (at <= i < at + size) }
+  prove nodes[..at].count(it => covers(db, gap, it.id)) == 0
+  prove nodes[at..at + size].count(it => covers(db, gap, it.id)) == size
+  prove nodes[at + size..].count(it => covers(db, gap, it.id)) == 0
+  gap
 }

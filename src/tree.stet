@@ -55,6 +55,33 @@ pub spec fn parent_position(db: State, nodes: [Node], at: Size) -> Size? {
   nodes[..at].find_where(node => parent_of(db, nodes[at].id) == node.id)
 }
 
+// In an outline, a subject's branch is just the run that starts with it.
+pub proof fn branch_is_run(db: State, nodes: [Node], top: Size, at: Size, steps: Int) {
+  require is_outline(db, nodes) and top < nodes.size and at < nodes.size and at <= steps
+  decreases at
+  claim brief.reaches_within(db, nodes[at].id, nodes[top].id, steps) == is_in_run(nodes, top, at)
+
+  if parent_position(db, nodes, at) is some(parent) {
+    branch_is_run(db, nodes, top, parent, steps - 1)
+  }
+}
+
+// Returns how many subjects are in the branch that starts at `top`.
+pub fn branch_size(db: State, nodes: [Node], top: Size) -> Size {
+  proved require is_outline(db, nodes) and top < nodes.size
+  claim 1 <= result <= nodes.size - top
+  claim every i in 0..nodes.size {
+    brief.is_in_branch(db, nodes[i].id, nodes[top].id) == (top <= i < top + result)
+  }
+
+  prove every i in 0..nodes.size {
+    brief.is_in_branch(db, nodes[i].id, nodes[top].id) == is_in_run(nodes, top, i)
+  } by { branch_is_run(db, nodes, top, i, brief.max_steps) }
+
+  later = nodes[top + 1..]
+  1 + (later.find_where(it => it.depth <= nodes[top].depth) else later.size)
+}
+
 // Returns every subject, each followed by all that's beneath it. Siblings go in order of their
 // codes.
 pub fn outline(db: State) -> List<Node> {

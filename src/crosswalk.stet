@@ -85,37 +85,27 @@ pub fn place(book: [Ladder], cap: Int) -> Placement {
 
   // Categories keep the order in which they first came, and the cap cuts from the end.
   spec offered = book.flat_map(categories_of)
-  claim every i in 0..result.chosen.size {
-    every j in 0..i {
-      first_place(offered, result.chosen[j]) < first_place(offered, result.chosen[i])
-    }
-  }
-
-  claim every kept in result.chosen {
-    every cut in result.over_cap { first_place(offered, kept) < first_place(offered, cut) }
-  }
-
-  claim every i in 0..result.over_cap.size {
-    every j in 0..i {
-      first_place(offered, result.over_cap[j]) < first_place(offered, result.over_cap[i])
-    }
-  }
-
-  claim result.chosen.size == min(cap, result.chosen.size + result.over_cap.size)
   claim every id: Text { (result.chosen + result.over_cap).has(id) == offered.has(id) }
+  claim keeps_order(result.chosen + result.over_cap, offered)
+  claim result.chosen.size == min(cap, result.chosen.size + result.over_cap.size)
 
   ids = without_duplicates(book.flat_map(categories_of))
   count = min(cap, ids.size)
   Placement { chosen: ids[..count], over_cap: ids[count..] }
 }
 
-pub spec fn first_place(ids: [Text], id: Text) -> Int { ids.find(id) else ids.size }
+spec fn first_place(ids: [Text], id: Text) -> Int { ids.find(id) else ids.size }
+
+// Whether `ids` come in the order in which they first appear in `all`, and so none comes twice.
+pub spec fn keeps_order(ids: [Text], all: [Text]) -> Bool {
+  every i in 0..ids.size {
+    every j in 0..i { first_place(all, ids[j]) < first_place(all, ids[i]) }
+  }
+}
 
 pub fn without_duplicates(ids: [Text]) -> List<Text> {
   claim every id: Text { result.has(id) == ids.has(id) }
-  claim every i in 0..result.size {
-    every j in 0..i { first_place(ids, result[j]) < first_place(ids, result[i]) }
-  }
+  claim keeps_order(result, ids)
 
   var kept = List<Text>()
   for id in ids {

@@ -5,7 +5,7 @@ import ../share/books { max_subjects }
 import ../share/labels { Label }
 import ./brief
 import ./categories { Category, category }
-import ./crosswalk { Ladder, first_place }
+import ./crosswalk { Ladder, keeps_order }
 import ./resolving { Resolution, resolve }
 import ./state { State }
 import ./stores { Storefront }
@@ -44,13 +44,6 @@ pub data Answer {
   subjects: List<BookSubject>,
   stores: List<StoreAnswer>,
   is_tree_empty: Bool,
-}
-
-// Whether `ids` come in the order in which they first appear in `all`, and so none comes twice.
-spec fn keeps_order(ids: [Text], all: [Text]) -> Bool {
-  every i in 0..ids.size {
-    every j in 0..i { first_place(all, ids[j]) < first_place(all, ids[i]) }
-  }
 }
 
 // The book has the subjects that were asked for and still exist, in that order.

@@ -3,8 +3,9 @@ import calls { Seen }
 import server/backend { Tx, User }
 import ../share/labels { Label }
 import ./access
+import ./brief
 import ./categories { Category, category }
-import ./crosswalk
+import ./crosswalk { keeps_order }
 import ./history
 import ./resolving { Resolution, resolve }
 import ./state { Mapping, State }
@@ -31,6 +32,14 @@ export query worksheet(_user: User, db: State, store_id: Text, subject_id: Text)
   }
 }
 
+// Each category is one of the store's, and is only a retired one if the mapping already has it.
+spec fn may_choose(db: State, store_id: Text, subject_id: Text, category_ids: [Text]) -> Bool {
+  every id in category_ids {
+    db.categories.row((store_id, id)) is some(row)
+      and (not row.is_retired or brief.mapping(db, store_id, subject_id).has(id))
+  }
+}
+
 // Replaces a subject's mapping in one store, or removes it if there are no categories. `seen` has
 // the categories that it had when the specialist looked.
 export mutation set(
@@ -41,6 +50,29 @@ export mutation set(
   seen: Seen<List<Text>>,
   category_ids: List<Text>,
 ) {
+  spec was = brief.mapping(old db, store_id, subject_id)
+  spec is_valid = access.is_let_in(old db, old tx, store_id)
+    and (old db).subjects.row(subject_id) is not none
+    and may_choose(old db, store_id, subject_id, category_ids)
+    and seen.value == was
+
+  // A request is refused unless it's valid, and comes from a screen that's up to date.
+  claim if succeeds { is_valid }
+
+  // Any other is accepted, as long as the saved mapping's categories exist, as State's invariants
+  // say.
+  claim if is_valid and may_choose(old db, store_id, subject_id, seen.value) { succeeds }
+
+  // It saves the categories that were asked for, in that order and once each, and changes nothing
+  // else but the history.
+  claim if succeeds {
+    saved = brief.mapping(db, store_id, subject_id)
+    keeps_order(saved, category_ids) and every id: Text { saved.has(id) == category_ids.has(id) }
+  }
+
+  claim db.mappings.differs_only_at(old db.mappings, (store_id, subject_id))
+  claim identical(db, State { ..old db, mappings: db.mappings, history: db.history })
+
   store = access.store_to_map(db, tx, store_id)
   subject = tree.subject(db, subject_id)
   saved_ids = db.mapped_ids(store_id, subject_id)

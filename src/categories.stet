@@ -55,6 +55,13 @@ export mutation update(
   id: Text,
   change: Edit<Label>,
 ) -> Label {
+  // `over` only returns if the screen showed the saved label. A rename doesn't retire or restore.
+  claim if succeeds {
+    (old db).categories.row((store_id, id)) is some(was)
+      and change.over(was.label) returns asked
+      and db.categories.row((store_id, id)) == state.Category { ..was, label: asked.trimmed() }
+  }
+
   access.store_to_map(db, tx, store_id)
   saved = category(db, store_id, id)
   label = change.over(saved.label).trimmed()
@@ -71,6 +78,12 @@ export mutation set_retired(
   seen: Seen<Category>,
   is_retired: Bool,
 ) {
+  claim if succeeds {
+    seen.value == category(old db, store_id, seen.value.id)
+      and db.categories.row((store_id, seen.value.id))
+        == state.Category { label: seen.value.label, is_retired }
+  }
+
   store = access.store_to_map(db, tx, store_id)
   saved = category(db, store_id, seen.value.id)
   seen.check_unchanged(saved)
@@ -84,6 +97,11 @@ export mutation set_retired(
 }
 
 export mutation delete(edit db: State, edit tx: Tx, store_id: Text, seen: Seen<Category>) {
+  claim if succeeds {
+    seen.value == category(old db, store_id, seen.value.id)
+      and db.categories.row((store_id, seen.value.id)) is none
+  }
+
   access.store_to_map(db, tx, store_id)
   saved = category(db, store_id, seen.value.id)
   seen.check_unchanged(saved)

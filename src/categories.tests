@@ -75,6 +75,19 @@ test "renaming a category doesn't restore it, or undo someone else's rename" {
   })
 }
 
+test "a category isn't retired from a screen that hasn't shown its new name" {
+  play(() => {
+    chief = signed_in("chief")
+    jd = add_store(chief, "JD")
+    id = add_category(chief, jd, "1", "Novels")
+    seen = seen_category(chief, jd, id)
+    renaming = Edit.of(seen.value.label, Label { code: "1", name: "Poetry" })
+    _ = chief.send(Server.categories.update(jd, id, renaming))
+    expect chief.send(Server.categories.set_retired(jd, seen, true)) fails e
+      and e.code == "changed_elsewhere"
+  })
+}
+
 // ## Through the page
 
 test "a specialist adds, renames, retires, restores and deletes a category" with test_tabs {

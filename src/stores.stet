@@ -31,7 +31,9 @@ pub fn storefronts(db: State, user: User) -> List<Storefront> {
   // Every store is listed, with its saved cap.
   claim succeeds and every store in result { db.stores.row(store.id)?.cap == store.settings.cap }
   claim succeeds and every id: Text {
-    if db.stores.row(id) is not none { any store in result { store.id == id } }
+    if db.stores.row(id) is not none {
+      any store in result { store.id == id }
+    }
   }
 
   db.stores_by_code().map(((id, _)) => storefront(db, user, id))
@@ -54,6 +56,18 @@ export mutation update(
   id: Text,
   change: Edit<Settings>,
 ) -> Settings {
+  // `over` only returns if the screen showed the saved settings.
+  claim if succeeds {
+    (old db).stores.row(id) is some(was)
+      and change.over(Settings(was)) returns asked
+      and db.stores.row(id) is some(row)
+      and row.label == asked.label.trimmed()
+      and row.cap == asked.cap
+      and every user_id: Text {
+        row.specialist_ids.has(user_id) == asked.specialist_ids.has(user_id)
+      }
+  }
+
   saved = access.store(db, id)
   store = checked(db, tx, id, change.over(Settings(saved)))
   if store.cap != saved.cap {
@@ -65,6 +79,9 @@ export mutation update(
 }
 
 export mutation delete(_chief: Staff, edit db: State, edit tx: Tx, id: Text, seen: Seen<Settings>) {
+  claim succeeds == if (old db).stores.row(id) is some(was) { seen.value == Settings(was) }
+  claim if succeeds { db.stores.row(id) is none }
+
   saved = db.stores.get(id) else return
   seen.check_unchanged(Settings(saved))
   _ = db.mappings.remove_range(:under(id))
@@ -75,6 +92,14 @@ export mutation delete(_chief: Staff, edit db: State, edit tx: Tx, id: Text, see
 
 // Returns the row to save under `id`, or refuses the settings.
 fn checked(db: State, tx: Tx, id: Str, settings: Settings) -> Store {
+  claim if succeeds {
+    result.label == settings.label.trimmed()
+      and result.cap == settings.cap
+      and every user_id: Text {
+        result.specialist_ids.has(user_id) == settings.specialist_ids.has(user_id)
+      }
+  }
+
   if db.stores.find(it => it.code, text_key(settings.label.code)) is some((other_id, _))
       and other_id != id {
     fail calls.invalid("Another store has that code.", field: "label.code")

@@ -59,6 +59,14 @@ export mutation update(
   id: Text,
   change: Edit<Details>,
 ) -> Details {
+  // `over` only returns if the screen showed the saved details.
+  claim if succeeds {
+    (old db).subjects.row(id) is some(was)
+      and change.over(Details(was)) returns asked
+      and db.subjects.row(id)
+        == Subject { label: asked.label.trimmed(), parent_id: asked.parent_id }
+  }
+
   saved = tree.subject(db, id)
   subject = checked(db, id, change.over(Details(saved)))
   if subject.parent_id != saved.parent_id {
@@ -71,6 +79,10 @@ export mutation update(
 }
 
 export mutation delete(_chief: Staff, edit db: State, edit tx: Tx, seen: Seen<Heading>) {
+  claim if succeeds and (old db).subjects.row(seen.value.id) is some(was) {
+    seen.value == Heading(old db, seen.value.id, was) and db.subjects.row(seen.value.id) is none
+  }
+
   id = seen.value.id
   saved = db.subjects.get(id) else return
   seen.check_unchanged(Heading(db, id, saved))

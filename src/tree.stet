@@ -76,7 +76,9 @@ pub fn branch_size(db: State, nodes: [Node], top: Size) -> Size {
 
   prove every i in 0..nodes.size {
     brief.is_in_branch(db, nodes[i].id, nodes[top].id) == is_in_run(nodes, top, i)
-  } by { branch_is_run(db, nodes, top, i, brief.max_steps) }
+  } by {
+    branch_is_run(db, nodes, top, i, brief.max_steps)
+  }
 
   later = nodes[top + 1..]
   1 + (later.find_where(it => it.depth <= nodes[top].depth) else later.size)

@@ -44,7 +44,11 @@ A visitor who isn't signed in sees nothing.
 - A mapping joins a subject that exists to categories of that same store, each once.
 - Nobody adds a retired category to a mapping.
 - Nobody's edit of a subject, store, category or mapping overwrites one that they haven't been shown.
-- No mapping changes without an entry in the history, under its author's name.
+- No mapping changes without an entry in the history, under its author's name, that gives the store,
+  the subject and the categories before and after. One entry does for all the mappings that go with
+  a deleted subject or store, or come with the sample.
+- Nor does a retirement, a restoration, a move, a change of cap, or the deletion of a subject or a
+  store go without an entry that says so.
 - History is never rewritten.
 
 ## Other rules
@@ -61,8 +65,7 @@ A visitor who isn't signed in sees nothing.
   store deletes its categories and mappings. Neither can be undone.
 - A specialist loses their stores if their role changes or their account is disabled.
 - A paste only adds. It skips codes that are already saved, and one bad row stops all of it.
-- The history has mappings, retirements, restorations, changes of cap, moves, and deleted subjects
-  and stores. It leaves out additions, renames and assignments.
+- The history leaves out additions, renames, assignments and deleted categories.
 - Copying and downloading give the official names, in either language. The download's headings are
   in English, and it puts an apostrophe before a code that a spreadsheet might alter.
 - The sample can only be loaded while there are no subjects or stores. Its stores are made up.

@@ -7,6 +7,7 @@ import ./brief
 import ./categories { Category, category }
 import ./crosswalk { keeps_order }
 import ./history
+import ./recorded
 import ./resolving { Resolution, resolve }
 import ./state { Mapping, State }
 import ./tree
@@ -73,6 +74,14 @@ export mutation set(
   claim db.mappings.differs_only_at(old db.mappings, (store_id, subject_id))
   claim identical(db, State { ..old db, mappings: db.mappings, history: db.history })
 
+  claim if succeeds and not identical(db, old db) {
+    any id: Text {
+      (old db).history.row(id) is none
+        and db.history.row(id) is some(entry)
+        and recorded.mapping_event(old db, db, (store_id, subject_id)) == entry.event
+    }
+  }
+
   store = access.store_to_map(db, tx, store_id)
   subject = tree.subject(db, subject_id)
   saved_ids = db.mapped_ids(store_id, subject_id)
@@ -95,5 +104,7 @@ export mutation set(
 
   before = saved_ids.map(id => category(db, store_id, id).label)
   after = new_ids.map(id => category(db, store_id, id).label)
+  prove before == recorded.mapped_labels(old db, (store_id, subject_id))
+  prove after == recorded.mapped_labels(db, (store_id, subject_id))
   history.record(edit db, edit tx, :mapped(store.label, subject.label, before, after))
 }

@@ -6,7 +6,7 @@ import extra/data_table/clipboard_text
 import server/backend { Staff, Tx }
 import ../share/labels { Code, EnglishName, Label, Name, text_key }
 import ./access
-import ./state { Category, State, Subject }
+import ./state { Category, InStore, State, Subject }
 
 pub data Tally { added: Int, skipped: Int }
 
@@ -22,6 +22,10 @@ export mutation add_categories(edit db: State, edit tx: Tx, store_id: Text, rows
 }
 
 pub fn insert_subjects(edit db: State, edit tx: Tx, rows: Str) -> Tally {
+  claim every id: Text {
+    if (old db).subjects.row(id) is some(row) { db.subjects.row(id) == row }
+  }
+
   lines = read_lines(rows)
   new_lines = lines.filter(line => db.subject_with_code(line.label.code) is none)
   for line in new_lines {
@@ -38,6 +42,10 @@ pub fn insert_subjects(edit db: State, edit tx: Tx, rows: Str) -> Tally {
 }
 
 pub fn insert_categories(edit db: State, edit tx: Tx, store_id: Str, rows: Str) -> Tally {
+  claim every key: InStore {
+    if (old db).categories.row(key) is some(row) { db.categories.row(key) == row }
+  }
+
   lines = read_lines(rows)
   new_lines = lines.filter(line => db.category_with_code(store_id, line.label.code) is none)
   for line in new_lines {

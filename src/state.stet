@@ -5,6 +5,7 @@ import server/saved_state
 import server/store
 import ../share/labels { Label, text_key }
 import ./history { Event }
+import ./recorded
 import ./roles { Role }
 
 pub type UserName = Text
@@ -48,6 +49,11 @@ pub data MappingIndexes { subject: store.Index<Text>, category: store.Index<Text
 
 pub MappingIndexes is store.Indexes<InStore, Mapping> {
   fn add_keys(edit self, key: InStore, mapping: Mapping) {
+    claim every id: Text { @subject.has(id) == ((old @subject).has(id) or id == key.1) }
+    claim every id: Text {
+      @category.has(id) == ((old @category).has(id) or mapping.category_ids.has(id))
+    }
+
     @subject.add(key.1)
     for id in mapping.category_ids { @category.add(id) }
   }
@@ -144,12 +150,29 @@ pub State is saved_state.Stored {
 
     tx.guard_rule("nobody adds a retired category to a mapping", adds_active)
 
-    same_mappings = mappings.all_changes(before.mappings, (_, _, _) => false)
-    kept_record = tx.keeps_rule(
-      "no mapping changes without an entry in the history",
-      same_mappings or entries.size() > before.history.size(),
+    kept_mapped = tx.keeps_rule(
+      "no mapping changes without an entry that says how",
+      recorded.mappings(before, after),
     )
-    proved require kept_record
+    proved require kept_mapped
+
+    kept_retired = tx.keeps_rule(
+      "no category is retired or restored without an entry that says so",
+      recorded.retirements(before, after),
+    )
+    proved require kept_retired
+
+    kept_capped = tx.keeps_rule(
+      "no store gets a new cap or is deleted without an entry that says so",
+      recorded.caps(before, after),
+    )
+    proved require kept_capped
+
+    kept_moved = tx.keeps_rule(
+      "no subject is moved or deleted without an entry that says so",
+      recorded.moves(before, after),
+    )
+    proved require kept_moved
 
     only_adds_own = entries.all_changes(
       before.history,

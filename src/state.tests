@@ -1,5 +1,6 @@
 // These tests break each rule on purpose. The mutations never do, so nothing else would notice if a
-// rule were weakened or removed.
+// rule were weakened or removed. Each expects its own rule by name, since another might refuse the
+// same edit. The rules about what's recorded are tried in recorded.tests.
 
 pub fn label(code: Str) -> Label { Label { code, name: "Name of {code}" } }
 
@@ -15,8 +16,8 @@ pub fn map(edit db: State, store_id: Str, subject_id: Str, category_ids: List<Te
   db.mappings.put((store_id, subject_id), Mapping { category_ids })
 }
 
-fn entry_by(author_id: Str) -> HistoryEntry {
-  HistoryEntry { at: Moment.epoch(), author_id, event: :loaded_sample }
+fn entry_by(author_id: Str, event: Event = :loaded_sample) -> HistoryEntry {
+  HistoryEntry { at: Moment.epoch(), author_id, event }
 }
 
 // Wei is assigned to JD, and Min to Dangdang.
@@ -34,87 +35,124 @@ fn small_house() -> State {
   db
 }
 
-// Returns whether the rules let Wei make this edit to the small house, and record it.
-fn is_allowed(role: Role, make_edit: fn(edit State)) -> Bool {
+// Wei makes an edit to the small house, and records these events. Returns the rule that refuses it.
+pub fn refusal(role: Role, events: [Event], make_edit: fn(edit State)) -> Text? {
   before = small_house()
   var after = copy before, tx = saved_state.fake_tx("wei", Moment.epoch(), role.rank())
-  after.history.put("new", entry_by("wei"))
+  for at, event in events { after.history.put("new {at}", entry_by("wei", event)) }
   make_edit(edit after)
   saved_state.run_rules(before, after, edit tx)
-  tx.broken_rule is none
+  tx.broken_rule.map(rule => "{rule}")
+}
+
+fn unless(is_allowed: Bool, rule: Text) -> Text? {
+  if is_allowed { none } else { rule }
+}
+
+pub fn mapped(store: Str, subject: Str, before: [Str], after: [Str]) -> Event {
+  :mapped(label(store), label(subject), before.map(label), after.map(label))
 }
 
 test "only the chief cataloger sets someone else's name" (role: Role) {
-  expect is_allowed(role, db => db.names.put("wei", "Wei"))
-  expect is_allowed(role, db => db.names.put("lan", "Lan")) == (role is :chief)
+  expect refusal(role, [], db => db.names.put("wei", "Wei")) is none
+  expect refusal(role, [], db => db.names.put("lan", "Lan"))
+    == unless(role is :chief, "only the chief cataloger sets someone else's name")
 }
 
 test "only the chief cataloger changes subjects" (role: Role) {
-  expect is_allowed(role, db => db.subjects.put("poetry", subject_row("P"))) == (role is :chief)
-  expect is_allowed(role, db => db.subjects.put("wuxia", subject_row("F1"))) == (role is :chief)
-  expect is_allowed(role, db => db.subjects.remove("wuxia")) == (role is :chief)
+  outcome = unless(role is :chief, "only the chief cataloger changes subjects")
+  expect refusal(role, [], db => db.subjects.put("poetry", subject_row("P"))) == outcome
+  (moved, deleted) = (Event.moved(label("F1"), none), Event.deleted_subject(label("F1")))
+  expect refusal(role, [moved], db => db.subjects.put("wuxia", subject_row("F1"))) == outcome
+  expect refusal(role, [deleted], db => db.subjects.remove("wuxia")) == outcome
 }
 
 test "the subjects are a tree" {
-  parent_id = each("fiction", "wuxia", "gone")
-  expect not is_allowed(:chief, db => db.subjects.put("fiction", subject_row("F", parent_id)))
-  expect not is_allowed(:chief, db => db.subjects.remove("fiction"))
+  rule = "the subjects are a tree"
+  (parent_id, parent) =
+    each(("fiction", some(label("F"))), ("wuxia", some(label("F1"))), ("gone", none))
+  moved = Event.moved(label("F"), parent)
+  expect refusal(:chief, [moved], db => db.subjects.put("fiction", subject_row("F", parent_id)))
+    == rule
+  expect refusal(:chief, [:deleted_subject(label("F"))], db => {
+    db.mappings.remove(("dangdang", "fiction"))
+    db.subjects.remove("fiction")
+  }) == rule
 }
 
 test "only the chief cataloger changes or assigns a store" (role: Role) {
-  expect is_allowed(role, db => db.stores.put("dangdang", store_row("DD", ["wei"])))
-    == (role is :chief)
+  expect refusal(role, [], db => db.stores.put("dangdang", store_row("DD", ["wei"])))
+    == unless(role is :chief, "only the chief cataloger changes or assigns a store")
 }
 
 test "specialists change categories only for the stores assigned to them" (role: Role) {
+  rule = "specialists change categories only for the stores assigned to them"
   poems = Category { label: label("9") }
-  expect is_allowed(role, db => db.categories.put(("jd", "poems"), poems))
-    == (role is not :colleague)
-  expect is_allowed(role, db => db.categories.put(("dangdang", "poems"), poems)) == (role is :chief)
+  expect refusal(role, [], db => db.categories.put(("jd", "poems"), poems))
+    == unless(role is not :colleague, rule)
+  expect refusal(role, [], db => db.categories.put(("dangdang", "poems"), poems))
+    == unless(role is :chief, rule)
 }
 
 test "a category's store exists" {
-  expect not is_allowed(:chief, db => db.categories.put(("gone", "poems"), Category {
-    label: label("9"),
-  }))
-
-  expect not is_allowed(:chief, db => db.stores.remove("jd"))
+  rule = "a category's store exists"
+  poems = Category { label: label("9") }
+  expect refusal(:chief, [], db => db.categories.put(("gone", "poems"), poems)) == rule
+  expect refusal(:chief, [:deleted_store(label("JD"))], db => db.stores.remove("jd")) == rule
 }
 
 test "specialists change mappings only for the stores assigned to them" (role: Role) {
-  expect is_allowed(role, db => map(edit db, "jd", "wuxia", ["novels"])) == (role is not :colleague)
-  expect is_allowed(role, db => map(edit db, "dangdang", "wuxia", ["stories"])) == (role is :chief)
-  expect is_allowed(role, db => db.mappings.remove(("dangdang", "fiction"))) == (role is :chief)
+  rule = "specialists change mappings only for the stores assigned to them"
+  events = [
+    mapped("JD", "F1", [], ["1"]),
+    mapped("DD", "F1", [], ["1"]),
+    mapped("DD", "F", ["1"], []),
+  ]
+  expect refusal(role, events, db => map(edit db, "jd", "wuxia", ["novels"]))
+    == unless(role is not :colleague, rule)
+  expect refusal(role, events, db => map(edit db, "dangdang", "wuxia", ["stories"]))
+    == unless(role is :chief, rule)
+  expect refusal(role, events, db => db.mappings.remove(("dangdang", "fiction")))
+    == unless(role is :chief, rule)
+}
+
+// Maps Wuxia in JD, and records the categories' codes.
+fn wuxia_refusal(ids: List<Text>, codes: [Str]) -> Text? {
+  refusal(:chief, [mapped("JD", "F1", [], codes)], db => map(edit db, "jd", "wuxia", ids))
 }
 
 test "nobody adds a retired category to a mapping" {
-  expect not is_allowed(:chief, db => map(edit db, "jd", "wuxia", ["novels", "legends"]))
+  expect wuxia_refusal(["novels", "legends"], ["1", "2"])
+    == "nobody adds a retired category to a mapping"
 }
 
 test "a mapping joins a subject to its store's categories, each once" {
-  expect not is_allowed(:chief, db => map(edit db, "jd", "gone", ["novels"]))
-  expect not is_allowed(:chief, db => map(edit db, "jd", "wuxia", ["stories"]))
-  expect not is_allowed(:chief, db => map(edit db, "jd", "wuxia", ["novels", "novels"]))
-  expect not is_allowed(:chief, db => map(edit db, "jd", "wuxia", []))
+  rule = "a mapping joins a subject to its store's categories, each once"
+  expect wuxia_refusal(["stories"], []) == rule
+  expect wuxia_refusal(["novels", "novels"], ["1", "1"]) == rule
+  expect wuxia_refusal([], []) == rule
+  expect refusal(:chief, [:deleted_subject(label("F1"))], db => {
+    db.subjects.remove("wuxia")
+    map(edit db, "jd", "wuxia", ["novels"])
+  }) == rule
+
+  // No entry can name a subject that never existed, so an earlier rule refuses this one.
+  expect refusal(:chief, [], db => map(edit db, "jd", "gone", ["novels"]))
+    == "no mapping changes without an entry that says how"
 }
 
 test "no mapping outlives its subject or its categories" {
-  expect not is_allowed(:chief, db => db.categories.remove(("dangdang", "stories")))
-  expect not is_allowed(:chief, db => {
+  rule = "no mapping outlives its subject or its categories"
+  expect refusal(:chief, [], db => db.categories.remove(("dangdang", "stories"))) == rule
+  expect refusal(:chief, [:deleted_subject(label("F1")), :deleted_subject(label("F"))], db => {
     db.subjects.remove("wuxia")
     db.subjects.remove("fiction")
-  })
-}
-
-test "no mapping changes without an entry in the history" {
-  expect not is_allowed(:chief, db => {
-    map(edit db, "jd", "wuxia", ["novels"])
-    db.history.remove("new")
-  })
+  }) == rule
 }
 
 test "history is never rewritten, or put in someone else's name" {
-  expect not is_allowed(:chief, db => db.history.remove("old"))
-  expect not is_allowed(:chief, db => db.history.put("old", entry_by("wei")))
-  expect not is_allowed(:chief, db => db.history.put("new", entry_by("min")))
+  rule = "history is never rewritten, or put in someone else's name"
+  expect refusal(:chief, [], db => db.history.remove("old")) == rule
+  expect refusal(:chief, [], db => db.history.put("old", entry_by("wei"))) == rule
+  expect refusal(:chief, [], db => db.history.put("new", entry_by("min"))) == rule
 }

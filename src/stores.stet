@@ -125,6 +125,8 @@ fn is_specialist(tx: Tx, user_id: Str) -> Bool {
 
 // Takes every store away from someone.
 pub fn unassign(edit db: State, user_id: Str) {
+  claim every id: Text { db.stores.row(id)?.cap == (old db).stores.row(id)?.cap }
+
   for id in db.stores.all().keys() {
     _ = db.stores.update(id, store => store.specialist_ids.retain(other => other != user_id))
   }

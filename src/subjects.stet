@@ -4,7 +4,7 @@ import server/backend { Staff, Tx, User }
 import ../share/labels { Label }
 import ./history
 import ./resolving { Resolution, resolve }
-import ./state { State, Subject }
+import ./state { InStore, State, Subject }
 import ./stores { Storefront, storefronts }
 import ./tree { Node }
 
@@ -81,6 +81,13 @@ export mutation update(
 export mutation delete(_chief: Staff, edit db: State, edit tx: Tx, seen: Seen<Heading>) {
   claim if succeeds and (old db).subjects.row(seen.value.id) is some(was) {
     seen.value == Heading(old db, seen.value.id, was) and db.subjects.row(seen.value.id) is none
+  }
+
+  claim if (old db).subjects.row(seen.value.id) is none { identical(db, old db) }
+
+  // No other subject loses a mapping.
+  claim every key: InStore {
+    if key.1 != seen.value.id { db.mappings.row(key) == (old db).mappings.row(key) }
   }
 
   id = seen.value.id

@@ -1,0 +1,92 @@
+// Which entry in the history each kind of change calls for. `State.rules` asks these of every
+// change. An event names things by their labels, whose codes are unique.
+import ../share/labels { Label }
+import ./brief
+import ./history { Event }
+import ./state { InStore, State }
+
+// A mapping has an entry of its own, unless it goes with its store or its subject, or comes with
+// the sample.
+pub fn mappings(before: State, after: State) -> Bool {
+  is_sample(before, after) or after.mappings.all_changes(before.mappings, (key, _, _) => {
+    is_deleted(before, after, key)
+      or (mapping_event(before, after, key) is some(wanted)
+        and has_new_entry(before, after, wanted))
+  })
+}
+
+fn is_sample(before: State, after: State) -> Bool {
+  before.subjects.size() == 0
+    and before.stores.size() == 0
+    and has_new_entry(before, after, :loaded_sample)
+}
+
+// `caps` and `moves` ask for an entry about that.
+fn is_deleted(before: State, after: State, key: InStore) -> Bool {
+  (before.stores.has(key.0) and not after.stores.has(key.0))
+    or (before.subjects.has(key.1) and not after.subjects.has(key.1))
+}
+
+pub fn mapping_event(before: State, after: State, key: InStore) -> Event? {
+  (store, subject) = (try after.stores.get(key.0), try after.subjects.get(key.1))
+  Event.mapped(store.label, subject.label, mapped_labels(before, key), mapped_labels(after, key))
+}
+
+pub fn mapped_labels(db: State, key: InStore) -> List<Label> {
+  spec ids = brief.mapping(db, key.0, key.1)
+  claim if every id in ids { db.categories.row((key.0, id)) is not none } {
+    result.size == ids.size
+      and every i in 0..ids.size { db.categories.row((key.0, ids[i]))?.label == result[i] }
+  }
+
+  db.mapped_ids(key.0, key.1).filter_map(id => db.categories.get((key.0, id))?.label)
+}
+
+pub fn retirements(before: State, after: State) -> Bool {
+  is_sample(before, after)
+    or after.categories.all_changes(before.categories, (key, old_row, new_row) => {
+      (some(was), some(now)) = (old_row, new_row) else return true
+      if now.is_retired == was.is_retired { return true }
+      store = after.stores.get(key.0)?.label else return false
+      wanted: Event = if now.is_retired {
+        :retired(store, now.label)
+      } else {
+        :restored(store, now.label)
+      }
+
+      has_new_entry(before, after, wanted)
+    })
+}
+
+// This covers a store that's deleted too.
+pub fn caps(before: State, after: State) -> Bool {
+  after.stores.all_changes(before.stores, (_, old_row, new_row) => {
+    wanted: Event = match (old_row, new_row) {
+      (some(was), some(now)) if now.cap != was.cap => :changed_cap(now.label, was.cap, now.cap)
+      (some(was), none) => :deleted_store(was.label)
+      else => return true
+    }
+
+    has_new_entry(before, after, wanted)
+  })
+}
+
+// This covers a subject that's deleted too.
+pub fn moves(before: State, after: State) -> Bool {
+  after.subjects.all_changes(before.subjects, (_, old_row, new_row) => {
+    wanted: Event = match (old_row, new_row) {
+      (some(was), some(now)) if now.parent_id != was.parent_id =>
+        :moved(now.label, subject_label(after, now.parent_id))
+      (some(was), none) => :deleted_subject(was.label)
+      else => return true
+    }
+
+    has_new_entry(before, after, wanted)
+  })
+}
+
+fn subject_label(db: State, id: Text?) -> Label? { db.subjects.get(try id)?.label }
+
+fn has_new_entry(before: State, after: State, event: Event) -> Bool {
+  not after.history.all_changes(before.history, (_, _, entry) => entry?.event != event)
+}

@@ -1,0 +1,82 @@
+// Each edit is allowed with the right entry, and refused with any number of nearly right ones.
+import ./state { Category, Store, label, map, mapped, refusal, store_row, subject_row }
+
+fn expect_entry(rule: Str, right: Event, wrong: [Event], make_edit: fn(edit State)) {
+  expect refusal(:chief, [right], make_edit) is none
+  expect refusal(:chief, [], make_edit) == rule
+  expect refusal(:chief, wrong + [:loaded_sample], make_edit) == rule
+}
+
+test "a mapping's entry names its store, its subject and its categories before and after" {
+  rule = "no mapping changes without an entry that says how"
+  wrong = [
+    mapped("DD", "F1", [], ["1"]),
+    mapped("JD", "F", [], ["1"]),
+    mapped("JD", "F1", ["2"], ["1"]),
+    mapped("JD", "F1", [], ["2"]),
+    mapped("DD", "F", [], []),
+    :deleted_store(label("DD")),
+    :deleted_subject(label("F")),
+  ]
+
+  expect_entry(rule, mapped("JD", "F1", [], ["1"]), wrong, db => map(edit db, "jd", "wuxia", [
+    "novels",
+  ]))
+  expect_entry(
+    rule,
+    mapped("DD", "F", ["1"], []),
+    wrong,
+    db => db.mappings.remove(("dangdang", "fiction")),
+  )
+}
+
+test "a retirement or a restoration has an entry about that store and category" {
+  rule = "no category is retired or restored without an entry that says so"
+  (jd, dangdang, novels, legends) = (label("JD"), label("DD"), label("1"), label("2"))
+  wrong: List<Event> = [
+    :retired(dangdang, novels),
+    :retired(jd, legends),
+    :restored(dangdang, legends),
+    :restored(jd, novels),
+  ]
+
+  expect_entry(rule, :retired(jd, novels), wrong, db => {
+    db.categories.put(("jd", "novels"), Category { label: novels, is_retired: true })
+  })
+
+  expect_entry(rule, :restored(jd, legends), wrong, db => {
+    db.categories.put(("jd", "legends"), Category { label: legends })
+  })
+}
+
+test "a new cap or a deleted store has an entry about that store" {
+  rule = "no store gets a new cap or is deleted without an entry that says so"
+  (jd, dangdang) = (label("JD"), label("DD"))
+  wrong: List<Event> = [
+    :changed_cap(dangdang, 2, 5),
+    :changed_cap(jd, 3, 5),
+    :changed_cap(jd, 2, 4),
+    :deleted_store(dangdang),
+  ]
+
+  expect_entry(rule, :changed_cap(jd, 2, 5), wrong, db => {
+    db.stores.put("jd", Store { ..store_row("JD"), cap: 5 })
+  })
+
+  expect_entry(rule, :deleted_store(jd), wrong, db => {
+    _ = db.categories.remove_range(:under("jd"))
+    db.stores.remove("jd")
+  })
+}
+
+test "a moved or deleted subject has an entry about that subject" {
+  rule = "no subject is moved or deleted without an entry that says so"
+  (fiction, wuxia) = (label("F"), label("F1"))
+  wrong: List<Event> = [:moved(fiction, none), :moved(wuxia, fiction), :deleted_subject(fiction)]
+  expect_entry(rule, :moved(wuxia, none), wrong, db => db.subjects.put("wuxia", subject_row("F1")))
+  expect_entry(rule, :deleted_subject(wuxia), wrong, db => db.subjects.remove("wuxia"))
+  expect_entry(rule, :moved(wuxia, label("P")), wrong, db => {
+    db.subjects.put("poetry", subject_row("P"))
+    db.subjects.put("wuxia", subject_row("F1", "poetry"))
+  })
+}

@@ -126,6 +126,13 @@ pub State is saved_state.Stored {
       tx.keeps_rule("only the chief cataloger changes or assigns a store", is_chief or same_stores)
     proved require kept_stores
 
+    lost_stores = tx.members.new_roles().all(given => {
+      given.role == Role.specialist.rank()
+        or stores.all().values().all(row => not row.specialist_ids.has(given.id))
+    })
+
+    tx.guard_rule("a specialist who is given another role loses their stores", lost_stores)
+
     own_categories =
       categories.all_changes(before.categories, (key, _, _) => before.is_assigned(tx, key.0))
     kept_categories = tx.keeps_rule(

@@ -85,6 +85,16 @@ test "only the chief cataloger changes or assigns a store" (role: Role) {
     == unless(role is :chief, "only the chief cataloger changes or assigns a store")
 }
 
+test "a specialist who is given another role loses their stores" (role: Role) {
+  var db = small_house(), tx = saved_state.fake_tx("chief", Moment.epoch(), Role.chief.rank())
+  lan = members.add_account(edit tx, "lan", members.no_password(), database)
+  db.stores.put("jd", store_row("JD", [lan.id]))
+  members.set_role(edit tx, lan.id, role.rank(), members.allowed_by_app(), database)
+  saved_state.run_rules(db, db, edit tx)
+  expect tx.broken_rule.map(rule => "{rule}")
+    == unless(role is :specialist, "a specialist who is given another role loses their stores")
+}
+
 test "specialists change categories only for the stores assigned to them" (role: Role) {
   rule = "specialists change categories only for the stores assigned to them"
   poems = Category { label: label("9") }

@@ -61,6 +61,21 @@ test "a specialist who is demoted or disabled loses their stores" {
   })
 }
 
+test "a specialist who is invited again keeps their stores only if they keep their role" {
+  play(() => {
+    chief = signed_in("chief")
+    chief.send(Server.people.invite("wei", "wei@example.com", :specialist))
+    jd = add_store(chief, "JD", specialist_ids: [id_of(chief, "wei")])
+    role = each(roles.Role.specialist, roles.Role.colleague, roles.Role.chief)
+    chief.send(Server.people.invite("wei", "wei@example.com", role))
+
+    // The form has no box for someone who isn't a specialist, so it sends them back as they are.
+    seen = chief.send(Server.stores.one(jd)).settings
+    expect chief.send(Server.stores.update(jd, Edit.of(seen, Settings { ..seen, cap: 9 }))).cap == 9
+    expect seen.specialist_ids.size == if role is :specialist { 1 } else { 0 }
+  })
+}
+
 test "withdrawing an invitation frees its stores, and a screen that's behind is then refused" {
   play(() => {
     chief = signed_in("chief")

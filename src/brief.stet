@@ -41,6 +41,8 @@ pub spec fn source_within(db: State, store_id: Text, subject_id: Text, steps: In
 
 // The categories that one subject leads to.
 pub spec fn categories_of(db: State, store_id: Text, subject_id: Text) -> [Text] {
+  claim every id in result { is_active(db, store_id, id) }
+
   if source(db, store_id, subject_id) is some(id) { own_categories(db, store_id, id) } else { [] }
 }
 

@@ -23,6 +23,13 @@ pub fn category(db: State, store_id: Str, id: Str) -> Category {
   Category { id, label: saved.label, is_retired: saved.is_retired, mapping_count }
 }
 
+pub fn with_ids(db: State, store_id: Str, ids: [Text]) -> List<Category> {
+  claim succeeds == every id in ids { db.categories.row((store_id, id)) is not none }
+  claim if succeeds { result.map(it => it.id) == ids }
+
+  ids.map(id => category(db, store_id, id))
+}
+
 // Returns a store's categories in order of their codes.
 pub fn of_store(db: State, store_id: Str) -> List<Category> {
   db.categories

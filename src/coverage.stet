@@ -62,6 +62,7 @@ spec fn is_right_coverage(db: State, store_id: Text, nodes: [Node], given: Cover
 
 // The stores that this person may map come first.
 export query by_store(user: User, db: State) -> List<StoreCoverage> {
+  claim if db.is_linked() { succeeds }
   claim if succeeds {
     every id: Text {
       if db.stores.row(id) is not none {
@@ -84,6 +85,7 @@ export query by_store(user: User, db: State) -> List<StoreCoverage> {
 
 fn measure(db: State, store_id: Text, nodes: [Node]) -> Coverage {
   proved require tree.is_outline(db, nodes)
+  claim if db.is_linked() { succeeds }
   claim if succeeds { is_right_coverage(db, store_id, nodes, result) }
 
   fits = resolving.fits(db, store_id, nodes)
@@ -105,6 +107,7 @@ spec fn are_fits_of(db: State, store_id: Text, nodes: [Node], fits: [Fit]) -> Bo
 
 fn find_gaps(db: State, store_id: Text, nodes: [Node], fits: [Fit]) -> List<Gap> {
   proved require tree.is_outline(db, nodes) and are_fits_of(db, store_id, nodes, fits)
+  claim if db.is_linked() { succeeds }
   claim if succeeds { counts_each_once(db, store_id, nodes, result) }
   claim if succeeds {
     every gap in result { is_right_gap(db, store_id, nodes, gap) }
@@ -130,6 +133,7 @@ fn find_gaps(db: State, store_id: Text, nodes: [Node], fits: [Fit]) -> List<Gap>
 fn gap_at(db: State, store_id: Text, nodes: [Node], fits: [Fit], at: Size) -> Gap {
   proved require tree.is_outline(db, nodes) and are_fits_of(db, store_id, nodes, fits)
   proved require at < nodes.size and fits[at] is :unmapped
+  claim if db.is_linked() { succeeds }
   claim if succeeds { is_right_gap(db, store_id, nodes, result) }
   claim if succeeds {
     every i in 0..nodes.size {

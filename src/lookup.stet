@@ -14,6 +14,7 @@ import ./tree
 pub data BookSubject { key id: Text, label: Label, broader: List<Label> }
 
 fn BookSubject.new(db: State, id: Str) -> BookSubject {
+  claim if db.is_linked() and db.subjects.row(id) is not none { succeeds }
   claim if succeeds { result.id == id }
 
   BookSubject { id, label: tree.subject(db, id).label, broader: tree.broader_labels(db, id) }
@@ -99,6 +100,7 @@ spec fn is_acceptable(db: State, given: StoreAnswer) -> Bool {
 
 // The most important subject comes first.
 export query answer(user: User, db: State, subject_ids: List<Text>) -> Answer {
+  claim if db.is_linked() { succeeds == (subject_ids.size <= 20) }
   claim if succeeds { has_right_subjects(db, subject_ids, result.subjects) }
 
   // Every store gets an answer, and each answer is the brief's.
@@ -133,6 +135,7 @@ export query answer(user: User, db: State, subject_ids: List<Text>) -> Answer {
 }
 
 fn known_subjects(db: State, asked: [Text]) -> List<BookSubject> {
+  claim if db.is_linked() { succeeds }
   claim if succeeds { has_right_subjects(db, asked, result) }
 
   known_ids = crosswalk.without_duplicates(asked).filter(id => db.subjects.has(id))
@@ -144,7 +147,6 @@ fn known_subjects(db: State, asked: [Text]) -> List<BookSubject> {
 
 fn ladders(db: State, store_id: Text, subjects: [BookSubject]) -> List<Ladder> {
   claim result.flat_map(crosswalk.categories_of) == offered_by(db, store_id, subjects)
-  claim every id in offered_by(db, store_id, subjects) { brief.is_active(db, store_id, id) }
   claim every id: Text {
     if brief.is_active(db, store_id, id) {
       crosswalk.is_borrowed(result, id) != is_exact(db, store_id, subjects, id)
@@ -156,6 +158,7 @@ fn ladders(db: State, store_id: Text, subjects: [BookSubject]) -> List<Ladder> {
 
 fn answer_for(db: State, store: Storefront, subjects: [BookSubject]) -> StoreAnswer {
   proved require db.stores.row(store.id)?.cap == store.settings.cap
+  claim if db.is_linked() { succeeds }
   claim if succeeds { result.store.id == store.id }
   claim if succeeds { has_right_categories(db, subjects, result) }
   claim if succeeds { has_right_marks(db, subjects, result) }
@@ -165,6 +168,7 @@ fn answer_for(db: State, store: Storefront, subjects: [BookSubject]) -> StoreAns
   book = ladders(db, store.id, subjects)
   placement = crosswalk.place(book, store.settings.cap)
   prove every id in placement.chosen { db.is_active(store.id, id) }
+  prove every id in placement.over_cap { db.is_active(store.id, id) }
 
   resolved = resolve_each(db, store.id, subjects)
   filings = placement.chosen.map(id => Filing {
@@ -174,16 +178,17 @@ fn answer_for(db: State, store: Storefront, subjects: [BookSubject]) -> StoreAns
   })
 
   prove every i in 0..filings.size { filings[i].category.id == placement.chosen[i] }
-  over_cap = placement.over_cap.map(id => category(db, store.id, id))
+  over_cap = categories.with_ids(db, store.id, placement.over_cap)
   prove filings.map(it => it.category.id) == placement.chosen
   prove over_cap.map(it => it.id) == placement.over_cap
 
   retired_ids = resolved.flat_map(((_, found)) => found.skipped.map(it => it.id))
+  prove every id in retired_ids { db.categories.row((store.id, id)) is not none }
   StoreAnswer {
     store,
     filings,
     over_cap,
-    retired: crosswalk.without_duplicates(retired_ids).map(id => category(db, store.id, id)),
+    retired: categories.with_ids(db, store.id, crosswalk.without_duplicates(retired_ids)),
     unmapped: unmapped_among(resolved),
   }
 }
@@ -193,6 +198,13 @@ fn resolve_each(
   store_id: Text,
   subjects: [BookSubject],
 ) -> List<(BookSubject, Resolution)> {
+  claim if db.is_linked() { succeeds }
+  claim if succeeds {
+    every (_, found) in result {
+      every it in found.skipped { db.categories.row((store_id, it.id)) is not none }
+    }
+  }
+
   claim if succeeds {
     unmapped_among(result) == subjects.filter(it => brief.source(db, store_id, it.id) is none)
   }

@@ -60,9 +60,8 @@ export mutation set(
   // A request is refused unless it's valid, and comes from a screen that's up to date.
   claim if succeeds { is_valid }
 
-  // Any other is accepted, as long as the saved mapping's categories exist, as State's invariants
-  // say.
-  claim if is_valid and may_choose(old db, store_id, subject_id, seen.value) { succeeds }
+  // Any other is accepted.
+  claim if is_valid and (old db).is_linked() { succeeds }
 
   // It saves the categories that were asked for, in that order and once each, and changes nothing
   // else but the history.

@@ -22,6 +22,7 @@ export mutation add_categories(edit db: State, edit tx: Tx, store_id: Text, rows
 }
 
 pub fn insert_subjects(edit db: State, edit tx: Tx, rows: Str) -> Tally {
+  claim if (old db).is_linked() { db.is_linked() }
   claim every id: Text {
     if (old db).subjects.row(id) is some(row) { db.subjects.row(id) == row }
   }
@@ -42,6 +43,7 @@ pub fn insert_subjects(edit db: State, edit tx: Tx, rows: Str) -> Tally {
 }
 
 pub fn insert_categories(edit db: State, edit tx: Tx, store_id: Str, rows: Str) -> Tally {
+  claim if (old db).is_linked() { db.is_linked() }
   claim every key: InStore {
     if (old db).categories.row(key) is some(row) { db.categories.row(key) == row }
   }

@@ -2,7 +2,7 @@
 import fields
 import ../share/labels { Label }
 import ./brief
-import ./categories { Category, category }
+import ./categories { Category }
 import ./crosswalk { Ladder, Link, Rung }
 import ./state { State }
 import ./tree { Node }
@@ -150,6 +150,11 @@ pub data Resolution {
 pub Resolution is fields.Fields
 
 pub fn resolve(db: State, store_id: Text, subject_id: Text) -> Resolution {
+  claim if db.is_linked() { succeeds }
+  claim if succeeds {
+    every it in result.skipped { db.categories.row((store_id, it.id))?.is_retired == true }
+  }
+
   claim if succeeds { result.fit == fit_by_brief(db, store_id, subject_id) }
   claim if succeeds {
     result.categories.map(it => it.id) == brief.categories_of(db, store_id, subject_id)
@@ -166,18 +171,38 @@ pub fn resolve(db: State, store_id: Text, subject_id: Text) -> Resolution {
 
   rungs = ladder(db, store_id, subject_id)
   nearest = crosswalk.nearest_mapped(rungs)
-  passed = rungs[..(nearest.map(at => at + 1) else rungs.size)].flat_map(it => it.links)
-  skipped_ids = passed.filter(link => link.is_retired).map(link => link.category_id)
   Resolution {
     fit: fit_of(rungs),
-    categories: crosswalk.categories_of(rungs).map(id => category(db, store_id, id)),
+    categories: categories.with_ids(db, store_id, crosswalk.categories_of(rungs)),
     lender: if nearest is some(at) and at > 0 {
       tree.subject(db, rungs[at].subject_id).label
     } else {
       none
     },
-    skipped: crosswalk.without_duplicates(skipped_ids).map(id => category(db, store_id, id)),
+    skipped: retired_on(db, store_id, rungs[..(nearest.map(at => at + 1) else rungs.size)]),
   }
+}
+
+fn retired_on(db: State, store_id: Text, rungs: [Rung]) -> List<Category> {
+  proved require every step in rungs { step == rung(db, store_id, step.subject_id) }
+  claim if db.is_linked() { succeeds }
+  claim if succeeds {
+    every it in result { db.categories.row((store_id, it.id))?.is_retired == true }
+  }
+
+  links = rungs.flat_map(it => it.links)
+  prove every link in links {
+    row = db.categories.row((store_id, link.category_id))
+    link.is_retired == (row?.is_retired != false) and if db.is_linked() { row is not none }
+  }
+
+  ids = links.filter(link => link.is_retired).map(link => link.category_id)
+  prove every id in ids {
+    row = db.categories.row((store_id, id))
+    row?.is_retired != false and if db.is_linked() { row is not none }
+  }
+
+  categories.with_ids(db, store_id, crosswalk.without_duplicates(ids))
 }
 
 // Whether a subject's own mapping has a retired category, and so needs another look.

@@ -68,6 +68,8 @@ export mutation load(_chief: Staff, edit db: State, edit tx: Tx) {
 }
 
 fn insert_store(edit db: State, edit tx: Tx, sample: SampleStore) {
+  claim if (old db).is_linked() { db.is_linked() }
+
   store_id = tx.new_id()
   db.stores.insert(store_id, Store { label: sample.label, cap: sample.cap, specialist_ids: [] })
   _ = pasting.insert_categories(edit db, edit tx, store_id, sample.category_rows)
@@ -85,5 +87,7 @@ fn insert_store(edit db: State, edit tx: Tx, sample: SampleStore) {
 }
 
 fn category_id(db: State, store_id: Str, code: Str) -> Text {
+  claim db.categories.row((store_id, result)) is not none
+
   db.category_with_code(store_id, code) else panic("the sample has that category")
 }

@@ -229,7 +229,40 @@ pub State is saved_state.Stored {
         (key, _, row) => row is not none or mappings.count_by(it => it.category, key.1) == 0,
       )
     checks.guard_rule("no mapping outlives its subject or its categories", none_left)
+
+    // The guards above already refuse all that this does, but the proof of a start can't follow
+    // them.
+    checks.guard_rule(
+      "the first rows are linked",
+      before.subjects.size() > 0 or after.has_every_link(),
+    )
+    proved require if before.is_linked() and checks.have_passed() { after.is_linked() }
   }
+}
+
+// Every subject's parent exists, and so does every category in a mapping. The invariants' guards
+// are proved to keep this true, so a claim that a request is accepted may rest on it.
+pub spec fn State.is_linked(self) -> Bool {
+  has_parents = every id: Text {
+    if @subjects.row(id)?.parent_id is some(parent_id) { @subjects.row(parent_id) is not none }
+  }
+
+  has_parents and every key: InStore {
+    if @mappings.row(key) is some(mapping) {
+      every id in mapping.category_ids { @categories.row((key.0, id)) is not none }
+    }
+  }
+}
+
+pub proof fn new_state_is_linked() { claim State {}.is_linked() }
+
+fn State.has_every_link(self) -> Bool {
+  claim if result { @is_linked() }
+
+  @subjects.all().values().all(row => row.parent_id is not some(id) or @subjects.has(id))
+    and @mappings.all()
+      .to_list()
+      .all(((key, row)) => row.category_ids.all(id => @categories.has((key.0, id))))
 }
 
 // Whether a change is made by one of this store's specialists.

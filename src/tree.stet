@@ -188,5 +188,7 @@ pub fn lineage(db: State, id: Str) -> List<Text> {
 
 // Returns the labels of a subject's ancestors, from the top down.
 pub fn broader_labels(db: State, id: Str) -> List<Label> {
+  claim if db.is_linked() { succeeds }
+
   lineage(db, id)[1..].reversed().map(ancestor_id => subject(db, ancestor_id).label)
 }

@@ -39,6 +39,11 @@ const only_for_chiefs = """
   except /_calls/subjects/outline /_calls/subjects/one /_calls/stores/list /_calls/stores/one
   """
 
+const only_for_members = """
+  /_calls/* except /_calls/account/join /_calls/account/sign_in /_calls/reset/* /_calls/session
+  /_calls/sign_out
+  """
+
 // This is called for each of two users, on one server.
 fn set_up_users(name: Str) -> Customer {
   (colleague, signed_out, chief) = (joined(name), joined("old-{name}"), signed_in("chief"))
@@ -47,11 +52,13 @@ fn set_up_users(name: Str) -> Customer {
   (specialist, specialist_id) = invited("mapper-{name}", :specialist)
   store_id = add_store(chief, name, specialist_ids: [specialist_id])
   assign(chief, store_id, [specialist_id, leaver_id])
+  (disabled, disabled_id) = invited("former-{name}", :chief)
+  chief.send(Server.people.set_disabled(disabled_id, true))
   Customer {
     people: [specialist, colleague],
     staff: [copy chief],
     staff_only: [only_for_chiefs],
-    refused: [(signed_out, "/_calls/account/me")],
+    refused: [(signed_out, only_for_members), (disabled, only_for_members)],
     leavers: [(leaver, chief.new_call(Server.people.set_disabled(leaver_id, true)))],
   }
 }

@@ -80,6 +80,14 @@ test "the subjects are a tree" {
   }) == rule
 }
 
+test "the tables themselves refuse a code that's taken, whatever its case or width" {
+  db = small_house()
+  expect db.subjects.has_conflict("new", subject_row("ｆ１"))
+  expect db.stores.has_conflict("new", store_row("jd"))
+  expect db.categories.has_conflict(("jd", "new"), Category { label: label("２") })
+  expect not db.categories.has_conflict(("dangdang", "new"), Category { label: label("2") })
+}
+
 test "only the chief cataloger changes or assigns a store" (role: Role) {
   expect refusal(role, [], db => db.stores.put("dangdang", store_row("DD", ["wei"])))
     == unless(role is :chief, "only the chief cataloger changes or assigns a store")

@@ -37,6 +37,7 @@ A visitor who isn't signed in sees nothing.
 - A book never gets more categories than the store allows, and loses none while there's room.
 - A category is marked as borrowed unless one of the book's own subjects is mapped to it.
 - Every subject that gets nothing from a store is counted in exactly one of that store's gaps.
+- A branch in which nothing gets a category is never split into several gaps.
 
 ### What's saved
 - The subjects are a tree: each one's parent exists, and none is beneath itself.
@@ -63,7 +64,8 @@ A visitor who isn't signed in sees nothing.
   retirement. A category can only be deleted while no mapping has it.
 - A subject can only be deleted once it has no narrower ones, and its mappings go with it. Deleting a
   store deletes its categories and mappings. Neither can be undone.
-- A specialist loses their stores if their role changes or their account is disabled.
+- A specialist loses their stores if their account is disabled or their role changes, even by a
+  second invitation.
 - A paste only adds. It skips codes that are already saved, and one bad row stops all of it.
 - The history leaves out additions, renames, assignments and deleted categories.
 - Copying and downloading give the official names, in either language. The download's headings are

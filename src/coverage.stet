@@ -78,9 +78,17 @@ export query by_store(user: User, db: State) -> List<StoreCoverage> {
   }
 
   nodes = tree.outline(db)
-  storefronts(db, user)
-    .sorted_by(store => not store.may_map)
-    .map(store => StoreCoverage { store, coverage: measure(db, store.id, nodes) })
+  own_first(db, user).map(store => StoreCoverage { store, coverage: measure(db, store.id, nodes) })
+}
+
+fn own_first(db: State, user: User) -> List<Storefront> {
+  claim succeeds and every id: Text {
+    if db.stores.row(id) is not none {
+      any store in result { store.id == id }
+    }
+  }
+
+  storefronts(db, user).sorted_by(store => not store.may_map)
 }
 
 fn measure(db: State, store_id: Text, nodes: [Node]) -> Coverage {

@@ -100,6 +100,7 @@ spec fn is_acceptable(db: State, given: StoreAnswer) -> Bool {
 
 // The most important subject comes first.
 export query answer(user: User, db: State, subject_ids: List<Text>) -> Answer {
+  // The limit is the one in NOTES.md, so that a slip in `max_subjects` would show.
   claim if db.is_linked() { succeeds == (subject_ids.size <= 20) }
   claim if succeeds { has_right_subjects(db, subject_ids, result.subjects) }
 

@@ -73,6 +73,7 @@ export mutation set(
   claim db.mappings.differs_only_at(old db.mappings, (store_id, subject_id))
   claim identical(db, State { ..old db, mappings: db.mappings, history: db.history })
 
+  // It records any change that it makes.
   claim if succeeds and not identical(db, old db) {
     any id: Text {
       (old db).history.row(id) is none
@@ -94,6 +95,7 @@ export mutation set(
   }
 
   new_ids = crosswalk.without_duplicates(category_ids)
+  prove every id in new_ids { db.categories.row((store_id, id)) is not none }
   if new_ids == saved_ids { return }
   if new_ids.is_empty() {
     db.mappings.remove((store_id, subject_id))
@@ -101,9 +103,18 @@ export mutation set(
     db.mappings.put((store_id, subject_id), Mapping { category_ids: new_ids })
   }
 
-  before = saved_ids.map(id => category(db, store_id, id).label)
-  after = new_ids.map(id => category(db, store_id, id).label)
+  (before, after) = (labels_of(db, store_id, saved_ids), labels_of(db, store_id, new_ids))
   prove before == recorded.mapped_labels(old db, (store_id, subject_id))
   prove after == recorded.mapped_labels(db, (store_id, subject_id))
   history.record(edit db, edit tx, :mapped(store.label, subject.label, before, after))
+}
+
+fn labels_of(db: State, store_id: Str, ids: [Text]) -> List<Label> {
+  claim succeeds == every id in ids { db.categories.row((store_id, id)) is not none }
+  claim if succeeds {
+    result.size == ids.size
+      and every i in 0..ids.size { db.categories.row((store_id, ids[i]))?.label == result[i] }
+  }
+
+  ids.map(id => category(db, store_id, id).label)
 }

@@ -85,6 +85,11 @@ pub fn State.category_with_code(self, store_id: Str, code: Str) -> Text? {
 }
 
 pub fn State.mapped_ids(self, store_id: Str, subject_id: Str) -> List<Text> {
+  claim result == (@mappings.row((store_id, subject_id))?.category_ids else [])
+  claim if @is_linked() {
+    every id in result { @categories.row((store_id, id)) is not none }
+  }
+
   @mappings.get((store_id, subject_id))?.category_ids else []
 }
 

@@ -102,6 +102,8 @@ pub fn outline(db: State) -> List<Node> {
   while waiting.pop() is some(node) {
     invariant is_grouped(db, children)
     invariant is_outline(db, nodes)
+
+    // Any waiting node could come next, and the deepest does, so the others' branches stay open.
     invariant has_no_repeats(waiting)
     invariant every it in waiting { 0 <= it.depth <= nodes.size and not lists(nodes, it.id) }
     invariant every it in waiting { may_follow(db, nodes, it) }
@@ -109,6 +111,7 @@ pub fn outline(db: State) -> List<Node> {
       every j in 0..i { waiting[j].depth <= waiting[i].depth }
     }
 
+    // A group leaves `children` as it starts to wait, so no subject comes twice, and none is lost.
     invariant not children.has(none)
     invariant every it in nodes { not children.has(it.id) }
     invariant every it in nodes {
@@ -125,11 +128,16 @@ pub fn outline(db: State) -> List<Node> {
       }
     }
 
-    for child in children.swap_remove(node.id) else [] {
-      waiting.push(Node { ..child, depth: node.depth + 1 })
+    prove every it in waiting {
+      it.depth <= node.depth and may_follow(db, nodes + [node], it)
     }
 
+    narrower = children.swap_remove(node.id) else []
+    prove every child in narrower { parent_of(db, child.id) == node.id }
+    deeper = narrower.map(child => Node { ..child, depth: node.depth + 1 })
     nodes.push(node)
+    prove every it in deeper { may_follow(db, nodes, it) }
+    waiting.append(deeper)
   }
 
   nodes
@@ -166,6 +174,7 @@ fn last_code_first(db: State) -> List<Node> {
     if db.subjects.row(id) is not none { lists(result, id) }
   }
 
+  // A proof knows that a Map has no id twice, which it doesn't know of an index.
   rows = db.subjects.all_by(it => it.code).reversed().to_map()
   rows.map((id, row) => Node { id, parent_id: row.parent_id, label: row.label, depth: 0 })
 }

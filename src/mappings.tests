@@ -223,3 +223,24 @@ test "a retired category isn't offered" with test_tabs {
     expect tab.texts(css("[role=option] strong")) == ["Legends"]
   })
 }
+
+test "a deletion doesn't take a mapping that was changed while the chief was being asked"
+    with test_tabs {
+  play(() => {
+    House { chief, wei, jd, wuxia, novels, legends, .. } = new_house()
+    map_to(wei, jd, wuxia, [novels])
+    button = each("Delete subject", "Delete store")
+    tab = chief.open_tab(
+      if button == "Delete store" { "/stores/{jd}" } else { "/subjects?open={wuxia}" }
+    )
+    tab.click(button)
+    map_to(wei, jd, wuxia, [legends])
+    tab.click("Delete")
+    expect own_ids(wei, jd, wuxia) == [legends]
+
+    // The page has caught up by now, so the chief can go ahead.
+    wait(15s)
+    for target in [button, "Delete"] { tab.click(target) }
+    expect own_ids(wei, jd, wuxia) fails e and e.kind is :not_found
+  })
+}

@@ -22,6 +22,11 @@ pub fn retire(client: TestClient, store_id: Str, id: Str, is_retired: Bool = tru
   )
 }
 
+pub fn relabel(client: TestClient, store_id: Str, id: Str, label: Label) {
+  seen = seen_category(client, store_id, id).value.label
+  _ = client.send(Server.categories.update(store_id, id, Edit.of(seen, label)))
+}
+
 test "a code is unique within a store, but two stores may share one" {
   play(() => {
     chief = signed_in("chief")

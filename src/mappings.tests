@@ -2,10 +2,10 @@ import tasks
 import test_tabs { BrowserTab, css }
 import server/scenarios { TestClient, anonymous, becomes_true, kill, start, wait }
 import ./account { signed_in }
-import ./categories { add_category, retire, seen_category }
+import ./categories { add_category, relabel, retire, seen_category }
 import ./main { play }
 import ./people { invited }
-import ./stores { add_store, assign }
+import ./stores { add_store, assign, deleting_store }
 import ./subjects { add_subject, heading_of }
 
 with scenarios
@@ -92,6 +92,65 @@ test "a mapped category can't be deleted, and a deleted subject or store takes i
     map_to(chief, jd, fiction, [novels])
     chief.send(Server.stores.delete(jd, Seen.of(chief.send(Server.stores.one(jd)).settings)))
     expect heading_of(chief, fiction).mapping_count == 0
+  })
+}
+
+// Each kind of work that can be done in a store, and whether it would be lost with JD or with
+// Wuxia.
+table Work              | goes_with_jd: Bool | goes_with_wuxia: Bool {
+  reorder               | true               | true
+  replace               | true               | true
+  unmap                 | true               | true
+  hand_to_other_subject | true               | true
+  hand_to_other_store   | true               | true
+  map_in_other_store    | false              | true
+  map_other_subject     | true               | false
+  add_category          | true               | false
+  rename_category       | true               | false
+  retire_category       | true               | false
+  delete_category       | true               | false
+  add_to_other_store    | false              | false
+}
+
+test "a deletion is refused exactly when it would take work that the chief hasn't seen" {
+  set_time_limit(3m)
+  play(() => {
+    House { chief, wei, jd, dangdang, fiction, wuxia, novels, legends, stories } = new_house()
+    poems = add_category(wei, jd, "3", "Poems")
+    map_to(wei, jd, wuxia, [novels, legends])
+    work = each(Work.all)
+    (deleting, is_at_risk) = if each(true, false) {
+      (deleting_store(chief, jd), work.goes_with_jd)
+    } else {
+      (Server.subjects.delete(Seen.of(heading_of(chief, wuxia))), work.goes_with_wuxia)
+    }
+
+    match work {
+      :reorder => map_to(wei, jd, wuxia, [legends, novels])
+      :replace => map_to(wei, jd, wuxia, [novels, poems])
+      :unmap => map_to(wei, jd, wuxia, [])
+      :hand_to_other_subject => {
+        map_to(wei, jd, wuxia, [])
+        map_to(wei, jd, fiction, [novels, legends])
+      }
+      :hand_to_other_store => {
+        map_to(wei, jd, wuxia, [])
+        map_to(chief, dangdang, wuxia, [stories])
+      }
+      :map_in_other_store => map_to(chief, dangdang, wuxia, [stories])
+      :map_other_subject => map_to(wei, jd, fiction, [novels])
+      :add_category => _ = add_category(wei, jd, "4", "Plays")
+      :rename_category => relabel(wei, jd, poems, Label { code: "3", name: "Verse" })
+      :retire_category => retire(wei, jd, poems)
+      :delete_category => wei.send(Server.categories.delete(jd, seen_category(wei, jd, poems)))
+      :add_to_other_store => _ = add_category(chief, dangdang, "2", "Plays")
+    }
+
+    if is_at_risk {
+      expect chief.send(deleting) fails e and e.code == "changed_elsewhere"
+    } else {
+      chief.send(deleting)
+    }
   })
 }
 

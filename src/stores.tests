@@ -20,6 +20,11 @@ pub fn assign(client: TestClient, id: Str, specialist_ids: List<Text>) {
   _ = client.send(Server.stores.update(id, Edit.of(seen, Settings { ..seen, specialist_ids })))
 }
 
+// The call that the chief's screen would send, as it is now.
+pub fn deleting_store(chief: TestClient, id: Str) -> calls.ExportCall<()> {
+  Server.stores.delete(id, Seen.of(chief.send(Server.stores.one(id)).settings))
+}
+
 test "a specialist can't add, take over or delete a store" {
   play(() => {
     (wei, wei_id) = invited("wei", :specialist)

@@ -4,7 +4,7 @@ import server/scenarios { TestClient, wait }
 import ./categories { retire }
 import ./main { play }
 import ./mappings { House, choose, map_to, new_house }
-import ./stores { Settings }
+import ./stores { Settings, deleting_store }
 import ./subjects { heading_of, moving }
 
 with scenarios, test_tabs
@@ -24,8 +24,8 @@ test "the history says who did what, and leaves out a save that changed nothing"
     for _ in 0..2 { _ = chief.send(moving(chief, wuxia, fiction)) }
     chief.send(Server.subjects.delete(Seen.of(heading_of(chief, wuxia))))
     seen = chief.send(Server.stores.one(jd)).settings
-    capped = chief.send(Server.stores.update(jd, Edit.of(seen, Settings { ..seen, cap: 5 })))
-    chief.send(Server.stores.delete(jd, Seen.of(capped)))
+    _ = chief.send(Server.stores.update(jd, Edit.of(seen, Settings { ..seen, cap: 5 })))
+    chief.send(deleting_store(chief, jd))
 
     expect lines(wei) == [
       "Chief cataloger deleted the store JD",

@@ -90,8 +90,8 @@ test "a mapped category can't be deleted, and a deleted subject or store takes i
     chief.send(Server.categories.delete(jd, seen_category(chief, jd, legends)))
 
     map_to(chief, jd, fiction, [novels])
-    chief.send(Server.stores.delete(jd, Seen.of(chief.send(Server.stores.one(jd)).settings)))
-    expect heading_of(chief, fiction).mapping_count == 0
+    chief.send(deleting_store(chief, jd))
+    expect heading_of(chief, fiction).mappings.is_empty()
   })
 }
 

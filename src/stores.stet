@@ -1,5 +1,8 @@
 // The stores that the house sells through, and the specialists assigned to each.
 import calls { Edit, Seen }
+import codec
+import json
+import sha256
 import server/backend { Staff, Tx, User }
 import ../share/labels { Label, text_key }
 import ./access
@@ -78,12 +81,31 @@ export mutation update(
   Settings(store)
 }
 
-export mutation delete(_chief: Staff, edit db: State, edit tx: Tx, id: Text, seen: Seen<Settings>) {
-  claim succeeds == if (old db).stores.row(id) is some(was) { seen.value == Settings(was) }
+// All that's lost if a store is deleted. Its categories and mappings could be too many to send
+// back, so `digest` stands for them.
+pub data Contents { settings: Settings, digest: Text }
+
+fn Contents.new(db: State, id: Str, saved: Store) -> Contents {
+  categories = db.categories.all().under(id).to_list().map(((key, row)) => {
+    (key.1, row.label.code, row.label.name, row.label.english, row.is_retired)
+  })
+
+  mappings = db.mappings.all().under(id).to_list().map(((key, row)) => (key.1, row.category_ids))
+  digest = codec.hex(sha256.sha256(json.encode((categories, mappings))))
+  Contents { settings: Settings(saved), digest }
+}
+
+export query contents(_chief: Staff, db: State, id: Text) -> Contents {
+  Contents(db, id, access.store(db, id))
+}
+
+export mutation delete(_chief: Staff, edit db: State, edit tx: Tx, id: Text, seen: Seen<Contents>) {
+  claim succeeds
+    == if (old db).stores.row(id) is some(was) { seen.value == Contents(old db, id, was) }
   claim if succeeds { db.stores.row(id) is none }
 
   saved = db.stores.get(id) else return
-  seen.check_unchanged(Settings(saved))
+  seen.check_unchanged(Contents(db, id, saved))
   _ = db.mappings.remove_range(:under(id))
   _ = db.categories.remove_range(:under(id))
   db.stores.remove(id)

@@ -22,7 +22,7 @@ pub fn assign(client: TestClient, id: Str, specialist_ids: List<Text>) {
 
 // The call that the chief's screen would send, as it is now.
 pub fn deleting_store(chief: TestClient, id: Str) -> calls.ExportCall<()> {
-  Server.stores.delete(id, Seen.of(chief.send(Server.stores.one(id)).settings))
+  Server.stores.delete(id, Seen.of(chief.send(Server.stores.contents(id))))
 }
 
 test "a specialist can't add, take over or delete a store" {
@@ -32,8 +32,7 @@ test "a specialist can't add, take over or delete a store" {
     expect not jd.may_map
     expect add_store(wei, "Mine") fails e and e.kind is :forbidden
     expect assign(wei, jd.id, [wei_id]) fails e and e.kind is :forbidden
-    expect wei.send(Server.stores.delete(jd.id, Seen.of(jd.settings))) fails e
-      and e.kind is :forbidden
+    expect wei.send(deleting_store(signed_in("chief"), jd.id)) fails e and e.kind is :forbidden
   })
 }
 
@@ -88,13 +87,13 @@ test "withdrawing an invitation frees its stores, and a screen that's behind is 
     wei_id = id_of(chief, "wei")
     jd = add_store(chief, "JD", specialist_ids: [wei_id])
     seen = chief.send(Server.stores.one(jd)).settings
+    deleting = deleting_store(chief, jd)
     chief.send(Server.people.withdraw(wei_id))
     expect chief.send(Server.stores.one(jd)).specialists.is_empty()
 
     raising_cap = Server.stores.update(jd, Edit.of(seen, Settings { ..seen, cap: 9 }))
     expect chief.send(raising_cap) fails e and e.code == "changed_elsewhere"
-    expect chief.send(Server.stores.delete(jd, Seen.of(seen))) fails e
-      and e.code == "changed_elsewhere"
+    expect chief.send(deleting) fails e and e.code == "changed_elsewhere"
   })
 }
 

@@ -14,11 +14,14 @@ fn Details.new(saved: Subject) -> Details {
   Details { label: saved.label, parent_id: saved.parent_id }
 }
 
-// A subject as the chief cataloger saw it when they chose to delete it.
-pub data Heading { key id: Text, details: Details, mapping_count: Int }
+// A subject as the chief cataloger saw it when they chose to delete it. `mappings` has the id of
+// each store that maps it, and of its categories there.
+pub data Heading { key id: Text, details: Details, mappings: List<(Text, List<Text>)> }
 
 fn Heading.new(db: State, id: Str, saved: Subject) -> Heading {
-  Heading { id, details: Details(saved), mapping_count: db.mappings.count_by(it => it.subject, id) }
+  keys = db.mappings.all_with_key(it => it.subject, id).keys()
+  mappings = keys.map(key => (key.0, db.mapped_ids(key.0, id)))
+  Heading { id, details: Details(saved), mappings }
 }
 
 pub data Listing { store: Storefront, resolution: Resolution }
@@ -88,6 +91,13 @@ export mutation delete(_chief: Staff, edit db: State, edit tx: Tx, seen: Seen<He
   // No other subject loses a mapping.
   claim every key: InStore {
     if key.1 != seen.value.id { db.mappings.row(key) == (old db).mappings.row(key) }
+  }
+
+  // No mapping is lost unless the chief's screen had it, just as it was saved.
+  claim every key: InStore {
+    if (old db).mappings.row(key) is some(lost) and db.mappings.row(key) is none {
+      any (store_id, ids) in seen.value.mappings { store_id == key.0 and ids == lost.category_ids }
+    }
   }
 
   id = seen.value.id

@@ -80,6 +80,9 @@ def check_house():
     assert len(timed("categories/suggest", store_id=store_ids[0], typed="分类")) == 50
     assert len(timed("spreadsheet/of_store", store_id=store_ids[0]).splitlines()) == 5001
 
+    timed("stores/delete", id=store_ids[0], seen=timed("stores/contents", id=store_ids[0]))
+    assert len(call("stores/list")) == 19
+
 
 with tempfile.TemporaryDirectory() as data:
     settings = {"DATA": data, "ADMIN_EMAIL": CHIEF["email"], "ADMIN_PASSWORD": CHIEF["password"]}

@@ -6,7 +6,7 @@ import router
 import widgets/dialog
 import widgets/tabs
 import ../../src/account
-import ../../src/stores { Storefront }
+import ../../src/stores { Contents, Storefront }
 import ./categories_tab { CategoriesTab }
 import ./layout { IconButton, Shell }
 import ./mappings_tab { MappingsTab }
@@ -63,25 +63,31 @@ view StoreScreen(
 }
 
 view StoreButtons(store: Storefront) {
-  live decision = calls.deciding_on(store.settings)
+  live contents = Server.stores.contents(store.id)
   var is_editing = false
-
-  fn delete() {
-    question = say(:delete_question(name_of(store.settings.label)))
-    detail = translate("All its categories and mappings go with it. This can't be undone.")
-    if await dialog.confirm(question, detail, accept: translate("Delete"), is_destructive: true) {
-      await Server.stores.delete(store.id, @decision.seen)
-      router.push("/stores")
-    }
-  }
 
   <button on.click={@is_editing = true}>
     <Icon name={icons.settings}/>{translate("Settings")}
   </button>
-  <IconButton label={translate("Delete store")} on.click={await delete()}>
-    <Icon name={icons.trash_2}/>
-  </IconButton>
+  if @contents is some(contents) { <DeleteButton store_id={store.id} contents={contents}/> }
   if @is_editing {
     <StoreEditor store={store} on.close={@is_editing = false}/>
   }
+}
+
+view DeleteButton(store_id: Text, contents: Contents) {
+  live decision = calls.deciding_on(contents)
+
+  fn delete() {
+    question = say(:delete_question(name_of(contents.settings.label)))
+    detail = translate("All its categories and mappings go with it. This can't be undone.")
+    if await dialog.confirm(question, detail, accept: translate("Delete"), is_destructive: true) {
+      await Server.stores.delete(store_id, @decision.seen)
+      router.push("/stores")
+    }
+  }
+
+  <IconButton label={translate("Delete store")} on.click={await delete()}>
+    <Icon name={icons.trash_2}/>
+  </IconButton>
 }

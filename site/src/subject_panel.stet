@@ -69,7 +69,7 @@ view SubjectButtons(subject: SubjectPage, nodes: List<Node>, on.select: Text) {
 
   fn delete() {
     question = say(:delete_question(name_of(@heading.details.label)))
-    detail = say(:mappings_go_too(@heading.mapping_count))
+    detail = say(:mappings_go_too(@heading.mappings.size))
     if await dialog.confirm(question, detail, accept: translate("Delete"), is_destructive: true) {
       await Server.subjects.delete(@decision.seen)
     }

@@ -1,7 +1,7 @@
 import calls { Edit, Seen }
 import test_tabs { css }
 import server/scenarios { TestClient, wait }
-import ./categories { retire }
+import ./categories { relabel, retire }
 import ./main { play }
 import ./mappings { House, choose, map_to, new_house }
 import ./stores { Settings, deleting_store }
@@ -39,6 +39,19 @@ test "the history says who did what, and leaves out a save that changed nothing"
       "Before: Legends · Novels",
       "wei mapped Wuxia to Legends · Novels in JD",
     ]
+  })
+}
+
+test "the history says who turned a mapped category into another" {
+  play(() => {
+    House { wei, jd, wuxia, novels, .. } = new_house()
+    map_to(wei, jd, wuxia, [novels])
+    for _ in 0..2 {
+      relabel(wei, jd, novels, Label { code: "9", name: "Cookery" })
+    }
+
+    shown = lines(wei)
+    expect shown.size == 2 and shown[0] == "wei changed Novels (1) to Cookery (9) in JD"
   })
 }
 

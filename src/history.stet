@@ -15,6 +15,7 @@ pub type Event =
   | deleted_subject(subject: Label)
   | deleted_store(store: Label)
   | loaded_sample
+  | relabeled(store: Label, before: Label, after: Label)
 
 pub fn record(edit db: State, edit tx: Tx, event: Event) {
   db.history.insert(tx.new_id(), HistoryEntry { at: tx.now, author_id: tx.user_id, event })

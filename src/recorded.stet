@@ -58,6 +58,17 @@ pub fn retirements(before: State, after: State) -> Bool {
     })
 }
 
+// A book is given a category's code and names, so a change to those alters its answer.
+pub fn relabelings(before: State, after: State) -> Bool {
+  if is_sample(before, after) { return true }
+  after.categories.all_changes(before.categories, (key, old_row, new_row) => {
+    (some(was), some(now)) = (old_row, new_row) else return true
+    if now.label == was.label { return true }
+    store = after.stores.get(key.0)?.label else return false
+    has_new_entry(before, after, :relabeled(store, was.label, now.label))
+  })
+}
+
 // This covers a store that's deleted too.
 pub fn caps(before: State, after: State) -> Bool {
   after.stores.all_changes(before.stores, (_, old_row, new_row) => {

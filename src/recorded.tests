@@ -49,6 +49,26 @@ test "a retirement or a restoration has an entry about that store and category" 
   })
 }
 
+test "a category's new code or name has an entry with its label before and after" {
+  rule = "no category gets a new code or name without an entry that says so"
+  (jd, was) = (label("JD"), label("1"))
+  now = each(
+    Label { ..was, code: "9" },
+    Label { ..was, name: "诗" },
+    Label { ..was, english: "Verse" },
+  )
+  wrong: List<Event> = [
+    :relabeled(label("DD"), was, now),
+    :relabeled(jd, now, was),
+    :relabeled(jd, was, label("8")),
+    :relabeled(jd, label("2"), now),
+  ]
+
+  expect_entry(rule, :relabeled(jd, was, now), wrong, db => {
+    db.categories.put(("jd", "novels"), Category { label: now })
+  })
+}
+
 test "a new cap or a deleted store has an entry about that store" {
   rule = "no store gets a new cap or is deleted without an entry that says so"
   (jd, dangdang) = (label("JD"), label("DD"))

@@ -174,6 +174,12 @@ pub State is saved_state.Stored {
     )
     proved require kept_retired
 
+    kept_labeled = tx.keeps_rule(
+      "no category gets a new code or name without an entry that says so",
+      recorded.relabelings(before, after),
+    )
+    proved require kept_labeled
+
     kept_capped = tx.keeps_rule(
       "no store gets a new cap or is deleted without an entry that says so",
       recorded.caps(before, after),

@@ -68,6 +68,7 @@
   "site/src/words.Words.unmapped: removed the mapping of {subject} in {store}": "移除了“{subject}”在{store}的映射",
   "site/src/words.Words.retired: retired {category} in {store}": "停用了{store}的“{category}”",
   "site/src/words.Words.restored: restored {category} in {store}": "恢复了{store}的“{category}”",
+  "site/src/words.Words.relabeled: changed {before} to {after} in {store}": "将{store}的“{before}”改为“{after}”",
   "site/src/words.Words.changed_cap: changed the cap in {store} from {before} to {after}": "将{store}的分类上限从 {before} 改为 {after}",
   "site/src/words.Words.moved: moved {subject} beneath {parent}": "将“{subject}”移到“{parent}”之下",
   "site/src/words.Words.moved_to_top: moved {subject} to the top of the tree": "将“{subject}”设为顶级主题",

@@ -4,7 +4,7 @@ import messages { translate }
 import widgets/relative_time { RelativeTime }
 import ../../src/history { Entry, Event }
 import ./layout { Shell }
-import ./names { name_of, names_of }
+import ./names { name_of, names_of, whole_label }
 import ./words { say }
 
 view HistoryScreen(before: Text? = none) at "/history" in Shell {
@@ -53,6 +53,8 @@ fn describe(event: Event) -> Text {
     :mapped(store, subject, _, after) => :mapped(name_of(subject), name_of(store), names_of(after))
     :retired(store, category) => :retired(name_of(category), name_of(store))
     :restored(store, category) => :restored(name_of(category), name_of(store))
+    :relabeled(store, before, after) =>
+      :relabeled(whole_label(before), whole_label(after), name_of(store))
     :changed_cap(store, before, after) => :changed_cap(name_of(store), before, after)
     :moved(subject, some(parent)) => :moved(name_of(subject), name_of(parent))
     :moved(subject, none) => :moved_to_top(name_of(subject))

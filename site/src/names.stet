@@ -12,6 +12,12 @@ pub fn name_of(label: Label) -> Text {
   if is_chinese() or label.english.is_empty() { label.name } else { label.english }
 }
 
+// As in "小说 / Novels (1100)", in either language.
+pub fn whole_label(label: Label) -> Text {
+  if label.english.is_empty() { return "{label.name} ({label.code})" }
+  "{label.name} / {label.english} ({label.code})"
+}
+
 // As in "Literature › Fiction".
 pub fn trail(path: [Label]) -> Text { path.map(name_of).join(" › ") }
 

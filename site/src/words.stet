@@ -36,6 +36,7 @@ pub table Words                                     | text: Literal? {
   unmapped(subject: Text, store: Text)              | `removed the mapping of {subject} in {store}`
   retired(category: Text, store: Text)              | `retired {category} in {store}`
   restored(category: Text, store: Text)             | `restored {category} in {store}`
+  relabeled(before: Text, after: Text, store: Text) | `changed {before} to {after} in {store}`
   changed_cap(store: Text, before: Int, after: Int) | `changed the cap in {store} from {before} to {after}`
   moved(subject: Text, parent: Text)                | `moved {subject} beneath {parent}`
   moved_to_top(subject: Text)                       | `moved {subject} to the top of the tree`

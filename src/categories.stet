@@ -69,11 +69,15 @@ export mutation update(
       and db.categories.row((store_id, id)) == state.Category { ..was, label: asked.trimmed() }
   }
 
-  access.store_to_map(db, tx, store_id)
+  store = access.store_to_map(db, tx, store_id)
   saved = category(db, store_id, id)
   label = change.over(saved.label).trimmed()
   check_code_is_free(db, store_id, id, label.code)
   db.categories.put((store_id, id), state.Category { label, is_retired: saved.is_retired })
+  if label != saved.label {
+    history.record(edit db, edit tx, :relabeled(store.label, saved.label, label))
+  }
+
   label
 }
 

@@ -11,6 +11,15 @@ test "cells are trimmed, and a blank row is left out but still counted" {
   ]
 }
 
+test "a cell that runs over several lines is refused, and not saved as one name" {
+  rows = each(
+    "1\tArt\n2\t\"Vinyl\n3\tPoetry\n4\tRecords, 12\"",
+    "1\tArt\n2\t\"科幻\n小说\"",
+    "1\tArt\n2\tPoetry\r3\tPlays",
+  )
+  expect read_lines(rows) fails e and e.message.starts_with("Row 2 has a cell with a line break")
+}
+
 test "any text is read or refused, and never panics" (rows: Text) {
   _ = read_lines(rows) catch e { expect e.kind is :invalid }
 }

@@ -22,6 +22,20 @@ pub fn Label.trimmed(self) -> Label {
   Label { code: unicode.trim(@code), name: unicode.trim(@name), english: unicode.trim(@english) }
 }
 
+// Whether a text is free of tabs, line breaks and other control characters.
+pub fn is_one_line(text: Str) -> Bool {
+  for char in text.chars {
+    if char.is_unsafe_to_print() { return false }
+  }
+
+  true
+}
+
+// A copied answer has a line for each category, with a tab after its code.
+pub fn Label.is_one_line(self) -> Bool {
+  is_one_line(@code) and is_one_line(@name) and is_one_line(@english)
+}
+
 // Texts with the same key differ only in case, in the spaces around them, or in using the wide
 // forms of letters and digits.
 pub fn text_key(text: Str) -> Text { unicode.name_key(unicode.nfkc(text)) }

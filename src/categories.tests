@@ -123,3 +123,15 @@ test "a specialist adds, renames, retires, restores and deletes a category" with
     expect tab.is_visible("This store has no categories yet.")
   })
 }
+
+test "two cells that are pasted into one field are refused, in the page's language" with test_tabs {
+  play(() => {
+    chief = signed_in("chief")
+    tab = chief.open_tab("/stores/{add_store(chief, "JD")}?tab=categories&lang=zh")
+    tab.click("添加分类")
+    tab.type("代码", "1\t小说")
+    tab.type("名称", "小说")
+    tab.click("保存")
+    expect tab.is_visible("代码和名称不能含有制表符、换行符或其他控制字符。")
+  })
+}

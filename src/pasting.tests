@@ -20,6 +20,16 @@ test "a cell that runs over several lines is refused, and not saved as one name"
   expect read_lines(rows) fails e and e.message.starts_with("Row 2 has a cell with a line break")
 }
 
+type Piece = Int where 0 <= it <= 4
+const pieces: [Str] = ["\"", "书", "\t", " ", "\r"]
+
+test "a paste that's accepted has every row, whatever is in its cells" (ends: [List<Piece>; 4]) {
+  rows = List.filled_by(4, at => "{at}\t书\t{ends[at].map(piece => pieces[piece]).join("")}")
+  lines = read_lines(rows.join("\n")) catch _ { return }
+  expect lines.map(line => line.label.code).join(" ") == "0 1 2 3"
+  expect lines.all(line => line.label.is_one_line())
+}
+
 test "any text is read or refused, and never panics" (rows: Text) {
   _ = read_lines(rows) catch e { expect e.kind is :invalid }
 }

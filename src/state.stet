@@ -154,6 +154,20 @@ pub State is saved_state.Stored {
     )
     proved require kept_mappings
 
+    // This isn't a `where` on Label, since older rows that break it still have to be read.
+    are_one_line = subjects.all_new_values(
+      before.subjects,
+      row => row.label,
+      it => it.is_one_line(),
+    )
+      and stores.all_new_values(before.stores, row => row.label, it => it.is_one_line())
+      and categories.all_new_values(before.categories, row => row.label, it => it.is_one_line())
+    tx.guard_rule(
+      "a code or a name is one line",
+      are_one_line,
+      message: "A code or a name can't have a tab, a line break or another control character.",
+    )
+
     adds_active = mappings.all_changes(before.mappings, ((store_id, subject_id), _, _) => {
       earlier = before.mapped_ids(store_id, subject_id)
       after.mapped_ids(store_id, subject_id)

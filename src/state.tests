@@ -112,6 +112,26 @@ test "specialists change categories only for the stores assigned to them" (role:
     == unless(role is :chief, rule)
 }
 
+test "a code or a name is one line" {
+  gap = each(" ", "\u{3000}", "\t", "\n", "\r", "\u{2028}")
+  (text, plain) = ("科幻{gap}小说", label("9"))
+  new = each(
+    Label { ..plain, code: text },
+    Label { ..plain, name: text },
+    Label { ..plain, english: text },
+  )
+  outcome = unless(
+    gap == " " or gap == "\u{3000}",
+    "A code or a name can't have a tab, a line break or another control character.",
+  )
+  expect refusal(:chief, [], db => db.subjects.put("new", Subject { label: new, parent_id: none }))
+    == outcome
+  expect refusal(:chief, [], db => db.stores.put("new", Store { ..store_row("9"), label: new }))
+    == outcome
+  expect refusal(:chief, [], db => db.categories.put(("jd", "new"), Category { label: new }))
+    == outcome
+}
+
 test "a category's store exists" {
   rule = "a category's store exists"
   poems = Category { label: label("9") }

@@ -64,6 +64,15 @@ fn read_lines(rows: Str) -> List<Line> {
   for index, cells in clipboard_text.read(rows) {
     number = index + 1
     if cells.all(text => unicode.trim(text).is_empty()) { continue }
+
+    // A stray quotation mark makes one cell of several rows, even in a column that isn't read.
+    if not cells.all(text => labels.is_one_line(unicode.trim(text))) {
+      refusal = calls.invalid(
+        `Row {row} has a cell with a line break or a control character, or a stray quotation mark.`
+      )
+      fail refusal.with_value("row", "{number}")
+    }
+
     label = read_label(cells) else {
       refusal = calls.invalid(
         `Row {row} needs a code of up to 40 characters, a tab, and a name of up to 200.`

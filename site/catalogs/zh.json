@@ -298,6 +298,7 @@
   "text: Only a store specialist can be assigned to a store.": "只能把书店指派给渠道专员。",
   "text: Row {row} needs a code of up to 40 characters, a tab, and a name of up to 200.": "第 {row} 行须有代码（最多 40 个字符）和名称（最多 200 个字符），以制表符分隔。",
   "text: A code or a name can't have a tab, a line break or another control character.": "代码和名称不能含有制表符、换行符或其他控制字符。",
+  "text: Row {row} has a cell with a line break or a control character, or a stray quotation mark.": "第 {row} 行的单元格含有换行符或控制字符，或有多余的引号。",
   "text: Row {row} repeats the code of a row above it.": "第 {row} 行的代码与前面的行重复。",
   "text: Row {row}'s broader subject isn't in the tree or in a row above it.": "第 {row} 行的上级主题既不在主题树中，也不在前面的行中。",
   "text: Sign in again first.": "请先重新登录。",

@@ -1,7 +1,7 @@
 import calls { Edit, Seen }
 import test_tabs { css }
 import server/scenarios { TestClient, wait }
-import ./categories { relabel, retire }
+import ./categories { add_category, relabel, retire }
 import ./main { play }
 import ./mappings { House, choose, map_to, new_house }
 import ./stores { Settings, deleting_store }
@@ -52,6 +52,20 @@ test "the history says who turned a mapped category into another" {
 
     shown = lines(wei)
     expect shown.size == 2 and shown[0] == "wei changed Novels (1) to Cookery (9) in JD"
+  })
+}
+
+test "a change between two categories with one name can be seen" {
+  play(() => {
+    House { chief, wei, jd, wuxia, .. } = new_house()
+    map_to(wei, jd, wuxia, [add_category(wei, jd, "19", "其他")])
+    tab = wei.open_tab("/subjects?open={wuxia}")
+    tab.click("Map Wuxia in JD")
+    map_to(chief, jd, wuxia, [add_category(wei, jd, "29", "其他")])
+    wait(15s)
+    expect tab.is_visible("Someone has just changed this mapping to 其他 (29).")
+    expect lines(wei)[..2]
+      == ["Chief cataloger mapped Wuxia (F1) to 其他 (29) in JD (JD)", "Before: 其他 (19)"]
   })
 }
 

@@ -130,3 +130,17 @@ test "the chief adds a store for a specialist, changes its cap and deletes it" w
     expect tab.texts(css(".store-card h2")) == ["Dangdang"]
   })
 }
+
+test "the chief can tell two specialists with one name apart" with test_tabs {
+  play(() => {
+    chief = signed_in("chief")
+    for name in ["wei", "wang"] {
+      chief.send(Server.people.invite("王伟", "{name}@example.com", :specialist))
+    }
+
+    jd = add_store(chief, "JD")
+    tab = chief.open_tab("/stores/{jd}")
+    for target in ["Settings", "王伟 (wang@example.com)", "Save"] { tab.click(target) }
+    expect chief.send(Server.stores.one(jd)).settings.specialist_ids == [id_of(chief, "wang")]
+  })
+}

@@ -1,6 +1,6 @@
 import calls { Edit, Seen }
 import test_tabs { css }
-import server/scenarios { TestClient, wait }
+import server/scenarios { TestClient, becomes_true, wait }
 import ./categories { add_category, relabel, retire }
 import ./main { play }
 import ./mappings { House, choose, map_to, new_house }
@@ -28,16 +28,16 @@ test "the history says who did what, and leaves out a save that changed nothing"
     chief.send(deleting_store(chief, jd))
 
     expect lines(wei) == [
-      "Chief cataloger deleted the store JD",
-      "Chief cataloger changed the cap in JD from 2 to 5",
-      "Chief cataloger deleted the subject Wuxia",
-      "Chief cataloger moved Wuxia beneath Fiction",
-      "Chief cataloger moved Wuxia to the top of the tree",
-      "wei restored Novels in JD",
-      "wei retired Novels in JD",
-      "Chief cataloger removed the mapping of Wuxia in JD",
-      "Before: Legends · Novels",
-      "wei mapped Wuxia to Legends · Novels in JD",
+      "Chief cataloger deleted the store JD (JD)",
+      "Chief cataloger changed the cap in JD (JD) from 2 to 5",
+      "Chief cataloger deleted the subject Wuxia (F1)",
+      "Chief cataloger moved Wuxia (F1) beneath Fiction (F)",
+      "Chief cataloger moved Wuxia (F1) to the top of the tree",
+      "wei restored Novels (1) in JD (JD)",
+      "wei retired Novels (1) in JD (JD)",
+      "Chief cataloger removed the mapping of Wuxia (F1) in JD (JD)",
+      "Before: Legends (2) · Novels (1)",
+      "wei mapped Wuxia (F1) to Legends (2) · Novels (1) in JD (JD)",
     ]
   })
 }
@@ -51,7 +51,7 @@ test "the history says who turned a mapped category into another" {
     }
 
     shown = lines(wei)
-    expect shown.size == 2 and shown[0] == "wei changed Novels (1) to Cookery (9) in JD"
+    expect shown.size == 2 and shown[0] == "wei changed Novels (1) to Cookery (9) in JD (JD)"
   })
 }
 
@@ -62,8 +62,10 @@ test "a change between two categories with one name can be seen" {
     tab = wei.open_tab("/subjects?open={wuxia}")
     tab.click("Map Wuxia in JD")
     map_to(chief, jd, wuxia, [add_category(wei, jd, "29", "其他")])
-    wait(15s)
-    expect tab.is_visible("Someone has just changed this mapping to 其他 (29).")
+    expect becomes_true(
+      15s,
+      () => tab.is_visible("Someone has just changed this mapping to 其他 (29)."),
+    )
     expect lines(wei)[..2]
       == ["Chief cataloger mapped Wuxia (F1) to 其他 (29) in JD (JD)", "Before: 其他 (19)"]
   })
@@ -79,7 +81,7 @@ test "a mapping is saved and recorded once, whatever the network does" {
     tab.click("Save")
     wait(45s)
     expect not tab.is_visible("Edit mapping")
-    expect lines(wei) == ["wei mapped Fiction to Novels in JD"]
+    expect lines(wei) == ["wei mapped Fiction (F) to Novels (1) in JD (JD)"]
   })
 }
 
@@ -90,6 +92,6 @@ test "older changes go on from where the first page ends" {
     tab = wei.open_tab("/history")
     expect tab.count(css(".history li")) == 50
     tab.click("Older changes")
-    expect tab.texts(css(".history .named")) == ["wei retired Novels in JD"]
+    expect tab.texts(css(".history .named")) == ["wei retired Novels (1) in JD (JD)"]
   })
 }

@@ -80,11 +80,12 @@ test "a colleague picks three subjects, and sees what each store takes and why"
 
     expect card(tab, "Cloud Books")
       == "Science fiction; Borrowed; Novels; Borrowed; Martial arts; Exact"
-    expect card(tab, "Cloud Books", "dt, dd") == "Over the cap; Arts; Retired; Web novels"
+    expect card(tab, "Cloud Books", "dt, dd")
+      == "Over the cap; Arts (5000); Retired; Web novels (1140)"
     expect card(tab, "Green Bamboo", ".trail")
       == "For Cyberpunk, from Science fiction; For Wuxia, from Fiction"
     expect card(tab, "Inkwell Reader", "strong, dt, dd")
-      == "Sci-fi; Over the cap; Wuxia and xianxia; Unmapped; Kunqu"
+      == "Sci-fi; Over the cap; Wuxia and xianxia (WUXIA); Unmapped; Kunqu"
     expect card(tab, "The Cape Bookshop", ".places, strong")
       == "3 of 5 allowed; Genre fiction; Chinese-language writing; Art and design"
 

@@ -200,7 +200,7 @@ test "a specialist maps a subject in their own store, and then lets it borrow ag
     house = new_house()
     map_to(house.wei, house.jd, house.fiction, [house.novels])
     tab = open_wuxia(house)
-    expect tab.is_visible("With no category of its own, it borrows Novels.")
+    expect tab.is_visible("With no category of its own, it borrows Novels (1).")
     for typed in ["nov", "no such category", "leg"] { choose(tab, typed) }
     tab.focus("Move Legends")
     for key in ["space", "up", "space"] { tab.press(key) }
@@ -224,7 +224,7 @@ test "a save doesn't replace someone else's until the specialist has been shown 
     tab.click("Save")
     expect becomes_true(
       15s,
-      () => tab.is_visible("Someone has just changed this mapping to Novels."),
+      () => tab.is_visible("Someone has just changed this mapping to Novels (1)."),
     )
     expect own_ids(house.wei, house.jd, house.wuxia) == [house.novels]
     tab.click("Save")

@@ -108,7 +108,7 @@ test "the chief adds a store for a specialist, changes its cap and deletes it" w
     tab.type("Code", "JD")
     tab.type("Name", "京东")
     tab.type("Most categories for one book", "0")
-    tab.click("wei")
+    tab.click("wei (wei@example.com)")
     tab.click("Save")
     expect tab.is_visible("Enter a whole number, 1 or more.")
     tab.type("Most categories for one book", "2")

@@ -4,7 +4,7 @@ import messages { translate }
 import widgets/relative_time { RelativeTime }
 import ../../src/history { Entry, Event }
 import ./layout { Shell }
-import ./names { name_of, names_of, whole_label }
+import ./names { name_and_code, names_of, whole_label }
 import ./words { say }
 
 view HistoryScreen(before: Text? = none) at "/history" in Shell {
@@ -49,17 +49,18 @@ view EntryRow(entry: Entry) {
 
 fn describe(event: Event) -> Text {
   say(match event {
-    :mapped(store, subject, _, []) => :unmapped(name_of(subject), name_of(store))
-    :mapped(store, subject, _, after) => :mapped(name_of(subject), name_of(store), names_of(after))
-    :retired(store, category) => :retired(name_of(category), name_of(store))
-    :restored(store, category) => :restored(name_of(category), name_of(store))
+    :mapped(store, subject, _, []) => :unmapped(name_and_code(subject), name_and_code(store))
+    :mapped(store, subject, _, after) =>
+      :mapped(name_and_code(subject), name_and_code(store), names_of(after))
+    :retired(store, category) => :retired(name_and_code(category), name_and_code(store))
+    :restored(store, category) => :restored(name_and_code(category), name_and_code(store))
     :relabeled(store, before, after) =>
-      :relabeled(whole_label(before), whole_label(after), name_of(store))
-    :changed_cap(store, before, after) => :changed_cap(name_of(store), before, after)
-    :moved(subject, some(parent)) => :moved(name_of(subject), name_of(parent))
-    :moved(subject, none) => :moved_to_top(name_of(subject))
-    :deleted_subject(subject) => :deleted_subject(name_of(subject))
-    :deleted_store(store) => :deleted_store(name_of(store))
+      :relabeled(whole_label(before), whole_label(after), name_and_code(store))
+    :changed_cap(store, before, after) => :changed_cap(name_and_code(store), before, after)
+    :moved(subject, some(parent)) => :moved(name_and_code(subject), name_and_code(parent))
+    :moved(subject, none) => :moved_to_top(name_and_code(subject))
+    :deleted_subject(subject) => :deleted_subject(name_and_code(subject))
+    :deleted_store(store) => :deleted_store(name_and_code(store))
     :loaded_sample => :loaded_sample
   })
 }

@@ -12,6 +12,9 @@ pub fn name_of(label: Label) -> Text {
   if is_chinese() or label.english.is_empty() { label.name } else { label.english }
 }
 
+// As in "Other (1090)". Names repeat, so it takes the code to say which one is meant.
+pub fn name_and_code(label: Label) -> Text { "{name_of(label)} ({label.code})" }
+
 // As in "小说 / Novels (1100)", in either language.
 pub fn whole_label(label: Label) -> Text {
   if label.english.is_empty() { return "{label.name} ({label.code})" }
@@ -21,7 +24,7 @@ pub fn whole_label(label: Label) -> Text {
 // As in "Literature › Fiction".
 pub fn trail(path: [Label]) -> Text { path.map(name_of).join(" › ") }
 
-pub fn names_of(listed: [Label]) -> Text { listed.map(name_of).join(" · ") }
+pub fn names_of(listed: [Label]) -> Text { listed.map(name_and_code).join(" · ") }
 
 pub fn category_names(listed: [Category]) -> Text { names_of(listed.map(it => it.label)) }
 

@@ -61,7 +61,7 @@ view StoreFields(edit settings: Draft<Settings>) {
       for person in specialists {
         <label>
           <input type="checkbox" value={person.id} checked={edit @settings.specialist_ids}/>
-          {person.details.name}
+          "{person.details.name} ({person.email})"
         </label>
       }
       if specialists.is_empty() {

@@ -84,12 +84,29 @@ def check_house():
     assert len(call("stores/list")) == 19
 
 
+def check_long_mapping():
+    """One store's very long mapping mustn't stall the lookups, which every store shares."""
+    ids = {int(node["label"]["code"]): node["id"] for node in call("subjects/outline")}
+    label = {"code": "LONG", "name": "Long", "english": ""}
+    store_id = call("stores/add", settings={"label": label, "cap": 2, "specialist_ids": []})
+    call("pasting/add_categories", store_id=store_id, rows="\n".join(f"{n}\t分类" for n in range(20000)))
+    category_ids = [it["id"] for it in call("categories/list", store_id=store_id)]
+    timed("mappings/set", store_id=store_id, subject_id=ids[1], seen=[], category_ids=category_ids)
+
+    started = time.monotonic()
+    answer = timed("lookup/answer", subject_ids=[ids[n] for n in range(100, 120)])["stores"][0]
+    assert time.monotonic() - started < 8, "the lookup stalled"
+    assert [it["category"]["id"] for it in answer["filings"]] == category_ids[:2]
+    assert [it["id"] for it in answer["over_cap"]] == category_ids[2:]
+
+
 with tempfile.TemporaryDirectory() as data:
     settings = {"DATA": data, "ADMIN_EMAIL": CHIEF["email"], "ADMIN_PASSWORD": CHIEF["password"]}
     server = subprocess.Popen([os.environ["PROGRAM"]], env={**os.environ, **settings})
     try:
         wait_for_server()
         check_house()
+        check_long_mapping()
     finally:
         server.terminate()
         server.wait()

@@ -107,9 +107,12 @@ pub fn without_duplicates(ids: [Text]) -> List<Text> {
   claim every id: Text { result.has(id) == ids.has(id) }
   claim keeps_order(result, ids)
 
-  var kept = List<Text>()
-  for id in ids {
-    if not kept.has(id) { kept.push(id) }
+  var kept = List<Text>(), seen = Set<Text>()
+  for at, id in ids {
+    invariant every it: Text { seen.has(it) == ids[..at].has(it) and kept.has(it) == seen.has(it) }
+    invariant keeps_order(kept, ids)
+
+    if seen.add(id) { kept.push(id) }
   }
 
   kept

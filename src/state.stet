@@ -169,7 +169,7 @@ pub State is saved_state.Stored {
     )
 
     adds_active = mappings.all_changes(before.mappings, ((store_id, subject_id), _, _) => {
-      earlier = before.mapped_ids(store_id, subject_id)
+      earlier = Set.of(before.mapped_ids(store_id, subject_id))
       after.mapped_ids(store_id, subject_id)
         .all(id => earlier.has(id) or before.categories.get((store_id, id))?.is_retired != true)
     })

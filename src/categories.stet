@@ -113,6 +113,8 @@ export mutation delete(edit db: State, edit tx: Tx, store_id: Text, seen: Seen<C
       and db.categories.row((store_id, seen.value.id)) is none
   }
 
+  claim db.categories.differs_only_at(old db.categories, (store_id, seen.value.id))
+
   access.store_to_map(db, tx, store_id)
   saved = category(db, store_id, seen.value.id)
   seen.check_unchanged(saved)

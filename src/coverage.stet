@@ -38,7 +38,8 @@ spec fn counts_each_once(db: State, store_id: Text, nodes: [Node], gaps: [Gap]) 
   }
 }
 
-// A gap is a whole branch whenever nothing in that branch gets a category, and its size is true.
+// A gap is a whole branch whenever nothing in that branch gets a category. Its size is true, and
+// it has its own subject's label from the outline.
 spec fn is_right_gap(db: State, store_id: Text, nodes: [Node], gap: Gap) -> Bool {
   gets_nothing = every node in nodes {
     if brief.is_in_branch(db, node.id, gap.subject_id) {
@@ -49,6 +50,7 @@ spec fn is_right_gap(db: State, store_id: Text, nodes: [Node], gap: Gap) -> Bool
   gap.is_whole_branch == gets_nothing
     and gap.size == nodes.count(node => covers(db, gap, node.id))
     and gap.size >= 1
+    and any node in nodes { node.id == gap.subject_id and node.label == gap.label }
 }
 
 spec fn is_right_coverage(db: State, store_id: Text, nodes: [Node], given: Coverage) -> Bool {

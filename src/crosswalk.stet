@@ -109,7 +109,10 @@ pub fn without_duplicates(ids: [Text]) -> List<Text> {
 
   var kept = List<Text>(), seen = Set<Text>()
   for at, id in ids {
-    invariant every it: Text { seen.has(it) == ids[..at].has(it) and kept.has(it) == seen.has(it) }
+    invariant every it: Text {
+      seen.has(it) == ids[..at].has(it) and kept.has(it) == seen.has(it)
+    }
+
     invariant keeps_order(kept, ids)
 
     if seen.add(id) { kept.push(id) }

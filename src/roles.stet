@@ -15,3 +15,6 @@ pub fn with_rank(rank: Int) -> Role {
   if rank >= Role.chief.rank() { return :chief }
   if rank >= Role.specialist.rank() { :specialist } else { :colleague }
 }
+
+// The rules compare ranks, so two roles that shared one would have each other's rights.
+claim every role: Role { with_rank(role.rank()) == role }

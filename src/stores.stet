@@ -9,7 +9,7 @@ import ./access
 import ./account
 import ./history
 import ./roles
-import ./state { Cap, State, Store }
+import ./state { Cap, InStore, State, Store }
 
 pub data Settings { label: Label, cap: Cap = 3, specialist_ids: List<Text> = [] }
 
@@ -104,6 +104,15 @@ export mutation delete(_chief: Staff, edit db: State, edit tx: Tx, id: Text, see
     == if (old db).stores.row(id) is some(was) { seen.value == Contents(old db, id, was) }
   claim if succeeds { db.stores.row(id) is none }
 
+  // No other store loses anything.
+  claim db.stores.differs_only_at(old db.stores, id)
+  claim every key: InStore {
+    if key.0 != id {
+      db.categories.row(key) == (old db).categories.row(key)
+        and db.mappings.row(key) == (old db).mappings.row(key)
+    }
+  }
+
   saved = db.stores.get(id) else return
   seen.check_unchanged(Contents(db, id, saved))
   _ = db.mappings.remove_range(:under(id))
@@ -145,9 +154,18 @@ fn is_specialist(tx: Tx, user_id: Str) -> Bool {
     and not member.disabled
 }
 
-// Takes every store away from someone.
+spec fn is_assigned(db: State, store_id: Text, user_id: Text) -> Bool {
+  db.stores.row(store_id) is some(row) and row.specialist_ids.has(user_id)
+}
+
+// Takes every store away from someone, and none from anyone else.
 pub fn unassign(edit db: State, user_id: Str) {
   claim every id: Text { db.stores.row(id)?.cap == (old db).stores.row(id)?.cap }
+  claim every id: Text {
+    every person: Text {
+      is_assigned(db, id, person) == (is_assigned(old db, id, person) and person != user_id)
+    }
+  }
 
   for id in db.stores.all().keys() {
     _ = db.stores.update(id, store => store.specialist_ids.retain(other => other != user_id))

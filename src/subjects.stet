@@ -88,7 +88,8 @@ export mutation delete(_chief: Staff, edit db: State, edit tx: Tx, seen: Seen<He
 
   claim if (old db).subjects.row(seen.value.id) is none { identical(db, old db) }
 
-  // No other subject loses a mapping.
+  // No other subject goes, or loses a mapping.
+  claim db.subjects.differs_only_at(old db.subjects, seen.value.id)
   claim every key: InStore {
     if key.1 != seen.value.id { db.mappings.row(key) == (old db).mappings.row(key) }
   }

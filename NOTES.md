@@ -17,6 +17,24 @@ The brief leaves these open. Each has the answer that the app gives today.
 - **Who keeps a store's categories and its cap?** Its specialists keep its categories. The chief
   cataloger sets its name and its cap.
 
+Each of these can do harm as it stands, so decide them before a release.
+
+- **Should disabling a chief end the invitations that they sent?** It doesn't. One who is leaving can
+  invite a second address as a chief, and accept within a week. So when you disable a chief, look
+  under People for invitations and accounts that you don't know.
+- **Should the history show more?** It leaves out assignments, roles, invitations, additions, deleted
+  categories, and a subject's or a store's new name or code. So nobody can find out who gave someone
+  a store. Deleting a subject or a store doesn't record the mappings that went with it.
+- **Should a mapping's length or the tree's depth have a limit?** Neither has. Mapping a broad subject
+  to 2,000 categories can make that store's download 100 MB, and a branch that's 2,000 levels deep
+  can stop Stores and Unmapped from loading.
+- **Should a dialog ask before it drops what was entered?** It doesn't. Escape acts as Cancel, and a
+  reload loses the categories that were chosen for a mapping.
+- **Should a paste update the codes that are already saved?** It skips them, even if their name or
+  broader subject differs, so pasting a store's revised list keeps the old names.
+- **Are two codes the same if they differ by an invisible character,** such as a zero-width space
+  that was copied from a web page? They aren't, so both can be saved, and they look alike.
+
 ## Rules that always hold
 
 ### Who may do what
@@ -45,16 +63,20 @@ A visitor who isn't signed in sees nothing.
 - A mapping joins a subject that exists to categories of that same store, each once.
 - Nobody adds a retired category to a mapping.
 - Nobody's edit of a subject, store, category or mapping overwrites one that they haven't been shown.
+- A subject or a store isn't deleted if anything that would go with it has changed since the chief's
+  screen was drawn.
+- No code or name is added that has a tab, a line break or another control character.
 - No mapping changes without an entry in the history, under its author's name, that gives the store,
   the subject and the categories before and after. One entry does for all the mappings that go with
   a deleted subject or store, or come with the sample.
-- Nor does a retirement, a restoration, a move, a change of cap, or the deletion of a subject or a
-  store go without an entry that says so.
+- Nor does a retirement, a restoration, a category's new code or name, a move, a change of cap, or
+  the deletion of a subject or a store go without an entry that says so.
 - History is never rewritten.
 
 ## Other rules
 - Every subject, store and category has a code of up to 40 characters, a name of up to 200, and
-  perhaps an English name. Names may repeat.
+  perhaps an English name. Names may repeat, so the history and the lists of categories that were
+  changed or left out give their codes too.
 - Codes are compared without regard to case or to wide letters. They're listed as text, so A10 comes
   before A2, as in a library's classification.
 - One lookup takes up to 20 subjects. It isn't saved, and its link always gives today's answer.
@@ -66,8 +88,7 @@ A visitor who isn't signed in sees nothing.
   store deletes its categories and mappings. Neither can be undone.
 - A specialist loses their stores if their account is disabled or their role changes, even by a
   second invitation.
-- A paste only adds. It skips codes that are already saved, and one bad row stops all of it.
-- The history leaves out additions, renames, assignments and deleted categories.
+- One bad row stops all of a paste. Columns beyond those that it asks for are ignored.
 - Copying and downloading give the official names, in either language. The download's headings are
   in English, and it puts an apostrophe before a code that a spreadsheet might alter.
 - The sample can only be loaded while there are no subjects or stores. Its stores are made up.

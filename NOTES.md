@@ -1,23 +1,7 @@
 # Notes
 
 ## Open questions
-The brief leaves these open. Each has the answer that the app gives today.
-
-- **Who is "anyone"?** Anyone who is signed in. The map is the house's own, so accounts are by the
-  chief cataloger's invitation. One line in share/joining.stet lets people join by themselves.
-- **What if every category in a subject's mapping is retired?** The subject counts as unmapped in
-  that store, and borrows from its nearest mapped ancestor. If only some are, it keeps the rest and
-  borrows nothing.
-- **In what order do categories fill the cap?** All of the first subject's, in the specialist's
-  order, then all of the second's. So a borrowed category of an important subject comes before an
-  exact one of a lesser subject, and one subject can fill the cap by itself.
-- **Is a category borrowed if one of the book's subjects borrows it and another maps to it?** No.
-  It's exact, and keeps the earlier of its places.
-- **May the chief cataloger change mappings?** Yes, in every store, since they give out the stores.
-- **Who keeps a store's categories and its cap?** Its specialists keep its categories. The chief
-  cataloger sets its name and its cap.
-
-Each of these can do harm as it stands, so decide them before a release.
+TICKET.md settles each of these as a fault, which is still to be mended.
 
 - **Should disabling a chief end the invitations that they sent?** It doesn't. One who is leaving can
   invite a second address as a chief, and accept within a week. So when you disable a chief, look
@@ -28,8 +12,6 @@ Each of these can do harm as it stands, so decide them before a release.
 - **Should a mapping's length or the tree's depth have a limit?** Neither has. Mapping a broad subject
   to 2,000 categories can make that store's download 100 MB, and a branch that's 2,000 levels deep
   can stop Stores and Unmapped from loading.
-- **Should a dialog ask before it drops what was entered?** It doesn't. Escape acts as Cancel, and a
-  reload loses the categories that were chosen for a mapping.
 - **Should a paste update the codes that are already saved?** It skips them, even if their name or
   broader subject differs, so pasting a store's revised list keeps the old names.
 - **Are two codes the same if they differ by an invisible character,** such as a zero-width space
@@ -43,17 +25,22 @@ Each of these can do harm as it stands, so decide them before a release.
 | Look up a book, and read the subjects, stores, gaps and history | yes | yes | yes |
 | Change a store's mappings and categories | no | their own stores | yes |
 | Change the tree of subjects | no | no | yes |
-| Add, change and remove stores, and assign them | no | no | yes |
+| Add, rename and remove stores, set their caps and assign them | no | no | yes |
 | Invite people, give roles and see email addresses | no | no | yes |
 
+The brief's "anyone" is anyone who is signed in, and accounts are by a chief cataloger's invitation.
 A visitor who isn't signed in sees nothing.
 
 ### A book's categories
 - A subject uses its own mapping, or else its nearest mapped ancestor's.
-- A book never gets a retired category.
+- A book never gets a retired category. A subject whose categories are all retired counts as
+  unmapped in that store, and borrows. If only some are, it keeps the rest and borrows nothing.
+- The cap is filled with all of the first subject's categories, in the specialist's order, then all
+  of the second's, whether they're exact or borrowed. So one subject can fill it by itself.
 - A book never gets the same category twice, and a duplicate never uses up a place under the cap.
 - A book never gets more categories than the store allows, and loses none while there's room.
-- A category is marked as borrowed unless one of the book's own subjects is mapped to it.
+- A category is marked as borrowed unless one of the book's own subjects is mapped to it. If one
+  borrows it and another maps to it, it's exact, and keeps the earlier of its places.
 - Every subject that gets nothing from a store is counted in exactly one of that store's gaps.
 - A branch in which nothing gets a category is never split into several gaps.
 
@@ -89,6 +76,7 @@ A visitor who isn't signed in sees nothing.
 - A specialist loses their stores if their account is disabled or their role changes, even by a
   second invitation.
 - One bad row stops all of a paste. Columns beyond those that it asks for are ignored.
+- A dialog doesn't ask before it drops what was entered. Escape acts as Cancel.
 - Copying and downloading give the official names, in either language. The download's headings are
   in English, and it puts an apostrophe before a code that a spreadsheet might alter.
 - The sample can only be loaded while there are no subjects or stores. Its stores are made up.

@@ -6,11 +6,21 @@ import ./people
 import ./reset
 import ./roles { Role }
 
+// Returns the code in the link that's mailed.
+pub fn send_invitation(chief: TestClient, name: Str, role: Role) -> Text {
+  since = checkpoint()
+  chief.send(Server.people.invite(name, "{name}@example.com", role))
+  mailed_code(name, since)
+}
+
+pub fn accept(code: Str) {
+  anonymous().send(Server.reset.set_password(code, "a-password"))
+}
+
 // Returns someone whom the chief has invited, and their account's id.
 pub fn invited(name: Str, role: Role = :colleague) -> (TestClient, Text) {
-  (chief, since) = (signed_in("chief"), checkpoint())
-  chief.send(Server.people.invite(name, "{name}@example.com", role))
-  anonymous().send(Server.reset.set_password(mailed_code(name, since), "a-password"))
+  chief = signed_in("chief")
+  accept(send_invitation(chief, name, role))
   (signed_in(name), id_of(chief, name))
 }
 
@@ -77,5 +87,32 @@ test "a colleague isn't offered the list of people, and is told why if they ask"
     expect not tab.is_visible("People") and not tab.is_visible("Load a sample")
     tab.visit("/people")
     expect tab.texts(css("h1")) == ["You don't have permission to do that."]
+  })
+}
+
+// ## A chief who leaves
+
+fn names_listed(chief: TestClient) -> List<Text> {
+  chief.send(Server.people.list()).map(it => Text(it.details.name))
+}
+
+test "a disabled chief's unaccepted invitations go, and don't come back" with scenarios {
+  play(() => {
+    (ann, (bo, bo_id)) = (signed_in("chief"), invited("bo", :chief))
+    for_cai = send_invitation(bo, "cai", :chief)
+    accept(send_invitation(bo, "dan", :colleague))
+    _ = send_invitation(bo, "eve", :specialist)
+    for_eve = send_invitation(ann, "eve", :specialist)
+
+    ann.send(Server.people.set_disabled(bo_id, true))
+    expect accept(for_cai) fails e and e.code == "bad-link"
+    expect names_listed(ann) == ["Chief cataloger", "bo", "dan", "eve"]
+    expect signed_in("dan").send(Server.account.me()).role is :colleague
+    accept(for_eve)
+
+    ann.send(Server.people.set_disabled(bo_id, false))
+    expect accept(for_cai) fails e and e.code == "bad-link"
+    accept(send_invitation(ann, "cai", :colleague))
+    expect signed_in("cai").send(Server.account.me()).role is :colleague
   })
 }

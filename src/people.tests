@@ -1,5 +1,6 @@
+import tasks
 import test_tabs { css }
-import server/scenarios { TestClient, anonymous, checkpoint }
+import server/scenarios { TestClient, anonymous, checkpoint, kill, start }
 import ./account { mailed_code, signed_in }
 import ./main { play }
 import ./people
@@ -114,5 +115,94 @@ test "a disabled chief's unaccepted invitations go, and don't come back" with sc
     expect accept(for_cai) fails e and e.code == "bad-link"
     accept(send_invitation(ann, "cai", :colleague))
     expect signed_in("cai").send(Server.account.me()).role is :colleague
+  })
+}
+
+type Deputy = Int where 0 <= it <= 1
+type Guest = Int where 0 <= it <= 2
+
+type Step =
+  | invite(Deputy, Guest, Role)
+  | accept(Guest)
+  | set_disabled(Deputy, Bool)
+  | give_role(Deputy, Role)
+  | restart
+
+type Steps = List<Step> where it.size <= 10
+data Link { sender: Deputy, code: Text }
+
+test "a link works exactly if its last sender has been a chief ever since" (steps: Steps)
+    with scenarios {
+  set_time_limit(3m)
+  play(() => {
+    (ann, ids) = (signed_in("chief"), List.filled_by(2, at => invited("deputy{at}", :chief).1))
+    var is_chief = [true, true], is_disabled = [false, false]
+    var waiting = Map<Int, Link>(), joined = Set<Int>(), codes = List<Text>()
+    opening: List<Step> = [:invite(0, 0, :chief), :invite(1, 1, :colleague)]
+    for step in opening + steps {
+      match step {
+        :invite(sender, guest, role) => {
+          if not is_chief[sender] or is_disabled[sender] or joined.has(guest) { continue }
+          code = send_invitation(signed_in("deputy{sender}"), "guest{guest}", role)
+          waiting[guest] = Link { sender, code }
+          codes.push(code)
+        }
+        :accept(guest) => if waiting.swap_remove(guest) is some(link) {
+          accept(link.code)
+          codes.retain(code => code != link.code)
+          _ = joined.add(guest)
+        }
+        :set_disabled(deputy, is_out) => {
+          ann.send(Server.people.set_disabled(ids[deputy], is_out))
+          is_disabled[deputy] = is_out
+        }
+        :give_role(deputy, role) => {
+          give_role(ann, ids[deputy], role)
+          is_chief[deputy] = role is :chief
+        }
+        :restart => {
+          kill()
+          start([])
+        }
+      }
+
+      waiting.retain((_, link) => is_chief[link.sender] and not is_disabled[link.sender])
+      listed = names_listed(ann)
+      for guest in 0..3 {
+        expect listed.has("guest{guest}") == (waiting.has(guest) or joined.has(guest))
+      }
+    }
+
+    for code in codes {
+      if waiting.any((_, link) => link.code == code) {
+        accept(code)
+      } else {
+        expect accept(code) fails e and e.code == "bad-link"
+      }
+    }
+  })
+}
+
+test "an invitation that's sent as its chief is being disabled doesn't last" with scenarios {
+  play(() => {
+    (ann, (bo, bo_id)) = (signed_in("chief"), invited("bo", :chief))
+    both = [
+      ann.new_call(Server.people.set_disabled(bo_id, true)),
+      bo.new_call(Server.people.invite("cai", "cai@example.com", :chief)),
+    ]
+
+    replies = simulate(only: [], () => tasks.map_index(2, i => both[i].send()))
+    expect replies[0].status() == 200 and replies[1].status() is 200 | 401
+    expect names_listed(ann) == ["Chief cataloger", "bo"]
+  })
+}
+
+test "an invitation goes with its chief even while its own account is disabled" with scenarios {
+  play(() => {
+    (ann, (bo, bo_id)) = (signed_in("chief"), invited("bo", :chief))
+    _ = send_invitation(bo, "cai", :chief)
+    bo.send(Server.people.set_disabled(id_of(bo, "cai"), true))
+    give_role(ann, bo_id, :specialist)
+    expect names_listed(ann) == ["Chief cataloger", "bo"]
   })
 }

@@ -3,9 +3,6 @@
 ## Open questions
 TICKET.md settles each of these as a fault, which is still to be mended.
 
-- **Should disabling a chief end the invitations that they sent?** It doesn't. One who is leaving can
-  invite a second address as a chief, and accept within a week. So when you disable a chief, look
-  under People for invitations and accounts that you don't know.
 - **Should the history show more?** It leaves out assignments, roles, invitations, additions, deleted
   categories, and a subject's or a store's new name or code. So nobody can find out who gave someone
   a store. Deleting a subject or a store doesn't record the mappings that went with it.
@@ -30,6 +27,9 @@ TICKET.md settles each of these as a fault, which is still to be mended.
 
 The brief's "anyone" is anyone who is signed in, and accounts are by a chief cataloger's invitation.
 A visitor who isn't signed in sees nothing.
+
+Disabling or demoting a chief leaves none of their invitations usable. Those are the unaccepted ones
+that they were the last to send, whatever the role, and any that have no known sender.
 
 ### A book's categories
 - A subject uses its own mapping, or else its nearest mapped ancestor's.

@@ -71,15 +71,31 @@ Invitation is backend.Change {
     member = password_reset.invite(edit tx, @email, members.as_staff(staff), database)
     members.set_role(edit tx, member.id, @role.rank(), members.as_staff(staff), database)
     db.names.put(member.id, @name)
+    db.inviters.put(member.id, tx.user_id)
     if @role is not :specialist { stores.unassign(edit db, member.id) }
   }
 }
 
 // Removes someone who hasn't accepted, which ends their link and frees their address.
 export mutation withdraw(staff: Staff, edit db: State, edit tx: Tx, id: Text) {
-  members.withdraw_invitation(edit tx, id, members.as_staff(staff), database)
+  remove_invitee(edit db, edit tx, id, members.as_staff(staff))
+}
+
+fn remove_invitee(edit db: State, edit tx: Tx, id: Str, permission: members.Permission) {
+  members.withdraw_invitation(edit tx, id, permission, database)
   db.names.remove(id)
+  db.inviters.remove(id)
   stores.unassign(edit db, id)
+}
+
+// A chief who leaves could come back by a link that they sent. An invitation with no known sender
+// may be theirs too.
+fn withdraw_sent_by(edit db: State, edit tx: Tx, chief_id: Str, permission: members.Permission) {
+  for member in tx.members.list().items {
+    if member.invited and (db.inviters.get(member.id) else chief_id) == chief_id {
+      remove_invitee(edit db, edit tx, member.id, permission)
+    }
+  }
 }
 
 export mutation update(
@@ -96,6 +112,9 @@ export mutation update(
   if details.role != saved.role {
     members.set_role(edit tx, id, details.role.rank(), members.as_staff(staff), database)
     stores.unassign(edit db, id)
+    if saved.role is :chief {
+      withdraw_sent_by(edit db, edit tx, id, members.as_staff(staff))
+    }
   }
 
   details
@@ -112,6 +131,9 @@ export mutation set_disabled(
   if is_disabled {
     members.disable(edit tx, id, members.as_staff(staff), database)
     stores.unassign(edit db, id)
+    if tx.members.get(id) is some(member) and roles.with_rank(member.role) is :chief {
+      withdraw_sent_by(edit db, edit tx, id, members.as_staff(staff))
+    }
   } else {
     members.enable(edit tx, id, members.as_staff(staff), database)
   }

@@ -1,5 +1,6 @@
 import tasks
 import test_tabs { css }
+import server/saved_state
 import server/scenarios { TestClient, anonymous, checkpoint, kill, start }
 import ./account { mailed_code, signed_in }
 import ./main { play }
@@ -205,4 +206,13 @@ test "an invitation goes with its chief even while its own account is disabled" 
     give_role(ann, bo_id, :specialist)
     expect names_listed(ann) == ["Chief cataloger", "bo"]
   })
+}
+
+test "an invitation with no known sender goes with any chief, and another chief's stays" {
+  var db = State {}, tx = saved_state.fake_tx("ann", Moment.epoch(), Role.chief.rank())
+  permission = members.allowed_by_app()
+  _ = password_reset.invite(edit tx, "older", permission, database)
+  db.inviters.put(password_reset.invite(edit tx, "newer", permission, database).id, "ann")
+  withdraw_sent_by(edit db, edit tx, "bo", permission)
+  expect tx.members.list().items.map(it => it.name) == ["newer"]
 }

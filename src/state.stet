@@ -70,6 +70,10 @@ pub type State {
   pub categories: store.Table<InStore, Category, store.InMemory, CategoryIndexes> = store.Table(),
   pub mappings: store.Table<InStore, Mapping, store.InMemory, MappingIndexes> = store.Table(),
   pub history: store.Table<Text, HistoryEntry> = store.Table(),
+
+  // By the id of someone who hasn't accepted yet, the id of the chief who last invited them. An
+  // invitation from before this was kept has no row.
+  pub inviters: store.Table<Text, Text> = store.Table(),
 }
 
 pub State is store.Tables
@@ -116,11 +120,25 @@ pub State is saved_state.Stored {
   // This runs after every change, whichever mutation made it. If a rule is broken, nothing is
   // saved.
   fn rules(before: State, after: State, edit tx: saved_state.Tx) {
-    State { names, subjects, stores, categories, mappings, history: entries } = after
+    State { names, subjects, stores, categories, mappings, history: entries, inviters } = after
     is_chief = tx.role >= Role.chief.rank()
 
     only_own_name = names.all_changes(before.names, (user_id, _, _) => user_id == tx.user_id)
     tx.guard_rule("only the chief cataloger sets someone else's name", is_chief or only_own_name)
+
+    are_from_chiefs = inviters.all().values().all(id => {
+      tx.members.get(id) is some(sender)
+        and sender.role >= Role.chief.rank()
+        and not sender.disabled
+    })
+
+    tx.guard_rule("a chief who is disabled or demoted has no invitation out", are_from_chiefs)
+
+    keeps_senders = inviters.all_changes(before.inviters, (id, _, sender_id) => {
+      sender_id == if tx.members.get(id)?.invited == true { some(tx.user_id) } else { none }
+    })
+
+    tx.guard_rule("an invitation stays in the name of its last sender", keeps_senders)
 
     same_tree = subjects.all_changes(before.subjects, (_, _, _) => false)
     kept_tree = tx.keeps_rule("only the chief cataloger changes subjects", is_chief or same_tree)

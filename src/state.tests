@@ -41,6 +41,10 @@ pub fn refusal(role: Role, events: [Event], make_edit: fn(edit State)) -> Text? 
   var after = copy before, tx = saved_state.fake_tx("wei", Moment.epoch(), role.rank())
   for at, event in events { after.history.put("new {at}", entry_by("wei", event)) }
   make_edit(edit after)
+  broken_rule(before, after, edit tx)
+}
+
+pub fn broken_rule(before: State, after: State, edit tx: saved_state.Tx) -> Text? {
   saved_state.run_rules(before, after, edit tx)
   tx.broken_rule.map(rule => "{rule}")
 }
@@ -57,6 +61,32 @@ test "only the chief cataloger sets someone else's name" (role: Role) {
   expect refusal(role, [], db => db.names.put("wei", "Wei")) is none
   expect refusal(role, [], db => db.names.put("lan", "Lan"))
     == unless(role is :chief, "only the chief cataloger sets someone else's name")
+}
+
+test "a chief who is disabled or demoted has no invitation out" (role: Role, is_disabled: Bool) {
+  var db = State {}, tx = saved_state.fake_tx("ann", Moment.epoch(), Role.chief.rank())
+  bo = members.add_account(edit tx, "bo", members.no_password(), database)
+  db.inviters.put("cai", bo.id)
+  members.set_role(edit tx, bo.id, role.rank(), members.allowed_by_app(), database)
+  if is_disabled {
+    members.disable(edit tx, bo.id, members.allowed_by_app(), database)
+  }
+
+  expect broken_rule(db, db, edit tx) == unless(
+    role is :chief and not is_disabled,
+    "a chief who is disabled or demoted has no invitation out",
+  )
+}
+
+test "an invitation stays in the name of its last sender" {
+  var tx = saved_state.fake_tx("ann", Moment.epoch(), Role.chief.rank())
+  bo = members.add_account(edit tx, "bo", members.no_password(), database)
+  cai = members.add_account(edit tx, "cai", members.no_password(), database)
+  members.set_role(edit tx, bo.id, Role.chief.rank(), members.allowed_by_app(), database)
+  var from_bo = State {}
+  from_bo.inviters.put(cai.id, bo.id)
+  (before, after) = if each(true, false) { (State {}, from_bo) } else { (from_bo, State {}) }
+  expect broken_rule(before, after, edit tx) == "an invitation stays in the name of its last sender"
 }
 
 test "only the chief cataloger changes subjects" (role: Role) {
@@ -98,8 +128,7 @@ test "a specialist who is given another role loses their stores" (role: Role) {
   lan = members.add_account(edit tx, "lan", members.no_password(), database)
   db.stores.put("jd", store_row("JD", [lan.id]))
   members.set_role(edit tx, lan.id, role.rank(), members.allowed_by_app(), database)
-  saved_state.run_rules(db, db, edit tx)
-  expect tx.broken_rule.map(rule => "{rule}")
+  expect broken_rule(db, db, edit tx)
     == unless(role is :specialist, "a specialist who is given another role loses their stores")
 }
 

@@ -1,7 +1,10 @@
-import test_tabs { css }
-import server/scenarios
+import test_tabs { BrowserTab, css }
+import server/scenarios { wait }
+import ./account { signed_in }
+import ./categories
 import ./main { play }
 import ./mappings { new_house }
+import ./stores { add_store }
 import ./subjects
 
 test "cells are trimmed, and a blank row is left out but still counted" {
@@ -73,5 +76,51 @@ test "a specialist pastes categories into their own store, and no other" with sc
       Server.pasting.add_subjects("3\t诗歌"),
     )
     expect house.wei.send(trespass) fails e and e.kind is :forbidden
+  })
+}
+
+// ## Skipped rows that differ
+
+fn paste(tab: BrowserTab, rows: Str) {
+  tab.click("Paste a list")
+  tab.type("Rows", rows)
+  tab.click("Save")
+}
+
+fn listed(tab: BrowserTab) -> List<Text> { tab.texts(css("dialog tbody td")) }
+
+test "a store's rename is listed until it's dismissed, and isn't saved" with scenarios, test_tabs {
+  play(() => {
+    chief = signed_in("chief")
+    store = add_store(chief, "T")
+    _ = chief.send(
+      Server.pasting.add_categories(store, "1010\t科幻\tScience fiction\n1020\t武侠\tWuxia")
+    )
+    tab = chief.open_tab("/stores/{store}?tab=categories")
+    paste(tab, "1010\t科幻小说\n1020\t武侠\n1030\t推理")
+    expect tab.is_visible("Added 1. Skipped 2 that were already there.")
+    expect listed(tab) == ["1", "1010", "Name", "科幻", "科幻小说"]
+    expect chief.send(Server.categories.list(store))[0].label.name == "科幻"
+
+    _ = chief.send(Server.pasting.add_categories(store, "1040\t历史"))
+    wait(5m)
+    expect listed(tab) == ["1", "1010", "Name", "科幻", "科幻小说"]
+    tab.click("Close")
+    expect tab.count(css("dialog")) == 0
+  })
+}
+
+test "a subject that's pasted beneath another is listed, and isn't moved"
+    with scenarios, test_tabs {
+  play(() => {
+    chief = signed_in("chief")
+    tab = chief.open_tab("/subjects")
+    paste(tab, "A\t艺术\nB\t文学\nA1\t书法\t\tA\nA2\t绘画\t\tA")
+    expect tab.count(css("dialog")) == 0
+    saved = chief.send(Server.subjects.outline())
+    paste(tab, "A1\t书法\t\ta\nA2\t绘画\t\tB")
+    expect tab.is_visible("Added 0. Skipped 2 that were already there.")
+    expect listed(tab) == ["2", "A2", "Broader subject", "A", "B"]
+    expect chief.send(Server.subjects.outline()) == saved
   })
 }

@@ -8,7 +8,13 @@ import ../share/labels { Code, EnglishName, Label, Name, text_key }
 import ./access
 import ./state { Category, InStore, State, Subject }
 
-pub data Tally { added: Int, skipped: Int }
+pub type Column = name | english | broader
+
+// A cell of a skipped row that isn't what's saved. A broader subject is given by its code, and
+// `saved` is empty if there's no English name or broader subject.
+pub data Difference { row: Int, code: Text, column: Column, saved: Text, pasted: Text }
+
+pub data Tally { added: Int, skipped: Int, differences: List<Difference> = [] }
 
 // The columns are a code, a name, an English name and the code of a broader subject.
 export mutation add_subjects(_chief: Staff, edit db: State, edit tx: Tx, rows: Text) -> Tally {

@@ -1,9 +1,11 @@
 import test_tabs { BrowserTab, css }
+import server/saved_state
 import server/scenarios { wait }
 import ./account { signed_in }
 import ./categories
 import ./main { play }
 import ./mappings { new_house }
+import ./state { subject_row }
 import ./stores { add_store }
 import ./subjects
 
@@ -123,4 +125,76 @@ test "a subject that's pasted beneath another is listed, and isn't moved"
     expect listed(tab) == ["2", "A2", "Broader subject", "A", "B"]
     expect chief.send(Server.subjects.outline()) == saved
   })
+}
+
+// How a cell is pasted, compared with what's saved.
+type Typing = empty | same | padded | upper_case | other
+data Repeat { is_saved: Bool, is_bare: Bool, name: Typing, english: Typing, broader: Typing }
+
+fn typed(typing: Typing, text: Str) -> Text {
+  match typing {
+    :empty => " "
+    :same => text
+    :padded => " {text}\u{3000}"
+    :upper_case => text.upper_ascii()
+    :other => "other"
+  }
+}
+
+test "a paste lists just the cells that differ, in order, and changes no saved row" (
+  repeats: [Repeat; 4],
+  is_subjects: Bool,
+) {
+  var db = State {}, tx = saved_state.fake_tx("ann", Moment.epoch())
+  var rows = "\n", expected = List<Difference>()
+  for code in ["top", "other"] { db.subjects.put(code, subject_row(code)) }
+  for at, repeat in repeats {
+    // A bare row is saved with no English name, and at the top.
+    (saved_english, saved_broader) = if repeat.is_bare { ("", "") } else { ("art", "top") }
+    label = Label { code: "{9 - at}", name: "yi", english: saved_english }
+    if repeat.is_saved {
+      db.subjects.put(label.code, Subject { label, parent_id: db.subject_with_code(saved_broader) })
+      db.categories.put(("jd", label.code), Category { label, is_retired: at == 0 })
+    }
+
+    name = typed(if repeat.name is :empty { :same } else { repeat.name }, "yi")
+    (english, broader) = (typed(repeat.english, "art"), typed(repeat.broader, "top"))
+    rows.add("{label.code}\t{name}\t{english}\t{broader}\n")
+    cells: List<(Column, Typing, Text, Text)> = [
+      (:name, repeat.name, "yi", name),
+      (:english, repeat.english, saved_english, english),
+      (:broader, if is_subjects { repeat.broader } else { :empty }, saved_broader, broader),
+    ]
+
+    for (column, typing, saved, pasted) in cells {
+      differs = match typing {
+        :empty => false
+        :same | :padded => saved == ""
+        :upper_case => saved == "" or column is not :broader
+        :other => true
+      }
+
+      if repeat.is_saved and differs {
+        expected.push(Difference {
+          row: at + 2,
+          code: label.code,
+          column,
+          saved,
+          pasted: unicode.trim(pasted),
+        })
+      }
+    }
+  }
+
+  before = copy db
+  tally = if is_subjects {
+    insert_subjects(edit db, edit tx, rows)
+  } else {
+    insert_categories(edit db, edit tx, "jd", rows)
+  }
+
+  skipped = repeats.count(it => it.is_saved)
+  expect tally == Tally { added: 4 - skipped, skipped, differences: expected }
+  expect db.subjects.all_old_rows(before.subjects, _ => false)
+  expect db.categories.all_old_rows(before.categories, _ => false)
 }

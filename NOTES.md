@@ -9,8 +9,6 @@ TICKET.md settles each of these as a fault, which is still to be mended.
 - **Should a mapping's length or the tree's depth have a limit?** Neither has. Mapping a broad subject
   to 2,000 categories can make that store's download 100 MB, and a branch that's 2,000 levels deep
   can stop Stores and Unmapped from loading.
-- **Should a paste update the codes that are already saved?** It skips them, even if their name or
-  broader subject differs, so pasting a store's revised list keeps the old names.
 - **Are two codes the same if they differ by an invisible character,** such as a zero-width space
   that was copied from a web page? They aren't, so both can be saved, and they look alike.
 
@@ -76,6 +74,10 @@ that they were the last to send, whatever the role, and any that have no known s
 - A specialist loses their stores if their account is disabled or their role changes, even by a
   second invitation.
 - One bad row stops all of a paste. Columns beyond those that it asks for are ignored.
+- A paste changes no saved row. It lists each skipped row's name, English name or broader subject
+  that differs from what's saved, in row order, in a dialog that stays until it's closed. An empty
+  cell is no difference. Names are compared exactly, once trimmed, and broader subjects by code, even
+  if no subject has the pasted one.
 - A dialog doesn't ask before it drops what was entered. Escape acts as Cancel.
 - Copying and downloading give the official names, in either language. The download's headings are
   in English, and it puts an apostrophe before a code that a spreadsheet might alter.

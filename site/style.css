@@ -48,6 +48,8 @@ ul.ranked .named { margin-block: .35rem }
 .form-dialog [role=combobox] { width: 100% }
 .label-fields { display: grid; grid-template-columns: 1fr 2.5fr; gap: 1rem }
 .pasted { min-height: 10rem; max-height: 45vh; white-space: pre; tab-size: 16 }
+.form-dialog:has(.differences) { width: 52rem }
+.differences td { white-space: pre-wrap }
 
 /* Subjects */
 .subject-tree { max-height: 62vh }

@@ -1,12 +1,15 @@
 // Adds many subjects or categories at once, from rows that were copied out of a spreadsheet. A row
-// whose code is already saved is skipped, and one bad row stops the whole paste.
+// whose code is already saved is skipped, and is listed if it differs. One bad row stops the whole
+// paste.
 import calls
 import unicode
 import extra/data_table/clipboard_text
 import server/backend { Staff, Tx }
 import ../share/labels { Code, EnglishName, Label, Name, text_key }
 import ./access
+import ./categories
 import ./state { Category, InStore, State, Subject }
+import ./tree
 
 pub type Column = name | english | broader
 
@@ -14,7 +17,7 @@ pub type Column = name | english | broader
 // `saved` is empty if there's no English name or broader subject.
 pub data Difference { row: Int, code: Text, column: Column, saved: Text, pasted: Text }
 
-pub data Tally { added: Int, skipped: Int, differences: List<Difference> = [] }
+pub data Tally { added: Int, skipped: Int, differences: List<Difference> }
 
 // The columns are a code, a name, an English name and the code of a broader subject.
 export mutation add_subjects(_chief: Staff, edit db: State, edit tx: Tx, rows: Text) -> Tally {
@@ -34,6 +37,7 @@ pub fn insert_subjects(edit db: State, edit tx: Tx, rows: Str) -> Tally {
   }
 
   lines = read_lines(rows)
+  differences = lines.flat_map(line => subject_differences(db, line))
   new_lines = lines.filter(line => db.subject_with_code(line.label.code) is none)
   for line in new_lines {
     parent_id = db.subject_with_code(line.parent_code)
@@ -45,7 +49,7 @@ pub fn insert_subjects(edit db: State, edit tx: Tx, rows: Str) -> Tally {
     db.subjects.insert(tx.new_id(), Subject { label: line.label, parent_id })
   }
 
-  Tally { added: new_lines.size, skipped: lines.size - new_lines.size }
+  Tally { added: new_lines.size, skipped: lines.size - new_lines.size, differences }
 }
 
 pub fn insert_categories(edit db: State, edit tx: Tx, store_id: Str, rows: Str) -> Tally {
@@ -55,15 +59,46 @@ pub fn insert_categories(edit db: State, edit tx: Tx, store_id: Str, rows: Str) 
   }
 
   lines = read_lines(rows)
+  differences = lines.flat_map(line => category_differences(db, store_id, line))
   new_lines = lines.filter(line => db.category_with_code(store_id, line.label.code) is none)
   for line in new_lines {
     db.categories.insert((store_id, tx.new_id()), Category { label: line.label })
   }
 
-  Tally { added: new_lines.size, skipped: lines.size - new_lines.size }
+  Tally { added: new_lines.size, skipped: lines.size - new_lines.size, differences }
+}
+
+fn subject_differences(db: State, line: Line) -> List<Difference> {
+  id = db.subject_with_code(line.label.code) else return []
+  saved = tree.subject(db, id)
+  parent_code = saved.parent_id.map(it => Text(tree.subject(db, it).label.code)) else ""
+  var found = line.name_differences(saved.label)
+  if not line.parent_code.is_empty() and text_key(line.parent_code) != text_key(parent_code) {
+    found.push(line.difference(:broader, parent_code, line.parent_code))
+  }
+
+  found
+}
+
+fn category_differences(db: State, store_id: Str, line: Line) -> List<Difference> {
+  id = db.category_with_code(store_id, line.label.code) else return []
+  line.name_differences(categories.category(db, store_id, id).label)
 }
 
 data Line { number: Int, label: Label, parent_code: Text }
+
+fn Line.name_differences(self, saved: Label) -> List<Difference> {
+  names = [
+    @difference(:name, saved.name, @label.name),
+    @difference(:english, saved.english, @label.english),
+  ]
+
+  names.filter(it => not it.pasted.is_empty() and it.pasted != it.saved)
+}
+
+fn Line.difference(self, column: Column, saved: Str, pasted: Str) -> Difference {
+  Difference { row: @number, code: @label.code, column, saved, pasted }
+}
 
 fn read_lines(rows: Str) -> List<Line> {
   var lines = List<Line>(), codes = Set<Text>()

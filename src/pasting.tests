@@ -2,7 +2,6 @@ import test_tabs { BrowserTab, css }
 import server/saved_state
 import server/scenarios { wait }
 import ./account { signed_in }
-import ./categories
 import ./main { play }
 import ./mappings { new_house }
 import ./state { subject_row }
@@ -71,6 +70,7 @@ test "a specialist pastes categories into their own store, and no other" with sc
     tab.click("Paste a list")
     tab.type("Rows", "1\tRenamed\n3\t诗歌")
     tab.click("Save")
+    tab.click("Close")
     expect tab.texts(css("tbody td:first-child")) == ["Novels", "Legends", "诗歌"]
 
     trespass = each(
@@ -197,4 +197,15 @@ test "a paste lists just the cells that differ, in order, and changes no saved r
   expect tally == Tally { added: 4 - skipped, skipped, differences: expected }
   expect db.subjects.all_old_rows(before.subjects, _ => false)
   expect db.categories.all_old_rows(before.categories, _ => false)
+}
+
+test "the list is in the page's language, and says where nothing is saved"
+    with scenarios, test_tabs {
+  play(() => {
+    tab = new_house().chief.open_tab("/subjects?lang=zh")
+    tab.click("批量粘贴")
+    tab.type("表格内容", "F\tFiction\tNovels\tZ")
+    tab.click("保存")
+    expect listed(tab).join(" ") == "1 F 英文名称 （无） Novels 1 F 上级主题 无（顶级主题） Z"
+  })
 }

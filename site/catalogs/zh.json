@@ -226,6 +226,15 @@
   "text: Paste from a spreadsheet": "从电子表格粘贴",
   "text: Rows": "表格内容",
   "text: Leave out the header row. A row whose code is already here is skipped.": "请勿包含表头。代码已存在的行会被跳过。",
+  "text: Skipped rows that differ": "已跳过但内容不同的行",
+  "text: A paste never changes a saved row. To use a pasted value, edit that row.": "粘贴不会修改已保存的条目。如需采用粘贴的内容，请编辑相应条目。",
+  "text: Row": "行号",
+  "text: What differs": "不同之处",
+  "text: Saved": "已保存的内容",
+  "text: Pasted": "粘贴的内容",
+  "text: English name": "英文名称",
+  "text: (none)": "（无）",
+  "text: Close": "关闭",
   "text: Person": "姓名",
   "text: Email": "邮箱",
   "text: Role": "角色",

@@ -2,14 +2,16 @@
 import icons { Icon }
 import messages { translate }
 import widgets/toasts
-import ../../src/pasting
+import ../../src/pasting { Difference }
 import ./forms { FormDialog, SaveOrCancel }
+import ./paste_differences { PasteDifferences }
 import ./words { say }
 
 pub type Destination = subjects | categories(store_id: Text)
 
 pub view PasteButton(into: Destination) {
   var is_open = false
+  var differences: List<Difference> = []
 
   fn add(rows: Text) {
     tally = match into {
@@ -19,6 +21,7 @@ pub view PasteButton(into: Destination) {
 
     toasts.show(say(:pasted(tally.added, tally.skipped)), kind: :success)
     @is_open = false
+    @differences = tally.differences
   }
 
   <button on.click={@is_open = true}>
@@ -42,6 +45,9 @@ pub view PasteButton(into: Destination) {
         <SaveOrCancel on.cancel={@is_open = false}/>
       </form>
     </FormDialog>
+  }
+  if not @differences.is_empty() {
+    <PasteDifferences differences={@differences} on.close={@differences = []}/>
   }
 }
 

@@ -135,3 +135,30 @@ test "two cells that are pasted into one field are refused, in the page's langua
     expect tab.is_visible("代码和名称不能含有制表符、换行符或其他控制字符。")
   })
 }
+
+test "an invisible character doesn't make a new code, in the form or in a paste" with test_tabs {
+  play(() => {
+    chief = signed_in("chief")
+    store = add_store(chief, "T")
+    _ = add_category(chief, store, "1010", "科幻")
+    tab = chief.open_tab("/stores/{store}?tab=categories")
+    tab.click("Add category")
+    tab.type("Name", "科幻")
+    for (code, complaint) in [
+      ("10\u{200b}10", "Another of this store's categories has that code."),
+      ("\u{2060}", "Enter a code of up to 40 characters."),
+    ] {
+      tab.type("Code", code)
+      tab.click("Save")
+      expect tab.is_visible(complaint) and tab.is_focused("Code")
+    }
+
+    for button in ["Cancel", "Paste a list"] { tab.click(button) }
+    tab.type("Rows", "1010\u{200b}\t科幻\n20\u{ad}20\t历史")
+    tab.click("Save")
+    expect tab.is_visible("Added 1. Skipped 1 that was already there.")
+    expect tab.count(css("dialog")) == 0
+    expect chief.send(Server.categories.list(store)).map(it => it.label.code).join(" ")
+      == "1010 2020"
+  })
+}

@@ -22,6 +22,17 @@ pub fn Label.trimmed(self) -> Label {
   Label { code: unicode.trim(@code), name: unicode.trim(@name), english: unicode.trim(@english) }
 }
 
+// A soft hyphen, the zero-width space and joiners, and a byte-order mark come along unseen with
+// text that's copied from a web page.
+pub fn without_invisible(text: Str) -> Text {
+  var kept = ""
+  for char in text.chars {
+    if char is not '\u{ad}' | '\u{200b}'..='\u{200d}' | '\u{2060}' | '\u{feff}' { kept.push_char(char) }
+  }
+
+  kept
+}
+
 // Whether a text is free of tabs, line breaks and other control characters.
 pub fn is_one_line(text: Str) -> Bool {
   for char in text.chars {

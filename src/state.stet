@@ -186,6 +186,12 @@ pub State is saved_state.Stored {
       message: "A code or a name can't have a tab, a line break or another control character.",
     )
 
+    // Older rows may break this one too, and keep their codes until they're edited.
+    are_visible = subjects.all_new_values(before.subjects, row => row.label.code, is_all_visible)
+      and stores.all_new_values(before.stores, row => row.label.code, is_all_visible)
+      and categories.all_new_values(before.categories, row => row.label.code, is_all_visible)
+    tx.guard_rule("a new code has no invisible character", are_visible)
+
     adds_active = mappings.all_changes(before.mappings, ((store_id, subject_id), _, _) => {
       earlier = Set.of(before.mapped_ids(store_id, subject_id))
       after.mapped_ids(store_id, subject_id)
@@ -307,6 +313,8 @@ fn State.has_every_link(self) -> Bool {
       .to_list()
       .all(((key, row)) => row.category_ids.all(id => @categories.has((key.0, id))))
 }
+
+fn is_all_visible(code: labels.Code) -> Bool { labels.without_invisible(code) == code }
 
 // Whether a change is made by one of this store's specialists.
 fn State.is_assigned(self, tx: saved_state.Tx, store_id: Str) -> Bool {

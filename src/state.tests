@@ -161,6 +161,14 @@ test "a code or a name is one line" {
     == outcome
 }
 
+test "a new code has no invisible character" {
+  (new, rule) = (label("9\u{200b}"), "a new code has no invisible character")
+  expect refusal(:chief, [], db => db.subjects.put("new", subject_row(new.code))) == rule
+  expect refusal(:chief, [], db => db.stores.put("new", store_row(new.code))) == rule
+  expect refusal(:chief, [], db => db.categories.put(("jd", "new"), Category { label: new }))
+    == rule
+}
+
 test "a category's store exists" {
   rule = "a category's store exists"
   poems = Category { label: label("9") }

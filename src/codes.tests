@@ -1,0 +1,83 @@
+// Every way of entering a code, with each of the characters that can't be seen.
+import calls { Edit }
+import server/scenarios
+import ../share/labels { Label }
+import ./categories { relabel }
+import ./main { play }
+import ./mappings { House, new_house }
+import ./pasting
+import ./stores { Settings }
+import ./subjects { Details, heading_of }
+
+type Route =
+  | add_subject
+  | edit_subject
+  | paste_subject
+  | add_store
+  | edit_store
+  | add_category
+  | edit_category
+  | paste_category
+
+fn enter(house: House, route: Route, label: Label) {
+  House { chief, jd, wuxia, legends, .. } = house
+  row: Text = "{label.code}\t{label.name}\t{label.english}"
+  match route {
+    :add_subject => _ = chief.send(Server.subjects.add(Details { label }))
+    :edit_subject => {
+      seen = heading_of(chief, wuxia).details
+      _ = chief.send(Server.subjects.update(wuxia, Edit.of(seen, Details { ..seen, label })))
+    }
+    :paste_subject => _ = chief.send(Server.pasting.add_subjects(row))
+    :add_store => _ = chief.send(Server.stores.add(Settings { label }))
+    :edit_store => {
+      seen = chief.send(Server.stores.one(jd)).settings
+      _ = chief.send(Server.stores.update(jd, Edit.of(seen, Settings { ..seen, label })))
+    }
+    :add_category => _ = chief.send(Server.categories.add(jd, label))
+    :edit_category => relabel(chief, jd, legends, label)
+    :paste_category => _ = chief.send(Server.pasting.add_categories(jd, row))
+  }
+}
+
+fn saved_labels(house: House) -> List<Label> {
+  house.chief.send(Server.subjects.outline()).map(it => it.label)
+    + house.chief.send(Server.stores.list()).map(it => it.settings.label)
+    + house.chief.send(Server.categories.list(house.jd)).map(it => it.label)
+}
+
+test "a code is trimmed, measured, compared and saved as if it had no invisible character"
+    with scenarios {
+  set_time_limit(2m)
+  play(() => {
+    (house, route) = (new_house(), each(Route.all))
+    for at, mark in ["\u{ad}", "\u{200b}", "\u{200c}", "\u{200d}", "\u{2060}", "\u{feff}"] {
+      (rest, name) = ("x".repeat(39), "科{mark}幻")
+      for (typed, code) in [
+        ("{mark} A{mark}{at}\u{3000}{mark}", "A{at}"),
+        ("{at}{mark}{rest}", "{at}{rest}"),
+      ] {
+        enter(house, route, Label { code: typed, name, english: name })
+        expect saved_labels(house).has(Label { code, name, english: name })
+      }
+
+      before = saved_labels(house)
+      expect enter(house, route, Label { code: "{mark} \u{200b}", name }) fails e
+        and e.message.contains("a code of up to 40 characters")
+      taken = match route {
+        :add_subject | :edit_subject | :paste_subject => "F"
+        :add_store | :edit_store => "Dangdang"
+        :add_category | :edit_category | :paste_category => "1"
+      }
+
+      twin = Label { code: "{taken}{mark}", name }
+      if route is :paste_subject | :paste_category {
+        enter(house, route, twin)
+      } else {
+        expect enter(house, route, twin) fails e and e.message.ends_with("has that code.")
+      }
+
+      expect saved_labels(house) == before
+    }
+  })
+}

@@ -9,8 +9,6 @@ TICKET.md settles each of these as a fault, which is still to be mended.
 - **Should a mapping's length or the tree's depth have a limit?** Neither has. Mapping a broad subject
   to 2,000 categories can make that store's download 100 MB, and a branch that's 2,000 levels deep
   can stop Stores and Unmapped from loading.
-- **Are two codes the same if they differ by an invisible character,** such as a zero-width space
-  that was copied from a web page? They aren't, so both can be saved, and they look alike.
 
 ## Rules that always hold
 
@@ -51,6 +49,7 @@ that they were the last to send, whatever the role, and any that have no known s
 - A subject or a store isn't deleted if anything that would go with it has changed since the chief's
   screen was drawn.
 - No code or name is added that has a tab, a line break or another control character.
+- No code is added that has an invisible character: U+00AD, U+200B to U+200D, U+2060 or U+FEFF.
 - No mapping changes without an entry in the history, under its author's name, that gives the store,
   the subject and the categories before and after. One entry does for all the mappings that go with
   a deleted subject or store, or come with the sample.
@@ -64,7 +63,11 @@ that they were the last to send, whatever the role, and any that have no known s
   changed or left out give their codes too.
 - Codes are compared without regard to case or to wide letters. They're listed as text, so A10 comes
   before A2, as in a library's classification.
-- One lookup takes up to 20 subjects. It isn't saved, and its link always gives today's answer.
+- Invisible characters are removed from a code, or a broader subject's, before it's trimmed, measured,
+  compared and saved. If nothing is left, it's empty. Names keep them, and a search ignores them.
+- An older code keeps its invisible characters until its row is edited, and counts as taken without
+  them. If it has a clean twin, a paste means the twin, and an edit has to give it another code.
+ up to 20 subjects. It isn't saved, and its link always gives today's answer.
 - A gap is either a whole branch in which nothing is mapped, or one heading that gets nothing though
   something beneath it is mapped.
 - A mapping keeps a retired category until someone removes it, so restoring the category undoes the

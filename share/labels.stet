@@ -3,9 +3,11 @@ import fields
 import unicode
 
 // A form shows the message that follows each `where`. unicode.trim knows the wide space that a
-// Chinese keyboard types.
+// Chinese keyboard types. Code has to pass all that it ever did, so that older rows can be read,
+// and it's `Label.cleaned` that refuses one that's all invisible.
 pub type Code = Text
-  where not unicode.trim(it).is_empty() and it.char_count() <= 40,
+  where not unicode.trim(it).is_empty()
+      and (it.char_count() <= 40 or without_invisible(it).char_count() <= 40),
     "Enter a code of up to 40 characters."
 
 pub type Name = Text
@@ -18,16 +20,22 @@ pub type EnglishName = Text where it.char_count() <= 200, "Keep the English name
 pub data Label { code: Code, name: Name, english: EnglishName = "" }
 pub Label is fields.Fields
 
-pub fn Label.trimmed(self) -> Label {
-  Label { code: unicode.trim(@code), name: unicode.trim(@name), english: unicode.trim(@english) }
+// Returns the label as it's saved, or none if nothing is left of its code.
+pub fn Label.cleaned(self) -> Label? {
+  code = try Code.of(clean_code(@code))
+  Label { code, name: unicode.trim(@name), english: unicode.trim(@english) }
 }
+
+pub fn clean_code(text: Str) -> Text { unicode.trim(without_invisible(text)) }
 
 // A soft hyphen, the zero-width space and joiners, and a byte-order mark come along unseen with
 // text that's copied from a web page.
 pub fn without_invisible(text: Str) -> Text {
   var kept = ""
   for char in text.chars {
-    if char is not '\u{ad}' | '\u{200b}'..='\u{200d}' | '\u{2060}' | '\u{feff}' { kept.push_char(char) }
+    if char is not '\u{ad}' | '\u{200b}'..='\u{200d}' | '\u{2060}' | '\u{feff}' {
+      kept.push_char(char)
+    }
   }
 
   kept
@@ -51,7 +59,12 @@ pub fn Label.is_one_line(self) -> Bool {
 // forms of letters and digits.
 pub fn text_key(text: Str) -> Text { unicode.name_key(unicode.nfkc(text)) }
 
-fn Label.keys(self) -> List<Text> { [text_key(@code), text_key(@name), text_key(@english)] }
+// The same, but also ignoring invisible characters. Two older codes may share this key.
+pub fn visible_key(text: Str) -> Text { text_key(without_invisible(text)) }
+
+fn Label.keys(self) -> List<Text> {
+  [visible_key(@code), visible_key(@name), visible_key(@english)]
+}
 
 // `wanted` is the key of what was typed.
 pub fn Label.has_words(self, wanted: Str) -> Bool {
@@ -65,7 +78,7 @@ const max_suggestions = 50
 // Returns the first few items whose labels have every word that was typed. An exact code or name
 // comes first, so that any item can be reached however many others match.
 pub fn search<T: Copy + Owned>(items: [T], typed: Str, label_of: fn(T) -> Label) -> List<T> {
-  wanted = text_key(typed)
+  wanted = visible_key(typed)
   var exact = List<T>(), partial = List<T>()
   for item in items {
     label = label_of(item)

@@ -50,8 +50,7 @@ export query suggest(_user: User, db: State, store_id: Text, typed: Text) -> Lis
 export mutation add(edit db: State, edit tx: Tx, store_id: Text, label: Label) -> Text {
   access.store_to_map(db, tx, store_id)
   id = tx.new_id()
-  check_code_is_free(db, store_id, id, label.code)
-  db.categories.insert((store_id, id), state.Category { label: label.trimmed() })
+  db.categories.insert((store_id, id), state.Category { label: checked(db, store_id, id, label) })
   id
 }
 
@@ -66,13 +65,13 @@ export mutation update(
   claim if succeeds {
     (old db).categories.row((store_id, id)) is some(was)
       and change.over(was.label) returns asked
-      and db.categories.row((store_id, id)) == state.Category { ..was, label: asked.trimmed() }
+      and asked.cleaned() is some(clean)
+      and db.categories.row((store_id, id)) == state.Category { ..was, label: clean }
   }
 
   store = access.store_to_map(db, tx, store_id)
   saved = category(db, store_id, id)
-  label = change.over(saved.label).trimmed()
-  check_code_is_free(db, store_id, id, label.code)
+  label = checked(db, store_id, id, change.over(saved.label))
   db.categories.put((store_id, id), state.Category { label, is_retired: saved.is_retired })
   if label != saved.label {
     history.record(edit db, edit tx, :relabeled(store.label, saved.label, label))
@@ -125,8 +124,13 @@ export mutation delete(edit db: State, edit tx: Tx, store_id: Text, seen: Seen<C
   db.categories.remove((store_id, saved.id))
 }
 
-fn check_code_is_free(db: State, store_id: Str, id: Str, code: Str) {
-  if db.category_with_code(store_id, code) is some(other_id) and other_id != id {
+// Returns the label to save under `id`, or refuses it.
+fn checked(db: State, store_id: Str, id: Str, entered: Label) -> Label {
+  label =
+    entered.cleaned() else fail calls.invalid("Enter a code of up to 40 characters.", field: "code")
+  if db.category_with_code(store_id, label.code) is some(other_id) and other_id != id {
     fail calls.invalid("Another of this store's categories has that code.", field: "code")
   }
+
+  label
 }

@@ -1,11 +1,14 @@
 // Every way of entering a code, with each of the characters that can't be seen.
 import calls { Edit }
+import server/saved_state
 import server/scenarios
 import ../share/labels { Label }
 import ./categories { relabel }
 import ./main { play }
 import ./mappings { House, new_house }
 import ./pasting
+import ./roles { Role }
+import ./state { Category, State, broken_rule, store_row, subject_row }
 import ./stores { Settings }
 import ./subjects { Details, heading_of }
 
@@ -80,4 +83,35 @@ test "a code is trimmed, measured, compared and saved as if it had no invisible 
       expect saved_labels(house) == before
     }
   })
+}
+
+fn put_everywhere(edit db: State, id: Str, code: Str) {
+  db.subjects.put(id, subject_row(code))
+  db.stores.put(id, store_row(code))
+  db.categories.put(("older", id), Category { label: state.label(code) })
+}
+
+test "an older code is found by what can be seen of it, unless it has a clean twin" {
+  var db = State {}
+  put_everywhere(edit db, "older", "A\u{200b}")
+  expect not db.subjects.has_conflict("twin", subject_row("A"))
+  id = each("older", "twin")
+  if id == "twin" { put_everywhere(edit db, "twin", "A") }
+  expect db.subject_with_code("a") == id and db.store_with_code("a") == id
+  expect db.category_with_code("older", "a") == id
+}
+
+test "pasting an older list again adds no twins, and leaves its codes as they were saved" {
+  var db = State {}, tx = saved_state.fake_tx("ann", Moment.epoch(), Role.chief.rank())
+  db.subjects.put("art", subject_row("A\u{200b}"))
+  db.subjects.put("ink", subject_row("A1", "art"))
+  db.subjects.put("blank", subject_row("\u{2060}"))
+  before = copy db
+  rows = "A\u{200b}\tName of A\u{200b}\nA1\tName of A1\t\tA\u{200b}\nA2\t画\t\tA\nB\t文学"
+  expect pasting.insert_subjects(edit db, edit tx, rows)
+    == pasting.Tally { added: 2, skipped: 2, differences: [] }
+  expect db.subjects.all_old_rows(before.subjects, _ => false)
+  expect db.subjects.count_by(it => it.parent, "art") == 2
+  expect db.subjects.count_by(it => it.parent, "blank") == 0
+  expect broken_rule(before, db, edit tx) is none
 }

@@ -5,7 +5,7 @@ import calls
 import unicode
 import extra/data_table/clipboard_text
 import server/backend { Staff, Tx }
-import ../share/labels { Code, EnglishName, Label, Name, text_key }
+import ../share/labels { Code, EnglishName, Label, Name, text_key, visible_key }
 import ./access
 import ./categories
 import ./state { Category, InStore, State, Subject }
@@ -73,7 +73,7 @@ fn subject_differences(db: State, line: Line) -> List<Difference> {
   saved = tree.subject(db, id)
   parent_code = saved.parent_id.map(it => Text(tree.subject(db, it).label.code)) else ""
   var found = line.name_differences(saved.label)
-  if not line.parent_code.is_empty() and text_key(line.parent_code) != text_key(parent_code) {
+  if not line.parent_code.is_empty() and text_key(line.parent_code) != visible_key(parent_code) {
     found.push(line.difference(:broader, parent_code, line.parent_code))
   }
 
@@ -102,12 +102,13 @@ fn Line.difference(self, column: Column, saved: Str, pasted: Str) -> Difference 
 
 fn read_lines(rows: Str) -> List<Line> {
   var lines = List<Line>(), codes = Set<Text>()
-  for index, cells in clipboard_text.read(rows) {
+  for index, pasted in clipboard_text.read(rows) {
     number = index + 1
-    if cells.all(text => unicode.trim(text).is_empty()) { continue }
+    cells = List.filled_by(pasted.size, column => clean_cell(pasted[column], column))
+    if cells.all(text => text.is_empty()) { continue }
 
     // A stray quotation mark makes one cell of several rows, even in a column that isn't read.
-    if not cells.all(text => labels.is_one_line(unicode.trim(text))) {
+    if not cells.all(text => labels.is_one_line(text)) {
       refusal = calls.invalid(
         `Row {row} has a cell with a line break or a control character, or a stray quotation mark.`
       )
@@ -140,4 +141,9 @@ fn read_label(cells: [Text]) -> Label? {
   }
 }
 
-fn cell(cells: [Text], column: Size) -> Text { unicode.trim(cells.get(column) else "") }
+fn cell(cells: [Text], column: Size) -> Text { cells.get(column) else "" }
+
+// The first and fourth columns have codes.
+fn clean_cell(text: Str, column: Int) -> Text {
+  if column is 0 | 3 { labels.clean_code(text) } else { unicode.trim(text) }
+}

@@ -15,6 +15,14 @@ test "cells are trimmed, and a blank row is left out but still counted" {
   ]
 }
 
+test "invisible characters are removed from both codes, and kept in the names" {
+  label = Label { code: "A1", name: "书\u{200b}", english: "Ink\u{ad}work" }
+  expect read_lines("\u{200b}\nA\u{ad}1\t书\u{200b}\tInk\u{ad}work\t\u{2060} A")
+    == [Line { number: 2, label, parent_code: "A" }]
+  expect read_lines("A\t艺术\t\t\u{200b}")[0].parent_code == ""
+  expect read_lines("A\t艺术\nA\u{200b}\t艺术") fails e and e.message.starts_with("Row 2 repeats")
+}
+
 test "a cell that runs over several lines is refused, and not saved as one name" {
   rows = each(
     "1\tArt\n2\t\"Vinyl\n3\tPoetry\n4\tRecords, 12\"",

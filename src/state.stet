@@ -3,7 +3,7 @@
 import server/members
 import server/saved_state
 import server/store
-import ../share/labels { Label, text_key }
+import ../share/labels { Label, text_key, visible_key }
 import ./history { Event }
 import ./recorded
 import ./roles { Role }
@@ -11,12 +11,26 @@ import ./roles { Role }
 pub type UserName = Text
   where not it.is_blank() and it.char_count() <= 100, "Enter a name of up to 100 characters."
 
+// An older code may have invisible characters. Each table's `lookalike` index finds its row by
+// what can be seen of it, so that it isn't given a new twin.
+fn lookalike_key(code: labels.Code) -> Text? {
+  if is_all_visible(code) or labels.clean_code(code).is_empty() { none } else { visible_key(code) }
+}
+
+fn is_all_visible(code: labels.Code) -> Bool { labels.without_invisible(code) == code }
+
 pub data Subject { label: Label, parent_id: Text? }
-pub data SubjectIndexes { code: store.Index<Text>, parent: store.Index<Text> }
+
+pub data SubjectIndexes {
+  code: store.Index<Text>,
+  lookalike: store.Index<Text>,
+  parent: store.Index<Text>,
+}
 
 pub SubjectIndexes is store.Indexes<Text, Subject> {
   fn add_keys(edit self, _id: Text, subject: Subject) {
     @code.add_unique(text_key(subject.label.code))
+    if lookalike_key(subject.label.code) is some(seen) { @lookalike.add(seen) }
     if subject.parent_id is some(parent_id) { @parent.add(parent_id) }
   }
 }
@@ -25,21 +39,25 @@ pub SubjectIndexes is store.Indexes<Text, Subject> {
 pub type Cap = Int where it >= 1, "Enter a whole number, 1 or more."
 
 pub data Store { label: Label, cap: Cap, specialist_ids: List<Text> }
-pub data StoreIndexes { code: store.Index<Text> }
+pub data StoreIndexes { code: store.Index<Text>, lookalike: store.Index<Text> }
 
 pub StoreIndexes is store.Indexes<Text, Store> {
-  fn add_keys(edit self, _id: Text, row: Store) { @code.add_unique(text_key(row.label.code)) }
+  fn add_keys(edit self, _id: Text, row: Store) {
+    @code.add_unique(text_key(row.label.code))
+    if lookalike_key(row.label.code) is some(seen) { @lookalike.add(seen) }
+  }
 }
 
 // A row that belongs to a store has that store's id first in its key.
 pub type InStore = (Text, Text)
 
 pub data Category { label: Label, is_retired: Bool = false }
-pub data CategoryIndexes { code: store.Index<InStore> }
+pub data CategoryIndexes { code: store.Index<InStore>, lookalike: store.Index<InStore> }
 
 pub CategoryIndexes is store.Indexes<InStore, Category> {
   fn add_keys(edit self, key: InStore, category: Category) {
     @code.add_unique((key.0, text_key(category.label.code)))
+    if lookalike_key(category.label.code) is some(seen) { @lookalike.add((key.0, seen)) }
   }
 }
 
@@ -80,12 +98,23 @@ pub State is store.Tables
 
 pub fn State.stores_by_code(self) -> List<(Text, Store)> { @stores.all_by(it => it.code).to_list() }
 
+// These take a clean code.
 pub fn State.subject_with_code(self, code: Str) -> Text? {
-  @subjects.find(it => it.code, text_key(code)).map(((id, _)) => id)
+  key = text_key(code)
+  if @subjects.find(it => it.code, key) is some((id, _)) { return id }
+  @subjects.all_with_key(it => it.lookalike, key).keys().first()
+}
+
+pub fn State.store_with_code(self, code: Str) -> Text? {
+  key = text_key(code)
+  if @stores.find(it => it.code, key) is some((id, _)) { return id }
+  @stores.all_with_key(it => it.lookalike, key).keys().first()
 }
 
 pub fn State.category_with_code(self, store_id: Str, code: Str) -> Text? {
-  @categories.find(it => it.code, (store_id, text_key(code))).map(((key, _)) => key.1)
+  key: InStore = (store_id, text_key(code))
+  if @categories.find(it => it.code, key) is some(((_, id), _)) { return id }
+  @categories.all_with_key(it => it.lookalike, key).keys().first().map(((_, id)) => id)
 }
 
 pub fn State.mapped_ids(self, store_id: Str, subject_id: Str) -> List<Text> {
@@ -313,8 +342,6 @@ fn State.has_every_link(self) -> Bool {
       .to_list()
       .all(((key, row)) => row.category_ids.all(id => @categories.has((key.0, id))))
 }
-
-fn is_all_visible(code: labels.Code) -> Bool { labels.without_invisible(code) == code }
 
 // Whether a change is made by one of this store's specialists.
 fn State.is_assigned(self, tx: saved_state.Tx, store_id: Str) -> Bool {

@@ -4,7 +4,7 @@ import codec
 import json
 import sha256
 import server/backend { Staff, Tx, User }
-import ../share/labels { Label, text_key }
+import ../share/labels { Label }
 import ./access
 import ./account
 import ./history
@@ -64,7 +64,7 @@ export mutation update(
     (old db).stores.row(id) is some(was)
       and change.over(Settings(was)) returns asked
       and db.stores.row(id) is some(row)
-      and row.label == asked.label.trimmed()
+      and row.label == asked.label.cleaned()
       and row.cap == asked.cap
       and every user_id: Text {
         row.specialist_ids.has(user_id) == asked.specialist_ids.has(user_id)
@@ -124,15 +124,16 @@ export mutation delete(_chief: Staff, edit db: State, edit tx: Tx, id: Text, see
 // Returns the row to save under `id`, or refuses the settings.
 fn checked(db: State, tx: Tx, id: Str, settings: Settings) -> Store {
   claim if succeeds {
-    result.label == settings.label.trimmed()
+    result.label == settings.label.cleaned()
       and result.cap == settings.cap
       and every user_id: Text {
         result.specialist_ids.has(user_id) == settings.specialist_ids.has(user_id)
       }
   }
 
-  if db.stores.find(it => it.code, text_key(settings.label.code)) is some((other_id, _))
-      and other_id != id {
+  label = settings.label.cleaned()
+    else fail calls.invalid("Enter a code of up to 40 characters.", field: "label.code")
+  if db.store_with_code(label.code) is some(other_id) and other_id != id {
     fail calls.invalid("Another store has that code.", field: "label.code")
   }
 
@@ -145,7 +146,7 @@ fn checked(db: State, tx: Tx, id: Str, settings: Settings) -> Store {
     if not specialist_ids.has(user_id) { specialist_ids.push(user_id) }
   }
 
-  Store { label: settings.label.trimmed(), cap: settings.cap, specialist_ids }
+  Store { label, cap: settings.cap, specialist_ids }
 }
 
 fn is_specialist(tx: Tx, user_id: Str) -> Bool {

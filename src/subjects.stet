@@ -66,8 +66,8 @@ export mutation update(
   claim if succeeds {
     (old db).subjects.row(id) is some(was)
       and change.over(Details(was)) returns asked
-      and db.subjects.row(id)
-        == Subject { label: asked.label.trimmed(), parent_id: asked.parent_id }
+      and asked.label.cleaned() is some(label)
+      and db.subjects.row(id) == Subject { label, parent_id: asked.parent_id }
   }
 
   saved = tree.subject(db, id)
@@ -115,7 +115,9 @@ export mutation delete(_chief: Staff, edit db: State, edit tx: Tx, seen: Seen<He
 
 // Returns the row to save under `id`, or refuses the details.
 fn checked(db: State, id: Str, details: Details) -> Subject {
-  if db.subject_with_code(details.label.code) is some(other_id) and other_id != id {
+  label = details.label.cleaned()
+    else fail calls.invalid("Enter a code of up to 40 characters.", field: "label.code")
+  if db.subject_with_code(label.code) is some(other_id) and other_id != id {
     fail calls.invalid("Another subject has that code.", field: "label.code")
   }
 
@@ -129,5 +131,5 @@ fn checked(db: State, id: Str, details: Details) -> Subject {
     }
   }
 
-  Subject { label: details.label.trimmed(), parent_id: details.parent_id }
+  Subject { label, parent_id: details.parent_id }
 }

@@ -1,10 +1,12 @@
 import calls { Edit, Seen }
 import test_tabs { css }
 import server/scenarios { TestClient, becomes_true, wait }
+import ./account { signed_in }
 import ./categories { add_category, relabel, retire }
 import ./main { play }
 import ./mappings { House, choose, map_to, new_house }
-import ./stores { Settings, deleting_store }
+import ./people { accept, give_role, id_of, invited, send_invitation }
+import ./stores { Settings, add_store, deleting_store }
 import ./subjects { heading_of, moving }
 
 with scenarios, test_tabs
@@ -93,5 +95,21 @@ test "older changes go on from where the first page ends" {
     expect tab.count(css(".history li")) == 50
     tab.click("Older changes")
     expect tab.texts(css(".history .named")) == ["wei retired Novels (1) in JD (JD)"]
+  })
+}
+
+test "the history says who gave an invitee a store, and whose demotion of a chief took it away" {
+  play(() => {
+    (ann, (bo, bo_id)) = (signed_in("chief"), invited("bo", :chief))
+    code = send_invitation(bo, "wei", :specialist)
+    store = add_store(bo, "T", specialist_ids: [id_of(bo, "wei")])
+    expect lines(ann) == ["bo gave the store T (T) to wei"]
+
+    give_role(ann, bo_id, :colleague)
+    expect accept(code) fails e and e.code == "bad-link"
+    expect ann.send(Server.stores.one(store)).specialists.is_empty()
+    expect lines(ann)
+      == ["Chief cataloger took the store T (T) from wei", "bo gave the store T (T) to wei"]
+    expect not ann.post_call(Server.history.newest(none)).contains("@")
   })
 }

@@ -1,11 +1,12 @@
 // The changes that can alter a book's categories, so that anyone can find out why an answer differs
-// from last week's.
+// from last week's, and who was given each store.
 import server/backend { Tx, User }
 import ../share/labels { Label }
 import ./account
 import ./state { HistoryEntry, State }
 
-// An event keeps the labels as they were, and so still makes sense after a rename or a deletion.
+// An event keeps labels and names as they were, and so still makes sense after a rename or a
+// deletion.
 pub type Event =
   | mapped(store: Label, subject: Label, before: List<Label>, after: List<Label>)
   | retired(store: Label, category: Label)
@@ -16,6 +17,8 @@ pub type Event =
   | deleted_store(store: Label)
   | loaded_sample
   | relabeled(store: Label, before: Label, after: Label)
+  | assigned(store: Label, user_id: Text, name: Text)
+  | unassigned(store: Label, user_id: Text, name: Text)
 
 pub fn record(edit db: State, edit tx: Tx, event: Event) {
   db.history.insert(tx.new_id(), HistoryEntry { at: tx.now, author_id: tx.user_id, event })

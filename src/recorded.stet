@@ -1,6 +1,7 @@
 // Which entry in the history each kind of change calls for. `State.rules` asks these of every
 // change. An event names things by their labels, whose codes are unique.
 import ../share/labels { Label }
+import ./account { name_of }
 import ./brief
 import ./history { Event }
 import ./state { InStore, State }
@@ -79,6 +80,21 @@ pub fn caps(before: State, after: State) -> Bool {
     }
 
     has_new_entry(before, after, wanted)
+  })
+}
+
+// A deleted store's one entry covers its specialists too.
+pub fn assignments(before: State, after: State) -> Bool {
+  after.stores.all_changes(before.stores, (_, old_row, new_row) => {
+    store = new_row else return true
+    (was, now) = (old_row?.specialist_ids else [], store.specialist_ids)
+    has_gains = now.all(id => {
+      was.has(id) or has_new_entry(before, after, :assigned(store.label, id, name_of(before, id)))
+    })
+
+    has_gains and was.all(id => {
+      now.has(id) or has_new_entry(before, after, :unassigned(store.label, id, name_of(before, id)))
+    })
   })
 }
 

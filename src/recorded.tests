@@ -80,12 +80,39 @@ test "a new cap or a deleted store has an entry about that store" {
   ]
 
   expect_entry(rule, :changed_cap(jd, 2, 5), wrong, db => {
-    db.stores.put("jd", Store { ..store_row("JD"), cap: 5 })
+    db.stores.put("jd", Store { ..store_row("JD", ["wei"]), cap: 5 })
   })
 
   expect_entry(rule, :deleted_store(jd), wrong, db => {
     _ = db.categories.remove_range(:under("jd"))
     db.stores.remove("jd")
+  })
+}
+
+test "gaining or losing a store has an entry about that store and person" {
+  rule = "nobody gains or loses a store without an entry that says so"
+  (jd, dangdang) = (label("JD"), label("DD"))
+  wrong: List<Event> = [
+    :assigned(dangdang, "min", "Min"),
+    :assigned(jd, "another min", "Min"),
+    :assigned(jd, "min", "min@example.com"),
+    :assigned(jd, "wei", "Wei"),
+    :unassigned(dangdang, "wei", "Wei"),
+    :unassigned(jd, "wei", ""),
+    :unassigned(jd, "min", "Min"),
+  ]
+
+  expect_entry(rule, :assigned(jd, "min", "Min"), wrong, db => {
+    db.stores.put("jd", store_row("JD", ["wei", "min"]))
+  })
+
+  expect_entry(rule, :assigned(label("T"), "min", "Min"), wrong, db => {
+    db.stores.put("new", store_row("T", ["min"]))
+  })
+
+  expect_entry(rule, :unassigned(jd, "wei", "Wei"), wrong, db => {
+    db.names.remove("wei")
+    db.stores.put("jd", store_row("JD"))
   })
 }
 

@@ -253,6 +253,12 @@ pub State is saved_state.Stored {
     )
     proved require kept_capped
 
+    kept_assigned = tx.keeps_rule(
+      "nobody gains or loses a store without an entry that says so",
+      recorded.assignments(before, after),
+    )
+    proved require kept_assigned
+
     kept_moved = tx.keeps_rule(
       "no subject is moved or deleted without an entry that says so",
       recorded.moves(before, after),

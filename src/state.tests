@@ -23,6 +23,7 @@ fn entry_by(author_id: Str, event: Event = :loaded_sample) -> HistoryEntry {
 // Wei is assigned to JD, and Min to Dangdang.
 fn small_house() -> State {
   var db = State {}
+  for (id, name) in [("wei", "Wei"), ("min", "Min")] { db.names.put(id, name) }
   db.subjects.put("fiction", subject_row("F"))
   db.subjects.put("wuxia", subject_row("F1", "fiction"))
   db.stores.put("jd", store_row("JD", ["wei"]))
@@ -58,7 +59,7 @@ pub fn mapped(store: Str, subject: Str, before: [Str], after: [Str]) -> Event {
 }
 
 test "only the chief cataloger sets someone else's name" (role: Role) {
-  expect refusal(role, [], db => db.names.put("wei", "Wei")) is none
+  expect refusal(role, [], db => db.names.put("wei", "Wang Wei")) is none
   expect refusal(role, [], db => db.names.put("lan", "Lan"))
     == unless(role is :chief, "only the chief cataloger sets someone else's name")
 }
@@ -119,7 +120,8 @@ test "the tables themselves refuse a code that's taken, whatever its case or wid
 }
 
 test "only the chief cataloger changes or assigns a store" (role: Role) {
-  expect refusal(role, [], db => db.stores.put("dangdang", store_row("DD", ["wei"])))
+  gain = Event.assigned(label("DD"), "wei", "Wei")
+  expect refusal(role, [gain], db => db.stores.put("dangdang", store_row("DD", ["min", "wei"])))
     == unless(role is :chief, "only the chief cataloger changes or assigns a store")
 }
 

@@ -70,6 +70,8 @@
   "site/src/words.Words.restored: restored {category} in {store}": "恢复了{store}的“{category}”",
   "site/src/words.Words.relabeled: changed {before} to {after} in {store}": "将{store}的“{before}”改为“{after}”",
   "site/src/words.Words.changed_cap: changed the cap in {store} from {before} to {after}": "将{store}的分类上限从 {before} 改为 {after}",
+  "site/src/words.Words.assigned: gave the store {store} to {name}": "将书店“{store}”指派给{name}",
+  "site/src/words.Words.unassigned: took the store {store} from {name}": "收回了{name}负责的书店“{store}”",
   "site/src/words.Words.moved: moved {subject} beneath {parent}": "将“{subject}”移到“{parent}”之下",
   "site/src/words.Words.moved_to_top: moved {subject} to the top of the tree": "将“{subject}”设为顶级主题",
   "site/src/words.Words.deleted_subject: deleted the subject {subject}": "删除了主题“{subject}”",

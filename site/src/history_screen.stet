@@ -57,6 +57,8 @@ fn describe(event: Event) -> Text {
     :relabeled(store, before, after) =>
       :relabeled(whole_label(before), whole_label(after), name_and_code(store))
     :changed_cap(store, before, after) => :changed_cap(name_and_code(store), before, after)
+    :assigned(store, _, name) => :assigned(name_and_code(store), name)
+    :unassigned(store, _, name) => :unassigned(name_and_code(store), name)
     :moved(subject, some(parent)) => :moved(name_and_code(subject), name_and_code(parent))
     :moved(subject, none) => :moved_to_top(name_and_code(subject))
     :deleted_subject(subject) => :deleted_subject(name_and_code(subject))

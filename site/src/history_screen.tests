@@ -20,6 +20,8 @@ fn events_about(label: Label) -> List<Event> {
     :relabeled(other, label, other),
     :relabeled(other, other, label),
     :changed_cap(label, 1, 2),
+    :assigned(label, "id", "Wei"),
+    :unassigned(label, "id", "Wei"),
     :moved(label, none),
     :moved(label, other),
     :moved(other, label),

@@ -55,6 +55,9 @@ that they were the last to send, whatever the role, and any that have no known s
   a deleted subject or store, or come with the sample.
 - Nor does a retirement, a restoration, a category's new code or name, a move, a change of cap, or
   the deletion of a subject or a store go without an entry that says so.
+- Nobody gains or loses a store without an entry under the acting chief's name. It gives the store
+  and the name that the person had until then, and never their address. A deleted store's one entry
+  covers its specialists.
 - History is never rewritten.
 
 ## Other rules

@@ -6,10 +6,13 @@ import ./categories { add_category, relabel, retire }
 import ./main { play }
 import ./mappings { House, choose, map_to, new_house }
 import ./people { accept, give_role, id_of, invited, send_invitation }
-import ./stores { Settings, add_store, deleting_store }
+import ./stores { Settings, add_store, assign, deleting_store }
 import ./subjects { heading_of, moving }
 
 with scenarios, test_tabs
+
+// A new house starts with this entry.
+const gave_jd = "Chief cataloger gave the store JD (JD) to wei"
 
 fn lines(client: TestClient) -> List<Text> {
   client.open_tab("/history").texts(css(".history .named > *"))
@@ -18,7 +21,7 @@ fn lines(client: TestClient) -> List<Text> {
 test "the history says who did what, and leaves out a save that changed nothing" {
   play(() => {
     House { chief, wei, jd, fiction, wuxia, novels, legends, .. } = new_house()
-    expect lines(wei).is_empty()
+    expect lines(wei) == [gave_jd]
     for _ in 0..2 { map_to(wei, jd, wuxia, [legends, novels]) }
     map_to(chief, jd, wuxia, [])
     for is_retired in [true, true, false] { retire(wei, jd, novels, is_retired) }
@@ -40,6 +43,7 @@ test "the history says who did what, and leaves out a save that changed nothing"
       "Chief cataloger removed the mapping of Wuxia (F1) in JD (JD)",
       "Before: Legends (2) · Novels (1)",
       "wei mapped Wuxia (F1) to Legends (2) · Novels (1) in JD (JD)",
+      gave_jd,
     ]
   })
 }
@@ -53,7 +57,7 @@ test "the history says who turned a mapped category into another" {
     }
 
     shown = lines(wei)
-    expect shown.size == 2 and shown[0] == "wei changed Novels (1) to Cookery (9) in JD (JD)"
+    expect shown.size == 3 and shown[0] == "wei changed Novels (1) to Cookery (9) in JD (JD)"
   })
 }
 
@@ -83,7 +87,7 @@ test "a mapping is saved and recorded once, whatever the network does" {
     tab.click("Save")
     wait(45s)
     expect not tab.is_visible("Edit mapping")
-    expect lines(wei) == ["wei mapped Fiction (F) to Novels (1) in JD (JD)"]
+    expect lines(wei) == ["wei mapped Fiction (F) to Novels (1) in JD (JD)", gave_jd]
   })
 }
 
@@ -94,7 +98,7 @@ test "older changes go on from where the first page ends" {
     tab = wei.open_tab("/history")
     expect tab.count(css(".history li")) == 50
     tab.click("Older changes")
-    expect tab.texts(css(".history .named")) == ["wei retired Novels (1) in JD (JD)"]
+    expect tab.texts(css(".history .named")) == ["wei retired Novels (1) in JD (JD)", gave_jd]
   })
 }
 
@@ -111,5 +115,34 @@ test "the history says who gave an invitee a store, and whose demotion of a chie
     expect lines(ann)
       == ["Chief cataloger took the store T (T) from wei", "bo gave the store T (T) to wei"]
     expect not ann.post_call(Server.history.newest(none)).contains("@")
+  })
+}
+
+type Loss = settings | demotion | disabling | second_invitation | withdrawal | chief_disabled
+
+test "each way of losing a store is recorded once for each store, with the name at the time" {
+  play(() => {
+    (ann, (bo, bo_id)) = (signed_in("chief"), invited("bo", :chief))
+    bo.send(Server.people.invite("王伟", "wei@example.com", :specialist))
+    wei_id = id_of(bo, "wei")
+    ids = [add_store(bo, "T", specialist_ids: [wei_id]), add_store(bo, "U")]
+    for id in ids { assign(bo, id, [wei_id, wei_id]) }
+    match each(Loss.all) {
+      :settings => {
+        for id in ids { assign(ann, id, []) }
+      }
+      :demotion => give_role(ann, wei_id, :colleague)
+      :disabling => ann.send(Server.people.set_disabled(wei_id, true))
+      :second_invitation => _ = send_invitation(ann, "wei", :chief)
+      :withdrawal => ann.send(Server.people.withdraw(wei_id))
+      :chief_disabled => ann.send(Server.people.set_disabled(bo_id, true))
+    }
+
+    expect lines(ann) == [
+      "Chief cataloger took the store U (U) from 王伟",
+      "Chief cataloger took the store T (T) from 王伟",
+      "bo gave the store U (U) to 王伟",
+      "bo gave the store T (T) to 王伟",
+    ]
   })
 }

@@ -70,9 +70,9 @@ Invitation is backend.Change {
   fn save(self, staff: Staff, edit db: State, edit tx: Tx) {
     member = password_reset.invite(edit tx, @email, members.as_staff(staff), database)
     members.set_role(edit tx, member.id, @role.rank(), members.as_staff(staff), database)
+    if @role is not :specialist { stores.unassign(edit db, edit tx, member.id) }
     db.names.put(member.id, @name)
     db.inviters.put(member.id, tx.user_id)
-    if @role is not :specialist { stores.unassign(edit db, member.id) }
   }
 }
 
@@ -83,9 +83,9 @@ export mutation withdraw(staff: Staff, edit db: State, edit tx: Tx, id: Text) {
 
 fn remove_invitee(edit db: State, edit tx: Tx, id: Str, permission: members.Permission) {
   members.withdraw_invitation(edit tx, id, permission, database)
+  stores.unassign(edit db, edit tx, id)
   db.names.remove(id)
   db.inviters.remove(id)
-  stores.unassign(edit db, id)
 }
 
 // A chief who leaves could come back by a link that they sent. An invitation with no known sender
@@ -108,13 +108,14 @@ export mutation update(
   member = tx.members.get(id) else fail calls.not_found("That account has been deleted.")
   saved = Details(db, member)
   details = change.over(saved)
-  db.names.put(id, details.name)
   if details.role != saved.role {
     members.set_role(edit tx, id, details.role.rank(), members.as_staff(staff), database)
-    stores.unassign(edit db, id)
-    if saved.role is :chief {
-      withdraw_sent_by(edit db, edit tx, id, members.as_staff(staff))
-    }
+    stores.unassign(edit db, edit tx, id)
+  }
+
+  db.names.put(id, details.name)
+  if saved.role is :chief and details.role is not :chief {
+    withdraw_sent_by(edit db, edit tx, id, members.as_staff(staff))
   }
 
   details
@@ -130,7 +131,7 @@ export mutation set_disabled(
 ) {
   if is_disabled {
     members.disable(edit tx, id, members.as_staff(staff), database)
-    stores.unassign(edit db, id)
+    stores.unassign(edit db, edit tx, id)
     if tx.members.get(id) is some(member) and roles.with_rank(member.role) is :chief {
       withdraw_sent_by(edit db, edit tx, id, members.as_staff(staff))
     }

@@ -7,7 +7,7 @@ import server/backend { Staff, Tx, User }
 import ../share/labels { Label }
 import ./access
 import ./account
-import ./history
+import ./history { Event }
 import ./roles
 import ./state { Cap, InStore, State, Store }
 
@@ -48,7 +48,8 @@ export query one(user: User, db: State, id: Text) -> Storefront { storefront(db,
 
 export mutation add(_chief: Staff, edit db: State, edit tx: Tx, settings: Settings) -> Text {
   id = tx.new_id()
-  db.stores.insert(id, checked(db, tx, id, settings))
+  store = checked(db, tx, id, settings)
+  save(edit db, edit tx, id, store)
   id
 }
 
@@ -77,8 +78,26 @@ export mutation update(
     history.record(edit db, edit tx, :changed_cap(store.label, saved.cap, store.cap))
   }
 
-  db.stores.put(id, store)
+  save(edit db, edit tx, id, store)
   Settings(store)
+}
+
+// Saves a store, and records who has lost it and who has gained it.
+fn save(edit db: State, edit tx: Tx, id: Str, store: Store) {
+  (was, now) = (db.stores.get(id)?.specialist_ids else [], store.specialist_ids)
+  for user_id in was {
+    if now.has(user_id) { continue }
+    loss = Event.unassigned(store.label, user_id, account.name_of(db, user_id))
+    history.record(edit db, edit tx, loss)
+  }
+
+  for user_id in now {
+    if was.has(user_id) { continue }
+    gain = Event.assigned(store.label, user_id, account.name_of(db, user_id))
+    history.record(edit db, edit tx, gain)
+  }
+
+  db.stores.put(id, store)
 }
 
 // All that's lost if a store is deleted. Its categories and mappings could be too many to send
@@ -160,7 +179,7 @@ spec fn is_assigned(db: State, store_id: Text, user_id: Text) -> Bool {
 }
 
 // Takes every store away from someone, and none from anyone else.
-pub fn unassign(edit db: State, user_id: Str) {
+pub fn unassign(edit db: State, edit tx: Tx, user_id: Str) {
   claim every id: Text { db.stores.row(id)?.cap == (old db).stores.row(id)?.cap }
   claim every id: Text {
     every person: Text {
@@ -169,6 +188,9 @@ pub fn unassign(edit db: State, user_id: Str) {
   }
 
   for id in db.stores.all().keys() {
-    _ = db.stores.update(id, store => store.specialist_ids.retain(other => other != user_id))
+    var store = db.stores.get(id) else continue
+    if not store.specialist_ids.has(user_id) { continue }
+    store.specialist_ids.retain(other => other != user_id)
+    save(edit db, edit tx, id, store)
   }
 }

@@ -38,8 +38,8 @@ pub table Words                                     | text: Literal? {
   restored(category: Text, store: Text)             | `restored {category} in {store}`
   relabeled(before: Text, after: Text, store: Text) | `changed {before} to {after} in {store}`
   changed_cap(store: Text, before: Int, after: Int) | `changed the cap in {store} from {before} to {after}`
-  assigned(store: Text, name: Text) | `gave the store {store} to {name}`
-  unassigned(store: Text, name: Text) | `took the store {store} from {name}`
+  assigned(store: Text, name: Text)                 | `gave the store {store} to {name}`
+  unassigned(store: Text, name: Text)               | `took the store {store} from {name}`
   moved(subject: Text, parent: Text)                | `moved {subject} beneath {parent}`
   moved_to_top(subject: Text)                       | `moved {subject} to the top of the tree`
   deleted_subject(subject: Text)                    | `deleted the subject {subject}`

@@ -7,7 +7,7 @@ import ./main { play }
 import ./mappings { House, choose, map_to, new_house }
 import ./people { accept, give_role, id_of, invited, send_invitation }
 import ./stores { Settings, add_store, assign, deleting_store }
-import ./subjects { heading_of, moving }
+import ./subjects { add_subject, heading_of, moving }
 
 with scenarios, test_tabs
 
@@ -144,5 +144,29 @@ test "each way of losing a store is recorded once for each store, with the name 
       "bo gave the store U (U) to 王伟",
       "bo gave the store T (T) to 王伟",
     ]
+  })
+}
+
+test "a deleted subject's one entry lists the mappings that went with it" {
+  play(() => {
+    ann = signed_in("chief")
+    (v, u, t) = (add_store(ann, "V"), add_store(ann, "U"), add_store(ann, "T"))
+    fiction = add_subject(ann, "F", "Fiction")
+    x = add_subject(ann, "X", "Xianxia", fiction)
+    (scifi, wuxia) = (add_category(ann, t, "1010", "科幻"), add_category(ann, t, "1020", "武侠"))
+    map_to(ann, t, x, [wuxia, scifi])
+    map_to(ann, u, x, [add_category(ann, u, "7", "小说")])
+    map_to(ann, v, fiction, [add_category(ann, v, "8", "文学")])
+    retire(ann, t, scifi)
+    earlier = lines(ann)
+
+    ann.send(Server.subjects.delete(Seen.of(heading_of(ann, x))))
+    shown = lines(ann)
+    expect shown[..3] == [
+      "Chief cataloger deleted the subject Xianxia (X)",
+      "Its mapping in T (T): 武侠 (1020) · 科幻 (1010)",
+      "Its mapping in U (U): 小说 (7)",
+    ]
+    expect shown[3..] == earlier
   })
 }

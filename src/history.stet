@@ -19,6 +19,9 @@ pub type Event =
   | relabeled(store: Label, before: Label, after: Label)
   | assigned(store: Label, user_id: Text, name: Text)
   | unassigned(store: Label, user_id: Text, name: Text)
+  | deleted_mapped_subject(subject: Label, mappings: List<LostMapping>)
+
+pub data LostMapping { store: Label, categories: List<Label> }
 
 pub fn record(edit db: State, edit tx: Tx, event: Event) {
   db.history.insert(tx.new_id(), HistoryEntry { at: tx.now, author_id: tx.user_id, event })

@@ -3,7 +3,7 @@
 import ../share/labels { Label }
 import ./account { name_of }
 import ./brief
-import ./history { Event }
+import ./history { Event, LostMapping }
 import ./state { InStore, State }
 
 // A mapping has an entry of its own, unless it goes with its store or its subject, or comes with
@@ -100,15 +100,45 @@ pub fn assignments(before: State, after: State) -> Bool {
 
 // This covers a subject that's deleted too.
 pub fn moves(before: State, after: State) -> Bool {
-  after.subjects.all_changes(before.subjects, (_, old_row, new_row) => {
+  after.subjects.all_changes(before.subjects, (id, old_row, new_row) => {
     wanted: Event = match (old_row, new_row) {
       (some(was), some(now)) if now.parent_id != was.parent_id =>
         :moved(now.label, subject_label(after, now.parent_id))
-      (some(was), none) => :deleted_subject(was.label)
+      (some(was), none) => deletion_event(before, id, was.label)
       else => return true
     }
 
     has_new_entry(before, after, wanted)
+  })
+}
+
+pub fn deletion_event(before: State, subject_id: Str, subject: Label) -> Event {
+  lost = lost_mappings(before, subject_id)
+  if lost.is_empty() { :deleted_subject(subject) } else { :deleted_mapped_subject(subject, lost) }
+}
+
+spec fn describes(db: State, lost: LostMapping, key: InStore) -> Bool {
+  db.mappings.row(key) is not none
+    and db.stores.row(key.0)?.label == lost.store
+    and mapped_labels(db, key) == lost.categories
+}
+
+fn lost_mappings(db: State, subject_id: Text) -> List<LostMapping> {
+  // Every store that maps the subject is listed with those categories, and no other store is.
+  claim every store_id: Text {
+    if db.stores.row(store_id) is not none and db.mappings.row((store_id, subject_id)) is not none {
+      any lost in result { describes(db, lost, (store_id, subject_id)) }
+    }
+  }
+
+  claim every lost in result {
+    any store_id: Text { describes(db, lost, (store_id, subject_id)) }
+  }
+
+  mapped = db.stores_by_code().filter(((id, _)) => db.mappings.has((id, subject_id)))
+  mapped.map(((id, store)) => LostMapping {
+    store: store.label,
+    categories: mapped_labels(db, (id, subject_id)),
   })
 }
 

@@ -127,3 +127,26 @@ test "a moved or deleted subject has an entry about that subject" {
     db.subjects.put("wuxia", subject_row("F1", "poetry"))
   })
 }
+
+fn lost(store: Str, codes: [Str]) -> LostMapping {
+  LostMapping { store: label(store), categories: codes.map(label) }
+}
+
+test "a deleted subject's entry has just the stores that mapped it, and their categories in order" {
+  (rule, fiction) = ("no subject is moved or deleted without an entry that says so", label("F"))
+  right = Event.deleted_mapped_subject(fiction, [lost("DD", ["1"])])
+  event = each(
+    right,
+    Event.deleted_subject(fiction),
+    Event.deleted_mapped_subject(fiction, [lost("DD", ["2"])]),
+    Event.deleted_mapped_subject(fiction, [lost("JD", ["1"])]),
+    Event.deleted_mapped_subject(fiction, [lost("DD", ["1"]), lost("JD", [])]),
+  )
+
+  outcome = refusal(:chief, [:deleted_subject(label("F1")), event], db => {
+    db.mappings.remove(("dangdang", "fiction"))
+    for id in ["wuxia", "fiction"] { db.subjects.remove(id) }
+  })
+
+  expect if event == right { outcome is none } else { outcome == rule }
+}

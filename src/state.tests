@@ -16,6 +16,12 @@ pub fn map(edit db: State, store_id: Str, subject_id: Str, category_ids: List<Te
   db.mappings.put((store_id, subject_id), Mapping { category_ids })
 }
 
+// The entry for deleting Fiction, which Dangdang maps.
+fn deleted_fiction() -> Event {
+  lost = history.LostMapping { store: label("DD"), categories: [label("1")] }
+  :deleted_mapped_subject(label("F"), [lost])
+}
+
 fn entry_by(author_id: Str, event: Event = :loaded_sample) -> HistoryEntry {
   HistoryEntry { at: Moment.epoch(), author_id, event }
 }
@@ -105,7 +111,7 @@ test "the subjects are a tree" {
   moved = Event.moved(label("F"), parent)
   expect refusal(:chief, [moved], db => db.subjects.put("fiction", subject_row("F", parent_id)))
     == rule
-  expect refusal(:chief, [:deleted_subject(label("F"))], db => {
+  expect refusal(:chief, [deleted_fiction()], db => {
     db.mappings.remove(("dangdang", "fiction"))
     db.subjects.remove("fiction")
   }) == rule
@@ -221,7 +227,7 @@ test "a mapping joins a subject to its store's categories, each once" {
 test "no mapping outlives its subject or its categories" {
   rule = "no mapping outlives its subject or its categories"
   expect refusal(:chief, [], db => db.categories.remove(("dangdang", "stories"))) == rule
-  expect refusal(:chief, [:deleted_subject(label("F1")), :deleted_subject(label("F"))], db => {
+  expect refusal(:chief, [:deleted_subject(label("F1")), deleted_fiction()], db => {
     db.subjects.remove("wuxia")
     db.subjects.remove("fiction")
   }) == rule

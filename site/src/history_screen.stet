@@ -61,7 +61,7 @@ fn describe(event: Event) -> Text {
     :unassigned(store, _, name) => :unassigned(name_and_code(store), name)
     :moved(subject, some(parent)) => :moved(name_and_code(subject), name_and_code(parent))
     :moved(subject, none) => :moved_to_top(name_and_code(subject))
-    :deleted_subject(subject) => :deleted_subject(name_and_code(subject))
+    :deleted_subject(subject) | :deleted_mapped_subject(subject, _) => :deleted_subject(name_and_code(subject))
     :deleted_store(store) => :deleted_store(name_and_code(store))
     :loaded_sample => :loaded_sample
   })

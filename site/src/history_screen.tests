@@ -26,6 +26,7 @@ fn events_about(label: Label) -> List<Event> {
     :moved(label, other),
     :moved(other, label),
     :deleted_subject(label),
+    :deleted_mapped_subject(label, []),
     :deleted_store(label),
   ]
 }

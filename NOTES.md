@@ -3,9 +3,6 @@
 ## Open questions
 TICKET.md settles each of these as a fault, which is still to be mended.
 
-- **Should the history show more?** It leaves out assignments, roles, invitations, additions, deleted
-  categories, and a subject's or a store's new name or code. So nobody can find out who gave someone
-  a store. Deleting a subject or a store doesn't record the mappings that went with it.
 - **Should a mapping's length or the tree's depth have a limit?** Neither has. Mapping a broad subject
   to 2,000 categories can make that store's download 100 MB, and a branch that's 2,000 levels deep
   can stop Stores and Unmapped from loading.
@@ -52,7 +49,8 @@ that they were the last to send, whatever the role, and any that have no known s
 - No code is added that has an invisible character: U+00AD, U+200B to U+200D, U+2060 or U+FEFF.
 - No mapping changes without an entry in the history, under its author's name, that gives the store,
   the subject and the categories before and after. One entry does for all the mappings that go with
-  a deleted subject or store, or come with the sample.
+  a deleted store, or come with the sample. A deleted subject's one entry lists each store that mapped
+  it, with those categories in order, including any that are retired.
 - Nor does a retirement, a restoration, a category's new code or name, a move, a change of cap, or
   the deletion of a subject or a store go without an entry that says so.
 - Nobody gains or loses a store without an entry under the acting chief's name. It gives the store
@@ -79,6 +77,8 @@ that they were the last to send, whatever the role, and any that have no known s
   store deletes its categories and mappings. Neither can be undone.
 - A specialist loses their stores if their account is disabled or their role changes, even by a
   second invitation.
+- The history leaves out roles, invitations, additions, deleted categories, and a subject's or a
+  store's new name or code.
 - One bad row stops all of a paste. Columns beyond those that it asks for are ignored.
 - A paste changes no saved row. It lists each skipped row's name, English name or broader subject
   that differs from what's saved, in row order, in a dialog that stays until it's closed. An empty

@@ -3,6 +3,7 @@ import calls { Edit, Seen }
 import server/backend { Staff, Tx, User }
 import ../share/labels { Label }
 import ./history
+import ./recorded
 import ./resolving { Resolution, resolve }
 import ./state { InStore, State, Subject }
 import ./stores { Storefront, storefronts }
@@ -108,9 +109,10 @@ export mutation delete(_chief: Staff, edit db: State, edit tx: Tx, seen: Seen<He
     fail calls.invalid("Move or delete its narrower subjects first.")
   }
 
+  event = recorded.deletion_event(db, id, saved.label)
+  history.record(edit db, edit tx, event)
   for key in db.mappings.all_with_key(it => it.subject, id).keys() { db.mappings.remove(key) }
   db.subjects.remove(id)
-  history.record(edit db, edit tx, :deleted_subject(saved.label))
 }
 
 // Returns the row to save under `id`, or refuses the details.

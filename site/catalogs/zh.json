@@ -64,6 +64,7 @@
   "site/src/words.Words.with_retired: {count, plural, one {# mapping has} other {# mappings have}} a retired category": "{count, number} 条映射含有已停用的分类",
   "site/src/words.Words.fit_count: {count, number} {fit, select, exact {exact} borrowed {borrowed} other {unmapped}}": "{fit, select, exact {精确} borrowed {借用} other {未映射}} {count, number}",
   "site/src/words.Words.it_was: Before: {names}": "原为：{names}",
+  "site/src/words.Words.lost_mapping: Its mapping in {store}: {names}": "原在{store}的映射：{names}",
   "site/src/words.Words.mapped: mapped {subject} to {names} in {store}": "在{store}将“{subject}”映射到{names}",
   "site/src/words.Words.unmapped: removed the mapping of {subject} in {store}": "移除了“{subject}”在{store}的映射",
   "site/src/words.Words.retired: retired {category} in {store}": "停用了{store}的“{category}”",

@@ -42,6 +42,13 @@ view EntryRow(entry: Entry) {
       if entry.event is :mapped(_, _, earlier, _) and not earlier.is_empty() {
         <small class="trail">{say(:it_was(names_of(earlier)))}</small>
       }
+      if entry.event is :deleted_mapped_subject(_, mappings) {
+        for lost in mappings key lost.store.code {
+          <small class="trail">
+            {say(:lost_mapping(name_and_code(lost.store), names_of(lost.categories)))}
+          </small>
+        }
+      }
     </div>
     <RelativeTime class="trail" at={entry.at} is_past={true}/>
   </li>
@@ -61,7 +68,8 @@ fn describe(event: Event) -> Text {
     :unassigned(store, _, name) => :unassigned(name_and_code(store), name)
     :moved(subject, some(parent)) => :moved(name_and_code(subject), name_and_code(parent))
     :moved(subject, none) => :moved_to_top(name_and_code(subject))
-    :deleted_subject(subject) | :deleted_mapped_subject(subject, _) => :deleted_subject(name_and_code(subject))
+    :deleted_subject(subject) | :deleted_mapped_subject(subject, _) =>
+      :deleted_subject(name_and_code(subject))
     :deleted_store(store) => :deleted_store(name_and_code(store))
     :loaded_sample => :loaded_sample
   })

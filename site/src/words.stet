@@ -30,6 +30,7 @@ pub table Words                                     | text: Literal? {
   with_retired(count: Int)                          | `{count, plural, one {# mapping has} other {# mappings have}} a retired category`
   fit_count(fit: Fit, count: Int)                   | `{count, number} {fit, select, exact {exact} borrowed {borrowed} other {unmapped}}`
   it_was(names: Text)                               | `Before: {names}`
+  lost_mapping(store: Text, names: Text)            | `Its mapping in {store}: {names}`
 
   // In the history, each of these follows someone's name.
   mapped(subject: Text, store: Text, names: Text)   | `mapped {subject} to {names} in {store}`

@@ -77,6 +77,23 @@ test "a mapping takes only its store's active categories, once each, but may kee
   })
 }
 
+test "a mapping has at most 50 categories, counting retired ones and not duplicates" {
+  play(() => {
+    (chief, too_long) =
+      (signed_in("chief"), "A mapping can have at most 50 categories, counting retired ones.")
+    (store, subject) = (add_store(chief, "T"), add_subject(chief, "X", "Xianxia"))
+    ids = List.filled_by(51, at => add_category(chief, store, "C{at + 1}", "分类"))
+    expect map_to(chief, store, subject, ids) fails e and e.message == too_long
+    expect chief.send(Server.history.newest(none)).entries.is_empty()
+    map_to(chief, store, subject, ids[..50] + [ids[0]])
+    expect own_ids(chief, store, subject) == ids[..50]
+
+    retire(chief, store, ids[0])
+    expect map_to(chief, store, subject, ids) fails e and e.message == too_long
+    map_to(chief, store, subject, [ids[50]] + ids[1..50])
+  })
+}
+
 test "a mapped category can't be deleted, and a deleted subject or store takes its mappings" {
   play(() => {
     House { chief, jd, fiction, wuxia, novels, legends, .. } = new_house()

@@ -3,7 +3,9 @@ import test_tabs { css, role }
 import server/scenarios { TestClient, anonymous }
 import ./account { signed_in }
 import ./main { play }
+import ./pasting
 import ./people { invited }
+import ./sample { subject_coded }
 
 with scenarios
 
@@ -84,6 +86,29 @@ test "a specialist reads the tree but can't change it, and a visitor can't read 
     expect wei.send(moving(wei, fiction.id, none)) fails e and e.kind is :forbidden
     expect wei.send(Server.subjects.delete(Seen.of(fiction))) fails e and e.kind is :forbidden
     expect anonymous().send(Server.subjects.outline()) fails e and e.kind is :signed_out
+  })
+}
+
+// Rows for D1 and so on, each beneath the one before.
+fn chain(levels: Size) -> Text {
+  "D1\tDeep" + List.filled_by(levels - 1, at => "\nD{at + 2}\tDeep\t\tD{at + 1}").join("")
+}
+
+test "the tree has at most 20 levels, whether a subject is pasted, added or moved" {
+  play(() => {
+    (chief, too_deep) = (signed_in("chief"), "The tree can have at most 20 levels.")
+    expect chief.send(Server.pasting.add_subjects(chain(21))) fails e
+      and e.message == "Row 21 is too deep. {too_deep}"
+    expect chief.send(Server.subjects.outline()).is_empty()
+    expect chief.send(Server.pasting.add_subjects(chain(20))).added == 20
+    expect add_subject(chief, "D21", "Deep", subject_coded(chief, "D20")) fails e
+      and e.message == too_deep
+
+    e1 = add_subject(chief, "E1", "Essays")
+    _ = add_subject(chief, "E2", "Letters", e1)
+    expect chief.send(moving(chief, e1, subject_coded(chief, "D19"))) fails e
+      and e.message == too_deep
+    _ = chief.send(moving(chief, e1, subject_coded(chief, "D18")))
   })
 }
 

@@ -5,6 +5,7 @@ import server/saved_state
 import server/store
 import ../share/labels { Label, text_key, visible_key }
 import ./history { Event }
+import ./limits
 import ./recorded
 import ./roles { Role }
 
@@ -229,6 +230,17 @@ pub State is saved_state.Stored {
 
     tx.guard_rule("nobody adds a retired category to a mapping", adds_active)
 
+    kept_lengths = tx.keeps_rule(
+      "no mapping goes beyond its limit, or further beyond it",
+      limits.keeps_lengths(before, after),
+    )
+    proved require kept_lengths
+
+    tx.guard_rule(
+      "no subject goes beyond its limit, or further beyond it",
+      limits.keeps_levels(before, after),
+    )
+
     kept_mapped = tx.keeps_rule(
       "no mapping changes without an entry that says how",
       recorded.mappings(before, after),
@@ -280,7 +292,7 @@ pub State is saved_state.Stored {
 
     is_tree = subjects.all_changes(before.subjects, (id, _, _) => {
       if subjects.has(id) {
-        after.reaches_top(id)
+        after.level(id) is not none
       } else {
         subjects.count_by(it => it.parent, id) == 0
       }
@@ -365,13 +377,14 @@ fn State.is_sound_mapping(self, key: InStore) -> Bool {
     and Set.of(ids).size == ids.size
 }
 
-// A climb that takes more steps than there are subjects is going round a loop.
-fn State.reaches_top(self, subject_id: Str) -> Bool {
+// A subject at the top is at level 1. This is none if it doesn't lead up to the top. A climb that
+// takes more steps than there are subjects is going round a loop.
+pub fn State.level(self, subject_id: Str) -> Int? {
   var id: Text = subject_id
-  for _ in 0..@subjects.size() {
-    subject = @subjects.get(id) else return false
-    id = subject.parent_id else return true
+  for steps in 0..@subjects.size() {
+    subject = try @subjects.get(id)
+    id = subject.parent_id else return steps + 1
   }
 
-  false
+  none
 }

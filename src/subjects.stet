@@ -116,7 +116,7 @@ export mutation delete(_chief: Staff, edit db: State, edit tx: Tx, seen: Seen<He
 }
 
 // Returns the row to save under `id`, or refuses the details.
-fn checked(db: State, id: Str, details: Details) -> Subject {
+pub fn checked(db: State, id: Str, details: Details) -> Subject {
   label = details.label.cleaned()
     else fail calls.invalid("Enter a code of up to 40 characters.", field: "label.code")
   if db.subject_with_code(label.code) is some(other_id) and other_id != id {

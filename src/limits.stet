@@ -1,0 +1,29 @@
+// How long a mapping may be, and how deep the tree, which bound the size of the answers. Older rows
+// may be beyond a limit, and can stay there as long as they go no further.
+import ./state { State }
+
+pub const max_categories = 50
+pub const max_levels = 20
+
+pub fn keeps_lengths(before: State, after: State) -> Bool {
+  after.mappings.all_changes(before.mappings, (_, was, now) => {
+    (now?.category_ids.size else 0) <= max(max_categories, was?.category_ids.size else 0)
+  })
+}
+
+// A subject only gets deeper if its own row has changed, or one above it has.
+pub fn keeps_levels(before: State, after: State) -> Bool {
+  after.subjects.all_changes(before.subjects, (id, _, _) => {
+    level = after.level(id) else return true  // It's been deleted, or an invariant refuses it.
+    level <= (before.level(id) else 0) or branch_fits(after, id, level)
+  })
+}
+
+// Whether a subject and all that's beneath it are within the limit, if it's at `level`.
+fn branch_fits(db: State, id: Str, level: Int) -> Bool {
+  decreases max(max_levels + 1 - level, 0)
+
+  if level > max_levels { return false }
+  children = db.subjects.all_with_key(it => it.parent, id).keys()
+  children.all(child_id => branch_fits(db, child_id, level + 1))
+}

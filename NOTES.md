@@ -1,11 +1,7 @@
 # Notes
 
 ## Open questions
-TICKET.md settles each of these as a fault, which is still to be mended.
-
-- **Should a mapping's length or the tree's depth have a limit?** Neither has. Mapping a broad subject
-  to 2,000 categories can make that store's download 100 MB, and a branch that's 2,000 levels deep
-  can stop Stores and Unmapped from loading.
+There are none.
 
 ## Rules that always hold
 
@@ -42,6 +38,9 @@ that they were the last to send, whatever the role, and any that have no known s
 - No two subjects have the same code, and no two categories of one store do.
 - A mapping joins a subject that exists to categories of that same store, each once.
 - Nobody adds a retired category to a mapping.
+- No change takes a mapping beyond 50 categories, counting retired ones, or a subject beyond level
+  20, where the top is level 1. A move counts its whole branch. Older rows that are beyond a limit
+  still answer, and can be changed in any way that doesn't make them longer or deeper.
 - Nobody's edit of a subject, store, category or mapping overwrites one that they haven't been shown.
 - A subject or a store isn't deleted if anything that would go with it has changed since the chief's
   screen was drawn.

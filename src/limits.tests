@@ -1,7 +1,8 @@
 // These start from rows that may already be beyond a limit, as an earlier release's can be.
 import calls
-import server/backend { Tx }
+import server/backend { Tx, fake_user }
 import server/saved_state
+import ./lookup
 import ./mappings
 import ./pasting
 import ./roles { Role }
@@ -83,4 +84,15 @@ test "a place is refused exactly if a subject would be past level 20, and deeper
         == (is_allowed or id != "new")
     }
   }
+}
+
+test "older rows that are beyond both limits answer in full" {
+  var db = deep_tree()
+  db.stores.put("jd", store_row("JD"))
+  ids = List.filled_by(2000, at => Text("{at}"))
+  for id in ids { db.categories.put(("jd", id), Category { label: label(id) }) }
+  map(edit db, "jd", "D1", ids)
+  reply = lookup.answer(fake_user("lan"), db, ["D23"])
+  given = reply.stores[0]
+  expect given.filings.map(it => it.category.id) + given.over_cap.map(it => it.id) == ids
 }

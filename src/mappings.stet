@@ -7,6 +7,7 @@ import ./brief
 import ./categories { Category, category }
 import ./crosswalk { keeps_order }
 import ./history
+import ./limits
 import ./recorded
 import ./resolving { Resolution, resolve }
 import ./state { Mapping, State }
@@ -55,6 +56,7 @@ export mutation set(
   spec is_valid = access.is_let_in(old db, old tx, store_id)
     and (old db).subjects.row(subject_id) is not none
     and may_choose(old db, store_id, subject_id, category_ids)
+    and crosswalk.without_duplicates(category_ids).size <= max(50, was.size)
     and seen.value == was
 
   // A request is refused unless it's valid, and comes from a screen that's up to date.
@@ -95,6 +97,11 @@ export mutation set(
   }
 
   new_ids = crosswalk.without_duplicates(category_ids)
+  if new_ids.size > max(limits.max_categories, saved_ids.size) {
+    fail calls.invalid(`A mapping can have at most {limit} categories, counting retired ones.`)
+      .with_value("limit", "{limits.max_categories}")
+  }
+
   prove every id in new_ids { db.categories.row((store_id, id)) is not none }
   if new_ids == saved_ids { return }
   if new_ids.is_empty() {

@@ -320,3 +320,15 @@ test "a deletion doesn't take a mapping that was changed while the chief was bei
     expect own_ids(wei, jd, wuxia) fails e and e.kind is :not_found
   })
 }
+
+test "a specialist who chooses one category too many is told the limit" with test_tabs {
+  play(() => {
+    House { wei, jd, wuxia, .. } = new_house()
+    map_to(wei, jd, wuxia, List.filled_by(50, at => add_category(wei, jd, "C{at}", "分类")))
+    tab = wei.open_tab("/subjects?open={wuxia}")
+    tab.click("Map Wuxia in JD")
+    choose(tab, "Legends")
+    tab.click("Save")
+    expect tab.is_visible("A mapping can have at most 50 categories, counting retired ones.")
+  })
+}

@@ -8,6 +8,7 @@ import server/backend { Staff, Tx }
 import ../share/labels { Code, EnglishName, Label, Name, text_key, visible_key }
 import ./access
 import ./categories
+import ./limits
 import ./state { Category, InStore, State, Subject }
 import ./tree
 
@@ -46,7 +47,13 @@ pub fn insert_subjects(edit db: State, edit tx: Tx, rows: Str) -> Tally {
       fail refusal.with_value("row", "{line.number}")
     }
 
-    db.subjects.insert(tx.new_id(), Subject { label: line.label, parent_id })
+    id = tx.new_id()
+    if parent_id is some(broader_id) and not limits.has_room(db, id, broader_id) {
+      refusal = calls.invalid(`Row {row} is too deep. The tree can have at most {limit} levels.`)
+      fail refusal.with_value("row", "{line.number}").with_value("limit", "{limits.max_levels}")
+    }
+
+    db.subjects.insert(id, Subject { label: line.label, parent_id })
   }
 
   Tally { added: new_lines.size, skipped: lines.size - new_lines.size, differences }

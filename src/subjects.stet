@@ -3,6 +3,7 @@ import calls { Edit, Seen }
 import server/backend { Staff, Tx, User }
 import ../share/labels { Label }
 import ./history
+import ./limits
 import ./recorded
 import ./resolving { Resolution, resolve }
 import ./state { InStore, State, Subject }
@@ -130,6 +131,11 @@ pub fn checked(db: State, id: Str, details: Details) -> Subject {
 
     if tree.lineage(db, parent_id).has(id) {
       fail calls.invalid("A subject can't be moved beneath itself.", field: "parent_id")
+    }
+
+    if not limits.has_room(db, id, parent_id) {
+      fail calls.invalid(`The tree can have at most {limit} levels.`, field: "parent_id")
+        .with_value("limit", "{limits.max_levels}")
     }
   }
 

@@ -176,3 +176,21 @@ test "clearing the broader subject moves it to the top, and keeps someone else's
     expect heading_of(chief, wuxia).details == Details { label, parent_id: none }
   })
 }
+
+test "the page gives the limit on levels in its own language" with test_tabs {
+  play(() => {
+    chief = signed_in("chief")
+    _ = chief.send(Server.pasting.add_subjects(chain(20)))
+    tab = chief.open_tab("/subjects?lang=zh&open={subject_coded(chief, "D20")}")
+    tab.click("添加下级")
+    tab.type("代码", "D21")
+    tab.type("名称", "深")
+    tab.click("保存")
+    expect tab.is_visible("主题树最多 20 级。")
+
+    for button in ["取消", "批量粘贴"] { tab.click(button) }
+    tab.type("表格内容", "A\t浅\nD21\t深\t\tD20")
+    tab.click("保存")
+    expect tab.is_visible("第 2 行的层级过深。主题树最多 20 级。")
+  })
+}

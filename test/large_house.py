@@ -85,12 +85,12 @@ def check_house():
 
 
 def check_long_mapping():
-    """One store's very long mapping mustn't stall the lookups, which every store shares."""
+    """The longest mapping, in a very large store, mustn't stall the lookups, which every store shares."""
     ids = {int(node["label"]["code"]): node["id"] for node in call("subjects/outline")}
     label = {"code": "LONG", "name": "Long", "english": ""}
     store_id = call("stores/add", settings={"label": label, "cap": 2, "specialist_ids": []})
     call("pasting/add_categories", store_id=store_id, rows="\n".join(f"{n}\t分类" for n in range(20000)))
-    category_ids = [it["id"] for it in call("categories/list", store_id=store_id)]
+    category_ids = [it["id"] for it in call("categories/list", store_id=store_id)][:50]
     timed("mappings/set", store_id=store_id, subject_id=ids[1], seen=[], category_ids=category_ids)
 
     started = time.monotonic()
@@ -100,6 +100,24 @@ def check_long_mapping():
     assert [it["id"] for it in answer["over_cap"]] == category_ids[2:]
 
 
+def check_revised_list():
+    """Every row of a long paste differs from what's saved, in all three of its other columns."""
+    rows = "\n".join(f"{n}\t新主题{n}\tNew subject {n}\tX" for n in range(1, 5001))
+    tally = timed("pasting/add_subjects", rows=rows)
+    assert [it["row"] for it in tally["differences"]] == [n for n in range(1, 5001) for _ in range(3)]
+
+
+def check_deepest_tree():
+    """Moves the 1,111 subjects of branch 1, which has four levels, as far down as they can go."""
+    call("pasting/add_subjects", rows="D1\t深" + "".join(f"\nD{n}\t深\t\tD{n - 1}" for n in range(2, 17)))
+    nodes = {node["label"]["code"]: node for node in call("subjects/outline")}
+    seen = {"label": nodes["1"]["label"], "parent_id": None}
+    moved = {**seen, "parent_id": nodes["D16"]["id"]}
+    timed("subjects/update", id=nodes["1"]["id"], change={"was": seen, "now": moved})
+    assert max(node["depth"] for node in call("subjects/outline")) == 19
+    assert len(timed("coverage/by_store")) == 20
+
+
 with tempfile.TemporaryDirectory() as data:
     settings = {"DATA": data, "ADMIN_EMAIL": CHIEF["email"], "ADMIN_PASSWORD": CHIEF["password"]}
     server = subprocess.Popen([os.environ["PROGRAM"]], env={**os.environ, **settings})
@@ -107,6 +125,8 @@ with tempfile.TemporaryDirectory() as data:
         wait_for_server()
         check_house()
         check_long_mapping()
+        check_revised_list()
+        check_deepest_tree()
     finally:
         server.terminate()
         server.wait()

@@ -312,6 +312,9 @@
   "text: A code or a name can't have a tab, a line break or another control character.": "代码和名称不能含有制表符、换行符或其他控制字符。",
   "text: Row {row} has a cell with a line break or a control character, or a stray quotation mark.": "第 {row} 行的单元格含有换行符或控制字符，或有多余的引号。",
   "text: Row {row} repeats the code of a row above it.": "第 {row} 行的代码与前面的行重复。",
+  "text: Row {row} is too deep. The tree can have at most {limit} levels.": "第 {row} 行的层级过深。主题树最多 {limit} 级。",
+  "text: The tree can have at most {limit} levels.": "主题树最多 {limit} 级。",
+  "text: A mapping can have at most {limit} categories, counting retired ones.": "一条映射最多 {limit} 个分类，已停用的也计算在内。",
   "text: Row {row}'s broader subject isn't in the tree or in a row above it.": "第 {row} 行的上级主题既不在主题树中，也不在前面的行中。",
   "text: Sign in again first.": "请先重新登录。",
   "text: Subjects are mapped to this category. Retire it instead.": "已有主题映射到此分类，请改为停用。",

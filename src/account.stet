@@ -9,7 +9,11 @@ import ./state { database, State }
 
 pub type UserName = state.UserName
 
-pub fn name_of(db: State, user_id: Str) -> Text { db.names.get(user_id) else "" }
+pub fn name_of(db: State, user_id: Str) -> Text {
+  claim result == (db.names.row(user_id) else "")
+
+  db.names.get(user_id) else ""
+}
 
 pub data Profile { name: Text, role: Role, is_chief: Bool }
 

@@ -27,6 +27,28 @@ pub fn record(edit db: State, edit tx: Tx, event: Event) {
   db.history.insert(tx.new_id(), HistoryEntry { at: tx.now, author_id: tx.user_id, event })
 }
 
+pub fn record_each(edit db: State, edit tx: Tx, events: [Event]) {
+  claim only_grew(old db, db, tx.user_id)
+  claim every event in events { gained(old db, db, event) }
+
+  for event in events { record(edit db, edit tx, event) }
+}
+
+// Every earlier entry is as it was, and every new one is this author's. A rule can only compare
+// two tables that have the same origin.
+pub spec fn only_grew(before: State, after: State, author_id: Text) -> Bool {
+  after.history.has_same_origin(before.history) and every id: Text {
+    after.history.row(id) == before.history.row(id)
+      or (before.history.row(id) is none and after.history.row(id)?.author_id == author_id)
+  }
+}
+
+pub spec fn gained(before: State, after: State, event: Event) -> Bool {
+  any id: Text {
+    before.history.row(id) is none and after.history.row(id)?.event == event
+  }
+}
+
 pub data Entry { key id: Text, at: Moment, author: Text, event: Event }
 
 // `next` is what to pass as `before` for the following page, if there is one.

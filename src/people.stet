@@ -10,6 +10,7 @@ import server/members
 import server/password_reset
 import ./account { UserName }
 import ./account_mail
+import ./history
 import ./roles { Role }
 import ./state { database, State }
 import ./stores
@@ -91,7 +92,18 @@ fn remove_invitee(edit db: State, edit tx: Tx, id: Str, permission: members.Perm
 // A chief who leaves could come back by a link that they sent. An invitation with no known sender
 // may be theirs too.
 fn withdraw_sent_by(edit db: State, edit tx: Tx, chief_id: Str, permission: members.Permission) {
+  claim if succeeds { history.only_grew(old db, db, tx.user_id) }
+  claim if succeeds { stores.has_only_recorded_losses(old db, db) }
+
   for member in tx.members.list().items {
+    invariant history.only_grew(old db, db, tx.user_id)
+    invariant stores.has_only_recorded_losses(old db, db)
+    invariant every store_id: Text {
+      every id: Text {
+        if stores.is_assigned(db, store_id, id) { db.names.row(id) == (old db).names.row(id) }
+      }
+    }
+
     if member.invited and (db.inviters.get(member.id) else chief_id) == chief_id {
       remove_invitee(edit db, edit tx, member.id, permission)
     }

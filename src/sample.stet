@@ -3,6 +3,7 @@ import calls
 import server/backend { Staff, Tx }
 import ../share/labels { Label }
 import ./history
+import ./limits
 import ./pasting
 import ./state { Cap, Mapping, State, Store }
 
@@ -63,12 +64,24 @@ export mutation load(_chief: Staff, edit db: State, edit tx: Tx) {
   }
 
   _ = pasting.insert_subjects(edit db, edit tx, subject_rows)
-  for sample in sample_stores { insert_store(edit db, edit tx, sample) }
+  for sample in sample_stores {
+    invariant every id: Text {
+      if db.stores.row(id) is some(row) { row.specialist_ids.is_empty() }
+    }
+
+    insert_store(edit db, edit tx, sample)
+  }
+
   history.record(edit db, edit tx, :loaded_sample)
 }
 
 fn insert_store(edit db: State, edit tx: Tx, sample: SampleStore) {
   claim if (old db).is_linked() { db.is_linked() }
+  claim every id: Text {
+    if db.stores.row(id) is some(row) {
+      row.specialist_ids.is_empty() or (old db).stores.row(id) == row
+    }
+  }
 
   store_id = tx.new_id()
   db.stores.insert(store_id, Store { label: sample.label, cap: sample.cap, specialist_ids: [] })
@@ -77,6 +90,7 @@ fn insert_store(edit db: State, edit tx: Tx, sample: SampleStore) {
     codes = mapping.words().list()
     subject_id = db.subject_with_code(codes[0]) else panic("the sample has that subject")
     category_ids = codes[1..].map(code => category_id(db, store_id, code))
+    if category_ids.size > limits.max_categories { panic("the sample's mappings are short") }
     db.mappings.insert((store_id, subject_id), Mapping { category_ids })
   }
 

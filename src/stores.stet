@@ -49,7 +49,8 @@ export query one(user: User, db: State, id: Text) -> Storefront { storefront(db,
 export mutation add(_chief: Staff, edit db: State, edit tx: Tx, settings: Settings) -> Text {
   id = tx.new_id()
   store = checked(db, tx, id, settings)
-  save(edit db, edit tx, id, store)
+  record_assignments(edit db, edit tx, [], store)
+  db.stores.insert(id, store)
   id
 }
 
@@ -78,26 +79,33 @@ export mutation update(
     history.record(edit db, edit tx, :changed_cap(store.label, saved.cap, store.cap))
   }
 
-  save(edit db, edit tx, id, store)
+  record_assignments(edit db, edit tx, saved.specialist_ids, store)
+  db.stores.put(id, store)
   Settings(store)
 }
 
-// Saves a store, and records who has lost it and who has gained it.
-fn save(edit db: State, edit tx: Tx, id: Str, store: Store) {
-  (was, now) = (db.stores.get(id)?.specialist_ids else [], store.specialist_ids)
-  for user_id in was {
-    if now.has(user_id) { continue }
-    loss = Event.unassigned(store.label, user_id, account.name_of(db, user_id))
-    history.record(edit db, edit tx, loss)
+// Records who has lost a store and who has gained it. `was` has the specialists that it had.
+fn record_assignments(edit db: State, edit tx: Tx, was: [Text], store: Store) {
+  claim identical(db, State { ..old db, history: db.history })
+  claim history.only_grew(old db, db, tx.user_id)
+  claim every id in was {
+    store.specialist_ids.has(id)
+      or history.gained(old db, db, :unassigned(store.label, id, account.name_of(old db, id)))
   }
 
-  for user_id in now {
-    if was.has(user_id) { continue }
-    gain = Event.assigned(store.label, user_id, account.name_of(db, user_id))
-    history.record(edit db, edit tx, gain)
+  claim every id in store.specialist_ids {
+    was.has(id)
+      or history.gained(old db, db, :assigned(store.label, id, account.name_of(old db, id)))
   }
 
-  db.stores.put(id, store)
+  now = store.specialist_ids
+  losses = was
+    .filter(id => not now.has(id))
+    .map(id => Event.unassigned(store.label, id, account.name_of(db, id)))
+  gains = now
+    .filter(id => not was.has(id))
+    .map(id => Event.assigned(store.label, id, account.name_of(db, id)))
+  history.record_each(edit db, edit tx, losses + gains)
 }
 
 // All that's lost if a store is deleted. Its categories and mappings could be too many to send
@@ -174,23 +182,57 @@ fn is_specialist(tx: Tx, user_id: Str) -> Bool {
     and not member.disabled
 }
 
-spec fn is_assigned(db: State, store_id: Text, user_id: Text) -> Bool {
+pub spec fn is_assigned(db: State, store_id: Text, user_id: Text) -> Bool {
   db.stores.row(store_id) is some(row) and row.specialist_ids.has(user_id)
+}
+
+// The stores are as they were, except that people may have lost some, each with its entry.
+pub spec fn has_only_recorded_losses(before: State, after: State) -> Bool {
+  every id: Text {
+    was = before.stores.row(id)
+    after.stores.row(id)?.label == was?.label
+      and after.stores.row(id)?.cap == was?.cap
+      and every person: Text {
+        if was is some(row) and row.specialist_ids.has(person) {
+          is_assigned(after, id, person)
+            or history.gained(
+              before,
+              after,
+              :unassigned(row.label, person, account.name_of(before, person)),
+            )
+        } else {
+          not is_assigned(after, id, person)
+        }
+      }
+  }
 }
 
 // Takes every store away from someone, and none from anyone else.
 pub fn unassign(edit db: State, edit tx: Tx, user_id: Str) {
-  claim every id: Text { db.stores.row(id)?.cap == (old db).stores.row(id)?.cap }
+  claim history.only_grew(old db, db, tx.user_id)
+  claim has_only_recorded_losses(old db, db)
   claim every id: Text {
     every person: Text {
       is_assigned(db, id, person) == (is_assigned(old db, id, person) and person != user_id)
     }
   }
 
-  for id in db.stores.all().keys() {
-    var store = db.stores.get(id) else continue
+  ids = db.stores.all().keys()
+  for done, store_id in ids {
+    invariant history.only_grew(old db, db, tx.user_id)
+    invariant has_only_recorded_losses(old db, db)
+    invariant every id: Text {
+      every person: Text {
+        is_assigned(db, id, person)
+          == (is_assigned(old db, id, person) and (person != user_id or not ids[..done].has(id)))
+      }
+    }
+
+    var store = db.stores.get(store_id) else continue
     if not store.specialist_ids.has(user_id) { continue }
     store.specialist_ids.retain(other => other != user_id)
-    save(edit db, edit tx, id, store)
+    loss = Event.unassigned(store.label, user_id, account.name_of(db, user_id))
+    history.record(edit db, edit tx, loss)
+    db.stores.put(store_id, store)
   }
 }

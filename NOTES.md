@@ -63,8 +63,9 @@ that they were the last to send, whatever the role, and any that have no known s
   changed or left out give their codes too.
 - Codes are compared without regard to case or to wide letters. They're listed as text, so A10 comes
   before A2, as in a library's classification.
-- Invisible characters are removed from a code, or a broader subject's, before it's trimmed, measured,
-  compared and saved. If nothing is left, it's empty. Names keep them, and a search ignores them.
+- Invisible characters are removed from a code, or a broader subject's, before it's trimmed,
+  measured, compared and saved. If nothing is left, it's empty. Names keep them. They're ignored when
+  picking a subject or a category, and in a search of a store's map.
 - An older code keeps its invisible characters until its row is edited, and counts as taken without
   them. If it has a clean twin, a paste means the twin, and an edit has to give it another code.
  up to 20 subjects. It isn't saved, and its link always gives today's answer.
@@ -76,6 +77,8 @@ that they were the last to send, whatever the role, and any that have no known s
   store deletes its categories and mappings. Neither can be undone.
 - A specialist loses their stores if their account is disabled or their role changes, even by a
   second invitation.
+- Someone who has only been invited as a chief counts as one, so disabling them or editing their role
+  also withdraws the invitations that have no known sender.
 - The history leaves out roles, invitations, additions, deleted categories, and a subject's or a
   store's new name or code.
 - One bad row stops all of a paste. Columns beyond those that it asks for are ignored.

@@ -1,14 +1,19 @@
 # Notes
 
 ## Open questions
-There are none.
+- Should an unknown subject stop a paste of books even in a row whose ISBN is saved? It does, as the
+  ticket says, though a skipped subject's unknown broader subject is only listed.
+- Should a closed batch's file be kept? It isn't, so it can only be downloaded while it's open.
 
 ## Rules that always hold
 
 ### Who may do what
 | | Colleague | Store specialist | Chief cataloger |
 |-|-|-|-|
-| Look up a book, and read the subjects, stores, gaps and history | yes | yes | yes |
+| Look up a book, and read the books, subjects, stores, gaps and history | yes | yes | yes |
+| Add, paste and edit books, and download a batch | yes | yes | yes |
+| Make, discard and confirm a store's batch | no | their own stores | yes |
+| Delete a book | no | no | yes |
 | Change a store's mappings and categories | no | their own stores | yes |
 | Change the tree of subjects | no | no | yes |
 | Add, rename and remove stores, set their caps and assign them | no | no | yes |
@@ -33,7 +38,20 @@ that they were the last to send, whatever the role, and any that have no known s
 - Every subject that gets nothing from a store is counted in exactly one of that store's gaps.
 - A branch in which nothing gets a category is never split into several gaps.
 
+### What each store was sent
+- A book is up to date exactly when today's lookup gives it categories, and their codes, in order, are
+  those of its last confirmed batch for that store. Otherwise it has no category, or else was never
+  sent, or else has changed. The last two are due.
+- A store has at most one open batch, of its first 2,000 due books by ISBN, and never an empty one.
+- A batch's file never changes, and a batch is closed only once.
+- Only confirming a batch records a sending. It records the batch's codes, and not today's, and skips
+  a book that's been deleted, even if its ISBN has been added again.
+- A record of what was sent only goes with its book or its store. A store's batch goes with it too.
+
 ### What's saved
+- A book's ISBN is 13 digits, starts with 978 or 979, has the right check digit, is unique and never
+  changes. Its title is one line of up to 200 characters.
+- A book has 1 to 20 subjects, each once, and they all exist. So one that a book has can't be deleted.
 - The subjects are a tree: each one's parent exists, and none is beneath itself.
 - No two subjects have the same code, and no two categories of one store do.
 - A mapping joins a subject that exists to categories of that same store, each once.
@@ -41,9 +59,10 @@ that they were the last to send, whatever the role, and any that have no known s
 - No change takes a mapping beyond 50 categories, counting retired ones, or a subject beyond level
   20, where the top is level 1. A move counts its whole branch. Older rows that are beyond a limit
   still answer, and can be changed in any way that doesn't make them longer or deeper.
-- Nobody's edit of a subject, store, category or mapping overwrites one that they haven't been shown.
+- Nobody's edit of a book, subject, store, category or mapping overwrites one that they haven't been
+  shown.
 - A subject or a store isn't deleted if anything that would go with it has changed since the chief's
-  screen was drawn.
+  screen was drawn. For a store, that includes its batch and its records of what was sent.
 - No code or name is added that has a tab, a line break or another control character.
 - No code is added that has an invisible character: U+00AD, U+200B to U+200D, U+2060 or U+FEFF.
 - No mapping changes without an entry in the history, under its author's name, that gives the store,
@@ -55,6 +74,9 @@ that they were the last to send, whatever the role, and any that have no known s
 - Nobody gains or loses a store without an entry under the acting chief's name. It gives the store
   and the name that the person had until then, and never their address. A deleted store's one entry
   covers its specialists.
+- No book's subjects change, even in their order, and no book is deleted, without an entry that gives
+  its ISBN, its title and its subjects before and after.
+- A confirmed batch has one entry, with its store and the number of books that were recorded.
 - History is never rewritten.
 
 ## Other rules
@@ -68,7 +90,11 @@ that they were the last to send, whatever the role, and any that have no known s
   picking a subject or a category, and in a search of a store's map.
 - An older code keeps its invisible characters until its row is edited, and counts as taken without
   them. If it has a clean twin, a paste means the twin, and an edit has to give it another code.
- up to 20 subjects. It isn't saved, and its link always gives today's answer.
+- A lookup has up to 20 subjects, and its link always gives today's answer. It's only kept if someone
+  saves it as a book.
+- An ISBN may be typed with any kind of hyphen, dash or space, with wide digits, and with any character
+  that Unicode calls ignorable, such as a direction mark. A title is trimmed, and can't be blank.
+- A search of the books finds part of an ISBN, typed in any of those ways, or every word in a title.
 - A gap is either a whole branch in which nothing is mapped, or one heading that gets nothing though
   something beneath it is mapped.
 - A mapping keeps a retired category until someone removes it, so restoring the category undoes the
@@ -79,14 +105,21 @@ that they were the last to send, whatever the role, and any that have no known s
   second invitation.
 - Someone who has only been invited as a chief counts as one, so disabling them or editing their role
   also withdraws the invitations that have no known sender.
-- The history leaves out roles, invitations, additions, deleted categories, and a subject's or a
-  store's new name or code.
+- The history leaves out roles, invitations, additions, deleted categories, a subject's or a store's
+  new name or code, a book's new title, and a batch that's only made or discarded. If one save changes
+  a book's title and its subjects, the entry has the new title. Every entry is shown whole.
 - One bad row stops all of a paste. Columns beyond those that it asks for are ignored.
 - A paste changes no saved row. It lists each skipped row's name, English name or broader subject
   that differs from what's saved, in row order, in a dialog that stays until it's closed. An empty
   cell is no difference. Names are compared exactly, once trimmed, and broader subjects by code, even
   if no subject has the pasted one.
+- A pasted book needs an ISBN that no row above it has, a title, and at most 20 different subjects,
+  which all exist. A saved one is skipped, and listed if its title or its subjects or their order
+  differ. Only a saved one may have no subjects, which is no difference.
+- A batch counts its deleted books apart from those that have other codes now, and its file keeps them.
+- A batch's file has English headings and the official names. A cell only gets an apostrophe if it
+  starts with =, +, - or @.
 - A dialog doesn't ask before it drops what was entered. Escape acts as Cancel.
-- Copying and downloading give the official names, in either language. The download's headings are
-  in English, and it puts an apostrophe before a code that a spreadsheet might alter.
+- Copying and downloading give the official names, in either language. A store's map has its
+  headings in English, and puts an apostrophe before a code that a spreadsheet might alter.
 - The sample can only be loaded while there are no subjects or stores. Its stores are made up.

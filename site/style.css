@@ -114,6 +114,9 @@ del.tag { border-color: transparent; background: none; color: var(--muted-foregr
 @media screen { .gaps .list { max-height: 32rem; overflow: auto } }
 .gap a { color: inherit; text-decoration: none }
 
+/* History. The look would cut a list's small print to one line. */
+.history .named > * { overflow: visible; white-space: normal }
+
 /* Signing in */
 .entrance { max-width: 28rem; padding-top: 12vh }
 .sign-in { width: 100% }

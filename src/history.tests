@@ -170,3 +170,24 @@ test "a deleted subject's one entry lists the mappings that went with it" {
     expect shown[3..] == earlier
   })
 }
+
+test "a long entry is shown whole, on a desktop and on a phone" {
+  set_time_limit(2m)
+  play(() => {
+    ann = signed_in("chief")
+    store = add_store(ann, "The Cape Bookshop of Kaohsiung")
+    subject = add_subject(ann, "X", "Xianxia")
+    ids = List.filled_by(12, at => add_category(ann, store, "{1000 + at}", "Martial arts"))
+    map_to(ann, store, subject, ids + [add_category(ann, store, "W", "w".repeat(200))])
+    map_to(ann, store, subject, ids)
+    ann.send(Server.subjects.delete(Seen.of(heading_of(ann, subject))))
+
+    tab = ann.open_tab("/history")
+    tab.resize(each(375, 1280), 800)
+    for line in ["1) .named > span", "1) small", "2) .named > span", "2) small"] {
+      expect not tab.overflows_horizontally(css(".history li:nth-child({line}"))
+    }
+
+    expect not tab.overflows_horizontally(css("html"))
+  })
+}

@@ -36,6 +36,7 @@ test "only the chief can tell what someone's email address is" with scenarios {
 
 const only_for_chiefs = """
   /_calls/people/* /_calls/subjects/* /_calls/stores/* /_calls/pasting/add_subjects /_calls/sample/*
+  /_calls/books/delete
   except /_calls/subjects/outline /_calls/subjects/one /_calls/stores/list /_calls/stores/one
   """
 

@@ -20,6 +20,8 @@ pub type Event =
   | assigned(store: Label, user_id: Text, name: Text)
   | unassigned(store: Label, user_id: Text, name: Text)
   | deleted_mapped_subject(subject: Label, mappings: List<LostMapping>)
+  | changed_book(isbn: Text, title: Text, before: List<Label>, after: List<Label>)
+  | deleted_book(isbn: Text, title: Text, subjects: List<Label>)
 
 pub data LostMapping { store: Label, categories: List<Label> }
 

@@ -14,7 +14,7 @@ with scenarios, test_tabs
 // A new house starts with this entry.
 const gave_jd = "Chief cataloger gave the store JD (JD) to wei"
 
-fn lines(client: TestClient) -> List<Text> {
+pub fn lines(client: TestClient) -> List<Text> {
   client.open_tab("/history").texts(css(".history .named > *"))
 }
 

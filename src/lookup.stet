@@ -1,7 +1,7 @@
 // Looks up a book's categories in every store.
 import calls
 import server/backend { User }
-import ../share/books { max_subjects }
+import ../share/book_limits { max_subjects }
 import ../share/labels { Label }
 import ./brief
 import ./categories { Category, category }

@@ -142,6 +142,32 @@ fn lost_mappings(db: State, subject_id: Text) -> List<LostMapping> {
   })
 }
 
+// A new book needs no entry, and nor does a new title.
+pub fn books(before: State, after: State) -> Bool {
+  after.books.all_changes(before.books, (isbn, old_row, new_row) => {
+    was = old_row else return true
+    earlier = subject_labels(before, was.subject_ids)
+    wanted: Event = match new_row {
+      some(now) if now.id == was.id => {
+        if now.subject_ids == was.subject_ids { return true }
+        :changed_book(isbn, now.title, earlier, subject_labels(after, now.subject_ids))
+      }
+      else => :deleted_book(isbn, was.title, earlier)
+    }
+
+    has_new_entry(before, after, wanted)
+  })
+}
+
+pub fn subject_labels(db: State, ids: [Text]) -> List<Label> {
+  claim if every id in ids { db.subjects.row(id) is not none } {
+    result.size == ids.size
+      and every i in 0..ids.size { db.subjects.row(ids[i])?.label == result[i] }
+  }
+
+  ids.filter_map(id => db.subjects.get(id)?.label)
+}
+
 fn subject_label(db: State, id: Text?) -> Label? { db.subjects.get(try id)?.label }
 
 fn has_new_entry(before: State, after: State, event: Event) -> Bool {

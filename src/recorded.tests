@@ -1,5 +1,8 @@
 // Each edit is allowed with the right entry, and refused with any number of nearly right ones.
-import ./state { Category, Store, label, map, mapped, refusal, store_row, subject_row }
+import ./state {
+  Category, Store, book_row, first_isbn, house_with_book, label, map, mapped, refusal, refusal_in,
+  store_row, subject_row,
+}
 
 fn expect_entry(rule: Str, right: Event, wrong: [Event], make_edit: fn(edit State)) {
   expect refusal(:chief, [right], make_edit) is none
@@ -149,4 +152,27 @@ test "a deleted subject's entry has just the stores that mapped it, and their ca
   })
 
   expect if event == right { outcome is none } else { outcome == rule }
+}
+
+test "a book's entry has its ISBN, its title, and its subjects before and after" {
+  rule = "no book gets other subjects or is deleted without an entry that says so"
+  (before, fiction, wuxia) = (house_with_book(), label("F"), label("F1"))
+  wrong: List<Event> = [
+    :changed_book("9787000000025", "星海", [wuxia], [fiction, wuxia]),
+    :changed_book(first_isbn, "江湖", [wuxia], [fiction, wuxia]),
+    :changed_book(first_isbn, "星海", [fiction], [fiction, wuxia]),
+    :changed_book(first_isbn, "星海", [wuxia], [wuxia, fiction]),
+    :deleted_book("9787000000025", "星海", [wuxia]),
+    :deleted_book(first_isbn, "江湖", [wuxia]),
+    :deleted_book(first_isbn, "星海", []),
+  ]
+
+  changed = Event.changed_book(first_isbn, "星海", [wuxia], [fiction, wuxia])
+  edited = book_row(["fiction", "wuxia"])
+  expect refusal_in(before, :chief, [changed], db => db.books.put(first_isbn, edited)) is none
+  expect refusal_in(before, :chief, wrong, db => db.books.put(first_isbn, edited)) == rule
+
+  deleted = Event.deleted_book(first_isbn, "星海", [wuxia])
+  expect refusal_in(before, :chief, [deleted], db => db.books.remove(first_isbn)) is none
+  expect refusal_in(before, :chief, wrong + [changed], db => db.books.remove(first_isbn)) == rule
 }

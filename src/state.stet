@@ -3,8 +3,10 @@
 import server/members
 import server/saved_state
 import server/store
+import ../share/book_limits { Title, max_subjects }
 import ../share/labels { Label, text_key, visible_key }
 import ./history { Event }
+import ./isbn { is_valid }
 import ./limits
 import ./recorded
 import ./roles { Role }
@@ -78,6 +80,20 @@ pub MappingIndexes is store.Indexes<InStore, Mapping> {
   }
 }
 
+// A book's key is its ISBN. `id` tells it from an earlier one that had that ISBN and was deleted.
+pub data Book { id: Text, title: Title, subject_ids: List<Text> }
+pub data BookIndexes { subject: store.Index<Text> }
+
+pub BookIndexes is store.Indexes<Text, Book> {
+  fn add_keys(edit self, _isbn: Text, book: Book) {
+    claim every id: Text {
+      @subject.has(id) == ((old @subject).has(id) or book.subject_ids.has(id))
+    }
+
+    for id in book.subject_ids { @subject.add(id) }
+  }
+}
+
 pub data HistoryEntry { at: Moment, author_id: Text, event: Event }
 
 // Everyone who is signed in may read all of these rows, so none is private.
@@ -93,6 +109,8 @@ pub type State {
   // By the id of someone who hasn't accepted yet, the id of the chief who last invited them. An
   // invitation from before this was kept has no row.
   pub inviters: store.Table<Text, Text> = store.Table(),
+
+  pub books: store.Table<Text, Book, store.InMemory, BookIndexes> = store.Table(),
 }
 
 pub State is store.Tables
@@ -150,7 +168,8 @@ pub State is saved_state.Stored {
   // This runs after every change, whichever mutation made it. If a rule is broken, nothing is
   // saved.
   fn rules(before: State, after: State, edit tx: saved_state.Tx) {
-    State { names, subjects, stores, categories, mappings, history: entries, inviters } = after
+    State { names, subjects, stores, categories, mappings, history: entries, inviters, books } =
+      after
     is_chief = tx.role >= Role.chief.rank()
 
     only_own_name = names.all_changes(before.names, (user_id, _, _) => user_id == tx.user_id)
@@ -277,6 +296,17 @@ pub State is saved_state.Stored {
     )
     proved require kept_moved
 
+    none_deleted =
+      books.all_changes(before.books, (_, was, now) => was is none or now?.id == was?.id)
+    kept_books = tx.keeps_rule("only the chief cataloger deletes a book", is_chief or none_deleted)
+    proved require kept_books
+
+    kept_filed = tx.keeps_rule(
+      "no book gets other subjects or is deleted without an entry that says so",
+      recorded.books(before, after),
+    )
+    proved require kept_filed
+
     only_adds_own = entries.all_changes(
       before.history,
       (_, earlier, entry) => earlier is none and entry?.author_id == tx.user_id,
@@ -288,7 +318,7 @@ pub State is saved_state.Stored {
 
   // These hold of all the rows, so a release also tests them on the rows that it starts with.
   fn invariants(before: State, after: State, edit checks: saved_state.Checks) {
-    State { subjects, stores, categories, mappings, .. } = after
+    State { subjects, stores, categories, mappings, books, .. } = after
 
     is_tree = subjects.all_changes(before.subjects, (id, _, _) => {
       if subjects.has(id) {
@@ -325,6 +355,23 @@ pub State is saved_state.Stored {
         (key, _, row) => row is not none or mappings.count_by(it => it.category, key.1) == 0,
       )
     checks.guard_rule("no mapping outlives its subject or its categories", none_left)
+
+    are_well_formed = books.all_changes(before.books, (isbn, _, row) => {
+      ids = row?.subject_ids else return true
+      is_valid(isbn) and 1 <= ids.size <= max_subjects and Set.of(ids).size == ids.size
+    })
+
+    checks.guard_rule("a book has a valid ISBN and 1 to 20 subjects, each once", are_well_formed)
+
+    have_subjects = books.all_changes(before.books, (_, _, row) => {
+      row is not some(book) or book.subject_ids.all(id => subjects.has(id))
+    })
+      and subjects.all_changes(
+        before.subjects,
+        (id, _, row) => row is not none or books.count_by(it => it.subject, id) == 0,
+      )
+    kept_subjects = checks.keeps_rule("a book's subjects exist", have_subjects)
+    proved require kept_subjects
 
     // The guards above already refuse all that this does, but the proof of a start can't follow
     // them.

@@ -44,7 +44,10 @@ fn small_house() -> State {
 
 // Wei makes an edit to the small house, and records these events. Returns the rule that refuses it.
 pub fn refusal(role: Role, events: [Event], make_edit: fn(edit State)) -> Text? {
-  before = small_house()
+  refusal_in(small_house(), role, events, make_edit)
+}
+
+pub fn refusal_in(before: State, role: Role, events: [Event], make_edit: fn(edit State)) -> Text? {
   var after = copy before, tx = saved_state.fake_tx("wei", Moment.epoch(), role.rank())
   for at, event in events { after.history.put("new {at}", entry_by("wei", event)) }
   make_edit(edit after)
@@ -238,4 +241,49 @@ test "history is never rewritten, or put in someone else's name" {
   expect refusal(:chief, [], db => db.history.remove("old")) == rule
   expect refusal(:chief, [], db => db.history.put("old", entry_by("wei"))) == rule
   expect refusal(:chief, [], db => db.history.put("new", entry_by("min"))) == rule
+}
+
+// ## Books
+
+pub const first_isbn = "9787000000018"
+const second_isbn = "9787000000025"
+
+pub fn book_row(subject_ids: List<Text>, id: Text = "book") -> Book {
+  Book { id, title: "星海", subject_ids }
+}
+
+// The small house has one book, about Wuxia.
+pub fn house_with_book() -> State {
+  var db = small_house()
+  db.books.put(first_isbn, book_row(["wuxia"]))
+  db
+}
+
+fn deleted_book() -> Event { :deleted_book(first_isbn, "星海", [label("F1")]) }
+
+test "only the chief cataloger deletes a book" (role: Role) {
+  outcome = unless(role is :chief, "only the chief cataloger deletes a book")
+  before = house_with_book()
+  expect refusal_in(before, role, [deleted_book()], db => db.books.remove(first_isbn)) == outcome
+  twin = book_row(["wuxia"], id: "twin")
+  expect refusal_in(before, role, [deleted_book()], db => db.books.put(first_isbn, twin)) == outcome
+  expect refusal_in(before, role, [], db => db.books.put(second_isbn, twin)) is none
+}
+
+test "a book has a valid ISBN and 1 to 20 subjects, each once" {
+  rule = "a book has a valid ISBN and 1 to 20 subjects, each once"
+  expect refusal(:chief, [], db => db.books.put("9787000000019", book_row(["wuxia"]))) == rule
+  expect refusal(:chief, [], db => db.books.put(first_isbn, book_row(["wuxia", "wuxia"]))) == rule
+  ids = List.filled_by(each(0, 1, 20, 21), at => "{at}")
+  expect refusal(:chief, [], db => {
+    for id in ids { db.subjects.put(id, subject_row(id)) }
+    db.books.put(first_isbn, book_row(ids))
+  }) == unless(ids.size is 1 | 20, rule)
+}
+
+test "a book's subjects exist" {
+  rule = "a book's subjects exist"
+  expect refusal(:chief, [], db => db.books.put(first_isbn, book_row(["wuxia", "gone"]))) == rule
+  events: List<Event> = [:deleted_subject(label("F1"))]
+  expect refusal_in(house_with_book(), :chief, events, db => db.subjects.remove("wuxia")) == rule
 }

@@ -106,6 +106,16 @@ export mutation delete(_chief: Staff, edit db: State, edit tx: Tx, seen: Seen<He
   id = seen.value.id
   saved = db.subjects.get(id) else return
   seen.check_unchanged(Heading(db, id, saved))
+  book_count = db.books.count_by(it => it.subject, id)
+  if book_count == 1 {
+    fail calls.invalid("1 book has this subject, so it can't be deleted.")
+  }
+
+  if book_count > 1 {
+    fail calls.invalid(`{count} books have this subject, so it can't be deleted.`)
+      .with_value("count", "{book_count}")
+  }
+
   if tree.has_children(db, id) {
     fail calls.invalid("Move or delete its narrower subjects first.")
   }

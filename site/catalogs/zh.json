@@ -78,6 +78,8 @@
   "site/src/words.Words.deleted_subject: deleted the subject {subject}": "删除了主题“{subject}”",
   "site/src/words.Words.deleted_store: deleted the store {store}": "删除了书店“{store}”",
   "site/src/words.Words.loaded_sample: loaded the sample": "载入了示例数据",
+  "site/src/words.Words.changed_book: changed the subjects of {title} ({isbn}) to {names}": "将《{title}》（{isbn}）的主题改为{names}",
+  "site/src/words.Words.deleted_book: deleted the book {title} ({isbn})": "删除了图书《{title}》（{isbn}）",
   "document: Category Crosswalk": "书店分类对照表",
   "text: This isn't valid.": "输入无效。",
   "text: Enter a whole number.": "请输入整数。",
@@ -353,5 +355,13 @@
   "text: You've already been invited. To choose a password, open the link in your invitation. If that's lost or has expired, ask to be invited again.": "您已收到邀请，请打开其中的链接设置密码。若链接丢失或过期，请申请重新邀请。",
   "text: Your account has been created. Please sign in.": "账号已创建，请登录。",
   "text: “{name}” has been retired. Choose another category.": "“{name}”已停用，请选择其他分类。",
-  "text: You don't have permission to do that.": "您没有权限执行此操作。"
+  "text: You don't have permission to do that.": "您没有权限执行此操作。",
+  "text: Enter a one-line title of up to 200 characters.": "请输入书名，限一行，最多 200 个字符。",
+  "text: That book has been deleted.": "该图书已被删除。",
+  "text: Enter 13 digits that start with 978 or 979.": "请输入以 978 或 979 开头的 13 位数字。",
+  "text: That ISBN's check digit is wrong. Look for a slip.": "ISBN 的校验位不正确，请核对。",
+  "text: Another book has that ISBN.": "已有图书使用该 ISBN。",
+  "text: Choose at least one subject.": "请至少选择一个主题。",
+  "text: 1 book has this subject, so it can't be deleted.": "有 1 本图书使用此主题，因此不能删除。",
+  "text: {count} books have this subject, so it can't be deleted.": "有 {count} 本图书使用此主题，因此不能删除。"
 }

@@ -4,7 +4,7 @@ import icons { Icon }
 import messages { translate }
 import extra/sortable { Sortable }
 import widgets/combobox { Combobox }
-import ../../share/books { max_subjects }
+import ../../share/book_limits { max_subjects }
 import ../../src/lookup { Answer, BookSubject }
 import ./layout { IconButton }
 import ./names { FullName, name_of, trail }

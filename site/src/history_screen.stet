@@ -39,7 +39,10 @@ view EntryRow(entry: Entry) {
     <Avatar name={entry.author}/>
     <div class="named">
       <span><strong>{entry.author}</strong> " {describe(entry.event)}"</span>
-      if entry.event is :mapped(_, _, earlier, _) and not earlier.is_empty() {
+      if entry.event is :mapped(_, _, earlier, _)
+            | :changed_book(_, _, earlier, _)
+            | :deleted_book(_, _, earlier)
+          and not earlier.is_empty() {
         <small class="trail">{say(:it_was(names_of(earlier)))}</small>
       }
       if entry.event is :deleted_mapped_subject(_, mappings) {
@@ -71,6 +74,8 @@ fn describe(event: Event) -> Text {
     :deleted_subject(subject) | :deleted_mapped_subject(subject, _) =>
       :deleted_subject(name_and_code(subject))
     :deleted_store(store) => :deleted_store(name_and_code(store))
+    :changed_book(isbn, title, _, after) => :changed_book(title, isbn, names_of(after))
+    :deleted_book(isbn, title, _) => :deleted_book(title, isbn)
     :loaded_sample => :loaded_sample
   })
 }

@@ -1,0 +1,185 @@
+import tasks
+import test_tabs
+import server/scenarios { TestClient }
+import ./history { lines }
+import ./main { play }
+import ./people { invited }
+import ./sample { chief_with_sample, store_coded, subject_coded }
+import ./stores { assign }
+import ./subjects { heading_of }
+
+with scenarios, test_tabs
+
+pub const xinghai = "9787000000018"
+pub const jianghu = "9787000000025"
+pub const yuanxing = "9787000000032"
+pub const chahua = "9787000000049"
+
+// Ann is the chief, Wei is the specialist of CB alone, and Bo is a colleague.
+pub data Press { ann: TestClient, wei: TestClient, bo: TestClient, cb: Text, gb: Text }
+
+// Loads the sample, to which Bo adds three books.
+pub fn new_press() -> Press {
+  (ann, (wei, wei_id), (bo, _)) = (chief_with_sample(), invited("wei", :specialist), invited("bo"))
+  (cb, gb) = (store_coded(ann, "CB"), store_coded(ann, "GB"))
+  assign(ann, cb, [wei_id])
+  add_book(bo, jianghu, "江湖", "A12")
+  add_book(bo, yuanxing, "远行", "F2")
+  add_book(bo, xinghai, "星海", "A111 D1")
+  Press { ann, wei, bo, cb, gb }
+}
+
+// `codes` has the subjects' codes, with spaces between them.
+pub fn details_of(client: TestClient, title: Str, codes: Str) -> Details {
+  Details { title, subject_ids: codes.words().list().map(code => subject_coded(client, code)) }
+}
+
+pub fn add_book(client: TestClient, isbn: Str, title: Str, codes: Str) -> ignorable Text {
+  client.send(Server.books.add(isbn, details_of(client, title, codes)))
+}
+
+pub fn saved_book(client: TestClient, isbn: Str) -> Book { client.send(Server.books.one(isbn)) }
+
+// The call that an editor would send, if it were opened now.
+fn editing(client: TestClient, isbn: Str, title: Str, codes: Str) -> calls.ExportCall<Details> {
+  change = Edit.of(saved_book(client, isbn).details, details_of(client, title, codes))
+  Server.books.update(isbn, change)
+}
+
+pub fn edit_book(client: TestClient, isbn: Str, title: Str, codes: Str) {
+  _ = client.send(editing(client, isbn, title, codes))
+}
+
+pub fn delete_book(client: TestClient, isbn: Str) {
+  client.send(Server.books.delete(Seen.of(saved_book(client, isbn))))
+}
+
+test "a new book needs a right ISBN of its own, and a subject" {
+  play(() => {
+    bo = new_press().bo
+    for (isbn, codes, complaint) in [
+      ("978-7-000-00001-8", "F11", "Another book has that ISBN."),
+      ("９７８－７－０００－００００１－８", "F11", "Another book has that ISBN."),
+      ("9787000000019", "F11", "That ISBN's check digit is wrong. Look for a slip."),
+      ("9777000000019", "F11", "Enter 13 digits that start with 978 or 979."),
+      ("978-7-000-00004-9", "", "Choose at least one subject."),
+    ] {
+      expect add_book(bo, isbn, "茶话", codes) fails e and e.message == complaint
+    }
+
+    expect add_book(bo, "978-7-000-00004-9", "　茶话 ", "F11") == chahua
+    expect saved_book(bo, chahua).details == details_of(bo, "茶话", "F11")
+  })
+}
+
+test "a title is one line of up to 200 characters" {
+  expect Title.of("书".repeat(200)) is not none
+  expect Title.of(each("", "\u{3000}", "书".repeat(201), "星\n海", "星\t海")) is none
+}
+
+test "a book has at most 20 subjects that exist, in order, not counting repeats" {
+  play(() => {
+    bo = new_press().bo
+    ids = bo.send(Server.subjects.outline()).map(it => it.id).reversed()
+    expect bo.send(Server.books.add(chahua, Details {
+      title: "茶话",
+      subject_ids: ids[..21],
+    })) fails e and e.message == "That's too many subjects for one book."
+
+    expect bo.send(Server.books.add(chahua, Details {
+      title: "茶话",
+      subject_ids: ["gone"],
+    })) fails e and e.message == "That subject has been deleted."
+
+    _ = bo.send(Server.books.add(chahua, Details {
+      title: "茶话",
+      subject_ids: ids[..20] + ids[..3],
+    }))
+
+    expect saved_book(bo, chahua).details.subject_ids == ids[..20]
+  })
+}
+
+test "a subject can't be deleted until no book has it" {
+  play(() => {
+    Press { ann, bo, .. } = new_press()
+    deleting = Server.subjects.delete(Seen.of(heading_of(ann, subject_coded(ann, "A12"))))
+    expect ann.send(deleting) fails e
+      and e.message == "1 book has this subject, so it can't be deleted."
+    add_book(bo, chahua, "茶话", "F11 A12")
+    expect ann.send(deleting) fails e
+      and e.message == "2 books have this subject, so it can't be deleted."
+
+    delete_book(ann, chahua)
+    edit_book(bo, jianghu, "江湖", "A13")
+    expect lines(ann)[..4] == [
+      "bo changed the subjects of 江湖 (9787000000025) to Historical fiction (A13)",
+      "Before: Wuxia (A12)",
+      "Chief cataloger deleted the book 茶话 (9787000000049)",
+      "Before: Tea culture (F11) · Wuxia (A12)",
+    ]
+    ann.send(deleting)
+  })
+}
+
+test "the history has a new order of subjects, and not a new title" {
+  play(() => {
+    bo = new_press().bo
+    earlier = lines(bo)
+    edit_book(bo, xinghai, "星河", "A111 D1 A111")
+    expect lines(bo) == earlier and saved_book(bo, xinghai).details.title == "星河"
+    edit_book(bo, xinghai, "星空", "D1 A111")
+    expect lines(bo)[0]
+      == "bo changed the subjects of 星空 (9787000000018) to Astronomy (D1) · Hard science fiction (A111)"
+  })
+}
+
+test "only a chief deletes a book, and only as they saw it" {
+  play(() => {
+    Press { ann, wei, bo, .. } = new_press()
+    for client in [wei, copy bo] {
+      expect delete_book(client, xinghai) fails e and e.kind is :forbidden
+    }
+
+    deleting = Server.books.delete(Seen.of(saved_book(ann, xinghai)))
+    edit_book(bo, xinghai, "星海", "D1")
+    expect ann.send(deleting) fails e and e.code == "changed_elsewhere"
+    delete_book(ann, xinghai)
+    expect saved_book(bo, xinghai) fails e and e.kind is :not_found
+
+    add_book(bo, xinghai, "星海", "A111 D1")
+    expect ann.send(deleting) fails e and e.code == "changed_elsewhere"
+  })
+}
+
+// Sends both calls at once, expects just one to be accepted, and returns which.
+pub fn race<A: Owned, B: Owned>(
+  first: (TestClient, calls.ExportCall<A>),
+  second: (TestClient, calls.ExportCall<B>),
+) -> Int {
+  replies = simulate(only: [], () => tasks.map_index(2, i => {
+    if i == 0 { first.0.post_call(first.1) } else { second.0.post_call(second.1) }
+  }))
+
+  winner = replies.find_where(reply => reply.status() == 200) else panic("neither was accepted")
+  expect 400 <= replies[1 - winner].status() < 500
+  winner
+}
+
+test "of two edits of a book at once, only one is saved" {
+  play(() => {
+    Press { wei, bo, .. } = new_press()
+    winner =
+      race((wei, editing(wei, jianghu, "江湖", "A13")), (bo, editing(bo, jianghu, "武林", "A12")))
+    expect saved_book(bo, jianghu).details
+      == if winner == 0 { details_of(bo, "江湖", "A13") } else { details_of(bo, "武林", "A12") }
+  })
+}
+
+test "a subject isn't deleted just as a book is given it" {
+  play(() => {
+    Press { ann, bo, .. } = new_press()
+    deleting = Server.subjects.delete(Seen.of(heading_of(ann, subject_coded(ann, "A13"))))
+    _ = race((ann, deleting), (bo, editing(bo, jianghu, "江湖", "A13")))
+  })
+}

@@ -3,6 +3,7 @@ import calls { Edit, Seen }
 import unicode
 import server/backend { Staff, Tx, User }
 import ../share/book_limits { Title, max_subjects }
+import ../share/labels { visible_key }
 import ./crosswalk { keeps_order }
 import ./history
 import ./isbn { cleaned, has_right_form, is_valid }
@@ -24,6 +25,19 @@ pub fn book(db: State, isbn: Str) -> Book {
 }
 
 export query one(_user: User, db: State, isbn: Text) -> Book { book(db, isbn) }
+
+// Finds a book by any part of its ISBN, or by words that are all in its title.
+pub type Search { digits: Text, words: Text }
+
+pub fn Search.new(typed: Str) -> Search {
+  Search { digits: cleaned(typed), words: visible_key(typed) }
+}
+
+pub fn Search.finds(self, isbn: Str, title: Str) -> Bool {
+  if @words.is_empty() or (not @digits.is_empty() and isbn.contains(@digits)) { return true }
+  text = visible_key(title)
+  @words.words().all(word => text.contains(word))
+}
 
 // A book has the title that was entered, and those subjects in that order, once each.
 spec fn is_saved_as(saved: state.Book, asked: Details) -> Bool {

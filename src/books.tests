@@ -183,3 +183,10 @@ test "a subject isn't deleted just as a book is given it" {
     _ = race((ann, deleting), (bo, editing(bo, jianghu, "江湖", "A13")))
   })
 }
+
+test "a search finds part of an ISBN, however it's typed, or all of some words in a title" {
+  finds =
+    each("", " ", "978-7-000-00004-9", "０００４ ９", "茶", "TEA 茶话", "ｔｅａ\u{200b}", "1984")
+  expect Search(finds).finds(chahua, "茶话 Tea in 1984")
+  expect not Search(each("-", "9787000000018", "茶 coffee")).finds(chahua, "茶话 Tea in 1984")
+}

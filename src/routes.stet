@@ -15,6 +15,7 @@ import ./reset
 import ./sample
 import ./spreadsheet
 import ./state { database }
+import ./statuses
 import ./store_map
 import ./stores
 import ./subjects
@@ -40,6 +41,7 @@ pub fn add(edit router: backend.Router) {
   reset.add_routes(edit router)
   sample.add_routes(edit router)
   spreadsheet.add_routes(edit router)
+  statuses.add_routes(edit router)
   store_map.add_routes(edit router)
   stores.add_routes(edit router)
   subjects.add_routes(edit router)

@@ -94,6 +94,9 @@ pub BookIndexes is store.Indexes<Text, Book> {
   }
 }
 
+// The codes that a store was last sent for a book. Its key is the store and the ISBN.
+pub data Sending { codes: List<Text> }
+
 pub data HistoryEntry { at: Moment, author_id: Text, event: Event }
 
 // Everyone who is signed in may read all of these rows, so none is private.
@@ -111,6 +114,7 @@ pub type State {
   pub inviters: store.Table<Text, Text> = store.Table(),
 
   pub books: store.Table<Text, Book, store.InMemory, BookIndexes> = store.Table(),
+  pub sendings: store.Table<InStore, Sending> = store.Table(),
 }
 
 pub State is store.Tables
@@ -168,7 +172,7 @@ pub State is saved_state.Stored {
   // This runs after every change, whichever mutation made it. If a rule is broken, nothing is
   // saved.
   fn rules(before: State, after: State, edit tx: saved_state.Tx) {
-    State { names, subjects, stores, categories, mappings, history: entries, inviters, books } =
+    State { names, subjects, stores, categories, mappings, history: entries, inviters, books, sendings: _ } =
       after
     is_chief = tx.role >= Role.chief.rank()
 

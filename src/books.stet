@@ -108,6 +108,7 @@ export mutation delete(_chief: Staff, edit db: State, edit tx: Tx, seen: Seen<Bo
   seen.check_unchanged(book(db, isbn))
   subjects = recorded.subject_labels(db, saved.subject_ids)
   history.record(edit db, edit tx, :deleted_book(isbn, saved.title, subjects))
+  for store_id in db.stores.all().keys() { db.sendings.remove((store_id, isbn)) }
   db.books.remove(isbn)
 }
 

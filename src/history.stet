@@ -22,6 +22,7 @@ pub type Event =
   | deleted_mapped_subject(subject: Label, mappings: List<LostMapping>)
   | changed_book(isbn: Text, title: Text, before: List<Label>, after: List<Label>)
   | deleted_book(isbn: Text, title: Text, subjects: List<Label>)
+  | sent_batch(store: Label, count: Int)
 
 pub data LostMapping { store: Label, categories: List<Label> }
 

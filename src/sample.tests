@@ -1,6 +1,7 @@
 import test_tabs { css }
 import server/scenarios { TestClient }
 import ./account { signed_in }
+import ./categories
 import ./main { play }
 import ./people { invited }
 import ./stores
@@ -20,6 +21,11 @@ pub fn subject_coded(client: TestClient, code: Str) -> Text {
 pub fn store_coded(client: TestClient, code: Str) -> Text {
   client.send(Server.stores.list()).first_where(it => it.settings.label.code == code)?.id
     else panic("there's no such store")
+}
+
+pub fn category_coded(client: TestClient, store_id: Str, code: Str) -> Text {
+  client.send(Server.categories.list(store_id)).first_where(it => it.label.code == code)?.id
+    else panic("there's no such category")
 }
 
 test "only the chief loads the sample, and only into an empty app" with scenarios {

@@ -97,6 +97,15 @@ pub BookIndexes is store.Indexes<Text, Book> {
 // The codes that a store was last sent for a book. Its key is the store and the ISBN.
 pub data Sending { codes: List<Text> }
 
+// A store's open batch. Its key is the store.
+pub data Batch { id: Text, made_at: Moment, author_id: Text }
+
+// A book as it was when its batch was made. Its key is the store and the ISBN.
+pub data BatchBook { book_id: Text, title: Text, categories: List<Listed> }
+pub data Listed { code: Text, name: Text }
+
+pub fn BatchBook.codes(self) -> List<Text> { @categories.map(it => it.code) }
+
 pub data HistoryEntry { at: Moment, author_id: Text, event: Event }
 
 // Everyone who is signed in may read all of these rows, so none is private.
@@ -115,6 +124,8 @@ pub type State {
 
   pub books: store.Table<Text, Book, store.InMemory, BookIndexes> = store.Table(),
   pub sendings: store.Table<InStore, Sending> = store.Table(),
+  pub batches: store.Table<Text, Batch> = store.Table(),
+  pub batch_books: store.Table<InStore, BatchBook> = store.Table(),
 }
 
 pub State is store.Tables
@@ -153,6 +164,12 @@ pub fn State.is_active(self, store_id: Str, category_id: Str) -> Bool {
   @categories.get((store_id, category_id)) is some(category) and not category.is_retired
 }
 
+// Returns a batch's book as it is now, or none if it's been deleted.
+pub fn State.book_behind(self, isbn: Str, listed: BatchBook) -> Book? {
+  book = try @books.get(isbn)
+  if book.id == listed.book_id { book } else { none }
+}
+
 pub const database = saved_state.Database<State>.new()
 
 // Users sign in with an email address that they've shown is theirs. Their session is in a cookie.
@@ -172,7 +189,7 @@ pub State is saved_state.Stored {
   // This runs after every change, whichever mutation made it. If a rule is broken, nothing is
   // saved.
   fn rules(before: State, after: State, edit tx: saved_state.Tx) {
-    State { names, subjects, stores, categories, mappings, history: entries, inviters, books, sendings: _ } =
+    State { names, subjects, stores, categories, mappings, history: entries, inviters, books, sendings: _, batches: _, batch_books: _ } =
       after
     is_chief = tx.role >= Role.chief.rank()
 

@@ -7,6 +7,7 @@ import server/backend { Staff, Tx, User }
 import ../share/labels { Label }
 import ./access
 import ./account
+import ./batches
 import ./history { Event }
 import ./roles
 import ./state { Cap, InStore, State, Store }
@@ -108,8 +109,8 @@ fn record_assignments(edit db: State, edit tx: Tx, was: [Text], store: Store) {
   history.record_each(edit db, edit tx, losses + gains)
 }
 
-// All that's lost if a store is deleted. Its categories and mappings could be too many to send
-// back, so `digest` stands for them.
+// All that's lost if a store is deleted. Its categories, mappings and sendings could be too many to
+// send back, so `digest` stands for them, and for its batch.
 pub data Contents { settings: Settings, digest: Text }
 
 fn Contents.new(db: State, id: Str, saved: Store) -> Contents {
@@ -118,7 +119,9 @@ fn Contents.new(db: State, id: Str, saved: Store) -> Contents {
   })
 
   mappings = db.mappings.all().under(id).to_list().map(((key, row)) => (key.1, row.category_ids))
-  digest = codec.hex(sha256.sha256(json.encode((categories, mappings))))
+  sendings = db.sendings.all().under(id).to_list().map(((key, row)) => (key.1, row.codes))
+  batch_id = db.batches.get(id)?.id
+  digest = codec.hex(sha256.sha256(json.encode((categories, mappings, sendings, batch_id))))
   Contents { settings: Settings(saved), digest }
 }
 
@@ -144,6 +147,8 @@ export mutation delete(_chief: Staff, edit db: State, edit tx: Tx, id: Text, see
   seen.check_unchanged(Contents(db, id, saved))
   _ = db.mappings.remove_range(:under(id))
   _ = db.categories.remove_range(:under(id))
+  _ = db.sendings.remove_range(:under(id))
+  batches.remove(edit db, id)
   db.stores.remove(id)
   history.record(edit db, edit tx, :deleted_store(saved.label))
 }

@@ -80,6 +80,7 @@
   "site/src/words.Words.loaded_sample: loaded the sample": "载入了示例数据",
   "site/src/words.Words.changed_book: changed the subjects of {title} ({isbn}) to {names}": "将《{title}》（{isbn}）的主题改为{names}",
   "site/src/words.Words.deleted_book: deleted the book {title} ({isbn})": "删除了图书《{title}》（{isbn}）",
+  "site/src/words.Words.sent_batch: sent {store} {count, plural, one {# book} other {# books}}": "向{store}发送了 {count, number} 本图书",
   "document: Category Crosswalk": "书店分类对照表",
   "text: This isn't valid.": "输入无效。",
   "text: Enter a whole number.": "请输入整数。",
@@ -282,7 +283,7 @@
   "text: Delete store": "删除书店",
   "text: Read only": "只读",
   "text: Store": "书店",
-  "text: All its categories and mappings go with it. This can't be undone.": "它的全部分类和映射将一并删除，且无法恢复。",
+  "text: Its categories, mappings, batch and records of what was sent all go with it. This can't be undone.": "它的全部分类、映射、批次和发送记录将一并删除，且无法恢复。",
   "text: Yours": "由您负责",
   "text: No specialist assigned": "未指派专员",
   "text: Where the house sells, and how much of its tree each store covers.": "本社的销售渠道，以及各书店对主题树的覆盖情况。",
@@ -363,5 +364,8 @@
   "text: Another book has that ISBN.": "已有图书使用该 ISBN。",
   "text: Choose at least one subject.": "请至少选择一个主题。",
   "text: 1 book has this subject, so it can't be deleted.": "有 1 本图书使用此主题，因此不能删除。",
-  "text: {count} books have this subject, so it can't be deleted.": "有 {count} 本图书使用此主题，因此不能删除。"
+  "text: {count} books have this subject, so it can't be deleted.": "有 {count} 本图书使用此主题，因此不能删除。",
+  "text: This store already has an open batch.": "这家书店已有一个未关闭的批次。",
+  "text: No book is due for this store.": "这家书店没有待发送的图书。",
+  "text: That batch has been closed.": "该批次已关闭。"
 }

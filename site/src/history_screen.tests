@@ -28,6 +28,7 @@ fn events_about(label: Label) -> List<Event> {
     :deleted_subject(label),
     :deleted_mapped_subject(label, []),
     :deleted_store(label),
+    :sent_batch(label, 2),
     :changed_book("9787000000018", "星海", [other], [label]),
     :changed_book(label.code, label.name, [other], [other]),
     :deleted_book(label.code, label.name, [other]),

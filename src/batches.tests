@@ -234,3 +234,20 @@ test "of two people who make or close a batch at once, only one does" {
     expect lines(ann).count(line => line.contains(" sent ")) == if was_sent { 1 } else { 0 }
   })
 }
+
+test "a batch is recorded whole and once, though the server crashes or its disk fails" {
+  set_time_limit(5m)
+  play(() => {
+    Press { wei, cb, .. } = new_press()
+    (call, same_call) =
+      (confirming(cb, make_batch(wei, cb)), wei.with_header("idempotency-key", "first"))
+    _ = simulate(() => same_call.post_call(call))
+    kill()
+    start([])
+    was_sent = wei.send(Server.batches.open(cb)) is none
+    expect standings(wei, cb)[..2].all(line => line.contains("up_to_date") == was_sent)
+    same_call.send(call)
+    expect standings(wei, cb)[..2].all(line => line.contains("up_to_date"))
+    expect lines(wei).count(line => line.contains(" sent ")) == 1
+  })
+}

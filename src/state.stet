@@ -5,6 +5,7 @@ import server/saved_state
 import server/store
 import ../share/book_limits { Title, max_subjects }
 import ../share/labels { Label, text_key, visible_key }
+import ./batch_rules
 import ./history { Event }
 import ./isbn { is_valid }
 import ./limits
@@ -189,7 +190,7 @@ pub State is saved_state.Stored {
   // This runs after every change, whichever mutation made it. If a rule is broken, nothing is
   // saved.
   fn rules(before: State, after: State, edit tx: saved_state.Tx) {
-    State { names, subjects, stores, categories, mappings, history: entries, inviters, books, sendings: _, batches: _, batch_books: _ } =
+    State { names, subjects, stores, categories, mappings, history: entries, inviters, books, sendings: _, batches, batch_books: _ } =
       after
     is_chief = tx.role >= Role.chief.rank()
 
@@ -328,6 +329,22 @@ pub State is saved_state.Stored {
     )
     proved require kept_filed
 
+    own_batches = batches.all_changes(before.batches, (id, _, _) => before.is_assigned(tx, id))
+    kept_batches = tx.keeps_rule(
+      "specialists make and close batches only for the stores assigned to them",
+      is_chief or own_batches,
+    )
+    proved require kept_batches
+
+    kept_fixed = tx.keeps_rule("an open batch never changes", batch_rules.keeps_batches(before, after))
+    proved require kept_fixed
+
+    kept_sent = tx.keeps_rule(
+      "only a confirmed batch is recorded as sent, and the record stays",
+      batch_rules.keeps_sendings(before, after),
+    )
+    proved require kept_sent
+
     only_adds_own = entries.all_changes(
       before.history,
       (_, earlier, entry) => earlier is none and entry?.author_id == tx.user_id,
@@ -393,6 +410,11 @@ pub State is saved_state.Stored {
       )
     kept_subjects = checks.keeps_rule("a book's subjects exist", have_subjects)
     proved require kept_subjects
+
+    checks.guard_rule(
+      "no sending or batch outlives what it belongs to",
+      batch_rules.have_owners(before, after),
+    )
 
     // The guards above already refuse all that this does, but the proof of a start can't follow
     // them.

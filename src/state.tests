@@ -59,7 +59,7 @@ pub fn broken_rule(before: State, after: State, edit tx: saved_state.Tx) -> Text
   tx.broken_rule.map(rule => "{rule}")
 }
 
-fn unless(is_allowed: Bool, rule: Text) -> Text? {
+pub fn unless(is_allowed: Bool, rule: Text) -> Text? {
   if is_allowed { none } else { rule }
 }
 

@@ -1,5 +1,6 @@
-// Gives many books their categories in one store. A lookup climbs the tree for each of its subjects,
-// which is too slow for thousands of books, so this first works out what every subject gets.
+// Gives many books their categories in one store. A lookup climbs the tree for each of its
+// subjects, which is too slow for thousands of books, so this first works out what every subject
+// gets.
 import ../share/labels { Label }
 import ./state { State }
 import ./tree { Node }
@@ -36,7 +37,9 @@ pub fn Offers.codes(self, subject_ids: [Text]) -> List<Text> {
   @chosen(subject_ids).map(id => @label(id).code)
 }
 
-fn Offers.label(self, id: Str) -> read Label { @labels.get(id) else panic("it's an active category") }
+fn Offers.label(self, id: Str) -> read Label {
+  @labels.get(id) else panic("it's an active category")
+}
 
 fn Offers.chosen(self, subject_ids: [Text]) -> List<Text> {
   var chosen = List<Text>()

@@ -1,21 +1,24 @@
-// Adds many subjects or categories at once, from rows that were copied out of a spreadsheet. A row
-// whose code is already saved is skipped, and is listed if it differs. One bad row stops the whole
-// paste.
+// Adds many subjects, categories or books at once, from rows that were copied out of a spreadsheet.
+// A row whose code or ISBN is already saved is skipped, and is listed if it differs. One bad row
+// stops the whole paste.
 import calls
 import unicode
 import extra/data_table/clipboard_text
 import server/backend { Staff, Tx }
+import ../share/book_limits { Title, max_subjects }
 import ../share/labels { Code, EnglishName, Label, Name, text_key, visible_key }
 import ./access
 import ./categories
+import ./crosswalk
+import ./isbn { cleaned, is_valid }
 import ./limits
-import ./state { Category, InStore, State, Subject }
+import ./state { Book, Category, InStore, State, Subject }
 import ./tree
 
-pub type Column = name | english | broader
+pub type Column = name | english | broader | title | subjects
 
-// A cell of a skipped row that isn't what's saved. A broader subject is given by its code, and
-// `saved` is empty if there's no English name or broader subject.
+// A cell of a skipped row that isn't what's saved. A subject is given by its code, and a book's
+// `code` is its ISBN. `saved` is empty if there's no English name or broader subject.
 pub data Difference { row: Int, code: Text, column: Column, saved: Text, pasted: Text }
 
 pub data Tally { added: Int, skipped: Int, differences: List<Difference> }
@@ -29,6 +32,26 @@ export mutation add_subjects(_chief: Staff, edit db: State, edit tx: Tx, rows: T
 export mutation add_categories(edit db: State, edit tx: Tx, store_id: Text, rows: Text) -> Tally {
   access.store_to_map(db, tx, store_id)
   insert_categories(edit db, edit tx, store_id, rows)
+}
+
+// The columns are an ISBN, a title, and then any number with a subject's code or nothing.
+export mutation add_books(edit db: State, edit tx: Tx, rows: Text) -> Tally {
+  claim every isbn: Text {
+    if (old db).books.row(isbn) is some(row) { db.books.row(isbn) == row }
+  }
+
+  lines = read_books(db, rows)
+  differences = lines.flat_map(line => book_differences(db, line))
+  new_lines = lines.filter(line => not db.books.has(line.isbn))
+  for line in new_lines {
+    db.books.insert(line.isbn, Book {
+      id: tx.new_id(),
+      title: line.title,
+      subject_ids: line.subject_ids,
+    })
+  }
+
+  Tally { added: new_lines.size, skipped: lines.size - new_lines.size, differences }
 }
 
 pub fn insert_subjects(edit db: State, edit tx: Tx, rows: Str) -> Tally {
@@ -114,14 +137,7 @@ fn read_lines(rows: Str) -> List<Line> {
     cells = List.filled_by(pasted.size, column => clean_cell(pasted[column], column))
     if cells.all(text => text.is_empty()) { continue }
 
-    // A stray quotation mark makes one cell of several rows, even in a column that isn't read.
-    if not cells.all(text => labels.is_one_line(text)) {
-      refusal = calls.invalid(
-        `Row {row} has a cell with a line break or a control character, or a stray quotation mark.`
-      )
-      fail refusal.with_value("row", "{number}")
-    }
-
+    check_one_line(cells, number)
     label = read_label(cells) else {
       refusal = calls.invalid(
         `Row {row} needs a code of up to 40 characters, a tab, and a name of up to 200.`
@@ -140,6 +156,16 @@ fn read_lines(rows: Str) -> List<Line> {
   lines
 }
 
+// A stray quotation mark makes one cell of several rows, even in a column that isn't read.
+fn check_one_line(cells: [Text], number: Int) {
+  if not cells.all(text => labels.is_one_line(text)) {
+    refusal = calls.invalid(
+      `Row {row} has a cell with a line break or a control character, or a stray quotation mark.`
+    )
+    fail refusal.with_value("row", "{number}")
+  }
+}
+
 fn read_label(cells: [Text]) -> Label? {
   Label {
     code: try Code.of(cell(cells, 0)),
@@ -153,4 +179,85 @@ fn cell(cells: [Text], column: Size) -> Text { cells.get(column) else "" }
 // The first and fourth columns have codes.
 fn clean_cell(text: Str, column: Int) -> Text {
   if column is 0 | 3 { labels.clean_code(text) } else { unicode.trim(text) }
+}
+
+data BookLine { number: Int, isbn: Text, title: Title, subject_ids: List<Text> }
+
+fn read_books(db: State, rows: Str) -> List<BookLine> {
+  var lines = List<BookLine>(), isbns = Set<Text>()
+  for index, pasted in clipboard_text.read(rows) {
+    number = index + 1
+    cells = List.filled_by(pasted.size, column => clean_book_cell(pasted[column], column))
+    if cells.all(text => text.is_empty()) { continue }
+
+    check_one_line(cells, number)
+    line = read_book(db, cells, number)
+    if not isbns.add(line.isbn) {
+      fail calls.invalid(`Row {row} repeats the ISBN of a row above it.`)
+        .with_value("row", "{number}")
+    }
+
+    lines.push(line)
+  }
+
+  lines
+}
+
+fn clean_book_cell(text: Str, column: Int) -> Text {
+  match column {
+    0 => cleaned(text)
+    1 => unicode.trim(text)
+    else => labels.clean_code(text)
+  }
+}
+
+fn read_book(db: State, cells: [Text], number: Int) -> BookLine {
+  isbn = cell(cells, 0)
+  if not is_valid(isbn) {
+    refusal = calls.invalid(
+      `Row {row} needs an ISBN of 13 digits that starts with 978 or 979 and has the right check digit.`
+    )
+    fail refusal.with_value("row", "{number}")
+  }
+
+  title = Title.of(cell(cells, 1))
+    else fail calls.invalid(`Row {row} needs a title of up to 200 characters.`)
+      .with_value("row", "{number}")
+
+  codes = cells[2..].filter(code => not code.is_empty())
+  subject_ids = crosswalk.without_duplicates(codes.map(code => pasted_subject(db, code, number)))
+  if subject_ids.size > max_subjects or (subject_ids.is_empty() and not db.books.has(isbn)) {
+    refusal = calls.invalid(`Row {row} needs 1 to {limit} subjects.`)
+    fail refusal.with_value("row", "{number}").with_value("limit", "{max_subjects}")
+  }
+
+  BookLine { number, isbn, title, subject_ids }
+}
+
+fn pasted_subject(db: State, code: Str, number: Int) -> Text {
+  db.subject_with_code(code) else {
+    refusal = calls.invalid(`Row {row}'s subject {code} isn't in the tree.`)
+    fail refusal.with_value("row", "{number}").with_value("code", code)
+  }
+}
+
+fn book_differences(db: State, line: BookLine) -> List<Difference> {
+  book = db.books.get(line.isbn) else return []
+  var found = List<Difference>()
+  if line.title != book.title { found.push(line.difference(:title, book.title, line.title)) }
+  if not line.subject_ids.is_empty() and line.subject_ids != book.subject_ids {
+    found.push(
+      line.difference(:subjects, codes_of(db, book.subject_ids), codes_of(db, line.subject_ids))
+    )
+  }
+
+  found
+}
+
+fn BookLine.difference(self, column: Column, saved: Str, pasted: Str) -> Difference {
+  Difference { row: @number, code: @isbn, column, saved, pasted }
+}
+
+fn codes_of(db: State, subject_ids: [Text]) -> Text {
+  subject_ids.map(id => tree.subject(db, id).label.code).join(", ")
 }

@@ -2,6 +2,7 @@ import test_tabs { BrowserTab, css }
 import server/saved_state
 import server/scenarios { wait }
 import ./account { signed_in }
+import ./books { chahua, details_of, new_press, saved_book, xinghai }
 import ./main { play }
 import ./mappings { new_house }
 import ./state { subject_row }
@@ -216,4 +217,66 @@ test "the list is in the page's language, and says where nothing is saved"
     tab.click("保存")
     expect listed(tab).join(" ") == "1 F 英文名称 （无） Novels 1 F 上级主题 无（顶级主题） Z"
   })
+}
+
+// ## Books
+
+test "a bad row is named, and stops a paste of books" with scenarios {
+  play(() => {
+    bo = new_press().bo
+    too_many = bo.send(Server.subjects.outline())[..21].map(it => it.label.code).join("\t")
+    for (row, complaint) in [
+      ("9787000000057\t无题\tA", "Row 3 needs an ISBN"),
+      ("9.787E+12\t无题\tA", "Row 3 needs an ISBN"),
+      ("9787000000056", "Row 3 needs a title"),
+      ("9787000000056\t{"书".repeat(201)}\tA", "Row 3 needs a title"),
+      ("9787000000056\t\"无\n题\"\tA", "Row 3 has a cell with a line break"),
+      ("9787000000056\t无题\t\t", "Row 3 needs 1 to 20 subjects."),
+      ("9787000000056\t无题\t{too_many}", "Row 3 needs 1 to 20 subjects."),
+      ("9787000000056\t无题\tA\tZ9", "Row 3's subject Z9 isn't in the tree."),
+      ("9787000000018\t星海\tZ9", "Row 3's subject Z9 isn't in the tree."),
+      ("978-7-000-00004-9\t茶话\tF11", "Row 3 repeats the ISBN"),
+    ] {
+      expect bo.send(Server.pasting.add_books("{chahua}\t茶话\tF11\n\t\n{row}")) fails e
+        and e.message.starts_with(complaint)
+    }
+
+    expect saved_book(bo, chahua) fails e and e.kind is :not_found
+  })
+}
+
+test "a pasted book is cleaned, and a saved one is listed only where it differs" with scenarios {
+  play(() => {
+    bo = new_press().bo
+    rows = [
+      "9787000000018\t 星海\ta111\t\tD1\tA111",
+      "9787000000025\t武林\ta13\tA12",
+      "9787000000032\t远行",
+      "\u{200e}９７８-7 000-00004-9\t茶话\u{3000}\t\tＦ\u{200b}11{"\tE1".repeat(25)}",
+    ]
+
+    expect bo.send(Server.pasting.add_books(rows.join("\r\n"))) == Tally {
+      added: 1,
+      skipped: 3,
+      differences: [
+        Difference { row: 2, code: "9787000000025", column: :title, saved: "江湖", pasted: "武林" },
+        Difference {
+          row: 2,
+          code: "9787000000025",
+          column: :subjects,
+          saved: "A12",
+          pasted: "A13, A12",
+        },
+      ],
+    }
+
+    expect saved_book(bo, chahua).details == details_of(bo, "茶话", "F11 E1")
+    expect saved_book(bo, xinghai).details == details_of(bo, "星海", "A111 D1")
+  })
+}
+
+test "any text is read as books or refused, and never panics" (rows: Text) {
+  _ = read_books(State {}, "{each("", xinghai, "{xinghai}\t")}{rows}") catch e {
+    expect e.kind is :invalid
+  }
 }

@@ -190,8 +190,20 @@ pub State is saved_state.Stored {
   // This runs after every change, whichever mutation made it. If a rule is broken, nothing is
   // saved.
   fn rules(before: State, after: State, edit tx: saved_state.Tx) {
-    State { names, subjects, stores, categories, mappings, history: entries, inviters, books, sendings: _, batches, batch_books: _ } =
-      after
+    State {
+      names,
+      subjects,
+      stores,
+      categories,
+      mappings,
+      history: entries,
+      inviters,
+      books,
+      sendings: _,
+      batches,
+      batch_books: _,
+    } = after
+
     is_chief = tx.role >= Role.chief.rank()
 
     only_own_name = names.all_changes(before.names, (user_id, _, _) => user_id == tx.user_id)
@@ -336,7 +348,8 @@ pub State is saved_state.Stored {
     )
     proved require kept_batches
 
-    kept_fixed = tx.keeps_rule("an open batch never changes", batch_rules.keeps_batches(before, after))
+    kept_fixed =
+      tx.keeps_rule("an open batch never changes", batch_rules.keeps_batches(before, after))
     proved require kept_fixed
 
     kept_sent = tx.keeps_rule(

@@ -367,5 +367,13 @@
   "text: {count} books have this subject, so it can't be deleted.": "有 {count} 本图书使用此主题，因此不能删除。",
   "text: This store already has an open batch.": "这家书店已有一个未关闭的批次。",
   "text: No book is due for this store.": "这家书店没有待发送的图书。",
-  "text: That batch has been closed.": "该批次已关闭。"
+  "text: That batch has been closed.": "该批次已关闭。",
+  "text: Title": "书名",
+  "text: Leave out the header row. A row whose ISBN is already here is skipped.": "请勿包含表头。ISBN 已存在的行会被跳过。",
+  "text: Copy the ISBN, the title, and then a column for each subject's code, with the most important first.": "请依次复制 ISBN、书名和主题代码。每列一个主题，最重要的排在最前。",
+  "text: Row {row} repeats the ISBN of a row above it.": "第 {row} 行的 ISBN 与前面的行重复。",
+  "text: Row {row} needs an ISBN of 13 digits that starts with 978 or 979 and has the right check digit.": "第 {row} 行须有以 978 或 979 开头、校验位正确的 13 位 ISBN。",
+  "text: Row {row} needs a title of up to 200 characters.": "第 {row} 行须有书名（最多 200 个字符）。",
+  "text: Row {row} needs 1 to {limit} subjects.": "第 {row} 行须有 1 至 {limit} 个主题。",
+  "text: Row {row}'s subject {code} isn't in the tree.": "第 {row} 行的主题 {code} 不在主题树中。"
 }

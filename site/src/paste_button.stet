@@ -7,7 +7,7 @@ import ./forms { FormDialog, SaveOrCancel }
 import ./paste_differences { PasteDifferences }
 import ./words { say }
 
-pub type Destination = subjects | categories(store_id: Text)
+pub type Destination = subjects | categories(store_id: Text) | books
 
 pub view PasteButton(into: Destination) {
   var is_open = false
@@ -17,6 +17,7 @@ pub view PasteButton(into: Destination) {
     tally = match into {
       :subjects => await Server.pasting.add_subjects(rows)
       :categories(store_id) => await Server.pasting.add_categories(store_id, rows)
+      :books => await Server.pasting.add_books(rows)
     }
 
     toasts.show(say(:pasted(tally.added, tally.skipped)), kind: :success)
@@ -40,14 +41,22 @@ pub view PasteButton(into: Destination) {
           autofocus
         ></textarea>
         <p class="muted">
-          {translate("Leave out the header row. A row whose code is already here is skipped.")}
+          if into is :books {
+            {translate("Leave out the header row. A row whose ISBN is already here is skipped.")}
+          } else {
+            {translate("Leave out the header row. A row whose code is already here is skipped.")}
+          }
         </p>
         <SaveOrCancel on.cancel={@is_open = false}/>
       </form>
     </FormDialog>
   }
   if not @differences.is_empty() {
-    <PasteDifferences differences={@differences} on.close={@differences = []}/>
+    <PasteDifferences
+      differences={@differences}
+      code_title={if into is :books { "ISBN" } else { translate("Code") }}
+      on.close={@differences = []}
+    />
   }
 }
 
@@ -58,10 +67,14 @@ fn instructions(into: Destination) -> Text {
     )
     :categories(_) =>
       translate("Copy three columns: code, name and English name. The last may be empty.")
+    :books => translate(
+      "Copy the ISBN, the title, and then a column for each subject's code, with the most important first."
+    )
   }
 }
 
 table example(into: Destination) -> Str {
   :subjects      => "A\t艺术\tArt\nA1\t书法\tCalligraphy\tA"
   :categories(_) => "1010\t科幻小说\tScience fiction"
+  :books         => "9787000000018\t星海\tA111\tD1"
 }

@@ -24,23 +24,28 @@ fn column_name(column: Column) -> Text {
     :name => translate("Name")
     :english => translate("English name")
     :broader => translate("Broader subject")
+    :title => translate("Title")
+    :subjects => translate("Subjects")
   }
 }
 
-fn columns() -> List<data_table.Column> {
+fn columns(code_title: Str) -> List<data_table.Column> {
   [
     data_table.column("number", translate("Row"), sortable: false),
-    data_table.column("code", translate("Code"), sortable: false),
+    data_table.column("code", code_title, sortable: false),
     data_table.column("column", translate("What differs"), sortable: false),
     data_table.column("saved", translate("Saved"), sortable: false, cell_class: "wrap"),
     data_table.column("pasted", translate("Pasted"), sortable: false, cell_class: "wrap"),
   ]
 }
 
-pub view PasteDifferences(differences: List<Difference>, on.close) {
+pub view PasteDifferences(differences: List<Difference>, code_title: Str, on.close) {
   live title = translate("Skipped rows that differ")
-  live table =
-    data_table.table(differences.map(row_for), row => "{row.number} {row.column}", columns())
+  live table = data_table.table(
+    differences.map(row_for),
+    row => "{row.number} {row.column}",
+    columns(code_title),
+  )
 
   <FormDialog title={@title} on.close={on.close()}>
     <div class="stack differences">

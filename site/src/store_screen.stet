@@ -80,7 +80,9 @@ view DeleteButton(store_id: Text, contents: Contents) {
 
   fn delete() {
     question = say(:delete_question(name_of(contents.settings.label)))
-    detail = translate("Its categories, mappings, batch and records of what was sent all go with it. This can't be undone.")
+    detail = translate(
+      "Its categories, mappings, batch and records of what was sent all go with it. This can't be undone."
+    )
     if await dialog.confirm(question, detail, accept: translate("Delete"), is_destructive: true) {
       await Server.stores.delete(store_id, @decision.seen)
       router.push("/stores")

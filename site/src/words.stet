@@ -47,7 +47,7 @@ pub table Words                                      | text: Literal? {
   deleted_store(store: Text)                         | `deleted the store {store}`
   changed_book(title: Text, isbn: Text, names: Text) | `changed the subjects of {title} ({isbn}) to {names}`
   deleted_book(title: Text, isbn: Text)              | `deleted the book {title} ({isbn})`
-  sent_batch(store: Text, count: Int) | `sent {store} {count, plural, one {# book} other {# books}}`
+  sent_batch(store: Text, count: Int)                | `sent {store} {count, plural, one {# book} other {# books}}`
   loaded_sample                                      | `loaded the sample`
 }
 

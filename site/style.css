@@ -23,6 +23,8 @@ h1 { font-size: 1.875rem }
 .empty > .row { margin-top: 1rem }
 @media (max-width: 72rem) { .who { display: none } }
 @media (40rem <= width <= 62rem) { .shell .brand { gap: 0; font-size: 0 } }
+/* A chief's seven links only fit in the bar without their icons. */
+@media (width >= 40rem) { .shell > header nav:has(> :nth-child(7)) svg { display: none } }
 .short-form { max-width: 26rem }
 
 .two-panes { display: grid; grid-template-columns: 22rem minmax(0, 1fr); gap: 1.5rem; align-items: start }
@@ -78,7 +80,7 @@ main > .store-title > hgroup { flex-basis: 16rem }
 .places { margin: 0; font-size: .8125rem }
 .filings { padding: 0; list-style: none }
 .filings .fit { position: absolute; top: .6rem; inset-inline-end: 0 }
-.filings .named > span { padding-inline-end: 5.25rem }
+.answer .filings .named > span { padding-inline-end: 5.25rem }
 .filings li { position: relative; margin: 0; padding-block: .6rem; border-top: 1px solid var(--border) }
 .left-out { display: grid; grid-template-columns: auto 1fr; gap: .25rem .75rem; margin: auto 0 0; padding: .6rem .75rem; border-radius: var(--radius); background: var(--muted); font-size: .8125rem }
 .left-out :is(dt, dd) { margin: 0 }
@@ -86,6 +88,13 @@ main > .store-title > hgroup { flex-basis: 16rem }
 .how-it-works { padding: 2rem; border: 1px dashed var(--input); border-radius: var(--radius) }
 .how-it-works dl { display: grid; grid-template-columns: auto 1fr; gap: 1rem }
 .how-it-works dd { margin: 0 }
+
+/* Books */
+.book-title, .book-heading h1 { overflow-wrap: anywhere }
+.book-heading > hgroup { flex: 1 1 16rem }
+.subject-field { --gap: .5rem }
+.subject-field > strong { font-size: .875rem; font-weight: 500 }
+.standing { margin: 0; overflow-wrap: anywhere }
 
 /* Mappings */
 .resolved { display: flex; flex-wrap: wrap; align-items: center; gap: .25rem .4rem }

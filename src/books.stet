@@ -1,9 +1,11 @@
 // The house's books, which anyone who is signed in may add and edit.
 import calls { Edit, Seen }
+import fields
 import unicode
+import extra/data_table { Query, ServerPage }
 import server/backend { Staff, Tx, User }
 import ../share/book_limits { Title, max_subjects }
-import ../share/labels { visible_key }
+import ../share/labels { Label, visible_key }
 import ./crosswalk { keeps_order }
 import ./history
 import ./isbn { cleaned, has_right_form, is_valid }
@@ -24,7 +26,22 @@ pub fn book(db: State, isbn: Str) -> Book {
   Book { isbn, id: saved.id, details: Details(saved) }
 }
 
-export query one(_user: User, db: State, isbn: Text) -> Book { book(db, isbn) }
+pub data Row { isbn: Text, title: Text, subjects: List<Label> }
+pub Row is fields.Fields
+
+// The rows are in order of their ISBNs.
+export query page(_user: User, db: State, query: Query) -> ServerPage<Row> {
+  search = Search(query.search)
+  shown =
+    query.page_of(db.books.all().to_list().filter(((isbn, it)) => search.finds(isbn, it.title)))
+  rows = shown.rows.map(((isbn, it)) => Row {
+    isbn,
+    title: it.title,
+    subjects: recorded.subject_labels(db, it.subject_ids),
+  })
+
+  ServerPage { rows, total: shown.total, query: shown.query }
+}
 
 // Finds a book by any part of its ISBN, or by words that are all in its title.
 pub type Search { digits: Text, words: Text }

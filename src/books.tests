@@ -1,10 +1,12 @@
 import tasks
-import test_tabs
-import server/scenarios { TestClient }
+import test_tabs { css }
+import server/scenarios { TestClient, becomes_true, wait }
 import ./history { lines }
+import ./lookup { card, pick }
 import ./main { play }
 import ./people { invited }
 import ./sample { chief_with_sample, store_coded, subject_coded }
+import ./statuses
 import ./stores { assign }
 import ./subjects { heading_of }
 
@@ -38,7 +40,9 @@ pub fn add_book(client: TestClient, isbn: Str, title: Str, codes: Str) -> ignora
   client.send(Server.books.add(isbn, details_of(client, title, codes)))
 }
 
-pub fn saved_book(client: TestClient, isbn: Str) -> Book { client.send(Server.books.one(isbn)) }
+pub fn saved_book(client: TestClient, isbn: Str) -> Book {
+  client.send(Server.statuses.of_book(isbn)).book
+}
 
 // The call that an editor would send, if it were opened now.
 fn editing(client: TestClient, isbn: Str, title: Str, codes: Str) -> calls.ExportCall<Details> {
@@ -189,4 +193,86 @@ test "a search finds part of an ISBN, however it's typed, or all of some words i
     each("", " ", "978-7-000-00004-9", "０００４ ９", "茶", "TEA 茶话", "ｔｅａ\u{200b}", "1984")
   expect Search(finds).finds(chahua, "茶话 Tea in 1984")
   expect not Search(each("-", "9787000000018", "茶 coffee")).finds(chahua, "茶话 Tea in 1984")
+}
+
+// ## Through the page
+
+test "a colleague adds a book, and finds it by its ISBN or its title" {
+  play(() => {
+    tab = new_press().bo.open_tab("/books")
+    expect tab.texts(css("tbody td"))[..3]
+      == ["星海", xinghai, "Hard science fiction (A111) · Astronomy (D1)"]
+    tab.click("Add book")
+    tab.type("ISBN", "978-7-000-00001-8")
+    tab.type("Title", "茶话")
+    tab.click("Save")
+    expect tab.is_visible("Another book has that ISBN.")
+    tab.type("ISBN", "978-7-000-00004-9")
+    tab.click("Save")
+    expect tab.is_visible("Choose at least one subject.")
+    for typed in ["F11", "no such subject"] { pick(tab, typed) }
+    tab.click("Save")
+    expect tab.address() == "/books/{chahua}" and tab.texts(css("h1")) == ["茶话"]
+    expect card(tab, "Cloud Books", ".status, strong, .fit") == "Not sent; Cooking; Borrowed"
+    expect card(tab, "Inkwell Reader", ".status") == "No category"
+    expect not tab.is_visible("Delete book")
+
+    tab.click("Books")
+    expect tab.texts(css(".book-title")) == ["星海", "江湖", "远行", "茶话"]
+    for (typed, title) in [("978-7-000-00004-9", "茶话"), ("湖", "江湖")] {
+      tab.type("Search", typed)
+      wait(2s)
+      expect tab.texts(css(".book-title")) == [title]
+    }
+  })
+}
+
+test "a lookup is saved as a book, without a subject that's deleted meanwhile" {
+  play(() => {
+    Press { ann, bo, .. } = new_press()
+    tab = bo.open_tab("/")
+    for typed in ["F11", "B21", "E1"] { pick(tab, typed) }
+    tab.click("Save as a book")
+    tab.type("ISBN", chahua)
+    tab.type("Title", "茶话")
+    tab.click("Save")
+    expect saved_book(bo, chahua).details == details_of(bo, "茶话", "F11 B21 E1")
+
+    tab.click("Edit book")
+    pick(tab, "E2")
+    ann.send(Server.subjects.delete(Seen.of(heading_of(ann, subject_coded(ann, "E2")))))
+    expect becomes_true(15s, () => tab.is_visible("Leave it out"))
+    tab.click("Leave it out")
+    tab.click("Remove The Silk Road")
+    tab.click("Save")
+    expect tab.texts(css(".side-pane strong")) == ["Tea culture", "Calligraphy"]
+  })
+}
+
+test "an editor shows someone else's change before it can be overwritten" {
+  play(() => {
+    Press { wei, bo, .. } = new_press()
+    tab = bo.open_tab("/books/{jianghu}")
+    tab.click("Edit book")
+    pick(tab, "B1")
+    edit_book(wei, jianghu, "武林", "A13")
+    expect becomes_true(15s, () => {
+      tab.is_visible("Someone has just changed this book's subjects to Historical fiction (A13).")
+    })
+
+    tab.click("Save")
+    expect saved_book(bo, jianghu).details == details_of(bo, "武林", "A13")
+    tab.click("Keep mine")
+    tab.click("Save")
+    expect saved_book(bo, jianghu).details == details_of(bo, "武林", "A12 B1")
+  })
+}
+
+test "a chief deletes a book from its page" {
+  play(() => {
+    tab = new_press().ann.open_tab("/books/{xinghai}")
+    tab.click("Delete book")
+    tab.click("Delete")
+    expect tab.address() == "/books" and tab.texts(css(".book-title")) == ["江湖", "远行"]
+  })
 }

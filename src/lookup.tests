@@ -61,13 +61,13 @@ test "a lookup drops repeated and deleted subjects, and refuses too many or a vi
 
 // ## Through the page
 
-fn pick(tab: BrowserTab, typed: Str) {
+pub fn pick(tab: BrowserTab, typed: Str) {
   tab.type("Find a subject", typed)
   tab.press("enter")
 }
 
 // Returns the texts of some parts of one store's card.
-fn card(tab: BrowserTab, store: Str, parts: Str = "strong, .fit") -> Text {
+pub fn card(tab: BrowserTab, store: Str, parts: Str = "strong, .fit") -> Text {
   tab.texts(css(".answer[aria-label='{store}'] :is({parts})")).join("; ")
 }
 

@@ -280,3 +280,21 @@ test "any text is read as books or refused, and never panics" (rows: Text) {
     expect e.kind is :invalid
   }
 }
+
+test "a colleague pastes books, and is shown the saved one that differs" with scenarios, test_tabs {
+  play(() => {
+    bo = new_press().bo
+    tab = bo.open_tab("/books")
+    rows = "9787000000018\t星海\tD1\tA111\n9787000000049\t茶话\tf11\t\tF11\tE1"
+    paste(tab, "{rows}\n9787000000056\t无题\tZ9")
+    expect tab.has_text(css("dialog"), "Row 3's subject Z9 isn't in the tree.")
+    expect saved_book(bo, chahua) fails e and e.kind is :not_found
+
+    tab.type("Rows", rows)
+    tab.click("Save")
+    expect tab.is_visible("Added 1. Skipped 1 that was already there.")
+    expect listed(tab) == ["1", "9787000000018", "Subjects", "A111, D1", "D1, A111"]
+    expect saved_book(bo, chahua).details == details_of(bo, "茶话", "F11 E1")
+    expect saved_book(bo, xinghai).details == details_of(bo, "星海", "A111 D1")
+  })
+}

@@ -3,7 +3,7 @@ import fields
 import extra/data_table { Query, ServerPage }
 import server/backend { User }
 import ./access
-import ./books
+import ./books { Book }
 import ./lookup { Answer }
 import ./offers { Offers }
 import ./state { State }
@@ -34,15 +34,16 @@ pub fn Standing.new(db: State, store_id: Str, isbn: Str, take today: List<Text>)
 }
 
 // `standings` has one for each of the answer's stores, in the same order.
-pub data BookStandings { answer: Answer, standings: List<Standing> }
+pub data BookStandings { book: Book, answer: Answer, standings: List<Standing> }
 
 export query of_book(user: User, db: State, isbn: Text) -> BookStandings {
-  answer = lookup.answer(user, db, books.book(db, isbn).details.subject_ids)
+  book = books.book(db, isbn)
+  answer = lookup.answer(user, db, book.details.subject_ids)
   standings = answer.stores.map(given => {
     Standing(db, given.store.id, isbn, given.filings.map(it => it.category.label.code))
   })
 
-  BookStandings { answer, standings }
+  BookStandings { book, answer, standings }
 }
 
 pub data Row { isbn: Text, title: Text, standing: Standing }

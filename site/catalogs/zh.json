@@ -81,6 +81,8 @@
   "site/src/words.Words.changed_book: changed the subjects of {title} ({isbn}) to {names}": "将《{title}》（{isbn}）的主题改为{names}",
   "site/src/words.Words.deleted_book: deleted the book {title} ({isbn})": "删除了图书《{title}》（{isbn}）",
   "site/src/words.Words.sent_batch: sent {store} {count, plural, one {# book} other {# books}}": "向{store}发送了 {count, number} 本图书",
+  "site/src/words.Words.subjects_changed_meanwhile: Someone has just changed this book's subjects to {names}.": "有人刚刚将本书的主题改为{names}。",
+  "site/src/words.Words.last_sent: Last sent: {codes}": "上次发送：{codes}",
   "document: Category Crosswalk": "书店分类对照表",
   "text: This isn't valid.": "输入无效。",
   "text: Enter a whole number.": "请输入整数。",
@@ -375,5 +377,20 @@
   "text: Row {row} needs an ISBN of 13 digits that starts with 978 or 979 and has the right check digit.": "第 {row} 行须有以 978 或 979 开头、校验位正确的 13 位 ISBN。",
   "text: Row {row} needs a title of up to 200 characters.": "第 {row} 行须有书名（最多 200 个字符）。",
   "text: Row {row} needs 1 to {limit} subjects.": "第 {row} 行须有 1 至 {limit} 个主题。",
-  "text: Row {row}'s subject {code} isn't in the tree.": "第 {row} 行的主题 {code} 不在主题树中。"
+  "text: Row {row}'s subject {code} isn't in the tree.": "第 {row} 行的主题 {code} 不在主题树中。",
+  "text: Books": "图书",
+  "text: The house's books. Search by ISBN or title.": "本社的图书，可按 ISBN 或书名搜索。",
+  "text: Add book": "添加图书",
+  "text: There are no books yet.": "还没有图书。",
+  "text: New book": "新建图书",
+  "text: Edit book": "编辑图书",
+  "text: Delete book": "删除图书",
+  "text: Save as a book": "保存为图书",
+  "text: One of these subjects has been deleted.": "其中有主题已被删除。",
+  "text: Leave it out": "将其移除",
+  "text: No category": "无分类",
+  "text: Not sent": "未发送",
+  "text: Up to date": "已是最新",
+  "text: Changed": "有变动",
+  "text: Its records of what each store was sent go with it. This can't be undone.": "它在各书店的发送记录将一并删除，且无法恢复。"
 }

@@ -3,6 +3,8 @@
 import calls { CallError }
 import messages { translate }
 import site
+import ./book_screen
+import ./books_screen
 import ./gaps_screen
 import ./history_screen
 import ./layout { Entrance, Layout }

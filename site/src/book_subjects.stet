@@ -10,8 +10,20 @@ import ./layout { IconButton }
 import ./names { FullName, name_of, trail }
 import ./words { say }
 
-// `ids` changes at once, and `answer` follows when the server has replied.
 pub view BookSubjects(ids: List<Text>, answer: Answer, on.change: List<Text>) {
+  <div class="card stack side-pane">
+    <header class="row">
+      <h2>{translate("The book's subjects")}</h2>
+      if not ids.is_empty() {
+        <button class="link end" on.click={on.change([])}>{translate("Clear")}</button>
+      }
+    </header>
+    <SubjectPicker ids={ids} answer={answer} on.change={on.change(value)}/>
+  </div>
+}
+
+// `ids` changes at once, and `answer` follows when the server has replied.
+pub view SubjectPicker(ids: List<Text>, answer: Answer, on.change: List<Text>) {
   live picked =
     ids.filter_map(id => answer.subjects.first_where(it => it.id == id).map(it => copy it))
 
@@ -24,40 +36,32 @@ pub view BookSubjects(ids: List<Text>, answer: Answer, on.change: List<Text>) {
     on.change(moved)
   }
 
-  <div class="card stack side-pane">
-    <header class="row">
-      <h2>{translate("The book's subjects")}</h2>
-      if not ids.is_empty() {
-        <button class="link end" on.click={on.change([])}>{translate("Clear")}</button>
+  if ids.size < max_subjects {
+    <SubjectSearch picked_ids={ids} on.pick={on.change(@kept_ids + [value])}/>
+  } else {
+    <p class="muted">{translate("That's as many subjects as one book can have.")}</p>
+  }
+  if not @picked.is_empty() {
+    <Sortable
+      class="ranked"
+      items={@picked}
+      id={subject => subject.id}
+      name={subject => name_of(subject.label)}
+      label={translate("The book's subjects")}
+      on.move={reorder(value)}
+    >
+      view row(subject) {
+        <SubjectText subject={subject}/>
+        <IconButton
+          label={say(:remove_named(name_of(subject.label)))}
+          on.click={on.change(@kept_ids.filter(id => id != subject.id))}
+        >
+          <Icon name={icons.x}/>
+        </IconButton>
       }
-    </header>
-    if ids.size < max_subjects {
-      <SubjectSearch picked_ids={ids} on.pick={on.change(@kept_ids + [value])}/>
-    } else {
-      <p class="muted">{translate("That's as many subjects as one book can have.")}</p>
-    }
-    if not @picked.is_empty() {
-      <Sortable
-        class="ranked"
-        items={@picked}
-        id={subject => subject.id}
-        name={subject => name_of(subject.label)}
-        label={translate("The book's subjects")}
-        on.move={reorder(value)}
-      >
-        view row(subject) {
-          <SubjectText subject={subject}/>
-          <IconButton
-            label={say(:remove_named(name_of(subject.label)))}
-            on.click={on.change(@kept_ids.filter(id => id != subject.id))}
-          >
-            <Icon name={icons.x}/>
-          </IconButton>
-        }
-      </Sortable>
-    }
-    <small class="muted">{translate("The most important comes first. Drag to reorder.")}</small>
-  </div>
+    </Sortable>
+  }
+  <small class="muted">{translate("The most important comes first. Drag to reorder.")}</small>
 }
 
 pub view SubjectSearch(picked_ids: List<Text> = [], on.pick: Text) {
@@ -66,7 +70,8 @@ pub view SubjectSearch(picked_ids: List<Text> = [], on.pick: Text) {
   live found = calls.keep_previous(@latest)
   live options = (@found.value else []).filter(it => not picked_ids.has(it.id))
 
-  // Options for earlier typing are disabled, so that a quick Enter can't pick the wrong one.
+  // Options for earlier typing are disabled, so that a quick Enter can't pick the wrong one. Nor
+  // does Enter send a form that this is in.
   <Combobox
     aria-label={translate("Find a subject")}
     placeholder={translate("Find a subject by name or code")}
@@ -74,6 +79,7 @@ pub view SubjectSearch(picked_ids: List<Text> = [], on.pick: Text) {
     text={@typed}
     options={@options}
     disabled={@options.filter(_ => @found.is_stale)}
+    on.keydown.enter={event.prevent_default()}
     on.input={@typed = value}
     on.pick={
       @typed = ""
@@ -84,7 +90,7 @@ pub view SubjectSearch(picked_ids: List<Text> = [], on.pick: Text) {
   </Combobox>
 }
 
-view SubjectText(subject: BookSubject) {
+pub view SubjectText(subject: BookSubject) {
   <div class="named">
     <FullName label={subject.label}/>
     if not subject.broader.is_empty() { <small class="trail">{trail(subject.broader)}</small> }

@@ -45,6 +45,9 @@ pub view Shell(children: view()) in Layout {
       <Brand/>
       <nav>
         <NavLink section="" href="/"><Icon name={icons.book_open}/>{translate("Look up")}</NavLink>
+        <NavLink section="books" href="/books">
+          <Icon name={icons.library_big}/>{translate("Books")}
+        </NavLink>
         <NavLink section="subjects" href="/subjects">
           <Icon name={icons.list_tree}/>{translate("Subjects")}
         </NavLink>

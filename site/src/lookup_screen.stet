@@ -5,6 +5,7 @@ import messages { translate }
 import ../../src/account
 import ../../src/lookup
 import ../../src/sample
+import ./book_form { NewBook }
 import ./book_subjects { BookSubjects }
 import ./layout { Shell }
 import ./names { FitBadge }
@@ -22,6 +23,7 @@ fn ids_in(list: Str) -> List<Text> {
 view LookupScreen(edit subjects: Text = "") at "/" in Shell {
   live me = await Server.account.me()
   live answer = await Server.lookup.answer(ids_in(@subjects))
+  var is_saving = false
 
   <title>{translate("Look up a book")}</title>
   <header>
@@ -33,7 +35,15 @@ view LookupScreen(edit subjects: Text = "") at "/" in Shell {
         )}
       </p>
     </hgroup>
+    if not @answer.subjects.is_empty() {
+      <button disabled={@answer.asked != ids_in(@subjects)} on.click={@is_saving = true}>
+        <Icon name={icons.book_plus}/>{translate("Save as a book")}
+      </button>
+    }
   </header>
+  if @is_saving {
+    <NewBook subject_ids={@answer.subjects.map(it => it.id)} on.close={@is_saving = false}/>
+  }
   if @answer.is_tree_empty {
     <FirstSteps is_chief={@me.is_chief} offers_sample={@answer.stores.is_empty()}/>
   } else {

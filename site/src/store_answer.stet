@@ -8,7 +8,7 @@ import ./layout { IconButton }
 import ./names { FitBadge, FullName, StoreMark, category_names, name_of }
 import ./words { say }
 
-pub view StoreAnswerCard(answer: StoreAnswer) {
+pub view StoreAnswerCard(answer: StoreAnswer, children: view()) {
   live settings = answer.store.settings
 
   // A store's forms want its own codes and wording, whatever language the page is in.
@@ -37,6 +37,7 @@ pub view StoreAnswerCard(answer: StoreAnswer) {
         </IconButton>
       }
     </header>
+    children()
     if answer.filings.is_empty() {
       <p class="alert danger">{translate("This book has no category here.")}</p>
     } else {

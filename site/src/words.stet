@@ -31,6 +31,8 @@ pub table Words                                      | text: Literal? {
   fit_count(fit: Fit, count: Int)                    | `{count, number} {fit, select, exact {exact} borrowed {borrowed} other {unmapped}}`
   it_was(names: Text)                                | `Before: {names}`
   lost_mapping(store: Text, names: Text)             | `Its mapping in {store}: {names}`
+  subjects_changed_meanwhile(names: Text)            | `Someone has just changed this book's subjects to {names}.`
+  last_sent(codes: Text)                             | `Last sent: {codes}`
 
   // In the history, each of these follows someone's name.
   mapped(subject: Text, store: Text, names: Text)    | `mapped {subject} to {names} in {store}`

@@ -94,6 +94,7 @@ main > .store-title > hgroup { flex-basis: 16rem }
 .book-heading > hgroup { flex: 1 1 16rem }
 .subject-field { --gap: .5rem }
 .subject-field > strong { font-size: .875rem; font-weight: 500 }
+.batch > .named { flex-basis: 18rem }
 .standing { margin: 0; overflow-wrap: anywhere }
 
 /* Mappings */
@@ -115,7 +116,7 @@ del.tag { border-color: transparent; background: none; color: var(--muted-foregr
 .bar { display: flex; height: .5rem; overflow: hidden; border-radius: .25rem; background: var(--muted) }
 .bar > span { background: var(--fill) }
 .legend { display: flex; flex-wrap: wrap; gap: .25rem .75rem; margin-top: .5rem }
-.legend a, .needs-review { position: relative; display: inline-flex; align-items: center; gap: .35rem; font-size: .8125rem }
+.legend a, .needs-review, .due { position: relative; display: inline-flex; align-items: center; gap: .35rem; font-size: .8125rem }
 .legend a { color: inherit; text-decoration: none }
 .legend a:hover { text-decoration: underline }
 .legend a::before { content: ""; width: .5rem; height: .5rem; border-radius: 50%; background: var(--fill) }

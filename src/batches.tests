@@ -1,13 +1,14 @@
 import calls { Edit }
-import test_tabs
+import test_tabs { BrowserTab, css, role }
 import extra/data_table { Query }
-import server/scenarios { TestClient, anonymous, kill, start }
+import server/scenarios { TestClient, anonymous, becomes_true, kill, start, wait }
 import ../share/labels { Label }
 import ./books {
   Press, add_book, chahua, delete_book, edit_book, jianghu, new_press, race, xinghai,
 }
 import ./categories { add_category, relabel, retire }
 import ./history { lines }
+import ./lookup { card }
 import ./main { play }
 import ./mappings { map_to }
 import ./sample { category_coded, store_coded, subject_coded }
@@ -249,5 +250,78 @@ test "a batch is recorded whole and once, though the server crashes or its disk 
     same_call.send(call)
     expect standings(wei, cb)[..2].all(line => line.contains("up_to_date"))
     expect lines(wei).count(line => line.contains(" sent ")) == 1
+  })
+}
+
+// ## Through the page
+
+fn counts(tab: BrowserTab) -> Text { tab.texts(css(".stats :is(dt, dd)")).join(" ") }
+
+test "a specialist sends a batch, which a colleague can only download" {
+  play(() => {
+    Press { wei, bo, cb, .. } = new_press()
+    tab = wei.open_tab("/stores")
+    expect tab.texts(css(".due"))
+      == ["2 books are due", "2 books are due", "2 books are due", "3 books are due"]
+    tab.click(css("[aria-label='Cloud Books'] .due"))
+    expect counts(tab) == "No category 1 Not sent 2 Up to date 0 Changed 0"
+    tab.click("Make a batch")
+    expect tab.is_visible("An open batch of 2 books")
+      and tab.is_visible("No book has other codes now.")
+    map_to(wei, cb, subject_coded(wei, "A12"), [category_coded(wei, cb, "1130")])
+    expect becomes_true(15s, () => tab.is_visible("1 book has other codes now."))
+
+    other = bo.open_tab("/stores/{cb}?tab=books")
+    expect other.texts(css(".batch button")) == ["Download"]
+    other.click("Download")
+    saved = copy other.downloads()[0]
+    expect saved.name.starts_with("CB-") and other.has_text(css(".batch"), saved.name)
+    expect saved.body.starts_with("\u{feff}ISBN,") and saved.body.ends_with("江湖,1,1120,武侠\r\n")
+
+    tab.click("Confirm as sent")
+    tab.click("It was sent")
+    expect counts(tab) == "No category 1 Not sent 0 Up to date 1 Changed 1"
+    expect tab.is_visible("1 book is due")
+    tab.click("Filter by Status")
+    tab.click(role(:checkbox, "Changed"))
+    tab.press("escape")
+    expect tab.texts(css("tbody td")) == ["江湖", jianghu, "Changed", "1120", "1130"]
+    tab.click("江湖")
+    expect card(tab, "Cloud Books", ".standing > *, .code") == "Changed; Last sent: 1120; 1130"
+    expect card(tab, "Green Bamboo", ".standing > *") == "Not sent"
+    tab.click("Stores")
+    expect tab.texts(css(".due"))[..2] == ["1 book is due", "2 books are due"]
+  })
+}
+
+test "a batch that takes another's place isn't confirmed by a press that was meant for the first" {
+  play(() => {
+    Press { ann, wei, cb, .. } = new_press()
+    (tab, office) = (wei.open_tab("/stores/{cb}?tab=books"), ann.open_tab("/stores/{cb}?tab=books"))
+    tab.click("Make a batch")
+    if each(false, true) { tab.click("Confirm as sent") }
+    wait(15s)
+    for button in ["Discard batch", "Discard", "Make a batch"] { office.click(button) }
+    wait(15s)
+    expect not tab.is_visible("It was sent")  // A question goes with its batch.
+    for button in ["Confirm as sent", "It was sent"] { tab.click(button) }
+    expect tab.screen().contains("has changed since")
+    expect counts(tab) == "No category 1 Not sent 2 Up to date 0 Changed 0"
+    expect wei.send(Server.batches.open(cb)) is not none
+  })
+}
+
+test "a store's books and its batch are in Chinese too" {
+  play(() => {
+    Press { ann, wei, cb, .. } = new_press()
+    tab = wei.open_tab("/stores/{cb}?tab=books&lang=zh")
+    tab.click("生成批次")
+    delete_book(ann, xinghai)
+    expect becomes_true(15s, () => tab.is_visible("其中 1 本图书已被删除。"))
+    for button in ["确认已发送", "已发送"] { tab.click(button) }
+    expect counts(tab) == "无分类 1 未发送 0 已是最新 1 有变动 0"
+    expect tab.is_visible("没有待发送的图书") and tab.is_disabled("生成批次")
+    tab.click("变更记录")
+    expect tab.texts(css(".history .named > span"))[0] == "wei 向云端书城 (CB)发送了 1 本图书"
   })
 }

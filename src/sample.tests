@@ -1,6 +1,8 @@
 import test_tabs { css }
 import server/scenarios { TestClient }
 import ./account { signed_in }
+import ./batches { make_batch }
+import ./books { add_book }
 import ./categories
 import ./main { play }
 import ./people { invited }
@@ -43,6 +45,8 @@ test "no screen is wider than a phone or a tablet" with scenarios, test_tabs {
   play(() => {
     chief = chief_with_sample()
     (subject, store) = (subject_coded(chief, "A112"), store_coded(chief, "TCB"))
+    isbn = add_book(chief, "9787000000018", "W".repeat(200), "A112 D1")
+    make_batch(chief, store)
     tab = chief.open_tab("/")
     tab.resize(each(375, 800, 1024), 800)
     addresses: List<Text> = [
@@ -50,6 +54,9 @@ test "no screen is wider than a phone or a tablet" with scenarios, test_tabs {
       "/subjects?open={subject}",
       "/stores",
       "/stores/{store}",
+      "/stores/{store}?tab=books",
+      "/books",
+      "/books/{isbn}",
       "/gaps",
       "/history",
       "/people",

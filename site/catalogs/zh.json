@@ -83,6 +83,11 @@
   "site/src/words.Words.sent_batch: sent {store} {count, plural, one {# book} other {# books}}": "向{store}发送了 {count, number} 本图书",
   "site/src/words.Words.subjects_changed_meanwhile: Someone has just changed this book's subjects to {names}.": "有人刚刚将本书的主题改为{names}。",
   "site/src/words.Words.last_sent: Last sent: {codes}": "上次发送：{codes}",
+  "site/src/words.Words.due: {count, plural, =0 {No books are} one {# book is} other {# books are}} due": "{count, plural, =0 {没有待发送的图书} other {# 本图书待发送}}",
+  "site/src/words.Words.open_batch: An open batch of {size, plural, one {# book} other {# books}}": "未关闭的批次，共 {size, number} 本图书",
+  "site/src/words.Words.outdated: {count, plural, =0 {No book has} one {# book has} other {# books have}} other codes now.": "{count, plural, =0 {其中没有图书的分类代码发生变动} other {其中 # 本图书的分类代码已有变动}}。",
+  "site/src/words.Words.deleted_since: {count, plural, one {# book has} other {# books have}} since been deleted.": "其中 {count, number} 本图书已被删除。",
+  "site/src/words.Words.sent_question: Was this batch sent to {store}?": "此批次已发送给{store}了吗？",
   "document: Category Crosswalk": "书店分类对照表",
   "text: This isn't valid.": "输入无效。",
   "text: Enter a whole number.": "请输入整数。",
@@ -392,5 +397,17 @@
   "text: Not sent": "未发送",
   "text: Up to date": "已是最新",
   "text: Changed": "有变动",
-  "text: Its records of what each store was sent go with it. This can't be undone.": "它在各书店的发送记录将一并删除，且无法恢复。"
+  "text: Its records of what each store was sent go with it. This can't be undone.": "它在各书店的发送记录将一并删除，且无法恢复。",
+  "text: Last sent": "上次发送",
+  "text: Today": "当前",
+  "text: Batch": "批次",
+  "text: Discard": "作废",
+  "text: Discard batch": "作废批次",
+  "text: Discard this batch?": "作废此批次？",
+  "text: Nothing is recorded as sent, and its file can't be downloaded again.": "不会记录任何发送，其文件也将无法再下载。",
+  "text: Its codes are recorded as sent, and its file can't be downloaded again.": "其中的分类代码将记为已发送，其文件将无法再下载。",
+  "text: It was sent": "已发送",
+  "text: Confirm as sent": "确认已发送",
+  "text: Make a batch": "生成批次",
+  "text: A batch takes up to 2,000 that are Not sent or Changed, lowest ISBN first.": "每个批次按 ISBN 从小到大，最多收入 2,000 本未发送或有变动的图书。"
 }

@@ -1,4 +1,4 @@
-// One store, with a tab for its mappings and one for its categories.
+// One store, with tabs for its mappings, its categories and its books.
 import calls
 import icons { Icon }
 import messages { translate }
@@ -7,6 +7,7 @@ import widgets/dialog
 import widgets/tabs
 import ../../src/account
 import ../../src/stores { Contents, Storefront }
+import ./books_tab { BooksTab }
 import ./categories_tab { CategoriesTab }
 import ./layout { IconButton, Shell }
 import ./mappings_tab { MappingsTab }
@@ -15,12 +16,13 @@ import ./store_form { StoreEditor }
 import ./store_summary { StoreFacts }
 import ./words { say }
 
-type Tab = mappings | categories
+type Tab = mappings | categories | books
 
 fn Tab.title(self) -> Text {
   match self {
     :mappings => translate("Mappings")
     :categories => translate("Categories")
+    :books => translate("Books")
   }
 }
 
@@ -58,6 +60,7 @@ view StoreScreen(
     match @tab {
       :mappings => <MappingsTab store={@store} first_filter={filter}/>
       :categories => <CategoriesTab store={@store}/>
+      :books => <BooksTab store={@store}/>
     }
   </tabs.Panel>
 }

@@ -3,14 +3,17 @@ import icons { Icon }
 import messages { translate }
 import ../../src/account
 import ../../src/coverage
+import ../../src/statuses
 import ./layout { Shell }
 import ./names { name_of }
 import ./store_form { NewStore }
 import ./store_summary { StoreSummary }
+import ./words { say }
 
 view StoresScreen() at "/stores" in Shell {
   live me = await Server.account.me()
   live measured = await Server.coverage.by_store()
+  live due_counts = await Server.statuses.due_counts()
   var is_adding = false
 
   <title>{translate("Stores")}</title>
@@ -36,6 +39,11 @@ view StoresScreen() at "/stores" in Shell {
           coverage={it.coverage}
           is_mine={it.store.may_map and not @me.is_chief}
         />
+        if @due_counts.first_where(due => due.store_id == it.store.id)?.count is some(count) {
+          <a class="due" class.muted={count == 0} href="/stores/{it.store.id}?tab=books">
+            <Icon name={icons.send}/>{say(:due(count))}
+          </a>
+        }
       </article>
     }
   </div>

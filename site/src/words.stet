@@ -33,6 +33,11 @@ pub table Words                                      | text: Literal? {
   lost_mapping(store: Text, names: Text)             | `Its mapping in {store}: {names}`
   subjects_changed_meanwhile(names: Text)            | `Someone has just changed this book's subjects to {names}.`
   last_sent(codes: Text)                             | `Last sent: {codes}`
+  due(count: Int)                                    | `{count, plural, =0 {No books are} one {# book is} other {# books are}} due`
+  open_batch(size: Int)                              | `An open batch of {size, plural, one {# book} other {# books}}`
+  outdated(count: Int)                               | `{count, plural, =0 {No book has} one {# book has} other {# books have}} other codes now.`
+  deleted_since(count: Int)                          | `{count, plural, one {# book has} other {# books have}} since been deleted.`
+  sent_question(store: Text)                         | `Was this batch sent to {store}?`
 
   // In the history, each of these follows someone's name.
   mapped(subject: Text, store: Text, names: Text)    | `mapped {subject} to {names} in {store}`

@@ -1,5 +1,5 @@
 #!/usr/bin/env python3
-"""Runs the built server with 5,000 subjects and 20 stores of 2,000 categories each.
+"""Runs the built server with 5,000 subjects, 10,000 books and 20 stores of 2,000 categories each.
 
 It checks the answers at that size, and prints how long each screen's query takes.
 """
@@ -107,6 +107,55 @@ def check_revised_list():
     assert [it["row"] for it in tally["differences"]] == [n for n in range(1, 5001) for _ in range(3)]
 
 
+def isbn_for(serial):
+    start = f"9787{serial:08}"
+    return start + str(-sum(int(digit) * (3 if at % 2 else 1) for at, digit in enumerate(start)) % 10)
+
+
+def screen(export, **arguments):
+    """A screen should take under a second. The bound leaves room for a slow or busy machine."""
+    started = time.monotonic()
+    result = timed(export, **arguments)
+    assert time.monotonic() - started < 3, f"{export} is too slow"
+    return result
+
+
+def check_books():
+    """Each book has 20 subjects. All but the last two get nothing, so the cap saves no work."""
+    rows = []
+    for n in reversed(range(10000)):
+        codes = [4000 + (n + 37 * i) % 1000 for i in range(18)] + [1000 + n % 1000, 2000 + n % 2000]
+        rows.append("\t".join([isbn_for(n), f"书名 {n}", *map(str, codes)]))
+    assert timed("pasting/add_books", rows="\n".join(rows))["added"] == 10000
+    add_store("S20", {int(it["label"]["code"]): it["id"] for it in call("subjects/outline")})
+    store_ids = [it["id"] for it in call("stores/list")]
+    assert {it["count"] for it in screen("statuses/due_counts")} == {10000}
+
+    for store_id in store_ids:
+        for first in range(0, 10000, 2000):
+            is_watched = (store_id, first) == (store_ids[-1], 8000)
+            batch_id = (timed if is_watched else call)("batches/make", store_id=store_id)
+            if is_watched:
+                assert screen("batches/open", store_id=store_id)["size"] == 2000
+                lines = screen("batches/file", store_id=store_id, batch_id=batch_id).splitlines()
+                assert [line[:13] for line in lines[1::2]] == [isbn_for(n) for n in range(8000, 10000)]
+            (timed if is_watched else call)("batches/confirm", store_id=store_id, seen=batch_id)
+
+    store_id = store_ids[0]
+    category = next(it for it in call("categories/list", store_id=store_id) if it["label"]["code"] == "12")
+    call("categories/set_retired", store_id=store_id, seen=category, is_retired=True)
+    due = {it["store_id"]: it["count"] for it in screen("statuses/due_counts")}
+    assert [due[it] for it in store_ids] == [1000] + [0] * 19
+
+    query = {"search": "", "filter": "status:changed", "sort": "", "page": 1, "page_size": 50}
+    first_row = screen("statuses/of_store", store_id=store_id, query=query)["page"]["rows"][0]
+    assert first_row["standing"] == {"status": "changed", "sent": ["12", "22"], "today": ["22"]}
+    assert screen("books/page", query={**query, "search": "书名 9876"})["total"] == 1
+    book = screen("statuses/of_book", isbn=isbn_for(200))["book"]
+    timed("books/delete", seen=book)
+    timed("stores/delete", id=store_id, seen=screen("stores/contents", id=store_id))
+
+
 def check_deepest_tree():
     """Moves the 1,111 subjects of branch 1, which has four levels, as far down as they can go."""
     call("pasting/add_subjects", rows="D1\t深" + "".join(f"\nD{n}\t深\t\tD{n - 1}" for n in range(2, 17)))
@@ -124,6 +173,7 @@ with tempfile.TemporaryDirectory() as data:
     try:
         wait_for_server()
         check_house()
+        check_books()
         check_long_mapping()
         check_revised_list()
         check_deepest_tree()

@@ -7,7 +7,7 @@ pub fn keeps_batches(before: State, after: State) -> Bool {
   after.batches.all_changes(before.batches, (_, was, now) => was is none or now is none)
     and after.batch_books.all_changes(before.batch_books, ((store_id, _), was, now) => {
       (was is none and not before.batches.has(store_id) and after.batches.has(store_id))
-        or (now is none and before.batches.has(store_id) and not after.batches.has(store_id))
+        or (now is none and not after.batches.has(store_id))
     })
 }
 

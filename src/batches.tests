@@ -12,7 +12,7 @@ import ./lookup { card }
 import ./main { play }
 import ./mappings { map_to }
 import ./sample { category_coded, store_coded, subject_coded }
-import ./statuses
+import ./statuses { Standing }
 import ./stores { Settings, deleting_store }
 
 with scenarios, test_tabs

@@ -1,5 +1,6 @@
 // The brief's rules, in terms of the saved rows. The claims on the server's answers are written in
 // these words. Nothing here runs, or calls the code that it judges.
+import ./crosswalk { first_distinct }
 import ./state { State }
 
 pub spec fn parent_of(db: State, subject_id: Text) -> Text? {
@@ -44,6 +45,20 @@ pub spec fn categories_of(db: State, store_id: Text, subject_id: Text) -> [Text]
   claim every id in result { is_active(db, store_id, id) }
 
   if source(db, store_id, subject_id) is some(id) { own_categories(db, store_id, id) } else { [] }
+}
+
+// The categories that a book gets from a store.
+pub spec fn book_categories(db: State, store_id: Text, subject_ids: [Text]) -> [Text] {
+  offered = subject_ids.flat_map(id => categories_of(db, store_id, id))
+  first_distinct(offered, db.stores.row(store_id)?.cap else 0)
+}
+
+pub spec fn code_of(db: State, store_id: Text, category_id: Text) -> Text {
+  db.categories.row((store_id, category_id))?.label.code else ""
+}
+
+pub spec fn book_codes(db: State, store_id: Text, subject_ids: [Text]) -> [Text] {
+  book_categories(db, store_id, subject_ids).map(id => code_of(db, store_id, id))
 }
 
 // Whether a subject is `top_id`, or is anywhere beneath it.

@@ -127,3 +127,46 @@ pub fn is_borrowed(book: [Ladder], id: Text) -> Bool {
 
   not book.any(ladder => ladder.first() is some(own) and active_ids(own).has(id))
 }
+
+// Goes through the ids in order, and takes each one that's new while there's room.
+pub spec fn first_distinct(ids: [Text], cap: Int) -> [Text] {
+  last = ids.last() else return []
+  earlier = first_distinct(ids[..ids.size - 1], cap)
+  if earlier.size < cap and not earlier.has(last) { earlier + [last] } else { earlier }
+}
+
+// Once the cap is reached, nothing that comes later matters.
+pub proof fn stays_full(ids: [Text], later: [Text], cap: Int) {
+  require first_distinct(ids, cap).size >= cap
+  claim first_distinct(ids + later, cap) == first_distinct(ids, cap)
+
+  if later.size > 0 { stays_full(ids, later[..later.size - 1], cap) }
+}
+
+// Whether `id` is left out only because the cap was filled with ones that came before it.
+pub spec fn is_crowded_out(chosen: [Text], ids: [Text], cap: Int, id: Text) -> Bool {
+  chosen.size == cap and every it in chosen { first_place(ids, it) < first_place(ids, id) }
+}
+
+// Only one list keeps the order of `ids` and is cut in that way.
+pub proof fn is_first_distinct(chosen: [Text], ids: [Text], cap: Int) {
+  require chosen.size <= cap and keeps_order(chosen, ids) and every id in chosen { ids.has(id) }
+  require every id in ids { chosen.has(id) or is_crowded_out(chosen, ids, cap, id) }
+  decreases ids.size
+  claim chosen == first_distinct(ids, cap)
+
+  if ids.size > 0 {
+    (earlier, last) = (ids[..ids.size - 1], ids[ids.size - 1])
+    prove every id in earlier { first_place(earlier, id) == first_place(ids, id) }
+    if earlier.has(last) or not chosen.has(last) {
+      prove every id in chosen { earlier.has(id) }
+      is_first_distinct(chosen, earlier, cap)
+    } else {
+      prove first_place(ids, last) == ids.size - 1
+      prove chosen[chosen.size - 1] == last
+      prove every i in 0..chosen.size - 1 { chosen[i] != last and earlier.has(chosen[i]) }
+      prove every id in earlier { chosen[..chosen.size - 1].has(id) }
+      is_first_distinct(chosen[..chosen.size - 1], earlier, cap)
+    }
+  }
+}

@@ -48,7 +48,7 @@ pub data Answer {
 }
 
 // The book has the subjects that were asked for and still exist, in that order.
-spec fn has_right_subjects(db: State, asked: [Text], subjects: [BookSubject]) -> Bool {
+pub spec fn has_right_subjects(db: State, asked: [Text], subjects: [BookSubject]) -> Bool {
   ids = subjects.map(it => it.id)
   keeps_order(ids, asked) and every id: Text {
     ids.has(id) == (asked.has(id) and db.subjects.row(id) is not none)
@@ -96,6 +96,27 @@ spec fn is_acceptable(db: State, given: StoreAnswer) -> Bool {
       and saved?.label == filings[i].category.label
       and every j in 0..i { filings[j].category.id != filings[i].category.id }
   }
+}
+
+// A lookup gives just the codes that a saved book's status goes by.
+pub proof fn gives_book_codes(db: State, subjects: [BookSubject], given: StoreAnswer) {
+  require has_right_categories(db, subjects, given) and is_acceptable(db, given)
+  claim given.filings.map(it => it.category.label.code)
+    == brief.book_codes(db, given.store.id, subjects.map(it => it.id))
+
+  (store_id, chosen) = (given.store.id, given.filings.map(it => it.category.id))
+  offered = offered_by(db, store_id, subjects)
+  cap = db.stores.row(store_id)?.cap else 0
+  prove keeps_order(chosen, offered) and every id in chosen { offered.has(id) }
+  prove every it in given.over_cap { crosswalk.is_crowded_out(chosen, offered, cap, it.id) }
+  crosswalk.is_first_distinct(chosen, offered, cap)
+  flat_map_same(
+    subjects,
+    it => brief.categories_of(db, store_id, it.id),
+    subjects.map(it => it.id),
+    id => brief.categories_of(db, store_id, id),
+  )
+  prove chosen == brief.book_categories(db, store_id, subjects.map(it => it.id))
 }
 
 // The most important subject comes first.

@@ -183,7 +183,15 @@ fn clean_cell(text: Str, column: Int) -> Text {
 
 data BookLine { number: Int, isbn: Text, title: Title, subject_ids: List<Text> }
 
+spec fn has_subjects(db: State, line: BookLine) -> Bool {
+  every id in line.subject_ids { db.subjects.row(id) is not none }
+}
+
 fn read_books(db: State, rows: Str) -> List<BookLine> {
+  claim if succeeds {
+    every line in result { has_subjects(db, line) }
+  }
+
   var lines = List<BookLine>(), isbns = Set<Text>()
   for index, pasted in clipboard_text.read(rows) {
     number = index + 1
@@ -212,6 +220,8 @@ fn clean_book_cell(text: Str, column: Int) -> Text {
 }
 
 fn read_book(db: State, cells: [Text], number: Int) -> BookLine {
+  claim if succeeds { has_subjects(db, result) }
+
   isbn = cell(cells, 0)
   if not is_valid(isbn) {
     refusal = calls.invalid(
@@ -235,6 +245,8 @@ fn read_book(db: State, cells: [Text], number: Int) -> BookLine {
 }
 
 fn pasted_subject(db: State, code: Str, number: Int) -> Text {
+  claim if succeeds { db.subjects.row(result) is not none }
+
   db.subject_with_code(code) else {
     refusal = calls.invalid(`Row {row}'s subject {code} isn't in the tree.`)
     fail refusal.with_value("row", "{number}").with_value("code", code)

@@ -110,7 +110,7 @@ pub fn fits(db: State, store_id: Text, outline: [Node]) -> List<Fit> {
   found
 }
 
-proof fn borrows_as_its_parent(db: State, store_id: Text, outline: [Node], at: Size) {
+pub proof fn borrows_as_its_parent(db: State, store_id: Text, outline: [Node], at: Size) {
   require tree.is_outline(db, outline) and at < outline.size
 
   spec id = outline[at].id

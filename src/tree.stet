@@ -30,6 +30,10 @@ pub spec fn lists(nodes: [Node], id: Text) -> Bool {
   any node in nodes { node.id == id }
 }
 
+pub spec fn has_parents(db: State, nodes: [Node]) -> Bool {
+  every node in nodes { node.parent_id == parent_of(db, node.id) }
+}
+
 pub spec fn is_outline(db: State, nodes: [Node]) -> Bool {
   has_no_repeats(nodes) and every i in 0..nodes.size {
     0 <= nodes[i].depth <= i and may_follow(db, nodes[..i], nodes[i])
@@ -89,6 +93,7 @@ pub fn branch_size(db: State, nodes: [Node], top: Size) -> Size {
 pub fn outline(db: State) -> List<Node> {
   claim is_outline(db, result)
   claim every node in result { db.subjects.row(node.id) is not none }
+  claim has_parents(db, result)
 
   // It has each subject at the top, and all the children of any subject that it has.
   claim every id: Text {
@@ -102,6 +107,7 @@ pub fn outline(db: State) -> List<Node> {
   while waiting.pop() is some(node) {
     invariant is_grouped(db, children)
     invariant is_outline(db, nodes)
+    invariant has_parents(db, nodes) and has_parents(db, waiting)
 
     // Any waiting node could come next, and the deepest does, so the others' branches stay open.
     invariant has_no_repeats(waiting)
@@ -149,9 +155,12 @@ spec fn is_grouped(db: State, children: Map<Text?, List<Node>>) -> Bool {
 }
 
 spec fn are_children(db: State, parent_id: Text?, group: [Node]) -> Bool {
-  has_no_repeats(group) and every node in group { node.depth == 0 } and every id: Text {
-    lists(group, id) == (db.subjects.row(id) is some(row) and row.parent_id == parent_id)
-  }
+  has_no_repeats(group)
+    and has_parents(db, group)
+    and every node in group { node.depth == 0 }
+    and every id: Text {
+      lists(group, id) == (db.subjects.row(id) is some(row) and row.parent_id == parent_id)
+    }
 }
 
 // Returns each subject's children, with the last code first.

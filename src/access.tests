@@ -2,9 +2,15 @@ import server/access_test { Customer }
 import server/scenarios { anonymous }
 import server/two_worlds
 import ./account { joined, signed_in }
+import ./batches { make_batch }
+import ./books { add_book }
+import ./categories { add_category }
 import ./main { play }
+import ./mappings { map_to }
 import ./people { invited }
+import ./sample
 import ./stores { add_store, assign }
+import ./subjects { add_subject }
 import ./pasting
 
 // This finds each export by itself, and fails if a visitor, someone who has left or a lower role
@@ -26,6 +32,14 @@ test "only the chief can tell what someone's email address is" with scenarios {
       () => chief.post_call(Server.people.invite("Ann", "ann@example.com", :colleague)),
       () => chief.post_call(Server.people.invite("Ann", "amy@example.com", :colleague)),
     )
+
+    // The test can't find arguments for these calls by itself.
+    (store_id, subject_id) = (add_store(chief, "T"), add_subject(chief, "F", "Fiction"))
+    map_to(chief, store_id, subject_id, [add_category(chief, store_id, "1", "Novels")])
+    add_book(bo, "9787000000018", "星海", "F")
+    _ = bo.send(Server.pasting.add_books("9787000000025\t江湖\tF"))
+    expect bo.send(Server.sample.load()) fails e and e.kind is :forbidden
+    _ = bo.send(Server.batches.file(store_id, make_batch(chief, store_id)))
 
     for outsider in [bo, anonymous()] {
       expect outsider.send(Server.pasting.add_subjects("A\tArt")) fails e

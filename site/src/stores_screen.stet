@@ -13,7 +13,9 @@ import ./words { say }
 view StoresScreen() at "/stores" in Shell {
   live me = await Server.account.me()
   live measured = await Server.coverage.by_store()
-  live due_counts = await Server.statuses.due_counts()
+
+  // The cards don't wait for this, the slowest query.
+  live due_counts = Server.statuses.due_counts()
   var is_adding = false
 
   <title>{translate("Stores")}</title>
@@ -31,6 +33,7 @@ view StoresScreen() at "/stores" in Shell {
   if @measured.is_empty() {
     <p class="empty">{translate("There are no stores yet.")}</p>
   }
+  if @due_counts.failure is some(error) { <p class="alert danger">{error.message}</p> }
   <div class="cards">
     for it in @measured key it.store.id {
       <article class="card store-card" aria-label={name_of(it.store.settings.label)}>
@@ -39,7 +42,7 @@ view StoresScreen() at "/stores" in Shell {
           coverage={it.coverage}
           is_mine={it.store.may_map and not @me.is_chief}
         />
-        if @due_counts.first_where(due => due.store_id == it.store.id)?.count is some(count) {
+        if @due_counts?.first_where(due => due.store_id == it.store.id)?.count is some(count) {
           <a class="due" class.muted={count == 0} href="/stores/{it.store.id}?tab=books">
             <Icon name={icons.send}/>{say(:due(count))}
           </a>

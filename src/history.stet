@@ -1,5 +1,5 @@
 // The changes that can alter a book's categories, so that anyone can find out why an answer differs
-// from last week's, and who was given each store.
+// from last week's, who was given each store, and who sent each batch.
 import server/backend { Tx, User }
 import ../share/labels { Label }
 import ./account

@@ -194,7 +194,7 @@
   "text: These subjects get no category. Mapping one also covers everything beneath it.": "这些主题得不到任何分类。映射一个主题，即可同时覆盖它的全部下级。",
   "text: There are no stores yet.": "还没有书店。",
   "text: History": "变更记录",
-  "text: The changes to books' categories and stores' specialists, newest first.": "可能影响图书分类的变更，以及各书店专员的变动，最新的在前。",
+  "text: The changes to books' categories and stores' specialists, and what was sent, newest first.": "可能影响图书分类的变更、各书店专员的变动，以及发送记录，最新的在前。",
   "text: Nothing has changed yet.": "还没有变更。",
   "text: Newest changes": "最新变更",
   "text: Older changes": "更早的变更",

@@ -14,7 +14,11 @@ view HistoryScreen(before: Text? = none) at "/history" in Shell {
   <header>
     <hgroup>
       <h1>{translate("History")}</h1>
-      <p>{translate("The changes to books' categories and stores' specialists, newest first.")}</p>
+      <p>
+        {translate(
+          "The changes to books' categories and stores' specialists, and what was sent, newest first."
+        )}
+      </p>
     </hgroup>
   </header>
   if @page.entries.is_empty() {

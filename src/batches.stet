@@ -156,7 +156,7 @@ export mutation confirm(edit db: State, edit tx: Tx, store_id: Text, seen: Seen<
   claim if succeeds {
     every key: InStore {
       if is_kept(old db, store_id, key) {
-        db.sendings.row(key)?.codes == (old db).batch_books.row(key)?.codes()
+        db.sendings.row(key)?.codes == (old db).batch_books.row(key)?.categories.map(it => it.code)
       } else {
         db.sendings.row(key) == (old db).sendings.row(key)
       }

@@ -1,9 +1,8 @@
 # Notes
 
 ## Open questions
-- Should an unknown subject stop a paste of books even in a row whose ISBN is saved? It does, as the
-  ticket says, though a skipped subject's unknown broader subject is only listed.
-- Should a closed batch's file be kept? It isn't, so it can only be downloaded while it's open.
+- When a subject's books are moved, where should the chosen subject go in a book that has both? It
+  keeps the earlier of the two places, as a repeat does in a book's form, so it never loses rank.
 
 ## Rules that always hold
 
@@ -13,7 +12,7 @@
 | Look up a book, and read the books, subjects, stores, gaps and history | yes | yes | yes |
 | Add, paste and edit books, and download a batch | yes | yes | yes |
 | Make, discard and confirm a store's batch | no | their own stores | yes |
-| Delete a book | no | no | yes |
+| Delete a book, or move a subject's books | no | no | yes |
 | Change a store's mappings and categories | no | their own stores | yes |
 | Change the tree of subjects | no | no | yes |
 | Add, rename and remove stores, set their caps and assign them | no | no | yes |
@@ -48,6 +47,13 @@ that they were the last to send, whatever the role, and any that have no known s
   a book that's been deleted, even if its ISBN has been added again.
 - A record of what was sent only goes with its book or its store. A store's batch goes with it too.
 
+### Moving a subject's books
+- After a move, no book has the old subject, and every book that had it has the chosen one, once.
+- The chosen subject takes the old one's place. The title and the other subjects stay, in order.
+- A move changes no other book, even one that has a narrower subject, and no subject or mapping.
+- A move is all or nothing. It's refused if the two subjects are the same, if either has been deleted,
+  if no book has the old one, or if the number of books isn't the one that the chief was told.
+
 ### What's saved
 - A book's ISBN is 13 digits, starts with 978 or 979, has the right check digit, is unique and never
   changes. Its title is one line of up to 200 characters.
@@ -76,6 +82,8 @@ that they were the last to send, whatever the role, and any that have no known s
   covers its specialists.
 - No book's subjects change, even in their order, and no book is deleted, without an entry that gives
   its ISBN, its title and its subjects before and after.
+- A move of a subject's books has one entry, with both subjects and the number of books. It lists each
+  of those books in the same way.
 - A confirmed batch has one entry, with its store and the number of books that were recorded.
 - History is never rewritten.
 
@@ -99,6 +107,8 @@ that they were the last to send, whatever the role, and any that have no known s
   something beneath it is mapped.
 - A mapping keeps a retired category until someone removes it, so restoring the category undoes the
   retirement. A category can only be deleted while no mapping has it.
+- A subject's number of books leaves out those that only have a narrower subject. A book that has both
+  of a move's subjects counts as moved, and ends up with one subject fewer.
 - A subject can only be deleted once it has no narrower ones, and its mappings go with it. Deleting a
   store deletes its categories and mappings. Neither can be undone.
 - A specialist loses their stores if their account is disabled or their role changes, even by a
@@ -107,15 +117,17 @@ that they were the last to send, whatever the role, and any that have no known s
   also withdraws the invitations that have no known sender.
 - The history leaves out roles, invitations, additions, deleted categories, a subject's or a store's
   new name or code, a book's new title, and a batch that's only made or discarded. If one save changes
-  a book's title and its subjects, the entry has the new title. Every entry is shown whole.
+  a book's title and its subjects, the entry has the new title. Every entry is shown whole, with a
+  move's books on a screen of their own.
 - One bad row stops all of a paste. Columns beyond those that it asks for are ignored.
 - A paste changes no saved row. It lists each skipped row's name, English name or broader subject
   that differs from what's saved, in row order, in a dialog that stays until it's closed. An empty
   cell is no difference. Names are compared exactly, once trimmed, and broader subjects by code, even
   if no subject has the pasted one.
 - A pasted book needs an ISBN that no row above it has, a title, and at most 20 different subjects,
-  which all exist. A saved one is skipped, and listed if its title or its subjects or their order
-  differ. Only a saved one may have no subjects, which is no difference.
+  which all exist, even if its ISBN is saved. A saved one is skipped, and listed if its title or its
+  subjects or their order differ. Only a saved one may have no subjects, which is no difference.
+- A closed batch's file isn't kept.
 - A batch counts its deleted books apart from those that have other codes now, and its file keeps them.
 - A batch's file has English headings and the official names. A cell only gets an apostrophe if it
   starts with =, +, - or @.

@@ -276,3 +276,18 @@ test "a chief deletes a book from its page" {
     expect tab.address() == "/books" and tab.texts(css(".book-title")) == ["江湖", "远行"]
   })
 }
+
+test "a subject says how many books have it, leaving out those with a narrower one" {
+  play(() => {
+    bo = new_press().bo
+    add_book(bo, chahua, "茶话", "F11 A12")
+    for (code, count) in [
+      ("A12", "2 books have this subject."),
+      ("A111", "1 book has this subject."),
+      ("A11", "No book has this subject."),
+    ] {
+      tab = bo.open_tab("/subjects?open={subject_coded(bo, code)}")
+      expect tab.texts(css(".book-count")) == [count]
+    }
+  })
+}

@@ -28,11 +28,13 @@ fn Heading.new(db: State, id: Str, saved: Subject) -> Heading {
 
 pub data Listing { store: Storefront, resolution: Resolution }
 
-// `broader` runs from the top of the tree down to the subject's parent.
+// `broader` runs from the top of the tree down to the subject's parent. `book_count` leaves out the
+// books that only have a narrower subject.
 pub data SubjectPage {
   heading: Heading,
   broader: List<Label>,
   has_children: Bool,
+  book_count: Int,
   stores: List<Listing>,
 }
 
@@ -45,6 +47,7 @@ export query one(user: User, db: State, id: Text) -> SubjectPage? {
     heading: Heading(db, id, saved),
     broader: tree.broader_labels(db, id),
     has_children: tree.has_children(db, id),
+    book_count: db.books.count_by(it => it.subject, id),
     stores: storefronts(db, user)
       .map(store => Listing { store, resolution: resolve(db, store.id, id) }),
   }

@@ -88,6 +88,7 @@
   "site/src/words.Words.outdated: {count, plural, =0 {No book has} one {# book has} other {# books have}} other codes now.": "{count, plural, =0 {其中没有图书的分类代码发生变动} other {其中 # 本图书的分类代码已有变动}}。",
   "site/src/words.Words.deleted_since: {count, plural, one {# book has} other {# books have}} since been deleted.": "其中 {count, number} 本图书已被删除。",
   "site/src/words.Words.sent_question: Was this batch sent to {store}?": "此批次已发送给{store}了吗？",
+  "site/src/words.Words.books_have_it: {count, plural, =0 {No book has} one {# book has} other {# books have}} this subject.": "{count, plural, =0 {没有图书} other {有 # 本图书}}使用此主题。",
   "document: Category Crosswalk": "书店分类对照表",
   "text: This isn't valid.": "输入无效。",
   "text: Enter a whole number.": "请输入整数。",

@@ -27,6 +27,7 @@ pub view SubjectPanel(subject: SubjectPage, nodes: List<Node>, is_chief: Bool, o
         <SubjectButtons subject={subject} nodes={nodes} on.select={on.select(value)}/>
       }
     </header>
+    <span class="book-count">{say(:books_have_it(subject.book_count))}</span>
     <ul class="list listings">
       for listing in subject.stores key listing.store.id {
         <ListingRow

@@ -38,6 +38,7 @@ pub table Words                                      | text: Literal? {
   outdated(count: Int)                               | `{count, plural, =0 {No book has} one {# book has} other {# books have}} other codes now.`
   deleted_since(count: Int)                          | `{count, plural, one {# book has} other {# books have}} since been deleted.`
   sent_question(store: Text)                         | `Was this batch sent to {store}?`
+  books_have_it(count: Int) | `{count, plural, =0 {No book has} one {# book has} other {# books have}} this subject.`
 
   // In the history, each of these follows someone's name.
   mapped(subject: Text, store: Text, names: Text)    | `mapped {subject} to {names} in {store}`

@@ -50,7 +50,7 @@ test "only the chief can tell what someone's email address is" with scenarios {
 
 const only_for_chiefs = """
   /_calls/people/* /_calls/subjects/* /_calls/stores/* /_calls/pasting/add_subjects /_calls/sample/*
-  /_calls/books/delete
+  /_calls/books/delete /_calls/book_moves/move
   except /_calls/subjects/outline /_calls/subjects/one /_calls/stores/list /_calls/stores/one
   """
 

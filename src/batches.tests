@@ -34,7 +34,7 @@ pub fn send_due(client: TestClient, store_id: Str) {
 }
 
 // Returns a line for each book, with its status, the codes that were sent, and today's.
-fn standings(client: TestClient, store_id: Str) -> List<Text> {
+pub fn standings(client: TestClient, store_id: Str) -> List<Text> {
   client.send(Server.statuses.of_store(store_id, Query {})).page.rows.map(row => {
     Standing { status, sent, today } = row.standing
     "{row.title} {status.name}: {sent.join(" ")} > {today.join(" ")}"

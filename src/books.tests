@@ -45,7 +45,7 @@ pub fn saved_book(client: TestClient, isbn: Str) -> Book {
 }
 
 // The call that an editor would send, if it were opened now.
-fn editing(client: TestClient, isbn: Str, title: Str, codes: Str) -> calls.ExportCall<Details> {
+pub fn editing(client: TestClient, isbn: Str, title: Str, codes: Str) -> calls.ExportCall<Details> {
   change = Edit.of(saved_book(client, isbn).details, details_of(client, title, codes))
   Server.books.update(isbn, change)
 }

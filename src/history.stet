@@ -23,11 +23,15 @@ pub type Event =
   | changed_book(isbn: Text, title: Text, before: List<Label>, after: List<Label>)
   | deleted_book(isbn: Text, title: Text, subjects: List<Label>)
   | sent_batch(store: Label, count: Int)
+  | moved_books(from: Label, to: Label, count: Int)
 
 pub data LostMapping { store: Label, categories: List<Label> }
 
-pub fn record(edit db: State, edit tx: Tx, event: Event) {
-  db.history.insert(tx.new_id(), HistoryEntry { at: tx.now, author_id: tx.user_id, event })
+// One of the books in a move, with its subjects before and after.
+pub data BookChange { isbn: Text, title: Text, before: List<Label>, after: List<Label> }
+
+pub fn record(edit db: State, edit tx: Tx, event: Event, take books: List<BookChange> = []) {
+  db.history.insert(tx.new_id(), HistoryEntry { at: tx.now, author_id: tx.user_id, event, books })
 }
 
 pub fn record_each(edit db: State, edit tx: Tx, events: [Event]) {

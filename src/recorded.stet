@@ -3,8 +3,8 @@
 import ../share/labels { Label }
 import ./account { name_of }
 import ./brief
-import ./history { Event, LostMapping }
-import ./state { InStore, State }
+import ./history { BookChange, Event, LostMapping }
+import ./state { Book, InStore, State }
 
 // A mapping has an entry of its own, unless it goes with its store or its subject, or comes with
 // the sample.
@@ -157,6 +157,33 @@ pub fn books(before: State, after: State) -> Bool {
 
     has_new_entry(before, after, wanted)
   })
+}
+
+// A move has one entry, which lists every book that has changed.
+pub fn moved_books(before: State, after: State) -> Bool {
+  not after.history.all_changes(before.history, (_, _, row) => {
+    entry = row else return true
+    entry.event is not :moved_books(_, _, count)
+      or count != entry.books.size
+      or not lists_each_change(before, after, entry.books)
+  })
+}
+
+fn lists_each_change(before: State, after: State, changes: [BookChange]) -> Bool {
+  by_isbn = Map.of(changes, it => (it.isbn, it))
+  after.books.all_changes(before.books, (isbn, old_row, new_row) => {
+    (some(was), some(now)) = (old_row, new_row) else return false
+    now.id == was.id and by_isbn.get(isbn) == book_change(before, isbn, was, now)
+  })
+}
+
+pub fn book_change(db: State, isbn: Text, was: Book, now: Book) -> BookChange {
+  BookChange {
+    isbn,
+    title: now.title,
+    before: subject_labels(db, was.subject_ids),
+    after: subject_labels(db, now.subject_ids),
+  }
 }
 
 pub fn subject_labels(db: State, ids: [Text]) -> List<Label> {

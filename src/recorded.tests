@@ -1,7 +1,8 @@
 // Each edit is allowed with the right entry, and refused with any number of nearly right ones.
+import ./roles { Role }
 import ./state {
-  Category, Store, book_row, first_isbn, house_with_book, label, map, mapped, refusal, refusal_in,
-  store_row, subject_row,
+  Category, HistoryEntry, Store, book_row, first_isbn, house_with_book, label, map, mapped, refusal,
+  refusal_in, second_isbn, store_row, subject_row,
 }
 
 fn expect_entry(rule: Str, right: Event, wrong: [Event], make_edit: fn(edit State)) {
@@ -175,4 +176,36 @@ test "a book's entry has its ISBN, its title, and its subjects before and after"
   deleted = Event.deleted_book(first_isbn, "星海", [wuxia])
   expect refusal_in(before, :chief, [deleted], db => db.books.remove(first_isbn)) is none
   expect refusal_in(before, :chief, wrong + [changed], db => db.books.remove(first_isbn)) == rule
+}
+
+// Wei moves two books from Wuxia to Fiction, with this entry. Returns the rule that refuses it.
+fn move_refusal(role: Role, event: Event, listed: List<BookChange>) -> Text? {
+  var before = house_with_book()
+  before.books.put(second_isbn, book_row(["wuxia"]))
+  refusal_in(before, role, [], db => {
+    for isbn in [first_isbn, second_isbn] { db.books.put(isbn, book_row(["fiction"])) }
+    entry = HistoryEntry { at: Moment.epoch(), author_id: "wei", event, books: listed }
+    db.history.put("move", entry)
+  })
+}
+
+test "a chief's move has one entry, with each book's ISBN, title and subjects before and after" {
+  rule = "no book gets other subjects or is deleted without an entry that says so"
+  (fiction, wuxia) = (label("F"), label("F1"))
+  event = Event.moved_books(wuxia, fiction, 2)
+  first = BookChange { isbn: first_isbn, title: "星海", before: [wuxia], after: [fiction] }
+  second = BookChange { ..first, isbn: second_isbn }
+  expect move_refusal(:chief, event, [first, second]) is none
+  expect move_refusal(each(Role.colleague, Role.specialist), event, [first, second]) == rule
+  expect move_refusal(:chief, :loaded_sample, [first, second]) == rule
+  expect move_refusal(:chief, :moved_books(wuxia, fiction, 3), [first, second]) == rule
+  expect move_refusal(:chief, :moved_books(wuxia, fiction, 1), [first]) == rule
+  for wrong in [
+    copy first,
+    BookChange { ..second, title: "江湖" },
+    BookChange { ..second, before: [fiction] },
+    BookChange { ..second, after: [fiction, wuxia] },
+  ] {
+    expect move_refusal(:chief, event, [first, wrong]) == rule
+  }
 }

@@ -4,6 +4,7 @@ import server/http
 import ./account
 import ./account_mail
 import ./batches
+import ./book_moves
 import ./books
 import ./categories
 import ./coverage
@@ -32,6 +33,7 @@ pub fn config() -> http.Config {
 pub fn add(edit router: backend.Router) {
   account.add_routes(edit router)
   batches.add_routes(edit router)
+  book_moves.add_routes(edit router)
   books.add_routes(edit router)
   categories.add_routes(edit router)
   coverage.add_routes(edit router)

@@ -6,7 +6,7 @@ import server/store
 import ../share/book_limits { Title, max_subjects }
 import ../share/labels { Label, text_key, visible_key }
 import ./batch_rules
-import ./history { Event }
+import ./history { BookChange, Event }
 import ./isbn { is_valid }
 import ./limits
 import ./recorded
@@ -107,7 +107,9 @@ pub data Listed { code: Text, name: Text }
 
 pub fn BatchBook.codes(self) -> List<Text> { @categories.map(it => it.code) }
 
-pub data HistoryEntry { at: Moment, author_id: Text, event: Event }
+// Only a move has `books`. There may be thousands, so they aren't in the event, which is sent with
+// each page of the history.
+pub data HistoryEntry { at: Moment, author_id: Text, event: Event, books: List<BookChange> = [] }
 
 // Everyone who is signed in may read all of these rows, so none is private.
 pub type State {
@@ -337,7 +339,7 @@ pub State is saved_state.Stored {
 
     kept_filed = tx.keeps_rule(
       "no book gets other subjects or is deleted without an entry that says so",
-      recorded.books(before, after),
+      recorded.books(before, after) or (is_chief and recorded.moved_books(before, after)),
     )
     proved require kept_filed
 

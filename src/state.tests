@@ -246,7 +246,7 @@ test "history is never rewritten, or put in someone else's name" {
 // ## Books
 
 pub const first_isbn = "9787000000018"
-const second_isbn = "9787000000025"
+pub const second_isbn = "9787000000025"
 
 pub fn book_row(subject_ids: List<Text>, id: Text = "book") -> Book {
   Book { id, title: "星海", subject_ids }

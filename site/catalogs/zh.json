@@ -89,6 +89,7 @@
   "site/src/words.Words.deleted_since: {count, plural, one {# book has} other {# books have}} since been deleted.": "其中 {count, number} 本图书已被删除。",
   "site/src/words.Words.sent_question: Was this batch sent to {store}?": "此批次已发送给{store}了吗？",
   "site/src/words.Words.books_have_it: {count, plural, =0 {No book has} one {# book has} other {# books have}} this subject.": "{count, plural, =0 {没有图书} other {有 # 本图书}}使用此主题。",
+  "site/src/words.Words.moved_books: moved {count, plural, one {# book} other {# books}} from {from} to {to}": "将 {count, number} 本图书从“{from}”转移到“{to}”",
   "document: Category Crosswalk": "书店分类对照表",
   "text: This isn't valid.": "输入无效。",
   "text: Enter a whole number.": "请输入整数。",
@@ -410,5 +411,7 @@
   "text: It was sent": "已发送",
   "text: Confirm as sent": "确认已发送",
   "text: Make a batch": "生成批次",
-  "text: A batch takes up to 2,000 that are Not sent or Changed, lowest ISBN first.": "每个批次按 ISBN 从小到大，最多收入 2,000 本未发送或有变动的图书。"
+  "text: A batch takes up to 2,000 that are Not sent or Changed, lowest ISBN first.": "每个批次按 ISBN 从小到大，最多收入 2,000 本未发送或有变动的图书。",
+  "text: Choose a different subject.": "请选择另一个主题。",
+  "text: No book has this subject.": "没有图书使用此主题。"
 }

@@ -80,6 +80,7 @@ fn describe(event: Event) -> Text {
     :deleted_store(store) => :deleted_store(name_and_code(store))
     :changed_book(isbn, title, _, after) => :changed_book(title, isbn, names_of(after))
     :deleted_book(isbn, title, _) => :deleted_book(title, isbn)
+    :moved_books(from, to, count) => :moved_books(count, name_and_code(from), name_and_code(to))
     :sent_batch(store, count) => :sent_batch(name_and_code(store), count)
     :loaded_sample => :loaded_sample
   })

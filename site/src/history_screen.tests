@@ -29,6 +29,8 @@ fn events_about(label: Label) -> List<Event> {
     :deleted_mapped_subject(label, []),
     :deleted_store(label),
     :sent_batch(label, 2),
+    :moved_books(label, other, 2),
+    :moved_books(other, label, 2),
     :changed_book("9787000000018", "星海", [other], [label]),
     :changed_book(label.code, label.name, [other], [other]),
     :deleted_book(label.code, label.name, [other]),

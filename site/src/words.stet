@@ -38,7 +38,7 @@ pub table Words                                      | text: Literal? {
   outdated(count: Int)                               | `{count, plural, =0 {No book has} one {# book has} other {# books have}} other codes now.`
   deleted_since(count: Int)                          | `{count, plural, one {# book has} other {# books have}} since been deleted.`
   sent_question(store: Text)                         | `Was this batch sent to {store}?`
-  books_have_it(count: Int) | `{count, plural, =0 {No book has} one {# book has} other {# books have}} this subject.`
+  books_have_it(count: Int)                          | `{count, plural, =0 {No book has} one {# book has} other {# books have}} this subject.`
 
   // In the history, each of these follows someone's name.
   mapped(subject: Text, store: Text, names: Text)    | `mapped {subject} to {names} in {store}`
@@ -55,6 +55,7 @@ pub table Words                                      | text: Literal? {
   deleted_store(store: Text)                         | `deleted the store {store}`
   changed_book(title: Text, isbn: Text, names: Text) | `changed the subjects of {title} ({isbn}) to {names}`
   deleted_book(title: Text, isbn: Text)              | `deleted the book {title} ({isbn})`
+  moved_books(count: Int, from: Text, to: Text)      | `moved {count, plural, one {# book} other {# books}} from {from} to {to}`
   sent_batch(store: Text, count: Int)                | `sent {store} {count, plural, one {# book} other {# books}}`
   loaded_sample                                      | `loaded the sample`
 }

@@ -1,0 +1,177 @@
+import test_tabs
+import extra/data_table { Query }
+import server/scenarios { TestClient, anonymous, kill, start }
+import ./batches { send_due, standings }
+import ./books { Press, add_book, editing, jianghu, new_press, race }
+import ./history { lines }
+import ./main { play }
+import ./mappings { own_ids }
+import ./sample { category_coded, store_coded, subject_coded }
+import ./statuses
+import ./subjects { heading_of }
+
+with scenarios, test_tabs
+
+const jianke = "9787000000049"
+const weilai = "9787000000056"
+
+// The books that each test starts with.
+const first_shelf: List<Text> = ["星海 A111 D1", "江湖 A12", "远行 F2", "剑客 B1 A12 E1"]
+
+fn press_with_four_books() -> Press {
+  press = new_press()
+  add_book(press.bo, jianke, "剑客", "B1 A12 E1")
+  press
+}
+
+// Returns each book's title and its subjects' codes.
+fn shelf(client: TestClient) -> List<Text> {
+  client.send(Server.books.page(Query {})).rows
+    .map(row => "{row.title} {row.subjects.map(it => it.code).join(" ")}")
+}
+
+fn book_count(client: TestClient, code: Str) -> Int {
+  client.send(Server.subjects.one(subject_coded(client, code)))?.book_count
+    else panic("there's no such subject")
+}
+
+// The call that the dialog would send, if it were opened now.
+fn moving_books(client: TestClient, from: Str, to: Str) -> calls.ExportCall<()> {
+  seen = Seen.of(book_count(client, from))
+  Server.book_moves.move(subject_coded(client, from), subject_coded(client, to), seen)
+}
+
+fn move_books(client: TestClient, from: Str, to: Str) {
+  client.send(moving_books(client, from, to))
+}
+
+fn deleting(client: TestClient, code: Str) -> calls.ExportCall<()> {
+  Server.subjects.delete(Seen.of(heading_of(client, subject_coded(client, code))))
+}
+
+fn due_in(client: TestClient, store_id: Str) -> Int? {
+  client.send(Server.statuses.due_counts()).first_where(it => it.store_id == store_id)?.count
+}
+
+test "a move outlasts a restart, and leaves the old subject to be deleted" {
+  play(() => {
+    ann = press_with_four_books().ann
+    earlier = lines(ann)
+    move_books(ann, "A12", "A13")
+    if each(false, true) {
+      kill()
+      start([])
+    }
+
+    expect shelf(ann) == ["星海 A111 D1", "江湖 A13", "远行 F2", "剑客 B1 A13 E1"]
+    expect lines(ann)[0]
+      == "Chief cataloger moved 2 books from Wuxia (A12) to Historical fiction (A13)"
+    expect lines(ann)[1..] == earlier
+
+    ink = store_coded(ann, "INK")
+    expect own_ids(ann, ink, subject_coded(ann, "A12")) == [category_coded(ann, ink, "WUXIA")]
+    ann.send(deleting(ann, "A12"))
+  })
+}
+
+test "a moved book has only changed for a store if its codes have" {
+  play(() => {
+    Press { ann, cb, .. } = press_with_four_books()
+    tcb = store_coded(ann, "TCB")
+    for store_id in [copy cb, copy tcb] { send_due(ann, store_id) }
+    move_books(ann, "A12", "A14")
+    expect standings(ann, cb) == [
+      "星海 up_to_date: 1110 1100 4100 > 1110 1100 4100",
+      "江湖 changed: 1120 > 1130",
+      "远行 no_category:  > ",
+      "剑客 changed: 2100 1120 5100 > 2100 1130 5100",
+    ]
+    expect standings(ann, tcb).count(line => line.contains("up_to_date")) == 4
+    move_books(ann, "A14", "A12")
+    expect due_in(ann, cb) == 0
+  })
+}
+
+test "books move to a broader or a narrower subject, without those of the narrower ones" {
+  play(() => {
+    Press { ann, bo, .. } = press_with_four_books()
+    add_book(bo, weilai, "未来", "A11")
+    expect book_count(ann, "A11") == 1
+    move_books(ann, "A11", "A1")
+    expect shelf(ann) == first_shelf + ["未来 A1"]
+    move_books(ann, "A1", "A112")
+    expect shelf(ann) == first_shelf + ["未来 A112"]
+  })
+}
+
+test "a book that had no category is due once a move gives it one" {
+  play(() => {
+    Press { ann, gb, .. } = press_with_four_books()
+    expect due_in(ann, gb) == 3 and standings(ann, gb)[2] == "远行 no_category:  > "
+    move_books(ann, "F2", "F11")
+    expect due_in(ann, gb) == 4 and standings(ann, gb)[2] == "远行 not_sent:  > 01.10"
+  })
+}
+
+test "a book that has both subjects keeps the earlier of their places" {
+  play(() => {
+    Press { ann, bo, .. } = press_with_four_books()
+    add_book(bo, weilai, "未来", "A12 D2 A13 C1")
+    add_book(bo, "9787000000063", "长安", "A13 D2 A12 C1")
+    move_books(ann, "A12", "A13")
+    expect shelf(ann)[4..] == ["未来 A13 D2 C1", "长安 A13 D2 C1"]
+    expect lines(ann)[0].contains("moved 4 books") and book_count(ann, "A13") == 4
+  })
+}
+
+test "a move that's refused changes no book, and isn't in the history" {
+  play(() => {
+    Press { ann, wei, bo, .. } = press_with_four_books()
+    (from_deleted, to_deleted) = (moving_books(ann, "E2", "A13"), moving_books(ann, "A12", "E2"))
+    ann.send(deleting(ann, "E2"))
+    earlier = lines(ann)
+    for client in [wei, bo] {
+      expect move_books(client, "A12", "A13") fails e and e.kind is :forbidden
+    }
+
+    expect anonymous().send(moving_books(ann, "A12", "A13")) fails e and e.kind is :signed_out
+    expect move_books(ann, "A12", "A12") fails e and e.message == "Choose a different subject."
+    expect move_books(ann, "A14", "A13") fails e and e.message == "No book has this subject."
+    for call in [from_deleted, to_deleted] {
+      expect ann.send(call) fails e and e.message == "That subject has been deleted."
+    }
+
+    expect shelf(ann) == first_shelf and lines(ann) == earlier
+  })
+}
+
+test "a move is refused if it would take more books than the chief was told" {
+  play(() => {
+    Press { ann, bo, .. } = press_with_four_books()
+    call = moving_books(ann, "A12", "A13")
+    add_book(bo, weilai, "未来", "A12")
+    expect ann.send(call) fails e and e.code == "changed_elsewhere"
+    expect shelf(ann) == first_shelf + ["未来 A12"]
+  })
+}
+
+test "of a move and an edit of one of its books at once, only one is saved" {
+  play(() => {
+    Press { ann, bo, .. } = press_with_four_books()
+    winner = race((ann, moving_books(ann, "A12", "A13")), (bo, editing(bo, jianghu, "武林", "D2")))
+    expect shelf(bo)
+      == if winner == 0 {
+        ["星海 A111 D1", "江湖 A13", "远行 F2", "剑客 B1 A13 E1"]
+      } else {
+        ["星海 A111 D1", "武林 D2", "远行 F2", "剑客 B1 A12 E1"]
+      }
+  })
+}
+
+test "a subject isn't deleted just as books are moved to it" {
+  play(() => {
+    ann = press_with_four_books().ann
+    winner = race((ann, moving_books(ann, "A12", "A13")), (ann, deleting(ann, "A13")))
+    expect book_count(ann, "A12") == if winner == 0 { 0 } else { 2 }
+  })
+}

@@ -1,8 +1,8 @@
-import test_tabs
+import test_tabs { css }
 import extra/data_table { Query }
-import server/scenarios { TestClient, anonymous, kill, start }
+import server/scenarios { TestClient, anonymous, kill, start, wait }
 import ./batches { send_due, standings }
-import ./books { Press, add_book, editing, jianghu, new_press, race }
+import ./books { Press, add_book, delete_book, editing, jianghu, new_press, race }
 import ./history { lines }
 import ./main { play }
 import ./mappings { own_ids }
@@ -17,6 +17,8 @@ const weilai = "9787000000056"
 
 // The books that each test starts with.
 const first_shelf: List<Text> = ["星海 A111 D1", "江湖 A12", "远行 F2", "剑客 B1 A12 E1"]
+
+const moved_two: Text = "Chief cataloger moved 2 books from Wuxia (A12) to Historical fiction (A13)"
 
 fn press_with_four_books() -> Press {
   press = new_press()
@@ -64,9 +66,7 @@ test "a move outlasts a restart, and leaves the old subject to be deleted" {
     }
 
     expect shelf(ann) == ["星海 A111 D1", "江湖 A13", "远行 F2", "剑客 B1 A13 E1"]
-    expect lines(ann)[0]
-      == "Chief cataloger moved 2 books from Wuxia (A12) to Historical fiction (A13)"
-    expect lines(ann)[1..] == earlier
+    expect lines(ann) == [moved_two, "Show the books"] + earlier
 
     ink = store_coded(ann, "INK")
     expect own_ids(ann, ink, subject_coded(ann, "A12")) == [category_coded(ann, ink, "WUXIA")]
@@ -173,5 +173,35 @@ test "a subject isn't deleted just as books are moved to it" {
     ann = press_with_four_books().ann
     winner = race((ann, moving_books(ann, "A12", "A13")), (ann, deleting(ann, "A13")))
     expect book_count(ann, "A12") == if winner == 0 { 0 } else { 2 }
+  })
+}
+
+// ## Through the page
+
+test "the history keeps each moved book as it was, whatever is deleted later" {
+  play(() => {
+    Press { ann, bo, .. } = press_with_four_books()
+    move_books(ann, "A12", "A13")
+    delete_book(ann, jianghu)
+    ann.send(deleting(ann, "A12"))
+    kill()
+    start([])
+
+    tab = bo.open_tab("/history")
+    tab.click("Show the books")
+    expect tab.texts(css(".history .named > *")) == [moved_two]
+    expect tab.texts(css("tbody td")) == [
+      "江湖",
+      jianghu,
+      "Wuxia (A12)",
+      "Historical fiction (A13)",
+      "剑客",
+      jianke,
+      "Chinese history (B1) · Wuxia (A12) · Calligraphy (E1)",
+      "Chinese history (B1) · Historical fiction (A13) · Calligraphy (E1)",
+    ]
+    tab.type("Search", "00004-9")
+    wait(2s)
+    expect tab.texts(css(".book-title")) == ["剑客"]
   })
 }

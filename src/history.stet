@@ -1,8 +1,12 @@
 // The changes that can alter a book's categories, so that anyone can find out why an answer differs
 // from last week's, who was given each store, and who sent each batch.
+import calls
+import fields
+import extra/data_table { Query, ServerPage }
 import server/backend { Tx, User }
 import ../share/labels { Label }
 import ./account
+import ./books { Search }
 import ./state { HistoryEntry, State }
 
 // An event keeps labels and names as they were, and so still makes sense after a rename or a
@@ -29,6 +33,7 @@ pub data LostMapping { store: Label, categories: List<Label> }
 
 // One of the books in a move, with its subjects before and after.
 pub data BookChange { isbn: Text, title: Text, before: List<Label>, after: List<Label> }
+pub BookChange is fields.Fields
 
 pub fn record(edit db: State, edit tx: Tx, event: Event, take books: List<BookChange> = []) {
   db.history.insert(tx.new_id(), HistoryEntry { at: tx.now, author_id: tx.user_id, event, books })
@@ -58,6 +63,10 @@ pub spec fn gained(before: State, after: State, event: Event) -> Bool {
 
 pub data Entry { key id: Text, at: Moment, author: Text, event: Event }
 
+fn Entry.new(db: State, id: Str, saved: HistoryEntry) -> Entry {
+  Entry { id, at: saved.at, author: account.name_of(db, saved.author_id), event: saved.event }
+}
+
 // `next` is what to pass as `before` for the following page, if there is one.
 pub data HistoryPage { entries: List<Entry>, next: Text? }
 
@@ -65,12 +74,16 @@ const page_size = 50
 
 export query newest(_user: User, db: State, before: Text?) -> HistoryPage {
   newest_first = db.history.all().reversed()
-  page = newest_first.page(before else "", page_size, (id, saved) => Entry {
-    id,
-    at: saved.at,
-    author: account.name_of(db, saved.author_id),
-    event: saved.event,
-  })
-
+  page = newest_first.page(before else "", page_size, (id, saved) => Entry(db, id, saved))
   HistoryPage { entries: page.items, next: page.next }
+}
+
+pub data EntryBooks { entry: Entry, books: ServerPage<BookChange> }
+
+// The books are in order of their ISBNs.
+export query books_in(_user: User, db: State, id: Text, query: Query) -> EntryBooks {
+  saved = db.history.get(id) else fail calls.not_found()
+  search = Search(query.search)
+  found = saved.books.filter(it => search.finds(it.isbn, it.title))
+  EntryBooks { entry: Entry(db, id, saved), books: query.page_of(found) }
 }

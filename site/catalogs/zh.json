@@ -413,5 +413,9 @@
   "text: Make a batch": "生成批次",
   "text: A batch takes up to 2,000 that are Not sent or Changed, lowest ISBN first.": "每个批次按 ISBN 从小到大，最多收入 2,000 本未发送或有变动的图书。",
   "text: Choose a different subject.": "请选择另一个主题。",
-  "text: No book has this subject.": "没有图书使用此主题。"
+  "text: No book has this subject.": "没有图书使用此主题。",
+  "text: Show the books": "查看这些图书",
+  "text: Moved books": "已转移的图书",
+  "text: Before": "转移前",
+  "text: After": "转移后"
 }

@@ -10,6 +10,7 @@ import ./history_screen
 import ./layout { Entrance, Layout }
 import ./account_screen
 import ./lookup_screen
+import ./moved_books_screen
 import ./people_screen
 import ./reset_screens
 import ./sign_in { SignInForm }

@@ -38,7 +38,7 @@ view HistoryScreen(before: Text? = none) at "/history" in Shell {
   </nav>
 }
 
-view EntryRow(entry: Entry) {
+pub view EntryRow(entry: Entry, has_link: Bool = true) {
   <li>
     <Avatar name={entry.author}/>
     <div class="named">
@@ -55,6 +55,9 @@ view EntryRow(entry: Entry) {
             {say(:lost_mapping(name_and_code(lost.store), names_of(lost.categories)))}
           </small>
         }
+      }
+      if has_link and entry.event is :moved_books(_, _, _) {
+        <small><a href="/history/{entry.id}">{translate("Show the books")}</a></small>
       }
     </div>
     <RelativeTime class="trail" at={entry.at} is_past={true}/>

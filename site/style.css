@@ -58,6 +58,7 @@ ul.ranked .named { margin-block: .35rem }
 @media (max-width: 56rem) { .subject-tree { max-height: 28vh } }
 .subject > header { align-items: start }
 .subject hgroup h2 { font-size: 1.5rem }
+.move-books p { margin: 0; overflow-wrap: anywhere }
 
 /* Stores */
 .cards { display: grid; grid-template-columns: repeat(auto-fill, minmax(min(20rem, 100%), 1fr)); gap: 1rem }
@@ -126,6 +127,7 @@ del.tag { border-color: transparent; background: none; color: var(--muted-foregr
 
 /* History. The look would cut a list's small print to one line. */
 .history .named > * { overflow: visible; white-space: normal }
+.moved-isbn { white-space: nowrap }
 
 /* Signing in */
 .entrance { max-width: 28rem; padding-top: 12vh }

@@ -1,6 +1,6 @@
-import test_tabs { css }
+import test_tabs { BrowserTab, css }
 import extra/data_table { Query }
-import server/scenarios { TestClient, anonymous, kill, start, wait }
+import server/scenarios { TestClient, anonymous, becomes_true, kill, start, wait }
 import ./batches { send_due, standings }
 import ./books { Press, add_book, delete_book, editing, jianghu, new_press, race }
 import ./history { lines }
@@ -177,6 +177,100 @@ test "a subject isn't deleted just as books are moved to it" {
 }
 
 // ## Through the page
+
+fn open_subject(client: TestClient, code: Str) -> BrowserTab {
+  client.open_tab("/subjects?open={subject_coded(client, code)}")
+}
+
+fn choose(tab: BrowserTab, typed: Str) {
+  tab.type(css(".move-books [role=combobox]"), typed)
+  tab.press("enter")
+}
+
+// Opens the dialog for A12, and chooses A13.
+fn about_to_move(chief: TestClient) -> BrowserTab {
+  tab = open_subject(chief, "A12")
+  tab.click("Move its books")
+  expect tab.is_disabled("Move")
+  choose(tab, "A13")
+  expect tab.is_visible("2 books will move from Wuxia (A12) to Historical fiction (A13).")
+  tab
+}
+
+test "a chief is told how many books will move, and they move once if the reply is lost" {
+  play(() => {
+    ann = press_with_four_books().ann
+    tab = about_to_move(ann)
+    expect shelf(ann) == first_shelf
+    tab.set_network(each(:ok, :lost_reply(1)))
+    tab.click("Move")
+    expect becomes_true(1m, () => tab.is_visible("The books were moved."))
+    expect shelf(ann) == ["星海 A111 D1", "江湖 A13", "远行 F2", "剑客 B1 A13 E1"]
+    expect lines(ann).count(line => line == moved_two) == 1
+    expect tab.is_visible("No book has this subject.") and not tab.is_visible("Move its books")
+  })
+}
+
+test "only a chief is offered the move, and only if a book has the subject" {
+  play(() => {
+    Press { ann, wei, bo, .. } = press_with_four_books()
+    for client in [wei, bo] {
+      tab = open_subject(client, "A12")
+      expect tab.is_visible("2 books have this subject.") and not tab.is_visible("Move its books")
+    }
+
+    tab = open_subject(ann, "A14")
+    expect tab.is_visible("No book has this subject.") and not tab.is_visible("Move its books")
+  })
+}
+
+test "if the chosen subject is deleted before the chief confirms, they can choose another" {
+  play(() => {
+    ann = press_with_four_books().ann
+    tab = about_to_move(ann)
+    ann.send(deleting(ann, "A13"))
+    wait(each(0s, 15s))
+    tab.click("Move")
+    expect tab.is_visible("That subject has been deleted.") and shelf(ann) == first_shelf
+    choose(tab, "A14")
+    tab.click("Move")
+    expect book_count(ann, "A14") == 2
+  })
+}
+
+test "if the number of books changes before the chief confirms, they have to press again" {
+  play(() => {
+    Press { ann, bo, .. } = press_with_four_books()
+    tab = about_to_move(ann)
+    add_book(bo, weilai, "未来", "A12")
+    expect becomes_true(15s, () => {
+      tab.is_visible("3 books will move from Wuxia (A12) to Historical fiction (A13).")
+    })
+
+    tab.click("Move")
+    expect book_count(ann, "A13") == 0
+    tab.click("Move")
+    expect book_count(ann, "A13") == 3
+  })
+}
+
+test "a move is all in Chinese too" {
+  play(() => {
+    ann = press_with_four_books().ann
+    tab = ann.open_tab("/subjects?lang=zh&open={subject_coded(ann, "A12")}")
+    expect tab.is_visible("有 2 本图书使用此主题。")
+    tab.click("转移其图书")
+    choose(tab, "历史小说")
+    expect tab.is_visible("2 本图书将从“武侠小说 (A12)”转移到“历史小说 (A13)”。")
+    tab.click("转移")
+    expect tab.is_visible("图书已转移。") and tab.is_visible("没有图书使用此主题。")
+    tab.visit("/history?lang=zh")
+    tab.click("查看这些图书")
+    expect tab.texts(css(".history .named > *"))
+      == ["Chief cataloger 将 2 本图书从“武侠小说 (A12)”转移到“历史小说 (A13)”"]
+    expect tab.texts(css("th")) == ["书名", "ISBN", "转移前", "转移后"]
+  })
+}
 
 test "the history keeps each moved book as it was, whatever is deleted later" {
   play(() => {

@@ -1,9 +1,12 @@
+import calls { Seen }
 import test_tabs { css }
 import server/scenarios { TestClient }
 import ./account { signed_in }
 import ./batches { make_batch }
+import ./book_moves
 import ./books { add_book }
 import ./categories
+import ./history
 import ./main { play }
 import ./people { invited }
 import ./stores
@@ -47,6 +50,10 @@ test "no screen is wider than a phone or a tablet" with scenarios, test_tabs {
     (subject, store) = (subject_coded(chief, "A112"), store_coded(chief, "TCB"))
     isbn = add_book(chief, "9787000000018", "W".repeat(200), "A112 D1")
     make_batch(chief, store)
+    chief.send(
+      Server.book_moves.move(subject_coded(chief, "D1"), subject_coded(chief, "D2"), Seen.of(1))
+    )
+    move_id = chief.send(Server.history.newest(none)).entries[0].id
     tab = chief.open_tab("/")
     tab.resize(each(375, 800, 1024), 800)
     addresses: List<Text> = [
@@ -59,6 +66,7 @@ test "no screen is wider than a phone or a tablet" with scenarios, test_tabs {
       "/books/{isbn}",
       "/gaps",
       "/history",
+      "/history/{move_id}",
       "/people",
     ]
     for address in addresses {

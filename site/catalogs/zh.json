@@ -90,6 +90,8 @@
   "site/src/words.Words.sent_question: Was this batch sent to {store}?": "此批次已发送给{store}了吗？",
   "site/src/words.Words.books_have_it: {count, plural, =0 {No book has} one {# book has} other {# books have}} this subject.": "{count, plural, =0 {没有图书} other {有 # 本图书}}使用此主题。",
   "site/src/words.Words.moved_books: moved {count, plural, one {# book} other {# books}} from {from} to {to}": "将 {count, number} 本图书从“{from}”转移到“{to}”",
+  "site/src/words.Words.choose_replacement: Choose the subject that takes the place of {subject}.": "请选择用来替代“{subject}”的主题。",
+  "site/src/words.Words.will_move: {count, plural, =0 {No books} one {# book} other {# books}} will move from {from} to {to}.": "{count, plural, =0 {没有图书} other {# 本图书}}将从“{from}”转移到“{to}”。",
   "document: Category Crosswalk": "书店分类对照表",
   "text: This isn't valid.": "输入无效。",
   "text: Enter a whole number.": "请输入整数。",
@@ -417,5 +419,9 @@
   "text: Show the books": "查看这些图书",
   "text: Moved books": "已转移的图书",
   "text: Before": "转移前",
-  "text: After": "转移后"
+  "text: After": "转移后",
+  "text: Move its books": "转移其图书",
+  "text: Move": "转移",
+  "text: The books were moved.": "图书已转移。",
+  "text: Their other subjects stay. A book that only has a narrower subject isn't moved.": "这些图书的其他主题保持不变。只使用其下级主题的图书不会转移。"
 }

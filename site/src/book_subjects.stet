@@ -37,7 +37,7 @@ pub view SubjectPicker(ids: List<Text>, answer: Answer, on.change: List<Text>) {
   }
 
   if ids.size < max_subjects {
-    <SubjectSearch picked_ids={ids} on.pick={on.change(@kept_ids + [value])}/>
+    <SubjectSearch picked_ids={ids} on.pick={on.change(@kept_ids + [value.id])}/>
   } else {
     <p class="muted">{translate("That's as many subjects as one book can have.")}</p>
   }
@@ -64,7 +64,7 @@ pub view SubjectPicker(ids: List<Text>, answer: Answer, on.change: List<Text>) {
   <small class="muted">{translate("The most important comes first. Drag to reorder.")}</small>
 }
 
-pub view SubjectSearch(picked_ids: List<Text> = [], on.pick: Text) {
+pub view SubjectSearch(picked_ids: List<Text> = [], on.pick: BookSubject) {
   var typed = ""
   live latest = Server.lookup.suggest(@typed)
   live found = calls.keep_previous(@latest)
@@ -83,7 +83,7 @@ pub view SubjectSearch(picked_ids: List<Text> = [], on.pick: Text) {
     on.input={@typed = value}
     on.pick={
       @typed = ""
-      on.pick(value.id)
+      on.pick(value)
     }
   >
     view row(subject) { <SubjectText subject={subject}/> }

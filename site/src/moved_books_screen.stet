@@ -43,7 +43,7 @@ view MovedBooksScreen(
     view cell(row, field) {
       match field {
         "title" => <span class="book-title">{row.title}</span>
-        "isbn" => <span class="number">{row.isbn}</span>
+        "isbn" => <span class="number moved-isbn">{row.isbn}</span>
         "before" => "{names_of(row.before)}"
         else => "{names_of(row.after)}"
       }

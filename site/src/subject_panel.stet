@@ -7,6 +7,7 @@ import ../../src/subjects { Listing, SubjectPage }
 import ../../src/tree { Node }
 import ./layout { IconButton }
 import ./mapping_dialog { MappingDialog, Target }
+import ./move_books_dialog { MoveBooksDialog }
 import ./names { Aside, FitBadge, StoreMark, name_of, trail }
 import ./resolution { ResolvedCategories }
 import ./subject_form { NewSubject, SubjectEditor }
@@ -15,6 +16,7 @@ import ./words { say }
 pub view SubjectPanel(subject: SubjectPage, nodes: List<Node>, is_chief: Bool, on.select: Text) {
   live label = subject.heading.details.label
   var target: Target? = none
+  var is_moving = false
 
   <article class="card stack subject">
     <header class="row">
@@ -27,7 +29,12 @@ pub view SubjectPanel(subject: SubjectPage, nodes: List<Node>, is_chief: Bool, o
         <SubjectButtons subject={subject} nodes={nodes} on.select={on.select(value)}/>
       }
     </header>
-    <span class="book-count">{say(:books_have_it(subject.book_count))}</span>
+    <div class="row">
+      <span class="book-count">{say(:books_have_it(subject.book_count))}</span>
+      if is_chief and subject.book_count > 0 {
+        <button class="end" on.click={@is_moving = true}>{translate("Move its books")}</button>
+      }
+    </div>
     <ul class="list listings">
       for listing in subject.stores key listing.store.id {
         <ListingRow
@@ -42,6 +49,7 @@ pub view SubjectPanel(subject: SubjectPage, nodes: List<Node>, is_chief: Bool, o
     }
   </article>
   <MappingDialog target={edit @target}/>
+  if @is_moving { <MoveBooksDialog subject={subject} on.close={@is_moving = false}/> }
 }
 
 view ListingRow(listing: Listing, subject_name: Str, on.map) {

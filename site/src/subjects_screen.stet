@@ -72,7 +72,7 @@ view SubjectTree(nodes: List<Node>, selected: Str, on.select: Text) {
   )
 
   <div class="card stack side-pane">
-    <SubjectSearch on.pick={on.select(value)}/>
+    <SubjectSearch on.pick={on.select(value.id)}/>
     <tree_view.Rows class="subject-tree" tree={@branches} label={translate("Subjects")}/>
   </div>
 }

@@ -2,7 +2,7 @@
 import calls { Seen }
 import server/backend { Staff, Tx }
 import ./crosswalk
-import ./history
+import ./history { Moved }
 import ./recorded
 import ./state { Book, State }
 import ./tree
@@ -26,7 +26,8 @@ export mutation move(
     recorded.book_change(db, isbn, was, moved(was, from_id, to_id))
   })
 
-  history.record(edit db, edit tx, :moved_books(from.label, to.label, books.size), books: changes)
+  listed = Moved { subjects: recorded.subjects_in(db, changes), books: changes }
+  history.record(edit db, edit tx, :moved_books(from.label, to.label, books.size), moved: listed)
   for (isbn, was) in books { db.books.put(isbn, moved(was, from_id, to_id)) }
 }
 

@@ -31,12 +31,15 @@ pub type Event =
 
 pub data LostMapping { store: Label, categories: List<Label> }
 
-// One of the books in a move, with its subjects before and after.
-pub data BookChange { isbn: Text, title: Text, before: List<Label>, after: List<Label> }
-pub BookChange is fields.Fields
+// One of the books in a move, with the codes of its subjects before and after.
+pub data BookChange { isbn: Text, title: Text, before: List<Text>, after: List<Text> }
 
-pub fn record(edit db: State, edit tx: Tx, event: Event, take books: List<BookChange> = []) {
-  db.history.insert(tx.new_id(), HistoryEntry { at: tx.now, author_id: tx.user_id, event, books })
+// `subjects` has the label for each of the books' codes. With a copy of it in every book, a large
+// move would need more memory than a request is allowed.
+pub data Moved { books: List<BookChange> = [], subjects: List<Label> = [] }
+
+pub fn record(edit db: State, edit tx: Tx, event: Event, take moved: Moved = Moved {}) {
+  db.history.insert(tx.new_id(), HistoryEntry { at: tx.now, author_id: tx.user_id, event, moved })
 }
 
 pub fn record_each(edit db: State, edit tx: Tx, events: [Event]) {
@@ -78,12 +81,28 @@ export query newest(_user: User, db: State, before: Text?) -> HistoryPage {
   HistoryPage { entries: page.items, next: page.next }
 }
 
-pub data EntryBooks { entry: Entry, books: ServerPage<BookChange> }
+pub data BookRow { isbn: Text, title: Text, before: List<Label>, after: List<Label> }
+pub BookRow is fields.Fields
+
+pub data EntryBooks { entry: Entry, books: ServerPage<BookRow> }
 
 // The books are in order of their ISBNs.
 export query books_in(_user: User, db: State, id: Text, query: Query) -> EntryBooks {
   saved = db.history.get(id) else fail calls.not_found()
   search = Search(query.search)
-  found = saved.books.filter(it => search.finds(it.isbn, it.title))
-  EntryBooks { entry: Entry(db, id, saved), books: query.page_of(found) }
+  shown = query.page_of(saved.moved.books.filter(it => search.finds(it.isbn, it.title)))
+  by_code = Map.of(saved.moved.subjects, it => (Text(it.code), it))
+  rows = shown.rows.map(it => BookRow {
+    isbn: it.isbn,
+    title: it.title,
+    before: labels_for(it.before, by_code),
+    after: labels_for(it.after, by_code),
+  })
+
+  books = ServerPage { rows, total: shown.total, query: shown.query }
+  EntryBooks { entry: Entry(db, id, saved), books }
+}
+
+fn labels_for(codes: [Text], by_code: Map<Text, Label>) -> List<Label> {
+  codes.map(code => by_code.get(code) else panic("a move keeps each of its subjects"))
 }

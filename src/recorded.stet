@@ -164,8 +164,9 @@ pub fn moved_books(before: State, after: State) -> Bool {
   not after.history.all_changes(before.history, (_, _, row) => {
     entry = row else return true
     entry.event is not :moved_books(_, _, count)
-      or count != entry.books.size
-      or not lists_each_change(before, after, entry.books)
+      or count != entry.moved.books.size
+      or entry.moved.subjects != subjects_in(before, entry.moved.books)
+      or not lists_each_change(before, after, entry.moved.books)
   })
 }
 
@@ -181,9 +182,14 @@ pub fn book_change(db: State, isbn: Text, was: Book, now: Book) -> BookChange {
   BookChange {
     isbn,
     title: now.title,
-    before: subject_labels(db, was.subject_ids),
-    after: subject_labels(db, now.subject_ids),
+    before: subject_labels(db, was.subject_ids).map(it => Text(it.code)),
+    after: subject_labels(db, now.subject_ids).map(it => Text(it.code)),
   }
+}
+
+pub fn subjects_in(db: State, changes: [BookChange]) -> List<Label> {
+  codes = Set.of(changes.flat_map(it => it.before + it.after))
+  db.subjects.all().values().map(it => it.label).filter(it => codes.has(it.code))
 }
 
 pub fn subject_labels(db: State, ids: [Text]) -> List<Label> {

@@ -1,4 +1,5 @@
 // Each edit is allowed with the right entry, and refused with any number of nearly right ones.
+import ./history { Moved }
 import ./roles { Role }
 import ./state {
   Category, HistoryEntry, Store, book_row, first_isbn, house_with_book, label, map, mapped, refusal,
@@ -179,13 +180,18 @@ test "a book's entry has its ISBN, its title, and its subjects before and after"
 }
 
 // Wei moves two books from Wuxia to Fiction, with this entry. Returns the rule that refuses it.
-fn move_refusal(role: Role, event: Event, listed: List<BookChange>) -> Text? {
+fn move_refusal(
+  role: Role,
+  event: Event,
+  listed: List<BookChange>,
+  subjects: List<Label> = [label("F"), label("F1")],
+) -> Text? {
   var before = house_with_book()
   before.books.put(second_isbn, book_row(["wuxia"]))
   refusal_in(before, role, [], db => {
     for isbn in [first_isbn, second_isbn] { db.books.put(isbn, book_row(["fiction"])) }
-    entry = HistoryEntry { at: Moment.epoch(), author_id: "wei", event, books: listed }
-    db.history.put("move", entry)
+    moved = Moved { books: listed, subjects }
+    db.history.put("move", HistoryEntry { at: Moment.epoch(), author_id: "wei", event, moved })
   })
 }
 
@@ -193,18 +199,19 @@ test "a chief's move has one entry, with each book's ISBN, title and subjects be
   rule = "no book gets other subjects or is deleted without an entry that says so"
   (fiction, wuxia) = (label("F"), label("F1"))
   event = Event.moved_books(wuxia, fiction, 2)
-  first = BookChange { isbn: first_isbn, title: "星海", before: [wuxia], after: [fiction] }
+  first = BookChange { isbn: first_isbn, title: "星海", before: ["F1"], after: ["F"] }
   second = BookChange { ..first, isbn: second_isbn }
   expect move_refusal(:chief, event, [first, second]) is none
   expect move_refusal(each(Role.colleague, Role.specialist), event, [first, second]) == rule
   expect move_refusal(:chief, :loaded_sample, [first, second]) == rule
   expect move_refusal(:chief, :moved_books(wuxia, fiction, 3), [first, second]) == rule
   expect move_refusal(:chief, :moved_books(wuxia, fiction, 1), [first]) == rule
+  expect move_refusal(:chief, event, [first, second], subjects: [fiction]) == rule
   for wrong in [
     copy first,
     BookChange { ..second, title: "江湖" },
-    BookChange { ..second, before: [fiction] },
-    BookChange { ..second, after: [fiction, wuxia] },
+    BookChange { ..second, before: ["F"] },
+    BookChange { ..second, after: ["F", "F1"] },
   ] {
     expect move_refusal(:chief, event, [first, wrong]) == rule
   }

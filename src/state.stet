@@ -6,7 +6,7 @@ import server/store
 import ../share/book_limits { Title, max_subjects }
 import ../share/labels { Label, text_key, visible_key }
 import ./batch_rules
-import ./history { BookChange, Event }
+import ./history { Event, Moved }
 import ./isbn { is_valid }
 import ./limits
 import ./recorded
@@ -107,9 +107,9 @@ pub data Listed { code: Text, name: Text }
 
 pub fn BatchBook.codes(self) -> List<Text> { @categories.map(it => it.code) }
 
-// Only a move has `books`. There may be thousands, so they aren't in the event, which is sent with
-// each page of the history.
-pub data HistoryEntry { at: Moment, author_id: Text, event: Event, books: List<BookChange> = [] }
+// `moved` is empty unless a subject's books were moved. There may be thousands, so they aren't in
+// the event, which is sent with each page of the history.
+pub data HistoryEntry { at: Moment, author_id: Text, event: Event, moved: Moved = Moved {} }
 
 // Everyone who is signed in may read all of these rows, so none is private.
 pub type State {

@@ -1,7 +1,8 @@
 #!/usr/bin/env python3
 """Runs the built server with 5,000 subjects, 10,000 books and 20 stores of 2,000 categories each.
 
-It checks the answers at that size, and prints how long each screen's query takes.
+It checks the answers at that size, and prints how long each screen's query takes. Then it
+times large moves of a subject's books, on a server that has the sample.
 """
 import json
 import os
@@ -167,16 +168,44 @@ def check_deepest_tree():
     assert len(timed("coverage/by_store")) == 20
 
 
-with tempfile.TemporaryDirectory() as data:
-    settings = {"DATA": data, "ADMIN_EMAIL": CHIEF["email"], "ADMIN_PASSWORD": CHIEF["password"]}
-    server = subprocess.Popen([os.environ["PROGRAM"]], env={**os.environ, **settings})
-    try:
-        wait_for_server()
-        check_house()
-        check_books()
-        check_long_mapping()
-        check_revised_list()
-        check_deepest_tree()
-    finally:
-        server.terminate()
-        server.wait()
+def check_moves():
+    """Moves 2,000 books that have one subject each, and then 10,000 that have 20 with the longest names."""
+    call("account/sign_in", **CHIEF)
+    call("sample/load")
+    ids = {node["label"]["code"]: node["id"] for node in call("subjects/outline")}
+    call("pasting/add_books", rows="\n".join(f"{isbn_for(n)}\t书名 {n}\tA3" for n in range(2000)))
+    started = time.monotonic()
+    timed("book_moves/move", from_id=ids["A3"], to_id=ids["A2"], seen=2000)
+    assert time.monotonic() - started < 2, "the move is too slow"
+    assert [call("subjects/one", id=ids[code])["book_count"] for code in ("A2", "A3")] == [2000, 0]
+
+    others = [f"L{n}" for n in range(19)]
+    call("pasting/add_subjects", rows="\n".join(f"{code}\t{'长' * 200}\t{'l' * 200}" for code in others))
+    rows = ("\t".join([isbn_for(n), f"书名 {n}", *others, "A12"]) for n in range(2000, 12000))
+    call("pasting/add_books", rows="\n".join(rows))
+    assert screen("subjects/one", id=ids["A12"])["book_count"] == 10000
+    timed("book_moves/move", from_id=ids["A12"], to_id=ids["A13"], seen=10000)
+
+    entries = screen("history/newest", before=None)["entries"]
+    assert len(entries) == 3
+    query = {"search": "", "filter": "", "sort": "", "page": 200, "page_size": 50}
+    books = screen("history/books_in", id=entries[0]["id"], query=query)["books"]
+    assert (books["total"], books["rows"][-1]["isbn"]) == (10000, isbn_for(11999))
+    assert [it["code"] for it in books["rows"][-1]["after"]] == [*others, "A13"]
+
+
+def on_new_server(*checks):
+    with tempfile.TemporaryDirectory() as data:
+        settings = {"DATA": data, "ADMIN_EMAIL": CHIEF["email"], "ADMIN_PASSWORD": CHIEF["password"]}
+        server = subprocess.Popen([os.environ["PROGRAM"]], env={**os.environ, **settings})
+        try:
+            wait_for_server()
+            for check in checks:
+                check()
+        finally:
+            server.terminate()
+            server.wait()
+
+
+on_new_server(check_house, check_books, check_long_mapping, check_revised_list, check_deepest_tree)
+on_new_server(check_moves)

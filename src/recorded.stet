@@ -4,7 +4,7 @@ import ../share/labels { Label }
 import ./account { name_of }
 import ./brief
 import ./history { BookChange, Event, LostMapping }
-import ./state { Book, InStore, State }
+import ./state { Book, HistoryEntry, InStore, State }
 
 // A mapping has an entry of its own, unless it goes with its store or its subject, or comes with
 // the sample.
@@ -161,16 +161,47 @@ pub fn books(before: State, after: State) -> Bool {
 
 // A move has one entry, which lists every book that has changed.
 pub fn moved_books(before: State, after: State) -> Bool {
-  not after.history.all_changes(before.history, (_, _, row) => {
-    entry = row else return true
-    entry.event is not :moved_books(_, _, count)
-      or count != entry.moved.books.size
-      or entry.moved.subjects != subjects_in(before, entry.moved.books)
-      or not lists_each_change(before, after, entry.moved.books)
+  has_entry = not after.history.all_changes(before.history, (_, _, _) => false)
+  has_entry and after.history.all_changes(before.history, (_, _, row) => {
+    row is some(entry) and tells_move(before, after, entry)
   })
 }
 
+fn tells_move(before: State, after: State, entry: HistoryEntry) -> Bool {
+  claim if is_true_move(before, after, entry) { result }
+
+  entry.event is :moved_books(_, _, count)
+    and count == entry.moved.books.size
+    and entry.moved.subjects == subjects_in(before, entry.moved.books)
+    and lists_each_change(before, after, entry.moved.books)
+}
+
+pub spec fn is_true_move(before: State, after: State, entry: HistoryEntry) -> Bool {
+  entry.event is :moved_books(_, _, count)
+    and count == entry.moved.books.size
+    and entry.moved.subjects == subjects_in(before, entry.moved.books)
+    and are_listed(before, after, entry.moved.books)
+}
+
+pub spec fn describes_book(before: State, after: State, change: BookChange) -> Bool {
+  before.books.row(change.isbn) is some(was)
+    and after.books.row(change.isbn) is some(now)
+    and now.id == was.id
+    and change.title == now.title
+    and change.before == subject_labels(before, was.subject_ids).map(it => Text(it.code))
+    and change.after == subject_labels(before, now.subject_ids).map(it => Text(it.code))
+}
+
+pub spec fn are_listed(before: State, after: State, changes: [BookChange]) -> Bool {
+  are_right = every it in changes { describes_book(before, after, it) }
+  are_right and after.books.has_same_origin(before.books) and every isbn: Text {
+    after.books.row(isbn) == before.books.row(isbn) or any it in changes { it.isbn == isbn }
+  }
+}
+
 fn lists_each_change(before: State, after: State, changes: [BookChange]) -> Bool {
+  claim if are_listed(before, after, changes) { result }
+
   by_isbn = Map.of(changes, it => (it.isbn, it))
   after.books.all_changes(before.books, (isbn, old_row, new_row) => {
     (some(was), some(now)) = (old_row, new_row) else return false
@@ -188,6 +219,13 @@ pub fn book_change(db: State, isbn: Text, was: Book, now: Book) -> BookChange {
 }
 
 pub fn subjects_in(db: State, changes: [BookChange]) -> List<Label> {
+  claim every id: Text {
+    if db.subjects.row(id)?.label is some(label)
+        and any it in changes { it.before.has(label.code) or it.after.has(label.code) } {
+      result.has(label)
+    }
+  }
+
   codes = Set.of(changes.flat_map(it => it.before + it.after))
   db.subjects.all().values().map(it => it.label).filter(it => codes.has(it.code))
 }

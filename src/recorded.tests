@@ -202,7 +202,8 @@ test "a chief's move has one entry, with each book's ISBN, title and subjects be
   first = BookChange { isbn: first_isbn, title: "星海", before: ["F1"], after: ["F"] }
   second = BookChange { ..first, isbn: second_isbn }
   expect move_refusal(:chief, event, [first, second]) is none
-  expect move_refusal(each(Role.colleague, Role.specialist), event, [first, second]) == rule
+  expect move_refusal(each(Role.colleague, Role.specialist), event, [first, second])
+    == "only the chief cataloger moves a subject's books"
   expect move_refusal(:chief, :loaded_sample, [first, second]) == rule
   expect move_refusal(:chief, :moved_books(wuxia, fiction, 3), [first, second]) == rule
   expect move_refusal(:chief, :moved_books(wuxia, fiction, 1), [first]) == rule

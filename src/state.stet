@@ -337,9 +337,17 @@ pub State is saved_state.Stored {
     kept_books = tx.keeps_rule("only the chief cataloger deletes a book", is_chief or none_deleted)
     proved require kept_books
 
+    none_moved = entries.all_changes(
+      before.history,
+      (_, _, entry) => entry?.event is not some(:moved_books(_, _, _)),
+    )
+    kept_in_place =
+      tx.keeps_rule("only the chief cataloger moves a subject's books", is_chief or none_moved)
+    proved require kept_in_place
+
     kept_filed = tx.keeps_rule(
       "no book gets other subjects or is deleted without an entry that says so",
-      recorded.books(before, after) or (is_chief and recorded.moved_books(before, after)),
+      recorded.books(before, after) or recorded.moved_books(before, after),
     )
     proved require kept_filed
 

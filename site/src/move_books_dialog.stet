@@ -32,7 +32,9 @@ pub view MoveBooksDialog(subject: SubjectPage, on.close) {
         </p>
       }
       <small class="muted">
-        {translate("Their other subjects stay. A book that only has a narrower subject isn't moved.")}
+        {translate(
+          "Their other subjects stay. A book that only has a narrower subject isn't moved."
+        )}
       </small>
       <footer>
         <button type="button" on.click={on.close()}>{translate("Cancel")}</button>

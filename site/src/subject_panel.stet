@@ -49,7 +49,9 @@ pub view SubjectPanel(subject: SubjectPage, nodes: List<Node>, is_chief: Bool, o
     }
   </article>
   <MappingDialog target={edit @target}/>
-  if @is_moving { <MoveBooksDialog subject={subject} on.close={@is_moving = false}/> }
+  if @is_moving {
+    <MoveBooksDialog subject={subject} on.close={@is_moving = false}/>
+  }
 }
 
 view ListingRow(listing: Listing, subject_name: Str, on.map) {

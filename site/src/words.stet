@@ -39,8 +39,8 @@ pub table Words                                      | text: Literal? {
   deleted_since(count: Int)                          | `{count, plural, one {# book has} other {# books have}} since been deleted.`
   sent_question(store: Text)                         | `Was this batch sent to {store}?`
   books_have_it(count: Int)                          | `{count, plural, =0 {No book has} one {# book has} other {# books have}} this subject.`
-  choose_replacement(subject: Text) | `Choose the subject that takes the place of {subject}.`
-  will_move(count: Int, from: Text, to: Text) | `{count, plural, =0 {No books} one {# book} other {# books}} will move from {from} to {to}.`
+  choose_replacement(subject: Text)                  | `Choose the subject that takes the place of {subject}.`
+  will_move(count: Int, from: Text, to: Text)        | `{count, plural, =0 {No books} one {# book} other {# books}} will move from {from} to {to}.`
 
   // In the history, each of these follows someone's name.
   mapped(subject: Text, store: Text, names: Text)    | `mapped {subject} to {names} in {store}`

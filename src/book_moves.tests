@@ -254,6 +254,43 @@ test "if the number of books changes before the chief confirms, they have to pre
   })
 }
 
+test "books don't move to an earlier pick while the search shows another subject" {
+  play(() => {
+    ann = press_with_four_books().ann
+    (language, opening, moving, complaint, promise) = each(
+      (
+        "en",
+        "Move its books",
+        "Move",
+        "Pick one of the suggestions, or clear the search.",
+        "2 books will move from Wuxia (A12) to Mystery (A14).",
+      ),
+      (
+        "zh",
+        "转移其图书",
+        "转移",
+        "请从建议中选择一项，或清空搜索框。",
+        "2 本图书将从“武侠小说 (A12)”转移到“悬疑推理 (A14)”。",
+      ),
+    )
+
+    add_book(ann, weilai, "未来", "A13")
+    earlier = ann.send(Server.history.newest(none))
+    tab = ann.open_tab("/subjects?lang={language}&open={subject_coded(ann, "A12")}")
+    tab.click(opening)
+    choose(tab, "A13")
+    tab.type(css(".move-books [role=combobox]"), "A14")
+    tab.click(moving)
+    expect shelf(ann) == first_shelf + ["未来 A13"] and tab.is_visible(complaint)
+    expect ann.send(Server.history.newest(none)) == earlier
+
+    choose(tab, "A14")
+    expect tab.is_visible(promise)
+    tab.click(moving)
+    expect shelf(ann) == ["星海 A111 D1", "江湖 A14", "远行 F2", "剑客 B1 A14 E1", "未来 A13"]
+  })
+}
+
 test "a move is all in Chinese too" {
   play(() => {
     ann = press_with_four_books().ann

@@ -1,5 +1,5 @@
 import tasks
-import test_tabs { css }
+import test_tabs { BrowserTab, css }
 import server/scenarios { TestClient, becomes_true, wait }
 import ./history { lines }
 import ./lookup { card, pick }
@@ -197,6 +197,12 @@ test "a search finds part of an ISBN, however it's typed, or all of some words i
 
 // ## Through the page
 
+// Escape closes the suggestions, which would cover the form's buttons.
+fn clear_search(tab: BrowserTab) {
+  tab.type("Find a subject", "")
+  tab.press("escape")
+}
+
 test "a colleague adds a book, and finds it by its ISBN or its title" {
   play(() => {
     tab = new_press().bo.open_tab("/books")
@@ -224,6 +230,27 @@ test "a colleague adds a book, and finds it by its ISBN or its title" {
       wait(2s)
       expect tab.texts(css(".book-title")) == [title]
     }
+  })
+}
+
+test "a book isn't added without a subject that's typed but not picked" {
+  play(() => {
+    ann = chief_with_sample()
+    tab = ann.open_tab("/books")
+    tab.click("Add book")
+    tab.type("ISBN", xinghai)
+    tab.type("Title", "星海")
+    pick(tab, "A12")
+    for typed in ["D1", "zzz"] {
+      tab.type("Find a subject", typed)
+      tab.click("Save")
+      expect saved_book(ann, xinghai) fails e and e.kind is :not_found
+      expect tab.is_visible("Pick one of the suggestions, or clear the search.")
+    }
+
+    clear_search(tab)
+    tab.click("Save")
+    expect saved_book(ann, xinghai).details == details_of(ann, "星海", "A12")
   })
 }
 

@@ -5,6 +5,7 @@ import ./account { signed_in }
 import ./categories { add_category, relabel, retire, seen_category }
 import ./main { play }
 import ./people { invited }
+import ./sample { category_coded, chief_with_sample, store_coded, subject_coded }
 import ./stores { add_store, assign, deleting_store }
 import ./subjects { add_subject, heading_of }
 
@@ -229,6 +230,25 @@ test "a specialist maps a subject in their own store, and then lets it borrow ag
     tab.click("Map Wuxia in JD")
     for button in ["Remove Legends", "Remove Novels", "Save"] { tab.click(button) }
     expect tab.texts(shown).join("; ") == "Dangdang; Unmapped; JD; Novels; from Fiction; Borrowed"
+  })
+}
+
+test "a mapping isn't saved without a category that's typed but not picked" with test_tabs {
+  play(() => {
+    ann = chief_with_sample()
+    (cb, b1) = (store_coded(ann, "CB"), subject_coded(ann, "B1"))
+    tab = ann.open_tab("/subjects?open={b1}")
+    for button in ["Map Chinese history in Cloud Books", "Remove Imperial China"] {
+      tab.click(button)
+    }
+
+    tab.type("Find a category", "5100")
+    tab.click("Save")
+    expect own_ids(ann, cb, b1) == [category_coded(ann, cb, "2100")]
+    expect tab.is_visible("Pick one of the suggestions, or clear the search.")
+    choose(tab, "5100")
+    tab.click("Save")
+    expect own_ids(ann, cb, b1) == [category_coded(ann, cb, "5100")]
   })
 }
 

@@ -67,6 +67,8 @@ that they were the last to send, whatever the role, and any that have no known s
   still answer, and can be changed in any way that doesn't make them longer or deeper.
 - Nobody's edit of a book, subject, store, category or mapping overwrites one that they haven't been
   shown.
+- No dialog moves books or saves while its search has unpicked text, other than spaces. It stays as it
+  is, and says to pick or clear that.
 - A subject or a store isn't deleted if anything that would go with it has changed since the chief's
   screen was drawn. For a store, that includes its batch and its records of what was sent.
 - No code or name is added that has a tab, a line break or another control character.

@@ -217,6 +217,7 @@ test "a colleague adds a book, and finds it by its ISBN or its title" {
     tab.click("Save")
     expect tab.is_visible("Choose at least one subject.")
     for typed in ["F11", "no such subject"] { pick(tab, typed) }
+    clear_search(tab)
     tab.click("Save")
     expect tab.address() == "/books/{chahua}" and tab.texts(css("h1")) == ["茶话"]
     expect card(tab, "Cloud Books", ".status, strong, .fit") == "Not sent; Cooking; Borrowed"

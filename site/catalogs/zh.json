@@ -374,6 +374,7 @@
   "text: That ISBN's check digit is wrong. Look for a slip.": "ISBN 的校验位不正确，请核对。",
   "text: Another book has that ISBN.": "已有图书使用该 ISBN。",
   "text: Choose at least one subject.": "请至少选择一个主题。",
+  "text: Pick one of the suggestions, or clear the search.": "请从建议中选择一项，或清空搜索框。",
   "text: 1 book has this subject, so it can't be deleted.": "有 1 本图书使用此主题，因此不能删除。",
   "text: {count} books have this subject, so it can't be deleted.": "有 {count} 本图书使用此主题，因此不能删除。",
   "text: This store already has an open batch.": "这家书店已有一个未关闭的批次。",

@@ -6,25 +6,27 @@ import router
 import ../../src/books { Book, Details }
 import ../../src/lookup { BookSubject }
 import ./book_subjects { SubjectPicker }
-import ./forms { FormDialog, SaveOrCancel }
+import ./forms { FormDialog, SaveOrCancel, check_picked }
 import ./layout { Field }
 import ./names { names_of }
 import ./words { say }
 
 pub view NewBook(subject_ids: List<Text> = [], on.close) {
   var draft = Draft<Details>.blank().preset((edit new) => new.subject_ids.set(subject_ids))
+  var search = ""
 
   <FormDialog title={translate("New book")} on.close={on.close()}>
     <form
       edits={edit @draft}
       key={1}
       on.submit={
+        check_picked(@search)
         isbn = await Server.books.add(form)
         router.push("/books/{isbn}")
       }
     >
       <Field label="ISBN" name="typed_isbn" required autofocus/>
-      <BookFields details={edit @draft}/>
+      <BookFields details={edit @draft} search={edit @search}/>
       <SaveOrCancel on.cancel={on.close()}/>
     </form>
   </FormDialog>
@@ -33,6 +35,7 @@ pub view NewBook(subject_ids: List<Text> = [], on.close) {
 // `subjects` are the ones that are saved.
 pub view BookEditor(book: Book, subjects: List<BookSubject>, on.close) {
   var draft = Draft.of(book.details)
+  var search = ""
   var first_seen = book.details.subject_ids
 
   <FormDialog title={translate("Edit book")} on.close={on.close()}>
@@ -40,6 +43,7 @@ pub view BookEditor(book: Book, subjects: List<BookSubject>, on.close) {
       edits={edit @draft}
       key={book.id}
       on.submit={
+        check_picked(@search)
         await Server.books.update(book.isbn, form)
         on.close()
       }
@@ -50,13 +54,13 @@ pub view BookEditor(book: Book, subjects: List<BookSubject>, on.close) {
           {say(:subjects_changed_meanwhile(names_of(subjects.map(it => it.label))))}
         </p>
       }
-      <BookFields details={edit @draft}/>
+      <BookFields details={edit @draft} search={edit @search}/>
       <SaveOrCancel on.cancel={on.close()}/>
     </form>
   </FormDialog>
 }
 
-view BookFields(edit details: Draft<Details>) {
+view BookFields(edit details: Draft<Details>, edit search: Text) {
   live ids = @details.subject_ids.value() else []
   live latest = Server.lookup.answer(@ids)
   live found = calls.keep_previous(@latest)
@@ -70,7 +74,12 @@ view BookFields(edit details: Draft<Details>) {
   >
     <strong>{translate("Subjects")}</strong>
     if @found.value is some(answer) {
-      <SubjectPicker ids={@ids} answer={answer} on.change={@details.subject_ids.set(value)}/>
+      <SubjectPicker
+        ids={@ids}
+        answer={answer}
+        search={edit @search}
+        on.change={@details.subject_ids.set(value)}
+      />
       if not @found.is_stale and answer.subjects.size < @ids.size {
         <p class="alert warning">
           {translate("One of these subjects has been deleted.")} " "

@@ -6,11 +6,14 @@ import extra/sortable { Sortable }
 import widgets/combobox { Combobox }
 import ../../share/book_limits { max_subjects }
 import ../../src/lookup { Answer, BookSubject }
+import ./forms { is_unpicked }
 import ./layout { IconButton }
 import ./names { FullName, name_of, trail }
 import ./words { say }
 
 pub view BookSubjects(ids: List<Text>, answer: Answer, on.change: List<Text>) {
+  var search = ""
+
   <div class="card stack side-pane">
     <header class="row">
       <h2>{translate("The book's subjects")}</h2>
@@ -18,12 +21,12 @@ pub view BookSubjects(ids: List<Text>, answer: Answer, on.change: List<Text>) {
         <button class="link end" on.click={on.change([])}>{translate("Clear")}</button>
       }
     </header>
-    <SubjectPicker ids={ids} answer={answer} on.change={on.change(value)}/>
+    <SubjectPicker ids={ids} answer={answer} search={edit @search} on.change={on.change(value)}/>
   </div>
 }
 
 // `ids` changes at once, and `answer` follows when the server has replied.
-pub view SubjectPicker(ids: List<Text>, answer: Answer, on.change: List<Text>) {
+pub view SubjectPicker(ids: List<Text>, answer: Answer, edit search: Text, on.change: List<Text>) {
   live picked =
     ids.filter_map(id => answer.subjects.first_where(it => it.id == id).map(it => copy it))
 
@@ -36,8 +39,13 @@ pub view SubjectPicker(ids: List<Text>, answer: Answer, on.change: List<Text>) {
     on.change(moved)
   }
 
-  if ids.size < max_subjects {
-    <SubjectSearch picked_ids={ids} on.pick={on.change(@kept_ids + [value.id])}/>
+  // If someone else's change fills the book, what was typed stays until it's cleared.
+  if ids.size < max_subjects or is_unpicked(@search) {
+    <SubjectSearch
+      picked_ids={ids}
+      typed={edit @search}
+      on.pick={on.change(@kept_ids + [value.id])}
+    />
   } else {
     <p class="muted">{translate("That's as many subjects as one book can have.")}</p>
   }
@@ -64,8 +72,8 @@ pub view SubjectPicker(ids: List<Text>, answer: Answer, on.change: List<Text>) {
   <small class="muted">{translate("The most important comes first. Drag to reorder.")}</small>
 }
 
-pub view SubjectSearch(picked_ids: List<Text> = [], on.pick: BookSubject) {
-  var typed = ""
+// A form that this is in has to pass `typed` to `forms.check_picked`.
+pub view SubjectSearch(picked_ids: List<Text> = [], edit typed: Text, on.pick: BookSubject) {
   live latest = Server.lookup.suggest(@typed)
   live found = calls.keep_previous(@latest)
   live options = (@found.value else []).filter(it => not picked_ids.has(it.id))

@@ -1,6 +1,8 @@
 // The parts that the app's forms share.
+import calls
 import editing { Draft }
 import messages { translate }
+import unicode
 import widgets/dialog
 import ../../share/labels { Label }
 import ./layout { Field }
@@ -11,6 +13,16 @@ pub view FormDialog(title: Str, on.close, children: view()) {
     <h2>{title}</h2>
     children()
   </dialog.AlertDialog>
+}
+
+pub fn is_unpicked(search: Str) -> Bool { not unicode.trim(search).is_empty() }
+
+// A form that has a search calls this before it sends anything. Otherwise it would show one thing
+// and save another.
+pub fn check_picked(search: Str) {
+  if is_unpicked(search) {
+    fail calls.invalid(translate("Pick one of the suggestions, or clear the search."))
+  }
 }
 
 pub view SaveOrCancel(on.cancel) {

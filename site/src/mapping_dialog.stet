@@ -7,7 +7,7 @@ import widgets/combobox { Combobox }
 import widgets/toasts
 import ../../src/categories { Category }
 import ../../src/mappings { Worksheet }
-import ./forms { FormDialog, SaveOrCancel }
+import ./forms { FormDialog, SaveOrCancel, check_picked }
 import ./layout { IconButton }
 import ./names { FullName, StoreMark, category_names, name_of, trail }
 import ./words { say }
@@ -38,12 +38,14 @@ view LoadedForm(target: Target, on.close) {
 view MappingForm(target: Target, sheet: Worksheet, on.close) {
   // This is none until the person changes something, and till then the form follows what's saved.
   var edited: List<Category>? = none
+  var search = ""
   var first_seen = sheet.own.map(it => it.id)
   live chosen = @edited else sheet.own
   live saved_ids = sheet.own.map(it => it.id)
   live decision = calls.deciding_on(@saved_ids)
 
   fn save() {
+    check_picked(@search)
     await Server.mappings.set(
       target.store_id,
       target.subject_id,
@@ -70,6 +72,7 @@ view MappingForm(target: Target, sheet: Worksheet, on.close) {
     <CategorySearch
       store_id={target.store_id}
       chosen={@chosen}
+      typed={edit @search}
       on.pick={@edited = @chosen + [value]}
     />
     <ChosenCategories chosen={@chosen} on.change={@edited = value}/>
@@ -84,8 +87,7 @@ view MappingForm(target: Target, sheet: Worksheet, on.close) {
   </form>
 }
 
-view CategorySearch(store_id: Text, chosen: List<Category>, on.pick: Category) {
-  var typed = ""
+view CategorySearch(store_id: Text, chosen: List<Category>, edit typed: Text, on.pick: Category) {
   live latest = Server.categories.suggest(store_id, @typed)
   live found = calls.keep_previous(@latest)
   live options = (@found.value else []).filter(option => not chosen.any(it => it.id == option.id))

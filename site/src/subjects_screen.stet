@@ -63,6 +63,7 @@ view SubjectsScreen(edit open: Text = "") at "/subjects" in Shell {
 }
 
 view SubjectTree(nodes: List<Node>, selected: Str, on.select: Text) {
+  var search = ""
   live outline = trees.from_records(nodes, tree_item, node => node.parent_id)
   live branches = tree_view.tree(
     @outline,
@@ -72,7 +73,7 @@ view SubjectTree(nodes: List<Node>, selected: Str, on.select: Text) {
   )
 
   <div class="card stack side-pane">
-    <SubjectSearch on.pick={on.select(value.id)}/>
+    <SubjectSearch typed={edit @search} on.pick={on.select(value.id)}/>
     <tree_view.Rows class="subject-tree" tree={@branches} label={translate("Subjects")}/>
   </div>
 }

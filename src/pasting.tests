@@ -2,12 +2,14 @@ import test_tabs { BrowserTab, css }
 import server/saved_state
 import server/scenarios { wait }
 import ./account { signed_in }
+import ./batches { make_batch }
 import ./books { chahua, details_of, new_press, saved_book, xinghai }
 import ./main { play }
 import ./mappings { new_house }
+import ./sample { chief_with_sample, store_coded, subject_coded }
 import ./state { subject_row }
 import ./stores { add_store }
-import ./subjects
+import ./subjects { heading_of }
 
 test "cells are trimmed, and a blank row is left out but still counted" {
   expect read_lines(" A \t艺术　\tArt\r\n\t\r\nA1\t书法\t\tA\r\n") == [
@@ -296,5 +298,41 @@ test "a colleague pastes books, and is shown the saved one that differs" with sc
     expect listed(tab) == ["1", "9787000000018", "Subjects", "A111, D1", "D1, A111"]
     expect saved_book(bo, chahua).details == details_of(bo, "茶话", "F11 E1")
     expect saved_book(bo, xinghai).details == details_of(bo, "星海", "A111 D1")
+  })
+}
+
+// ## Apostrophes
+
+test "a pasted title keeps its apostrophe, and an ISBN and a code lose theirs" with scenarios {
+  play(() => {
+    ann = chief_with_sample()
+    (cb, rows) =
+      (store_coded(ann, "CB"), "9787000000056\t'97香港回归\tB1\n'9787000000063\t'007\t'B1")
+    expect ann.send(Server.pasting.add_books(rows)).added == 2
+    expect ann.send(Server.batches.file(cb, make_batch(ann, cb))).lines()[1..] == [
+      "9787000000056,'97香港回归,1,2100,中国古代史",
+      "9787000000063,'007,1,2100,中国古代史",
+    ]
+    expect ann.send(Server.pasting.add_books(rows))
+      == Tally { added: 0, skipped: 2, differences: [] }
+  })
+}
+
+test "pasted names keep their apostrophes, and a code loses its own" with scenarios {
+  play(() => {
+    ann = chief_with_sample()
+    (cb, gb) = (store_coded(ann, "CB"), store_coded(ann, "GB"))
+    _ = ann.send(Server.pasting.add_categories(cb, "9001\t'90后文学\t'90s fiction"))
+    expect ann.send(Server.categories.list(cb)).last()?.label
+      == Label { code: "9001", name: "'90后文学", english: "'90s fiction" }
+
+    _ = ann.send(Server.pasting.add_subjects("A4\t'80后散文\t'80s essays\tA"))
+    expect heading_of(ann, subject_coded(ann, "A4")).details == subjects.Details {
+      label: Label { code: "A4", name: "'80后散文", english: "'80s essays" },
+      parent_id: subject_coded(ann, "A"),
+    }
+
+    expect ann.send(Server.pasting.add_categories(gb, "'01.03\t小说"))
+      == Tally { added: 0, skipped: 1, differences: [] }
   })
 }

@@ -6,8 +6,9 @@ import ./batches { make_batch }
 import ./books { chahua, details_of, new_press, saved_book, xinghai }
 import ./main { play }
 import ./mappings { new_house }
+import ./roles { Role }
 import ./sample { chief_with_sample, store_coded, subject_coded }
-import ./state { subject_row }
+import ./state { store_row, subject_row }
 import ./stores { add_store }
 import ./subjects { heading_of }
 
@@ -335,4 +336,76 @@ test "pasted names keep their apostrophes, and a code loses its own" with scenar
     expect ann.send(Server.pasting.add_categories(gb, "'01.03\t小说"))
       == Tally { added: 0, skipped: 1, differences: [] }
   })
+}
+
+// These are what a spreadsheet might take for a formula, a number or a date.
+const scraps: [Str] = [
+  "'",
+  "007",
+  "=",
+  "香港",
+  ",",
+  " ",
+  "\"",
+  "B1",
+  ";",
+  "-",
+  "%",
+  "a",
+  "p",
+  "TRUE",
+  "\u{200b}",
+]
+
+type Scrap = Int where 0 <= it <= 14
+type Scraps = List<Scrap> where it.size <= 6
+
+fn text_of(chosen: Scraps) -> Text { chosen.map(at => scraps[at]).join("") }
+
+fn as_cell(text: Str, is_quoted: Bool) -> Text {
+  if is_quoted or text.has('"') { "\"{text.replace("\"", "\"\"")}\"" } else { text }
+}
+
+test "a paste saves a title or a name as its form would" (
+  first: Scraps,
+  second: Scraps,
+  is_quoted: Bool,
+) {
+  (name, english) = (text_of(first), text_of(second))
+  (name_cell, english_cell) = (as_cell(name, is_quoted), as_cell(english, is_quoted))
+  var pasted = State {}, tx = saved_state.fake_tx("ann", Moment.epoch(), Role.chief.rank())
+  pasted.subjects.put("fiction", subject_row("F"))
+  pasted.stores.put("jd", store_row("JD"))
+  var entered = copy pasted
+
+  row: Text = "A\t{name_cell}\t{english_cell}"
+  _ = insert_subjects(edit pasted, edit tx, row) catch _ {}
+  _ = insert_categories(edit pasted, edit tx, "jd", row) catch _ {}
+  _ = add_books(edit pasted, edit tx, "{xinghai}\t{name_cell}\tF") catch _ {}
+
+  if Name.of(name) is some(valid) {
+    label = Label { code: "A", name: valid, english }
+    _ = entered.subjects.put("new", subjects.checked(entered, "new", subjects.Details {
+      label,
+    })) catch _ {}
+
+    _ = categories.add(edit entered, edit tx, "jd", label) catch _ {}
+  }
+
+  if Title.of(name) is some(title) {
+    details = books.Details { title, subject_ids: ["fiction"] }
+    _ = books.add(edit entered, edit tx, xinghai, details) catch _ {}
+  }
+
+  expect tree.outline(pasted).map(it => it.label) == tree.outline(entered).map(it => it.label)
+  expect pasted.categories.all().values() == entered.categories.all().values()
+  expect pasted.books.get(xinghai)?.title == entered.books.get(xinghai)?.title
+}
+
+test "a code is read as a spreadsheet would show it" (code: Scraps, name: Scraps, broader: Scraps) {
+  row: Text = "{text_of(code)}\t书{text_of(name)}\t\t{text_of(broader)}"
+  lines = read_lines(row) catch _ { return }
+  shown = copy clipboard_text.read(row)[0]
+  expect lines.map(it => (Text(it.label.code), it.parent_code))
+    == [(labels.clean_code(shown[0]), labels.clean_code(cell(shown, 3)))]
 }

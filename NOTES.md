@@ -71,6 +71,7 @@ that they were the last to send, whatever the role, and any that have no known s
   is, and says to pick or clear that.
 - A subject or a store isn't deleted if anything that would go with it has changed since the chief's
   screen was drawn. For a store, that includes its batch and its records of what was sent.
+- A paste saves a title or a name as its form would, apart from a spreadsheet's quotation marks.
 - No code or name is added that has a tab, a line break or another control character.
 - No code is added that has an invisible character: U+00AD, U+200B to U+200D, U+2060 or U+FEFF.
 - No mapping changes without an entry in the history, under its author's name, that gives the store,
@@ -121,7 +122,12 @@ that they were the last to send, whatever the role, and any that have no known s
   new name or code, a book's new title, and a batch that's only made or discarded. If one save changes
   a book's title and its subjects, the entry has the new title. Every entry is shown whole, with a
   move's books on a screen of their own.
-- One bad row stops all of a paste. Columns beyond those that it asks for are ignored.
+- One bad row stops all of a paste. Columns beyond those that it asks for aren't saved, but a line
+  break or a control character stops a paste even there.
+- A pasted cell that's wholly in straight quotation marks loses them, unless a stray one elsewhere in
+  the paste shows that they aren't a spreadsheet's.
+- A pasted title, name or English name keeps every apostrophe. A code or an ISBN loses a leading one
+  that a spreadsheet might need, so `'01.03` is `01.03`.
 - A paste changes no saved row. It lists each skipped row's name, English name or broader subject
   that differs from what's saved, in row order, in a dialog that stays until it's closed. An empty
   cell is no difference. Names are compared exactly, once trimmed, and broader subjects by code, even

@@ -132,7 +132,7 @@ fn Line.difference(self, column: Column, saved: Str, pasted: Str) -> Difference 
 
 fn read_lines(rows: Str) -> List<Line> {
   var lines = List<Line>(), codes = Set<Text>()
-  for index, pasted in clipboard_text.read(rows) {
+  for index, pasted in read_cells(rows, name_columns: [1, 2]) {
     number = index + 1
     cells = List.filled_by(pasted.size, column => clean_cell(pasted[column], column))
     if cells.all(text => text.is_empty()) { continue }
@@ -154,6 +154,21 @@ fn read_lines(rows: Str) -> List<Line> {
   }
 
   lines
+}
+
+// `clipboard_text.read` takes off any apostrophe that may have been added for a spreadsheet, as in
+// '01.03. That suits a code, but a name's apostrophes are its own, as in '97香港回归. So names come
+// from a second reading, in which those are disguised.
+fn read_cells(rows: Str, name_columns: [Size]) -> List<List<Text>> {
+  var cells = clipboard_text.read(rows)
+  for at, disguised in clipboard_text.read(rows.replace("%", "%25").replace("'", "%27")) {
+    for column in name_columns {
+      name = disguised.get(column) else continue
+      cells[at][column] = name.replace("%27", "'").replace("%25", "%")
+    }
+  }
+
+  cells
 }
 
 // A stray quotation mark makes one cell of several rows, even in a column that isn't read.
@@ -193,7 +208,7 @@ fn read_books(db: State, rows: Str) -> List<BookLine> {
   }
 
   var lines = List<BookLine>(), isbns = Set<Text>()
-  for index, pasted in clipboard_text.read(rows) {
+  for index, pasted in read_cells(rows, name_columns: [1]) {
     number = index + 1
     cells = List.filled_by(pasted.size, column => clean_book_cell(pasted[column], column))
     if cells.all(text => text.is_empty()) { continue }

@@ -351,8 +351,8 @@ const scraps: [Str] = [
   ";",
   "-",
   "%",
-  "a",
-  "p",
+  "27",
+  "25",
   "TRUE",
   "\u{200b}",
 ]

@@ -2,7 +2,8 @@
 """Runs the built server with 5,000 subjects, 10,000 books and 20 stores of 2,000 categories each.
 
 It checks the answers at that size, and prints how long each screen's query takes. Then it
-times large moves of a subject's books, on a server that has the sample.
+times large moves of a subject's books, on a server that has the sample, and the screens that
+count gaps. slow/most_gaps.py does that with a larger tree.
 """
 import json
 import os
@@ -194,6 +195,34 @@ def check_moves():
     assert [it["code"] for it in books["rows"][-1]["after"]] == [*others, "A13"]
 
 
+def add_sparse_stores(size):
+    """Adds subjects 1 to `size`, and 20 stores that each map every tenth from a fifth of the way on."""
+    call("account/sign_in", **CHIEF)
+    rows = "\n".join(f"{n}\t中国主题{n}\tSubject {n}\t{n // 10 or ''}" for n in range(1, size + 1))
+    call("pasting/add_subjects", rows=rows)
+    ids = {int(node["label"]["code"]): node["id"] for node in call("subjects/outline")}
+    for at in range(20):
+        label = {"code": f"S{at:02}", "name": f"S{at:02}", "english": ""}
+        store_id = call("stores/add", settings={"label": label, "cap": 2, "specialist_ids": []})
+        category_id = call("categories/add", store_id=store_id, label=label)
+        for n in range(size // 5, size + 1, 10):
+            call("mappings/set", store_id=store_id, subject_id=ids[n], seen=[], category_ids=[category_id])
+
+
+def fit_counts():
+    measured = screen("coverage/by_store")
+    return [[it["coverage"][fit] for fit in ("exact", "borrowed", "unmapped")] for it in measured]
+
+
+def check_many_gaps():
+    """Then 15,000 more subjects beneath 100 give each store that many more gaps."""
+    add_sparse_stores(5000)
+    assert fit_counts() == [[401, 0, 4599]] * 20
+    call("pasting/add_subjects", rows="\n".join(f"T{n}\t中国主题{n}\tSubject {n}\t100" for n in range(15000)))
+    assert fit_counts() == [[401, 0, 19599]] * 20
+    assert len(screen("statuses/due_counts")) == 20
+
+
 def on_new_server(*checks):
     with tempfile.TemporaryDirectory() as data:
         settings = {"DATA": data, "ADMIN_EMAIL": CHIEF["email"], "ADMIN_PASSWORD": CHIEF["password"]}
@@ -207,5 +236,7 @@ def on_new_server(*checks):
             server.wait()
 
 
-on_new_server(check_house, check_books, check_long_mapping, check_revised_list, check_deepest_tree)
-on_new_server(check_moves)
+if __name__ == "__main__":
+    on_new_server(check_house, check_books, check_long_mapping, check_revised_list, check_deepest_tree)
+    on_new_server(check_moves)
+    on_new_server(check_many_gaps)

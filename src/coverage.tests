@@ -1,12 +1,13 @@
 import test_tabs { BrowserTab, css }
 import server/backend { fake_user }
-import server/scenarios
+import server/scenarios { TestClient }
 import ./account { signed_in }
 import ./main { play }
 import ./mappings { choose, new_house }
 import ./model { Plan, all_subjects }
 import ./sample { chief_with_sample }
 import ./stores { add_store }
+import ./pasting
 
 fn is_in_branch(plan: Plan, subject: Int, top_id: Str) -> Bool {
   "{subject}" == top_id
@@ -110,5 +111,36 @@ test "an empty tree isn't called covered" with scenarios, test_tabs {
     expect chief.open_tab("/gaps").is_visible("There are no stores yet.")
     _ = add_store(chief, "JD")
     expect card(chief.open_tab("/gaps"), "JD", ".alert") == ["There are no subjects yet."]
+  })
+}
+
+// ## Many gaps
+
+// Each of these subjects is at the top, and so is a gap of its own.
+fn add_gaps(chief: TestClient, from: Int, count: Size) {
+  rows = List.filled_by(count, at => "{(from + at).zero_pad(4)}\t主题\tSubject {from + at}")
+  _ = chief.send(Server.pasting.add_subjects(rows.join("\n")))
+}
+
+fn bytes_to_open(chief: TestClient, address: Str) -> Int {
+  tab = chief.open_tab("/account")
+  earlier = tab.received_text().size
+  tab.visit(address)
+  loaded = tab.received_text().size - earlier
+  tab.close()
+  loaded
+}
+
+test "a screen about the stores loads no more when there are ten times as many gaps"
+    with scenarios, test_tabs {
+  set_time_limit(2m)
+  play(() => {
+    chief = signed_in("chief")
+    store = add_store(chief, "JD")
+    address = each("/stores", "/gaps", "/stores/{store}", "/stores/{store}?tab=books")
+    add_gaps(chief, 0, 100)
+    with_few = bytes_to_open(chief, address)
+    add_gaps(chief, 100, 900)
+    expect bytes_to_open(chief, address) < with_few + 100
   })
 }

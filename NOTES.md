@@ -107,7 +107,7 @@ that they were the last to send, whatever the role, and any that have no known s
   that Unicode calls ignorable, such as a direction mark. A title is trimmed, and can't be blank.
 - A search of the books finds part of an ISBN, typed in any of those ways, or every word in a title.
 - A gap is either a whole branch in which nothing is mapped, or one heading that gets nothing though
-  something beneath it is mapped.
+  something beneath it is mapped. Unmapped shows ten of each store's at a time, in the tree's order.
 - A mapping keeps a retired category until someone removes it, so restoring the category undoes the
   retirement. A category can only be deleted while no mapping has it.
 - A subject's number of books leaves out those that only have a narrower subject. A book that has both

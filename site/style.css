@@ -122,7 +122,7 @@ del.tag { border-color: transparent; background: none; color: var(--muted-foregr
 .legend a:hover { text-decoration: underline }
 .legend a::before { content: ""; width: .5rem; height: .5rem; border-radius: 50%; background: var(--fill) }
 .gaps { column-gap: 3rem }
-@media screen { .gaps .list { max-height: 32rem; overflow: auto } }
+.gaps footer input { width: 5.5rem }
 .gap a { color: inherit; text-decoration: none }
 
 /* History. The look would cut a list's small print to one line. */

@@ -9,13 +9,21 @@ import pathlib
 import sys
 
 sys.path.insert(0, str(pathlib.Path(__file__).parent.parent / "test"))
-from large_house import add_sparse_stores, fit_counts, on_new_server, screen
+from large_house import add_sparse_stores, call, fit_counts, last_gaps, on_new_server, screen
 
 
 def check_most_gaps():
     add_sparse_stores(20000)
     assert fit_counts() == [[1601, 0, 18399]] * 20
     assert len(screen("statuses/due_counts")) == 20
+    lasts = last_gaps()
+    assert [(total, gap["label"]["code"]) for _, total, gap in lasts] == [(16209, "9999")] * 20
+
+    store_id, _, gap = lasts[-1]
+    category_ids = [it["id"] for it in call("categories/list", store_id=store_id)]
+    call("mappings/set", store_id=store_id, subject_id=gap["subject_id"], seen=[], category_ids=category_ids)
+    assert fit_counts() == [[1601, 0, 18399]] * 19 + [[1602, 0, 18398]]
+    assert [total for _, total, _ in last_gaps()] == [16209] * 19 + [16208]
 
 
 on_new_server(check_most_gaps)

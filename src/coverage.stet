@@ -1,6 +1,8 @@
 // How much of the tree each store covers, and which branches it leaves unmapped.
+import extra/data_table { Query, ServerPage }
 import server/backend { User }
 import ../share/labels { Label }
+import ./access
 import ./brief
 import ./resolving { Fit, fit_by_brief }
 import ./state { State }
@@ -9,16 +11,13 @@ import ./tree { Node }
 
 // A whole branch has `size` subjects, and none of them gets a category. Otherwise the gap is just
 // this one subject, and something beneath it is mapped.
-pub data Gap {
-  key subject_id: Text,
-  label: Label,
-  broader: List<Label>,
-  is_whole_branch: Bool,
-  size: Int,
-}
+pub data Gap { subject_id: Text, label: Label, is_whole_branch: Bool, size: Int }
+
+// `broader` runs from the top of the tree down to the gap's parent.
+pub data Row { gap: Gap, broader: List<Label> }
 
 // Each number counts subjects. `with_retired` are those whose own mapping has a retired category.
-pub data Coverage { exact: Int, borrowed: Int, unmapped: Int, with_retired: Int, gaps: List<Gap> }
+pub data Coverage { exact: Int, borrowed: Int, unmapped: Int, with_retired: Int }
 
 pub data StoreCoverage { store: Storefront, coverage: Coverage }
 
@@ -58,8 +57,6 @@ spec fn is_right_coverage(db: State, store_id: Text, nodes: [Node], given: Cover
   given.exact == fits.count(fit => fit is :exact)
     and given.borrowed == fits.count(fit => fit is :borrowed)
     and given.unmapped == fits.count(fit => fit is :unmapped)
-    and counts_each_once(db, store_id, nodes, given.gaps)
-    and every gap in given.gaps { is_right_gap(db, store_id, nodes, gap) }
 }
 
 // The stores that this person may map come first.
@@ -95,8 +92,7 @@ fn own_first(db: State, user: User) -> List<Storefront> {
 
 fn measure(db: State, store_id: Text, nodes: [Node]) -> Coverage {
   proved require tree.is_outline(db, nodes)
-  claim if db.is_linked() { succeeds }
-  claim if succeeds { is_right_coverage(db, store_id, nodes, result) }
+  claim is_right_coverage(db, store_id, nodes, result)
 
   fits = resolving.fits(db, store_id, nodes)
   prove fits == nodes.map(node => fit_by_brief(db, store_id, node.id))
@@ -105,8 +101,30 @@ fn measure(db: State, store_id: Text, nodes: [Node]) -> Coverage {
     borrowed: fits.count(fit => fit is :borrowed),
     unmapped: fits.count(fit => fit is :unmapped),
     with_retired: nodes.count(node => resolving.has_retired(db, store_id, node.id)),
-    gaps: find_gaps(db, store_id, nodes, fits),
   }
+}
+
+// A store may have a gap for nearly every subject, so they're sent a page at a time, in the tree's
+// order.
+export query gap_page(_user: User, db: State, store_id: Text, query: Query) -> ServerPage<Row> {
+  claim if db.is_linked() { succeeds == (db.stores.row(store_id) is not none) }
+  claim if succeeds {
+    page = query.page_of(all_gaps(db, store_id))
+    result.total == page.total and result.rows.map(row => row.gap) == page.rows
+  }
+
+  _ = access.store(db, store_id)
+  shown = query.page_of(all_gaps(db, store_id))
+  rows = shown.rows.map(gap => Row { gap, broader: tree.broader_labels(db, gap.subject_id) })
+  ServerPage { rows, total: shown.total, query: shown.query }
+}
+
+fn all_gaps(db: State, store_id: Text) -> List<Gap> {
+  claim counts_each_once(db, store_id, tree.outline(db), result)
+  claim every gap in result { is_right_gap(db, store_id, tree.outline(db), gap) }
+
+  nodes = tree.outline(db)
+  find_gaps(db, store_id, nodes, resolving.fits(db, store_id, nodes))
 }
 
 spec fn are_fits_of(db: State, store_id: Text, nodes: [Node], fits: [Fit]) -> Bool {
@@ -117,11 +135,8 @@ spec fn are_fits_of(db: State, store_id: Text, nodes: [Node], fits: [Fit]) -> Bo
 
 fn find_gaps(db: State, store_id: Text, nodes: [Node], fits: [Fit]) -> List<Gap> {
   proved require tree.is_outline(db, nodes) and are_fits_of(db, store_id, nodes, fits)
-  claim if db.is_linked() { succeeds }
-  claim if succeeds { counts_each_once(db, store_id, nodes, result) }
-  claim if succeeds {
-    every gap in result { is_right_gap(db, store_id, nodes, gap) }
-  }
+  claim counts_each_once(db, store_id, nodes, result)
+  claim every gap in result { is_right_gap(db, store_id, nodes, gap) }
 
   var gaps = List<Gap>(), counted_until = 0
   for at in 0..nodes.size {
@@ -143,20 +158,16 @@ fn find_gaps(db: State, store_id: Text, nodes: [Node], fits: [Fit]) -> List<Gap>
 fn gap_at(db: State, store_id: Text, nodes: [Node], fits: [Fit], at: Size) -> Gap {
   proved require tree.is_outline(db, nodes) and are_fits_of(db, store_id, nodes, fits)
   proved require at < nodes.size and fits[at] is :unmapped
-  claim if db.is_linked() { succeeds }
-  claim if succeeds { is_right_gap(db, store_id, nodes, result) }
-  claim if succeeds {
-    every i in 0..nodes.size {
-      covers(db, result, nodes[i].id) == (at <= i < at + result.size)
-        and if at <= i < at + result.size { fits[i] is :unmapped }
-    }
+  claim is_right_gap(db, store_id, nodes, result)
+  claim every i in 0..nodes.size {
+    covers(db, result, nodes[i].id) == (at <= i < at + result.size)
+      and if at <= i < at + result.size { fits[i] is :unmapped }
   }
 
   (node, branch_size) = (nodes[at], tree.branch_size(db, nodes, at))
   is_whole_branch = fits[at..at + branch_size].all(fit => fit is :unmapped)
   size = if is_whole_branch { branch_size } else { 1 }
-  broader = tree.broader_labels(db, node.id)
-  gap = Gap { subject_id: node.id, label: node.label, broader, is_whole_branch, size }
+  gap = Gap { subject_id: node.id, label: node.label, is_whole_branch, size }
   prove every i in 0..nodes.size { covers(db, gap, nodes[i].id) == (at <= i < at + size) }
   prove nodes[..at].count(it => covers(db, gap, it.id)) == 0
   prove nodes[at..at + size].count(it => covers(db, gap, it.id)) == size

@@ -2,9 +2,10 @@ import test_tabs { BrowserTab, css }
 import server/backend { fake_user }
 import server/scenarios { TestClient }
 import ./account { signed_in }
+import ./categories { add_category }
 import ./main { play }
 import ./mappings { choose, new_house }
-import ./model { Plan, all_subjects }
+import ./model { Plan, all_subjects, store_ids }
 import ./sample { chief_with_sample }
 import ./stores { add_store }
 import ./pasting
@@ -26,24 +27,35 @@ fn coverage_of(plan: Plan, at: Int) -> Coverage {
   copy by_store(fake_user("lan"), plan.saved())[at].coverage
 }
 
+// The pages are small, so that there are several.
+fn gaps_of(plan: Plan, at: Int) -> List<Gap> {
+  var gaps = List<Gap>()
+  for page in 1..=3 {
+    shown = gap_page(fake_user("lan"), plan.saved(), store_ids[at], Query { page, page_size: 3 })
+    if gaps.size < shown.total { gaps.append(shown.rows.map(row => row.gap)) }
+  }
+
+  gaps
+}
+
 fn gets_nothing(plan: Plan, at: Int, subject: Int) -> Bool {
   plan.expected(at, subject).source is none
 }
 
 test "a subject that gets nothing is in exactly one gap, and no other is in any" (plan: Plan) {
   for at in 0..2 {
-    coverage = coverage_of(plan, at)
+    (coverage, gaps) = (coverage_of(plan, at), gaps_of(plan, at))
     for subject in all_subjects {
-      gap_count = coverage.gaps.count(gap => is_in_gap(plan, subject, gap))
+      gap_count = gaps.count(gap => is_in_gap(plan, subject, gap))
       expect gap_count == if gets_nothing(plan, at, subject) { 1 } else { 0 }
     }
 
-    for gap in coverage.gaps {
+    for gap in gaps {
       expect gap.size == all_subjects.count(it => is_in_gap(plan, it, gap))
     }
 
     expect coverage.exact == all_subjects.count(it => plan.expected(at, it).source == it)
-    expect coverage.unmapped == coverage.gaps.sum(gap => gap.size)
+    expect coverage.unmapped == gaps.sum(gap => gap.size)
     expect coverage.exact + coverage.borrowed + coverage.unmapped == 8
 
     store = plan.stores[at]
@@ -54,7 +66,7 @@ test "a subject that gets nothing is in exactly one gap, and no other is in any"
 
 test "a branch in which nothing is mapped is one gap, and not several headings" (plan: Plan) {
   for at in 0..2 {
-    for gap in coverage_of(plan, at).gaps {
+    for gap in gaps_of(plan, at) {
       branch = all_subjects.filter(it => is_in_branch(plan, it, gap.subject_id))
       expect gap.is_whole_branch == branch.all(it => gets_nothing(plan, at, it))
     }
@@ -80,6 +92,9 @@ test "the sample's gaps and figures are those worked out by hand" with scenarios
         "Sichuan cooking: 1 subject",
         "Travel: 1 subject",
       ]
+
+    expect card(tab, "Green Bamboo", ".gap .trail")
+      == ["Art", "Living", "Living › Food and drink", "Living"]
 
     tab.visit("/stores")
     expect card(tab, "Green Bamboo", ".legend a") == ["11 exact", "16 borrowed", "9 unmapped"]
@@ -142,5 +157,44 @@ test "a screen about the stores loads no more when there are ten times as many g
     with_few = bytes_to_open(chief, address)
     add_gaps(chief, 100, 900)
     expect bytes_to_open(chief, address) < with_few + 100
+  })
+}
+
+test "every gap is reached a page at a time, in order, and is mapped from there"
+    with scenarios, test_tabs {
+  set_time_limit(2m)
+  play(() => {
+    chief = signed_in("chief")
+    _ = add_store(chief, "Dangdang")
+    _ = add_category(chief, add_store(chief, "JD"), "1", "Novels")
+    add_gaps(chief, 0, 21)
+    tab = chief.open_tab("/gaps")
+    var codes = card(tab, "JD", ".gap .code")
+    for _ in 0..2 {
+      tab.click(css("[aria-label=JD] [aria-label='Next page']"))
+      codes.append(card(tab, "JD", ".gap .code"))
+    }
+
+    expect codes == List.filled_by(21, at => at.zero_pad(4))
+    expect card(tab, "JD", "footer small") == ["21 gaps"]
+    expect card(tab, "Dangdang", ".gap .code") == codes[..10]
+    for (page, shown) in [("2", codes[10..20]), ("99", codes[20..])] {
+      tab.type(css("[aria-label=Dangdang] [aria-label='Go to page']"), page)
+      tab.press("enter")
+      expect card(tab, "Dangdang", ".gap .code") == shown
+    }
+
+    // Its page goes with the last gap, so the one before is shown.
+    tab.click("Map Subject 20 in JD")
+    choose(tab, "Novels")
+    tab.click("Save")
+    expect card(tab, "JD", ".gap .code") == codes[10..20]
+    expect card(tab, "JD", ".legend a, footer small, [aria-current]")
+      == ["1 exact", "0 borrowed", "20 unmapped", "20 gaps", "2"]
+
+    tab.visit("/gaps?lang=zh")
+    expect card(tab, "JD", "footer small") == ["共 20 处未映射"]
+    tab.resize(375, 800)
+    expect not tab.overflows_horizontally(css("html"))
   })
 }

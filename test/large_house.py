@@ -214,12 +214,23 @@ def fit_counts():
     return [[it["coverage"][fit] for fit in ("exact", "borrowed", "unmapped")] for it in measured]
 
 
+def last_gaps():
+    """Returns each store's id, its number of gaps, and the last of them."""
+    query = {"search": "", "filter": "", "sort": "", "page": 2000, "page_size": 10}
+    pages = {it["id"]: screen("coverage/gap_page", store_id=it["id"], query=query) for it in call("stores/list")}
+    return [(store_id, page["total"], page["rows"][-1]["gap"]) for store_id, page in pages.items()]
+
+
 def check_many_gaps():
     """Then 15,000 more subjects beneath 100 give each store that many more gaps."""
     add_sparse_stores(5000)
     assert fit_counts() == [[401, 0, 4599]] * 20
+    for _, total, gap in last_gaps():
+        assert (total, gap["label"]["code"], gap["is_whole_branch"], gap["size"]) == (4069, "9", True, 111)
+
     call("pasting/add_subjects", rows="\n".join(f"T{n}\t中国主题{n}\tSubject {n}\t100" for n in range(15000)))
     assert fit_counts() == [[401, 0, 19599]] * 20
+    assert [total for _, total, _ in last_gaps()] == [19069] * 20
     assert len(screen("statuses/due_counts")) == 20
 
 

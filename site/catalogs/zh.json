@@ -61,6 +61,8 @@
   "site/src/words.Words.mappings_go_too: {count, plural, =0 {It has no mappings} one {Its mapping in one store goes too} other {Its mappings in # stores go too}}.": "{count, plural, =0 {它没有任何映射} other {它在 # 家书店的映射将一并删除}}。",
   "site/src/words.Words.retire_detail: {count, plural, =0 {No subject is} one {# subject is} other {# subjects are}} mapped to it. No book will get it until it is restored.": "{count, plural, =0 {没有主题} other {有 # 个主题}}映射到此分类。恢复之前，任何图书都不会再得到它。",
   "site/src/words.Words.whole_branch: {size, plural, one {# subject} other {Whole branch of #}}": "{size, plural, =1 {1 个主题} other {整个分支，共 # 个主题}}",
+  "site/src/words.Words.gap_count: {count, plural, one {# gap} other {# gaps}}": "共 {count, number} 处未映射",
+  "site/src/words.Words.gap_pages: Pages of gaps in {store}": "{store}的未映射分支分页",
   "site/src/words.Words.with_retired: {count, plural, one {# mapping has} other {# mappings have}} a retired category": "{count, number} 条映射含有已停用的分类",
   "site/src/words.Words.fit_count: {count, number} {fit, select, exact {exact} borrowed {borrowed} other {unmapped}}": "{fit, select, exact {精确} borrowed {借用} other {未映射}} {count, number}",
   "site/src/words.Words.it_was: Before: {names}": "原为：{names}",
@@ -299,6 +301,7 @@
   "text: No specialist assigned": "未指派专员",
   "text: Where the house sells, and how much of its tree each store covers.": "本社的销售渠道，以及各书店对主题树的覆盖情况。",
   "text: Add store": "添加书店",
+  "text: Go to page": "跳至页码",
   "text: Edit subject": "编辑主题",
   "text: A subject moves with its whole branch, which then borrows from its new ancestors.": "移动主题时，整个分支随之移动，并改从新的上级主题借用映射。",
   "text: New subject": "新建主题",

@@ -27,6 +27,8 @@ pub table Words                                      | text: Literal? {
   mappings_go_too(count: Int)                        | `{count, plural, =0 {It has no mappings} one {Its mapping in one store goes too} other {Its mappings in # stores go too}}.`
   retire_detail(count: Int)                          | `{count, plural, =0 {No subject is} one {# subject is} other {# subjects are}} mapped to it. No book will get it until it is restored.`
   whole_branch(size: Int)                            | `{size, plural, one {# subject} other {Whole branch of #}}`
+  gap_count(count: Int)                              | `{count, plural, one {# gap} other {# gaps}}`
+  gap_pages(store: Text)                             | `Pages of gaps in {store}`
   with_retired(count: Int)                           | `{count, plural, one {# mapping has} other {# mappings have}} a retired category`
   fit_count(fit: Fit, count: Int)                    | `{count, number} {fit, select, exact {exact} borrowed {borrowed} other {unmapped}}`
   it_was(names: Text)                                | `Before: {names}`

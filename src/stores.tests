@@ -3,6 +3,7 @@ import server/scenarios { TestClient }
 import ./account { signed_in }
 import ./main { play }
 import ./people { give_role, id_of, invited }
+import ./sample { chief_with_sample, store_coded }
 
 with scenarios
 
@@ -142,5 +143,22 @@ test "the chief can tell two specialists with one name apart" with test_tabs {
     tab = chief.open_tab("/stores/{jd}")
     for target in ["Settings", "王伟 (wang@example.com)", "Save"] { tab.click(target) }
     expect chief.send(Server.stores.one(jd)).settings.specialist_ids == [id_of(chief, "wang")]
+  })
+}
+
+test "a chief is told who has just been given the store that they're assigning" with test_tabs {
+  play(() => {
+    (ann, (bo, _)) = (chief_with_sample(), invited("bo", :chief))
+    ((_, wei_id), (_, xu_id)) = (invited("wei", :specialist), invited("xu", :specialist))
+    cb = store_coded(ann, "CB")
+    tab = ann.open_tab("/stores/{cb}")
+    for target in ["Settings", "wei (wei@example.com)"] { tab.click(target) }
+    assign(bo, cb, [xu_id])
+    tab.click("Save")
+    expect ann.send(Server.stores.one(cb)).specialists == ["xu"]
+    expect tab.is_visible("This store's specialist is now xu.")
+
+    for button in ["Keep mine", "Save"] { tab.click(button) }
+    expect ann.send(Server.stores.one(cb)).settings.specialist_ids == [wei_id]
   })
 }

@@ -5,7 +5,7 @@ import ./account { signed_in }
 import ./main { play }
 import ./pasting
 import ./people { invited }
-import ./sample { subject_coded }
+import ./sample { chief_with_sample, subject_coded }
 
 with scenarios
 
@@ -174,6 +174,28 @@ test "clearing the broader subject moves it to the top, and keeps someone else's
     expect tab.value("Name") == "武侠" and heading_of(chief, wuxia).details.parent_id is not none
     tab.click("Save")
     expect heading_of(chief, wuxia).details == Details { label, parent_id: none }
+  })
+}
+
+test "a chief is told where someone else has moved the subject that they're moving" with test_tabs {
+  play(() => {
+    (ann, (bo, _)) = (chief_with_sample(), invited("bo", :chief))
+    (a22, b2, e3) = (subject_coded(ann, "A22"), subject_coded(ann, "B2"), subject_coded(ann, "E3"))
+    (theirs, news) = each(
+      (some(e3), "Someone has just moved this subject beneath Chinese opera (E3)."),
+      (none, "Someone has just moved this subject to the top of the tree."),
+    )
+
+    tab = ann.open_tab("/subjects?open={a22}")
+    tab.click("Edit subject")
+    tab.type("Broader subject", "B2")
+    tab.click(role(:option, "B2 World history"))
+    _ = bo.send(moving(bo, a22, theirs))
+    tab.click("Save")
+    expect heading_of(ann, a22).details.parent_id == theirs and tab.is_visible(news)
+
+    for button in ["Keep mine", "Save"] { tab.click(button) }
+    expect heading_of(ann, a22).details.parent_id == b2
   })
 }
 

@@ -66,7 +66,7 @@ that they were the last to send, whatever the role, and any that have no known s
   20, where the top is level 1. A move counts its whole branch. Older rows that are beyond a limit
   still answer, and can be changed in any way that doesn't make them longer or deeper.
 - Nobody's edit of a book, subject, store, category or mapping overwrites one that they haven't been
-  shown.
+  shown. The form names the broader subject, specialists, subjects or categories that are saved now.
 - No dialog moves books or saves while its search has unpicked text, other than spaces. It stays as it
   is, and says to pick or clear that.
 - A subject or a store isn't deleted if anything that would go with it has changed since the chief's

@@ -84,6 +84,8 @@
   "site/src/words.Words.deleted_book: deleted the book {title} ({isbn})": "删除了图书《{title}》（{isbn}）",
   "site/src/words.Words.sent_batch: sent {store} {count, plural, one {# book} other {# books}}": "向{store}发送了 {count, number} 本图书",
   "site/src/words.Words.subjects_changed_meanwhile: Someone has just changed this book's subjects to {names}.": "有人刚刚将本书的主题改为{names}。",
+  "site/src/words.Words.moved_meanwhile: Someone has just moved this subject beneath {parent}.": "有人刚刚将此主题移到“{parent}”之下。",
+  "site/src/words.Words.assigned_meanwhile: {count, plural, =0 {This store now has no specialist} one {This store's specialist is now {names}} other {This store's specialists are now {names}}}.": "{count, plural, =0 {这家书店现在没有专员} other {这家书店的专员现在是{names}}}。",
   "site/src/words.Words.last_sent: Last sent: {codes}": "上次发送：{codes}",
   "site/src/words.Words.due: {count, plural, =0 {No books are} one {# book is} other {# books are}} due": "{count, plural, =0 {没有待发送的图书} other {# 本图书待发送}}",
   "site/src/words.Words.open_batch: An open batch of {size, plural, one {# book} other {# books}}": "未关闭的批次，共 {size, number} 本图书",
@@ -303,6 +305,7 @@
   "text: Add store": "添加书店",
   "text: Go to page": "跳至页码",
   "text: Edit subject": "编辑主题",
+  "text: Someone has just moved this subject to the top of the tree.": "有人刚刚将此主题设为顶级主题。",
   "text: A subject moves with its whole branch, which then borrows from its new ancestors.": "移动主题时，整个分支随之移动，并改从新的上级主题借用映射。",
   "text: New subject": "新建主题",
   "text: Broader subject": "上级主题",

@@ -6,7 +6,7 @@ import router
 import ../../src/books { Book, Details }
 import ../../src/lookup { BookSubject }
 import ./book_subjects { SubjectPicker }
-import ./forms { FormDialog, SaveOrCancel, check_picked }
+import ./forms { ChangedMeanwhile, FormDialog, SaveOrCancel, check_picked }
 import ./layout { Field }
 import ./names { names_of }
 import ./words { say }
@@ -36,7 +36,6 @@ pub view NewBook(subject_ids: List<Text> = [], on.close) {
 pub view BookEditor(book: Book, subjects: List<BookSubject>, on.close) {
   var draft = Draft.of(book.details)
   var search = ""
-  var first_seen = book.details.subject_ids
 
   <FormDialog title={translate("Edit book")} on.close={on.close()}>
     <form
@@ -49,11 +48,9 @@ pub view BookEditor(book: Book, subjects: List<BookSubject>, on.close) {
       }
     >
       <p class="muted">"ISBN {book.isbn}"</p>
-      if book.details.subject_ids != @first_seen {
-        <p class="alert warning">
-          {say(:subjects_changed_meanwhile(names_of(subjects.map(it => it.label))))}
-        </p>
-      }
+      <ChangedMeanwhile saved={book.details.subject_ids}>
+        {say(:subjects_changed_meanwhile(names_of(subjects.map(it => it.label))))}
+      </ChangedMeanwhile>
       <BookFields details={edit @draft} search={edit @search}/>
       <SaveOrCancel on.cancel={on.close()}/>
     </form>

@@ -15,6 +15,21 @@ pub view FormDialog(title: Str, on.close, children: view()) {
   </dialog.AlertDialog>
 }
 
+// Stet's own message can't put ids into words, so a form uses this to say what someone else has
+// saved. It stays if they change it back, since that stops a save too.
+pub view ChangedMeanwhile<T: Copy + Equal + Owned>(saved: T, children: view()) {
+  var first_seen = saved
+  var has_changed = false
+
+  task watch {
+    restart on saved
+
+    if saved != @first_seen { @has_changed = true }
+  }
+
+  if @has_changed { <p class="alert warning">children()</p> }
+}
+
 pub fn is_unpicked(search: Str) -> Bool { not unicode.trim(search).is_empty() }
 
 // A form that has a search calls this before it sends anything. Otherwise it would show one thing

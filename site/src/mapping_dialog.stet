@@ -7,7 +7,7 @@ import widgets/combobox { Combobox }
 import widgets/toasts
 import ../../src/categories { Category }
 import ../../src/mappings { Worksheet }
-import ./forms { FormDialog, SaveOrCancel, check_picked }
+import ./forms { ChangedMeanwhile, FormDialog, SaveOrCancel, check_picked }
 import ./layout { IconButton }
 import ./names { FullName, StoreMark, category_names, name_of, trail }
 import ./words { say }
@@ -39,7 +39,6 @@ view MappingForm(target: Target, sheet: Worksheet, on.close) {
   // This is none until the person changes something, and till then the form follows what's saved.
   var edited: List<Category>? = none
   var search = ""
-  var first_seen = sheet.own.map(it => it.id)
   live chosen = @edited else sheet.own
   live saved_ids = sheet.own.map(it => it.id)
   live decision = calls.deciding_on(@saved_ids)
@@ -64,11 +63,9 @@ view MappingForm(target: Target, sheet: Worksheet, on.close) {
         <small class="trail">{trail(sheet.broader)}</small>
       </div>
     </div>
-    if @saved_ids != @first_seen {
-      <p class="alert warning">
-        {say(:changed_meanwhile(sheet.own.size, category_names(sheet.own)))}
-      </p>
-    }
+    <ChangedMeanwhile saved={@saved_ids}>
+      {say(:changed_meanwhile(sheet.own.size, category_names(sheet.own)))}
+    </ChangedMeanwhile>
     <CategorySearch
       store_id={target.store_id}
       chosen={@chosen}

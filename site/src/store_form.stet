@@ -1,11 +1,13 @@
 // The dialogs that add a store, and that change its settings.
 import editing { Draft }
+import locale
 import messages { translate }
 import router
 import ../../src/people
 import ../../src/stores { Settings, Storefront }
-import ./forms { FormDialog, LabelFields, SaveOrCancel }
+import ./forms { ChangedMeanwhile, FormDialog, LabelFields, SaveOrCancel }
 import ./layout { Field }
+import ./words { say }
 
 pub view NewStore(on.close) {
   var draft = Draft<Settings>.blank()
@@ -38,6 +40,9 @@ pub view StoreEditor(store: Storefront, on.close) {
       }
     >
       <StoreFields settings={edit @draft}/>
+      <ChangedMeanwhile saved={store.settings.specialist_ids}>
+        {say(:assigned_meanwhile(store.specialists.size, locale.list(store.specialists)))}
+      </ChangedMeanwhile>
       <SaveOrCancel on.cancel={on.close()}/>
     </form>
   </FormDialog>

@@ -2,11 +2,12 @@
 import editing { Draft }
 import messages { translate }
 import widgets/combobox
-import ../../share/labels
+import ../../share/labels { Label }
 import ../../src/subjects { Details, Heading }
 import ../../src/tree { Node }
-import ./forms { FormDialog, LabelFields, SaveOrCancel }
-import ./names { name_of }
+import ./forms { ChangedMeanwhile, FormDialog, LabelFields, SaveOrCancel }
+import ./names { name_and_code, name_of }
+import ./words { say }
 
 pub view NewSubject(nodes: List<Node>, parent_id: Text?, on.add: Text, on.close) {
   var draft = Draft<Details>.blank().preset((edit new) => new.parent_id.set(parent_id))
@@ -28,7 +29,8 @@ pub view NewSubject(nodes: List<Node>, parent_id: Text?, on.add: Text, on.close)
   </FormDialog>
 }
 
-pub view SubjectEditor(nodes: List<Node>, heading: Heading, on.close) {
+// `parent` is the broader subject that's saved.
+pub view SubjectEditor(nodes: List<Node>, heading: Heading, parent: Label?, on.close) {
   var draft = Draft.of(heading.details)
 
   <FormDialog title={translate("Edit subject")} on.close={on.close()}>
@@ -41,6 +43,13 @@ pub view SubjectEditor(nodes: List<Node>, heading: Heading, on.close) {
       }
     >
       <LabelFields label={edit @draft.label}/>
+      <ChangedMeanwhile saved={heading.details.parent_id}>
+        if parent is some(label) {
+          {say(:moved_meanwhile(name_and_code(label)))}
+        } else {
+          {translate("Someone has just moved this subject to the top of the tree.")}
+        }
+      </ChangedMeanwhile>
       <ParentField
         nodes={nodes}
         saved_id={heading.details.parent_id}
@@ -59,7 +68,8 @@ pub view SubjectEditor(nodes: List<Node>, heading: Heading, on.close) {
 view ParentField(nodes: List<Node>, saved_id: Text?, edit parent_id: Draft<Text?>) {
   var typed = ""
 
-  <div>
+  // Without `form-part`, Stet would tell of someone else's change by quoting the id.
+  <div form-part={edit @parent_id}>
     <label>
       {translate("Broader subject")}
       <combobox.SelectField

@@ -1,11 +1,13 @@
 import calls { Edit, Seen }
 import test_tabs { css }
-import server/scenarios { TestClient, becomes_true, wait }
+import server/scenarios { TestClient, becomes_true, kill, start, wait }
 import ./account { signed_in }
+import ./books { add_book, edit_book, jianghu }
 import ./categories { add_category, relabel, retire }
 import ./main { play }
 import ./mappings { House, choose, map_to, new_house }
-import ./people { accept, give_role, id_of, invited, send_invitation }
+import ./people { accept, give_role, id_of, invited, rename, send_invitation }
+import ./sample { chief_with_sample }
 import ./stores { Settings, add_store, assign, deleting_store }
 import ./subjects { add_subject, heading_of, moving }
 
@@ -189,5 +191,32 @@ test "a long entry is shown whole, on a desktop and on a phone" {
     }
 
     expect not tab.overflows_horizontally(css("html"))
+  })
+}
+
+// ## Renaming someone
+
+test "an entry keeps its author's name, and a renaming has an entry of its own" {
+  play(() => {
+    (ann, (wei, wei_id)) = (chief_with_sample(), invited("wei", :specialist))
+    add_book(wei, jianghu, "江湖", "A12")
+    edit_book(wei, jianghu, "江湖", "A13")
+    for _ in 0..2 { rename(ann, wei_id, "Lin") }
+    edit_book(wei, jianghu, "江湖", "A14")
+    if each(false, true) {
+      kill()
+      start([])
+    }
+
+    expect lines(ann) == [
+      "Lin changed the subjects of 江湖 (9787000000025) to Mystery (A14)",
+      "Before: Historical fiction (A13)",
+      "Chief cataloger renamed wei to Lin",
+      "wei changed the subjects of 江湖 (9787000000025) to Historical fiction (A13)",
+      "Before: Wuxia (A12)",
+      "Chief cataloger loaded the sample",
+    ]
+    expect not ann.post_call(Server.history.newest(none)).contains("@")
+    expect ann.open_tab("/history?lang=zh").is_visible("Chief cataloger 将wei改名为Lin")
   })
 }

@@ -32,6 +32,12 @@ pub fn give_role(client: TestClient, id: Str, role: Role) {
   _ = client.send(Server.people.update(id, Edit.of(seen, Details { ..seen, role })))
 }
 
+pub fn rename(client: TestClient, id: Str, name: Str) {
+  seen = client.send(Server.people.list()).first_where(it => it.id == id)?.details
+    else panic("not listed")
+  _ = client.send(Server.people.update(id, Edit.of(seen, Details { ..seen, name })))
+}
+
 pub fn id_of(staff: TestClient, name: Str) -> Text {
   everyone = staff.send(Server.people.list())
   copy (everyone.first_where(it => it.email == "{name}@example.com") else panic("not listed")).id

@@ -67,7 +67,19 @@ pub spec fn gained(before: State, after: State, event: Event) -> Bool {
 pub data Entry { key id: Text, at: Moment, author: Text, event: Event }
 
 fn Entry.new(db: State, id: Str, saved: HistoryEntry) -> Entry {
-  Entry { id, at: saved.at, author: account.name_of(db, saved.author_id), event: saved.event }
+  Entry { id, at: saved.at, author: author_of(db, saved), event: saved.event }
+}
+
+// Who an entry says made it.
+pub fn author_of(db: State, saved: HistoryEntry) -> Text { account.name_of(db, saved.author_id) }
+
+// Whether each of someone's earlier entries still says what it did of its author.
+pub fn keeps_author(before: State, after: State, user_id: Str) -> Bool {
+  for row in before.history.all_with_key(it => it.author, user_id) {
+    if author_of(after, row.value()) != author_of(before, row.value()) { return false }
+  }
+
+  true
 }
 
 // `next` is what to pass as `before` for the following page, if there is one.

@@ -117,6 +117,12 @@ export mutation update(
   id: Text,
   change: Edit<Details>,
 ) -> Details {
+  claim every entry_id: Text {
+    if (old db).history.row(entry_id) is some(entry) {
+      history.author_of(db, entry) == history.author_of(old db, entry)
+    }
+  }
+
   member = tx.members.get(id) else fail calls.not_found("That account has been deleted.")
   saved = Details(db, member)
   details = change.over(saved)

@@ -110,6 +110,11 @@ pub fn BatchBook.codes(self) -> List<Text> { @categories.map(it => it.code) }
 // `moved` is empty unless a subject's books were moved. There may be thousands, so they aren't in
 // the event, which is sent with each page of the history.
 pub data HistoryEntry { at: Moment, author_id: Text, event: Event, moved: Moved = Moved {} }
+pub data HistoryIndexes { author: store.Index<Text> }
+
+pub HistoryIndexes is store.Indexes<Text, HistoryEntry> {
+  fn add_keys(edit self, _id: Text, entry: HistoryEntry) { @author.add(entry.author_id) }
+}
 
 // Everyone who is signed in may read all of these rows, so none is private.
 pub type State {
@@ -119,7 +124,7 @@ pub type State {
   pub stores: store.Table<Text, Store, store.InMemory, StoreIndexes> = store.Table(),
   pub categories: store.Table<InStore, Category, store.InMemory, CategoryIndexes> = store.Table(),
   pub mappings: store.Table<InStore, Mapping, store.InMemory, MappingIndexes> = store.Table(),
-  pub history: store.Table<Text, HistoryEntry> = store.Table(),
+  pub history: store.Table<Text, HistoryEntry, store.InMemory, HistoryIndexes> = store.Table(),
 
   // By the id of someone who hasn't accepted yet, the id of the chief who last invited them. An
   // invitation from before this was kept has no row.
@@ -375,6 +380,10 @@ pub State is saved_state.Stored {
     kept_history =
       tx.keeps_rule("history is never rewritten, or put in someone else's name", only_adds_own)
     proved require kept_history
+
+    same_authors =
+      names.all_changes(before.names, (id, _, _) => history.keeps_author(before, after, id))
+    tx.guard_rule("no change alters who an entry says made it", same_authors)
   }
 
   // These hold of all the rows, so a release also tests them on the rows that it starts with.

@@ -243,6 +243,12 @@ test "history is never rewritten, or put in someone else's name" {
   expect refusal(:chief, [], db => db.history.put("new", entry_by("min"))) == rule
 }
 
+test "no change alters who an entry says made it" {
+  rule = "no change alters who an entry says made it"
+  expect refusal(:chief, [], db => db.names.put("min", "Bo")) == rule
+  expect refusal(:chief, [], db => db.names.remove("min")) == rule
+}
+
 // ## Books
 
 pub const first_isbn = "9787000000018"

@@ -88,7 +88,9 @@ that they were the last to send, whatever the role, and any that have no known s
 - A move of a subject's books has one entry, with both subjects and the number of books. It lists each
   of those books in the same way.
 - A confirmed batch has one entry, with its store and the number of books that were recorded.
-- History is never rewritten.
+- No edit of a person's name goes without an entry that gives both names, and never their address.
+- History is never rewritten, and no later change alters who an entry says made it. That's the name
+  that its author had then. An entry from before names were kept has the one that it showed until then.
 
 ## Other rules
 - Every subject, store and category has a code of up to 40 characters, a name of up to 200, and
@@ -122,6 +124,7 @@ that they were the last to send, whatever the role, and any that have no known s
   new name or code, a book's new title, and a batch that's only made or discarded. If one save changes
   a book's title and its subjects, the entry has the new title. Every entry is shown whole, with a
   move's books on a screen of their own.
+- A chief who renames themselves does so under their old name.
 - One bad row stops all of a paste. Columns beyond those that it asks for aren't saved, but a line
   break or a control character stops a paste even there.
 - A pasted cell that's wholly in straight quotation marks loses them, unless a stray one elsewhere in

@@ -1,5 +1,5 @@
 // The changes that can alter a book's categories, so that anyone can find out why an answer differs
-// from last week's, who was given each store, and who sent each batch.
+// from last week's, who was given each store, who sent each batch, and who was renamed.
 import calls
 import fields
 import extra/data_table { Query, ServerPage }
@@ -28,6 +28,7 @@ pub type Event =
   | deleted_book(isbn: Text, title: Text, subjects: List<Label>)
   | sent_batch(store: Label, count: Int)
   | moved_books(from: Label, to: Label, count: Int)
+  | renamed(user_id: Text, before: Text, after: Text)
 
 pub data LostMapping { store: Label, categories: List<Label> }
 
@@ -39,7 +40,8 @@ pub data BookChange { isbn: Text, title: Text, before: List<Text>, after: List<T
 pub data Moved { books: List<BookChange> = [], subjects: List<Label> = [] }
 
 pub fn record(edit db: State, edit tx: Tx, event: Event, take moved: Moved = Moved {}) {
-  db.history.insert(tx.new_id(), HistoryEntry { at: tx.now, author_id: tx.user_id, event, moved })
+  (author_id, author) = (tx.user_id, account.name_of(db, tx.user_id))
+  db.history.insert(tx.new_id(), HistoryEntry { at: tx.now, author_id, author, event, moved })
 }
 
 pub fn record_each(edit db: State, edit tx: Tx, events: [Event]) {
@@ -71,7 +73,9 @@ fn Entry.new(db: State, id: Str, saved: HistoryEntry) -> Entry {
 }
 
 // Who an entry says made it.
-pub fn author_of(db: State, saved: HistoryEntry) -> Text { account.name_of(db, saved.author_id) }
+pub fn author_of(db: State, saved: HistoryEntry) -> Text {
+  saved.author else db.first_names.get(saved.author_id) else account.name_of(db, saved.author_id)
+}
 
 // Whether each of someone's earlier entries still says what it did of its author.
 pub fn keeps_author(before: State, after: State, user_id: Str) -> Bool {

@@ -1,8 +1,9 @@
 import calls { Edit, Seen }
+import tasks
 import test_tabs { css }
 import server/scenarios { TestClient, becomes_true, kill, start, wait }
 import ./account { signed_in }
-import ./books { add_book, edit_book, jianghu }
+import ./books { add_book, edit_book, editing, jianghu }
 import ./categories { add_category, relabel, retire }
 import ./main { play }
 import ./mappings { House, choose, map_to, new_house }
@@ -218,5 +219,39 @@ test "an entry keeps its author's name, and a renaming has an entry of its own" 
     ]
     expect not ann.post_call(Server.history.newest(none)).contains("@")
     expect ann.open_tab("/history?lang=zh").is_visible("Chief cataloger 将wei改名为Lin")
+  })
+}
+
+test "a chief who renames themselves does so under their old name" {
+  play(() => {
+    ann = chief_with_sample()
+    rename(ann, id_of(ann, "chief"), "Ann")
+    _ = send_invitation(ann, "xu", :specialist)
+    rename(ann, id_of(ann, "xu"), "徐")
+    ann.send(Server.people.withdraw(id_of(ann, "xu")))
+    expect lines(ann) == [
+      "Ann renamed xu to 徐",
+      "Chief cataloger renamed Chief cataloger to Ann",
+      "Chief cataloger loaded the sample",
+    ]
+  })
+}
+
+test "an entry has the name from just before or just after a renaming that comes at once" {
+  play(() => {
+    (ann, (wei, wei_id)) = (chief_with_sample(), invited("wei", :specialist))
+    add_book(wei, jianghu, "江湖", "A12")
+    seen = people.Details { name: "wei", role: :specialist }
+    both = [
+      ann.new_call(Server.people.update(wei_id, Edit.of(seen, people.Details {
+        ..seen,
+        name: "Lin",
+      }))),
+      wei.new_call(editing(wei, jianghu, "江湖", "A13")),
+    ]
+
+    _ = simulate(only: [], () => tasks.map_index(2, i => both[i].send()))
+    authors = ann.send(Server.history.newest(none)).entries[..2].map(it => it.author)
+    expect authors == ["Lin", "Chief cataloger"] or authors == ["Chief cataloger", "wei"]
   })
 }

@@ -86,7 +86,17 @@ fn remove_invitee(edit db: State, edit tx: Tx, id: Str, permission: members.Perm
   members.withdraw_invitation(edit tx, id, permission, database)
   stores.unassign(edit db, edit tx, id)
   db.names.remove(id)
+  db.first_names.remove(id)
   db.inviters.remove(id)
+}
+
+spec fn renames_nobody(before: State, after: State) -> Bool {
+  every id: Text {
+    if after.names.row(id) is not none {
+      after.names.row(id) == before.names.row(id)
+        and after.first_names.row(id) == before.first_names.row(id)
+    }
+  }
 }
 
 // A chief who leaves could come back by a link that they sent. An invitation with no known sender
@@ -94,10 +104,12 @@ fn remove_invitee(edit db: State, edit tx: Tx, id: Str, permission: members.Perm
 fn withdraw_sent_by(edit db: State, edit tx: Tx, chief_id: Str, permission: members.Permission) {
   claim if succeeds { history.only_grew(old db, db, tx.user_id) }
   claim if succeeds { stores.has_only_recorded_losses(old db, db) }
+  claim if succeeds { renames_nobody(old db, db) }
 
   for member in tx.members.list().items {
     invariant history.only_grew(old db, db, tx.user_id)
     invariant stores.has_only_recorded_losses(old db, db)
+    invariant renames_nobody(old db, db)
     invariant every store_id: Text {
       every id: Text {
         if stores.is_assigned(db, store_id, id) { db.names.row(id) == (old db).names.row(id) }
@@ -117,10 +129,18 @@ export mutation update(
   id: Text,
   change: Edit<Details>,
 ) -> Details {
-  claim every entry_id: Text {
-    if (old db).history.row(entry_id) is some(entry) {
-      history.author_of(db, entry) == history.author_of(old db, entry)
+  // Only a withdrawn invitee loses their name, and they've made no entries.
+  claim if succeeds {
+    every entry_id: Text {
+      if (old db).history.row(entry_id) is some(entry)
+          and db.names.row(entry.author_id) is not none {
+        history.author_of(db, entry) == history.author_of(old db, entry)
+      }
     }
+  }
+
+  claim if succeeds and (old db).names.row(id) is some(was) and result.name != was {
+    history.gained(old db, db, :renamed(id, was, result.name))
   }
 
   member = tx.members.get(id) else fail calls.not_found("That account has been deleted.")
@@ -131,12 +151,19 @@ export mutation update(
     stores.unassign(edit db, edit tx, id)
   }
 
-  db.names.put(id, details.name)
+  if details.name != saved.name { change_name(edit db, edit tx, id, saved.name, details.name) }
   if saved.role is :chief and details.role is not :chief {
     withdraw_sent_by(edit db, edit tx, id, members.as_staff(staff))
   }
 
   details
+}
+
+// The entry comes first, so that a chief who renames themselves does so under their old name.
+fn change_name(edit db: State, edit tx: Tx, id: Str, was: UserName, now: UserName) {
+  history.record(edit db, edit tx, :renamed(id, was, now))
+  if not db.first_names.has(id) { db.first_names.insert(id, was) }
+  db.names.put(id, now)
 }
 
 // For someone who has left. They're signed out and can't sign in, and their work stays.

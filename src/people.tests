@@ -7,6 +7,7 @@ import ./main { play }
 import ./people
 import ./reset
 import ./roles { Role }
+import ./state { HistoryEntry, broken_rule }
 
 // Returns the code in the link that's mailed.
 pub fn send_invitation(chief: TestClient, name: Str, role: Role) -> Text {
@@ -221,4 +222,21 @@ test "an invitation with no known sender goes with any chief, and another chief'
   db.inviters.put(password_reset.invite(edit tx, "newer", permission, database).id, "ann")
   withdraw_sent_by(edit db, edit tx, "bo", permission)
   expect tx.members.list().items.map(it => it.name) == ["newer"]
+}
+
+// ## Renaming someone
+
+test "an older entry keeps the name that it showed, however often its author is renamed" {
+  var db = State {}, tx = saved_state.fake_tx("ann", Moment.epoch(), Role.chief.rank())
+  older = HistoryEntry { at: Moment.epoch(), author_id: "wei", event: :loaded_sample }
+  db.history.put("older", older)
+  db.names.put("ann", "Ann")
+  db.names.put("wei", "Wei")
+  expect history.author_of(db, older) == "Wei"
+  for (was, now) in [("Wei", "Lin"), ("Lin", "Bo")] {
+    before = copy db
+    change_name(edit db, edit tx, "wei", was, now)
+    expect history.author_of(db, older) == "Wei" and db.names.get("wei") == now
+    expect broken_rule(before, db, edit tx) is none
+  }
 }

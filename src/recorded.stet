@@ -1,5 +1,6 @@
 // Which entry in the history each kind of change calls for. `State.rules` asks these of every
 // change. An event names things by their labels, whose codes are unique.
+import server/saved_state
 import ../share/labels { Label }
 import ./account { name_of }
 import ./brief
@@ -95,6 +96,16 @@ pub fn assignments(before: State, after: State) -> Bool {
     has_gains and was.all(id => {
       now.has(id) or has_new_entry(before, after, :unassigned(store.label, id, name_of(before, id)))
     })
+  })
+}
+
+// A second invitation may give someone another name, and the history leaves invitations out.
+pub fn renamings(before: State, after: State, tx: saved_state.Tx) -> Bool {
+  after.names.all_changes(before.names, (id, old_row, new_row) => {
+    (some(was), some(now)) = (old_row, new_row) else return true
+    now == was
+      or tx.members.get(id)?.invited == true
+      or has_new_entry(before, after, :renamed(id, was, now))
   })
 }
 

@@ -121,6 +121,18 @@ test "gaining or losing a store has an entry about that store and person" {
   })
 }
 
+test "a renaming has an entry about that person, with both names" {
+  rule = "nobody who has joined is renamed without an entry that says so"
+  wrong: List<Event> = [
+    :renamed("min", "Wei", "Lin"),
+    :renamed("wei", "Lin", "Wei"),
+    :renamed("wei", "Wei", "Bo"),
+    :renamed("wei", "Bo", "Lin"),
+  ]
+
+  expect_entry(rule, :renamed("wei", "Wei", "Lin"), wrong, db => db.names.put("wei", "Lin"))
+}
+
 test "a moved or deleted subject has an entry about that subject" {
   rule = "no subject is moved or deleted without an entry that says so"
   (fiction, wuxia) = (label("F"), label("F1"))
@@ -191,7 +203,13 @@ fn move_refusal(
   refusal_in(before, role, [], db => {
     for isbn in [first_isbn, second_isbn] { db.books.put(isbn, book_row(["fiction"])) }
     moved = Moved { books: listed, subjects }
-    db.history.put("move", HistoryEntry { at: Moment.epoch(), author_id: "wei", event, moved })
+    db.history.put("move", HistoryEntry {
+      at: Moment.epoch(),
+      author_id: "wei",
+      author: "Wei",
+      event,
+      moved,
+    })
   })
 }
 

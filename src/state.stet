@@ -5,6 +5,7 @@ import server/saved_state
 import server/store
 import ../share/book_limits { Title, max_subjects }
 import ../share/labels { Label, text_key, visible_key }
+import ./account
 import ./batch_rules
 import ./history { Event, Moved }
 import ./isbn { is_valid }
@@ -109,7 +110,14 @@ pub fn BatchBook.codes(self) -> List<Text> { @categories.map(it => it.code) }
 
 // `moved` is empty unless a subject's books were moved. There may be thousands, so they aren't in
 // the event, which is sent with each page of the history.
-pub data HistoryEntry { at: Moment, author_id: Text, event: Event, moved: Moved = Moved {} }
+pub data HistoryEntry {
+  at: Moment,
+  author_id: Text,
+  author: Text? = none,  // Their name at the time. An older entry has none, and uses `first_names`.
+  event: Event,
+  moved: Moved = Moved {},
+}
+
 pub data HistoryIndexes { author: store.Index<Text> }
 
 pub HistoryIndexes is store.Indexes<Text, HistoryEntry> {
@@ -134,6 +142,10 @@ pub type State {
   pub sendings: store.Table<InStore, Sending> = store.Table(),
   pub batches: store.Table<Text, Batch> = store.Table(),
   pub batch_books: store.Table<InStore, BatchBook> = store.Table(),
+
+  // By user id, the name that someone had until they were first renamed. A renaming from before
+  // this was kept doesn't count.
+  pub first_names: store.Table<Text, UserName> = store.Table(),
 }
 
 pub State is store.Tables
@@ -209,6 +221,7 @@ pub State is saved_state.Stored {
       sendings: _,
       batches,
       batch_books: _,
+      first_names,
     } = after
 
     is_chief = tx.role >= Role.chief.rank()
@@ -381,9 +394,26 @@ pub State is saved_state.Stored {
       tx.keeps_rule("history is never rewritten, or put in someone else's name", only_adds_own)
     proved require kept_history
 
-    same_authors =
-      names.all_changes(before.names, (id, _, _) => history.keeps_author(before, after, id))
+    same_authors = names.all_changes(
+      before.names,
+      (id, _, _) => history.keeps_author(before, after, id),
+    )
+      and first_names.all_changes(
+        before.first_names,
+        (id, _, _) => history.keeps_author(before, after, id),
+      )
     tx.guard_rule("no change alters who an entry says made it", same_authors)
+
+    are_signed = entries.all_changes(
+      before.history,
+      (_, _, entry) => entry?.author == account.name_of(before, tx.user_id),
+    )
+    tx.guard_rule("a new entry has the name that its author had", are_signed)
+
+    tx.guard_rule(
+      "nobody who has joined is renamed without an entry that says so",
+      recorded.renamings(before, after, tx),
+    )
   }
 
   // These hold of all the rows, so a release also tests them on the rows that it starts with.

@@ -22,8 +22,9 @@ fn deleted_fiction() -> Event {
   :deleted_mapped_subject(label("F"), [lost])
 }
 
+// Min's is an older entry, which has no name.
 fn entry_by(author_id: Str, event: Event = :loaded_sample) -> HistoryEntry {
-  HistoryEntry { at: Moment.epoch(), author_id, event }
+  HistoryEntry { at: Moment.epoch(), author_id, author: if author_id == "wei" { "Wei" } else { none }, event }
 }
 
 // Wei is assigned to JD, and Min to Dangdang.
@@ -68,7 +69,8 @@ pub fn mapped(store: Str, subject: Str, before: [Str], after: [Str]) -> Event {
 }
 
 test "only the chief cataloger sets someone else's name" (role: Role) {
-  expect refusal(role, [], db => db.names.put("wei", "Wang Wei")) is none
+  renamed = Event.renamed("wei", "Wei", "Wang Wei")
+  expect refusal(role, [renamed], db => db.names.put("wei", "Wang Wei")) is none
   expect refusal(role, [], db => db.names.put("lan", "Lan"))
     == unless(role is :chief, "only the chief cataloger sets someone else's name")
 }
@@ -247,6 +249,13 @@ test "no change alters who an entry says made it" {
   rule = "no change alters who an entry says made it"
   expect refusal(:chief, [], db => db.names.put("min", "Bo")) == rule
   expect refusal(:chief, [], db => db.names.remove("min")) == rule
+  expect refusal(:chief, [], db => db.first_names.put("min", "Bo")) == rule
+}
+
+test "a new entry has the name that its author had" {
+  entry = HistoryEntry { ..entry_by("wei"), author: each(none, some("Min")) }
+  expect refusal(:chief, [], db => db.history.put("new", entry))
+    == "a new entry has the name that its author had"
 }
 
 // ## Books

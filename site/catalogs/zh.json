@@ -83,6 +83,7 @@
   "site/src/words.Words.changed_book: changed the subjects of {title} ({isbn}) to {names}": "将《{title}》（{isbn}）的主题改为{names}",
   "site/src/words.Words.deleted_book: deleted the book {title} ({isbn})": "删除了图书《{title}》（{isbn}）",
   "site/src/words.Words.sent_batch: sent {store} {count, plural, one {# book} other {# books}}": "向{store}发送了 {count, number} 本图书",
+  "site/src/words.Words.renamed: renamed {before} to {after}": "将{before}改名为{after}",
   "site/src/words.Words.subjects_changed_meanwhile: Someone has just changed this book's subjects to {names}.": "有人刚刚将本书的主题改为{names}。",
   "site/src/words.Words.moved_meanwhile: Someone has just moved this subject beneath {parent}.": "有人刚刚将此主题移到“{parent}”之下。",
   "site/src/words.Words.assigned_meanwhile: {count, plural, =0 {This store now has no specialist} one {This store's specialist is now {names}} other {This store's specialists are now {names}}}.": "{count, plural, =0 {这家书店现在没有专员} other {这家书店的专员现在是{names}}}。",

@@ -85,6 +85,7 @@ fn describe(event: Event) -> Text {
     :deleted_book(isbn, title, _) => :deleted_book(title, isbn)
     :moved_books(from, to, count) => :moved_books(count, name_and_code(from), name_and_code(to))
     :sent_batch(store, count) => :sent_batch(name_and_code(store), count)
+    :renamed(_, before, after) => :renamed(before, after)
     :loaded_sample => :loaded_sample
   })
 }

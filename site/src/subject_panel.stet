@@ -108,6 +108,11 @@ view SubjectButtons(subject: SubjectPage, nodes: List<Node>, on.select: Text) {
     />
   }
   if @is_editing {
-    <SubjectEditor nodes={nodes} heading={@heading} parent={subject.broader.last().map(it => copy it)} on.close={@is_editing = false}/>
+    <SubjectEditor
+      nodes={nodes}
+      heading={@heading}
+      parent={subject.broader.last().map(it => copy it)}
+      on.close={@is_editing = false}
+    />
   }
 }

@@ -34,8 +34,8 @@ pub table Words                                      | text: Literal? {
   it_was(names: Text)                                | `Before: {names}`
   lost_mapping(store: Text, names: Text)             | `Its mapping in {store}: {names}`
   subjects_changed_meanwhile(names: Text)            | `Someone has just changed this book's subjects to {names}.`
-  moved_meanwhile(parent: Text) | `Someone has just moved this subject beneath {parent}.`
-  assigned_meanwhile(count: Int, names: Text) | `{count, plural, =0 {This store now has no specialist} one {This store's specialist is now {names}} other {This store's specialists are now {names}}}.`
+  moved_meanwhile(parent: Text)                      | `Someone has just moved this subject beneath {parent}.`
+  assigned_meanwhile(count: Int, names: Text)        | `{count, plural, =0 {This store now has no specialist} one {This store's specialist is now {names}} other {This store's specialists are now {names}}}.`
   last_sent(codes: Text)                             | `Last sent: {codes}`
   due(count: Int)                                    | `{count, plural, =0 {No books are} one {# book is} other {# books are}} due`
   open_batch(size: Int)                              | `An open batch of {size, plural, one {# book} other {# books}}`
@@ -63,6 +63,7 @@ pub table Words                                      | text: Literal? {
   deleted_book(title: Text, isbn: Text)              | `deleted the book {title} ({isbn})`
   moved_books(count: Int, from: Text, to: Text)      | `moved {count, plural, one {# book} other {# books}} from {from} to {to}`
   sent_batch(store: Text, count: Int)                | `sent {store} {count, plural, one {# book} other {# books}}`
+  renamed(before: Text, after: Text)                 | `renamed {before} to {after}`
   loaded_sample                                      | `loaded the sample`
 }
 

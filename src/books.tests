@@ -9,6 +9,7 @@ import ./sample { chief_with_sample, store_coded, subject_coded }
 import ./statuses
 import ./stores { assign }
 import ./subjects { heading_of }
+import ./pasting
 
 with scenarios, test_tabs
 
@@ -252,6 +253,30 @@ test "a book isn't added without a subject that's typed but not picked" {
     clear_search(tab)
     tab.click("Save")
     expect saved_book(ann, xinghai).details == details_of(ann, "星海", "A12")
+  })
+}
+
+test "a title that can't be seen is refused, in a form or a paste" {
+  play(() => {
+    ann = chief_with_sample()
+    tab = ann.open_tab("/books")
+    tab.click("Add book")
+    tab.type("ISBN", xinghai)
+    tab.type("Title", "\u{200b}")
+    pick(tab, "A12")
+    tab.click("Save")
+    expect saved_book(ann, xinghai) fails e and e.kind is :not_found
+    expect tab.is_visible("Enter a one-line title of up to 200 characters.")
+    expect tab.is_focused("Title")
+
+    tab.type("Title", "星\u{200b}海")
+    tab.click("Save")
+    expect saved_book(ann, xinghai).details.title == "星\u{200b}海"
+
+    rows: Text = "{jianghu}\t江湖\tA12\n{yuanxing}\t\u{3164} \tA13"
+    expect ann.send(Server.pasting.add_books(rows)) fails e
+      and e.message == "Row 2 needs a title of up to 200 characters."
+    expect saved_book(ann, jianghu) fails e and e.kind is :not_found
   })
 }
 

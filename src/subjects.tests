@@ -5,7 +5,7 @@ import ./account { signed_in }
 import ./main { play }
 import ./pasting
 import ./people { invited }
-import ./sample { chief_with_sample, subject_coded }
+import ./sample { chief_with_sample, store_coded, subject_coded }
 
 with scenarios
 
@@ -143,6 +143,23 @@ test "the chief builds a branch, moves a subject and deletes it" with test_tabs 
     tab.click("Delete subject")
     tab.click("Delete")
     expect tab.count(role(:treeitem)) == 2
+  })
+}
+
+test "a subject's or a category's name that can't be seen is refused" with test_tabs {
+  play(() => {
+    ann = chief_with_sample()
+    (address, opening) = each(
+      ("/subjects", "Add subject"),
+      ("/stores/{store_coded(ann, "CB")}?tab=categories", "Add category"),
+    )
+
+    tab = ann.open_tab(address)
+    tab.click(opening)
+    tab.type(role(:field, "Code"), "Z")
+    tab.type("Name", "\u{200b}")
+    tab.click("Save")
+    expect tab.is_visible("Enter a name of up to 200 characters.") and tab.is_focused("Name")
   })
 }
 

@@ -41,6 +41,15 @@ pub fn without_invisible(text: Str) -> Text {
   kept
 }
 
+// Whether a text has only spaces, and characters that Unicode calls ignorable.
+pub fn looks_blank(text: Str) -> Bool {
+  for char in text.chars {
+    if not char.is_space() and not unicode.is_default_ignorable(char) { return false }
+  }
+
+  true
+}
+
 // Whether a text is free of tabs, line breaks and other control characters.
 pub fn is_one_line(text: Str) -> Bool {
   for char in text.chars {

@@ -1,12 +1,14 @@
-// Every way of entering a code, with each of the characters that can't be seen.
+// Every way of entering a code, a name or a title, with each of the characters that can't be seen.
 import calls { Edit }
 import server/saved_state
 import server/scenarios
 import ../share/labels { Label }
+import ./books { Press, add_book, chahua, edit_book, jianghu, new_press }
 import ./categories { relabel }
 import ./main { play }
 import ./mappings { House, new_house }
 import ./pasting
+import ./people { id_of, rename }
 import ./roles { Role }
 import ./state { Category, State, broken_rule, store_row, subject_row }
 import ./stores { Settings }
@@ -84,6 +86,54 @@ test "a code is trimmed, measured, compared and saved as if it had no invisible 
     }
   })
 }
+
+// ## Names and titles
+
+const blank_texts: [Str] = [
+  "\u{3164}",
+  "\u{ad} \u{200b}",
+  "\u{34f}\u{3000}\u{fe0f}",
+  "\u{115f}\u{1160}",
+  "\u{ffa0}\u{e0041}",
+]
+
+test "a name is refused, and an English name left empty, if none of it can be seen" with scenarios {
+  set_time_limit(2m)
+  play(() => {
+    (house, route) = (new_house(), each(Route.all))
+    for at, blank in blank_texts {
+      (code, before) = ("N{at}", saved_labels(house))
+      expect enter(house, route, Label { code, name: blank }) fails e
+        and e.kind is :invalid
+        and e.message.contains("a name of up to 200")
+      expect saved_labels(house) == before
+
+      name: Text = "{blank}科{blank}"
+      enter(house, route, Label { code, name, english: blank })
+      expect saved_labels(house).has(Label { code, name })
+    }
+  })
+}
+
+test "a title or a person's name is refused if none of it can be seen" with scenarios {
+  play(() => {
+    Press { ann, bo, .. } = new_press()
+    for blank in blank_texts {
+      expect add_book(bo, chahua, blank, "A12") fails e and e.field == "title"
+      expect edit_book(bo, jianghu, blank, "A12") fails e and e.field == "title"
+      for isbn in [chahua, jianghu] {
+        expect bo.send(Server.pasting.add_books("{isbn}\t{blank}\tA12")) fails e
+          and e.message.starts_with("Row 1 needs a title")
+      }
+
+      expect rename(ann, id_of(ann, "bo"), blank) fails e and e.field == "name"
+      expect ann.send(Server.people.invite(blank, "xu@example.com", :colleague)) fails e
+        and e.field == "name"
+    }
+  })
+}
+
+// ## Older rows
 
 fn put_everywhere(edit db: State, id: Str, code: Str) {
   db.subjects.put(id, subject_row(code))

@@ -4,7 +4,7 @@ import server/members
 import server/saved_state
 import server/store
 import ../share/book_limits { Title, max_subjects }
-import ../share/labels { Label, text_key, visible_key }
+import ../share/labels { Label, looks_blank, text_key, visible_key }
 import ./account
 import ./batch_rules
 import ./history { Event, Moved }
@@ -294,6 +294,18 @@ pub State is saved_state.Stored {
       and stores.all_new_values(before.stores, row => row.label.code, is_all_visible)
       and categories.all_new_values(before.categories, row => row.label.code, is_all_visible)
     tx.guard_rule("a new code has no invisible character", are_visible)
+
+    // An older title or name may be blank, and can stay so through an edit of something else.
+    can_be_seen = books.all_new_values(before.books, row => row.title, it => not looks_blank(it))
+      and subjects.all_new_values(before.subjects, row => row.label.name, it => not looks_blank(it))
+      and stores.all_new_values(before.stores, row => row.label.name, it => not looks_blank(it))
+      and categories.all_new_values(
+        before.categories,
+        row => row.label.name,
+        it => not looks_blank(it),
+      )
+      and names.all_new_values(before.names, name => name, it => not looks_blank(it))
+    tx.guard_rule("no new title or name is blank", can_be_seen)
 
     adds_active = mappings.all_changes(before.mappings, ((store_id, subject_id), _, _) => {
       earlier = Set.of(before.mapped_ids(store_id, subject_id))

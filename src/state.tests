@@ -24,7 +24,12 @@ fn deleted_fiction() -> Event {
 
 // Min's is an older entry, which has no name.
 fn entry_by(author_id: Str, event: Event = :loaded_sample) -> HistoryEntry {
-  HistoryEntry { at: Moment.epoch(), author_id, author: if author_id == "wei" { "Wei" } else { none }, event }
+  HistoryEntry {
+    at: Moment.epoch(),
+    author_id,
+    author: if author_id == "wei" { "Wei" } else { none },
+    event,
+  }
 }
 
 // Wei is assigned to JD, and Min to Dangdang.
@@ -180,6 +185,19 @@ test "a new code has no invisible character" {
   expect refusal(:chief, [], db => db.stores.put("new", store_row(new.code))) == rule
   expect refusal(:chief, [], db => db.categories.put(("jd", "new"), Category { label: new }))
     == rule
+}
+
+test "no new title or name is blank" {
+  (name, rule) = ("\u{3164} \u{200b}", "no new title or name is blank")
+  (new, book) = (Label { code: "9", name }, Book { ..book_row(["wuxia"]), title: name })
+  expect refusal(:chief, [], db => db.subjects.put("new", Subject { label: new, parent_id: none }))
+    == rule
+  expect refusal(:chief, [], db => db.stores.put("new", Store { ..store_row("9"), label: new }))
+    == rule
+  expect refusal(:chief, [], db => db.categories.put(("jd", "new"), Category { label: new }))
+    == rule
+  expect refusal(:chief, [], db => db.books.put(first_isbn, book)) == rule
+  expect refusal(:chief, [], db => db.names.put("lan", name)) == rule
 }
 
 test "a category's store exists" {

@@ -1,8 +1,10 @@
 # Notes
 
 ## Open questions
-- When a subject's books are moved, where should the chosen subject go in a book that has both? It
-  keeps the earlier of the two places, as a repeat does in a book's form, so it never loses rank.
+- Should an English name that has only spaces and ignorable characters be refused, as a name is? It's
+  optional, so it's saved as empty, as one of just spaces always was.
+- Should inviting someone again under another name get an entry, as editing their name does? It gets
+  none, since the history leaves out invitations, and they can't have done anything yet.
 
 ## Rules that always hold
 
@@ -73,6 +75,8 @@ that they were the last to send, whatever the role, and any that have no known s
   screen was drawn. For a store, that includes its batch and its records of what was sent.
 - A paste saves a title or a name as its form would, apart from a spreadsheet's quotation marks.
 - No code or name is added that has a tab, a line break or another control character.
+- No title or name, including a person's, is added or changed to one that has only spaces and
+  characters that Unicode calls ignorable. An older one can stay through an edit, a move or a paste.
 - No code is added that has an invisible character: U+00AD, U+200B to U+200D, U+2060 or U+FEFF.
 - No mapping changes without an entry in the history, under its author's name, that gives the store,
   the subject and the categories before and after. One entry does for all the mappings that go with
@@ -113,7 +117,7 @@ that they were the last to send, whatever the role, and any that have no known s
 - A mapping keeps a retired category until someone removes it, so restoring the category undoes the
   retirement. A category can only be deleted while no mapping has it.
 - A subject's number of books leaves out those that only have a narrower subject. A book that has both
-  of a move's subjects counts as moved, and ends up with one subject fewer.
+  of a move's subjects counts as moved, keeps the earlier of their places, and has one subject fewer.
 - A subject can only be deleted once it has no narrower ones, and its mappings go with it. Deleting a
   store deletes its categories and mappings. Neither can be undone.
 - A specialist loses their stores if their account is disabled or their role changes, even by a

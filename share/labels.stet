@@ -23,7 +23,12 @@ pub Label is fields.Fields
 // Returns the label as it's saved, or none if nothing is left of its code.
 pub fn Label.cleaned(self) -> Label? {
   code = try Code.of(clean_code(@code))
-  Label { code, name: unicode.trim(@name), english: unicode.trim(@english) }
+  Label { code, name: unicode.trim(@name), english: clean_english(@english) }
+}
+
+// An English name is optional, so a blank one is left empty and isn't refused.
+pub fn clean_english(text: Str) -> Str {
+  if looks_blank(text) { "" } else { unicode.trim(text) }
 }
 
 pub fn clean_code(text: Str) -> Text { unicode.trim(without_invisible(text)) }
@@ -49,6 +54,9 @@ pub fn looks_blank(text: Str) -> Bool {
 
   true
 }
+
+// A blank title or name is refused, unless it's the one that its row already has.
+pub fn is_newly_blank(text: Str, saved: Text?) -> Bool { looks_blank(text) and saved != text }
 
 // Whether a text is free of tabs, line breaks and other control characters.
 pub fn is_one_line(text: Str) -> Bool {

@@ -2,6 +2,7 @@
 import calls
 import server/backend { Password, Session, User }
 import ../share/joining { anyone_may_join }
+import ../share/labels { looks_blank }
 import ./access
 import ./account_mail
 import ./roles { Role }
@@ -13,6 +14,12 @@ pub fn name_of(db: State, user_id: Str) -> Text {
   claim result == (db.names.row(user_id) else "")
 
   db.names.get(user_id) else ""
+}
+
+pub fn check_new_name(name: UserName) {
+  if looks_blank(name) {
+    fail calls.invalid("Enter a name of up to 100 characters.", field: "name")
+  }
 }
 
 pub data Profile { name: Text, role: Role, is_chief: Bool }
@@ -39,6 +46,7 @@ export mutation join(
   safe to repeat
 
   if not anyone_may_join { fail calls.forbidden("You need an invitation to join.") }
+  check_new_name(name)
   account_mail.check_can_send()
   backend.sign_up_with_code(edit session, email, password, code, database, (draft, user) => {
     draft.state.names.insert(user.id, name)

@@ -86,7 +86,7 @@ export mutation add(edit db: State, edit tx: Tx, typed_isbn: Text, details: Deta
     fail calls.invalid("Another book has that ISBN.", field: "typed_isbn")
   }
 
-  db.books.insert(isbn, checked(db, tx.new_id(), details))
+  db.books.insert(isbn, checked(db, isbn, tx.new_id(), details))
   isbn
 }
 
@@ -102,7 +102,7 @@ export mutation update(edit db: State, edit tx: Tx, isbn: Text, change: Edit<Det
   claim db.books.differs_only_at(old db.books, isbn)
 
   was = book(db, isbn)
-  now = checked(db, was.id, change.over(was.details))
+  now = checked(db, isbn, was.id, change.over(was.details))
   if now.subject_ids != was.details.subject_ids {
     before = recorded.subject_labels(db, was.details.subject_ids)
     after = recorded.subject_labels(db, now.subject_ids)
@@ -130,7 +130,12 @@ export mutation delete(_chief: Staff, edit db: State, edit tx: Tx, seen: Seen<Bo
 }
 
 // Returns the row to save, or refuses the details.
-fn checked(db: State, id: Str, details: Details) -> state.Book {
+fn checked(db: State, isbn: Str, id: Str, details: Details) -> state.Book {
+  title = unicode.trim(details.title)
+  if labels.is_newly_blank(title, db.books.get(isbn)?.title) {
+    fail calls.invalid("Enter a one-line title of up to 200 characters.", field: "title")
+  }
+
   subject_ids = crosswalk.without_duplicates(details.subject_ids)
   if subject_ids.is_empty() { fail calls.invalid("Choose at least one subject.") }
   if subject_ids.size > max_subjects {
@@ -141,5 +146,5 @@ fn checked(db: State, id: Str, details: Details) -> state.Book {
     fail calls.invalid("That subject has been deleted.")
   }
 
-  state.Book { id, title: unicode.trim(details.title), subject_ids }
+  state.Book { id, title, subject_ids }
 }

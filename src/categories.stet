@@ -132,5 +132,9 @@ fn checked(db: State, store_id: Str, id: Str, entered: Label) -> Label {
     fail calls.invalid("Another of this store's categories has that code.", field: "code")
   }
 
+  if labels.is_newly_blank(label.name, db.categories.get((store_id, id))?.label.name) {
+    fail calls.invalid("Enter a name of up to 200 characters.", field: "name")
+  }
+
   label
 }

@@ -1,5 +1,6 @@
 // Every way of entering a code, a name or a title, with each of the characters that can't be seen.
 import calls { Edit }
+import server/backend { fake_user }
 import server/saved_state
 import server/scenarios
 import ../share/labels { Label }
@@ -13,6 +14,7 @@ import ./roles { Role }
 import ./state { Category, State, broken_rule, store_row, subject_row }
 import ./stores { Settings }
 import ./subjects { Details, heading_of }
+import ./statuses
 
 type Route =
   | add_subject
@@ -163,5 +165,29 @@ test "pasting an older list again adds no twins, and leaves its codes as they we
   expect db.subjects.all_old_rows(before.subjects, _ => false)
   expect db.subjects.count_by(it => it.parent, "art") == 2
   expect db.subjects.count_by(it => it.parent, "blank") == 0
+  expect broken_rule(before, db, edit tx) is none
+}
+
+test "an older blank title or name can be kept through an edit or a paste, or be replaced" {
+  var db = State {}, tx = saved_state.fake_tx("ann", Moment.epoch(), Role.chief.rank())
+  (blank, name) = ("\u{200b}", each("\u{200b}", "星海"))
+  (older, label) = (Label { code: "A", name: blank }, Label { code: "B", name })
+  db.subjects.put("art", state.Subject { label: older, parent_id: none })
+  db.subjects.put("fiction", subject_row("F"))
+  db.stores.put("jd", store_row("JD"))
+  db.categories.put(("jd", "art"), Category { label: older })
+  db.books.put(chahua, state.Book { id: "book", title: blank, subject_ids: ["art"] })
+  before = copy db
+
+  skipped = pasting.Tally { added: 0, skipped: 1, differences: [] }
+  expect pasting.insert_subjects(edit db, edit tx, "A\t{blank}") == skipped
+  expect pasting.insert_categories(edit db, edit tx, "jd", "A\t{blank}") == skipped
+  expect pasting.add_books(edit db, edit tx, "{chahua}\t{blank}") == skipped
+
+  seen = statuses.of_book(fake_user("ann"), db, chahua).book.details
+  details = books.Details { title: name, subject_ids: ["fiction"] }
+  expect books.update(edit db, edit tx, chahua, Edit.of(seen, details)) == details
+  expect categories.update(edit db, edit tx, "jd", "art", Edit.of(older, label)) == label
+  db.subjects.put("art", subjects.checked(db, "art", Details { label }))
   expect broken_rule(before, db, edit tx) is none
 }

@@ -61,6 +61,7 @@ pub fn insert_subjects(edit db: State, edit tx: Tx, rows: Str) -> Tally {
   }
 
   lines = read_lines(rows)
+  check_names(lines, code => db.subjects.get(try db.subject_with_code(code))?.label.name)
   differences = lines.flat_map(line => subject_differences(db, line))
   new_lines = lines.filter(line => db.subject_with_code(line.label.code) is none)
   for line in new_lines {
@@ -89,6 +90,10 @@ pub fn insert_categories(edit db: State, edit tx: Tx, store_id: Str, rows: Str) 
   }
 
   lines = read_lines(rows)
+  check_names(lines, code => {
+    db.categories.get((store_id, try db.category_with_code(store_id, code)))?.label.name
+  })
+
   differences = lines.flat_map(line => category_differences(db, store_id, line))
   new_lines = lines.filter(line => db.category_with_code(store_id, line.label.code) is none)
   for line in new_lines {
@@ -96,6 +101,14 @@ pub fn insert_categories(edit db: State, edit tx: Tx, store_id: Str, rows: Str) 
   }
 
   Tally { added: new_lines.size, skipped: lines.size - new_lines.size, differences }
+}
+
+fn check_names(lines: [Line], saved_name: fn(Str) -> Text?) {
+  for line in lines {
+    if labels.is_newly_blank(line.label.name, saved_name(line.label.code)) {
+      fail needs_label(line.number)
+    }
+  }
 }
 
 fn subject_differences(db: State, line: Line) -> List<Difference> {
@@ -138,13 +151,7 @@ fn read_lines(rows: Str) -> List<Line> {
     if cells.all(text => text.is_empty()) { continue }
 
     check_one_line(cells, number)
-    label = read_label(cells) else {
-      refusal = calls.invalid(
-        `Row {row} needs a code of up to 40 characters, a tab, and a name of up to 200.`
-      )
-      fail refusal.with_value("row", "{number}")
-    }
-
+    label = read_label(cells) else fail needs_label(number)
     if not codes.add(text_key(label.code)) {
       fail calls.invalid(`Row {row} repeats the code of a row above it.`)
         .with_value("row", "{number}")
@@ -181,11 +188,16 @@ fn check_one_line(cells: [Text], number: Int) {
   }
 }
 
+fn needs_label(number: Int) -> calls.CallError {
+  calls.invalid(`Row {row} needs a code of up to 40 characters, a tab, and a name of up to 200.`)
+    .with_value("row", "{number}")
+}
+
 fn read_label(cells: [Text]) -> Label? {
   Label {
     code: try Code.of(cell(cells, 0)),
     name: try Name.of(cell(cells, 1)),
-    english: try EnglishName.of(cell(cells, 2)),
+    english: try EnglishName.of(labels.clean_english(cell(cells, 2))),
   }
 }
 
@@ -245,7 +257,7 @@ fn read_book(db: State, cells: [Text], number: Int) -> BookLine {
     fail refusal.with_value("row", "{number}")
   }
 
-  title = Title.of(cell(cells, 1))
+  title = read_title(db, isbn, cell(cells, 1))
     else fail calls.invalid(`Row {row} needs a title of up to 200 characters.`)
       .with_value("row", "{number}")
 
@@ -257,6 +269,10 @@ fn read_book(db: State, cells: [Text], number: Int) -> BookLine {
   }
 
   BookLine { number, isbn, title, subject_ids }
+}
+
+fn read_title(db: State, isbn: Str, text: Str) -> Title? {
+  if labels.is_newly_blank(text, db.books.get(isbn)?.title) { none } else { Title.of(text) }
 }
 
 fn pasted_subject(db: State, code: Str, number: Int) -> Text {

@@ -61,6 +61,7 @@ export query list(staff: Staff) -> List<Person> {
 // Checking the mail settings needs a port, which a transaction can't use. So this returns `After`,
 // and Invitation's `save` is the transaction.
 export mutation invite(_: Staff, name: UserName, email: Text, role: Role) -> After<Invitation, ()> {
+  account.check_new_name(name)
   account_mail.check_can_send()
   After(Invitation { name, email, role })
 }
@@ -161,6 +162,7 @@ export mutation update(
 
 // The entry comes first, so that a chief who renames themselves does so under their old name.
 fn change_name(edit db: State, edit tx: Tx, id: Str, was: UserName, now: UserName) {
+  account.check_new_name(now)
   history.record(edit db, edit tx, :renamed(id, was, now))
   if not db.first_names.has(id) { db.first_names.insert(id, was) }
   db.names.put(id, now)

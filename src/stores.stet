@@ -169,6 +169,10 @@ fn checked(db: State, tx: Tx, id: Str, settings: Settings) -> Store {
     fail calls.invalid("Another store has that code.", field: "label.code")
   }
 
+  if labels.is_newly_blank(label.name, db.stores.get(id)?.label.name) {
+    fail calls.invalid("Enter a name of up to 200 characters.", field: "label.name")
+  }
+
   var specialist_ids = List<Text>()
   for user_id in settings.specialist_ids {
     if not is_specialist(tx, user_id) {

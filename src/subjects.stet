@@ -137,6 +137,10 @@ pub fn checked(db: State, id: Str, details: Details) -> Subject {
     fail calls.invalid("Another subject has that code.", field: "label.code")
   }
 
+  if labels.is_newly_blank(label.name, db.subjects.get(id)?.label.name) {
+    fail calls.invalid("Enter a name of up to 200 characters.", field: "label.name")
+  }
+
   if details.parent_id is some(parent_id) {
     if not db.subjects.has(parent_id) {
       fail calls.invalid("That broader subject has been deleted.", field: "parent_id")

@@ -1,7 +1,9 @@
 import test_tabs
-import server/scenarios
+import server/scenarios { wait }
 import ./main { play }
 import ./mappings { map_to, new_house }
+import ./sample { chief_with_sample, store_coded }
+import ./stores { deleting_store }
 import ./subjects { add_subject }
 
 test "a store's file has every subject, mapped or not" with scenarios, test_tabs {
@@ -21,5 +23,19 @@ test "a store's file has every subject, mapped or not" with scenarios, test_tabs
       `"'F1","Wuxia","borrowed","F","1","Novels"`,
       "P,诗歌,unmapped,,,",
     ]
+  })
+}
+
+test "a store that has just been deleted has no file" with scenarios, test_tabs {
+  play(() => {
+    ann = chief_with_sample()
+    ink = store_coded(ann, "INK")
+    tab = ann.open_tab("/stores/{ink}")
+    ann.send(deleting_store(ann, ink))
+    expect ann.send(Server.spreadsheet.of_store(ink)) fails e
+      and e.message == "That store has been deleted."
+    tab.click("Download")
+    wait(15s)
+    expect tab.downloads().is_empty() and tab.is_visible("That store has been deleted.")
   })
 }

@@ -81,6 +81,7 @@ export query by_store(user: User, db: State) -> List<StoreCoverage> {
 }
 
 fn own_first(db: State, user: User) -> List<Storefront> {
+  claim succeeds and every store in result { db.stores.row(store.id) is not none }
   claim succeeds and every id: Text {
     if db.stores.row(id) is not none {
       any store in result { store.id == id }
@@ -91,7 +92,7 @@ fn own_first(db: State, user: User) -> List<Storefront> {
 }
 
 fn measure(db: State, store_id: Text, nodes: [Node]) -> Coverage {
-  proved require tree.is_outline(db, nodes)
+  proved require tree.is_outline(db, nodes) and db.stores.row(store_id) is not none
   claim is_right_coverage(db, store_id, nodes, result)
 
   fits = resolving.fits(db, store_id, nodes)
@@ -120,6 +121,7 @@ export query gap_page(_user: User, db: State, store_id: Text, query: Query) -> S
 }
 
 fn all_gaps(db: State, store_id: Text) -> List<Gap> {
+  proved require db.stores.row(store_id) is not none
   claim counts_each_once(db, store_id, tree.outline(db), result)
   claim every gap in result { is_right_gap(db, store_id, tree.outline(db), gap) }
 

@@ -220,6 +220,7 @@ fn resolve_each(
   store_id: Text,
   subjects: [BookSubject],
 ) -> List<(BookSubject, Resolution)> {
+  proved require db.stores.row(store_id) is not none
   claim if db.is_linked() { succeeds }
   claim if succeeds {
     every (_, found) in result {

@@ -75,7 +75,7 @@ fn fit_of(rungs: Ladder) -> Fit {
 // Returns the fit of each subject in an outline. That has parents before their children, so one
 // pass will do, which is several times faster than climbing every ladder.
 pub fn fits(db: State, store_id: Text, outline: [Node]) -> List<Fit> {
-  proved require tree.is_outline(db, outline)
+  proved require tree.is_outline(db, outline) and db.stores.row(store_id) is not none
 
   // `resolve` claims the same of one subject, so the two always agree.
   claim result.size == outline.size
@@ -150,6 +150,8 @@ pub data Resolution {
 pub Resolution is fields.Fields
 
 pub fn resolve(db: State, store_id: Text, subject_id: Text) -> Resolution {
+  // A store that has been deleted would seem to leave every subject unmapped.
+  proved require db.stores.row(store_id) is not none
   claim if db.is_linked() { succeeds }
   claim if succeeds {
     every it in result.skipped { db.categories.row((store_id, it.id))?.is_retired == true }

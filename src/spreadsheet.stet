@@ -1,11 +1,13 @@
 // A store's whole map as a file for a spreadsheet, with a row for each category of each subject.
 import csv
 import server/backend { User }
+import ./access
 import ./resolving { resolve }
 import ./state { State }
 import ./tree
 
 export query of_store(_user: User, db: State, store_id: Text) -> Text {
+  _ = access.store(db, store_id)
   var sheet = csv.Writer.for_people(',', [:codes, :words, :words, :codes, :codes, :words])
   sheet.write_row([
     "Subject code", "Subject", "Match", "Borrowed from", "Category code", "Category",

@@ -1,10 +1,12 @@
 import test_tabs
+import extra/data_table { Query }
 import server/scenarios { wait }
 import ./main { play }
 import ./mappings { map_to, new_house }
 import ./sample { chief_with_sample, store_coded }
 import ./stores { deleting_store }
 import ./subjects { add_subject }
+import ./store_map
 
 test "a store's file has every subject, mapped or not" with scenarios, test_tabs {
   play(() => {
@@ -34,6 +36,7 @@ test "a store that has just been deleted has no file" with scenarios, test_tabs 
     ann.send(deleting_store(ann, ink))
     expect ann.send(Server.spreadsheet.of_store(ink)) fails e
       and e.message == "That store has been deleted."
+    expect ann.send(Server.store_map.page(ink, Query {})) fails e and e.kind is :not_found
     tab.click("Download")
     wait(15s)
     expect tab.downloads().is_empty() and tab.is_visible("That store has been deleted.")

@@ -3,6 +3,7 @@ import fields
 import extra/data_table { Query, ServerPage }
 import server/backend { User }
 import ../share/labels { visible_key }
+import ./access
 import ./resolving { Resolution, resolve }
 import ./state { State }
 import ./tree { Node }
@@ -13,6 +14,7 @@ pub Row is fields.Fields
 // The rows are in the tree's order. The filter "fit" takes the names of fits, and also "retired",
 // for a subject whose own mapping has a retired category.
 export query page(_user: User, db: State, store_id: Text, query: Query) -> ServerPage<Row> {
+  _ = access.store(db, store_id)
   (wanted, kinds) = (visible_key(query.search), query.filter_values("fit"))
   nodes = tree.outline(db)
   fits = resolving.fits(db, store_id, nodes)

@@ -144,6 +144,10 @@ export mutation update(
     history.gained(old db, db, :renamed(id, was, result.name))
   }
 
+  // The proof of `State.rules` needs these.
+  claim if succeeds { history.only_grew(old db, db, (old tx).user_id) }
+  claim if succeeds { stores.has_only_recorded_losses(old db, db) }
+
   member = tx.members.get(id) else fail calls.not_found("That account has been deleted.")
   saved = Details(db, member)
   details = change.over(saved)

@@ -2,7 +2,7 @@
 import test_tabs { BrowserTab, css }
 import extra/data_table { Query }
 import server/scenarios { TestClient, wait }
-import ./books { chahua, jianghu, new_press }
+import ./books { chahua, edit_book, jianghu, new_press }
 import ./main { play }
 import ./sample { subject_coded }
 import ./history
@@ -114,5 +114,20 @@ test "a subject's form doesn't save while it shows a search for a broader one" {
     submit(tab)
     expect ann.send(Server.subjects.outline()) == before
     expect tab.is_visible("Choose one of the options.")
+  })
+}
+
+test "a search can still be cleared if someone else gives the book all the subjects it can have" {
+  play(() => {
+    ann = new_press().ann
+    tab = ann.open_tab("/books/{jianghu}")
+    tab.click("Edit book")
+    tab.type(search, "F2")
+    codes = ann.send(Server.subjects.outline())[..20].map(it => it.label.code).join(" ")
+    edit_book(ann, jianghu, "江湖", codes)
+    wait(15s)
+    expect tab.count(css("dialog .ranked .named")) == 20 and tab.value(search) == "F2"
+    tab.type(search, "")
+    expect tab.is_visible("That's as many subjects as one book can have.")
   })
 }

@@ -7,11 +7,11 @@ import ./books { add_book }
 import ./categories { add_category }
 import ./main { play }
 import ./mappings { map_to }
+import ./pasting
 import ./people { invited }
 import ./sample
 import ./stores { add_store, assign }
 import ./subjects { add_subject }
-import ./pasting
 
 // This finds each export by itself, and fails if a visitor, someone who has left or a lower role
 // can use what isn't theirs. The crosswalk itself is shared by everyone who is signed in.

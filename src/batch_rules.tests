@@ -1,12 +1,10 @@
 // These break each rule on purpose, as state.tests does.
+import ./helpers/breaking { house_with_book, refusal_in, unless }
+import ./helpers/isbns { jianghu, xinghai }
+import ./helpers/rows { book_row, label }
 import ./history { Event }
 import ./roles { Role }
-import ./state {
-  Batch, BatchBook, Listed, Sending, book_row, first_isbn, house_with_book, label, refusal_in,
-  unless,
-}
-
-const other_isbn = "9787000000025"
+import ./state { Batch, BatchBook, Listed, Sending }
 
 fn listed(code: Str, book_id: Str = "book") -> BatchBook {
   BatchBook { book_id, title: "星海", categories: [Listed { code, name: "Novels" }] }
@@ -14,16 +12,16 @@ fn listed(code: Str, book_id: Str = "book") -> BatchBook {
 
 fn make(edit db: State, store_id: Str, id: Str = "batch", book_id: Str = "book") {
   db.batches.put(store_id, Batch { id, made_at: Moment.epoch(), author_id: "wei" })
-  db.batch_books.put((store_id, first_isbn), listed("1", book_id))
+  db.batch_books.put((store_id, xinghai), listed("1", book_id))
 }
 
 fn close(edit db: State, store_id: Str) {
   db.batches.remove(store_id)
-  db.batch_books.remove((store_id, first_isbn))
+  db.batch_books.remove((store_id, xinghai))
 }
 
 fn record(edit db: State, store_id: Str, code: Text) {
-  db.sendings.put((store_id, first_isbn), Sending { codes: [code] })
+  db.sendings.put((store_id, xinghai), Sending { codes: [code] })
 }
 
 fn house_with_batch(store_id: Str = "jd", book_id: Str = "book") -> State {
@@ -43,8 +41,8 @@ test "specialists make and close batches only for the stores assigned to them" (
 test "an open batch never changes" {
   (rule, before) = ("an open batch never changes", house_with_batch())
   expect refusal_in(before, :chief, [], db => make(edit db, "jd", id: "another")) == rule
-  expect refusal_in(before, :chief, [], db => db.batch_books.remove(("jd", first_isbn))) == rule
-  key: InStore = ("jd", each(first_isbn, other_isbn))
+  expect refusal_in(before, :chief, [], db => db.batch_books.remove(("jd", xinghai))) == rule
+  key: InStore = ("jd", each(xinghai, jianghu))
   expect refusal_in(before, :chief, [], db => db.batch_books.put(key, listed("2"))) == rule
 }
 
@@ -78,22 +76,18 @@ fn delete_jd(edit db: State) {
 test "a sending goes with its book or its store, and no sooner" {
   var before = house_with_book()
   record(edit before, "jd", "1")
-  expect refusal_in(before, :chief, [], db => db.sendings.remove(("jd", first_isbn)))
-    == sending_rule
+  expect refusal_in(before, :chief, [], db => db.sendings.remove(("jd", xinghai))) == sending_rule
 
-  events: List<Event> = [
-    :deleted_store(label("JD")),
-    :deleted_book(first_isbn, "星海", [label("F1")]),
-  ]
+  events: List<Event> = [:deleted_store(label("JD")), :deleted_book(xinghai, "星海", [label("F1")])]
   (way, is_removed) = (each(0..3), each(false, true))
   expect refusal_in(before, :chief, events, db => {
     match way {
       0 => delete_jd(edit db)
-      1 => db.books.remove(first_isbn)
-      else => db.books.put(first_isbn, book_row(["wuxia"], id: "twin"))
+      1 => db.books.remove(xinghai)
+      else => db.books.put(xinghai, book_row(["wuxia"], id: "twin"))
     }
 
-    if is_removed { db.sendings.remove(("jd", first_isbn)) }
+    if is_removed { db.sendings.remove(("jd", xinghai)) }
   }) == unless(is_removed, owner_rule)
 }
 

@@ -3,10 +3,9 @@ import test_tabs { BrowserTab, css, role }
 import extra/data_table { Query }
 import server/scenarios { TestClient, anonymous, becomes_true, kill, start, wait }
 import ../share/labels { Label }
-import ./books {
-  Press, add_book, chahua, delete_book, edit_book, jianghu, new_press, race, xinghai,
-}
+import ./books { Press, add_book, delete_book, edit_book, new_press, race }
 import ./categories { add_category, relabel, retire }
+import ./helpers/isbns { chahua, jianghu, xinghai }
 import ./history { lines }
 import ./lookup { card }
 import ./main { play }

@@ -2,7 +2,8 @@ import test_tabs { BrowserTab, css }
 import extra/data_table { Query }
 import server/scenarios { TestClient, anonymous, becomes_true, kill, start, wait }
 import ./batches { send_due, standings }
-import ./books { Press, add_book, delete_book, editing, jianghu, new_press, race }
+import ./books { Press, add_book, delete_book, editing, new_press, race }
+import ./helpers/isbns { chahua, jianghu, weilai }
 import ./history { lines }
 import ./main { play }
 import ./mappings { own_ids }
@@ -12,17 +13,14 @@ import ./subjects { heading_of }
 
 with scenarios, test_tabs
 
-const jianke = "9787000000049"
-const weilai = "9787000000056"
-
 // The books that each test starts with.
-const first_shelf: List<Text> = ["星海 A111 D1", "江湖 A12", "远行 F2", "剑客 B1 A12 E1"]
+const first_shelf: List<Text> = ["星海 A111 D1", "江湖 A12", "远行 F2", "茶话 B1 A12 E1"]
 
 const moved_two: Text = "Chief cataloger moved 2 books from Wuxia (A12) to Historical fiction (A13)"
 
 fn press_with_four_books() -> Press {
   press = new_press()
-  add_book(press.bo, jianke, "剑客", "B1 A12 E1")
+  add_book(press.bo, chahua, "茶话", "B1 A12 E1")
   press
 }
 
@@ -65,7 +63,7 @@ test "a move outlasts a restart, and leaves the old subject to be deleted" {
       start([])
     }
 
-    expect shelf(ann) == ["星海 A111 D1", "江湖 A13", "远行 F2", "剑客 B1 A13 E1"]
+    expect shelf(ann) == ["星海 A111 D1", "江湖 A13", "远行 F2", "茶话 B1 A13 E1"]
     expect lines(ann) == [moved_two, "Show the books"] + earlier
 
     ink = store_coded(ann, "INK")
@@ -84,7 +82,7 @@ test "a moved book has only changed for a store if its codes have" {
       "星海 up_to_date: 1110 1100 4100 > 1110 1100 4100",
       "江湖 changed: 1120 > 1130",
       "远行 no_category:  > ",
-      "剑客 changed: 2100 1120 5100 > 2100 1130 5100",
+      "茶话 changed: 2100 1120 5100 > 2100 1130 5100",
     ]
     expect standings(ann, tcb).count(line => line.contains("up_to_date")) == 4
     move_books(ann, "A14", "A12")
@@ -161,9 +159,9 @@ test "of a move and an edit of one of its books at once, only one is saved" {
     winner = race((ann, moving_books(ann, "A12", "A13")), (bo, editing(bo, jianghu, "武林", "D2")))
     expect shelf(bo)
       == if winner == 0 {
-        ["星海 A111 D1", "江湖 A13", "远行 F2", "剑客 B1 A13 E1"]
+        ["星海 A111 D1", "江湖 A13", "远行 F2", "茶话 B1 A13 E1"]
       } else {
-        ["星海 A111 D1", "武林 D2", "远行 F2", "剑客 B1 A12 E1"]
+        ["星海 A111 D1", "武林 D2", "远行 F2", "茶话 B1 A12 E1"]
       }
   })
 }
@@ -205,7 +203,7 @@ test "a chief is told how many books will move, and they move once if the reply 
     tab.set_network(each(:ok, :lost_reply(1)))
     tab.click("Move")
     expect becomes_true(1m, () => tab.is_visible("The books were moved."))
-    expect shelf(ann) == ["星海 A111 D1", "江湖 A13", "远行 F2", "剑客 B1 A13 E1"]
+    expect shelf(ann) == ["星海 A111 D1", "江湖 A13", "远行 F2", "茶话 B1 A13 E1"]
     expect lines(ann).count(line => line == moved_two) == 1
     expect tab.is_visible("No book has this subject.") and not tab.is_visible("Move its books")
   })
@@ -287,7 +285,7 @@ test "books don't move to an earlier pick while the search shows another subject
     choose(tab, "A14")
     expect tab.is_visible(promise)
     tab.click(moving)
-    expect shelf(ann) == ["星海 A111 D1", "江湖 A14", "远行 F2", "剑客 B1 A14 E1", "未来 A13"]
+    expect shelf(ann) == ["星海 A111 D1", "江湖 A14", "远行 F2", "茶话 B1 A14 E1", "未来 A13"]
   })
 }
 
@@ -326,13 +324,13 @@ test "the history keeps each moved book as it was, whatever is deleted later" {
       jianghu,
       "Wuxia (A12)",
       "Historical fiction (A13)",
-      "剑客",
-      jianke,
+      "茶话",
+      chahua,
       "Chinese history (B1) · Wuxia (A12) · Calligraphy (E1)",
       "Chinese history (B1) · Historical fiction (A13) · Calligraphy (E1)",
     ]
     tab.type("Search", "00004-9")
     wait(2s)
-    expect tab.texts(css(".book-title")) == ["剑客"]
+    expect tab.texts(css(".book-title")) == ["茶话"]
   })
 }

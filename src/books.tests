@@ -1,22 +1,18 @@
 import tasks
 import test_tabs { BrowserTab, css }
 import server/scenarios { TestClient, becomes_true, wait }
+import ./helpers/isbns { chahua, jianghu, xinghai, yuanxing }
 import ./history { lines }
 import ./lookup { card, pick }
 import ./main { play }
+import ./pasting
 import ./people { invited }
 import ./sample { chief_with_sample, store_coded, subject_coded }
 import ./statuses
 import ./stores { assign }
 import ./subjects { heading_of }
-import ./pasting
 
 with scenarios, test_tabs
-
-pub const xinghai = "9787000000018"
-pub const jianghu = "9787000000025"
-pub const yuanxing = "9787000000032"
-pub const chahua = "9787000000049"
 
 // Ann is the chief, Wei is the specialist of CB alone, and Bo is a colleague.
 pub data Press { ann: TestClient, wei: TestClient, bo: TestClient, cb: Text, gb: Text }

@@ -1,20 +1,21 @@
 // Every way of entering a code, a name or a title, with each of the characters that can't be seen.
 import calls { Edit }
 import server/backend { fake_user }
-import server/saved_state
 import server/scenarios
 import ../share/labels { Label }
-import ./books { Press, add_book, chahua, edit_book, jianghu, new_press }
+import ./books { Press, add_book, edit_book, new_press }
 import ./categories { relabel }
+import ./helpers/breaking { broken_rule }
+import ./helpers/isbns { chahua, jianghu }
+import ./helpers/rows { chief_tx, label, store_row, subject_row }
 import ./main { play }
 import ./mappings { House, new_house }
 import ./pasting
 import ./people { id_of, rename }
-import ./roles { Role }
-import ./state { Category, State, broken_rule, store_row, subject_row }
+import ./state { Category, State }
+import ./statuses
 import ./stores { Settings }
 import ./subjects { Details, heading_of }
-import ./statuses
 
 type Route =
   | add_subject
@@ -140,7 +141,7 @@ test "a title or a person's name is refused if none of it can be seen" with scen
 fn put_everywhere(edit db: State, id: Str, code: Str) {
   db.subjects.put(id, subject_row(code))
   db.stores.put(id, store_row(code))
-  db.categories.put(("older", id), Category { label: state.label(code) })
+  db.categories.put(("older", id), Category { label: label(code) })
 }
 
 test "an older code is found by what can be seen of it, unless it has a clean twin" {
@@ -154,7 +155,7 @@ test "an older code is found by what can be seen of it, unless it has a clean tw
 }
 
 test "pasting an older list again adds no twins, and leaves its codes as they were saved" {
-  var db = State {}, tx = saved_state.fake_tx("ann", Moment.epoch(), Role.chief.rank())
+  var db = State {}, tx = chief_tx()
   db.subjects.put("art", subject_row("A\u{200b}"))
   db.subjects.put("ink", subject_row("A1", "art"))
   db.subjects.put("blank", subject_row("\u{2060}"))
@@ -169,7 +170,7 @@ test "pasting an older list again adds no twins, and leaves its codes as they we
 }
 
 test "an older blank title or name can be kept through an edit or a paste, or be replaced" {
-  var db = State {}, tx = saved_state.fake_tx("ann", Moment.epoch(), Role.chief.rank())
+  var db = State {}, tx = chief_tx()
   (blank, name) = ("\u{200b}", each("\u{200b}", "星海"))
   (older, label) = (Label { code: "A", name: blank }, Label { code: "B", name })
   db.subjects.put("art", state.Subject { label: older, parent_id: none })

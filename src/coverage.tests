@@ -6,9 +6,9 @@ import ./categories { add_category }
 import ./main { play }
 import ./mappings { choose, new_house }
 import ./model { Plan, all_subjects, store_ids }
+import ./pasting
 import ./sample { chief_with_sample }
 import ./stores { add_store }
-import ./pasting
 
 fn is_in_branch(plan: Plan, subject: Int, top_id: Str) -> Bool {
   "{subject}" == top_id

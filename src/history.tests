@@ -3,8 +3,9 @@ import tasks
 import test_tabs { css }
 import server/scenarios { TestClient, becomes_true, kill, start, wait }
 import ./account { signed_in }
-import ./books { add_book, edit_book, editing, jianghu }
+import ./books { add_book, edit_book, editing }
 import ./categories { add_category, relabel, retire }
+import ./helpers/isbns { jianghu }
 import ./main { play }
 import ./mappings { House, choose, map_to, new_house }
 import ./people { accept, give_role, id_of, invited, rename, send_invitation }

@@ -1,18 +1,14 @@
 // These start from rows that may already be beyond a limit, as an earlier release's can be.
 import calls
 import server/backend { Tx, fake_user }
-import server/saved_state
+import ./helpers/breaking { broken_rule }
+import ./helpers/rows { chief_tx, label, map, store_row, subject_row }
 import ./lookup
 import ./mappings
 import ./pasting
-import ./roles { Role }
-import ./state { Category, broken_rule, label, map, store_row, subject_row }
+import ./state { Category }
 import ./subjects { Details }
 import ./tree
-
-fn chief_tx() -> Tx {
-  saved_state.fake_tx("ann", Moment.epoch(), Role.chief.rank())
-}
 
 test "a mapping is refused exactly if it would be over 50, and longer than it was" {
   (was, now) = (each(1, 50, 51, 53), each(0, 49, 50, 51, 52, 53, 54))

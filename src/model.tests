@@ -1,5 +1,6 @@
 // Generated crosswalks, and a plain model of the brief that shares no code with the server.
-import ./state { Category, State, Store, label, map, subject_row }
+import ./helpers/rows { label, map, subject_row }
+import ./state { Category, State, Store }
 
 pub type Digit = Int where 0 <= it <= 7
 

@@ -1,8 +1,9 @@
 // Every part of a form that's saved as ids, while someone else changes it.
 import test_tabs { BrowserTab, css }
 import server/scenarios { TestClient, wait }
-import ./books { edit_book, jianghu, new_press }
+import ./books { edit_book, new_press }
 import ./categories { retire }
+import ./helpers/isbns { jianghu }
 import ./main { play }
 import ./mappings { map_to }
 import ./people { id_of, invited }

@@ -3,12 +3,12 @@ import server/saved_state
 import server/scenarios { wait }
 import ./account { signed_in }
 import ./batches { make_batch }
-import ./books { chahua, details_of, new_press, saved_book, xinghai }
+import ./books { details_of, new_press, saved_book }
+import ./helpers/isbns { chahua, xinghai }
+import ./helpers/rows { chief_tx, store_row, subject_row }
 import ./main { play }
 import ./mappings { new_house }
-import ./roles { Role }
 import ./sample { chief_with_sample, store_coded, subject_coded }
-import ./state { store_row, subject_row }
 import ./stores { add_store }
 import ./subjects { heading_of }
 
@@ -373,7 +373,7 @@ test "a paste saves a title or a name as its form would" (
 ) {
   (name, english) = (text_of(first), text_of(second))
   (name_cell, english_cell) = (as_cell(name, is_quoted), as_cell(english, is_quoted))
-  var pasted = State {}, tx = saved_state.fake_tx("ann", Moment.epoch(), Role.chief.rank())
+  var pasted = State {}, tx = chief_tx()
   pasted.subjects.put("fiction", subject_row("F"))
   pasted.stores.put("jd", store_row("JD"))
   var entered = copy pasted

@@ -1,13 +1,14 @@
 import tasks
 import test_tabs { css }
-import server/saved_state
 import server/scenarios { TestClient, anonymous, checkpoint, kill, start }
 import ./account { mailed_code, signed_in }
+import ./helpers/breaking { broken_rule }
+import ./helpers/rows { chief_tx }
 import ./main { play }
 import ./people
 import ./reset
 import ./roles { Role }
-import ./state { HistoryEntry, broken_rule }
+import ./state { HistoryEntry }
 
 // Returns the code in the link that's mailed.
 pub fn send_invitation(chief: TestClient, name: Str, role: Role) -> Text {
@@ -216,7 +217,7 @@ test "an invitation goes with its chief even while its own account is disabled" 
 }
 
 test "an invitation with no known sender goes with any chief, and another chief's stays" {
-  var db = State {}, tx = saved_state.fake_tx("ann", Moment.epoch(), Role.chief.rank())
+  var db = State {}, tx = chief_tx()
   permission = members.allowed_by_app()
   _ = password_reset.invite(edit tx, "older", permission, database)
   db.inviters.put(password_reset.invite(edit tx, "newer", permission, database).id, "ann")
@@ -227,7 +228,7 @@ test "an invitation with no known sender goes with any chief, and another chief'
 // ## Renaming someone
 
 test "an older entry keeps the name that it showed, however often its author is renamed" {
-  var db = State {}, tx = saved_state.fake_tx("ann", Moment.epoch(), Role.chief.rank())
+  var db = State {}, tx = chief_tx()
   older = HistoryEntry { at: Moment.epoch(), author_id: "wei", event: :loaded_sample }
   db.history.put("older", older)
   db.names.put("ann", "Ann")

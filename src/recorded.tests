@@ -1,10 +1,10 @@
 // Each edit is allowed with the right entry, and refused with any number of nearly right ones.
+import ./helpers/breaking { house_with_book, mapped, refusal, refusal_in }
+import ./helpers/isbns { jianghu, xinghai }
+import ./helpers/rows { book_row, label, map, store_row, subject_row }
 import ./history { Moved }
 import ./roles { Role }
-import ./state {
-  Category, HistoryEntry, Store, book_row, first_isbn, house_with_book, label, map, mapped, refusal,
-  refusal_in, second_isbn, store_row, subject_row,
-}
+import ./state { Category, HistoryEntry, Store }
 
 fn expect_entry(rule: Str, right: Event, wrong: [Event], make_edit: fn(edit State)) {
   expect refusal(:chief, [right], make_edit) is none
@@ -172,23 +172,23 @@ test "a book's entry has its ISBN, its title, and its subjects before and after"
   rule = "no book gets other subjects or is deleted without an entry that says so"
   (before, fiction, wuxia) = (house_with_book(), label("F"), label("F1"))
   wrong: List<Event> = [
-    :changed_book("9787000000025", "星海", [wuxia], [fiction, wuxia]),
-    :changed_book(first_isbn, "江湖", [wuxia], [fiction, wuxia]),
-    :changed_book(first_isbn, "星海", [fiction], [fiction, wuxia]),
-    :changed_book(first_isbn, "星海", [wuxia], [wuxia, fiction]),
-    :deleted_book("9787000000025", "星海", [wuxia]),
-    :deleted_book(first_isbn, "江湖", [wuxia]),
-    :deleted_book(first_isbn, "星海", []),
+    :changed_book(jianghu, "星海", [wuxia], [fiction, wuxia]),
+    :changed_book(xinghai, "江湖", [wuxia], [fiction, wuxia]),
+    :changed_book(xinghai, "星海", [fiction], [fiction, wuxia]),
+    :changed_book(xinghai, "星海", [wuxia], [wuxia, fiction]),
+    :deleted_book(jianghu, "星海", [wuxia]),
+    :deleted_book(xinghai, "江湖", [wuxia]),
+    :deleted_book(xinghai, "星海", []),
   ]
 
-  changed = Event.changed_book(first_isbn, "星海", [wuxia], [fiction, wuxia])
+  changed = Event.changed_book(xinghai, "星海", [wuxia], [fiction, wuxia])
   edited = book_row(["fiction", "wuxia"])
-  expect refusal_in(before, :chief, [changed], db => db.books.put(first_isbn, edited)) is none
-  expect refusal_in(before, :chief, wrong, db => db.books.put(first_isbn, edited)) == rule
+  expect refusal_in(before, :chief, [changed], db => db.books.put(xinghai, edited)) is none
+  expect refusal_in(before, :chief, wrong, db => db.books.put(xinghai, edited)) == rule
 
-  deleted = Event.deleted_book(first_isbn, "星海", [wuxia])
-  expect refusal_in(before, :chief, [deleted], db => db.books.remove(first_isbn)) is none
-  expect refusal_in(before, :chief, wrong + [changed], db => db.books.remove(first_isbn)) == rule
+  deleted = Event.deleted_book(xinghai, "星海", [wuxia])
+  expect refusal_in(before, :chief, [deleted], db => db.books.remove(xinghai)) is none
+  expect refusal_in(before, :chief, wrong + [changed], db => db.books.remove(xinghai)) == rule
 }
 
 // Wei moves two books from Wuxia to Fiction, with this entry. Returns the rule that refuses it.
@@ -199,9 +199,9 @@ fn move_refusal(
   subjects: List<Label> = [label("F"), label("F1")],
 ) -> Text? {
   var before = house_with_book()
-  before.books.put(second_isbn, book_row(["wuxia"]))
+  before.books.put(jianghu, book_row(["wuxia"]))
   refusal_in(before, role, [], db => {
-    for isbn in [first_isbn, second_isbn] { db.books.put(isbn, book_row(["fiction"])) }
+    for isbn in [xinghai, jianghu] { db.books.put(isbn, book_row(["fiction"])) }
     moved = Moved { books: listed, subjects }
     db.history.put("move", HistoryEntry {
       at: Moment.epoch(),
@@ -217,8 +217,8 @@ test "a chief's move has one entry, with each book's ISBN, title and subjects be
   rule = "no book gets other subjects or is deleted without an entry that says so"
   (fiction, wuxia) = (label("F"), label("F1"))
   event = Event.moved_books(wuxia, fiction, 2)
-  first = BookChange { isbn: first_isbn, title: "星海", before: ["F1"], after: ["F"] }
-  second = BookChange { ..first, isbn: second_isbn }
+  first = BookChange { isbn: xinghai, title: "星海", before: ["F1"], after: ["F"] }
+  second = BookChange { ..first, isbn: jianghu }
   expect move_refusal(:chief, event, [first, second]) is none
   expect move_refusal(each(Role.colleague, Role.specialist), event, [first, second])
     == "only the chief cataloger moves a subject's books"

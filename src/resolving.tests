@@ -1,5 +1,6 @@
+import ./helpers/rows { label, map, subject_row }
 import ./model { Plan, each_once, store_ids }
-import ./state { label, map, subject_row }
+import ./state
 
 test "a retired category is only reported as skipped if the search reached it" {
   var db = State {}

@@ -2,10 +2,11 @@
 import test_tabs { BrowserTab, css }
 import extra/data_table { Query }
 import server/scenarios { TestClient, wait }
-import ./books { chahua, edit_book, jianghu, new_press }
+import ./books { edit_book, new_press }
+import ./helpers/isbns { chahua, jianghu }
+import ./history
 import ./main { play }
 import ./sample { subject_coded }
-import ./history
 import ./subjects
 
 with scenarios, test_tabs

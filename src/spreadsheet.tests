@@ -4,9 +4,9 @@ import server/scenarios { wait }
 import ./main { play }
 import ./mappings { map_to, new_house }
 import ./sample { chief_with_sample, store_coded }
+import ./store_map
 import ./stores { deleting_store }
 import ./subjects { add_subject }
-import ./store_map
 
 test "a store's file has every subject, mapped or not" with scenarios, test_tabs {
   play(() => {

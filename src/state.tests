@@ -1,76 +1,16 @@
 // These tests break each rule on purpose. The mutations never do, so nothing else would notice if a
 // rule were weakened or removed. Each expects its own rule by name, since another might refuse the
 // same edit. The rules about what's recorded are tried in recorded.tests.
-
-pub fn label(code: Str) -> Label { Label { code, name: "Name of {code}" } }
-
-pub fn subject_row(code: Str, parent_id: Text? = none) -> Subject {
-  Subject { label: label(code), parent_id }
+import ./helpers/breaking {
+  broken_rule, entry_by, house_with_book, mapped, refusal, refusal_in, small_house, unless,
 }
-
-pub fn store_row(code: Str, specialist_ids: List<Text> = []) -> Store {
-  Store { label: label(code), cap: 2, specialist_ids }
-}
-
-pub fn map(edit db: State, store_id: Str, subject_id: Str, category_ids: List<Text>) {
-  db.mappings.put((store_id, subject_id), Mapping { category_ids })
-}
+import ./helpers/isbns { jianghu, xinghai }
+import ./helpers/rows { book_row, chief_tx, label, map, store_row, subject_row }
 
 // The entry for deleting Fiction, which Dangdang maps.
 fn deleted_fiction() -> Event {
   lost = history.LostMapping { store: label("DD"), categories: [label("1")] }
   :deleted_mapped_subject(label("F"), [lost])
-}
-
-// Min's is an older entry, which has no name.
-fn entry_by(author_id: Str, event: Event = :loaded_sample) -> HistoryEntry {
-  HistoryEntry {
-    at: Moment.epoch(),
-    author_id,
-    author: if author_id == "wei" { "Wei" } else { none },
-    event,
-  }
-}
-
-// Wei is assigned to JD, and Min to Dangdang.
-fn small_house() -> State {
-  var db = State {}
-  for (id, name) in [("wei", "Wei"), ("min", "Min")] { db.names.put(id, name) }
-  db.subjects.put("fiction", subject_row("F"))
-  db.subjects.put("wuxia", subject_row("F1", "fiction"))
-  db.stores.put("jd", store_row("JD", ["wei"]))
-  db.stores.put("dangdang", store_row("DD", ["min"]))
-  db.categories.put(("jd", "novels"), Category { label: label("1") })
-  db.categories.put(("jd", "legends"), Category { label: label("2"), is_retired: true })
-  db.categories.put(("dangdang", "stories"), Category { label: label("1") })
-  map(edit db, "dangdang", "fiction", ["stories"])
-  db.history.put("old", entry_by("min"))
-  db
-}
-
-// Wei makes an edit to the small house, and records these events. Returns the rule that refuses it.
-pub fn refusal(role: Role, events: [Event], make_edit: fn(edit State)) -> Text? {
-  refusal_in(small_house(), role, events, make_edit)
-}
-
-pub fn refusal_in(before: State, role: Role, events: [Event], make_edit: fn(edit State)) -> Text? {
-  var after = copy before, tx = saved_state.fake_tx("wei", Moment.epoch(), role.rank())
-  for at, event in events { after.history.put("new {at}", entry_by("wei", event)) }
-  make_edit(edit after)
-  broken_rule(before, after, edit tx)
-}
-
-pub fn broken_rule(before: State, after: State, edit tx: saved_state.Tx) -> Text? {
-  saved_state.run_rules(before, after, edit tx)
-  tx.broken_rule.map(rule => "{rule}")
-}
-
-pub fn unless(is_allowed: Bool, rule: Text) -> Text? {
-  if is_allowed { none } else { rule }
-}
-
-pub fn mapped(store: Str, subject: Str, before: [Str], after: [Str]) -> Event {
-  :mapped(label(store), label(subject), before.map(label), after.map(label))
 }
 
 test "only the chief cataloger sets someone else's name" (role: Role) {
@@ -81,7 +21,7 @@ test "only the chief cataloger sets someone else's name" (role: Role) {
 }
 
 test "a chief who is disabled or demoted has no invitation out" (role: Role, is_disabled: Bool) {
-  var db = State {}, tx = saved_state.fake_tx("ann", Moment.epoch(), Role.chief.rank())
+  var db = State {}, tx = chief_tx()
   bo = members.add_account(edit tx, "bo", members.no_password(), database)
   db.inviters.put("cai", bo.id)
   members.set_role(edit tx, bo.id, role.rank(), members.allowed_by_app(), database)
@@ -96,7 +36,7 @@ test "a chief who is disabled or demoted has no invitation out" (role: Role, is_
 }
 
 test "an invitation stays in the name of its last sender" {
-  var tx = saved_state.fake_tx("ann", Moment.epoch(), Role.chief.rank())
+  var tx = chief_tx()
   bo = members.add_account(edit tx, "bo", members.no_password(), database)
   cai = members.add_account(edit tx, "cai", members.no_password(), database)
   members.set_role(edit tx, bo.id, Role.chief.rank(), members.allowed_by_app(), database)
@@ -142,7 +82,7 @@ test "only the chief cataloger changes or assigns a store" (role: Role) {
 }
 
 test "a specialist who is given another role loses their stores" (role: Role) {
-  var db = small_house(), tx = saved_state.fake_tx("chief", Moment.epoch(), Role.chief.rank())
+  var db = small_house(), tx = chief_tx()
   lan = members.add_account(edit tx, "lan", members.no_password(), database)
   db.stores.put("jd", store_row("JD", [lan.id]))
   members.set_role(edit tx, lan.id, role.rank(), members.allowed_by_app(), database)
@@ -196,7 +136,7 @@ test "no new title or name is blank" {
     == rule
   expect refusal(:chief, [], db => db.categories.put(("jd", "new"), Category { label: new }))
     == rule
-  expect refusal(:chief, [], db => db.books.put(first_isbn, book)) == rule
+  expect refusal(:chief, [], db => db.books.put(xinghai, book)) == rule
   expect refusal(:chief, [], db => db.names.put("lan", name)) == rule
 }
 
@@ -278,45 +218,31 @@ test "a new entry has the name that its author had" {
 
 // ## Books
 
-pub const first_isbn = "9787000000018"
-pub const second_isbn = "9787000000025"
-
-pub fn book_row(subject_ids: List<Text>, id: Text = "book") -> Book {
-  Book { id, title: "星海", subject_ids }
-}
-
-// The small house has one book, about Wuxia.
-pub fn house_with_book() -> State {
-  var db = small_house()
-  db.books.put(first_isbn, book_row(["wuxia"]))
-  db
-}
-
-fn deleted_book() -> Event { :deleted_book(first_isbn, "星海", [label("F1")]) }
+fn deleted_book() -> Event { :deleted_book(xinghai, "星海", [label("F1")]) }
 
 test "only the chief cataloger deletes a book" (role: Role) {
   outcome = unless(role is :chief, "only the chief cataloger deletes a book")
   before = house_with_book()
-  expect refusal_in(before, role, [deleted_book()], db => db.books.remove(first_isbn)) == outcome
+  expect refusal_in(before, role, [deleted_book()], db => db.books.remove(xinghai)) == outcome
   twin = book_row(["wuxia"], id: "twin")
-  expect refusal_in(before, role, [deleted_book()], db => db.books.put(first_isbn, twin)) == outcome
-  expect refusal_in(before, role, [], db => db.books.put(second_isbn, twin)) is none
+  expect refusal_in(before, role, [deleted_book()], db => db.books.put(xinghai, twin)) == outcome
+  expect refusal_in(before, role, [], db => db.books.put(jianghu, twin)) is none
 }
 
 test "a book has a valid ISBN and 1 to 20 subjects, each once" {
   rule = "a book has a valid ISBN and 1 to 20 subjects, each once"
   expect refusal(:chief, [], db => db.books.put("9787000000019", book_row(["wuxia"]))) == rule
-  expect refusal(:chief, [], db => db.books.put(first_isbn, book_row(["wuxia", "wuxia"]))) == rule
+  expect refusal(:chief, [], db => db.books.put(xinghai, book_row(["wuxia", "wuxia"]))) == rule
   ids = List.filled_by(each(0, 1, 20, 21), at => "{at}")
   expect refusal(:chief, [], db => {
     for id in ids { db.subjects.put(id, subject_row(id)) }
-    db.books.put(first_isbn, book_row(ids))
+    db.books.put(xinghai, book_row(ids))
   }) == unless(ids.size is 1 | 20, rule)
 }
 
 test "a book's subjects exist" {
   rule = "a book's subjects exist"
-  expect refusal(:chief, [], db => db.books.put(first_isbn, book_row(["wuxia", "gone"]))) == rule
+  expect refusal(:chief, [], db => db.books.put(xinghai, book_row(["wuxia", "gone"]))) == rule
   events: List<Event> = [:deleted_subject(label("F1"))]
   expect refusal_in(house_with_book(), :chief, events, db => db.subjects.remove("wuxia")) == rule
 }

@@ -1,6 +1,7 @@
 import server/backend
+import ./helpers/rows { book_row }
 import ./model { Digit, Plan, each_once, store_ids }
-import ./state { Sending, book_row }
+import ./state { Sending }
 
 // What a store was sent, compared with what it gets today.
 type Past = never_sent | same | reversed | shorter | longer | other_case

@@ -1,4 +1,4 @@
-import ./state { subject_row }
+import ./helpers/rows { subject_row }
 
 test "the outline has each subject before its children, and siblings in order of their codes" {
   var db = State {}

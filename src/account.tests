@@ -1,7 +1,7 @@
 // Scenes get their users from `joined`, `signed_in` and `join_by_form`, and from people.tests.
-import test_tabs { BrowserTab, open_tab }
+import test_tabs { BrowserTab, css, open_tab }
 import server/scenarios {
-  Checkpoint, Reply, TestClient, anonymous, as_user, becomes_true, checkpoint, last_as_reply,
+  Checkpoint, Reply, TestClient, anonymous, as_user, becomes_true, checkpoint, last_as_reply, wait,
 }
 import ./main { play }
 import ./people { invited }
@@ -78,5 +78,24 @@ test "nobody joins without the code that was mailed to their address" with scena
     refusal = if anyone_may_join { "That code is wrong" } else { "You need an invitation" }
     expect post_join("bo", code).contains(refusal)
     expect anonymous().send(Server.account.sign_in("bo@example.com", "a-password")) fails _
+  })
+}
+
+test "a request to join is refused and sends no mail, and the page offers no way to make one"
+    with scenarios, test_tabs {
+  play(() => {
+    since = checkpoint()
+    for code in [none, some("123456")] {
+      joining = Server.account.join("Zed", "zed@example.com", "a-password", code)
+      expect anonymous().send(joining) fails e
+        and e.kind is :forbidden
+        and e.message == "You need an invitation to join."
+    }
+
+    wait(1m)
+    expect since.outgoing_calls("MAIL zed@example.com").is_empty()
+    expect anonymous().send(Server.account.sign_in("zed@example.com", "a-password")) fails _
+    expect open_tab("/").texts(css(".sign-in :is(button, a)"))
+      == ["Sign in", "Forgot your password?"]
   })
 }

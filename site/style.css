@@ -137,4 +137,3 @@ del.tag { border-color: transparent; background: none; color: var(--muted-foregr
 .sign-in-again[open] { display: grid; gap: 1rem }
 .sign-in-again > .row { order: -1 }
 .sign-in-again::backdrop { background: var(--background) }
-fieldset[name=code] { display: contents }

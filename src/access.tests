@@ -1,7 +1,7 @@
 import server/access_test { Customer }
 import server/scenarios { anonymous }
 import server/two_worlds
-import ./account { joined, signed_in }
+import ./account { signed_in }
 import ./batches { make_batch }
 import ./books { add_book }
 import ./categories { add_category }
@@ -61,7 +61,7 @@ const only_for_members = """
 
 // This is called for each of two users, on one server.
 fn set_up_users(name: Str) -> Customer {
-  (colleague, signed_out, chief) = (joined(name), joined("old-{name}"), signed_in("chief"))
+  (colleague, signed_out, chief) = (invited(name).0, invited("old-{name}").0, signed_in("chief"))
   expect signed_out.post("/_calls/sign_out", "").status() == 204
   (leaver, leaver_id) = invited("left-{name}", :specialist)
   (specialist, specialist_id) = invited("mapper-{name}", :specialist)

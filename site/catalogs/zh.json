@@ -283,9 +283,6 @@
   "text: Sign in": "登录",
   "text: Your session has ended.": "登录已失效。",
   "text: Continue as a visitor": "以访客身份继续",
-  "text: Your account may have been created. If you can't sign in, try again.": "账号可能已创建。如果无法登录，请重试。",
-  "text: We've emailed you a code.": "验证码已发送到您的邮箱。",
-  "text: Join": "注册",
   "text: Copied.": "已复制。",
   "text: The browser didn't allow copying.": "浏览器不允许复制。",
   "text: This book has no category here.": "本书在这家书店没有分类。",
@@ -343,7 +340,6 @@
   "text: That account has been disabled.": "该账号已被禁用。",
   "text: That account needs a code to sign in, and this page can't take one.": "该账号须用验证码登录，但此页面不支持。",
   "text: That broader subject has been deleted.": "该上级主题已被删除。",
-  "text: That code is wrong or has expired.": "验证码有误或已过期。",
   "text: That didn't go through, because this has changed since you saw it. Please check it and try again.": "内容在您查看后已被修改，操作未执行。请核对后重试。",
   "text: That email address already has an account. If it's yours, sign in.": "该邮箱已有账号。如果是您的，请直接登录。",
   "text: That isn't a valid email address.": "邮箱地址无效。",
@@ -356,7 +352,6 @@
   "text: That store has been deleted.": "该书店已被删除。",
   "text: That subject has been deleted.": "该主题已被删除。",
   "text: That's too many subjects for one book.": "一本书的主题数超出了上限。",
-  "text: The password can't be the name that you sign in with.": "密码不能与登录名相同。",
   "text: The password is too long. It can be at most {count} bytes.": "密码过长，最多 {count} 字节。",
   "text: The password is too long. It can have at most {count} characters.": "密码过长，最多 {count} 个字符。",
   "text: The password is too short. It needs at least {count} characters.": "密码过短，至少需要 {count} 个字符。",
@@ -371,8 +366,6 @@
   "text: You don't have enough storage left for that.": "您的存储空间不足。",
   "text: You need an invitation to join.": "须经邀请才能加入。",
   "text: You sign in with your organization's account, so you can't add another way to sign in.": "您使用单位账号登录，无法添加其他登录方式。",
-  "text: You've already been invited. To choose a password, open the link in your invitation. If that's lost or has expired, ask to be invited again.": "您已收到邀请，请打开其中的链接设置密码。若链接丢失或过期，请申请重新邀请。",
-  "text: Your account has been created. Please sign in.": "账号已创建，请登录。",
   "text: “{name}” has been retired. Choose another category.": "“{name}”已停用，请选择其他分类。",
   "text: You don't have permission to do that.": "您没有权限执行此操作。",
   "text: Enter a one-line title of up to 200 characters.": "请输入书名，限一行，最多 200 个字符。",

@@ -1,14 +1,14 @@
 import server/access_test { Customer }
 import server/scenarios { anonymous }
 import server/two_worlds
-import ./account { signed_in }
 import ./batches { make_batch }
 import ./books { add_book }
 import ./categories { add_category }
+import ./helpers/accounts { invited, signed_in }
 import ./main { play }
 import ./mappings { map_to }
 import ./pasting
-import ./people { invited }
+import ./people
 import ./sample
 import ./stores { add_store, assign }
 import ./subjects { add_subject }

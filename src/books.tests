@@ -1,12 +1,12 @@
 import tasks
 import test_tabs { BrowserTab, css }
 import server/scenarios { TestClient, becomes_true, wait }
+import ./helpers/accounts { invited }
 import ./helpers/isbns { chahua, jianghu, xinghai, yuanxing }
 import ./history { lines }
 import ./lookup { card, pick }
 import ./main { play }
 import ./pasting
-import ./people { invited }
 import ./sample { chief_with_sample, store_coded, subject_coded }
 import ./statuses
 import ./stores { assign }

@@ -5,13 +5,14 @@ import server/scenarios
 import ../share/labels { Label }
 import ./books { Press, add_book, edit_book, new_press }
 import ./categories { relabel }
+import ./helpers/accounts { id_of, rename }
 import ./helpers/breaking { broken_rule }
 import ./helpers/isbns { chahua, jianghu }
 import ./helpers/rows { chief_tx, label, store_row, subject_row }
 import ./main { play }
 import ./mappings { House, new_house }
 import ./pasting
-import ./people { id_of, rename }
+import ./people
 import ./state { Category, State }
 import ./statuses
 import ./stores { Settings }

@@ -1,8 +1,8 @@
 import test_tabs { BrowserTab, css }
 import server/backend { fake_user }
 import server/scenarios { TestClient }
-import ./account { signed_in }
 import ./categories { add_category }
+import ./helpers/accounts { signed_in }
 import ./main { play }
 import ./mappings { choose, new_house }
 import ./model { Plan, all_subjects, store_ids }

@@ -2,13 +2,13 @@ import calls { Edit, Seen }
 import tasks
 import test_tabs { css }
 import server/scenarios { TestClient, becomes_true, kill, start, wait }
-import ./account { signed_in }
 import ./books { add_book, edit_book, editing }
 import ./categories { add_category, relabel, retire }
+import ./helpers/accounts { accept, give_role, id_of, invited, rename, send_invitation, signed_in }
 import ./helpers/isbns { jianghu }
 import ./main { play }
 import ./mappings { House, choose, map_to, new_house }
-import ./people { accept, give_role, id_of, invited, rename, send_invitation }
+import ./people
 import ./sample { chief_with_sample }
 import ./stores { Settings, add_store, assign, deleting_store }
 import ./subjects { add_subject, heading_of, moving }

@@ -1,6 +1,6 @@
 // These start from rows that may already be beyond a limit, as an earlier release's can be.
 import calls
-import server/backend { Tx, fake_user }
+import server/backend { fake_user }
 import ./helpers/breaking { broken_rule }
 import ./helpers/rows { chief_tx, label, map, store_row, subject_row }
 import ./lookup

@@ -1,10 +1,9 @@
 import tasks
 import test_tabs { BrowserTab, css }
 import server/scenarios { TestClient, anonymous, becomes_true, kill, start, wait }
-import ./account { signed_in }
 import ./categories { add_category, relabel, retire, seen_category }
+import ./helpers/accounts { invited, signed_in }
 import ./main { play }
-import ./people { invited }
 import ./sample { category_coded, chief_with_sample, store_coded, subject_coded }
 import ./stores { add_store, assign, deleting_store }
 import ./subjects { add_subject, heading_of }

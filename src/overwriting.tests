@@ -3,10 +3,10 @@ import test_tabs { BrowserTab, css }
 import server/scenarios { TestClient, wait }
 import ./books { edit_book, new_press }
 import ./categories { retire }
+import ./helpers/accounts { id_of, invited }
 import ./helpers/isbns { jianghu }
 import ./main { play }
 import ./mappings { map_to }
-import ./people { id_of, invited }
 import ./sample { category_coded, store_coded, subject_coded }
 import ./stores { assign }
 import ./subjects { moving }

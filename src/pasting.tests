@@ -1,9 +1,9 @@
 import test_tabs { BrowserTab, css }
 import server/saved_state
 import server/scenarios { wait }
-import ./account { signed_in }
 import ./batches { make_batch }
 import ./books { details_of, new_press, saved_book }
+import ./helpers/accounts { signed_in }
 import ./helpers/isbns { chahua, xinghai }
 import ./helpers/rows { chief_tx, store_row, subject_row }
 import ./main { play }

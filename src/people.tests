@@ -1,7 +1,10 @@
 import tasks
 import test_tabs { css }
 import server/scenarios { TestClient, anonymous, checkpoint, kill, start }
-import ./account { mailed_code, signed_in }
+import ./account
+import ./helpers/accounts {
+  accept, give_role, id_of, invited, mailed_code, send_invitation, signed_in,
+}
 import ./helpers/breaking { broken_rule }
 import ./helpers/rows { chief_tx }
 import ./main { play }
@@ -9,41 +12,6 @@ import ./people
 import ./reset
 import ./roles { Role }
 import ./state { HistoryEntry }
-
-// Returns the code in the link that's mailed.
-pub fn send_invitation(chief: TestClient, name: Str, role: Role) -> Text {
-  since = checkpoint()
-  chief.send(Server.people.invite(name, "{name}@example.com", role))
-  mailed_code(name, since)
-}
-
-pub fn accept(code: Str) {
-  anonymous().send(Server.reset.set_password(code, "a-password"))
-}
-
-// Returns someone whom the chief has invited, and their account's id.
-pub fn invited(name: Str, role: Role = :colleague) -> (TestClient, Text) {
-  chief = signed_in("chief")
-  accept(send_invitation(chief, name, role))
-  (signed_in(name), id_of(chief, name))
-}
-
-pub fn give_role(client: TestClient, id: Str, role: Role) {
-  everyone = signed_in("chief").send(Server.people.list())
-  seen = everyone.first_where(it => it.id == id)?.details else panic("not listed")
-  _ = client.send(Server.people.update(id, Edit.of(seen, Details { ..seen, role })))
-}
-
-pub fn rename(client: TestClient, id: Str, name: Str) {
-  seen = client.send(Server.people.list()).first_where(it => it.id == id)?.details
-    else panic("not listed")
-  _ = client.send(Server.people.update(id, Edit.of(seen, Details { ..seen, name })))
-}
-
-pub fn id_of(staff: TestClient, name: Str) -> Text {
-  everyone = staff.send(Server.people.list())
-  copy (everyone.first_where(it => it.email == "{name}@example.com") else panic("not listed")).id
-}
 
 test "the chief invites a specialist, demotes them, and disables them" with scenarios, test_tabs {
   play(() => {

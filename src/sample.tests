@@ -1,14 +1,13 @@
 import calls { Seen }
 import test_tabs { css }
 import server/scenarios { TestClient }
-import ./account { signed_in }
 import ./batches { make_batch }
 import ./book_moves
 import ./books { add_book }
 import ./categories
+import ./helpers/accounts { invited, signed_in }
 import ./history
 import ./main { play }
-import ./people { invited }
 import ./stores
 import ./subjects
 

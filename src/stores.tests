@@ -1,8 +1,8 @@
 import test_tabs { css }
 import server/scenarios { TestClient }
-import ./account { signed_in }
+import ./helpers/accounts { give_role, id_of, invited, signed_in }
 import ./main { play }
-import ./people { give_role, id_of, invited }
+import ./people
 import ./sample { chief_with_sample, store_coded }
 
 with scenarios

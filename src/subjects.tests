@@ -1,10 +1,9 @@
 import tasks
 import test_tabs { css, role }
 import server/scenarios { TestClient, anonymous }
-import ./account { signed_in }
+import ./helpers/accounts { invited, signed_in }
 import ./main { play }
 import ./pasting
-import ./people { invited }
 import ./sample { chief_with_sample, store_coded, subject_coded }
 
 with scenarios

@@ -1,17 +1,15 @@
 import server/access_test { Customer }
 import server/scenarios { anonymous }
 import server/two_worlds
-import ./batches { make_batch }
-import ./books { add_book }
-import ./categories { add_category }
+import ./batches
 import ./helpers/accounts { invited, signed_in }
+import ./helpers/requests {
+  add_book, add_category, add_store, add_subject, assign, make_batch, map_to,
+}
 import ./main { play }
-import ./mappings { map_to }
 import ./pasting
 import ./people
 import ./sample
-import ./stores { add_store, assign }
-import ./subjects { add_subject }
 
 // This finds each export by itself, and fails if a visitor, someone who has left or a lower role
 // can use what isn't theirs. The crosswalk itself is shared by everyone who is signed in.

@@ -1,44 +1,20 @@
 import calls { Edit }
 import test_tabs { BrowserTab, css, role }
-import extra/data_table { Query }
 import server/scenarios { TestClient, anonymous, becomes_true, kill, start, wait }
 import ../share/labels { Label }
-import ./books { Press, add_book, delete_book, edit_book, new_press, race }
-import ./categories { add_category, relabel, retire }
+import ./helpers/houses { Press, new_press }
 import ./helpers/isbns { chahua, jianghu, xinghai }
+import ./helpers/requests {
+  add_book, add_category, category_coded, confirming, delete_book, deleting_store, discarding,
+  edit_book, make_batch, map_to, race, relabel, retire, send_due, standings, store_coded,
+  subject_coded,
+}
 import ./history { lines }
 import ./lookup { card }
 import ./main { play }
-import ./mappings { map_to }
-import ./sample { category_coded, store_coded, subject_coded }
-import ./statuses { Standing }
-import ./stores { Settings, deleting_store }
+import ./stores { Settings }
 
 with scenarios, test_tabs
-
-pub fn make_batch(client: TestClient, store_id: Str) -> ignorable Text {
-  client.send(Server.batches.make(store_id))
-}
-
-fn confirming(store_id: Str, id: Text) -> calls.ExportCall<()> {
-  Server.batches.confirm(store_id, Seen.of(id))
-}
-
-pub fn discarding(store_id: Str, id: Text) -> calls.ExportCall<()> {
-  Server.batches.discard(store_id, Seen.of(id))
-}
-
-pub fn send_due(client: TestClient, store_id: Str) {
-  client.send(confirming(store_id, make_batch(client, store_id)))
-}
-
-// Returns a line for each book, with its status, the codes that were sent, and today's.
-pub fn standings(client: TestClient, store_id: Str) -> List<Text> {
-  client.send(Server.statuses.of_store(store_id, Query {})).page.rows.map(row => {
-    Standing { status, sent, today } = row.standing
-    "{row.title} {status.name}: {sent.join(" ")} > {today.join(" ")}"
-  })
-}
 
 fn file_rows(client: TestClient, store_id: Str, id: Str) -> List<Text> {
   client.send(Server.batches.file(store_id, id)).lines()[1..].map(line => Text(line))

@@ -1,15 +1,17 @@
 import test_tabs { BrowserTab, css }
 import extra/data_table { Query }
 import server/scenarios { TestClient, anonymous, becomes_true, kill, start, wait }
-import ./batches { send_due, standings }
-import ./books { Press, add_book, delete_book, editing, new_press, race }
+import ./books
+import ./helpers/houses { Press, new_press }
 import ./helpers/isbns { chahua, jianghu, weilai }
+import ./helpers/requests {
+  add_book, category_coded, delete_book, editing, heading_of, own_ids, race, send_due, standings,
+  store_coded, subject_coded,
+}
 import ./history { lines }
 import ./main { play }
-import ./mappings { own_ids }
-import ./sample { category_coded, store_coded, subject_coded }
 import ./statuses
-import ./subjects { heading_of }
+import ./subjects
 
 with scenarios, test_tabs
 

@@ -1,59 +1,19 @@
 import tasks
 import test_tabs { BrowserTab, css }
-import server/scenarios { TestClient, becomes_true, wait }
-import ./helpers/accounts { invited }
+import server/scenarios { becomes_true, wait }
+import ./helpers/houses { Press, chief_with_sample, new_press }
 import ./helpers/isbns { chahua, jianghu, xinghai, yuanxing }
+import ./helpers/requests {
+  add_book, delete_book, details_of, edit_book, editing, heading_of, race, saved_book,
+  subject_coded,
+}
 import ./history { lines }
 import ./lookup { card, pick }
 import ./main { play }
 import ./pasting
-import ./sample { chief_with_sample, store_coded, subject_coded }
-import ./statuses
-import ./stores { assign }
-import ./subjects { heading_of }
+import ./subjects
 
 with scenarios, test_tabs
-
-// Ann is the chief, Wei is the specialist of CB alone, and Bo is a colleague.
-pub data Press { ann: TestClient, wei: TestClient, bo: TestClient, cb: Text, gb: Text }
-
-// Loads the sample, to which Bo adds three books.
-pub fn new_press() -> Press {
-  (ann, (wei, wei_id), (bo, _)) = (chief_with_sample(), invited("wei", :specialist), invited("bo"))
-  (cb, gb) = (store_coded(ann, "CB"), store_coded(ann, "GB"))
-  assign(ann, cb, [wei_id])
-  add_book(bo, jianghu, "江湖", "A12")
-  add_book(bo, yuanxing, "远行", "F2")
-  add_book(bo, xinghai, "星海", "A111 D1")
-  Press { ann, wei, bo, cb, gb }
-}
-
-// `codes` has the subjects' codes, with spaces between them.
-pub fn details_of(client: TestClient, title: Str, codes: Str) -> Details {
-  Details { title, subject_ids: codes.words().list().map(code => subject_coded(client, code)) }
-}
-
-pub fn add_book(client: TestClient, isbn: Str, title: Str, codes: Str) -> ignorable Text {
-  client.send(Server.books.add(isbn, details_of(client, title, codes)))
-}
-
-pub fn saved_book(client: TestClient, isbn: Str) -> Book {
-  client.send(Server.statuses.of_book(isbn)).book
-}
-
-// The call that an editor would send, if it were opened now.
-pub fn editing(client: TestClient, isbn: Str, title: Str, codes: Str) -> calls.ExportCall<Details> {
-  change = Edit.of(saved_book(client, isbn).details, details_of(client, title, codes))
-  Server.books.update(isbn, change)
-}
-
-pub fn edit_book(client: TestClient, isbn: Str, title: Str, codes: Str) {
-  _ = client.send(editing(client, isbn, title, codes))
-}
-
-pub fn delete_book(client: TestClient, isbn: Str) {
-  client.send(Server.books.delete(Seen.of(saved_book(client, isbn))))
-}
 
 test "a new book needs a right ISBN of its own, and a subject" {
   play(() => {
@@ -151,20 +111,6 @@ test "only a chief deletes a book, and only as they saw it" {
     add_book(bo, xinghai, "星海", "A111 D1")
     expect ann.send(deleting) fails e and e.code == "changed_elsewhere"
   })
-}
-
-// Sends both calls at once, expects just one to be accepted, and returns which.
-pub fn race<A: Owned, B: Owned>(
-  first: (TestClient, calls.ExportCall<A>),
-  second: (TestClient, calls.ExportCall<B>),
-) -> Int {
-  replies = simulate(only: [], () => tasks.map_index(2, i => {
-    if i == 0 { first.0.post_call(first.1) } else { second.0.post_call(second.1) }
-  }))
-
-  winner = replies.find_where(reply => reply.status() == 200) else panic("neither was accepted")
-  expect 400 <= replies[1 - winner].status() < 500
-  winner
 }
 
 test "of two edits of a book at once, only one is saved" {

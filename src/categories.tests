@@ -1,30 +1,10 @@
 import test_tabs { css }
-import server/scenarios { TestClient }
+import server/scenarios
 import ./helpers/accounts { invited, signed_in }
+import ./helpers/requests { add_category, add_store, retire, seen_category }
 import ./main { play }
-import ./stores { add_store }
 
 with scenarios
-
-pub fn add_category(client: TestClient, store_id: Str, code: Str, name: Str) -> Text {
-  client.send(Server.categories.add(store_id, Label { code, name }))
-}
-
-pub fn seen_category(client: TestClient, store_id: Str, id: Str) -> Seen<Category> {
-  listed = client.send(Server.categories.list(store_id))
-  Seen.of(listed.first_where(it => it.id == id) else panic("there's no such category"))
-}
-
-pub fn retire(client: TestClient, store_id: Str, id: Str, is_retired: Bool = true) {
-  client.send(
-    Server.categories.set_retired(store_id, seen_category(client, store_id, id), is_retired)
-  )
-}
-
-pub fn relabel(client: TestClient, store_id: Str, id: Str, label: Label) {
-  seen = seen_category(client, store_id, id).value.label
-  _ = client.send(Server.categories.update(store_id, id, Edit.of(seen, label)))
-}
 
 test "a code is unique within a store, but two stores may share one" {
   play(() => {

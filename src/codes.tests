@@ -3,20 +3,21 @@ import calls { Edit }
 import server/backend { fake_user }
 import server/scenarios
 import ../share/labels { Label }
-import ./books { Press, add_book, edit_book, new_press }
-import ./categories { relabel }
+import ./books
+import ./categories
 import ./helpers/accounts { id_of, rename }
 import ./helpers/breaking { broken_rule }
+import ./helpers/houses { House, Press, new_house, new_press }
 import ./helpers/isbns { chahua, jianghu }
+import ./helpers/requests { add_book, edit_book, heading_of, relabel }
 import ./helpers/rows { chief_tx, label, store_row, subject_row }
 import ./main { play }
-import ./mappings { House, new_house }
 import ./pasting
 import ./people
 import ./state { Category, State }
 import ./statuses
 import ./stores { Settings }
-import ./subjects { Details, heading_of }
+import ./subjects { Details }
 
 type Route =
   | add_subject

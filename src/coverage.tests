@@ -1,14 +1,13 @@
 import test_tabs { BrowserTab, css }
 import server/backend { fake_user }
 import server/scenarios { TestClient }
-import ./categories { add_category }
 import ./helpers/accounts { signed_in }
+import ./helpers/houses { chief_with_sample, new_house }
+import ./helpers/requests { add_category, add_store }
 import ./main { play }
-import ./mappings { choose, new_house }
+import ./mappings { choose }
 import ./model { Plan, all_subjects, store_ids }
 import ./pasting
-import ./sample { chief_with_sample }
-import ./stores { add_store }
 
 fn is_in_branch(plan: Plan, subject: Int, top_id: Str) -> Bool {
   "{subject}" == top_id

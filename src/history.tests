@@ -2,16 +2,18 @@ import calls { Edit, Seen }
 import tasks
 import test_tabs { css }
 import server/scenarios { TestClient, becomes_true, kill, start, wait }
-import ./books { add_book, edit_book, editing }
-import ./categories { add_category, relabel, retire }
 import ./helpers/accounts { accept, give_role, id_of, invited, rename, send_invitation, signed_in }
+import ./helpers/houses { House, chief_with_sample, new_house }
 import ./helpers/isbns { jianghu }
+import ./helpers/requests {
+  add_book, add_category, add_store, add_subject, assign, deleting_store, edit_book, editing,
+  heading_of, map_to, moving, relabel, retire,
+}
 import ./main { play }
-import ./mappings { House, choose, map_to, new_house }
+import ./mappings { choose }
 import ./people
-import ./sample { chief_with_sample }
-import ./stores { Settings, add_store, assign, deleting_store }
-import ./subjects { add_subject, heading_of, moving }
+import ./stores { Settings }
+import ./subjects
 
 with scenarios, test_tabs
 

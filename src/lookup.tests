@@ -1,12 +1,11 @@
 import test_tabs { BrowserTab, css }
 import server/backend { fake_user }
 import server/scenarios { anonymous, becomes_true, wait }
-import ./categories { retire }
 import ./helpers/accounts { invited, signed_in }
+import ./helpers/houses { chief_with_sample, new_house }
+import ./helpers/requests { map_to, retire, subject_coded }
 import ./main { play }
-import ./mappings { map_to, new_house }
 import ./model { Plan, each_once, store_ids }
-import ./sample { chief_with_sample, subject_coded }
 
 // A generated book's subject 8 has been deleted.
 type AskedFor = Int where 0 <= it <= 8

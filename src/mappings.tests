@@ -1,48 +1,17 @@
 import tasks
 import test_tabs { BrowserTab, css }
-import server/scenarios { TestClient, anonymous, becomes_true, kill, start, wait }
-import ./categories { add_category, relabel, retire, seen_category }
+import server/scenarios { anonymous, becomes_true, kill, start, wait }
+import ./categories
 import ./helpers/accounts { invited, signed_in }
+import ./helpers/houses { House, chief_with_sample, new_house }
+import ./helpers/requests {
+  add_category, add_store, add_subject, assign, category_coded, deleting_store, heading_of, map_to,
+  own_ids, relabel, retire, seen_category, store_coded, subject_coded,
+}
 import ./main { play }
-import ./sample { category_coded, chief_with_sample, store_coded, subject_coded }
-import ./stores { add_store, assign, deleting_store }
-import ./subjects { add_subject, heading_of }
+import ./subjects
 
 with scenarios
-
-// Wei is assigned to JD, which has Novels and Legends, and not to Dangdang, which has Stories.
-// Wuxia is beneath Fiction, and nothing is mapped.
-pub data House {
-  chief: TestClient,
-  wei: TestClient,
-  jd: Text,
-  dangdang: Text,
-  fiction: Text,
-  wuxia: Text,
-  novels: Text,
-  legends: Text,
-  stories: Text,
-}
-
-pub fn new_house() -> House {
-  (chief, (wei, wei_id)) = (signed_in("chief"), invited("wei", :specialist))
-  (jd, dangdang) = (add_store(chief, "JD", 2, [wei_id]), add_store(chief, "Dangdang"))
-  fiction = add_subject(chief, "F", "Fiction")
-  wuxia = add_subject(chief, "F1", "Wuxia", fiction)
-  novels = add_category(wei, jd, "1", "Novels")
-  legends = add_category(wei, jd, "2", "Legends")
-  stories = add_category(chief, dangdang, "1", "Stories")
-  House { chief, wei, jd, dangdang, fiction, wuxia, novels, legends, stories }
-}
-
-pub fn own_ids(client: TestClient, store_id: Str, subject_id: Str) -> List<Text> {
-  client.send(Server.mappings.worksheet(store_id, subject_id)).own.map(it => it.id)
-}
-
-pub fn map_to(client: TestClient, store_id: Str, subject_id: Str, ids: List<Text>) {
-  seen = Seen.of(own_ids(client, store_id, subject_id))
-  client.send(Server.mappings.set(store_id, subject_id, seen, ids))
-}
 
 fn first_mapping(house: House, category_id: Text) -> calls.ExportCall<()> {
   Server.mappings.set(house.jd, house.wuxia, Seen.of(List<Text>()), [category_id])

@@ -1,15 +1,13 @@
 // Every part of a form that's saved as ids, while someone else changes it.
 import test_tabs { BrowserTab, css }
 import server/scenarios { TestClient, wait }
-import ./books { edit_book, new_press }
-import ./categories { retire }
 import ./helpers/accounts { id_of, invited }
+import ./helpers/houses { new_press }
 import ./helpers/isbns { jianghu }
+import ./helpers/requests {
+  assign, category_coded, edit_book, map_to, moving, retire, store_coded, subject_coded,
+}
 import ./main { play }
-import ./mappings { map_to }
-import ./sample { category_coded, store_coded, subject_coded }
-import ./stores { assign }
-import ./subjects { moving }
 
 with scenarios, test_tabs
 

@@ -1,16 +1,17 @@
 import test_tabs { BrowserTab, css }
 import server/saved_state
 import server/scenarios { wait }
-import ./batches { make_batch }
-import ./books { details_of, new_press, saved_book }
+import ./batches
+import ./books
 import ./helpers/accounts { signed_in }
+import ./helpers/houses { chief_with_sample, new_house, new_press }
 import ./helpers/isbns { chahua, xinghai }
+import ./helpers/requests {
+  add_store, details_of, heading_of, make_batch, saved_book, store_coded, subject_coded,
+}
 import ./helpers/rows { chief_tx, store_row, subject_row }
 import ./main { play }
-import ./mappings { new_house }
-import ./sample { chief_with_sample, store_coded, subject_coded }
-import ./stores { add_store }
-import ./subjects { heading_of }
+import ./subjects
 
 test "cells are trimmed, and a blank row is left out but still counted" {
   expect read_lines(" A \t艺术　\tArt\r\n\t\r\nA1\t书法\t\tA\r\n") == [

@@ -1,36 +1,14 @@
 import calls { Seen }
 import test_tabs { css }
-import server/scenarios { TestClient }
-import ./batches { make_batch }
+import server/scenarios
 import ./book_moves
-import ./books { add_book }
-import ./categories
-import ./helpers/accounts { invited, signed_in }
+import ./helpers/accounts { invited }
+import ./helpers/houses { chief_with_sample }
+import ./helpers/requests { add_book, make_batch, store_coded, subject_coded }
 import ./history
 import ./main { play }
 import ./stores
 import ./subjects
-
-pub fn chief_with_sample() -> TestClient {
-  chief = signed_in("chief")
-  chief.send(Server.sample.load())
-  chief
-}
-
-pub fn subject_coded(client: TestClient, code: Str) -> Text {
-  client.send(Server.subjects.outline()).first_where(it => it.label.code == code)?.id
-    else panic("there's no such subject")
-}
-
-pub fn store_coded(client: TestClient, code: Str) -> Text {
-  client.send(Server.stores.list()).first_where(it => it.settings.label.code == code)?.id
-    else panic("there's no such store")
-}
-
-pub fn category_coded(client: TestClient, store_id: Str, code: Str) -> Text {
-  client.send(Server.categories.list(store_id)).first_where(it => it.label.code == code)?.id
-    else panic("there's no such category")
-}
 
 test "only the chief loads the sample, and only into an empty app" with scenarios {
   play(() => {

@@ -2,11 +2,12 @@
 import test_tabs { BrowserTab, css }
 import extra/data_table { Query }
 import server/scenarios { TestClient, wait }
-import ./books { edit_book, new_press }
+import ./books
+import ./helpers/houses { new_press }
 import ./helpers/isbns { chahua, jianghu }
+import ./helpers/requests { edit_book, subject_coded }
 import ./history
 import ./main { play }
-import ./sample { subject_coded }
 import ./subjects
 
 with scenarios, test_tabs

@@ -1,12 +1,10 @@
 import test_tabs
 import extra/data_table { Query }
 import server/scenarios { wait }
+import ./helpers/houses { chief_with_sample, new_house }
+import ./helpers/requests { add_subject, deleting_store, map_to, store_coded }
 import ./main { play }
-import ./mappings { map_to, new_house }
-import ./sample { chief_with_sample, store_coded }
 import ./store_map
-import ./stores { deleting_store }
-import ./subjects { add_subject }
 
 test "a store's file has every subject, mapped or not" with scenarios, test_tabs {
   play(() => {

@@ -1,9 +1,10 @@
 import test_tabs { BrowserTab, css, wait }
 import server/scenarios
+import ./helpers/houses { chief_with_sample, new_house }
+import ./helpers/requests { store_coded }
 import ./main { play }
-import ./mappings { choose, new_house }
+import ./mappings { choose }
 import ./pasting
-import ./sample { chief_with_sample, store_coded }
 
 with scenarios, test_tabs
 

@@ -1,30 +1,12 @@
 import test_tabs { css }
-import server/scenarios { TestClient }
+import server/scenarios
 import ./helpers/accounts { give_role, id_of, invited, signed_in }
+import ./helpers/houses { chief_with_sample }
+import ./helpers/requests { add_store, assign, deleting_store, store_coded }
 import ./main { play }
 import ./people
-import ./sample { chief_with_sample, store_coded }
 
 with scenarios
-
-pub fn add_store(
-  chief: TestClient,
-  name: Str,
-  cap: Cap = 3,
-  specialist_ids: List<Text> = [],
-) -> Text {
-  chief.send(Server.stores.add(Settings { label: Label { code: name, name }, cap, specialist_ids }))
-}
-
-pub fn assign(client: TestClient, id: Str, specialist_ids: List<Text>) {
-  seen = client.send(Server.stores.one(id)).settings
-  _ = client.send(Server.stores.update(id, Edit.of(seen, Settings { ..seen, specialist_ids })))
-}
-
-// The call that the chief's screen would send, as it is now.
-pub fn deleting_store(chief: TestClient, id: Str) -> calls.ExportCall<()> {
-  Server.stores.delete(id, Seen.of(chief.send(Server.stores.contents(id))))
-}
 
 test "a specialist can't add, take over or delete a store" {
   play(() => {

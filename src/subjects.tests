@@ -1,25 +1,13 @@
 import tasks
 import test_tabs { css, role }
-import server/scenarios { TestClient, anonymous }
+import server/scenarios { anonymous }
 import ./helpers/accounts { invited, signed_in }
+import ./helpers/houses { chief_with_sample }
+import ./helpers/requests { add_subject, heading_of, moving, store_coded, subject_coded }
 import ./main { play }
 import ./pasting
-import ./sample { chief_with_sample, store_coded, subject_coded }
 
 with scenarios
-
-pub fn add_subject(chief: TestClient, code: Str, name: Str, parent_id: Text? = none) -> Text {
-  chief.send(Server.subjects.add(Details { label: Label { code, name }, parent_id }))
-}
-
-pub fn heading_of(client: TestClient, id: Str) -> Heading {
-  client.send(Server.subjects.one(id))?.heading else panic("there's no such subject")
-}
-
-pub fn moving(client: TestClient, id: Str, parent_id: Text?) -> calls.ExportCall<Details> {
-  seen = heading_of(client, id).details
-  Server.subjects.update(id, Edit.of(seen, Details { ..seen, parent_id }))
-}
 
 test "a code is taken, whatever its case, width or spaces" {
   play(() => {

@@ -4,13 +4,12 @@ import server/scenarios { TestClient, anonymous, becomes_true, kill, start, wait
 import ../share/labels { Label }
 import ./helpers/houses { Press, new_press }
 import ./helpers/isbns { chahua, jianghu, xinghai }
+import ./helpers/pages { card, history_lines }
 import ./helpers/requests {
   add_book, add_category, category_coded, confirming, delete_book, deleting_store, discarding,
   edit_book, make_batch, map_to, race, relabel, retire, send_due, standings, store_coded,
   subject_coded,
 }
-import ./history { lines }
-import ./lookup { card }
 import ./main { play }
 import ./stores { Settings }
 
@@ -93,7 +92,7 @@ test "a batch keeps its books as they were, even through a restart" {
     wei.send(confirming(cb, id))
     expect standings(wei, cb)[..2]
       == ["星河 up_to_date: 1110 1100 4100 > 1110 1100 4100", "江湖 changed: 1120 > 1130"]
-    expect lines(wei)[0] == "wei sent Cloud Books (CB) 2 books"
+    expect history_lines(wei)[0] == "wei sent Cloud Books (CB) 2 books"
     expect file_rows(wei, cb, make_batch(wei, cb)) == ["9787000000025,江湖,1,1130,侦探推理"]
     expect wei.send(Server.batches.file(cb, id)) fails e
       and e.message == "That batch has been closed."
@@ -120,7 +119,7 @@ test "a book that has no category isn't due, and keeps what was sent" {
 test "only a store's specialists or a chief make or close its batch, and only once" {
   play(() => {
     Press { ann, wei, bo, cb, gb } = new_press()
-    (history_before, unsent) = (lines(ann), standings(ann, cb))
+    (history_before, unsent) = (history_lines(ann), standings(ann, cb))
     expect make_batch(bo, cb) fails e and e.kind is :forbidden
     expect make_batch(wei, gb) fails e and e.kind is :forbidden
     (first, for_gb) = (make_batch(wei, cb), make_batch(ann, gb))
@@ -139,7 +138,7 @@ test "only a store's specialists or a chief make or close its batch, and only on
       expect wei.send(call) fails e and e.message == "That batch has been closed."
     }
 
-    expect standings(ann, cb) == unsent and lines(ann) == history_before
+    expect standings(ann, cb) == unsent and history_lines(ann) == history_before
     expect ann.send(Server.batches.open(cb))?.id == second
   })
 }
@@ -162,7 +161,7 @@ test "confirming skips a deleted book, even if it's been added again" {
       == ["星海 not_sent:  > 1110 1100 4100", "江湖 up_to_date: 1100 > 1100"]
     expect standings(wei, gb)[..2]
       == ["星海 not_sent:  > 01.03.41 01.52", "江湖 up_to_date: 01.03.51 > 01.03.51"]
-    expect lines(wei)[0] == "wei sent Cloud Books (CB) 1 book"
+    expect history_lines(wei)[0] == "wei sent Cloud Books (CB) 1 book"
   })
 }
 
@@ -207,7 +206,7 @@ test "of two people who make or close a batch at once, only one does" {
     id = ann.send(Server.batches.open(cb))?.id else panic("one was made")
     was_sent = race((ann, discarding(cb, id)), (wei, confirming(cb, id))) == 1
     expect standings(ann, cb)[..2].all(line => line.contains("up_to_date") == was_sent)
-    expect lines(ann).count(line => line.contains(" sent ")) == if was_sent { 1 } else { 0 }
+    expect history_lines(ann).count(line => line.contains(" sent ")) == if was_sent { 1 } else { 0 }
   })
 }
 
@@ -224,7 +223,7 @@ test "a batch is recorded whole and once, though the server crashes or its disk 
     expect standings(wei, cb)[..2].all(line => line.contains("up_to_date") == was_sent)
     same_call.send(call)
     expect standings(wei, cb)[..2].all(line => line.contains("up_to_date"))
-    expect lines(wei).count(line => line.contains(" sent ")) == 1
+    expect history_lines(wei).count(line => line.contains(" sent ")) == 1
   })
 }
 
@@ -262,8 +261,9 @@ test "a specialist sends a batch, which a colleague can only download" {
     tab.press("escape")
     expect tab.texts(css("tbody td")) == ["江湖", jianghu, "Changed", "1120", "1130"]
     tab.click("江湖")
-    expect card(tab, "Cloud Books", ".standing > *, .code") == "Changed; Last sent: 1120; 1130"
-    expect card(tab, "Green Bamboo", ".standing > *") == "Not sent"
+    expect card(tab, "Cloud Books", ".standing > *, .code")
+      == ["Changed", "Last sent: 1120", "1130"]
+    expect card(tab, "Green Bamboo", ".standing > *") == ["Not sent"]
     tab.click("Stores")
     expect tab.texts(css(".due"))[..2] == ["1 book is due", "2 books are due"]
   })

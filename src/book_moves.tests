@@ -4,11 +4,12 @@ import server/scenarios { TestClient, anonymous, becomes_true, kill, start, wait
 import ./books
 import ./helpers/houses { Press, new_press }
 import ./helpers/isbns { chahua, jianghu, weilai }
+import ./helpers/pages { history_lines, pick }
 import ./helpers/requests {
   add_book, category_coded, delete_book, editing, heading_of, own_ids, race, send_due, standings,
   store_coded, subject_coded,
 }
-import ./history { lines }
+import ./history
 import ./main { play }
 import ./statuses
 import ./subjects
@@ -58,7 +59,7 @@ fn due_in(client: TestClient, store_id: Str) -> Int? {
 test "a move outlasts a restart, and leaves the old subject to be deleted" {
   play(() => {
     ann = press_with_four_books().ann
-    earlier = lines(ann)
+    earlier = history_lines(ann)
     move_books(ann, "A12", "A13")
     if each(false, true) {
       kill()
@@ -66,7 +67,7 @@ test "a move outlasts a restart, and leaves the old subject to be deleted" {
     }
 
     expect shelf(ann) == ["星海 A111 D1", "江湖 A13", "远行 F2", "茶话 B1 A13 E1"]
-    expect lines(ann) == [moved_two, "Show the books"] + earlier
+    expect history_lines(ann) == [moved_two, "Show the books"] + earlier
 
     ink = store_coded(ann, "INK")
     expect own_ids(ann, ink, subject_coded(ann, "A12")) == [category_coded(ann, ink, "WUXIA")]
@@ -120,7 +121,7 @@ test "a book that has both subjects keeps the earlier of their places" {
     add_book(bo, "9787000000063", "长安", "A13 D2 A12 C1")
     move_books(ann, "A12", "A13")
     expect shelf(ann)[4..] == ["未来 A13 D2 C1", "长安 A13 D2 C1"]
-    expect lines(ann)[0].contains("moved 4 books") and book_count(ann, "A13") == 4
+    expect history_lines(ann)[0].contains("moved 4 books") and book_count(ann, "A13") == 4
   })
 }
 
@@ -129,7 +130,7 @@ test "a move that's refused changes no book, and isn't in the history" {
     Press { ann, wei, bo, .. } = press_with_four_books()
     (from_deleted, to_deleted) = (moving_books(ann, "E2", "A13"), moving_books(ann, "A12", "E2"))
     ann.send(deleting(ann, "E2"))
-    earlier = lines(ann)
+    earlier = history_lines(ann)
     for client in [wei, bo] {
       expect move_books(client, "A12", "A13") fails e and e.kind is :forbidden
     }
@@ -141,7 +142,7 @@ test "a move that's refused changes no book, and isn't in the history" {
       expect ann.send(call) fails e and e.message == "That subject has been deleted."
     }
 
-    expect shelf(ann) == first_shelf and lines(ann) == earlier
+    expect shelf(ann) == first_shelf and history_lines(ann) == earlier
   })
 }
 
@@ -178,13 +179,11 @@ test "a subject isn't deleted just as books are moved to it" {
 
 // ## Through the page
 
+// This finds the dialog's search in either language.
+const search = css(".move-books [role=combobox]")
+
 fn open_subject(client: TestClient, code: Str) -> BrowserTab {
   client.open_tab("/subjects?open={subject_coded(client, code)}")
-}
-
-fn choose(tab: BrowserTab, typed: Str) {
-  tab.type(css(".move-books [role=combobox]"), typed)
-  tab.press("enter")
 }
 
 // Opens the dialog for A12, and chooses A13.
@@ -192,7 +191,7 @@ fn about_to_move(chief: TestClient) -> BrowserTab {
   tab = open_subject(chief, "A12")
   tab.click("Move its books")
   expect tab.is_disabled("Move")
-  choose(tab, "A13")
+  pick(tab, search, "A13")
   expect tab.is_visible("2 books will move from Wuxia (A12) to Historical fiction (A13).")
   tab
 }
@@ -206,7 +205,7 @@ test "a chief is told how many books will move, and they move once if the reply 
     tab.click("Move")
     expect becomes_true(1m, () => tab.is_visible("The books were moved."))
     expect shelf(ann) == ["星海 A111 D1", "江湖 A13", "远行 F2", "茶话 B1 A13 E1"]
-    expect lines(ann).count(line => line == moved_two) == 1
+    expect history_lines(ann).count(line => line == moved_two) == 1
     expect tab.is_visible("No book has this subject.") and not tab.is_visible("Move its books")
   })
 }
@@ -232,7 +231,7 @@ test "if the chosen subject is deleted before the chief confirms, they can choos
     wait(each(0s, 15s))
     tab.click("Move")
     expect tab.is_visible("That subject has been deleted.") and shelf(ann) == first_shelf
-    choose(tab, "A14")
+    pick(tab, search, "A14")
     tab.click("Move")
     expect book_count(ann, "A14") == 2
   })
@@ -278,13 +277,13 @@ test "books don't move to an earlier pick while the search shows another subject
     earlier = ann.send(Server.history.newest(none))
     tab = ann.open_tab("/subjects?lang={language}&open={subject_coded(ann, "A12")}")
     tab.click(opening)
-    choose(tab, "A13")
-    tab.type(css(".move-books [role=combobox]"), "A14")
+    pick(tab, search, "A13")
+    tab.type(search, "A14")
     tab.click(moving)
     expect shelf(ann) == first_shelf + ["未来 A13"] and tab.is_visible(complaint)
     expect ann.send(Server.history.newest(none)) == earlier
 
-    choose(tab, "A14")
+    pick(tab, search, "A14")
     expect tab.is_visible(promise)
     tab.click(moving)
     expect shelf(ann) == ["星海 A111 D1", "江湖 A14", "远行 F2", "茶话 B1 A14 E1", "未来 A13"]
@@ -297,7 +296,7 @@ test "a move is all in Chinese too" {
     tab = ann.open_tab("/subjects?lang=zh&open={subject_coded(ann, "A12")}")
     expect tab.is_visible("有 2 本图书使用此主题。")
     tab.click("转移其图书")
-    choose(tab, "历史小说")
+    pick(tab, search, "历史小说")
     expect tab.is_visible("2 本图书将从“武侠小说 (A12)”转移到“历史小说 (A13)”。")
     tab.click("转移")
     expect tab.is_visible("图书已转移。") and tab.is_visible("没有图书使用此主题。")

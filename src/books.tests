@@ -3,12 +3,11 @@ import test_tabs { BrowserTab, css }
 import server/scenarios { becomes_true, wait }
 import ./helpers/houses { Press, chief_with_sample, new_press }
 import ./helpers/isbns { chahua, jianghu, xinghai, yuanxing }
+import ./helpers/pages { card, history_lines, pick, subject_search }
 import ./helpers/requests {
   add_book, delete_book, details_of, edit_book, editing, heading_of, race, saved_book,
   subject_coded,
 }
-import ./history { lines }
-import ./lookup { card, pick }
 import ./main { play }
 import ./pasting
 import ./subjects
@@ -73,7 +72,7 @@ test "a subject can't be deleted until no book has it" {
 
     delete_book(ann, chahua)
     edit_book(bo, jianghu, "江湖", "A13")
-    expect lines(ann)[..4] == [
+    expect history_lines(ann)[..4] == [
       "bo changed the subjects of 江湖 (9787000000025) to Historical fiction (A13)",
       "Before: Wuxia (A12)",
       "Chief cataloger deleted the book 茶话 (9787000000049)",
@@ -86,11 +85,11 @@ test "a subject can't be deleted until no book has it" {
 test "the history has a new order of subjects, and not a new title" {
   play(() => {
     bo = new_press().bo
-    earlier = lines(bo)
+    earlier = history_lines(bo)
     edit_book(bo, xinghai, "星河", "A111 D1 A111")
-    expect lines(bo) == earlier and saved_book(bo, xinghai).details.title == "星河"
+    expect history_lines(bo) == earlier and saved_book(bo, xinghai).details.title == "星河"
     edit_book(bo, xinghai, "星空", "D1 A111")
-    expect lines(bo)[0]
+    expect history_lines(bo)[0]
       == "bo changed the subjects of 星空 (9787000000018) to Astronomy (D1) · Hard science fiction (A111)"
   })
 }
@@ -142,7 +141,7 @@ test "a search finds part of an ISBN, however it's typed, or all of some words i
 
 // Escape closes the suggestions, which would cover the form's buttons.
 fn clear_search(tab: BrowserTab) {
-  tab.type("Find a subject", "")
+  tab.type(subject_search, "")
   tab.press("escape")
 }
 
@@ -159,12 +158,12 @@ test "a colleague adds a book, and finds it by its ISBN or its title" {
     tab.type("ISBN", "978-7-000-00004-9")
     tab.click("Save")
     expect tab.is_visible("Choose at least one subject.")
-    for typed in ["F11", "no such subject"] { pick(tab, typed) }
+    for typed in ["F11", "no such subject"] { pick(tab, subject_search, typed) }
     clear_search(tab)
     tab.click("Save")
     expect tab.address() == "/books/{chahua}" and tab.texts(css("h1")) == ["茶话"]
-    expect card(tab, "Cloud Books", ".status, strong, .fit") == "Not sent; Cooking; Borrowed"
-    expect card(tab, "Inkwell Reader", ".status") == "No category"
+    expect card(tab, "Cloud Books", ".status, strong, .fit") == ["Not sent", "Cooking", "Borrowed"]
+    expect card(tab, "Inkwell Reader", ".status") == ["No category"]
     expect not tab.is_visible("Delete book")
 
     tab.click("Books")
@@ -184,9 +183,9 @@ test "a book isn't added without a subject that's typed but not picked" {
     tab.click("Add book")
     tab.type("ISBN", xinghai)
     tab.type("Title", "星海")
-    pick(tab, "A12")
+    pick(tab, subject_search, "A12")
     for typed in ["D1", "zzz"] {
-      tab.type("Find a subject", typed)
+      tab.type(subject_search, typed)
       tab.click("Save")
       expect saved_book(ann, xinghai) fails e and e.kind is :not_found
       expect tab.is_visible("Pick one of the suggestions, or clear the search.")
@@ -205,7 +204,7 @@ test "a title that can't be seen is refused, in a form or a paste" {
     tab.click("Add book")
     tab.type("ISBN", xinghai)
     tab.type("Title", "\u{200b}")
-    pick(tab, "A12")
+    pick(tab, subject_search, "A12")
     tab.click("Save")
     expect saved_book(ann, xinghai) fails e and e.kind is :not_found
     expect tab.is_visible("Enter a one-line title of up to 200 characters.")
@@ -226,7 +225,7 @@ test "a lookup is saved as a book, without a subject that's deleted meanwhile" {
   play(() => {
     Press { ann, bo, .. } = new_press()
     tab = bo.open_tab("/")
-    for typed in ["F11", "B21", "E1"] { pick(tab, typed) }
+    for typed in ["F11", "B21", "E1"] { pick(tab, subject_search, typed) }
     tab.click("Save as a book")
     tab.type("ISBN", chahua)
     tab.type("Title", "茶话")
@@ -234,7 +233,7 @@ test "a lookup is saved as a book, without a subject that's deleted meanwhile" {
     expect saved_book(bo, chahua).details == details_of(bo, "茶话", "F11 B21 E1")
 
     tab.click("Edit book")
-    pick(tab, "E2")
+    pick(tab, subject_search, "E2")
     ann.send(Server.subjects.delete(Seen.of(heading_of(ann, subject_coded(ann, "E2")))))
     expect becomes_true(15s, () => tab.is_visible("Leave it out"))
     tab.click("Leave it out")
@@ -249,7 +248,7 @@ test "an editor shows someone else's change before it can be overwritten" {
     Press { wei, bo, .. } = new_press()
     tab = bo.open_tab("/books/{jianghu}")
     tab.click("Edit book")
-    pick(tab, "B1")
+    pick(tab, subject_search, "B1")
     edit_book(wei, jianghu, "武林", "A13")
     expect becomes_true(15s, () => {
       tab.is_visible("Someone has just changed this book's subjects to Historical fiction (A13).")

@@ -1,11 +1,11 @@
-import test_tabs { BrowserTab, css }
+import test_tabs { css }
 import server/backend { fake_user }
 import server/scenarios { TestClient }
 import ./helpers/accounts { signed_in }
 import ./helpers/houses { chief_with_sample, new_house }
+import ./helpers/pages { card, category_search, pick }
 import ./helpers/requests { add_category, add_store }
 import ./main { play }
-import ./mappings { choose }
 import ./model { Plan, all_subjects, store_ids }
 import ./pasting
 
@@ -74,10 +74,6 @@ test "a branch in which nothing is mapped is one gap, and not several headings" 
 
 // ## Through the page
 
-fn card(tab: BrowserTab, store: Str, parts: Str) -> List<Text> {
-  tab.texts(css("article[aria-label='{store}'] :is({parts})"))
-}
-
 test "the sample's gaps and figures are those worked out by hand" with scenarios, test_tabs {
   play(() => {
     tab = chief_with_sample().open_tab("/gaps")
@@ -112,7 +108,7 @@ test "a specialist closes a gap in their own store" with scenarios, test_tabs {
     expect tab.texts(css("article h2")) == ["JD", "Dangdang"]
     expect not tab.is_visible("Map Fiction in Dangdang")
     tab.click("Map Fiction in JD")
-    choose(tab, "Novels")
+    pick(tab, category_search, "Novels")
     tab.click("Save")
     expect card(tab, "JD", ".gap, .alert") == ["Every subject gets a category here."]
     expect card(tab, "Dangdang", ".gap .badge") == ["Whole branch of 2"]
@@ -185,7 +181,7 @@ test "every gap is reached a page at a time, in order, and is mapped from there"
 
     // Its page goes with the last gap, so the one before is shown.
     tab.click("Map Subject 20 in JD")
-    choose(tab, "Novels")
+    pick(tab, category_search, "Novels")
     tab.click("Save")
     expect card(tab, "JD", ".gap .code") == codes[10..20]
     expect card(tab, "JD", ".legend a, footer small, [aria-current]")

@@ -1,16 +1,16 @@
 import calls { Edit, Seen }
 import tasks
 import test_tabs { css }
-import server/scenarios { TestClient, becomes_true, kill, start, wait }
+import server/scenarios { becomes_true, kill, start, wait }
 import ./helpers/accounts { accept, give_role, id_of, invited, rename, send_invitation, signed_in }
 import ./helpers/houses { House, chief_with_sample, new_house }
 import ./helpers/isbns { jianghu }
+import ./helpers/pages { category_search, history_lines, pick }
 import ./helpers/requests {
   add_book, add_category, add_store, add_subject, assign, deleting_store, edit_book, editing,
   heading_of, map_to, moving, relabel, retire,
 }
 import ./main { play }
-import ./mappings { choose }
 import ./people
 import ./stores { Settings }
 import ./subjects
@@ -20,14 +20,10 @@ with scenarios, test_tabs
 // A new house starts with this entry.
 const gave_jd = "Chief cataloger gave the store JD (JD) to wei"
 
-pub fn lines(client: TestClient) -> List<Text> {
-  client.open_tab("/history").texts(css(".history .named > *"))
-}
-
 test "the history says who did what, and leaves out a save that changed nothing" {
   play(() => {
     House { chief, wei, jd, fiction, wuxia, novels, legends, .. } = new_house()
-    expect lines(wei) == [gave_jd]
+    expect history_lines(wei) == [gave_jd]
     for _ in 0..2 { map_to(wei, jd, wuxia, [legends, novels]) }
     map_to(chief, jd, wuxia, [])
     for is_retired in [true, true, false] { retire(wei, jd, novels, is_retired) }
@@ -38,7 +34,7 @@ test "the history says who did what, and leaves out a save that changed nothing"
     _ = chief.send(Server.stores.update(jd, Edit.of(seen, Settings { ..seen, cap: 5 })))
     chief.send(deleting_store(chief, jd))
 
-    expect lines(wei) == [
+    expect history_lines(wei) == [
       "Chief cataloger deleted the store JD (JD)",
       "Chief cataloger changed the cap in JD (JD) from 2 to 5",
       "Chief cataloger deleted the subject Wuxia (F1)",
@@ -62,7 +58,7 @@ test "the history says who turned a mapped category into another" {
       relabel(wei, jd, novels, Label { code: "9", name: "Cookery" })
     }
 
-    shown = lines(wei)
+    shown = history_lines(wei)
     expect shown.size == 3 and shown[0] == "wei changed Novels (1) to Cookery (9) in JD (JD)"
   })
 }
@@ -78,7 +74,7 @@ test "a change between two categories with one name can be seen" {
       15s,
       () => tab.is_visible("Someone has just changed this mapping to 其他 (29)."),
     )
-    expect lines(wei)[..2]
+    expect history_lines(wei)[..2]
       == ["Chief cataloger mapped Wuxia (F1) to 其他 (29) in JD (JD)", "Before: 其他 (19)"]
   })
 }
@@ -88,12 +84,12 @@ test "a mapping is saved and recorded once, whatever the network does" {
     wei = new_house().wei
     tab = wei.open_tab("/gaps")
     tab.click("Map Fiction in JD")
-    choose(tab, "Novels")
+    pick(tab, category_search, "Novels")
     tab.set_network(each(:lost_request(1), :lost_reply(1), :repeat(5s)))
     tab.click("Save")
     wait(45s)
     expect not tab.is_visible("Edit mapping")
-    expect lines(wei) == ["wei mapped Fiction (F) to Novels (1) in JD (JD)", gave_jd]
+    expect history_lines(wei) == ["wei mapped Fiction (F) to Novels (1) in JD (JD)", gave_jd]
   })
 }
 
@@ -113,12 +109,12 @@ test "the history says who gave an invitee a store, and whose demotion of a chie
     (ann, (bo, bo_id)) = (signed_in("chief"), invited("bo", :chief))
     code = send_invitation(bo, "wei", :specialist)
     store = add_store(bo, "T", specialist_ids: [id_of(bo, "wei")])
-    expect lines(ann) == ["bo gave the store T (T) to wei"]
+    expect history_lines(ann) == ["bo gave the store T (T) to wei"]
 
     give_role(ann, bo_id, :colleague)
     expect accept(code) fails e and e.code == "bad-link"
     expect ann.send(Server.stores.one(store)).specialists.is_empty()
-    expect lines(ann)
+    expect history_lines(ann)
       == ["Chief cataloger took the store T (T) from wei", "bo gave the store T (T) to wei"]
     expect not ann.post_call(Server.history.newest(none)).contains("@")
   })
@@ -144,7 +140,7 @@ test "each way of losing a store is recorded once for each store, with the name 
       :chief_disabled => ann.send(Server.people.set_disabled(bo_id, true))
     }
 
-    expect lines(ann) == [
+    expect history_lines(ann) == [
       "Chief cataloger took the store U (U) from 王伟",
       "Chief cataloger took the store T (T) from 王伟",
       "bo gave the store U (U) to 王伟",
@@ -164,10 +160,10 @@ test "a deleted subject's one entry lists the mappings that went with it" {
     map_to(ann, u, x, [add_category(ann, u, "7", "小说")])
     map_to(ann, v, fiction, [add_category(ann, v, "8", "文学")])
     retire(ann, t, scifi)
-    earlier = lines(ann)
+    earlier = history_lines(ann)
 
     ann.send(Server.subjects.delete(Seen.of(heading_of(ann, x))))
-    shown = lines(ann)
+    shown = history_lines(ann)
     expect shown[..3] == [
       "Chief cataloger deleted the subject Xianxia (X)",
       "Its mapping in T (T): 武侠 (1020) · 科幻 (1010)",
@@ -212,7 +208,7 @@ test "an entry keeps its author's name, and a renaming has an entry of its own" 
       start([])
     }
 
-    expect lines(ann) == [
+    expect history_lines(ann) == [
       "Lin changed the subjects of 江湖 (9787000000025) to Mystery (A14)",
       "Before: Historical fiction (A13)",
       "Chief cataloger renamed wei to Lin",
@@ -232,7 +228,7 @@ test "a chief who renames themselves does so under their old name" {
     _ = send_invitation(ann, "xu", :specialist)
     rename(ann, id_of(ann, "xu"), "徐")
     ann.send(Server.people.withdraw(id_of(ann, "xu")))
-    expect lines(ann) == [
+    expect history_lines(ann) == [
       "Ann renamed xu to 徐",
       "Chief cataloger renamed Chief cataloger to Ann",
       "Chief cataloger loaded the sample",

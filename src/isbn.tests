@@ -1,5 +1,5 @@
 // Returns the ISBN that has this serial number.
-pub fn isbn_for(serial: Int) -> Text {
+fn isbn_for(serial: Int) -> Text {
   start = "9787{serial.zero_pad(8)}"
   List.filled_by(10, last => "{start}{last}").first_where(it => is_valid(it)) else panic("one fits")
 }

@@ -1,8 +1,9 @@
-import test_tabs { BrowserTab, css }
+import test_tabs { css }
 import server/backend { fake_user }
 import server/scenarios { anonymous, becomes_true, wait }
 import ./helpers/accounts { invited, signed_in }
 import ./helpers/houses { chief_with_sample, new_house }
+import ./helpers/pages { card, pick, subject_search }
 import ./helpers/requests { map_to, retire, subject_coded }
 import ./main { play }
 import ./model { Plan, each_once, store_ids }
@@ -59,33 +60,23 @@ test "a lookup drops repeated and deleted subjects, and refuses too many or a vi
 
 // ## Through the page
 
-pub fn pick(tab: BrowserTab, typed: Str) {
-  tab.type("Find a subject", typed)
-  tab.press("enter")
-}
-
-// Returns the texts of some parts of one store's card.
-pub fn card(tab: BrowserTab, store: Str, parts: Str = "strong, .fit") -> Text {
-  tab.texts(css(".answer[aria-label='{store}'] :is({parts})")).join("; ")
-}
-
 test "a colleague picks three subjects, and sees what each store takes and why"
     with scenarios, test_tabs {
   play(() => {
     signed_in("chief").open_tab("/").click("Load a sample")
     tab = invited("lan").0.open_tab("/")
-    for typed in ["赛博", "wuxia", "E31"] { pick(tab, typed) }
+    for typed in ["赛博", "wuxia", "E31"] { pick(tab, subject_search, typed) }
 
     expect card(tab, "Cloud Books")
-      == "Science fiction; Borrowed; Novels; Borrowed; Martial arts; Exact"
+      == ["Science fiction", "Borrowed", "Novels", "Borrowed", "Martial arts", "Exact"]
     expect card(tab, "Cloud Books", "dt, dd")
-      == "Over the cap; Arts (5000); Retired; Web novels (1140)"
+      == ["Over the cap", "Arts (5000)", "Retired", "Web novels (1140)"]
     expect card(tab, "Green Bamboo", ".trail")
-      == "For Cyberpunk, from Science fiction; For Wuxia, from Fiction"
+      == ["For Cyberpunk, from Science fiction", "For Wuxia, from Fiction"]
     expect card(tab, "Inkwell Reader", "strong, dt, dd")
-      == "Sci-fi; Over the cap; Wuxia and xianxia (WUXIA); Unmapped; Kunqu"
+      == ["Sci-fi", "Over the cap", "Wuxia and xianxia (WUXIA)", "Unmapped", "Kunqu"]
     expect card(tab, "The Cape Bookshop", ".places, strong")
-      == "3 of 5 allowed; Genre fiction; Chinese-language writing; Art and design"
+      == ["3 of 5 allowed", "Genre fiction", "Chinese-language writing", "Art and design"]
 
     tab.click("Copy the categories for Green Bamboo")
     expect tab.copied() == "01.03.41\t科幻与奇幻\n01.03\t小说"
@@ -100,16 +91,16 @@ test "the answer follows the order of the subjects, which is kept in the link"
   play(() => {
     tab = chief_with_sample().open_tab("/?subjects=gone")
     expect tab.has_text(css(".alert"), "has been deleted")
-    for typed in ["A11", "A12"] { pick(tab, typed) }
-    expect card(tab, "Inkwell Reader") == "Sci-fi; Exact" and tab.count(css(".alert")) == 0
+    for typed in ["A11", "A12"] { pick(tab, subject_search, typed) }
+    expect card(tab, "Inkwell Reader") == ["Sci-fi", "Exact"] and tab.count(css(".alert")) == 0
 
     tab.focus("Move Wuxia")
     for key in ["space", "up", "space"] { tab.press(key) }
     wait(1s)
     tab.reload()
-    expect card(tab, "Inkwell Reader") == "Wuxia and xianxia; Exact"
+    expect card(tab, "Inkwell Reader") == ["Wuxia and xianxia", "Exact"]
     tab.click("Remove Wuxia")
-    expect card(tab, "Inkwell Reader") == "Sci-fi; Exact"
+    expect card(tab, "Inkwell Reader") == ["Sci-fi", "Exact"]
     tab.click("Clear")
     expect tab.count(css(".answer")) == 0
   })
@@ -121,12 +112,12 @@ test "an open lookup follows a category that's retired and restored" with scenar
     map_to(house.wei, house.jd, house.fiction, [house.novels])
     map_to(house.wei, house.jd, house.wuxia, [house.legends])
     tab = house.chief.open_tab("/?subjects={house.wuxia}")
-    expect card(tab, "JD") == "Legends; Exact"
-    expect card(tab, "Dangdang", ".alert") == "This book has no category here."
+    expect card(tab, "JD") == ["Legends", "Exact"]
+    expect card(tab, "Dangdang", ".alert") == ["This book has no category here."]
     retire(house.wei, house.jd, house.legends)
-    expect becomes_true(15s, () => card(tab, "JD") == "Novels; Borrowed")
+    expect becomes_true(15s, () => card(tab, "JD") == ["Novels", "Borrowed"])
     retire(house.wei, house.jd, house.legends, is_retired: false)
-    expect becomes_true(15s, () => card(tab, "JD") == "Legends; Exact")
+    expect becomes_true(15s, () => card(tab, "JD") == ["Legends", "Exact"])
   })
 }
 
@@ -134,24 +125,24 @@ test "an answer that's out of date can't be used until the new one comes"
     with scenarios, test_tabs {
   play(() => {
     tab = chief_with_sample().open_tab("/")
-    for typed in ["A11", "A12"] { pick(tab, typed) }
+    for typed in ["A11", "A12"] { pick(tab, subject_search, typed) }
     tab.set_network(:offline)
     tab.click("Remove Science fiction")
     expect tab.count(css(".answers:not([inert])")) == 0
     tab.set_network(:ok)
     expect becomes_true(1m, () => tab.count(css(".answers:not([inert])")) == 1)
-    expect card(tab, "Inkwell Reader") == "Wuxia and xianxia; Exact"
+    expect card(tab, "Inkwell Reader") == ["Wuxia and xianxia", "Exact"]
   })
 }
 
 test "the page changes to Chinese and back, and keeps the book" with scenarios, test_tabs {
   play(() => {
     tab = chief_with_sample().open_tab("/")
-    pick(tab, "A112")
+    pick(tab, subject_search, "A112")
     tab.click("中文")
     expect card(tab, "墨池阅读", "strong, .trail, .fit")
-      == "科幻空间; 对应“赛博朋克”，借自“科幻小说”; 借用"
+      == ["科幻空间", "对应“赛博朋克”，借自“科幻小说”", "借用"]
     tab.click("English")
-    expect card(tab, "Inkwell Reader") == "Sci-fi; Borrowed"
+    expect card(tab, "Inkwell Reader") == ["Sci-fi", "Borrowed"]
   })
 }

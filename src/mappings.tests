@@ -4,6 +4,7 @@ import server/scenarios { anonymous, becomes_true, kill, start, wait }
 import ./categories
 import ./helpers/accounts { invited, signed_in }
 import ./helpers/houses { House, chief_with_sample, new_house }
+import ./helpers/pages { category_search, pick }
 import ./helpers/requests {
   add_category, add_store, add_subject, assign, category_coded, deleting_store, heading_of, map_to,
   own_ids, relabel, retire, seen_category, store_coded, subject_coded,
@@ -169,11 +170,6 @@ test "a mapping is saved though the server crashes or its disk fails, and outlas
 
 // ## Through the page
 
-pub fn choose(tab: BrowserTab, typed: Str) {
-  tab.type("Find a category", typed)
-  tab.press("enter")
-}
-
 fn open_wuxia(house: House) -> BrowserTab {
   tab = house.wei.open_tab("/subjects?open={house.wuxia}")
   tab.click("Map Wuxia in JD")
@@ -187,7 +183,7 @@ test "a specialist maps a subject in their own store, and then lets it borrow ag
     map_to(house.wei, house.jd, house.fiction, [house.novels])
     tab = open_wuxia(house)
     expect tab.is_visible("With no category of its own, it borrows Novels (1).")
-    for typed in ["nov", "no such category", "leg"] { choose(tab, typed) }
+    for typed in ["nov", "no such category", "leg"] { pick(tab, category_search, typed) }
     tab.focus("Move Legends")
     for key in ["space", "up", "space"] { tab.press(key) }
     tab.click("Save")
@@ -210,11 +206,11 @@ test "a mapping isn't saved without a category that's typed but not picked" with
       tab.click(button)
     }
 
-    tab.type("Find a category", "5100")
+    tab.type(category_search, "5100")
     tab.click("Save")
     expect own_ids(ann, cb, b1) == [category_coded(ann, cb, "2100")]
     expect tab.is_visible("Pick one of the suggestions, or clear the search.")
-    choose(tab, "5100")
+    pick(tab, category_search, "5100")
     tab.click("Save")
     expect own_ids(ann, cb, b1) == [category_coded(ann, cb, "5100")]
   })
@@ -224,7 +220,7 @@ test "a save doesn't replace someone else's until the specialist has been shown 
   play(() => {
     house = new_house()
     tab = open_wuxia(house)
-    choose(tab, "Legends")
+    pick(tab, category_search, "Legends")
     map_to(house.chief, house.jd, house.wuxia, [house.novels])
     tab.click("Save")
     expect becomes_true(
@@ -242,7 +238,7 @@ test "a specialist is told if the category was retired, or the store taken away,
   play(() => {
     house = new_house()
     tab = open_wuxia(house)
-    choose(tab, "Legends")
+    pick(tab, category_search, "Legends")
     retire(house.chief, house.jd, house.legends)
     tab.click("Save")
     expect tab.is_visible("“Legends” has been retired. Choose another category.")
@@ -256,7 +252,7 @@ test "what a specialist has chosen outlasts an outage" with test_tabs {
   play(() => {
     house = new_house()
     tab = open_wuxia(house)
-    choose(tab, "Legends")
+    pick(tab, category_search, "Legends")
     tab.set_network(:offline)
     tab.click("Save")
     wait(2m)
@@ -283,7 +279,7 @@ test "a retired category isn't offered" with test_tabs {
     house = new_house()
     retire(house.wei, house.jd, house.novels)
     tab = open_wuxia(house)
-    tab.type("Find a category", "e")
+    tab.type(category_search, "e")
     expect tab.texts(css("[role=option] strong")) == ["Legends"]
   })
 }
@@ -315,7 +311,7 @@ test "a specialist who chooses one category too many is told the limit" with tes
     map_to(wei, jd, wuxia, List.filled_by(50, at => add_category(wei, jd, "C{at}", "分类")))
     tab = wei.open_tab("/subjects?open={wuxia}")
     tab.click("Map Wuxia in JD")
-    choose(tab, "Legends")
+    pick(tab, category_search, "Legends")
     tab.click("Save")
     expect tab.is_visible("A mapping can have at most 50 categories, counting retired ones.")
   })

@@ -5,6 +5,7 @@ import server/scenarios { TestClient, wait }
 import ./books
 import ./helpers/houses { new_press }
 import ./helpers/isbns { chahua, jianghu }
+import ./helpers/pages { pick }
 import ./helpers/requests { edit_book, subject_coded }
 import ./history
 import ./main { play }
@@ -39,8 +40,7 @@ fn ready_to_save(chief: TestClient, dialog: Dialog) -> BrowserTab {
     tab.type("Title", "茶话")
   }
 
-  tab.type(search, dialog.first)
-  tab.press("enter")
+  pick(tab, search, dialog.first)
   tab
 }
 

@@ -1,9 +1,9 @@
 import test_tabs { BrowserTab, css, wait }
 import server/scenarios
 import ./helpers/houses { chief_with_sample, new_house }
+import ./helpers/pages { category_search, pick }
 import ./helpers/requests { store_coded }
 import ./main { play }
-import ./mappings { choose }
 import ./pasting
 
 with scenarios, test_tabs
@@ -18,7 +18,7 @@ test "mapping a broad subject fills in the row beneath it" {
     tab = house.wei.open_tab("/stores/{house.jd}")
     expect rows(tab) == "Fiction; Unmapped; Wuxia; Unmapped"
     tab.click("Map Fiction in JD")
-    choose(tab, "Novels")
+    pick(tab, category_search, "Novels")
     tab.click("Save")
     expect rows(tab) == "Fiction; Exact; Novels; Wuxia; Borrowed; Novels; from Fiction"
 

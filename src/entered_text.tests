@@ -56,6 +56,8 @@ fn saved_labels(house: House) -> List<Label> {
     + house.chief.send(Server.categories.list(house.jd)).map(it => it.label)
 }
 
+// ## Codes
+
 test "a code is trimmed, measured, compared and saved as if it had no invisible character"
     with scenarios {
   set_time_limit(2m)

@@ -1,8 +1,10 @@
+import calls { Edit }
 import test_tabs { BrowserTab, css }
 import extra/data_table { Query }
 import server/scenarios { TestClient, anonymous, becomes_true, kill, start, wait }
+import ../share/labels { Label }
 import ./books
-import ./helpers/houses { Press, new_press }
+import ./helpers/houses { Press, chief_with_sample, new_press }
 import ./helpers/isbns { chahua, jianghu, weilai }
 import ./helpers/pages { history_lines, pick }
 import ./helpers/requests {
@@ -333,5 +335,28 @@ test "the history keeps each moved book as it was, whatever is deleted later" {
     tab.type("Search", "00004-9")
     wait(2s)
     expect tab.texts(css(".book-title")) == ["茶话"]
+  })
+}
+
+test "a move's entry keeps its subjects' labels, though the book shows a new one" {
+  play(() => {
+    ann = chief_with_sample()
+    add_book(ann, jianghu, "江湖", "A12")
+    move_books(ann, "A12", "A13")
+    id = subject_coded(ann, "A13")
+    label = Label { code: "Z9", name: "别的", english: "Other" }
+    wanted = subjects.Details { label, parent_id: subject_coded(ann, "B") }
+    _ = ann.send(Server.subjects.update(id, Edit.of(heading_of(ann, id).details, wanted)))
+
+    tab = ann.open_tab("/books")
+    expect tab.texts(css("tbody td")) == ["江湖", jianghu, "Other (Z9)"]
+    expect history_lines(ann)[..2] == [
+      "Chief cataloger moved Other (Z9) beneath History (B)",
+      "Chief cataloger moved 1 book from Wuxia (A12) to Historical fiction (A13)",
+    ]
+    tab.click("History")
+    tab.click("Show the books")
+    expect tab.texts(css("tbody td"))
+      == ["江湖", jianghu, "Wuxia (A12)", "Historical fiction (A13)"]
   })
 }

@@ -7,9 +7,11 @@ import ./books
 import ./categories
 import ./helpers/accounts { id_of, rename }
 import ./helpers/breaking { broken_rule }
-import ./helpers/houses { House, Press, new_house, new_press }
+import ./helpers/houses { House, Press, chief_with_sample, new_house, new_press }
 import ./helpers/isbns { chahua, jianghu }
-import ./helpers/requests { add_book, edit_book, heading_of, relabel }
+import ./helpers/requests {
+  add_book, add_subject, edit_book, heading_of, relabel, store_coded, subject_coded,
+}
 import ./helpers/rows { chief_tx, label, store_row, subject_row }
 import ./main { play }
 import ./pasting
@@ -137,6 +139,47 @@ test "a title or a person's name is refused if none of it can be seen" with scen
       expect ann.send(Server.people.invite(blank, "xu@example.com", :colleague)) fails e
         and e.field == "name"
     }
+  })
+}
+
+// ## A code and a name together
+
+test "a label's code is refused before its name, each at its own field" with scenarios {
+  play(() => {
+    ann = chief_with_sample()
+    cb = store_coded(ann, "CB")
+    (route, prefix, taken_code, taken) = each(
+      (Route.add_subject, "label.", "a12", "Another subject has that code."),
+      (Route.add_store, "label.", "cb", "Another store has that code."),
+      (Route.add_category, "", "1100", "Another of this store's categories has that code."),
+    )
+
+    for (code, field, message) in [
+      (taken_code, "code", taken),
+      ("\u{2060}", "code", "Enter a code of up to 40 characters."),
+      ("Z", "name", "Enter a name of up to 200 characters."),
+    ] {
+      label = Label { code, name: "\u{200b}" }
+      expect ann.send(match route {
+        :add_subject => Server.subjects.add(Details { label })
+        :add_store => Server.stores.add(Settings { label })
+        else => Server.categories.add(cb, label)
+      }) fails e
+        and e.message == message
+        and e.field == "{prefix}{field}"
+    }
+  })
+}
+
+test "U+034F stays in a code, though a name of nothing else is blank" with scenarios {
+  play(() => {
+    ann = chief_with_sample()
+    expect add_subject(ann, "A1\u{200b}2", "甲") fails e
+      and e.message == "Another subject has that code."
+    twin = add_subject(ann, "A1\u{34f}2", "甲")
+    expect twin == subject_coded(ann, "A1\u{34f}2") and twin != subject_coded(ann, "A12")
+    expect add_subject(ann, "Y", "\u{34f}") fails e
+      and e.message == "Enter a name of up to 200 characters."
   })
 }
 

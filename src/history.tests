@@ -8,7 +8,7 @@ import ./helpers/isbns { jianghu }
 import ./helpers/pages { category_search, history_lines, pick }
 import ./helpers/requests {
   add_book, add_category, add_store, add_subject, assign, deleting_store, edit_book, editing,
-  heading_of, map_to, moving, relabel, retire,
+  heading_of, map_to, moving, relabel, retire, store_coded,
 }
 import ./main { play }
 import ./people
@@ -252,5 +252,30 @@ test "an entry has the name from just before or just after a renaming that comes
     _ = simulate(only: [], () => tasks.map_index(2, i => both[i].send()))
     authors = ann.send(Server.history.newest(none)).entries[..2].map(it => it.author)
     expect authors == ["Lin", "Chief cataloger"] or authors == ["Chief cataloger", "wei"]
+  })
+}
+
+test "a second invitation renames someone with no entry, and an edit's entries have the old name" {
+  play(() => {
+    ann = chief_with_sample()
+    cb = store_coded(ann, "CB")
+    ann.send(Server.people.invite("Wei", "wei@example.com", :specialist))
+    id = id_of(ann, "wei")
+    assign(ann, cb, [id])
+    ann.send(Server.people.invite("Lin", "wei@example.com", :specialist))
+    earlier: List<Text> = [
+      "Chief cataloger gave the store Cloud Books (CB) to Wei",
+      "Chief cataloger loaded the sample",
+    ]
+    expect ann.send(Server.stores.one(cb)).specialists == ["Lin"] and history_lines(ann) == earlier
+
+    seen = people.Details { name: "Lin", role: :specialist }
+    wanted = people.Details { name: "Xu", role: :colleague }
+    _ = ann.send(Server.people.update(id, Edit.of(seen, wanted)))
+    expect history_lines(ann)[..2] == [
+      "Chief cataloger renamed Lin to Xu",
+      "Chief cataloger took the store Cloud Books (CB) from Lin",
+    ]
+    expect history_lines(ann)[2..] == earlier
   })
 }

@@ -5,7 +5,7 @@ import ./batches
 import ./books
 import ./helpers/accounts { signed_in }
 import ./helpers/houses { chief_with_sample, new_house, new_press }
-import ./helpers/isbns { chahua, xinghai }
+import ./helpers/isbns { chahua, jianghu, xinghai }
 import ./helpers/requests {
   add_store, details_of, heading_of, make_batch, saved_book, store_coded, subject_coded,
 }
@@ -409,4 +409,70 @@ test "a code is read as a spreadsheet would show it" (code: Scraps, name: Scraps
   shown = copy clipboard_text.read(row)[0]
   expect lines.map(it => (Text(it.label.code), it.parent_code))
     == [(labels.clean_code(shown[0]), labels.clean_code(cell(shown, 3)))]
+}
+
+// ## Which refusal comes first
+
+test "a blank name is told after a later row's fault, and a blank title before" with scenarios {
+  play(() => {
+    ann = chief_with_sample()
+    cb = store_coded(ann, "CB")
+    (saved, rows) = (ann.send(Server.categories.list(cb)), "9001\t\u{200b}\n9002\t诗")
+    expect ann.send(Server.pasting.add_categories(cb, "{rows}\n9002\t词")) fails e
+      and e.message == "Row 3 repeats the code of a row above it."
+    expect ann.send(Server.pasting.add_categories(cb, rows)) fails e
+      and e.message == "Row 1 needs a code of up to 40 characters, a tab, and a name of up to 200."
+    expect ann.send(Server.categories.list(cb)) == saved
+
+    twice = "\n{jianghu}\t江湖\tA12".repeat(2)
+    expect ann.send(Server.pasting.add_books("{xinghai}\t\u{200b}\tA12{twice}")) fails e
+      and e.message == "Row 1 needs a title of up to 200 characters."
+    expect saved_book(ann, each(xinghai, jianghu)) fails e and e.kind is :not_found
+  })
+}
+
+test "a row's own fault is told before a later row's line break" {
+  var db = State {}, tx = chief_tx()
+  rows = "A\nB\t\"科幻\n小说\""
+  expect insert_subjects(edit db, edit tx, rows) fails e and e.message.starts_with("Row 1 needs")
+  expect add_books(edit db, edit tx, rows) fails calls.CallError(e)
+    and e.message.starts_with("Row 1 needs")
+}
+
+// ## Quotation marks and spare columns
+
+test "a cell loses its quotation marks, unless the paste has a stray one" with scenarios {
+  play(() => {
+    ann = chief_with_sample()
+    cb = store_coded(ann, "CB")
+    for rows in ["9001\t\"诗歌\"\t\"Poems\"", "9004\t\"散文\"\n9005\t唱片\t12\" records"] {
+      _ = ann.send(Server.pasting.add_categories(cb, rows))
+    }
+
+    expect ann.send(Server.categories.list(cb)).map(it => it.label)[16..] == [
+      Label { code: "9001", name: "诗歌", english: "Poems" },
+      Label { code: "9004", name: "\"散文\"" },
+      Label { code: "9005", name: "唱片", english: "12\" records" },
+    ]
+  })
+}
+
+test "a spare column is ignored, unless it has a line break" with scenarios {
+  play(() => {
+    ann = chief_with_sample()
+    (cb, row) = (store_coded(ann, "CB"), "9009\t哲学\tPhilosophy")
+    expect ann.send(Server.pasting.add_categories(cb, "{row}\t\"two\nlines\"")) fails e
+      and e.message.starts_with("Row 1 has a cell with a line break")
+    expect ann.send(Server.pasting.add_categories(cb, "{row}\ta note")).added == 1
+    expect ann.send(Server.categories.list(cb)).last()?.label
+      == Label { code: "9009", name: "哲学", english: "Philosophy" }
+  })
+}
+
+test "a pasted title keeps what looks like an escape" with scenarios {
+  play(() => {
+    ann = chief_with_sample()
+    _ = ann.send(Server.pasting.add_books("{xinghai}\t50%27 & 5%25\tA12"))
+    expect saved_book(ann, xinghai).details.title == "50%27 & 5%25"
+  })
 }

@@ -2,6 +2,7 @@
 import calls { Seen }
 import server/backend { Staff, Tx }
 import ./crosswalk { keeps_order }
+import ./entry_details
 import ./history { Moved }
 import ./recorded
 import ./state { Book, State }
@@ -94,11 +95,11 @@ export mutation move(
   seen.check_unchanged(books.size)
 
   changes = books.map(((isbn, was)) => {
-    recorded.book_change(db, isbn, was, moved(was, from_id, to_id))
+    entry_details.book_change(db, isbn, was, moved(was, from_id, to_id))
   })
 
   spec listed_books = changes
-  listed = Moved { subjects: recorded.subjects_in(db, changes), books: changes }
+  listed = Moved { subjects: entry_details.subjects_in(db, changes), books: changes }
   history.record(edit db, edit tx, :moved_books(from.label, to.label, books.size), moved: listed)
   put_moved(edit db, books, from_id, to_id)
 

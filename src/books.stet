@@ -11,6 +11,7 @@ import ./history
 import ./isbn { cleaned, has_right_form, is_valid }
 import ./recorded
 import ./state { State }
+import ./tree
 
 // The most important subject comes first.
 pub data Details { title: Title, subject_ids: List<Text> = [] }
@@ -37,7 +38,7 @@ export query page(_user: User, db: State, query: Query) -> ServerPage<Row> {
   rows = shown.rows.map(((isbn, it)) => Row {
     isbn,
     title: it.title,
-    subjects: recorded.subject_labels(db, it.subject_ids),
+    subjects: tree.subject_labels(db, it.subject_ids),
   })
 
   ServerPage { rows, total: shown.total, query: shown.query }
@@ -104,8 +105,8 @@ export mutation update(edit db: State, edit tx: Tx, isbn: Text, change: Edit<Det
   was = book(db, isbn)
   now = checked(db, isbn, was.id, change.over(was.details))
   if now.subject_ids != was.details.subject_ids {
-    before = recorded.subject_labels(db, was.details.subject_ids)
-    after = recorded.subject_labels(db, now.subject_ids)
+    before = tree.subject_labels(db, was.details.subject_ids)
+    after = tree.subject_labels(db, now.subject_ids)
     history.record(edit db, edit tx, :changed_book(isbn, now.title, before, after))
   }
 
@@ -123,7 +124,7 @@ export mutation delete(_chief: Staff, edit db: State, edit tx: Tx, seen: Seen<Bo
   isbn = seen.value.isbn
   saved = db.books.get(isbn) else return
   seen.check_unchanged(book(db, isbn))
-  subjects = recorded.subject_labels(db, saved.subject_ids)
+  subjects = tree.subject_labels(db, saved.subject_ids)
   history.record(edit db, edit tx, :deleted_book(isbn, saved.title, subjects))
   for store_id in db.stores.all().keys() { db.sendings.remove((store_id, isbn)) }
   db.books.remove(isbn)

@@ -6,6 +6,7 @@ import ./access
 import ./brief
 import ./categories { Category, category }
 import ./crosswalk { keeps_order }
+import ./entry_details
 import ./history
 import ./limits
 import ./recorded
@@ -111,11 +112,12 @@ export mutation set(
   }
 
   (before, after) = (labels_of(db, store_id, saved_ids), labels_of(db, store_id, new_ids))
-  prove before == recorded.mapped_labels(old db, (store_id, subject_id))
-  prove after == recorded.mapped_labels(db, (store_id, subject_id))
+  prove before == entry_details.mapped_labels(old db, (store_id, subject_id))
+  prove after == entry_details.mapped_labels(db, (store_id, subject_id))
   history.record(edit db, edit tx, :mapped(store.label, subject.label, before, after))
 }
 
+// The history's rule checks this against `entry_details.mapped_labels`, so keep the two apart.
 fn labels_of(db: State, store_id: Str, ids: [Text]) -> List<Label> {
   claim succeeds == every id in ids { db.categories.row((store_id, id)) is not none }
   claim if succeeds {

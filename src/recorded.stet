@@ -3,9 +3,10 @@
 import server/saved_state
 import ../share/labels { Label }
 import ./account { name_of }
-import ./brief
-import ./history { BookChange, Event, LostMapping }
-import ./state { Book, HistoryEntry, InStore, State }
+import ./entry_details { book_change, deletion_event, mapped_labels, subjects_in }
+import ./history { BookChange, Event }
+import ./state { HistoryEntry, InStore, State }
+import ./tree { subject_labels }
 
 // A mapping has an entry of its own, unless it goes with its store or its subject, or comes with
 // the sample.
@@ -32,16 +33,6 @@ fn is_deleted(before: State, after: State, key: InStore) -> Bool {
 pub fn mapping_event(before: State, after: State, key: InStore) -> Event? {
   (store, subject) = (try after.stores.get(key.0), try after.subjects.get(key.1))
   Event.mapped(store.label, subject.label, mapped_labels(before, key), mapped_labels(after, key))
-}
-
-pub fn mapped_labels(db: State, key: InStore) -> List<Label> {
-  spec ids = brief.mapping(db, key.0, key.1)
-  claim if every id in ids { db.categories.row((key.0, id)) is not none } {
-    result.size == ids.size
-      and every i in 0..ids.size { db.categories.row((key.0, ids[i]))?.label == result[i] }
-  }
-
-  db.mapped_ids(key.0, key.1).filter_map(id => db.categories.get((key.0, id))?.label)
 }
 
 pub fn retirements(before: State, after: State) -> Bool {
@@ -123,36 +114,6 @@ pub fn moves(before: State, after: State) -> Bool {
   })
 }
 
-pub fn deletion_event(before: State, subject_id: Str, subject: Label) -> Event {
-  lost = lost_mappings(before, subject_id)
-  if lost.is_empty() { :deleted_subject(subject) } else { :deleted_mapped_subject(subject, lost) }
-}
-
-spec fn describes(db: State, lost: LostMapping, key: InStore) -> Bool {
-  db.mappings.row(key) is not none
-    and db.stores.row(key.0)?.label == lost.store
-    and mapped_labels(db, key) == lost.categories
-}
-
-fn lost_mappings(db: State, subject_id: Text) -> List<LostMapping> {
-  // Every store that maps the subject is listed with those categories, and no other store is.
-  claim every store_id: Text {
-    if db.stores.row(store_id) is not none and db.mappings.row((store_id, subject_id)) is not none {
-      any lost in result { describes(db, lost, (store_id, subject_id)) }
-    }
-  }
-
-  claim every lost in result {
-    any store_id: Text { describes(db, lost, (store_id, subject_id)) }
-  }
-
-  mapped = db.stores_by_code().filter(((id, _)) => db.mappings.has((id, subject_id)))
-  mapped.map(((id, store)) => LostMapping {
-    store: store.label,
-    categories: mapped_labels(db, (id, subject_id)),
-  })
-}
-
 // A new book needs no entry, and nor does a new title.
 pub fn books(before: State, after: State) -> Bool {
   after.books.all_changes(before.books, (isbn, old_row, new_row) => {
@@ -218,36 +179,6 @@ fn lists_each_change(before: State, after: State, changes: [BookChange]) -> Bool
     (some(was), some(now)) = (old_row, new_row) else return false
     now.id == was.id and by_isbn.get(isbn) == book_change(before, isbn, was, now)
   })
-}
-
-pub fn book_change(db: State, isbn: Text, was: Book, now: Book) -> BookChange {
-  BookChange {
-    isbn,
-    title: now.title,
-    before: subject_labels(db, was.subject_ids).map(it => Text(it.code)),
-    after: subject_labels(db, now.subject_ids).map(it => Text(it.code)),
-  }
-}
-
-pub fn subjects_in(db: State, changes: [BookChange]) -> List<Label> {
-  claim every id: Text {
-    if db.subjects.row(id)?.label is some(label)
-        and any it in changes { it.before.has(label.code) or it.after.has(label.code) } {
-      result.has(label)
-    }
-  }
-
-  codes = Set.of(changes.flat_map(it => it.before + it.after))
-  db.subjects.all().values().map(it => it.label).filter(it => codes.has(it.code))
-}
-
-pub fn subject_labels(db: State, ids: [Text]) -> List<Label> {
-  claim if every id in ids { db.subjects.row(id) is not none } {
-    result.size == ids.size
-      and every i in 0..ids.size { db.subjects.row(ids[i])?.label == result[i] }
-  }
-
-  ids.filter_map(id => db.subjects.get(id)?.label)
 }
 
 fn subject_label(db: State, id: Text?) -> Label? { db.subjects.get(try id)?.label }

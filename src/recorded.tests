@@ -2,7 +2,7 @@
 import ./helpers/breaking { house_with_book, mapped, refusal, refusal_in }
 import ./helpers/isbns { jianghu, xinghai }
 import ./helpers/rows { book_row, label, map, store_row, subject_row }
-import ./history { Moved }
+import ./history { LostMapping, Moved }
 import ./roles { Role }
 import ./state { Category, HistoryEntry, Store }
 

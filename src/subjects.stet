@@ -2,6 +2,7 @@
 import calls { Edit, Seen }
 import server/backend { Staff, Tx, User }
 import ../share/labels { Label }
+import ./entry_details
 import ./history
 import ./limits
 import ./recorded
@@ -123,7 +124,7 @@ export mutation delete(_chief: Staff, edit db: State, edit tx: Tx, seen: Seen<He
     fail calls.invalid("Move or delete its narrower subjects first.")
   }
 
-  event = recorded.deletion_event(db, id, saved.label)
+  event = entry_details.deletion_event(db, id, saved.label)
   history.record(edit db, edit tx, event)
   for key in db.mappings.all_with_key(it => it.subject, id).keys() { db.mappings.remove(key) }
   db.subjects.remove(id)

@@ -210,3 +210,13 @@ pub fn broader_labels(db: State, id: Str) -> List<Label> {
 
   lineage(db, id)[1..].reversed().map(ancestor_id => subject(db, ancestor_id).label)
 }
+
+// Returns the labels of these subjects, leaving out any that has been deleted.
+pub fn subject_labels(db: State, ids: [Text]) -> List<Label> {
+  claim if every id in ids { db.subjects.row(id) is not none } {
+    result.size == ids.size
+      and every i in 0..ids.size { db.subjects.row(ids[i])?.label == result[i] }
+  }
+
+  ids.filter_map(id => db.subjects.get(id)?.label)
+}

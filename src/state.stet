@@ -12,6 +12,8 @@ import ./isbn { is_valid }
 import ./limits
 import ./recorded
 import ./roles { Role }
+import ./rules/invitation_rules
+import ./rules/permission_rules
 
 pub type UserName = Text
   where not it.is_blank() and it.char_count() <= 100, "Enter a name of up to 100 characters."
@@ -216,64 +218,20 @@ pub State is saved_state.Stored {
       categories,
       mappings,
       history: entries,
-      inviters,
+      inviters: _,
       books,
       sendings: _,
-      batches,
+      batches: _,
       batch_books: _,
       first_names,
     } = after
 
-    is_chief = tx.role >= Role.chief.rank()
+    // The `proved require` lines in src/rules/ have to be proved of each mutation. Stet only passes
+    // them on through a function that has such a line itself.
+    proved require true
 
-    only_own_name = names.all_changes(before.names, (user_id, _, _) => user_id == tx.user_id)
-    tx.guard_rule("only the chief cataloger sets someone else's name", is_chief or only_own_name)
-
-    are_from_chiefs = inviters.all().values().all(id => {
-      tx.members.get(id) is some(sender)
-        and sender.role >= Role.chief.rank()
-        and not sender.disabled
-    })
-
-    tx.guard_rule("a chief who is disabled or demoted has no invitation out", are_from_chiefs)
-
-    keeps_senders = inviters.all_changes(before.inviters, (id, _, sender_id) => {
-      sender_id == if tx.members.get(id)?.invited == true { some(tx.user_id) } else { none }
-    })
-
-    tx.guard_rule("an invitation stays in the name of its last sender", keeps_senders)
-
-    same_tree = subjects.all_changes(before.subjects, (_, _, _) => false)
-    kept_tree = tx.keeps_rule("only the chief cataloger changes subjects", is_chief or same_tree)
-    proved require kept_tree
-
-    same_stores = stores.all_changes(before.stores, (_, _, _) => false)
-    kept_stores =
-      tx.keeps_rule("only the chief cataloger changes or assigns a store", is_chief or same_stores)
-    proved require kept_stores
-
-    lost_stores = tx.members.new_roles().all(given => {
-      given.role == Role.specialist.rank()
-        or stores.all().values().all(row => not row.specialist_ids.has(given.id))
-    })
-
-    tx.guard_rule("a specialist who is given another role loses their stores", lost_stores)
-
-    own_categories =
-      categories.all_changes(before.categories, (key, _, _) => before.is_assigned(tx, key.0))
-    kept_categories = tx.keeps_rule(
-      "specialists change categories only for the stores assigned to them",
-      is_chief or own_categories,
-    )
-    proved require kept_categories
-
-    own_mappings =
-      mappings.all_changes(before.mappings, (key, _, _) => before.is_assigned(tx, key.0))
-    kept_mappings = tx.keeps_rule(
-      "specialists change mappings only for the stores assigned to them",
-      is_chief or own_mappings,
-    )
-    proved require kept_mappings
+    permission_rules.enforce(before, after, edit tx)
+    invitation_rules.enforce(before, after, edit tx)
 
     // This isn't a `where` on Label, since older rows that break it still have to be read.
     are_one_line = subjects.all_new_values(
@@ -362,31 +320,11 @@ pub State is saved_state.Stored {
     )
     proved require kept_moved
 
-    none_deleted =
-      books.all_changes(before.books, (_, was, now) => was is none or now?.id == was?.id)
-    kept_books = tx.keeps_rule("only the chief cataloger deletes a book", is_chief or none_deleted)
-    proved require kept_books
-
-    none_moved = entries.all_changes(
-      before.history,
-      (_, _, entry) => entry?.event is not some(:moved_books(_, _, _)),
-    )
-    kept_in_place =
-      tx.keeps_rule("only the chief cataloger moves a subject's books", is_chief or none_moved)
-    proved require kept_in_place
-
     kept_filed = tx.keeps_rule(
       "no book gets other subjects or is deleted without an entry that says so",
       recorded.books(before, after) or recorded.moved_books(before, after),
     )
     proved require kept_filed
-
-    own_batches = batches.all_changes(before.batches, (id, _, _) => before.is_assigned(tx, id))
-    kept_batches = tx.keeps_rule(
-      "specialists make and close batches only for the stores assigned to them",
-      is_chief or own_batches,
-    )
-    proved require kept_batches
 
     kept_fixed =
       tx.keeps_rule("an open batch never changes", batch_rules.keeps_batches(before, after))
@@ -523,13 +461,6 @@ fn State.has_every_link(self) -> Bool {
     and @mappings.all()
       .to_list()
       .all(((key, row)) => row.category_ids.all(id => @categories.has((key.0, id))))
-}
-
-// Whether a change is made by one of this store's specialists.
-fn State.is_assigned(self, tx: saved_state.Tx, store_id: Str) -> Bool {
-  tx.role >= Role.specialist.rank()
-    and @stores.get(store_id) is some(row)
-    and row.specialist_ids.has(tx.user_id)
 }
 
 fn State.is_sound_mapping(self, key: InStore) -> Bool {

@@ -2,56 +2,15 @@
 // rule were weakened or removed. Each expects its own rule by name, since another might refuse the
 // same edit. The rules about what's recorded are tried in recorded.tests.
 import ./helpers/breaking {
-  broken_rule, entry_by, house_with_book, mapped, refusal, refusal_in, small_house, unless,
+  entry_by, house_with_book, mapped, refusal, refusal_in, small_house, unless,
 }
-import ./helpers/isbns { jianghu, xinghai }
-import ./helpers/rows { book_row, chief_tx, label, map, store_row, subject_row }
+import ./helpers/isbns { xinghai }
+import ./helpers/rows { book_row, label, map, store_row, subject_row }
 
 // The entry for deleting Fiction, which Dangdang maps.
 fn deleted_fiction() -> Event {
   lost = history.LostMapping { store: label("DD"), categories: [label("1")] }
   :deleted_mapped_subject(label("F"), [lost])
-}
-
-test "only the chief cataloger sets someone else's name" (role: Role) {
-  renamed = Event.renamed("wei", "Wei", "Wang Wei")
-  expect refusal(role, [renamed], db => db.names.put("wei", "Wang Wei")) is none
-  expect refusal(role, [], db => db.names.put("lan", "Lan"))
-    == unless(role is :chief, "only the chief cataloger sets someone else's name")
-}
-
-test "a chief who is disabled or demoted has no invitation out" (role: Role, is_disabled: Bool) {
-  var db = State {}, tx = chief_tx()
-  bo = members.add_account(edit tx, "bo", members.no_password(), database)
-  db.inviters.put("cai", bo.id)
-  members.set_role(edit tx, bo.id, role.rank(), members.allowed_by_app(), database)
-  if is_disabled {
-    members.disable(edit tx, bo.id, members.allowed_by_app(), database)
-  }
-
-  expect broken_rule(db, db, edit tx) == unless(
-    role is :chief and not is_disabled,
-    "a chief who is disabled or demoted has no invitation out",
-  )
-}
-
-test "an invitation stays in the name of its last sender" {
-  var tx = chief_tx()
-  bo = members.add_account(edit tx, "bo", members.no_password(), database)
-  cai = members.add_account(edit tx, "cai", members.no_password(), database)
-  members.set_role(edit tx, bo.id, Role.chief.rank(), members.allowed_by_app(), database)
-  var from_bo = State {}
-  from_bo.inviters.put(cai.id, bo.id)
-  (before, after) = if each(true, false) { (State {}, from_bo) } else { (from_bo, State {}) }
-  expect broken_rule(before, after, edit tx) == "an invitation stays in the name of its last sender"
-}
-
-test "only the chief cataloger changes subjects" (role: Role) {
-  outcome = unless(role is :chief, "only the chief cataloger changes subjects")
-  expect refusal(role, [], db => db.subjects.put("poetry", subject_row("P"))) == outcome
-  (moved, deleted) = (Event.moved(label("F1"), none), Event.deleted_subject(label("F1")))
-  expect refusal(role, [moved], db => db.subjects.put("wuxia", subject_row("F1"))) == outcome
-  expect refusal(role, [deleted], db => db.subjects.remove("wuxia")) == outcome
 }
 
 test "the subjects are a tree" {
@@ -73,30 +32,6 @@ test "the tables themselves refuse a code that's taken, whatever its case or wid
   expect db.stores.has_conflict("new", store_row("jd"))
   expect db.categories.has_conflict(("jd", "new"), Category { label: label("２") })
   expect not db.categories.has_conflict(("dangdang", "new"), Category { label: label("2") })
-}
-
-test "only the chief cataloger changes or assigns a store" (role: Role) {
-  gain = Event.assigned(label("DD"), "wei", "Wei")
-  expect refusal(role, [gain], db => db.stores.put("dangdang", store_row("DD", ["min", "wei"])))
-    == unless(role is :chief, "only the chief cataloger changes or assigns a store")
-}
-
-test "a specialist who is given another role loses their stores" (role: Role) {
-  var db = small_house(), tx = chief_tx()
-  lan = members.add_account(edit tx, "lan", members.no_password(), database)
-  db.stores.put("jd", store_row("JD", [lan.id]))
-  members.set_role(edit tx, lan.id, role.rank(), members.allowed_by_app(), database)
-  expect broken_rule(db, db, edit tx)
-    == unless(role is :specialist, "a specialist who is given another role loses their stores")
-}
-
-test "specialists change categories only for the stores assigned to them" (role: Role) {
-  rule = "specialists change categories only for the stores assigned to them"
-  poems = Category { label: label("9") }
-  expect refusal(role, [], db => db.categories.put(("jd", "poems"), poems))
-    == unless(role is not :colleague, rule)
-  expect refusal(role, [], db => db.categories.put(("dangdang", "poems"), poems))
-    == unless(role is :chief, rule)
 }
 
 test "a code or a name is one line" {
@@ -145,21 +80,6 @@ test "a category's store exists" {
   poems = Category { label: label("9") }
   expect refusal(:chief, [], db => db.categories.put(("gone", "poems"), poems)) == rule
   expect refusal(:chief, [:deleted_store(label("JD"))], db => db.stores.remove("jd")) == rule
-}
-
-test "specialists change mappings only for the stores assigned to them" (role: Role) {
-  rule = "specialists change mappings only for the stores assigned to them"
-  events = [
-    mapped("JD", "F1", [], ["1"]),
-    mapped("DD", "F1", [], ["1"]),
-    mapped("DD", "F", ["1"], []),
-  ]
-  expect refusal(role, events, db => map(edit db, "jd", "wuxia", ["novels"]))
-    == unless(role is not :colleague, rule)
-  expect refusal(role, events, db => map(edit db, "dangdang", "wuxia", ["stories"]))
-    == unless(role is :chief, rule)
-  expect refusal(role, events, db => db.mappings.remove(("dangdang", "fiction")))
-    == unless(role is :chief, rule)
 }
 
 // Maps Wuxia in JD, and records the categories' codes.
@@ -217,17 +137,6 @@ test "a new entry has the name that its author had" {
 }
 
 // ## Books
-
-fn deleted_book() -> Event { :deleted_book(xinghai, "星海", [label("F1")]) }
-
-test "only the chief cataloger deletes a book" (role: Role) {
-  outcome = unless(role is :chief, "only the chief cataloger deletes a book")
-  before = house_with_book()
-  expect refusal_in(before, role, [deleted_book()], db => db.books.remove(xinghai)) == outcome
-  twin = book_row(["wuxia"], id: "twin")
-  expect refusal_in(before, role, [deleted_book()], db => db.books.put(xinghai, twin)) == outcome
-  expect refusal_in(before, role, [], db => db.books.put(jianghu, twin)) is none
-}
 
 test "a book has a valid ISBN and 1 to 20 subjects, each once" {
   rule = "a book has a valid ISBN and 1 to 20 subjects, each once"

@@ -6,20 +6,6 @@ import ./tree
 pub const max_categories = 50
 pub const max_levels = 20
 
-pub fn keeps_lengths(before: State, after: State) -> Bool {
-  after.mappings.all_changes(before.mappings, (_, was, now) => {
-    (now?.category_ids.size else 0) <= max(max_categories, was?.category_ids.size else 0)
-  })
-}
-
-// A subject only gets deeper if its own row has changed, or one above it has.
-pub fn keeps_levels(before: State, after: State) -> Bool {
-  after.subjects.all_changes(before.subjects, (id, _, _) => {
-    level = after.level(id) else return true  // It's been deleted, or an invariant refuses it.
-    level <= (before.level(id) else 0) or branch_fits(after, id, level)
-  })
-}
-
 // Whether a subject, which may be new, can go beneath this one with its whole branch.
 pub fn has_room(db: State, id: Str, parent_id: Str) -> Bool {
   level = tree.lineage(db, parent_id).size + 1
@@ -27,7 +13,7 @@ pub fn has_room(db: State, id: Str, parent_id: Str) -> Bool {
 }
 
 // Whether a subject and all that's beneath it are within the limit, if it's at `level`.
-fn branch_fits(db: State, id: Str, level: Int) -> Bool {
+pub fn branch_fits(db: State, id: Str, level: Int) -> Bool {
   decreases max(max_levels + 1 - level, 0)
 
   if level > max_levels { return false }

@@ -4,16 +4,17 @@ import server/members
 import server/saved_state
 import server/store
 import ../share/book_limits { Title, max_subjects }
-import ../share/labels { Label, looks_blank, text_key, visible_key }
+import ../share/labels { Label, text_key, visible_key }
 import ./account
 import ./batch_rules
 import ./history { Event, Moved }
 import ./isbn { is_valid }
-import ./limits
 import ./recorded
 import ./roles { Role }
 import ./rules/invitation_rules
+import ./rules/limit_rules
 import ./rules/permission_rules
+import ./rules/text_rules
 
 pub type UserName = Text
   where not it.is_blank() and it.char_count() <= 100, "Enter a name of up to 100 characters."
@@ -24,7 +25,7 @@ fn lookalike_key(code: labels.Code) -> Text? {
   if is_all_visible(code) or labels.clean_code(code).is_empty() { none } else { visible_key(code) }
 }
 
-fn is_all_visible(code: labels.Code) -> Bool { labels.without_invisible(code) == code }
+pub fn is_all_visible(code: labels.Code) -> Bool { labels.without_invisible(code) == code }
 
 pub data Subject { label: Label, parent_id: Text? }
 
@@ -213,13 +214,13 @@ pub State is saved_state.Stored {
   fn rules(before: State, after: State, edit tx: saved_state.Tx) {
     State {
       names,
-      subjects,
-      stores,
-      categories,
-      mappings,
+      subjects: _,
+      stores: _,
+      categories: _,
+      mappings: _,
       history: entries,
       inviters: _,
-      books,
+      books: _,
       sendings: _,
       batches: _,
       batch_books: _,
@@ -232,57 +233,8 @@ pub State is saved_state.Stored {
 
     permission_rules.enforce(before, after, edit tx)
     invitation_rules.enforce(before, after, edit tx)
-
-    // This isn't a `where` on Label, since older rows that break it still have to be read.
-    are_one_line = subjects.all_new_values(
-      before.subjects,
-      row => row.label,
-      it => it.is_one_line(),
-    )
-      and stores.all_new_values(before.stores, row => row.label, it => it.is_one_line())
-      and categories.all_new_values(before.categories, row => row.label, it => it.is_one_line())
-    tx.guard_rule(
-      "a code or a name is one line",
-      are_one_line,
-      message: "A code or a name can't have a tab, a line break or another control character.",
-    )
-
-    // Older rows may break this one too, and keep their codes until they're edited.
-    are_visible = subjects.all_new_values(before.subjects, row => row.label.code, is_all_visible)
-      and stores.all_new_values(before.stores, row => row.label.code, is_all_visible)
-      and categories.all_new_values(before.categories, row => row.label.code, is_all_visible)
-    tx.guard_rule("a new code has no invisible character", are_visible)
-
-    // An older title or name may be blank, and can stay so through an edit of something else.
-    can_be_seen = books.all_new_values(before.books, row => row.title, it => not looks_blank(it))
-      and subjects.all_new_values(before.subjects, row => row.label.name, it => not looks_blank(it))
-      and stores.all_new_values(before.stores, row => row.label.name, it => not looks_blank(it))
-      and categories.all_new_values(
-        before.categories,
-        row => row.label.name,
-        it => not looks_blank(it),
-      )
-      and names.all_new_values(before.names, name => name, it => not looks_blank(it))
-    tx.guard_rule("no new title or name is blank", can_be_seen)
-
-    adds_active = mappings.all_changes(before.mappings, ((store_id, subject_id), _, _) => {
-      earlier = Set.of(before.mapped_ids(store_id, subject_id))
-      after.mapped_ids(store_id, subject_id)
-        .all(id => earlier.has(id) or before.categories.get((store_id, id))?.is_retired != true)
-    })
-
-    tx.guard_rule("nobody adds a retired category to a mapping", adds_active)
-
-    kept_lengths = tx.keeps_rule(
-      "no mapping goes beyond its limit, or further beyond it",
-      limits.keeps_lengths(before, after),
-    )
-    proved require kept_lengths
-
-    tx.guard_rule(
-      "no subject goes beyond its limit, or further beyond it",
-      limits.keeps_levels(before, after),
-    )
+    text_rules.enforce(before, after, edit tx)
+    limit_rules.enforce(before, after, edit tx)
 
     kept_mapped = tx.keeps_rule(
       "no mapping changes without an entry that says how",

@@ -2,7 +2,7 @@
 // rule were weakened or removed. Each expects its own rule by name, since another might refuse the
 // same edit. The rules about what's recorded are tried in recorded.tests.
 import ./helpers/breaking {
-  entry_by, house_with_book, mapped, refusal, refusal_in, small_house, unless,
+  entry_by, house_with_book, refusal, refusal_in, small_house, unless, wuxia_refusal,
 }
 import ./helpers/isbns { xinghai }
 import ./helpers/rows { book_row, label, map, store_row, subject_row }
@@ -34,62 +34,11 @@ test "the tables themselves refuse a code that's taken, whatever its case or wid
   expect not db.categories.has_conflict(("dangdang", "new"), Category { label: label("2") })
 }
 
-test "a code or a name is one line" {
-  gap = each(" ", "\u{3000}", "\t", "\n", "\r", "\u{2028}")
-  (text, plain) = ("科幻{gap}小说", label("9"))
-  new = each(
-    Label { ..plain, code: text },
-    Label { ..plain, name: text },
-    Label { ..plain, english: text },
-  )
-  outcome = unless(
-    gap == " " or gap == "\u{3000}",
-    "A code or a name can't have a tab, a line break or another control character.",
-  )
-  expect refusal(:chief, [], db => db.subjects.put("new", Subject { label: new, parent_id: none }))
-    == outcome
-  expect refusal(:chief, [], db => db.stores.put("new", Store { ..store_row("9"), label: new }))
-    == outcome
-  expect refusal(:chief, [], db => db.categories.put(("jd", "new"), Category { label: new }))
-    == outcome
-}
-
-test "a new code has no invisible character" {
-  (new, rule) = (label("9\u{200b}"), "a new code has no invisible character")
-  expect refusal(:chief, [], db => db.subjects.put("new", subject_row(new.code))) == rule
-  expect refusal(:chief, [], db => db.stores.put("new", store_row(new.code))) == rule
-  expect refusal(:chief, [], db => db.categories.put(("jd", "new"), Category { label: new }))
-    == rule
-}
-
-test "no new title or name is blank" {
-  (name, rule) = ("\u{3164} \u{200b}", "no new title or name is blank")
-  (new, book) = (Label { code: "9", name }, Book { ..book_row(["wuxia"]), title: name })
-  expect refusal(:chief, [], db => db.subjects.put("new", Subject { label: new, parent_id: none }))
-    == rule
-  expect refusal(:chief, [], db => db.stores.put("new", Store { ..store_row("9"), label: new }))
-    == rule
-  expect refusal(:chief, [], db => db.categories.put(("jd", "new"), Category { label: new }))
-    == rule
-  expect refusal(:chief, [], db => db.books.put(xinghai, book)) == rule
-  expect refusal(:chief, [], db => db.names.put("lan", name)) == rule
-}
-
 test "a category's store exists" {
   rule = "a category's store exists"
   poems = Category { label: label("9") }
   expect refusal(:chief, [], db => db.categories.put(("gone", "poems"), poems)) == rule
   expect refusal(:chief, [:deleted_store(label("JD"))], db => db.stores.remove("jd")) == rule
-}
-
-// Maps Wuxia in JD, and records the categories' codes.
-fn wuxia_refusal(ids: List<Text>, codes: [Str]) -> Text? {
-  refusal(:chief, [mapped("JD", "F1", [], codes)], db => map(edit db, "jd", "wuxia", ids))
-}
-
-test "nobody adds a retired category to a mapping" {
-  expect wuxia_refusal(["novels", "legends"], ["1", "2"])
-    == "nobody adds a retired category to a mapping"
 }
 
 test "a mapping joins a subject to its store's categories, each once" {

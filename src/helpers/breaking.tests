@@ -63,3 +63,8 @@ pub fn broken_rule(before: State, after: State, edit tx: saved_state.Tx) -> Text
 pub fn unless(is_allowed: Bool, rule: Text) -> Text? {
   if is_allowed { none } else { rule }
 }
+
+// Maps Wuxia in JD, and records the categories' codes.
+pub fn wuxia_refusal(ids: List<Text>, codes: [Str]) -> Text? {
+  refusal(:chief, [mapped("JD", "F1", [], codes)], db => map(edit db, "jd", "wuxia", ids))
+}

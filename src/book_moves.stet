@@ -4,7 +4,7 @@ import server/backend { Staff, Tx }
 import ./crosswalk { keeps_order }
 import ./entry_details
 import ./history { Moved }
-import ./recorded
+import ./rules/history_rules
 import ./state { Book, State }
 import ./tree
 
@@ -84,7 +84,7 @@ export mutation move(
   claim history.only_grew(old db, db, (old tx).user_id)
   claim every id: Text {
     if (old db).history.row(id) is none and db.history.row(id) is some(entry) {
-      recorded.is_true_move(old db, db, entry)
+      history_rules.is_true_move(old db, db, entry)
     }
   }
 
@@ -103,12 +103,12 @@ export mutation move(
   history.record(edit db, edit tx, :moved_books(from.label, to.label, books.size), moved: listed)
   put_moved(edit db, books, from_id, to_id)
 
-  prove every it in listed_books { recorded.describes_book(old db, db, it) }
+  prove every it in listed_books { history_rules.describes_book(old db, db, it) }
   prove every isbn: Text {
     db.books.row(isbn) == (old db).books.row(isbn) or any it in listed_books { it.isbn == isbn }
   }
 
-  prove recorded.are_listed(old db, db, listed_books)
+  prove history_rules.are_listed(old db, db, listed_books)
 }
 
 fn books_with(db: State, subject_id: Text) -> List<(Text, Book)> {

@@ -9,7 +9,6 @@ import ../share/labels { Label, visible_key }
 import ./crosswalk { keeps_order }
 import ./history
 import ./isbn { cleaned, has_right_form, is_valid }
-import ./recorded
 import ./state { State }
 import ./tree
 

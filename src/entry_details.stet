@@ -1,6 +1,6 @@
 // Builds the lists that go in the history's larger entries. The mutations call these to make an
-// entry, and the history's rules call them again to learn which one to expect. So those rules can't
-// notice a slip here, and it takes a claim or a test to do that.
+// entry, and rules/history_rules.stet calls them again to learn which one to expect. So its rules
+// can't notice a slip here, and it takes a claim or a test to do that.
 import ../share/labels { Label }
 import ./brief
 import ./history { BookChange, Event, LostMapping }

@@ -77,15 +77,6 @@ pub fn author_of(db: State, saved: HistoryEntry) -> Text {
   saved.author else db.first_names.get(saved.author_id) else account.name_of(db, saved.author_id)
 }
 
-// Whether each of someone's earlier entries still says what it did of its author.
-pub fn keeps_author(before: State, after: State, user_id: Str) -> Bool {
-  for row in before.history.all_with_key(it => it.author, user_id) {
-    if author_of(after, row.value()) != author_of(before, row.value()) { return false }
-  }
-
-  true
-}
-
 // `next` is what to pass as `before` for the following page, if there is one.
 pub data HistoryPage { entries: List<Entry>, next: Text? }
 

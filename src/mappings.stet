@@ -9,8 +9,8 @@ import ./crosswalk { keeps_order }
 import ./entry_details
 import ./history
 import ./limits
-import ./recorded
 import ./resolving { Resolution, resolve }
+import ./rules/history_rules
 import ./state { Mapping, State }
 import ./tree
 
@@ -81,7 +81,7 @@ export mutation set(
     any id: Text {
       (old db).history.row(id) is none
         and db.history.row(id) is some(entry)
-        and recorded.mapping_event(old db, db, (store_id, subject_id)) == entry.event
+        and history_rules.mapping_event(old db, db, (store_id, subject_id)) == entry.event
     }
   }
 

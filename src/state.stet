@@ -1,16 +1,16 @@
-// What the server saves, and the rules that every change has to follow. Rows are held in memory,
-// and each change is synced to a log on disk before the reply is sent.
+// What the server saves, and what's true of all its rows. The rules about how they may change are
+// in src/rules/. Rows are held in memory, and each change is synced to a log on disk before the
+// reply is sent.
 import server/members
 import server/saved_state
 import server/store
 import ../share/book_limits { Title, max_subjects }
 import ../share/labels { Label, text_key, visible_key }
-import ./account
-import ./batch_rules
 import ./history { Event, Moved }
 import ./isbn { is_valid }
-import ./recorded
 import ./roles { Role }
+import ./rules/batch_rules
+import ./rules/history_rules
 import ./rules/invitation_rules
 import ./rules/limit_rules
 import ./rules/permission_rules
@@ -210,21 +210,22 @@ pub State is saved_state.Stored {
   staff_role = Role.chief.rank()  // An export that takes `Staff` is for chief catalogers alone.
 
   // This runs after every change, whichever mutation made it. If a rule is broken, nothing is
-  // saved.
+  // saved, and the first such rule is the one that's reported.
   fn rules(before: State, after: State, edit tx: saved_state.Tx) {
+    // A new table won't compile until it's listed here, as a reminder to give it rules.
     State {
-      names,
+      names: _,
       subjects: _,
       stores: _,
       categories: _,
       mappings: _,
-      history: entries,
+      history: _,
       inviters: _,
       books: _,
       sendings: _,
       batches: _,
       batch_books: _,
-      first_names,
+      first_names: _,
     } = after
 
     // The `proved require` lines in src/rules/ have to be proved of each mutation. Stet only passes
@@ -235,87 +236,8 @@ pub State is saved_state.Stored {
     invitation_rules.enforce(before, after, edit tx)
     text_rules.enforce(before, after, edit tx)
     limit_rules.enforce(before, after, edit tx)
-
-    kept_mapped = tx.keeps_rule(
-      "no mapping changes without an entry that says how",
-      recorded.mappings(before, after),
-    )
-    proved require kept_mapped
-
-    kept_retired = tx.keeps_rule(
-      "no category is retired or restored without an entry that says so",
-      recorded.retirements(before, after),
-    )
-    proved require kept_retired
-
-    kept_labeled = tx.keeps_rule(
-      "no category gets a new code or name without an entry that says so",
-      recorded.relabelings(before, after),
-    )
-    proved require kept_labeled
-
-    kept_capped = tx.keeps_rule(
-      "no store gets a new cap or is deleted without an entry that says so",
-      recorded.caps(before, after),
-    )
-    proved require kept_capped
-
-    kept_assigned = tx.keeps_rule(
-      "nobody gains or loses a store without an entry that says so",
-      recorded.assignments(before, after),
-    )
-    proved require kept_assigned
-
-    kept_moved = tx.keeps_rule(
-      "no subject is moved or deleted without an entry that says so",
-      recorded.moves(before, after),
-    )
-    proved require kept_moved
-
-    kept_filed = tx.keeps_rule(
-      "no book gets other subjects or is deleted without an entry that says so",
-      recorded.books(before, after) or recorded.moved_books(before, after),
-    )
-    proved require kept_filed
-
-    kept_fixed =
-      tx.keeps_rule("an open batch never changes", batch_rules.keeps_batches(before, after))
-    proved require kept_fixed
-
-    kept_sent = tx.keeps_rule(
-      "only a confirmed batch is recorded as sent, and the record stays",
-      batch_rules.keeps_sendings(before, after),
-    )
-    proved require kept_sent
-
-    only_adds_own = entries.all_changes(
-      before.history,
-      (_, earlier, entry) => earlier is none and entry?.author_id == tx.user_id,
-    )
-    kept_history =
-      tx.keeps_rule("history is never rewritten, or put in someone else's name", only_adds_own)
-    proved require kept_history
-
-    same_authors = names.all_changes(
-      before.names,
-      (id, _, _) => history.keeps_author(before, after, id),
-    )
-      and first_names.all_changes(
-        before.first_names,
-        (id, _, _) => history.keeps_author(before, after, id),
-      )
-    tx.guard_rule("no change alters who an entry says made it", same_authors)
-
-    are_signed = entries.all_changes(
-      before.history,
-      (_, _, entry) => entry?.author == account.name_of(before, tx.user_id),
-    )
-    tx.guard_rule("a new entry has the name that its author had", are_signed)
-
-    tx.guard_rule(
-      "nobody who has joined is renamed without an entry that says so",
-      recorded.renamings(before, after, tx),
-    )
+    history_rules.enforce(before, after, edit tx)
+    batch_rules.enforce(before, after, edit tx)
   }
 
   // These hold of all the rows, so a release also tests them on the rows that it starts with.
@@ -372,8 +294,8 @@ pub State is saved_state.Stored {
         before.subjects,
         (id, _, row) => row is not none or books.count_by(it => it.subject, id) == 0,
       )
-    kept_subjects = checks.keeps_rule("a book's subjects exist", have_subjects)
-    proved require kept_subjects
+    books_have_subjects = checks.keeps_rule("a book's subjects exist", have_subjects)
+    proved require books_have_subjects
 
     checks.guard_rule(
       "no sending or batch outlives what it belongs to",

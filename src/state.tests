@@ -1,8 +1,8 @@
-// These tests break each rule on purpose. The mutations never do, so nothing else would notice if a
-// rule were weakened or removed. Each expects its own rule by name, since another might refuse the
-// same edit. The rules about what's recorded are tried in recorded.tests.
+// These tests break each invariant on purpose, as those in src/rules/ do each rule. The mutations
+// never do, so nothing else would notice if one were weakened or removed. Each test expects its own
+// rule by name, since another might refuse the same edit.
 import ./helpers/breaking {
-  entry_by, house_with_book, refusal, refusal_in, small_house, unless, wuxia_refusal,
+  house_with_book, refusal, refusal_in, small_house, unless, wuxia_refusal,
 }
 import ./helpers/isbns { xinghai }
 import ./helpers/rows { book_row, label, map, store_row, subject_row }
@@ -63,26 +63,6 @@ test "no mapping outlives its subject or its categories" {
     db.subjects.remove("wuxia")
     db.subjects.remove("fiction")
   }) == rule
-}
-
-test "history is never rewritten, or put in someone else's name" {
-  rule = "history is never rewritten, or put in someone else's name"
-  expect refusal(:chief, [], db => db.history.remove("old")) == rule
-  expect refusal(:chief, [], db => db.history.put("old", entry_by("wei"))) == rule
-  expect refusal(:chief, [], db => db.history.put("new", entry_by("min"))) == rule
-}
-
-test "no change alters who an entry says made it" {
-  rule = "no change alters who an entry says made it"
-  expect refusal(:chief, [], db => db.names.put("min", "Bo")) == rule
-  expect refusal(:chief, [], db => db.names.remove("min")) == rule
-  expect refusal(:chief, [], db => db.first_names.put("min", "Bo")) == rule
-}
-
-test "a new entry has the name that its author had" {
-  entry = HistoryEntry { ..entry_by("wei"), author: each(none, some("Min")) }
-  expect refusal(:chief, [], db => db.history.put("new", entry))
-    == "a new entry has the name that its author had"
 }
 
 // ## Books

@@ -5,7 +5,6 @@ import ../share/labels { Label }
 import ./entry_details
 import ./history
 import ./limits
-import ./recorded
 import ./resolving { Resolution, resolve }
 import ./state { InStore, State, Subject }
 import ./stores { Storefront, storefronts }

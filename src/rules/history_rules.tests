@@ -1,10 +1,10 @@
 // Each edit is allowed with the right entry, and refused with any number of nearly right ones.
-import ./helpers/breaking { house_with_book, mapped, refusal, refusal_in }
-import ./helpers/isbns { jianghu, xinghai }
-import ./helpers/rows { book_row, label, map, store_row, subject_row }
-import ./history { LostMapping, Moved }
-import ./roles { Role }
-import ./state { Category, HistoryEntry, Store }
+import ../helpers/breaking { entry_by, house_with_book, mapped, refusal, refusal_in }
+import ../helpers/isbns { jianghu, xinghai }
+import ../helpers/rows { book_row, label, map, store_row, subject_row }
+import ../history { LostMapping, Moved }
+import ../roles { Role }
+import ../state { Category, HistoryEntry, Store }
 
 fn expect_entry(rule: Str, right: Event, wrong: [Event], make_edit: fn(edit State)) {
   expect refusal(:chief, [right], make_edit) is none
@@ -234,4 +234,26 @@ test "a chief's move has one entry, with each book's ISBN, title and subjects be
   ] {
     expect move_refusal(:chief, event, [first, wrong]) == rule
   }
+}
+
+// ## Authors
+
+test "history is never rewritten, or put in someone else's name" {
+  rule = "history is never rewritten, or put in someone else's name"
+  expect refusal(:chief, [], db => db.history.remove("old")) == rule
+  expect refusal(:chief, [], db => db.history.put("old", entry_by("wei"))) == rule
+  expect refusal(:chief, [], db => db.history.put("new", entry_by("min"))) == rule
+}
+
+test "no change alters who an entry says made it" {
+  rule = "no change alters who an entry says made it"
+  expect refusal(:chief, [], db => db.names.put("min", "Bo")) == rule
+  expect refusal(:chief, [], db => db.names.remove("min")) == rule
+  expect refusal(:chief, [], db => db.first_names.put("min", "Bo")) == rule
+}
+
+test "a new entry has the name that its author had" {
+  entry = HistoryEntry { ..entry_by("wei"), author: each(none, some("Min")) }
+  expect refusal(:chief, [], db => db.history.put("new", entry))
+    == "a new entry has the name that its author had"
 }

@@ -1,18 +1,81 @@
-// Which entry in the history each kind of change calls for. `State.rules` asks these of every
-// change. An event names things by their labels, whose codes are unique.
-import server/saved_state
-import ../share/labels { Label }
-import ./account { name_of }
-import ./entry_details { book_change, deletion_event, mapped_labels, subjects_in }
-import ./history { BookChange, Event }
-import ./state { HistoryEntry, InStore, State }
-import ./tree { subject_labels }
+// Which entry in the history each kind of change calls for, and that entries stay as they were
+// made. Nothing here makes an entry. An event names things by their labels, whose codes are unique.
+import server/saved_state { Tx }
+import ../../share/labels { Label }
+import ../account { name_of }
+import ../entry_details { book_change, deletion_event, mapped_labels, subjects_in }
+import ../history { BookChange, Event, author_of }
+import ../state { HistoryEntry, InStore, State }
+import ../tree { subject_labels }
+
+pub fn enforce(before: State, after: State, edit tx: Tx) {
+  mappings_are_recorded = tx.keeps_rule(
+    "no mapping changes without an entry that says how",
+    records_mappings(before, after),
+  )
+  proved require mappings_are_recorded
+
+  retirements_are_recorded = tx.keeps_rule(
+    "no category is retired or restored without an entry that says so",
+    records_retirements(before, after),
+  )
+  proved require retirements_are_recorded
+
+  relabelings_are_recorded = tx.keeps_rule(
+    "no category gets a new code or name without an entry that says so",
+    records_relabelings(before, after),
+  )
+  proved require relabelings_are_recorded
+
+  stores_are_recorded = tx.keeps_rule(
+    "no store gets a new cap or is deleted without an entry that says so",
+    records_caps_and_deleted_stores(before, after),
+  )
+  proved require stores_are_recorded
+
+  assignments_are_recorded = tx.keeps_rule(
+    "nobody gains or loses a store without an entry that says so",
+    records_assignments(before, after),
+  )
+  proved require assignments_are_recorded
+
+  subjects_are_recorded = tx.keeps_rule(
+    "no subject is moved or deleted without an entry that says so",
+    records_moved_and_deleted_subjects(before, after),
+  )
+  proved require subjects_are_recorded
+
+  books_are_recorded = tx.keeps_rule(
+    "no book gets other subjects or is deleted without an entry that says so",
+    records_each_book(before, after) or records_move_of_books(before, after),
+  )
+  proved require books_are_recorded
+
+  history_only_grows = tx.keeps_rule(
+    "history is never rewritten, or put in someone else's name",
+    only_adds_own(before, after, tx),
+  )
+  proved require history_only_grows
+
+  tx.guard_rule("no change alters who an entry says made it", keeps_authors(before, after))
+  tx.guard_rule("a new entry has the name that its author had", are_signed(before, after, tx))
+  tx.guard_rule(
+    "nobody who has joined is renamed without an entry that says so",
+    records_renamings(before, after, tx),
+  )
+}
+
+fn has_new_entry(before: State, after: State, event: Event) -> Bool {
+  not after.history.all_changes(before.history, (_, _, entry) => entry?.event != event)
+}
+
+// ## Mappings and categories
 
 // A mapping has an entry of its own, unless it goes with its store or its subject, or comes with
 // the sample.
-pub fn mappings(before: State, after: State) -> Bool {
+fn records_mappings(before: State, after: State) -> Bool {
   is_sample(before, after) or after.mappings.all_changes(before.mappings, (key, _, _) => {
-    is_deleted(before, after, key)
+    goes_with_store_or_subject(before, after, key)
       or (mapping_event(before, after, key) is some(wanted)
         and has_new_entry(before, after, wanted))
   })
@@ -24,8 +87,8 @@ fn is_sample(before: State, after: State) -> Bool {
     and has_new_entry(before, after, :loaded_sample)
 }
 
-// `caps` and `moves` ask for an entry about that.
-fn is_deleted(before: State, after: State, key: InStore) -> Bool {
+// The rule about stores or the one about subjects asks for an entry about that.
+fn goes_with_store_or_subject(before: State, after: State, key: InStore) -> Bool {
   (before.stores.has(key.0) and not after.stores.has(key.0))
     or (before.subjects.has(key.1) and not after.subjects.has(key.1))
 }
@@ -35,7 +98,7 @@ pub fn mapping_event(before: State, after: State, key: InStore) -> Event? {
   Event.mapped(store.label, subject.label, mapped_labels(before, key), mapped_labels(after, key))
 }
 
-pub fn retirements(before: State, after: State) -> Bool {
+fn records_retirements(before: State, after: State) -> Bool {
   is_sample(before, after)
     or after.categories.all_changes(before.categories, (key, old_row, new_row) => {
       (some(was), some(now)) = (old_row, new_row) else return true
@@ -52,7 +115,7 @@ pub fn retirements(before: State, after: State) -> Bool {
 }
 
 // A book is given a category's code and names, so a change to those alters its answer.
-pub fn relabelings(before: State, after: State) -> Bool {
+fn records_relabelings(before: State, after: State) -> Bool {
   if is_sample(before, after) { return true }
   after.categories.all_changes(before.categories, (key, old_row, new_row) => {
     (some(was), some(now)) = (old_row, new_row) else return true
@@ -62,8 +125,9 @@ pub fn relabelings(before: State, after: State) -> Bool {
   })
 }
 
-// This covers a store that's deleted too.
-pub fn caps(before: State, after: State) -> Bool {
+// ## Stores
+
+fn records_caps_and_deleted_stores(before: State, after: State) -> Bool {
   after.stores.all_changes(before.stores, (_, old_row, new_row) => {
     wanted: Event = match (old_row, new_row) {
       (some(was), some(now)) if now.cap != was.cap => :changed_cap(now.label, was.cap, now.cap)
@@ -76,7 +140,7 @@ pub fn caps(before: State, after: State) -> Bool {
 }
 
 // A deleted store's one entry covers its specialists too.
-pub fn assignments(before: State, after: State) -> Bool {
+fn records_assignments(before: State, after: State) -> Bool {
   after.stores.all_changes(before.stores, (_, old_row, new_row) => {
     store = new_row else return true
     (was, now) = (old_row?.specialist_ids else [], store.specialist_ids)
@@ -90,18 +154,9 @@ pub fn assignments(before: State, after: State) -> Bool {
   })
 }
 
-// A second invitation may give someone another name, and the history leaves invitations out.
-pub fn renamings(before: State, after: State, tx: saved_state.Tx) -> Bool {
-  after.names.all_changes(before.names, (id, old_row, new_row) => {
-    (some(was), some(now)) = (old_row, new_row) else return true
-    now == was
-      or tx.members.get(id)?.invited == true
-      or has_new_entry(before, after, :renamed(id, was, now))
-  })
-}
+// ## The tree of subjects
 
-// This covers a subject that's deleted too.
-pub fn moves(before: State, after: State) -> Bool {
+fn records_moved_and_deleted_subjects(before: State, after: State) -> Bool {
   after.subjects.all_changes(before.subjects, (id, old_row, new_row) => {
     wanted: Event = match (old_row, new_row) {
       (some(was), some(now)) if now.parent_id != was.parent_id =>
@@ -114,8 +169,12 @@ pub fn moves(before: State, after: State) -> Bool {
   })
 }
 
+fn subject_label(db: State, id: Text?) -> Label? { db.subjects.get(try id)?.label }
+
+// ## Books
+
 // A new book needs no entry, and nor does a new title.
-pub fn books(before: State, after: State) -> Bool {
+fn records_each_book(before: State, after: State) -> Bool {
   after.books.all_changes(before.books, (isbn, old_row, new_row) => {
     was = old_row else return true
     earlier = subject_labels(before, was.subject_ids)
@@ -131,8 +190,8 @@ pub fn books(before: State, after: State) -> Bool {
   })
 }
 
-// A move has one entry, which lists every book that has changed.
-pub fn moved_books(before: State, after: State) -> Bool {
+// A move of a subject's books has one entry, which lists every book that has changed.
+fn records_move_of_books(before: State, after: State) -> Bool {
   has_entry = not after.history.all_changes(before.history, (_, _, _) => false)
   has_entry and after.history.all_changes(before.history, (_, _, row) => {
     row is some(entry) and tells_move(before, after, entry)
@@ -181,8 +240,42 @@ fn lists_each_change(before: State, after: State, changes: [BookChange]) -> Bool
   })
 }
 
-fn subject_label(db: State, id: Text?) -> Label? { db.subjects.get(try id)?.label }
+// ## Authors
 
-fn has_new_entry(before: State, after: State, event: Event) -> Bool {
-  not after.history.all_changes(before.history, (_, _, entry) => entry?.event != event)
+fn only_adds_own(before: State, after: State, tx: Tx) -> Bool {
+  after.history.all_changes(before.history, (_, earlier, entry) => {
+    earlier is none and entry?.author_id == tx.user_id
+  })
+}
+
+fn keeps_authors(before: State, after: State) -> Bool {
+  after.names.all_changes(before.names, (id, _, _) => keeps_author(before, after, id))
+    and after.first_names.all_changes(before.first_names, (id, _, _) => {
+      keeps_author(before, after, id)
+    })
+}
+
+// Whether each of someone's earlier entries still says what it did of its author.
+fn keeps_author(before: State, after: State, user_id: Str) -> Bool {
+  for row in before.history.all_with_key(it => it.author, user_id) {
+    if author_of(after, row.value()) != author_of(before, row.value()) { return false }
+  }
+
+  true
+}
+
+fn are_signed(before: State, after: State, tx: Tx) -> Bool {
+  after.history.all_changes(before.history, (_, _, entry) => {
+    entry?.author == name_of(before, tx.user_id)
+  })
+}
+
+// A second invitation may give someone another name, and the history leaves invitations out.
+fn records_renamings(before: State, after: State, tx: Tx) -> Bool {
+  after.names.all_changes(before.names, (id, old_row, new_row) => {
+    (some(was), some(now)) = (old_row, new_row) else return true
+    now == was
+      or tx.members.get(id)?.invited == true
+      or has_new_entry(before, after, :renamed(id, was, now))
+  })
 }

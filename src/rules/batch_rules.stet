@@ -1,9 +1,20 @@
-// How batches, and the records of what was sent, may change. `State.rules` and `State.invariants`
-// ask these of every change.
-import ./state { InStore, State }
+// How batches, and the records of what was sent, may change.
+import server/saved_state { Tx }
+import ../state { InStore, State }
+
+pub fn enforce(before: State, after: State, edit tx: Tx) {
+  batches_stay_as_made = tx.keeps_rule("an open batch never changes", keeps_batches(before, after))
+  proved require batches_stay_as_made
+
+  sendings_are_confirmed = tx.keeps_rule(
+    "only a confirmed batch is recorded as sent, and the record stays",
+    keeps_sendings(before, after),
+  )
+  proved require sendings_are_confirmed
+}
 
 // A batch's books come as it's made and go as it's closed, and nothing else happens to them.
-pub fn keeps_batches(before: State, after: State) -> Bool {
+fn keeps_batches(before: State, after: State) -> Bool {
   after.batches.all_changes(before.batches, (_, was, now) => was is none or now is none)
     and after.batch_books.all_changes(before.batch_books, ((store_id, _), was, now) => {
       (was is none and not before.batches.has(store_id) and after.batches.has(store_id))
@@ -11,7 +22,7 @@ pub fn keeps_batches(before: State, after: State) -> Bool {
     })
 }
 
-pub fn keeps_sendings(before: State, after: State) -> Bool {
+fn keeps_sendings(before: State, after: State) -> Bool {
   after.sendings.all_changes(before.sendings, (key, _, now) => {
     sending = now else return is_deleted(before, after, key)
     before.batch_books.get(key) is some(listed)
@@ -35,6 +46,7 @@ fn is_confirmed(before: State, after: State, store_id: Str) -> Bool {
     })
 }
 
+// `State.invariants` asks this, since it holds of all the rows.
 pub fn have_owners(before: State, after: State) -> Bool {
   State { stores, books, sendings, batches, batch_books, .. } = after
   sendings.all_changes(before.sendings, (key, _, row) => {

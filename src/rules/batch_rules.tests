@@ -1,10 +1,10 @@
 // These break each rule on purpose, as state.tests does.
-import ./helpers/breaking { house_with_book, refusal_in, unless }
-import ./helpers/isbns { jianghu, xinghai }
-import ./helpers/rows { book_row, label }
-import ./history { Event }
-import ./roles { Role }
-import ./state { Batch, BatchBook, Listed, Sending }
+import ../helpers/breaking { house_with_book, refusal_in, unless }
+import ../helpers/isbns { jianghu, xinghai }
+import ../helpers/rows { book_row, label }
+import ../history { Event }
+import ../roles { Role }
+import ../state { Batch, BatchBook, Listed, Sending }
 
 fn listed(code: Str, book_id: Str = "book") -> BatchBook {
   BatchBook { book_id, title: "星海", categories: [Listed { code, name: "Novels" }] }

@@ -1,7 +1,7 @@
 // Signing in, and a user's own account.
 import calls
 import server/backend { Password, Session, User }
-import ../share/labels { looks_blank }
+import ../share/characters { looks_blank }
 import ./access
 import ./roles { Role }
 import ./state { database, State }

@@ -5,6 +5,7 @@ import unicode
 import extra/data_table { Query, ServerPage }
 import server/backend { Staff, Tx, User }
 import ../share/book_limits { Title, max_subjects }
+import ../share/characters
 import ../share/labels { Label, visible_key }
 import ./crosswalk { keeps_order }
 import ./history
@@ -132,7 +133,7 @@ export mutation delete(_chief: Staff, edit db: State, edit tx: Tx, seen: Seen<Bo
 // Returns the row to save, or refuses the details.
 fn checked(db: State, isbn: Str, id: Str, details: Details) -> state.Book {
   title = unicode.trim(details.title)
-  if labels.is_newly_blank(title, db.books.get(isbn)?.title) {
+  if characters.is_newly_blank(title, db.books.get(isbn)?.title) {
     fail calls.invalid("Enter a one-line title of up to 200 characters.", field: "title")
   }
 

@@ -2,6 +2,8 @@
 import calls { Edit, Seen }
 import fields
 import server/backend { Tx, User }
+import ../share/characters
+import ../share/label_search
 import ../share/labels { Label }
 import ./access
 import ./history
@@ -44,7 +46,11 @@ export query list(_user: User, db: State, store_id: Text) -> List<Category> {
 }
 
 export query suggest(_user: User, db: State, store_id: Text, typed: Text) -> List<Category> {
-  labels.search(of_store(db, store_id).filter(it => not it.is_retired), typed, it => it.label)
+  label_search.suggest(
+    of_store(db, store_id).filter(it => not it.is_retired),
+    typed,
+    it => it.label,
+  )
 }
 
 export mutation add(edit db: State, edit tx: Tx, store_id: Text, label: Label) -> Text {
@@ -132,7 +138,7 @@ fn checked(db: State, store_id: Str, id: Str, entered: Label) -> Label {
     fail calls.invalid("Another of this store's categories has that code.", field: "code")
   }
 
-  if labels.is_newly_blank(label.name, db.categories.get((store_id, id))?.label.name) {
+  if characters.is_newly_blank(label.name, db.categories.get((store_id, id))?.label.name) {
     fail calls.invalid("Enter a name of up to 200 characters.", field: "name")
   }
 

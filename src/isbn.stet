@@ -1,5 +1,6 @@
 // Reads an ISBN, however it was typed or copied.
 import unicode
+import ../share/characters { is_space_or_ignorable }
 
 // Whether this is an ISBN as it's saved.
 pub fn is_valid(text: Str) -> Bool { has_right_form(text) and has_right_check_digit(text) }
@@ -20,7 +21,7 @@ fn has_right_check_digit(digits: Str) -> Bool {
   total % 10 == 0
 }
 
-// Narrows wide digits, and drops hyphens, spaces and invisible characters. Anything else stays, so
+// Narrows wide digits, and drops hyphens, spaces and ignorable characters. Anything else stays, so
 // that it's refused.
 pub fn cleaned(typed: Str) -> Text {
   var kept = ""
@@ -37,6 +38,5 @@ pub fn cleaned(typed: Str) -> Text {
 
 fn is_filler(char: Char) -> Bool {
   char is '-' | '\u{2010}'..='\u{2015}' | '\u{2212}' | '\u{fe58}' | '\u{fe63}' | '\u{ff0d}'
-    or unicode.trim("{char}").is_empty()
-    or unicode.is_default_ignorable(char)
+    or is_space_or_ignorable(char)
 }

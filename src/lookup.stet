@@ -2,6 +2,7 @@
 import calls
 import server/backend { User }
 import ../share/book_limits { max_subjects }
+import ../share/label_search
 import ../share/labels { Label }
 import ./brief
 import ./categories { Category, category }
@@ -21,7 +22,9 @@ fn BookSubject.new(db: State, id: Str) -> BookSubject {
 }
 
 export query suggest(_user: User, db: State, typed: Text) -> List<BookSubject> {
-  labels.search(tree.outline(db), typed, node => node.label).map(node => BookSubject(db, node.id))
+  label_search
+    .suggest(tree.outline(db), typed, node => node.label)
+    .map(node => BookSubject(db, node.id))
 }
 
 // One of the book's subjects that leads to a category, and the ancestor that it borrows it from.

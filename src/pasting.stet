@@ -6,6 +6,7 @@ import unicode
 import extra/data_table/clipboard_text
 import server/backend { Staff, Tx }
 import ../share/book_limits { Title, max_subjects }
+import ../share/characters
 import ../share/labels { Code, EnglishName, Label, Name, text_key, visible_key }
 import ./access
 import ./categories
@@ -105,7 +106,7 @@ pub fn insert_categories(edit db: State, edit tx: Tx, store_id: Str, rows: Str) 
 
 fn check_names(lines: [Line], saved_name: fn(Str) -> Text?) {
   for line in lines {
-    if labels.is_newly_blank(line.label.name, saved_name(line.label.code)) {
+    if characters.is_newly_blank(line.label.name, saved_name(line.label.code)) {
       fail needs_label(line.number)
     }
   }
@@ -180,7 +181,7 @@ fn read_cells(rows: Str, name_columns: [Size]) -> List<List<Text>> {
 
 // A stray quotation mark makes one cell of several rows, even in a column that isn't read.
 fn check_one_line(cells: [Text], number: Int) {
-  if not cells.all(text => labels.is_one_line(text)) {
+  if not cells.all(text => characters.is_one_line(text)) {
     refusal = calls.invalid(
       `Row {row} has a cell with a line break or a control character, or a stray quotation mark.`
     )
@@ -272,7 +273,7 @@ fn read_book(db: State, cells: [Text], number: Int) -> BookLine {
 }
 
 fn read_title(db: State, isbn: Str, text: Str) -> Title? {
-  if labels.is_newly_blank(text, db.books.get(isbn)?.title) { none } else { Title.of(text) }
+  if characters.is_newly_blank(text, db.books.get(isbn)?.title) { none } else { Title.of(text) }
 }
 
 fn pasted_subject(db: State, code: Str, number: Int) -> Text {

@@ -5,6 +5,7 @@ import server/members
 import server/saved_state
 import server/store
 import ../share/book_limits { Title, max_subjects }
+import ../share/characters
 import ../share/labels { Label, text_key, visible_key }
 import ./history { Event, Moved }
 import ./isbn { is_valid }
@@ -25,7 +26,7 @@ fn lookalike_key(code: labels.Code) -> Text? {
   if is_all_visible(code) or labels.clean_code(code).is_empty() { none } else { visible_key(code) }
 }
 
-pub fn is_all_visible(code: labels.Code) -> Bool { labels.without_invisible(code) == code }
+pub fn is_all_visible(code: labels.Code) -> Bool { characters.without_invisible(code) == code }
 
 pub data Subject { label: Label, parent_id: Text? }
 

@@ -2,6 +2,7 @@
 import fields
 import extra/data_table { Query, ServerPage }
 import server/backend { User }
+import ../share/label_search { has_words }
 import ../share/labels { visible_key }
 import ./access
 import ./resolving { Resolution, resolve }
@@ -23,7 +24,7 @@ export query page(_user: User, db: State, store_id: Text, query: Query) -> Serve
     is_wanted_kind = kinds.is_empty()
       or kinds.has(fits[at].name)
       or (kinds.has("retired") and resolving.has_retired(db, store_id, node.id))
-    if is_wanted_kind and node.label.has_words(wanted) { matching.push(node) }
+    if is_wanted_kind and has_words(node.label, wanted) { matching.push(node) }
   }
 
   shown = query.page_of(matching)

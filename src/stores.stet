@@ -4,6 +4,7 @@ import codec
 import json
 import sha256
 import server/backend { Staff, Tx, User }
+import ../share/characters
 import ../share/labels { Label }
 import ./access
 import ./account
@@ -169,7 +170,7 @@ fn checked(db: State, tx: Tx, id: Str, settings: Settings) -> Store {
     fail calls.invalid("Another store has that code.", field: "label.code")
   }
 
-  if labels.is_newly_blank(label.name, db.stores.get(id)?.label.name) {
+  if characters.is_newly_blank(label.name, db.stores.get(id)?.label.name) {
     fail calls.invalid("Enter a name of up to 200 characters.", field: "label.name")
   }
 

@@ -1,6 +1,7 @@
 // The house's tree of subjects, which the chief cataloger keeps.
 import calls { Edit, Seen }
 import server/backend { Staff, Tx, User }
+import ../share/characters
 import ../share/labels { Label }
 import ./entry_details
 import ./history
@@ -137,7 +138,7 @@ pub fn checked(db: State, id: Str, details: Details) -> Subject {
     fail calls.invalid("Another subject has that code.", field: "label.code")
   }
 
-  if labels.is_newly_blank(label.name, db.subjects.get(id)?.label.name) {
+  if characters.is_newly_blank(label.name, db.subjects.get(id)?.label.name) {
     fail calls.invalid("Enter a name of up to 200 characters.", field: "label.name")
   }
 

@@ -2,6 +2,7 @@
 import editing { Draft }
 import messages { translate }
 import widgets/combobox
+import ../../share/label_search
 import ../../share/labels { Label }
 import ../../src/subjects { Details, Heading }
 import ../../src/tree { Node }
@@ -74,7 +75,7 @@ view ParentField(nodes: List<Node>, saved_id: Text?, edit parent_id: Draft<Text?
       {translate("Broader subject")}
       <combobox.SelectField
         value={edit @parent_id}
-        options={labels.search(nodes, @typed, node => node.label).map(option_for)}
+        options={label_search.suggest(nodes, @typed, node => node.label).map(option_for)}
         saved={nodes.first_where(node => node.id == saved_id).map(option_for)}
         placeholder={translate("None: it's at the top")}
         on.search={@typed = value}

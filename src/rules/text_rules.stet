@@ -1,7 +1,8 @@
 // What a code, a name or a title may have in it. These aren't a `where` on their types, since older
 // rows may break them, and still have to be read. So each only tests the part that's new.
 import server/saved_state { Tx }
-import ../../share/labels { Label, looks_blank }
+import ../../share/characters { looks_blank }
+import ../../share/labels { Label }
 import ../state { State, is_all_visible }
 
 pub fn enforce(before: State, after: State, edit tx: Tx) {

@@ -2,11 +2,11 @@
 import calls { Edit, Seen }
 import fields
 import server/backend { Tx, User }
-import ../share/characters
 import ../share/label_search
 import ../share/labels { Label }
 import ./access
 import ./history
+import ./label_checks
 import ./state { State }
 
 pub data Category { key id: Text, label: Label, is_retired: Bool, mapping_count: Int }
@@ -56,7 +56,8 @@ export query suggest(_user: User, db: State, store_id: Text, typed: Text) -> Lis
 export mutation add(edit db: State, edit tx: Tx, store_id: Text, label: Label) -> Text {
   access.store_to_map(db, tx, store_id)
   id = tx.new_id()
-  db.categories.insert((store_id, id), state.Category { label: checked(db, store_id, id, label) })
+  clean = label_checks.checked(db, :category(store_id, id), label)
+  db.categories.insert((store_id, id), state.Category { label: clean })
   id
 }
 
@@ -77,7 +78,7 @@ export mutation update(
 
   store = access.store_to_map(db, tx, store_id)
   saved = category(db, store_id, id)
-  label = checked(db, store_id, id, change.over(saved.label))
+  label = label_checks.checked(db, :category(store_id, id), change.over(saved.label))
   db.categories.put((store_id, id), state.Category { label, is_retired: saved.is_retired })
   if label != saved.label {
     history.record(edit db, edit tx, :relabeled(store.label, saved.label, label))
@@ -128,19 +129,4 @@ export mutation delete(edit db: State, edit tx: Tx, store_id: Text, seen: Seen<C
   }
 
   db.categories.remove((store_id, saved.id))
-}
-
-// Returns the label to save under `id`, or refuses it.
-fn checked(db: State, store_id: Str, id: Str, entered: Label) -> Label {
-  label =
-    entered.cleaned() else fail calls.invalid("Enter a code of up to 40 characters.", field: "code")
-  if db.category_with_code(store_id, label.code) is some(other_id) and other_id != id {
-    fail calls.invalid("Another of this store's categories has that code.", field: "code")
-  }
-
-  if characters.is_newly_blank(label.name, db.categories.get((store_id, id))?.label.name) {
-    fail calls.invalid("Enter a name of up to 200 characters.", field: "name")
-  }
-
-  label
 }

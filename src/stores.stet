@@ -4,12 +4,12 @@ import codec
 import json
 import sha256
 import server/backend { Staff, Tx, User }
-import ../share/characters
 import ../share/labels { Label }
 import ./access
 import ./account
 import ./batches
 import ./history { Event }
+import ./label_checks
 import ./roles
 import ./state { Cap, InStore, State, Store }
 
@@ -164,16 +164,7 @@ fn checked(db: State, tx: Tx, id: Str, settings: Settings) -> Store {
       }
   }
 
-  label = settings.label.cleaned()
-    else fail calls.invalid("Enter a code of up to 40 characters.", field: "label.code")
-  if db.store_with_code(label.code) is some(other_id) and other_id != id {
-    fail calls.invalid("Another store has that code.", field: "label.code")
-  }
-
-  if characters.is_newly_blank(label.name, db.stores.get(id)?.label.name) {
-    fail calls.invalid("Enter a name of up to 200 characters.", field: "label.name")
-  }
-
+  label = label_checks.checked(db, :store(id), settings.label)
   var specialist_ids = List<Text>()
   for user_id in settings.specialist_ids {
     if not is_specialist(tx, user_id) {

@@ -1,10 +1,10 @@
 // The house's tree of subjects, which the chief cataloger keeps.
 import calls { Edit, Seen }
 import server/backend { Staff, Tx, User }
-import ../share/characters
 import ../share/labels { Label }
 import ./entry_details
 import ./history
+import ./label_checks
 import ./limits
 import ./resolving { Resolution, resolve }
 import ./state { InStore, State, Subject }
@@ -132,16 +132,7 @@ export mutation delete(_chief: Staff, edit db: State, edit tx: Tx, seen: Seen<He
 
 // Returns the row to save under `id`, or refuses the details.
 pub fn checked(db: State, id: Str, details: Details) -> Subject {
-  label = details.label.cleaned()
-    else fail calls.invalid("Enter a code of up to 40 characters.", field: "label.code")
-  if db.subject_with_code(label.code) is some(other_id) and other_id != id {
-    fail calls.invalid("Another subject has that code.", field: "label.code")
-  }
-
-  if characters.is_newly_blank(label.name, db.subjects.get(id)?.label.name) {
-    fail calls.invalid("Enter a name of up to 200 characters.", field: "label.name")
-  }
-
+  label = label_checks.checked(db, :subject(id), details.label)
   if details.parent_id is some(parent_id) {
     if not db.subjects.has(parent_id) {
       fail calls.invalid("That broader subject has been deleted.", field: "parent_id")

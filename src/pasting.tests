@@ -1,4 +1,6 @@
 import test_tabs { BrowserTab, css }
+import unicode
+import extra/data_table/clipboard_text
 import server/saved_state
 import server/scenarios { wait }
 import ./batches
@@ -13,17 +15,27 @@ import ./helpers/rows { chief_tx, store_row, subject_row }
 import ./main { play }
 import ./subjects
 
+fn read_lines(rows: Str) -> List<LabelLine> { pasted_rows.read(rows, :labels, read_label) }
+
 test "cells are trimmed, and a blank row is left out but still counted" {
   expect read_lines(" A \t艺术　\tArt\r\n\t\r\nA1\t书法\t\tA\r\n") == [
-    Line { number: 1, label: Label { code: "A", name: "艺术", english: "Art" }, parent_code: "" },
-    Line { number: 3, label: Label { code: "A1", name: "书法" }, parent_code: "A" },
+    LabelLine {
+      place: Place { number: 1, code: "A" },
+      label: Label { code: "A", name: "艺术", english: "Art" },
+      parent_code: "",
+    },
+    LabelLine {
+      place: Place { number: 3, code: "A1" },
+      label: Label { code: "A1", name: "书法" },
+      parent_code: "A",
+    },
   ]
 }
 
 test "invisible characters are removed from both codes, and kept in the names" {
   label = Label { code: "A1", name: "书\u{200b}", english: "Ink\u{ad}work" }
   expect read_lines("\u{200b}\nA\u{ad}1\t书\u{200b}\tInk\u{ad}work\t\u{2060} A")
-    == [Line { number: 2, label, parent_code: "A" }]
+    == [LabelLine { place: Place { number: 2, code: "A1" }, label, parent_code: "A" }]
   expect read_lines("A\t艺术\t\t\u{200b}")[0].parent_code == ""
   expect read_lines("A\t艺术\nA\u{200b}\t艺术") fails e and e.message.starts_with("Row 2 repeats")
 }
@@ -280,7 +292,8 @@ test "a pasted book is cleaned, and a saved one is listed only where it differs"
 }
 
 test "any text is read as books or refused, and never panics" (rows: Text) {
-  _ = read_books(State {}, "{each("", xinghai, "{xinghai}\t")}{rows}") catch e {
+  pasted: Text = "{each("", xinghai, "{xinghai}\t")}{rows}"
+  _ = pasted_rows.read(pasted, :books, row => read_book(State {}, row)) catch e {
     expect e.kind is :invalid
   }
 }
@@ -408,7 +421,7 @@ test "a code is read as a spreadsheet would show it" (code: Scraps, name: Scraps
   lines = read_lines(row) catch _ { return }
   shown = copy clipboard_text.read(row)[0]
   expect lines.map(it => (Text(it.label.code), it.parent_code))
-    == [(labels.clean_code(shown[0]), labels.clean_code(cell(shown, 3)))]
+    == [(labels.clean_code(shown[0]), labels.clean_code(shown.get(3) else ""))]
 }
 
 // ## Which refusal comes first

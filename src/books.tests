@@ -1,4 +1,3 @@
-import tasks
 import test_tabs { BrowserTab, css }
 import server/scenarios { becomes_true, wait }
 import ./helpers/houses { Press, chief_with_sample, new_press }

@@ -1,4 +1,3 @@
-import calls
 import server/scenarios
 import ./helpers/accounts { invited }
 import ./helpers/houses { chief_with_sample }

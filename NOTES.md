@@ -80,7 +80,8 @@ There are no open questions. SPEC.md and README.md say what the app does, and ar
   including a person's, is added or changed to a blank one, though an older one can stay through an
   edit, a move or a paste. A blank English name is saved as empty.
 - Just six of those characters are *invisible*: U+00AD, U+200B to U+200D, U+2060 and U+FEFF. They're
-  removed from a code before it's trimmed, measured, compared and saved, and searches ignore them.
+  removed from a code before it's trimmed, measured, compared and saved, but not from a name.
+  They're ignored when picking a subject or a category, and in a search of a store's map or the books.
   An older code keeps them until its row is edited, and counts as taken without them. If it has a
   clean twin, a paste means the twin, and an edit has to give it another code.
 
